@@ -1,0 +1,90 @@
+// Where a member says which heights they can work at, and what access they need and have.
+import editing { Draft }
+import widgets/toasts
+import ../../share/reach { Height, Reach }
+import ../../src/profile
+import ./layout { Field, NumberField, Shell }
+
+// These only fill in the fields, since everyone's reach is their own.
+table Posture | label: Str              | low: Height | high: Height {
+  seated      | "Seated"                | 40          | 130
+  kneeling    | "Kneeling or crouching" | 0           | 100
+  standing    | "Standing, no bending"  | 80          | 200
+  climbing    | "Up a stepladder"       | 80          | 280
+}
+
+view ProfileScreen() at "/profile" in Shell {
+  live saved = await Server.profile.mine()
+  var draft = Draft.of(@saved)
+
+  <title>"Your profile"</title>
+  <header>
+    <hgroup>
+      <h1>"Your reach and your garden"</h1>
+      <p>"You'll only be offered jobs that fit what you say here."</p>
+    </hgroup>
+  </header>
+  <form
+    class="card"
+    edits={edit @draft}
+    key={1}
+    on.submit={
+      await Server.profile.save(form)
+      toasts.show("Your profile is saved.", kind: :success)
+    }
+  >
+    <ReachFields reach={edit @draft.reach}/>
+    <fieldset>
+      <legend>"In other people's gardens"</legend>
+      <Choice name="mobility" value="needs_step_free" checked={edit @draft.mobility}>
+        "I need step-free access"
+      </Choice>
+      <Choice name="mobility" value="manages_steps" checked={edit @draft.mobility}>
+        "I can manage steps"
+      </Choice>
+    </fieldset>
+    <fieldset>
+      <legend>"From the street to your own plants"</legend>
+      <Choice name="entrance" value="step_free" checked={edit @draft.entrance}>
+        "My garden or patio is step-free"
+      </Choice>
+      <Choice name="entrance" value="has_steps" checked={edit @draft.entrance}>
+        "There's at least one step"
+      </Choice>
+    </fieldset>
+    <Field label="Neighborhood" placeholder="Optional" value={edit @draft.neighborhood}/>
+    <label>
+      "A few words for possible partners"
+      <textarea
+        placeholder="What do you grow, and when are you free?"
+        value={edit @draft.introduction}
+      ></textarea>
+    </label>
+    <footer><button class="primary">"Save profile"</button></footer>
+  </form>
+}
+
+view ReachFields(edit reach: Draft<Reach>) {
+  <fieldset>
+    <legend>"Heights that you can comfortably work at"</legend>
+    <div class="pair">
+      <NumberField label="Lowest" unit="cm" required value={edit @reach.low}/>
+      <NumberField label="Highest" unit="cm" required value={edit @reach.high}/>
+    </div>
+    <div class="row chips" role="group" aria-label="Starting points">
+      for posture in Posture.all {
+        <button
+          type="button"
+          class="small"
+          on.click={@reach.set(Reach { low: posture.low, high: posture.high })}
+        >
+          {posture.label}
+        </button>
+      }
+    </div>
+  </fieldset>
+}
+
+view Choice(children: view(), ...input) {
+  <label><input type="radio" required .../>children()</label>
+}

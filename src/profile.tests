@@ -1,0 +1,62 @@
+import test_tabs { css }
+import server/scenarios { TestClient }
+import ./account { joined }
+import ./main { play }
+import ./samples { seated, standing }
+
+with scenarios
+
+pub fn set_profile(member: TestClient, profile: Profile) {
+  _ = member.send(Server.profile.save(Edit.of(member.send(Server.profile.mine()), some(profile))))
+}
+
+test "a gardener enters their reach and access, and has to answer both questions" with test_tabs {
+  play(() => {
+    ann = joined("ann")
+    tab = ann.open_tab("/profile")
+    tab.type("Lowest", "40")
+    tab.type("Highest", "130")
+    tab.type("Neighborhood", "Mill Lane")
+    tab.click("I need step-free access")
+    tab.click("Save profile")
+    expect ann.send(Server.profile.mine()) is none
+
+    tab.click("My garden or patio is step-free")
+    tab.click("Save profile")
+    expect ann.send(Server.profile.mine()) == seated
+  })
+}
+
+test "a starting point fills in both heights" with test_tabs {
+  play(() => {
+    tab = joined("ann").open_tab("/profile")
+    tab.click("Standing, no bending")
+    expect (tab.value("Lowest"), tab.value("Highest")) == ("80", "200")
+  })
+}
+
+test "a reach that's upside down or too high is explained" with test_tabs {
+  play(() => {
+    ann = joined("ann")
+    set_profile(ann, seated)
+    tab = ann.open_tab("/profile")
+    tab.type("Lowest", "140")
+    tab.click("Save profile")
+    expect tab.has_text(css("main"), "The lowest height can't be above the highest.")
+    tab.type("Highest", "301")
+    tab.click("Save profile")
+    expect tab.has_text(css("main"), "Enter a height from 0 to 300 cm.")
+    expect ann.send(Server.profile.mine()) == seated
+  })
+}
+
+test "a profile isn't overwritten from a screen that's out of date, or erased" {
+  play(() => {
+    ann = joined("ann")
+    set_profile(ann, seated)
+    expect ann.send(Server.profile.save(Edit.of(none, some(standing)))) fails e
+      and e.code == "changed_elsewhere"
+    expect ann.send(Server.profile.save(Edit.of(some(seated), none))) fails e and e.kind is :invalid
+    expect ann.send(Server.profile.mine()) == seated
+  })
+}
