@@ -22,3 +22,4 @@
 .sign-in-again::backdrop { background: var(--background) }
 fieldset[name=code] { display: contents }
 .unit { padding-inline-end: 0.5rem; color: var(--muted-foreground) }
+.emblem { width: 2.5rem; height: 2.5rem; color: var(--primary-text) }

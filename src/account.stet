@@ -4,6 +4,7 @@ import server/backend { Password, Session, User }
 import ../share/joining { anyone_may_join }
 import ./account_mail
 import ./gardener
+import ./roles
 import ./roles { Role }
 import ./state { database, State }
 
@@ -11,14 +12,16 @@ pub type UserName = gardener.UserName
 
 pub fn name_of(db: State, user_id: Str) -> Text { db.names.get(user_id) else "" }
 
-export query my_name(user: User, db: State) -> Text { name_of(db, user.id) }
+pub data Me { id: Text, name: UserName, role: Role }
 
-export query is_staff(user: User) -> Bool { user.role >= Role.staff.rank() }
-export query is_admin(user: User) -> Bool { user.role >= Role.admin.rank() }
+export query me(user: User, db: State) -> Me {
+  name = db.names.get(user.id) else panic("every account is saved with a name")
+  Me { id: user.id, name, role: roles.with_rank(user.role) }
+}
 
 // The page calls this twice: the first call mails a code, and the second brings it. Without that, a
-// stranger could take someone's address, and be given their records by staff who go by it. The
-// function that's passed last runs in the transaction that adds the user. It can refuse them or
+// stranger could take someone's address, and be given their records by an organizer who goes by it.
+// The function that's passed last runs in the transaction that adds the user. It can refuse them or
 // save rows.
 export mutation join(
   edit session: Session,

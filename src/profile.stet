@@ -6,12 +6,13 @@ import ./gardener { Gardener, Profile }
 import ./state { State }
 
 // This is none until they've filled it in.
-export query mine(user: User, db: State) -> Profile? { access.own_profile(db, user) }
+export query mine(user: User, db: State) -> Profile? { access.own_profile(db, access.member(user)) }
 
 export mutation save(user: User, edit db: State, change: Edit<Profile?>) -> Profile? {
-  profile = change.over(access.own_profile(db, user))
+  me = access.member(user)
+  profile = change.over(access.own_profile(db, me))
     else fail calls.invalid("Say which heights you can work at.")
 
-  db.gardeners.put(user.id, Gardener { profile })
+  db.gardeners.put(me.id, Gardener { profile })
   profile
 }

@@ -1,7 +1,7 @@
 import test_tabs { css }
 import server/scenarios { TestClient }
-import ./account { joined }
 import ./main { play }
+import ./people { admitted }
 import ./samples { seated, standing }
 
 with scenarios
@@ -12,7 +12,7 @@ pub fn set_profile(member: TestClient, profile: Profile) {
 
 test "a gardener enters their reach and access, and has to answer both questions" with test_tabs {
   play(() => {
-    ann = joined("ann")
+    ann = admitted("ann")
     tab = ann.open_tab("/profile")
     tab.type("Lowest", "40")
     tab.type("Highest", "130")
@@ -29,7 +29,7 @@ test "a gardener enters their reach and access, and has to answer both questions
 
 test "a starting point fills in both heights" with test_tabs {
   play(() => {
-    tab = joined("ann").open_tab("/profile")
+    tab = admitted("ann").open_tab("/profile")
     tab.click("Standing, no bending")
     expect (tab.value("Lowest"), tab.value("Highest")) == ("80", "200")
   })
@@ -37,7 +37,7 @@ test "a starting point fills in both heights" with test_tabs {
 
 test "a reach that's upside down or too high is explained" with test_tabs {
   play(() => {
-    ann = joined("ann")
+    ann = admitted("ann")
     set_profile(ann, seated)
     tab = ann.open_tab("/profile")
     tab.type("Lowest", "140")
@@ -52,7 +52,7 @@ test "a reach that's upside down or too high is explained" with test_tabs {
 
 test "a profile isn't overwritten from a screen that's out of date, or erased" {
   play(() => {
-    ann = joined("ann")
+    ann = admitted("ann")
     set_profile(ann, seated)
     expect ann.send(Server.profile.save(Edit.of(none, some(standing)))) fails e
       and e.code == "changed_elsewhere"

@@ -11,6 +11,7 @@ pub type State {
   // By user id. Show these to others, and not email addresses.
   pub names: store.Table<Text, UserName> = store.Table(),
   pub gardeners: store.Table<Text, Gardener> = store.Table(),  // by user id
+  pub suspensions: store.Table<Text, Moment> = store.Table(),  // when it began, by user id
 }
 
 pub State is store.Tables
@@ -22,31 +23,33 @@ pub const store_options: saved_state.Options = saved_state.Options {
   members: members.Options {
     token_transport: :cookie,
     names: :confirmed_emails,
-    // So that an admin who leaves can be removed by another. Any admin can then demote or disable
-    // the rest, so say that in your README.
-    top_role: Role.admin.rank(),
+    top_role: Role.organizer.rank(),  // so that an organizer who leaves can be removed by another
   },
 }
 
 pub State is saved_state.Stored {
   keeps_members = true
   keeps_jobs = true
-  staff_role = Role.staff.rank()  // The lowest rank for an export that takes `Staff`.
+  staff_role = Role.organizer.rank()
 
-  // This runs after every change, whichever mutation, job or sign-up made it. If a rule is broken,
-  // nothing is saved. To add a rule, copy one of these, and test it in state.tests.
+  // This runs after every change. If a rule is broken, nothing is saved.
   fn rules(before: State, after: State, edit tx: saved_state.Tx) {
-    // A new table won't compile until it's listed here. Give it a rule, or write `name: _`.
-    State { names, gardeners } = after
+    State { names, gardeners, suspensions } = after
+    is_member = tx.role >= Role.member.rank()
+    is_organizer = tx.role >= Role.organizer.rank()
 
-    only_own_name = names.all_changes(before.names, (member_id, _, _) => member_id == tx.user_id)
-    tx.guard_rule(
-      "only staff can set someone else's name",
-      only_own_name or tx.role >= Role.staff.rank(),
-    )
+    only_own_name = names.all_changes(before.names, (id, _, _) => id == tx.user_id)
+    tx.guard_rule("only an organizer can set someone else's name", only_own_name or is_organizer)
 
-    only_own_profile = gardeners.all_changes(before.gardeners, (id, _, _) => id == tx.user_id)
-    kept_own_profile = tx.keeps_rule("only you can change your profile", only_own_profile)
+    by_organizer = suspensions.all_changes(before.suspensions, (_, _, _) => is_organizer)
+    kept_by_organizer =
+      tx.keeps_rule("only an organizer can suspend or restore someone", by_organizer)
+    proved require kept_by_organizer
+
+    only_own_profile =
+      gardeners.all_changes(before.gardeners, (id, _, _) => id == tx.user_id and is_member)
+    kept_own_profile =
+      tx.keeps_rule("only a member has a profile, and only they can change it", only_own_profile)
     proved require kept_own_profile
   }
 }

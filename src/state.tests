@@ -3,21 +3,30 @@
 import ./samples { seated }
 
 // Returns whether the rules let `user_id` make this edit, starting from an empty State.
-fn is_allowed(user_id: Str, role: Int = 0, make_edit: fn(edit State)) -> Bool {
+fn is_allowed(user_id: Str, role: Role = :member, make_edit: fn(edit State)) -> Bool {
   before = State {}
-  var after = copy before, tx = saved_state.fake_tx(user_id, Moment.epoch(), role)
+  var after = copy before, tx = saved_state.fake_tx(user_id, Moment.epoch(), role.rank())
   make_edit(edit after)
   saved_state.run_rules(before, after, edit tx)
   tx.broken_rule is none  // It's an Error, whose text() is the rule's message, or else its name.
 }
 
-test "only staff can set someone else's name" {
+test "only an organizer can set someone else's name" {
   expect is_allowed("ann", current => current.names.put("ann", "Ann"))
   expect not is_allowed("bo", current => current.names.put("ann", "Ann"))
-  expect is_allowed("bo", Role.staff.rank(), current => current.names.put("ann", "Ann"))
+  expect is_allowed("bo", :organizer, current => current.names.put("ann", "Ann"))
 }
 
-test "only you can change your profile" {
+test "only a member has a profile, and only they can change it" {
+  expect not is_allowed("ann", :waiting, current => current.gardeners.put("ann", Gardener {
+    profile: seated,
+  }))
+
   expect is_allowed("ann", current => current.gardeners.put("ann", Gardener { profile: seated }))
   expect not is_allowed("bo", current => current.gardeners.put("ann", Gardener { profile: seated }))
+}
+
+test "only an organizer can suspend or restore someone" {
+  expect is_allowed("bo", :organizer, current => current.suspensions.put("ann", Moment.epoch()))
+  expect not is_allowed("bo", current => current.suspensions.put("ann", Moment.epoch()))
 }

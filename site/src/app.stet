@@ -1,6 +1,7 @@
 // The page. Each screen is a view with an address. To add one, write it in a file of its own and
 // import that file here.
 import calls { CallError }
+import icons { Icon }
 import site
 import ./layout { Shell, VisitorLayout }
 import ./account_screen
@@ -18,6 +19,8 @@ view ErrorPage(error: CallError) at else in VisitorLayout {
   // If a session has just ended, the layout is already offering a sign-in.
   if error.kind is :signed_out and not Server.session_ended {
     <SignInForm/>
+  } else if error.code == "waiting" {
+    <Waiting/>
   } else {
     <h1>{error.message}</h1>
     <a href="/">"Go to the first screen"</a>
@@ -25,3 +28,15 @@ view ErrorPage(error: CallError) at else in VisitorLayout {
 }
 
 view Home() at "/" in Shell { <a href="/profile">"Fill in your profile"</a> }
+
+view Waiting() {
+  // The screen that they asked for takes this one's place as soon as they're admitted.
+  task live { await Server.follow_changes() }
+
+  <div class="card stack sign-in">
+    <Icon name={icons.sprout} class="emblem"/>
+    <h1>"Thanks for joining"</h1>
+    <p>"An organizer has to admit you first, since members visit each other's gardens."</p>
+    <button on.click={Server.sign_out("/")}>"Sign out"</button>
+  </div>
+}

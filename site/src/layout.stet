@@ -28,7 +28,7 @@ pub view VisitorLayout(children: view()) in Layout { <main class="flow narrow">c
 
 // Goes around the screens that need an account.
 pub view Shell(children: view()) in Layout {
-  live name = await Server.account.my_name()
+  live me = await Server.account.me()
 
   // Shows what other people have done meanwhile.
   task live { await Server.follow_changes() }
@@ -38,9 +38,12 @@ pub view Shell(children: view()) in Layout {
       <a class="brand" href="/"><Icon name={icons.sprout}/>"High Jobs, Low Jobs"</a>
       <nav aria-label="Main">
         <NavLink section="profile" href="/profile"><Icon name={icons.ruler}/>"Profile"</NavLink>
+        if @me.role is :organizer {
+          <NavLink section="club" href="/club"><Icon name={icons.users}/>"Club"</NavLink>
+        }
       </nav>
       <div class="row">
-        <a href="/account" aria-label="Your account"><Avatar name={@name}/></a>
+        <a href="/account" aria-label="Your account"><Avatar name={@me.name}/></a>
         <button class="ghost small" on.click={Server.sign_out("/")}>"Sign out"</button>
       </div>
     </header>

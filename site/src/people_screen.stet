@@ -1,77 +1,153 @@
-// The staff's list of accounts. For anyone else the query is refused, and they get the error page.
-import ../../src/account
-import ../../src/people { Person }
-import ../../src/roles { Role }
+// The organizers' list of accounts. For anyone else the query is refused, and they get the error
+// page.
+import avatar { Avatar }
+import icons { Icon }
+import extra/data_table
+import widgets/dialog
+import widgets/menus
+import widgets/toasts
+import ../../src/people { Person, Standing }
 import ./layout { Field, Shell }
 
-view PeopleScreen() at "/people" in Shell {
+view PeopleScreen() at "/club" in Shell {
   live everyone = await Server.people.list()
-  live is_admin = await Server.account.is_admin()
+  live newcomers = @everyone.filter(person => person.standing is :waiting)
+  var is_inviting = false
 
-  <title>"People"</title>
-  <nav><a href="/account">"Back"</a></nav>
-  <h1>"People"</h1>
-  <ul class="list">
-    for person in @everyone { <PersonRow person={person} is_admin={@is_admin}/> }
-  </ul>
-  <h2>"Invite someone"</h2>
-  <form
-    class="card"
-    on.submit={
-      await Server.people.invite(form)
-      form.reset()
+  <title>"The club"</title>
+  <header>
+    <hgroup>
+      <h1>"The club"</h1>
+      <p>"Members visit each other's homes, so admit only people whom the club knows."</p>
+    </hgroup>
+    <button on.click={@is_inviting = true}><Icon name={icons.user_plus}/>"Invite someone"</button>
+  </header>
+  <section>
+    <h2>"Waiting to be admitted"</h2>
+    if @newcomers.is_empty() {
+      <p class="muted">
+        "Nobody is waiting. People who join at this site's address will appear here."
+      </p>
+    } else {
+      <ul class="list newcomers">
+        for person in @newcomers { <NewcomerRow person={person}/> }
+      </ul>
     }
-  >
-    <Field label="Their name" name="name" required autocomplete="off"/>
-    <Field label="Their email" name="email" type="email" required autocomplete="off"/>
-    <label>
-      "Their role"
-      <select name="role">
-        for role in Role.all.filter(it => @is_admin or it is :member) key role {
-          <option value={role}>{role.name}</option>
-        }
-      </select>
-    </label>
-    if @is_admin {
-      <p class="muted">"An admin can demote or disable any other admin, including you."</p>
-    }
-    <button class="primary">"Invite"</button>
-  </form>
+  </section>
+  <section>
+    <h2>"Everyone else"</h2>
+    <PeopleTable people={@everyone.filter(person => person.standing is not :waiting)}/>
+  </section>
+  if @is_inviting { <InviteDialog on.close={@is_inviting = false}/> }
 }
 
-view PersonRow(person: Person, is_admin: Bool) {
-  <li tabindex="-1">
-    <div>
-      "{person.name} ({person.email})"
-      <small>
-        {person.role.name}
-        if person.is_invited { ", invited" }
-      </small>
-    </div>
-    if person.may_change {
-      for role in Role.all.filter(it => is_admin and it != person.role) key role {
-        <button
-          aria-label="Make {person.email} {role.name}"
-          on.click={await Server.people.set_role(person.id, role)}
-        >
-          "Make {role.name}"
-        </button>
-      }
-      verb = if person.is_disabled { "Enable" } else { "Disable" }
-      <button
-        aria-label="{verb} {person.email}"
-        on.click={await Server.people.set_disabled(person.id, not person.is_disabled)}
-      >
-        {verb}
-      </button>
-      if person.is_invited {
-        <button
-          aria-label="Delete {person.email}"
-          on.click={await Server.people.withdraw(person.id)}
-        >
-          "Delete"
-        </button>
+view NewcomerRow(person: Person) {
+  <li>
+    <Avatar name={person.name}/>
+    <div><strong>{person.name}</strong><small>{person.email}</small></div>
+    <button
+      class="ghost"
+      aria-label="Turn away {person.name}"
+      on.click={await Server.people.suspend(person.id)}
+    >
+      "Turn away"
+    </button>
+    <button
+      class="primary"
+      aria-label="Admit {person.name}"
+      on.click={await Server.people.admit(person.id)}
+    >
+      "Admit"
+    </button>
+  </li>
+}
+
+table badge(standing: Standing) -> (Str, Literal) {
+  :waiting     => ("Waiting", "warning")
+  :invited     => ("Invited", "warning")
+  :member      => ("Member", "")
+  :organizer   => ("Organizer", "primary")
+  :suspended   => ("Suspended", "danger")
+  :turned_away => ("Turned away", "danger")
+}
+
+view PeopleTable(people: List<Person>) {
+  live columns = [
+    data_table.column("name", "Name"),
+    data_table.column("email", "Email"),
+    data_table.column("standing", "Standing"),
+    data_table.actions_column("Change"),
+  ]
+  live table = data_table.table(people, person => person.id, @columns, default_sort: "name")
+
+  <data_table.Search table={@table}/>
+  <data_table.Table table={@table} label="People">
+    view cell(person, field) {
+      (label, tone) = badge(person.standing)
+      match field {
+        "name" | "email" => "{@table.cell_text(person, field)}"
+        "standing" => <span class="badge {tone}">{label}</span>
+        else => if not person.is_me { <PersonMenu person={person}/> }
       }
     }
-  </li>
+  </data_table.Table>
+  <data_table.Footer table={@table}/>
+}
+
+view PersonMenu(person: Person) {
+  action suspend() {
+    skip if running
+
+    detail = "They'll be signed out, and their offers and unfinished trades will end."
+    if await dialog.confirm(
+      "Suspend {person.name}?",
+      detail,
+      accept: "Suspend",
+      is_destructive: true,
+    ) {
+      await Server.people.suspend(person.id)
+    }
+  }
+
+  <menus.Menu class="ghost icon" aria-label="Change {person.name}">
+    view label() { <Icon name={icons.ellipsis}/> }
+    match person.standing {
+      :invited => <menus.MenuItem on.click={await Server.people.withdraw(person.id)}>
+        "Withdraw the invitation"
+      </menus.MenuItem>
+      :suspended | :turned_away => <menus.MenuItem
+        on.click={await Server.people.restore(person.id)}
+      >
+        "Restore"
+      </menus.MenuItem>
+      else => {
+        is_organizer = person.standing is :organizer
+        <menus.MenuItem on.click={await Server.people.set_organizer(person.id, not is_organizer)}>
+          if is_organizer { "Make an ordinary member" } else { "Make an organizer" }
+        </menus.MenuItem>
+        <menus.MenuItem on.click={suspend()}>"Suspend…"</menus.MenuItem>
+      }
+    }
+  </menus.Menu>
+}
+
+view InviteDialog(on.close) {
+  <dialog.Dialog aria-label="Invite someone" on.close={on.close()}>
+    <form
+      on.submit={
+        await Server.people.invite(form)
+        toasts.show("The invitation is on its way.", kind: :success)
+        await on.close()
+      }
+    >
+      <h2>"Invite someone"</h2>
+      <p class="muted">"They'll get a link by email, and won't have to wait to be admitted."</p>
+      <Field label="Their name" name="name" required autocomplete="off"/>
+      <Field label="Their email" name="email" type="email" required autocomplete="off"/>
+      <footer>
+        <button type="button" on.click={on.close()}>"Cancel"</button>
+        <button class="primary">"Invite"</button>
+      </footer>
+    </form>
+  </dialog.Dialog>
 }
