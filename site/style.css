@@ -23,3 +23,7 @@
 fieldset[name=code] { display: contents }
 .unit { padding-inline-end: 0.5rem; color: var(--muted-foreground) }
 .emblem { width: 2.5rem; height: 2.5rem; color: var(--primary-text) }
+
+.job-text { display: grid; flex: 1; min-width: 0; gap: 0.1rem; overflow-wrap: anywhere }
+.job-text small { color: var(--muted-foreground) }
+.job-text .notes { font-style: italic; white-space: pre-line }

@@ -3,6 +3,7 @@
 import calls
 import server/backend { User }
 import ./gardener { Profile }
+import ./job { Job }
 import ./roles { Role }
 import ./state { State }
 
@@ -21,3 +22,14 @@ pub fn member(user: User) -> Member {
 }
 
 pub fn own_profile(db: State, me: Member) -> Profile? { db.gardeners.get(me.id)?.profile }
+
+// ## Jobs
+
+pub fn own_jobs(db: State, me: Member) -> List<(Text, Job)> {
+  db.jobs.all_with_key(it => it.owner, me.id).to_list()
+}
+
+pub fn job_to_change(db: State, me: Member, id: Str) -> Job {
+  if db.jobs.get(id) is some(job) and job.owner_id == me.id { return job }
+  fail calls.not_found("That job isn't on your list.")
+}

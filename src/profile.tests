@@ -6,6 +6,13 @@ import ./samples { seated, standing }
 
 with scenarios
 
+// Returns a member who has filled in their profile.
+pub fn gardener(name: Str, profile: Profile) -> TestClient {
+  member = admitted(name)
+  set_profile(member, profile)
+  member
+}
+
 pub fn set_profile(member: TestClient, profile: Profile) {
   _ = member.send(Server.profile.save(Edit.of(member.send(Server.profile.mine()), some(profile))))
 }
@@ -37,8 +44,7 @@ test "a starting point fills in both heights" with test_tabs {
 
 test "a reach that's upside down or too high is explained" with test_tabs {
   play(() => {
-    ann = admitted("ann")
-    set_profile(ann, seated)
+    ann = gardener("ann", seated)
     tab = ann.open_tab("/profile")
     tab.type("Lowest", "140")
     tab.click("Save profile")
@@ -52,8 +58,7 @@ test "a reach that's upside down or too high is explained" with test_tabs {
 
 test "a profile isn't overwritten from a screen that's out of date, or erased" {
   play(() => {
-    ann = admitted("ann")
-    set_profile(ann, seated)
+    ann = gardener("ann", seated)
     expect ann.send(Server.profile.save(Edit.of(none, some(standing)))) fails e
       and e.code == "changed_elsewhere"
     expect ann.send(Server.profile.save(Edit.of(some(seated), none))) fails e and e.kind is :invalid

@@ -4,6 +4,7 @@ import server/members
 import server/saved_state
 import server/store
 import ./gardener { Gardener, UserName }
+import ./job { Job, JobIndexes }
 import ./roles { Role }
 
 // access.stet says who may see these rows.
@@ -12,6 +13,7 @@ pub type State {
   pub names: store.Table<Text, UserName> = store.Table(),
   pub gardeners: store.Table<Text, Gardener> = store.Table(),  // by user id
   pub suspensions: store.Table<Text, Moment> = store.Table(),  // when it began, by user id
+  pub jobs: store.Table<Text, Job, store.InMemory, JobIndexes> = store.Table(),
 }
 
 pub State is store.Tables
@@ -34,7 +36,7 @@ pub State is saved_state.Stored {
 
   // This runs after every change. If a rule is broken, nothing is saved.
   fn rules(before: State, after: State, edit tx: saved_state.Tx) {
-    State { names, gardeners, suspensions } = after
+    State { names, gardeners, suspensions, jobs } = after
     is_member = tx.role >= Role.member.rank()
     is_organizer = tx.role >= Role.organizer.rank()
 
@@ -51,5 +53,15 @@ pub State is saved_state.Stored {
     kept_own_profile =
       tx.keeps_rule("only a member has a profile, and only they can change it", only_own_profile)
     proved require kept_own_profile
+
+    only_own_jobs = jobs.all_old_rows(before.jobs, job => job.owner_id == tx.user_id)
+      and jobs.all_new_values(
+        before.jobs,
+        job => job.owner_id,
+        id => id == tx.user_id and is_member,
+      )
+    kept_own_jobs =
+      tx.keeps_rule("only a member has jobs, and only they can change them", only_own_jobs)
+    proved require kept_own_jobs
   }
 }

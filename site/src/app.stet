@@ -5,6 +5,7 @@ import icons { Icon }
 import site
 import ./layout { Shell, VisitorLayout }
 import ./account_screen
+import ./jobs_screen
 import ./people_screen
 import ./profile_screen
 import ./reset_screens

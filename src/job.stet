@@ -1,0 +1,21 @@
+// What's saved about a job.
+import server/store
+import ../share/minutes { Minutes }
+import ../share/reach { Height }
+
+pub type Title = Text
+  where not it.is_blank() and it.char_count() <= 80, "Say what needs doing, in up to 80 characters."
+
+pub type Notes = Text where it.char_count() <= 500, "Keep the notes to 500 characters."
+
+// What a helper goes by when they agree to a job.
+pub data Details { title: Title, height: Height, minutes: Minutes, notes: Notes = "" }
+
+// A job that isn't posted is only on its owner's own list.
+pub data Job { owner_id: Text, details: Details, is_posted: Bool }
+
+pub data JobIndexes { owner: store.Index<Text> }
+
+pub JobIndexes is store.Indexes<Text, Job> {
+  fn add_keys(edit self, _id: Text, job: Job) { @owner.add(job.owner_id) }
+}

@@ -1,0 +1,86 @@
+import test_tabs { css }
+import server/scenarios { TestClient, kill, start, wait }
+import ./main { play }
+import ./profile { gardener }
+import ./samples { seated, standing }
+
+with scenarios
+
+// Posts a job, and returns its id.
+pub fn post(owner: TestClient, title: Str, height: Int, minutes: Int) -> Text {
+  owner.send(Server.jobs.add(Details { title, height, minutes }, true))
+}
+
+pub fn own_job(owner: TestClient, id: Str) -> OwnJob {
+  owner.send(Server.jobs.mine()).first_where(job => job.id == id) else panic("it isn't listed")
+}
+
+test "a member adds a job, takes it down, edits it and removes it" with test_tabs {
+  play(() => {
+    ann = gardener("ann", seated)
+    tab = ann.open_tab("/jobs")
+    expect tab.count(css(".empty")) == 1
+    tab.click("Add a job")
+    tab.click("Tie up vines")
+    tab.type("Length", "75")
+    tab.click("Add job")
+    expect tab.texts(css(".job .facts")) == ["190 cm high · 1 h 15 min"]
+    expect ann.send(Server.jobs.mine())[0].stage is :posted
+
+    tab.click("Posted for help: Tie up vines")
+    expect ann.send(Server.jobs.mine())[0].stage is :kept
+
+    tab.click("Change Tie up vines")
+    tab.click("Edit…")
+    tab.type("Notes for the helper", "The twine is in the shed.")
+    tab.click("Save job")
+    expect tab.texts(css(".job .notes")) == ["The twine is in the shed."]
+
+    tab.click("Change Tie up vines")
+    tab.click("Remove…")
+    tab.click("Remove")
+    expect ann.send(Server.jobs.mine()).is_empty()
+  })
+}
+
+test "a job that's too long is explained, and one can be added without posting it" with test_tabs {
+  play(() => {
+    ann = gardener("ann", seated)
+    tab = ann.open_tab("/jobs")
+    tab.click("Add a job")
+    tab.click("Weed a border")
+    tab.type("Length", "241")
+    tab.click("Post it for help")
+    tab.click("Add job")
+    expect tab.is_visible("Enter from 5 to 240 minutes. Split a longer job into parts.")
+    tab.type("Length", "240")
+    tab.click("Add job")
+    expect ann.send(Server.jobs.mine()).map(job => job.stage) == [Stage.kept]
+  })
+}
+
+test "a job is added once, whatever the network does, and outlasts a restart" with test_tabs {
+  play(() => {
+    ann = gardener("ann", seated)
+    tab = ann.open_tab("/jobs")
+    tab.click("Add a job")
+    tab.click("Tie up vines")
+    tab.set_network(each(:lost_request(1), :lost_reply(1)))
+    tab.click("Add job")
+    wait(45s)
+    kill()
+    start([])
+    expect ann.send(Server.jobs.mine()).size == 1
+  })
+}
+
+test "nobody can edit, post or remove someone else's job" {
+  play(() => {
+    (ann, bo) = (gardener("ann", seated), gardener("bo", standing))
+    vines = own_job(ann, post(ann, "Vines", 190, 30))
+    unchanged = Edit.of(vines.details, vines.details)
+    expect bo.send(Server.jobs.change(vines.id, unchanged)) fails e and e.kind is :not_found
+    expect bo.send(Server.jobs.set_posted(vines.id, false)) fails e and e.kind is :not_found
+    expect bo.send(Server.jobs.remove(Seen.of(vines))) fails e and e.kind is :not_found
+  })
+}
