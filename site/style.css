@@ -26,4 +26,20 @@ fieldset[name=code] { display: contents }
 
 .job-text { display: grid; flex: 1; min-width: 0; gap: 0.1rem; overflow-wrap: anywhere }
 .job-text small { color: var(--muted-foreground) }
+.job-text .beyond { color: var(--hands); font-weight: 600 }
 .job-text .notes { font-style: italic; white-space: pre-line }
+
+/* Green is for work that you do, and terracotta for work that someone else does for you. */
+.mine { --hands: light-dark(#2f6b2a, #93cf85); --petal: light-dark(#f0c64a, #b8932c) }
+.theirs { --hands: light-dark(#a8451f, #f2a583); --petal: light-dark(#f3b39a, #a55636) }
+
+/* A screen's main column, with a drawing beside it. */
+.beside { display: grid; gap: 2rem; align-items: start }
+.beside > * { min-width: 0; max-width: none }
+.beside figure { display: grid; gap: 0.5rem; margin: 0 }
+.beside figcaption { color: var(--muted-foreground); font-size: 0.9rem; text-align: center }
+
+@media (min-width: 56rem) {
+  .beside { grid-template-columns: 1fr 23rem; gap: 3rem }
+  .beside > figure { position: sticky; top: 5.5rem }
+}

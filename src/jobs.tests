@@ -84,3 +84,21 @@ test "nobody can edit, post or remove someone else's job" {
     expect bo.send(Server.jobs.remove(Seen.of(vines))) fails e and e.kind is :not_found
   })
 }
+
+test "jobs are listed and drawn from the highest down, against their owner's reach" with test_tabs {
+  play(() => {
+    ann = gardener("ann", seated)
+    _ = (post(ann, "Pots", 130, 20), post(ann, "Weeds", 10, 60), post(ann, "Vines", 190, 30))
+    tab = ann.open_tab("/jobs")
+    expect tab.texts(css(".job strong")) == ["Vines", "Pots", "Weeds"]
+    expect tab.texts(css(".job:has(.beyond) .pin")) == ["1", "3"]
+    expect tab.attribute(css(".wall"), "aria-label")
+      == "Your reach: 40–130 cm. Job 1 is at 190 cm. Job 2 is at 130 cm. Job 3 is at 10 cm."
+
+    // The ground is at 320, and the drawing's units are centimeters.
+    expect tab.attribute(css(".band"), "y") == "190"
+      and tab.attribute(css(".band"), "height") == "90"
+    expect tab.attribute(css(".flower.mine .heart"), "cy") == "190"
+    expect tab.texts(css(".flower.theirs text")) == ["1", "3"]
+  })
+}

@@ -34,11 +34,12 @@ test "a gardener enters their reach and access, and has to answer both questions
   })
 }
 
-test "a starting point fills in both heights" with test_tabs {
+test "a starting point fills in both heights, and the drawing follows" with test_tabs {
   play(() => {
     tab = admitted("ann").open_tab("/profile")
     tab.click("Standing, no bending")
     expect (tab.value("Lowest"), tab.value("Highest")) == ("80", "200")
+    expect tab.attribute(css(".wall"), "aria-label") == "Your reach: 80–200 cm."
   })
 }
 

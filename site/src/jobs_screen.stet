@@ -3,13 +3,18 @@ import calls
 import icons { Icon }
 import widgets/dialog
 import widgets/menus
-import ../../src/jobs { OwnJob, Stage }
+import ../../share/reach { Reach }
+import ../../src/jobs { OwnJob }
 import ./job_forms { EditJobDialog, NewJobDialog }
 import ./job_text { JobText }
 import ./layout { Shell }
+import ./wall { Flower, Lane, Pin, Wall }
+import ../../src/profile
 
 view JobsScreen() at "/jobs" in Shell {
   live my_jobs = await Server.jobs.mine()
+  live profile = await Server.profile.mine()
+  live flowers = flowers_for(@my_jobs, @profile?.reach)
   var is_adding = false
 
   <title>"Your jobs"</title>
@@ -22,16 +27,35 @@ view JobsScreen() at "/jobs" in Shell {
       <Icon name={icons.plus}/>"Add a job"
     </button>
   </header>
-  if @my_jobs.is_empty() {
-    <p class="empty">"What's too high, too low or just too much? Add your first job."</p>
-  }
-  <ul class="list">
-    for job in @my_jobs { <JobRow job={job}/> }
-  </ul>
+  <div class="beside">
+    if @my_jobs.is_empty() {
+      <p class="empty">"What's too high, too low or just too much? Add your first job."</p>
+    } else {
+      <ul class="list">
+        for i, job in @my_jobs { <JobRow job={job} flower={@flowers[i]}/> }
+      </ul>
+    }
+    <figure>
+      <Wall
+        lanes={[
+          Lane { hands: :mine, label: "Your reach", reach: @profile?.reach, flowers: @flowers },
+        ]}
+      />
+      <figcaption>"Jobs outside your reach come first when we look for a trade."</figcaption>
+    </figure>
+  </div>
   if @is_adding { <NewJobDialog on.close={@is_adding = false}/> }
 }
 
-view JobRow(job: OwnJob) {
+fn flowers_for(own_jobs: [OwnJob], reach: Reach?) -> List<Flower> {
+  List.filled_by(own_jobs.size, i => {
+    height = own_jobs[i].details.height
+    is_beyond = reach is some(stated) and not stated.covers(height)
+    Flower { number: i + 1, height, hands: if is_beyond { :theirs } else { :mine } }
+  })
+}
+
+view JobRow(job: OwnJob, flower: Flower) {
   live title = job.details.title
   live decision = calls.deciding_on(job)
   live is_posted = Server.jobs.set_posted.pending_for(job.id)?.is_posted else (job.stage is :posted)
@@ -46,7 +70,10 @@ view JobRow(job: OwnJob) {
   }
 
   <li class="job">
-    <JobText details={job.details}/>
+    <Pin number={flower.number} hands={flower.hands}/>
+    <JobText details={job.details}>
+      if flower.hands is :theirs { <small class="beyond theirs">"Outside your reach"</small> }
+    </JobText>
     <label>
       <input
         type="checkbox"

@@ -4,6 +4,7 @@ import widgets/toasts
 import ../../share/reach { Height, Reach }
 import ../../src/profile
 import ./layout { Field, NumberField, Shell }
+import ./wall { Lane, Wall }
 
 // These only fill in the fields, since everyone's reach is their own.
 table Posture | label: Str              | low: Height | high: Height {
@@ -24,44 +25,52 @@ view ProfileScreen() at "/profile" in Shell {
       <p>"You'll only be offered jobs that fit what you say here."</p>
     </hgroup>
   </header>
-  <form
-    class="card"
-    edits={edit @draft}
-    key={1}
-    on.submit={
-      await Server.profile.save(form)
-      toasts.show("Your profile is saved.", kind: :success)
-    }
-  >
-    <ReachFields reach={edit @draft.reach}/>
-    <fieldset>
-      <legend>"In other people's gardens"</legend>
-      <Choice name="mobility" value="needs_step_free" checked={edit @draft.mobility}>
-        "I need step-free access"
-      </Choice>
-      <Choice name="mobility" value="manages_steps" checked={edit @draft.mobility}>
-        "I can manage steps"
-      </Choice>
-    </fieldset>
-    <fieldset>
-      <legend>"From the street to your own plants"</legend>
-      <Choice name="entrance" value="step_free" checked={edit @draft.entrance}>
-        "My garden or patio is step-free"
-      </Choice>
-      <Choice name="entrance" value="has_steps" checked={edit @draft.entrance}>
-        "There's at least one step"
-      </Choice>
-    </fieldset>
-    <Field label="Neighborhood" placeholder="Optional" value={edit @draft.neighborhood}/>
-    <label>
-      "A few words for possible partners"
-      <textarea
-        placeholder="What do you grow, and when are you free?"
-        value={edit @draft.introduction}
-      ></textarea>
-    </label>
-    <footer><button class="primary">"Save profile"</button></footer>
-  </form>
+  <div class="beside">
+    <form
+      class="card"
+      edits={edit @draft}
+      key={1}
+      on.submit={
+        await Server.profile.save(form)
+        toasts.show("Your profile is saved.", kind: :success)
+      }
+    >
+      <ReachFields reach={edit @draft.reach}/>
+      <fieldset>
+        <legend>"In other people's gardens"</legend>
+        <Choice name="mobility" value="needs_step_free" checked={edit @draft.mobility}>
+          "I need step-free access"
+        </Choice>
+        <Choice name="mobility" value="manages_steps" checked={edit @draft.mobility}>
+          "I can manage steps"
+        </Choice>
+      </fieldset>
+      <fieldset>
+        <legend>"From the street to your own plants"</legend>
+        <Choice name="entrance" value="step_free" checked={edit @draft.entrance}>
+          "My garden or patio is step-free"
+        </Choice>
+        <Choice name="entrance" value="has_steps" checked={edit @draft.entrance}>
+          "There's at least one step"
+        </Choice>
+      </fieldset>
+      <Field label="Neighborhood" placeholder="Optional" value={edit @draft.neighborhood}/>
+      <label>
+        "A few words for possible partners"
+        <textarea
+          placeholder="What do you grow, and when are you free?"
+          value={edit @draft.introduction}
+        ></textarea>
+      </label>
+      <footer><button class="primary">"Save profile"</button></footer>
+    </form>
+    <figure>
+      <Wall lanes={[Lane { hands: :mine, label: "Your reach", reach: @draft.reach.value() }]}/>
+      <figcaption>
+        "Think of where your hands are comfortable for half an hour, and not of your furthest stretch."
+      </figcaption>
+    </figure>
+  </div>
 }
 
 view ReachFields(edit reach: Draft<Reach>) {
