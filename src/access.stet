@@ -23,7 +23,23 @@ pub fn member(user: User) -> Member {
 
 pub fn own_profile(db: State, me: Member) -> Profile? { db.gardeners.get(me.id)?.profile }
 
+// The other gardeners in the club, by id.
+pub fn neighbors(db: State, me: Member) -> List<(Text, Profile)> {
+  ids = db.gardeners.all().keys()
+  ids.filter_map(id => find_neighbor(db, me, id).map(profile => (id, profile)))
+}
+
+pub fn neighbor(db: State, me: Member, id: Str) -> Profile {
+  find_neighbor(db, me, id)
+    else fail calls.not_found("That gardener isn't available to trade with.")
+}
+
+fn find_neighbor(db: State, me: Member, id: Str) -> Profile? {
+  if id == me.id or db.suspensions.has(id) { none } else { db.gardeners.get(id)?.profile }
+}
+
 // ## Jobs
+// Someone else's jobs only come from `fit.open_tasks`.
 
 pub fn own_jobs(db: State, me: Member) -> List<(Text, Job)> {
   db.jobs.all_with_key(it => it.owner, me.id).to_list()

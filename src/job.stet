@@ -19,3 +19,8 @@ pub data JobIndexes { owner: store.Index<Text> }
 pub JobIndexes is store.Indexes<Text, Job> {
   fn add_keys(edit self, _id: Text, job: Job) { @owner.add(job.owner_id) }
 }
+
+// A job as it was described when it was offered.
+pub data Task { key job_id: Text, details: Details }
+
+pub fn total_minutes(tasks: [Task]) -> Int { tasks.sum(task => Int(task.details.minutes)) }

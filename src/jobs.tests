@@ -1,7 +1,7 @@
 import test_tabs { css }
 import server/scenarios { TestClient, kill, start, wait }
 import ./main { play }
-import ./profile { gardener }
+import ./profile { enrolled }
 import ./samples { seated, standing }
 
 with scenarios
@@ -17,7 +17,7 @@ pub fn own_job(owner: TestClient, id: Str) -> OwnJob {
 
 test "a member adds a job, takes it down, edits it and removes it" with test_tabs {
   play(() => {
-    ann = gardener("ann", seated)
+    ann = enrolled("ann", seated)
     tab = ann.open_tab("/jobs")
     expect tab.count(css(".empty")) == 1
     tab.click("Add a job")
@@ -45,7 +45,7 @@ test "a member adds a job, takes it down, edits it and removes it" with test_tab
 
 test "a job that's too long is explained, and one can be added without posting it" with test_tabs {
   play(() => {
-    ann = gardener("ann", seated)
+    ann = enrolled("ann", seated)
     tab = ann.open_tab("/jobs")
     tab.click("Add a job")
     tab.click("Weed a border")
@@ -61,7 +61,7 @@ test "a job that's too long is explained, and one can be added without posting i
 
 test "a job is added once, whatever the network does, and outlasts a restart" with test_tabs {
   play(() => {
-    ann = gardener("ann", seated)
+    ann = enrolled("ann", seated)
     tab = ann.open_tab("/jobs")
     tab.click("Add a job")
     tab.click("Tie up vines")
@@ -76,7 +76,7 @@ test "a job is added once, whatever the network does, and outlasts a restart" wi
 
 test "nobody can edit, post or remove someone else's job" {
   play(() => {
-    (ann, bo) = (gardener("ann", seated), gardener("bo", standing))
+    (ann, bo) = (enrolled("ann", seated), enrolled("bo", standing))
     vines = own_job(ann, post(ann, "Vines", 190, 30))
     unchanged = Edit.of(vines.details, vines.details)
     expect bo.send(Server.jobs.change(vines.id, unchanged)) fails e and e.kind is :not_found
@@ -87,7 +87,7 @@ test "nobody can edit, post or remove someone else's job" {
 
 test "jobs are listed and drawn from the highest down, against their owner's reach" with test_tabs {
   play(() => {
-    ann = gardener("ann", seated)
+    ann = enrolled("ann", seated)
     _ = (post(ann, "Pots", 130, 20), post(ann, "Weeds", 10, 60), post(ann, "Vines", 190, 30))
     tab = ann.open_tab("/jobs")
     expect tab.texts(css(".job strong")) == ["Vines", "Pots", "Weeds"]

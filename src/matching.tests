@@ -65,3 +65,7 @@ test "the plan is as good as the best of all the even trades" (
     expect merits.is_empty()
   }
 }
+
+test "both people are suggested the same trade" (first: FewCandidates, second: FewCandidates) {
+  expect chosen(first, second) == chosen(second, first).map(((a, b)) => (b, a))
+}

@@ -7,7 +7,7 @@ import ./samples { seated, standing }
 with scenarios
 
 // Returns a member who has filled in their profile.
-pub fn gardener(name: Str, profile: Profile) -> TestClient {
+pub fn enrolled(name: Str, profile: Profile) -> TestClient {
   member = admitted(name)
   set_profile(member, profile)
   member
@@ -45,7 +45,7 @@ test "a starting point fills in both heights, and the drawing follows" with test
 
 test "a reach that's upside down or too high is explained" with test_tabs {
   play(() => {
-    ann = gardener("ann", seated)
+    ann = enrolled("ann", seated)
     tab = ann.open_tab("/profile")
     tab.type("Lowest", "140")
     tab.click("Save profile")
@@ -59,7 +59,7 @@ test "a reach that's upside down or too high is explained" with test_tabs {
 
 test "a profile isn't overwritten from a screen that's out of date, or erased" {
   play(() => {
-    ann = gardener("ann", seated)
+    ann = enrolled("ann", seated)
     expect ann.send(Server.profile.save(Edit.of(none, some(standing)))) fails e
       and e.code == "changed_elsewhere"
     expect ann.send(Server.profile.save(Edit.of(some(seated), none))) fails e and e.kind is :invalid

@@ -4,6 +4,7 @@ import server/http
 import ./account
 import ./account_mail
 import ./jobs
+import ./partners
 import ./people
 import ./profile
 import ./reset
@@ -20,6 +21,7 @@ pub fn config() -> http.Config {
 pub fn add(edit router: backend.Router) {
   account.add_routes(edit router)
   jobs.add_routes(edit router)
+  partners.add_routes(edit router)
   people.add_routes(edit router)
   profile.add_routes(edit router)
   reset.add_routes(edit router)

@@ -1,0 +1,61 @@
+import server/scenarios { TestClient }
+import ./account { signed_in }
+import ./gardener { Profile }
+import ./jobs { post }
+import ./main { play }
+import ./people { admitted, id_of }
+import ./profile { enrolled }
+import ./samples { seated, standing }
+
+with scenarios
+
+fn titles(tasks: [Task]) -> List<Text> { tasks.map(task => task.details.title) }
+
+pub fn partner_of(member: TestClient, other: TestClient) -> Partner {
+  member.send(Server.partners.one(id_of(other)))
+}
+
+test "nobody is offered a job outside their reach, or one that isn't posted" {
+  play(() => {
+    (ann, bo) = (enrolled("ann", seated), enrolled("bo", standing))
+    for height in [39, 40, 130, 131] { _ = post(bo, "At {height}", height, 30) }
+    bo.send(Server.jobs.set_posted(post(bo, "Private", 80, 30), false))
+    _ = (post(ann, "Vines", 190, 30), post(ann, "Weeds", 10, 30))
+
+    found = partner_of(ann, bo).possible
+    expect titles(found.mine) == ["At 130", "At 40"] and titles(found.theirs) == ["Vines"]
+  })
+}
+
+test "steps keep out only those who need step-free access" {
+  play(() => {
+    (ann, bo) = (enrolled("ann", seated), enrolled("bo", standing))
+    cy = enrolled("cy", Profile { ..standing, entrance: :has_steps })
+    _ = (post(cy, "Pots", 110, 30), post(ann, "Vines", 190, 30))
+
+    expect partner_of(ann, cy).possible.mine.is_empty() and partner_of(ann, cy).suggested is none
+    expect titles(partner_of(cy, ann).possible.mine) == ["Vines"]
+    expect partner_of(cy, ann).possible.theirs.is_empty()
+    expect titles(partner_of(bo, cy).possible.mine) == ["Pots"]
+  })
+}
+
+test "partners are listed by how much they'd do that you can't, without those who are suspended" {
+  play(() => {
+    ann = enrolled("ann", seated)
+    _ = (post(ann, "Vines", 190, 30), post(ann, "Baskets", 210, 60), post(ann, "Pots", 110, 120))
+    for (name, minutes) in [
+      ("one-way", 0), ("pots", 120), ("vines", 30), ("baskets", 60), ("gone", 90),
+    ] {
+      other = enrolled(name, standing)
+      if minutes > 0 { _ = post(other, "Seedlings", 80, minutes) }
+      if name == "gone" { signed_in("admin").send(Server.people.suspend(id_of(other))) }
+    }
+
+    _ = enrolled("no-use", Profile { ..standing, reach: Reach { low: 0, high: 20 } })
+    names = ann.send(Server.partners.list()).map(found => found.neighbor.name)
+    expect names == ["baskets", "vines", "pots", "one-way"]
+    expect admitted("new").send(Server.partners.list()).is_empty()
+    expect ann.send(Server.partners.one(id_of(ann))) fails e and e.kind is :not_found
+  })
+}
