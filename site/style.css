@@ -43,3 +43,13 @@ fieldset[name=code] { display: contents }
   .beside { grid-template-columns: 1fr 23rem; gap: 3rem }
   .beside > figure { position: sticky; top: 5.5rem }
 }
+
+.cards { display: grid; grid-template-columns: repeat(auto-fill, minmax(min(100%, 25rem), 1fr)); gap: 1.25rem }
+.cards:empty { display: none }
+.cards > .card { display: flex; flex-direction: column; gap: 0.75rem }
+.cards > .card > .button { align-self: end; margin-top: auto }
+
+.first-steps { display: grid; grid-template-columns: repeat(auto-fit, minmax(15rem, 1fr)); gap: 1.25rem; padding: 0 }
+.first-steps > li { --gap: 0.6rem; margin: 0; align-content: start; justify-content: start }
+
+.job label { flex: none }

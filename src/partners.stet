@@ -91,8 +91,9 @@ fn candidates(tasks: [Task], owners_reach: Reach) -> List<Candidate> {
 }
 
 // A trade comes sooner the more it does for me that I can't reach, and then the longer it is.
-fn rank(found: Partner, my_reach: Reach) -> (Int, Int) {
-  for_me = found.suggested?.theirs else return (1, 0)
+fn rank(found: Partner, my_reach: Reach) -> (Int, Int, Text) {
+  name = found.neighbor.name
+  for_me = found.suggested?.theirs else return (1, 0, name)
   beyond_me = for_me.filter(task => not my_reach.covers(task.details.height))
-  (-job.total_minutes(beyond_me), -job.total_minutes(for_me))
+  (-job.total_minutes(beyond_me), -job.total_minutes(for_me), name)
 }

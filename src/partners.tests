@@ -1,10 +1,11 @@
+import test_tabs { css }
 import server/scenarios { TestClient }
 import ./account { signed_in }
 import ./gardener { Profile }
 import ./jobs { post }
 import ./main { play }
 import ./people { admitted, id_of }
-import ./profile { enrolled }
+import ./profile { enrolled, set_profile }
 import ./samples { seated, standing }
 
 with scenarios
@@ -57,5 +58,48 @@ test "partners are listed by how much they'd do that you can't, without those wh
     expect names == ["baskets", "vines", "pots", "one-way"]
     expect admitted("new").send(Server.partners.list()).is_empty()
     expect ann.send(Server.partners.one(id_of(ann))) fails e and e.kind is :not_found
+  })
+}
+
+// ## Through the page
+
+test "a new member is led to their profile, and then to their jobs" with test_tabs {
+  play(() => {
+    ann = admitted("ann")
+    expect ann.open_tab("/").is_visible("Fill in your profile")
+    set_profile(ann, seated)
+    expect ann.open_tab("/").is_visible("Post a job")
+    _ = post(ann, "Vines", 190, 30)
+    expect ann.open_tab("/").has_text(css(".empty"), "There's no even trade yet.")
+  })
+}
+
+test "the first screen shows each side of a trade, and why others aren't a match" with test_tabs {
+  play(() => {
+    (ann, bo) = (enrolled("ann", seated), enrolled("bo", standing))
+    _ = (post(ann, "Vines", 190, 65), post(ann, "Weeds", 10, 30))
+    _ = (post(bo, "Pots", 80, 20), post(bo, "Bed", 50, 40), post(bo, "Hedge", 90, 200))
+    _ = enrolled("cy", standing)
+    _ = post(enrolled("di", standing), "Trays", 80, 10)
+    _ = post(
+      enrolled("ed", Profile { ..standing, reach: Reach { low: 60, high: 90 } }),
+      "Bulbs",
+      40,
+      10,
+    )
+
+    tab = ann.open_tab("/")
+    expect tab.texts(css(".suggestion h3")) == ["bo"]
+    expect tab.texts(css(".suggestion .neighbor small")) == ["Orchard Hill · Works at 100–220 cm"]
+    expect tab.texts(css(".mine .task-lines span")) == ["Pots", "Bed"]
+    expect tab.texts(css(".theirs .task-lines small")) == ["190 cm · 1 h 5 min"]
+    expect tab.texts(css(".side-heading span"))
+      == ["You do for bo", "1 h", "bo does for you", "1 h 5 min"]
+    expect tab.texts(css(".near-misses strong")) == ["cy", "di", "ed"]
+    expect tab.texts(css(".near-misses small")) == [
+      "They could do 1 of your jobs, but have none open that you can do.",
+      "You could help each other, but the lengths don't come out even. Try splitting a job.",
+      "You could do 1 of their jobs, but have none open that they can do. They work at 60–90 cm.",
+    ]
   })
 }

@@ -3,9 +3,10 @@
 import calls { CallError }
 import icons { Icon }
 import site
-import ./layout { Shell, VisitorLayout }
+import ./layout { VisitorLayout }
 import ./account_screen
 import ./jobs_screen
+import ./partners_screen
 import ./people_screen
 import ./profile_screen
 import ./reset_screens
@@ -27,8 +28,6 @@ view ErrorPage(error: CallError) at else in VisitorLayout {
     <a href="/">"Go to the first screen"</a>
   }
 }
-
-view Home() at "/" in Shell { <a href="/profile">"Fill in your profile"</a> }
 
 view Waiting() {
   // The screen that they asked for takes this one's place as soon as they're admitted.

@@ -37,6 +37,7 @@ pub view Shell(children: view()) in Layout {
     <header>
       <a class="brand" href="/"><Icon name={icons.sprout}/>"High Jobs, Low Jobs"</a>
       <nav aria-label="Main">
+        <NavLink section="" href="/"><Icon name={icons.heart_handshake}/>"Partners"</NavLink>
         <NavLink section="jobs" href="/jobs"><Icon name={icons.shovel}/>"My jobs"</NavLink>
         <NavLink section="profile" href="/profile"><Icon name={icons.ruler}/>"Profile"</NavLink>
         if @me.role is :organizer {

@@ -1,0 +1,112 @@
+// The first screen, which suggests a trade with each possible partner.
+import avatar { Avatar }
+import icons { Icon }
+import ../../src/jobs
+import ../../src/partners { Exchange, Partner }
+import ../../src/profile
+import ./exchange { ExchangeSummary, NeighborHeading }
+import ./layout { Shell }
+
+view PartnersScreen() at "/" in Shell {
+  live found = await Server.partners.list()
+  live my_profile = await Server.profile.mine()
+  live my_jobs = await Server.jobs.mine()
+  live near_misses = @found.filter(partner => partner.suggested is none)
+
+  <title>"Partners"</title>
+  <header>
+    <hgroup>
+      <h1>"Help that goes both ways"</h1>
+      <p>"Each of these trades is even, and has only jobs that you can reach and get to."</p>
+    </hgroup>
+  </header>
+  if @my_profile is none or not @my_jobs.any(job => job.stage is :posted) {
+    <FirstSteps has_profile={@my_profile is not none}/>
+  } else if @near_misses.size == @found.size {
+    <p class="empty">
+      "There's no even trade yet. Posting a few more jobs, of different lengths, gives you more chances."
+    </p>
+  }
+  <div class="cards">
+    for partner in @found key partner.neighbor.id {
+      if partner.suggested is some(suggested) {
+        <SuggestionCard partner={partner} suggested={suggested}/>
+      }
+    }
+  </div>
+  if not @near_misses.is_empty() {
+    <section>
+      <h2>"Nearly a match"</h2>
+      <ul class="list near-misses">
+        for partner in @near_misses key partner.neighbor.id { <NearMiss partner={partner}/> }
+      </ul>
+    </section>
+  }
+}
+
+view FirstSteps(has_profile: Bool) {
+  <ol class="first-steps">
+    <li class="card stack">
+      <Icon name={if has_profile { icons.circle_check } else { icons.ruler }} class="emblem"/>
+      <h2>"Say what you can reach"</h2>
+      <p class="muted">"The heights that suit you, and whether steps are a problem."</p>
+      if not has_profile {
+        <a class="button primary" href="/profile">"Fill in your profile"</a>
+      }
+    </li>
+    <li class="card stack">
+      <Icon name={icons.shovel} class="emblem"/>
+      <h2>"Post a job or two"</h2>
+      <p class="muted">"Whatever is too high, too low or just too much for you."</p>
+      if has_profile { <a class="button primary" href="/jobs">"Post a job"</a> }
+    </li>
+    <li class="card stack">
+      <Icon name={icons.handshake} class="emblem"/>
+      <h2>"Trade evenly"</h2>
+      <p class="muted">"We'll find people who can do your jobs, and who need what you do well."</p>
+    </li>
+  </ol>
+}
+
+view SuggestionCard(partner: Partner, suggested: Exchange) {
+  live neighbor = partner.neighbor
+
+  <article class="card suggestion">
+    <NeighborHeading neighbor={@neighbor}/>
+    <ExchangeSummary exchange={suggested} name={@neighbor.name}/>
+    <a
+      class="button"
+      href="/partners/{@neighbor.id}"
+      aria-label="Look at the trade with {@neighbor.name}"
+    >
+      "Look at this trade"<Icon name={icons.arrow_right}/>
+    </a>
+  </article>
+}
+
+view NearMiss(partner: Partner) {
+  <li>
+    <Avatar name={partner.neighbor.name}/>
+    <div><strong>{partner.neighbor.name}</strong><small>{what_is_missing(partner)}</small></div>
+    if not partner.possible.mine.is_empty() {
+      <a
+        class="button ghost"
+        href="/partners/{partner.neighbor.id}"
+        aria-label="See {partner.neighbor.name}'s jobs"
+      >
+        "See their jobs"
+      </a>
+    }
+  </li>
+}
+
+fn what_is_missing(partner: Partner) -> Text {
+  Exchange { mine, theirs } = partner.possible
+  if mine.is_empty() {
+    "They could do {theirs.size} of your jobs, but have none open that you can do."
+  } else if theirs.is_empty() {
+    "You could do {mine.size} of their jobs, but have none open that they can do. They work at {partner.neighbor.reach.describe()}."
+  } else {
+    "You could help each other, but the lengths don't come out even. Try splitting a job."
+  }
+}
