@@ -1,5 +1,5 @@
 // Whether a job may be offered to someone. Suggestions, offers and the State's rules all ask here.
-import ./job { Task }
+import ../share/task { Task }
 import ./state { State }
 
 pub type Obstacle = suspension | not_posted | job_changed | out_of_reach | no_way_in

@@ -1,15 +1,6 @@
 // What's saved about a job.
 import server/store
-import ../share/minutes { Minutes }
-import ../share/reach { Height }
-
-pub type Title = Text
-  where not it.is_blank() and it.char_count() <= 80, "Say what needs doing, in up to 80 characters."
-
-pub type Notes = Text where it.char_count() <= 500, "Keep the notes to 500 characters."
-
-// What a helper goes by when they agree to a job.
-pub data Details { title: Title, height: Height, minutes: Minutes, notes: Notes = "" }
+import ../share/task { Details }
 
 // A job that isn't posted is only on its owner's own list.
 pub data Job { owner_id: Text, details: Details, is_posted: Bool }
@@ -19,8 +10,3 @@ pub data JobIndexes { owner: store.Index<Text> }
 pub JobIndexes is store.Indexes<Text, Job> {
   fn add_keys(edit self, _id: Text, job: Job) { @owner.add(job.owner_id) }
 }
-
-// A job as it was described when it was offered.
-pub data Task { key job_id: Text, details: Details }
-
-pub fn total_minutes(tasks: [Task]) -> Int { tasks.sum(task => Int(task.details.minutes)) }

@@ -1,11 +1,10 @@
 // A member's own jobs.
 import calls { Edit, Seen }
 import server/backend { Tx, User }
+import ../share/task { Details }
 import ./access
 import ./job { Job }
 import ./state { State }
-
-pub type Details = job.Details
 
 pub type Stage = kept | posted
 

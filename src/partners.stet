@@ -2,16 +2,14 @@
 import calls
 import server/backend { User }
 import ../share/reach { Entrance, Reach }
+import ../share/task { Task, total_minutes }
 import ./access
 import ./access { Member }
 import ./account
 import ./fit
 import ./gardener { Profile }
-import ./job
 import ./matching { Candidate }
 import ./state { State }
-
-pub type Task = job.Task
 
 // What any member may know about another.
 pub data Neighbor {
@@ -95,5 +93,5 @@ fn rank(found: Partner, my_reach: Reach) -> (Int, Int, Text) {
   name = found.neighbor.name
   for_me = found.suggested?.theirs else return (1, 0, name)
   beyond_me = for_me.filter(task => not my_reach.covers(task.details.height))
-  (-job.total_minutes(beyond_me), -job.total_minutes(for_me), name)
+  (-total_minutes(beyond_me), -total_minutes(for_me), name)
 }

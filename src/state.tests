@@ -1,6 +1,6 @@
 // These tests break each rule in `State.rules` on purpose. The mutations never do, so nothing else
 // would notice if a rule were weakened or removed.
-import ./job { Details }
+import ../share/task { Details }
 import ./samples { seated }
 
 fn job_of(owner_id: Str, height: Int) -> Job {

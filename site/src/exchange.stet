@@ -2,10 +2,9 @@
 import avatar { Avatar }
 import icons { Icon }
 import ../../share/minutes { duration }
-import ../../src/partners { Exchange, Neighbor, Task }
+import ../../share/task { Task, total_minutes }
+import ../../src/partners { Exchange, Neighbor }
 import ./wall { Hands }
-
-pub fn total_minutes(tasks: [Task]) -> Int { tasks.sum(task => Int(task.details.minutes)) }
 
 pub view NeighborHeading(neighbor: Neighbor) {
   <div class="neighbor">

@@ -3,7 +3,8 @@ import editing { Draft }
 import widgets/dialog
 import ../../share/minutes { Minutes }
 import ../../share/reach { Height }
-import ../../src/jobs { Details, OwnJob }
+import ../../share/task { Details }
+import ../../src/jobs { OwnJob }
 import ./layout { Field, NumberField }
 
 // Common jobs, which save typing and give a feel for the heights.

@@ -1,6 +1,6 @@
 // How a job is written in every list.
 import ../../share/minutes { duration }
-import ../../src/jobs { Details }
+import ../../share/task { Details }
 
 pub view JobText(details: Details, children: view()) {
   <div class="job-text">

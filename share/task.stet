@@ -1,0 +1,16 @@
+// How a job is described. A form shows the message that follows each `where`.
+import ./minutes { Minutes }
+import ./reach { Height }
+
+pub type Title = Text
+  where not it.is_blank() and it.char_count() <= 80, "Say what needs doing, in up to 80 characters."
+
+pub type Notes = Text where it.char_count() <= 500, "Keep the notes to 500 characters."
+
+// What a helper goes by when they agree to a job.
+pub data Details { title: Title, height: Height, minutes: Minutes, notes: Notes = "" }
+
+// A job as it was described when it was offered.
+pub data Task { key job_id: Text, details: Details }
+
+pub fn total_minutes(tasks: [Task]) -> Int { tasks.sum(task => Int(task.details.minutes)) }
