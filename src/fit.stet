@@ -1,6 +1,7 @@
 // Whether a job may be offered to someone. Suggestions, offers and the State's rules all ask here.
 import ../share/task { Task }
 import ./state { State }
+import ./trade { Side, Trade }
 
 pub type Obstacle = suspension | not_posted | job_changed | out_of_reach | no_way_in
 
@@ -34,6 +35,11 @@ pub spec fn is_suitable(db: State, helper_id: Str, owner_id: Str, task: Task) ->
     and db.suspensions.row(owner_id) is none
 }
 
+// Whether the job is in an accepted trade, or was done in one.
+pub fn is_taken(db: State, job_id: Str) -> Bool {
+  db.trades.count_by(it => it.held_job, job_id) > 0
+}
+
 // The owner's jobs that the helper could be offered now, from the highest down.
 pub fn open_tasks(db: State, helper_id: Str, owner_id: Str) -> List<Task> {
   claim every task in result { is_suitable(db, helper_id, owner_id, task) }
@@ -42,5 +48,54 @@ pub fn open_tasks(db: State, helper_id: Str, owner_id: Str) -> List<Task> {
     .all_with_key(it => it.owner, owner_id)
     .map(row => Task { job_id: row.key(), details: row.value().details })
     .sorted_by(task => -task.details.height)
-    .filter(task => obstacle(db, helper_id, owner_id, task) is none)
+    .filter(
+      task => obstacle(db, helper_id, owner_id, task) is none and not is_taken(db, task.job_id)
+    )
+}
+
+// Returns what stops the rest of a trade from being done. Its finished jobs no longer have to fit.
+pub fn trade_obstacle(db: State, trade: Trade) -> Obstacle? {
+  claim (result is none) == is_workable(db, trade)
+
+  (sender, recipient) = (trade.terms.sender, trade.terms.recipient)
+  if side_obstacle(db, sender, recipient.helper_id, trade.done_ids) is some(found) { return found }
+  side_obstacle(db, recipient, sender.helper_id, trade.done_ids)
+}
+
+fn side_obstacle(db: State, side: Side, owner_id: Str, done_ids: [Text]) -> Obstacle? {
+  for task in side.tasks {
+    if done_ids.has(task.job_id) { continue }
+    if obstacle(db, side.helper_id, owner_id, task) is some(found) { return found }
+  }
+
+  none
+}
+
+pub spec fn is_workable(db: State, trade: Trade) -> Bool {
+  (sender, recipient) = (trade.terms.sender, trade.terms.recipient)
+  (every task in sender.tasks {
+    trade.done_ids.has(task.job_id) or is_suitable(db, sender.helper_id, recipient.helper_id, task)
+  })
+    and (every task in recipient.tasks {
+      trade.done_ids.has(task.job_id)
+        or is_suitable(db, recipient.helper_id, sender.helper_id, task)
+    })
+}
+
+// This looks at every open trade, since a change to a profile or a job can spoil one too.
+pub fn all_open_trades_fit(db: State) -> Bool {
+  claim result == has_only_workable_trades(db)
+
+  db.trades
+    .all_with_key(it => it.is_open, true)
+    .values()
+    .all(trade => trade_obstacle(db, trade) is none)
+}
+
+pub spec fn has_only_workable_trades(db: State) -> Bool {
+  every id: Text {
+    if db.trades.row(id) is some(trade) and trade.status is :offered | :agreed {
+      is_workable(db, trade)
+    }
+  }
 }

@@ -3,9 +3,11 @@
 import server/members
 import server/saved_state
 import server/store
+import ./fit
 import ./gardener { Gardener, UserName }
 import ./job { Job, JobIndexes }
 import ./roles { Role }
+import ./trade { Trade, TradeIndexes, may_move }
 
 // access.stet says who may see these rows.
 pub type State {
@@ -14,6 +16,7 @@ pub type State {
   pub gardeners: store.Table<Text, Gardener> = store.Table(),  // by user id
   pub suspensions: store.Table<Text, Moment> = store.Table(),  // when it began, by user id
   pub jobs: store.Table<Text, Job, store.InMemory, JobIndexes> = store.Table(),
+  pub trades: store.Table<Text, Trade, store.InMemory, TradeIndexes> = store.Table(),
 }
 
 pub State is store.Tables
@@ -36,7 +39,7 @@ pub State is saved_state.Stored {
 
   // This runs after every change. If a rule is broken, nothing is saved.
   fn rules(before: State, after: State, edit tx: saved_state.Tx) {
-    State { names, gardeners, suspensions, jobs } = after
+    State { names, gardeners, suspensions, jobs, trades } = after
     is_member = tx.role >= Role.member.rank()
     is_organizer = tx.role >= Role.organizer.rank()
 
@@ -63,5 +66,51 @@ pub State is saved_state.Stored {
     kept_own_jobs =
       tx.keeps_rule("only a member has jobs, and only they can change them", only_own_jobs)
     proved require kept_own_jobs
+
+    taken_jobs_stay = jobs.all_changes(
+      before.jobs,
+      (id, old_job, _) => old_job is none or not fit.is_taken(before, id),
+    )
+    kept_taken_jobs =
+      tx.keeps_rule("a job in an accepted trade can't be changed or removed", taken_jobs_stay)
+    proved require kept_taken_jobs
+
+    begin_as_offers = trades.all_changes(before.trades, (_, old_trade, new_trade) => {
+      if old_trade is not none { return true }
+      offer = new_trade else return true
+      offer.status is :offered
+        and offer.done_ids.is_empty()
+        and offer.terms.balance() is :even
+        and offer.terms.sender.helper_id == tx.user_id
+    })
+
+    kept_offers = tx.keeps_rule("a trade begins as its sender's own, even offer", begin_as_offers)
+    proved require kept_offers
+
+    move_in_order = trades.all_changes(before.trades, (_, old_trade, new_trade) => {
+      was = old_trade else return true
+      now = new_trade else return false
+      now.terms == was.terms
+        and may_move(was.status, now.status, was.terms.party(tx.user_id))
+        and (now.done_ids == was.done_ids
+          or (was.status.is_accepted() and now.status.is_accepted()))
+    })
+
+    kept_order =
+      tx.keeps_rule("a trade keeps its jobs, and only the right person moves it on", move_in_order)
+    proved require kept_order
+
+    // No mutation that starts with every open trade fitting ends with one that doesn't.
+    if not tx.skips_proof {
+      proved require if fit.has_only_workable_trades(before) { fit.has_only_workable_trades(after) }
+    }
+  }
+
+  // This runs after every change too, and on the rows that a new release starts with.
+  fn invariants(_before: State, after: State, edit checks: saved_state.Checks) {
+    checks.guard_rule(
+      "every job in an open trade is posted, and its helper can do it",
+      fit.all_open_trades_fit(after),
+    )
   }
 }

@@ -1,25 +1,61 @@
 // These tests break each rule in `State.rules` on purpose. The mutations never do, so nothing else
 // would notice if a rule were weakened or removed.
-import ../share/task { Details }
-import ./samples { seated }
+import ../share/reach { Reach }
+import ../share/task { Details, Task }
+import ./gardener { Profile }
+import ./samples { seated, standing }
+import ./trade { Side, Status, Terms }
 
 fn job_of(owner_id: Str, height: Int) -> Job {
   Job { owner_id, details: Details { title: "A job", height, minutes: 30 }, is_posted: true }
 }
 
-fn sample_state() -> State {
+// Ann offers to do one of Bo's jobs, if he'll do one of hers.
+fn swap(current: State, bos_job: Str = "pots", status: Status = :offered) -> Trade {
+  sender = Side { helper_id: "ann", tasks: [task_for(current, bos_job)] }
+  recipient = Side { helper_id: "bo", tasks: [task_for(current, "vines")] }
+  Trade {
+    terms: Terms { sender, recipient },
+    status,
+    changed_by: "ann",
+    changed_at: Moment.epoch(),
+  }
+}
+
+fn task_for(current: State, job_id: Str) -> Task {
+  Task { job_id, details: (current.jobs.get(job_id) else never).details }
+}
+
+// If there's a `status`, Ann and Bo have a trade that's in it.
+fn sample_state(status: Status?) -> State {
   var sample = State {}
+  sample.gardeners.insert("ann", Gardener { profile: seated })
+  sample.gardeners.insert("bo", Gardener { profile: standing })
   sample.jobs.insert("vines", job_of("ann", 190))
+  sample.jobs.insert("pots", job_of("bo", 80))
+  sample.jobs.insert("weeds", job_of("bo", 10))
+  sample.jobs.insert("private", Job { ..job_of("bo", 80), is_posted: false })
+  sample.jobs.insert("long", Job {
+    ..job_of("bo", 80),
+    details: Details { title: "Long", height: 80, minutes: 41 },
+  })
+
+  if status is some(given) { sample.trades.insert("trade", swap(sample, status: given)) }
   sample
 }
 
-// Returns whether the rules let `user_id` make this edit, starting from the sample.
-fn is_allowed(user_id: Str, role: Role = :member, make_edit: fn(edit State)) -> Bool {
-  before = sample_state()
+// Returns whether the rules let `user_id` make this edit to the sample.
+fn is_allowed(
+  user_id: Str,
+  role: Role = :member,
+  status: Status? = none,
+  make_edit: fn(edit State),
+) -> Bool {
+  before = sample_state(status)
   var after = copy before, tx = saved_state.fake_tx(user_id, Moment.epoch(), role.rank())
   make_edit(edit after)
   saved_state.run_rules(before, after, edit tx)
-  tx.broken_rule is none  // It's an Error, whose text() is the rule's message, or else its name.
+  tx.broken_rule is none
 }
 
 test "only an organizer can set someone else's name" {
@@ -29,12 +65,10 @@ test "only an organizer can set someone else's name" {
 }
 
 test "only a member has a profile, and only they can change it" {
-  expect not is_allowed("ann", :waiting, current => current.gardeners.put("ann", Gardener {
-    profile: seated,
-  }))
-
-  expect is_allowed("ann", current => current.gardeners.put("ann", Gardener { profile: seated }))
-  expect not is_allowed("bo", current => current.gardeners.put("ann", Gardener { profile: seated }))
+  row = Gardener { profile: seated }
+  expect is_allowed("cy", current => current.gardeners.put("cy", row))
+  expect not is_allowed("cy", :waiting, current => current.gardeners.put("cy", row))
+  expect not is_allowed("cy", :organizer, current => current.gardeners.put("bo", row))
 }
 
 test "only an organizer can suspend or restore someone" {
@@ -48,4 +82,79 @@ test "only a member has jobs, and only they can change them" {
   expect not is_allowed("bo", current => current.jobs.put("new", job_of("ann", 80)))
   expect not is_allowed("bo", :organizer, current => current.jobs.put("vines", job_of("bo", 80)))
   expect not is_allowed("bo", current => current.jobs.remove("vines"))
+}
+
+fn may_offer(user_id: Str, bos_job: Str, status: Status = :offered) -> Bool {
+  is_allowed(user_id, current => current.trades.put("new", swap(current, bos_job, status)))
+}
+
+test "a trade begins as its sender's own, even offer" {
+  expect may_offer("ann", "pots")
+  expect not may_offer("bo", "pots")
+  expect not may_offer("ann", "pots", :agreed)
+  expect not may_offer("ann", "long")
+}
+
+test "an offer can't have a job that's out of reach, isn't posted or is someone else's" {
+  expect not may_offer("ann", each("weeds", "private", "vines"))
+}
+
+test "a change to a profile, a job or a membership can't leave an open trade that doesn't fit" {
+  status = each(Status.offered, Status.agreed)
+  with_steps = Gardener { profile: Profile { ..standing, entrance: :has_steps } }
+  shorter = Gardener { profile: Profile { ..standing, reach: Reach { low: 100, high: 189 } } }
+  expect not is_allowed(
+    "bo",
+    status: status,
+    current => current.gardeners.put("bo", each(with_steps, shorter)),
+  )
+  expect is_allowed("bo", status: :finished, current => current.gardeners.put("bo", shorter))
+  expect not is_allowed("bo", status: status, current => current.jobs.remove("pots"))
+  expect not is_allowed(
+    "cy",
+    :organizer,
+    status: status,
+    current => current.suspensions.put("bo", Moment.epoch()),
+  )
+}
+
+test "a job in an accepted trade can't be changed or removed" {
+  expect not is_allowed("bo", status: :finished, current => current.jobs.remove("pots"))
+  expect is_allowed("bo", status: :called_off, current => current.jobs.remove("pots"))
+}
+
+fn may_set(user_id: Str, from: Status, to: Status, done_ids: List<Text> = []) -> Bool {
+  is_allowed(user_id, status: from, current => current.trades.put("trade", Trade {
+    ..swap(current, status: to),
+    done_ids,
+  }))
+}
+
+test "only the right person moves a trade on" {
+  expect may_set("bo", :offered, :agreed) and not may_set(each("ann", "cy"), :offered, :agreed)
+  expect may_set("ann", :offered, :withdrawn)
+    and not may_set("cy", :offered, each(Status.withdrawn, Status.declined))
+  expect may_set("ann", :agreed, :called_off) and not may_set("cy", :agreed, :called_off)
+  expect not may_set("bo", :withdrawn, :agreed)
+}
+
+test "only the two people in an agreed trade tick its jobs off" {
+  expect may_set(each("ann", "bo"), :agreed, :agreed, ["pots"])
+  expect not may_set("cy", :agreed, each(Status.agreed, Status.lapsed(:suspension)), ["pots"])
+  expect not may_set("bo", :offered, :agreed, ["pots"])
+}
+
+test "a trade keeps its jobs, and is never removed" {
+  expect not is_allowed(
+    "bo",
+    status: :offered,
+    current => current.trades.put("trade", swap(current, "long", :agreed)),
+  )
+  expect not is_allowed("ann", status: :offered, current => current.trades.remove("trade"))
+}
+
+test "the store won't hold two accepted trades that share a job" {
+  var current = sample_state(each(Status.agreed, Status.finished))
+  expect not current.trades.has_conflict("second", swap(current, "long"))
+  expect current.trades.has_conflict("second", swap(current, "long", :agreed))
 }

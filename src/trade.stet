@@ -1,0 +1,95 @@
+// What's saved about a trade, and who may move it from one status to the next.
+import server/store
+import ../share/fairness { Balance }
+import ../share/fairness
+import ../share/task { Task, total_minutes }
+import ./fit { Obstacle }
+
+// What one person does in the other's garden.
+pub data Side { helper_id: Text, tasks: List<Task> }
+
+// The sender accepts a trade by offering it, and the recipient accepts it second.
+pub data Terms { sender: Side, recipient: Side } where sender.helper_id != recipient.helper_id
+
+pub type Status =
+  | offered
+  | agreed
+  | finished
+  | declined
+  | withdrawn
+  | called_off
+  | overtaken  // One of its jobs went into another trade first.
+  | lapsed(Obstacle)
+
+pub data Trade {
+  terms: Terms,
+  status: Status = :offered,
+  done_ids: List<Text> = [],  // the jobs that have been ticked off
+  changed_by: Text,           // who gave it its status
+  changed_at: Moment,
+}
+
+pub fn Status.is_open(self) -> Bool { self is :offered | :agreed }
+pub fn Status.is_accepted(self) -> Bool { self is :agreed | :finished }
+
+pub fn Terms.balance(self) -> Balance {
+  fairness.balance(total_minutes(@sender.tasks), total_minutes(@recipient.tasks))
+}
+
+pub fn Terms.job_ids(self) -> List<Text> {
+  (@sender.tasks + @recipient.tasks).map(task => task.job_id)
+}
+
+// A trade that has ended early lets go of its jobs, apart from those that were done.
+pub fn Trade.held_job_ids(self) -> List<Text> {
+  if @status.is_accepted() { @terms.job_ids() } else { @done_ids }
+}
+
+pub type Party = sender | recipient | outsider
+
+pub fn Terms.party(self, user_id: Str) -> Party {
+  claim (result is :sender) == (user_id == @sender.helper_id)
+  claim (result is :recipient) == (user_id == @recipient.helper_id)
+
+  if user_id == @sender.helper_id { return :sender }
+  if user_id == @recipient.helper_id { :recipient } else { :outsider }
+}
+
+// Other people's doings can end a trade too, as when an organizer suspends one of the two.
+pub table may_move(from: Status, to: Status, party: Party) -> Bool {
+  :offered            | :agreed or :declined                | :recipient            => true
+  :offered            | :withdrawn                          | :sender               => true
+  :offered            | :overtaken                          | _                     => true
+  :offered or :agreed | :lapsed(_)                          | _                     => true
+  :agreed             | :agreed or :finished or :called_off | :sender or :recipient => true
+  :finished           | :agreed                             | :sender or :recipient => true
+  _                   | _                                   | _                     => false
+}
+
+// Nobody can commit someone else to a trade, or bring back one that has been turned down or ended.
+claim every from: Status {
+  every to: Status {
+    every party: Party {
+      if may_move(from, to, party) and to.is_accepted() and not from.is_accepted() {
+        from is :offered and party is :recipient
+      }
+    }
+  }
+}
+
+pub data TradeIndexes {
+  member: store.Index<Text>,
+  is_open: store.Index<Bool>,
+  held_job: store.Index<Text>,
+}
+
+pub TradeIndexes is store.Indexes<Text, Trade> {
+  fn add_keys(edit self, _id: Text, trade: Trade) {
+    @member.add(trade.terms.sender.helper_id)
+    @member.add(trade.terms.recipient.helper_id)
+    @is_open.add(trade.status.is_open())
+
+    // The store refuses any change that would put one job in two accepted trades.
+    for job_id in trade.held_job_ids() { @held_job.add_unique(job_id) }
+  }
+}
