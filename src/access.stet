@@ -2,10 +2,13 @@
 // test the user themselves.
 import calls
 import server/backend { User }
+import ./account
+import ./fit
 import ./gardener { Profile }
 import ./job { Job }
 import ./roles { Role }
 import ./state { State }
+import ./trade { Party, Trade }
 
 // A caller who has been admitted. Only `member` can make one, so an export can't skip that test.
 pub check Member { pub readonly id: Text }
@@ -46,6 +49,56 @@ pub fn own_jobs(db: State, me: Member) -> List<(Text, Job)> {
 }
 
 pub fn job_to_change(db: State, me: Member, id: Str) -> Job {
-  if db.jobs.get(id) is some(job) and job.owner_id == me.id { return job }
-  fail calls.not_found("That job isn't on your list.")
+  job = db.jobs.get(id) else fail not_my_job()
+  if job.owner_id != me.id { fail not_my_job() }
+  if fit.is_taken(db, id) {
+    fail calls.invalid("That job is in a trade, so it can't be changed.")
+  }
+
+  job
+}
+
+fn not_my_job() -> calls.CallError { calls.not_found("That job isn't on your list.") }
+
+// ## Trades
+// Only the two people in a trade can tell that it exists.
+
+pub fn own_trades(db: State, me: Member) -> List<(Text, Trade)> {
+  db.trades.all_with_key(it => it.member, me.id).to_list()
+}
+
+pub fn trade(db: State, me: Member, id: Str) -> Trade {
+  claim if succeeds {
+    me.id == result.terms.sender.helper_id or me.id == result.terms.recipient.helper_id
+  }
+
+  if db.trades.get(id) is some(found) and found.terms.party(me.id) is not :outsider { return found }
+  fail calls.not_found("That isn't one of your trades.")
+}
+
+// Two people have at most one offer waiting between them.
+pub fn offer_with(db: State, me: Member, partner_id: Str) -> (Text, Trade)? {
+  own_trades(db, me).first_where(
+    ((_, found)) => found.status is :offered and found.terms.party(partner_id) is not :outsider
+  )
+}
+
+// Returns an offer that's still open, if `party` is the part that the member has in it.
+pub fn offer_to_answer(db: State, me: Member, id: Str, party: Party) -> Trade {
+  offer = trade(db, me, id)
+  if offer.terms.party(me.id) != party { fail calls.forbidden("That's for your partner to do.") }
+  if offer.status.is_accepted() { fail calls.invalid("This offer has already been accepted.") }
+  if offer.status is not :offered {
+    fail calls.invalid(
+      "This offer is no longer open. {offer.status.news(account.name_of(db, offer.changed_by))}"
+    )
+  }
+
+  offer
+}
+
+// An old trade still says who it was with, even if they've been suspended since.
+pub fn partners_profile(db: State, me: Member, own_trade: Trade) -> Profile {
+  partner_id = own_trade.terms.sides_for(me.id).1.helper_id
+  db.gardeners.get(partner_id)?.profile else panic("nobody trades without a profile")
 }

@@ -4,6 +4,7 @@ import server/backend { Tx, User }
 import ../share/task { Details }
 import ./access
 import ./job { Job }
+import ./progress
 import ./state { State }
 
 pub type Stage = kept | posted
@@ -33,22 +34,31 @@ export mutation add(
   id
 }
 
-export mutation change(user: User, edit db: State, id: Text, details: Edit<Details>) -> Details {
+export mutation change(
+  user: User,
+  edit db: State,
+  edit tx: Tx,
+  id: Text,
+  details: Edit<Details>,
+) -> Details {
   var saved = access.job_to_change(db, access.member(user), id)
   saved.details = details.over(saved.details)
   db.jobs.put(id, saved)
+  progress.end_trades_that_no_longer_fit(edit db, edit tx)
   saved.details
 }
 
-export mutation set_posted(user: User, edit db: State, id: Text, is_posted: Bool) {
+export mutation set_posted(user: User, edit db: State, edit tx: Tx, id: Text, is_posted: Bool) {
   var saved = access.job_to_change(db, access.member(user), id)
   saved.is_posted = is_posted
   db.jobs.put(id, saved)
+  progress.end_trades_that_no_longer_fit(edit db, edit tx)
 }
 
-export mutation remove(user: User, edit db: State, seen: Seen<OwnJob>) {
+export mutation remove(user: User, edit db: State, edit tx: Tx, seen: Seen<OwnJob>) {
   id = seen.value.id
   saved = access.job_to_change(db, access.member(user), id)
   seen.check_unchanged(OwnJob(id, saved))
   db.jobs.remove(id)
+  progress.end_trades_that_no_longer_fit(edit db, edit tx)
 }

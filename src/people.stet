@@ -11,6 +11,7 @@ import server/password_reset
 import ./account
 import ./account { UserName }
 import ./account_mail
+import ./progress
 import ./roles
 import ./roles { Role }
 import ./state { database, State }
@@ -81,6 +82,7 @@ export mutation set_organizer(
 export mutation suspend(staff: Staff, edit db: State, edit tx: Tx, id: Text) {
   members.disable(edit tx, id, members.as_staff(staff), database)
   db.suspensions.put(id, tx.now)
+  progress.end_trades_that_no_longer_fit(edit db, edit tx)
 }
 
 export mutation restore(staff: Staff, edit db: State, edit tx: Tx, id: Text) {

@@ -32,6 +32,23 @@ pub data Trade {
 pub fn Status.is_open(self) -> Bool { self is :offered | :agreed }
 pub fn Status.is_accepted(self) -> Bool { self is :agreed | :finished }
 
+// `actor` is "You", or the partner's name. It's only used where one of the two must have acted.
+pub fn Status.news(self, actor: Str) -> Text {
+  match self {
+    :offered => "{actor} accepted this trade first."
+    :agreed => "You've both accepted."
+    :finished => "Every job is done."
+    :declined => "{actor} declined the offer."
+    :withdrawn => "{actor} withdrew the offer."
+    :called_off => "{actor} called the trade off."
+    :overtaken => "One of its jobs went into another trade."
+    :lapsed(:not_posted) => "One of its jobs was taken down."
+    :lapsed(:job_changed) => "One of its jobs was edited."
+    :lapsed(:out_of_reach | :no_way_in) => "A profile changed, and one of its jobs no longer fits."
+    :lapsed(:suspension) => "One of you stopped being an active member."
+  }
+}
+
 pub fn Terms.balance(self) -> Balance {
   fairness.balance(total_minutes(@sender.tasks), total_minutes(@recipient.tasks))
 }
@@ -53,6 +70,11 @@ pub fn Terms.party(self, user_id: Str) -> Party {
 
   if user_id == @sender.helper_id { return :sender }
   if user_id == @recipient.helper_id { :recipient } else { :outsider }
+}
+
+// Gives this person's side first, and then their partner's.
+pub fn Terms.sides_for(self, user_id: Str) -> (Side, Side) {
+  if user_id == @sender.helper_id { (@sender, @recipient) } else { (@recipient, @sender) }
 }
 
 // Other people's doings can end a trade too, as when an organizer suspends one of the two.

@@ -1,0 +1,50 @@
+// A member's trades, as they see them.
+import server/backend { User }
+import ./access
+import ./access { Member }
+import ./partners { Exchange, Neighbor }
+import ./state { State }
+import ./trade { Trade }
+
+pub type Phase = my_turn | their_turn | under_way | finished | ended
+
+pub data TradeView {
+  key id: Text,
+  neighbor: Neighbor,
+  exchange: Exchange,
+  done_ids: List<Text>,
+  phase: Phase,
+  news: Text,  // the last thing that happened to it, in a sentence
+  changed_at: Moment,
+}
+
+// Gives the latest first.
+export query mine(user: User, db: State) -> List<TradeView> {
+  me = access.member(user)
+  views = access.own_trades(db, me).map(((id, trade)) => TradeView(db, me, id, trade))
+  views.sorted_by(shown => shown.changed_at).reversed()
+}
+
+export query one(user: User, db: State, id: Text) -> TradeView {
+  me = access.member(user)
+  TradeView(db, me, id, access.trade(db, me, id))
+}
+
+fn TradeView.new(db: State, me: Member, id: Str, trade: Trade) -> TradeView {
+  (my_side, their_side) = trade.terms.sides_for(me.id)
+  neighbor = Neighbor(db, their_side.helper_id, access.partners_profile(db, me, trade))
+  TradeView {
+    id,
+    exchange: Exchange { mine: my_side.tasks, theirs: their_side.tasks },
+    done_ids: trade.done_ids,
+    phase: match trade.status {
+      :offered => if trade.terms.party(me.id) is :sender { :their_turn } else { :my_turn }
+      :agreed => :under_way
+      :finished => :finished
+      else => :ended
+    },
+    news: trade.status.news(if trade.changed_by == me.id { "You" } else { neighbor.name[..] }),
+    neighbor,
+    changed_at: trade.changed_at,
+  }
+}
