@@ -53,3 +53,13 @@ fieldset[name=code] { display: contents }
 .first-steps > li { --gap: 0.6rem; margin: 0; align-content: start; justify-content: start }
 
 .job label { flex: none }
+
+.task { display: flex; align-items: center; gap: 0.85rem; padding-block: 0.6rem; border-top: 1px solid color-mix(in srgb, var(--hands) 18%, transparent) }
+.task input { flex: none; width: 1.5rem; height: 1.5rem; margin: 0 }
+.verdict { display: flex; align-items: center; gap: 0.5rem; font-weight: 600 }
+.verdict svg { flex: none }
+.news small { margin-inline-start: 0.6rem }
+.waiting-offer { padding-block: 0.75rem }
+
+.back { display: inline-flex; align-items: center; gap: 0.35rem; width: fit-content; margin-bottom: -1rem; text-decoration: none }
+.count { min-width: 1.3rem; padding-inline: 0.3rem; border-radius: 999px; background: #a8451f; color: white; font-size: 0.8rem; line-height: 1.3rem; text-align: center }

@@ -25,7 +25,8 @@ pub data Neighbor {
 pub data Exchange { mine: List<Task>, theirs: List<Task> }
 
 // `possible` has every job that fits, and `suggested` is the best even trade among those.
-pub data Partner { neighbor: Neighbor, possible: Exchange, suggested: Exchange? }
+// `offer_id` is the offer that's waiting between the two of them, if there is one.
+pub data Partner { neighbor: Neighbor, possible: Exchange, suggested: Exchange?, offer_id: Text? }
 
 pub fn Neighbor.new(db: State, id: Str, profile: Profile) -> Neighbor {
   Profile { neighborhood, introduction, reach, entrance, .. } = profile
@@ -59,7 +60,8 @@ fn partner(db: State, me: Member, mine: Profile, id: Str, theirs: Profile) -> Pa
   possible = possible_with(db, me, id)
   job_ids = suggest(possible.mine, theirs.reach, possible.theirs, mine.reach)
   suggested = if job_ids.is_empty() { none } else { some(possible.only(job_ids)) }
-  Partner { neighbor: Neighbor(db, id, theirs), possible, suggested }
+  offer_id = access.offer_with(db, me, id).map(offer => offer.0)
+  Partner { neighbor: Neighbor(db, id, theirs), possible, suggested, offer_id }
 }
 
 pub fn possible_with(db: State, me: Member, id: Str) -> Exchange {

@@ -25,6 +25,12 @@ export query mine(user: User, db: State) -> List<TradeView> {
   views.sorted_by(shown => shown.changed_at).reversed()
 }
 
+export query offers_to_answer(user: User, db: State) -> Int {
+  me = access.member(user)
+  access.own_trades(db, me)
+    .count(((_, trade)) => trade.status is :offered and trade.terms.party(me.id) is :recipient)
+}
+
 export query one(user: User, db: State, id: Text) -> TradeView {
   me = access.member(user)
   TradeView(db, me, id, access.trade(db, me, id))

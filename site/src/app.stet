@@ -6,11 +6,14 @@ import site
 import ./layout { VisitorLayout }
 import ./account_screen
 import ./jobs_screen
+import ./partner_screen
 import ./partners_screen
 import ./people_screen
 import ./profile_screen
 import ./reset_screens
 import ./sign_in { SignInForm }
+import ./trade_screen
+import ./trades_screen
 
 // The page's settings, which an ordinary app leaves as they are.
 const config = site.Config {}

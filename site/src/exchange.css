@@ -18,3 +18,5 @@
 .task-lines li { display: flex; align-items: baseline; justify-content: space-between; gap: 1rem; margin: 0 }
 .task-lines span { min-width: 0; overflow-wrap: anywhere }
 .task-lines small { color: var(--muted-foreground); white-space: nowrap }
+
+.introduction { overflow-wrap: anywhere; white-space: pre-line }

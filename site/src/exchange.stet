@@ -2,9 +2,11 @@
 import avatar { Avatar }
 import icons { Icon }
 import ../../share/minutes { duration }
+import ../../share/reach { Reach }
 import ../../share/task { Task, total_minutes }
 import ../../src/partners { Exchange, Neighbor }
-import ./wall { Hands }
+import ../../src/trades { Phase }
+import ./wall { Flower, Hands, Lane, Wall }
 
 pub view NeighborHeading(neighbor: Neighbor) {
   <div class="neighbor">
@@ -54,4 +56,61 @@ view TaskLines(tasks: List<Task>) {
       </li>
     }
   </ul>
+}
+
+// Draws each person's reach with the jobs that they'd do, and says who the partner is. The jobs
+// are numbered as the lists beside it are, even if `shown_ids` leaves some out.
+pub view ExchangeFigure(
+  exchange: Exchange,
+  neighbor: Neighbor,
+  my_reach: Reach?,
+  shown_ids: List<Text>? = none,
+) {
+  live lanes = [
+    Lane {
+      hands: :mine,
+      label: "You",
+      reach: my_reach,
+      flowers: flowers(exchange.mine, :mine, 1, shown_ids),
+    },
+    Lane {
+      hands: :theirs,
+      label: short_name(neighbor.name),
+      reach: neighbor.reach,
+      flowers: flowers(exchange.theirs, :theirs, exchange.mine.size + 1, shown_ids),
+    },
+  ]
+
+  <aside class="stack">
+    <Wall lanes={@lanes}/>
+    <div class="card stack">
+      <NeighborHeading neighbor={neighbor}/>
+      if not neighbor.introduction.is_blank() {
+        <p class="introduction">{neighbor.introduction}</p>
+      }
+    </div>
+  </aside>
+}
+
+// A drawing's text can't wrap.
+fn short_name(name: Str) -> Text { name.trim().cut(' ').0.first_bytes(16) }
+
+fn flowers(tasks: [Task], hands: Hands, first_number: Int, shown_ids: List<Text>?) -> List<Flower> {
+  var shown = List<Flower>()
+  for i, task in tasks {
+    if shown_ids is some(ids) and not ids.has(task.job_id) { continue }
+    shown.push(Flower { number: first_number + i, height: task.details.height, hands })
+  }
+
+  shown
+}
+
+pub view PhaseBadge(phase: Phase) {
+  match phase {
+    :my_turn => <span class="badge warning">"Waiting for you"</span>
+    :their_turn => <span class="badge warning">"Waiting for them"</span>
+    :under_way => <span class="badge primary">"Under way"</span>
+    :finished => <span class="badge success">"Finished"</span>
+    :ended => <span class="badge">"Ended"</span>
+  }
 }

@@ -5,6 +5,7 @@ import router
 import widgets/dialog
 import widgets/toasts
 import ../../src/account
+import ../../src/trades
 import ./sign_in { SignInAgain }
 
 // Goes around every screen, including those for visitors.
@@ -37,7 +38,13 @@ pub view Shell(children: view()) in Layout {
     <header>
       <a class="brand" href="/"><Icon name={icons.sprout}/>"High Jobs, Low Jobs"</a>
       <nav aria-label="Main">
-        <NavLink section="" href="/"><Icon name={icons.heart_handshake}/>"Partners"</NavLink>
+        <NavLink section="partners" href="/">
+          <Icon name={icons.heart_handshake}/>"Partners"
+        </NavLink>
+        <NavLink section="trades" href="/trades">
+          <Icon name={icons.arrow_left_right}/>"Trades"
+          if @me.role is not :waiting { <OfferCount/> }
+        </NavLink>
         <NavLink section="jobs" href="/jobs"><Icon name={icons.shovel}/>"My jobs"</NavLink>
         <NavLink section="profile" href="/profile"><Icon name={icons.ruler}/>"Profile"</NavLink>
         if @me.role is :organizer {
@@ -53,9 +60,21 @@ pub view Shell(children: view()) in Layout {
   </div>
 }
 
+view OfferCount() {
+  live count = Server.trades.offers_to_answer()
+
+  if @count is some(count) and count > 0 {
+    <span class="count" aria-label="{count} waiting for your answer">"{count}"</span>
+  }
+}
+
+pub view BackLink(children: view(), ...a) {
+  <a class="back" ...><Icon name={icons.arrow_left}/>children()</a>
+}
+
 // `section` is the first segment of the addresses that belong under this link.
 view NavLink(section: Str, children: view(), ...a) {
-  <a aria-current={if (router.segments().first() else "") == section { "page" }} ...>
+  <a aria-current={if (router.segments().first() else "partners") == section { "page" }} ...>
     children()
   </a>
 }

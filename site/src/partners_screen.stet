@@ -4,6 +4,7 @@ import icons { Icon }
 import ../../src/jobs
 import ../../src/partners { Exchange, Partner }
 import ../../src/profile
+import ../../src/trades { TradeView }
 import ./exchange { ExchangeSummary, NeighborHeading }
 import ./layout { Shell }
 
@@ -11,6 +12,7 @@ view PartnersScreen() at "/" in Shell {
   live found = await Server.partners.list()
   live my_profile = await Server.profile.mine()
   live my_jobs = await Server.jobs.mine()
+  live my_trades = await Server.trades.mine()
   live near_misses = @found.filter(partner => partner.suggested is none)
 
   <title>"Partners"</title>
@@ -27,8 +29,9 @@ view PartnersScreen() at "/" in Shell {
       "There's no even trade yet. Posting a few more jobs, of different lengths, gives you more chances."
     </p>
   }
+  for trade in @my_trades if trade.phase is :my_turn | :their_turn { <WaitingOffer trade={trade}/> }
   <div class="cards">
-    for partner in @found key partner.neighbor.id {
+    for partner in @found if partner.offer_id is none key partner.neighbor.id {
       if partner.suggested is some(suggested) {
         <SuggestionCard partner={partner} suggested={suggested}/>
       }
@@ -42,6 +45,24 @@ view PartnersScreen() at "/" in Shell {
       </ul>
     </section>
   }
+}
+
+view WaitingOffer(trade: TradeView) {
+  live name = trade.neighbor.name
+
+  <div class="card row waiting-offer">
+    <Icon name={if trade.phase is :my_turn { icons.bell_ring } else { icons.hourglass }}/>
+    <span>
+      if trade.phase is :my_turn {
+        "{@name} would like to trade with you."
+      } else {
+        "You're waiting for {@name} to answer."
+      }
+    </span>
+    <a class="button end" class.primary={trade.phase is :my_turn} href="/trades/{trade.id}">
+      "See the offer"
+    </a>
+  </div>
 }
 
 view FirstSteps(has_profile: Bool) {

@@ -1,0 +1,70 @@
+// All of a member's trades, with those that need them first.
+import avatar { Avatar }
+import icons { Icon }
+import widgets/relative_time { RelativeTime }
+import ../../src/trades { Phase, TradeView }
+import ./exchange { ExchangeSummary, NeighborHeading, PhaseBadge }
+import ./layout { Shell }
+
+view TradesScreen() at "/trades" in Shell {
+  live all = await Server.trades.mine()
+  live past = @all.filter(trade => trade.phase is :finished | :ended)
+
+  <title>"Your trades"</title>
+  <header><h1>"Your trades"</h1></header>
+  if @all.is_empty() {
+    <div class="empty">
+      <p>"When you or a partner accept a suggested trade, it will be here."</p>
+      <a class="button" href="/">"See your partners"</a>
+    </div>
+  }
+  <OpenTrades all={@all} phase={:my_turn} heading="Waiting for your answer" verb="Answer"/>
+  <OpenTrades all={@all} phase={:under_way} heading="Under way" verb="Open"/>
+  <OpenTrades all={@all} phase={:their_turn} heading="Waiting for their answer" verb="Open"/>
+  if not @past.is_empty() {
+    <section>
+      <h2>"Earlier"</h2>
+      <ul class="list past">
+        for trade in @past { <PastTrade trade={trade}/> }
+      </ul>
+    </section>
+  }
+}
+
+view OpenTrades(all: List<TradeView>, phase: Phase, heading: Str, verb: Str) {
+  live matching = all.filter(trade => trade.phase == phase)
+
+  if not @matching.is_empty() {
+    <section class={phase.name}>
+      <h2>{heading}</h2>
+      <div class="cards">
+        for trade in @matching {
+          <article class="card">
+            <NeighborHeading neighbor={trade.neighbor}/>
+            <ExchangeSummary exchange={trade.exchange} name={trade.neighbor.name}/>
+            <a
+              class="button"
+              class.primary={phase is :my_turn}
+              href="/trades/{trade.id}"
+              aria-label="{verb} the trade with {trade.neighbor.name}"
+            >
+              {verb}<Icon name={icons.arrow_right}/>
+            </a>
+          </article>
+        }
+      </div>
+    </section>
+  }
+}
+
+view PastTrade(trade: TradeView) {
+  <li>
+    <Avatar name={trade.neighbor.name}/>
+    <div>
+      <a href="/trades/{trade.id}"><strong>"Trade with {trade.neighbor.name}"</strong></a>
+      <small>{trade.news}</small>
+    </div>
+    <small class="muted wide-only"><RelativeTime at={trade.changed_at} is_past={true}/></small>
+    <PhaseBadge phase={trade.phase}/>
+  </li>
+}

@@ -1,0 +1,99 @@
+import calls { Edit }
+import test_tabs { css }
+import server/scenarios { becomes_true, wait }
+import ../share/task { Details }
+import ./jobs { own_job, post }
+import ./main { play }
+import ./offers { Pair, offer, pair, phase }
+import ./people { id_of }
+
+with scenarios, test_tabs
+
+test "one gardener adjusts and accepts a suggestion, and the other accepts it too" {
+  play(() => {
+    Pair { ann, bo, .. } = pair()
+    _ = (post(ann, "Baskets", 210, 70), post(bo, "Bed", 50, 45))
+    (anns, bos) = (ann.open_tab("/"), bo.open_tab("/trades"))
+    expect bos.count(css(".empty")) == 1
+    anns.click("Look at the trade with bo")
+    expect anns.texts(css(".total")) == ["1 h 15 min", "1 h 10 min"]
+    expect anns.texts(css(".task:has(:checked) strong")) == ["Pots", "Bed", "Baskets"]
+
+    anns.click("Trade Bed")
+    expect anns.texts(css(".total")) == ["30 min", "1 h 10 min"]
+    expect anns.has_text(css(".verdict"), "isn't even") and anns.is_disabled("Accept and ask bo")
+    anns.click("Trade Baskets")
+    anns.click("Trade Vines")
+    expect anns.texts(css(".task:has(:checked) .pin")) == ["1", "4"]
+    expect anns.attribute(css(".wall"), "aria-label")
+      == "You: 40–130 cm. Job 1 is at 80 cm. bo: 100–220 cm. Job 4 is at 190 cm."
+    anns.click("Accept and ask bo")
+    expect anns.is_visible("You accepted this trade first.")
+      and not anns.is_visible("Accept this trade")
+
+    expect becomes_true(15s, () => bos.texts(css("nav .count")) == ["1"])
+    expect anns.count(css("nav .count")) == 0
+    expect bos.texts(css(".my_turn .mine .task-lines span")) == ["Vines"]
+    bos.click("Answer the trade with ann")
+    expect bos.texts(css(".theirs.side-of-trade strong")) == ["Pots"]
+    bos.click("Accept this trade")
+    expect becomes_true(15s, () => anns.is_visible("You've both accepted."))
+  })
+}
+
+test "a partner who has an offer waiting isn't suggested again, until it's turned down" {
+  play(() => {
+    Pair { ann, bo, .. } = pair()
+    id = offer(ann, bo)
+    (anns, bos) = (ann.open_tab("/"), bo.open_tab("/"))
+    expect anns.count(css(".suggestion")) == 0
+    expect anns.texts(css(".waiting-offer span")) == ["You're waiting for bo to answer."]
+    expect bos.texts(css(".waiting-offer span")) == ["ann would like to trade with you."]
+
+    bos.click("See the offer")
+    bos.click("Decline")
+    expect phase(ann, id) is :ended
+    anns.visit("/trades")
+    expect anns.texts(css(".past div small")) == ["bo declined the offer."]
+    anns.visit("/trades/{offer(ann, bo)}")
+    anns.click("Withdraw the offer")
+    expect anns.is_visible("You withdrew the offer.")
+  })
+}
+
+test "Accept is refused once if the suggestion changed while it was on the screen" {
+  play(() => {
+    Pair { ann, bo, pots, .. } = pair()
+    (tab, details) = (ann.open_tab("/partners/{id_of(bo)}"), own_job(bo, pots).details)
+    _ = bo.send(Server.jobs.change(pots, Edit.of(details, Details { ..details, minutes: 40 })))
+    expect becomes_true(15s, () => tab.texts(css(".total")) == ["40 min", "30 min"])
+    tab.click("Accept and ask bo")
+    expect tab.has_text(css("body"), "has changed since")
+      and ann.send(Server.trades.mine()).is_empty()
+    tab.click("Accept and ask bo")
+    expect ann.send(Server.trades.mine()).size == 1
+  })
+}
+
+test "an offer is sent once, even if the reply is lost" {
+  play(() => {
+    Pair { ann, bo, .. } = pair()
+    tab = ann.open_tab("/partners/{id_of(bo)}")
+    tab.set_network(:lost_reply(1))
+    tab.click("Accept and ask bo")
+    wait(45s)
+    expect ann.send(Server.trades.mine()).size == 1 and tab.is_visible("Withdraw the offer")
+  })
+}
+
+test "someone whose Accept arrives after the offer was withdrawn is told why" {
+  play(() => {
+    Pair { ann, bo, .. } = pair()
+    id = offer(ann, bo)
+    tab = bo.open_tab("/trades/{id}")
+    tab.set_network(:late_request(2s))
+    tab.click("Accept this trade")
+    ann.send(Server.offers.withdraw(id))
+    expect becomes_true(15s, () => tab.has_text(css("body"), "This offer is no longer open."))
+  })
+}
