@@ -63,3 +63,5 @@ fieldset[name=code] { display: contents }
 
 .back { display: inline-flex; align-items: center; gap: 0.35rem; width: fit-content; margin-bottom: -1rem; text-decoration: none }
 .count { min-width: 1.3rem; padding-inline: 0.3rem; border-radius: 999px; background: #a8451f; color: white; font-size: 0.8rem; line-height: 1.3rem; text-align: center }
+.task.done strong { color: var(--muted-foreground); text-decoration: line-through }
+.stats dd { color: var(--hands) }

@@ -7,18 +7,23 @@ import ./job { Job }
 import ./progress
 import ./state { State }
 
-pub type Stage = kept | posted
+pub type Stage = kept | posted | traded | done
 
-pub data OwnJob { key id: Text, details: Details, stage: Stage }
+// `trade_id` is the trade that it's in, or was done in.
+pub data OwnJob { key id: Text, details: Details, stage: Stage, trade_id: Text? = none }
 
-fn OwnJob.new(id: Str, saved: Job) -> OwnJob {
-  OwnJob { id, details: saved.details, stage: if saved.is_posted { :posted } else { :kept } }
+fn OwnJob.new(db: State, id: Str, saved: Job) -> OwnJob {
+  details = saved.details
+  (trade_id, trade) = db.trades.find(it => it.held_job, id)
+    else return OwnJob { id, details, stage: if saved.is_posted { :posted } else { :kept } }
+
+  OwnJob { id, details, stage: if trade.done_ids.has(id) { :done } else { :traded }, trade_id }
 }
 
 // Gives the highest jobs first.
 export query mine(user: User, db: State) -> List<OwnJob> {
   saved = access.own_jobs(db, access.member(user))
-  saved.map(((id, job)) => OwnJob(id, job)).sorted_by(job => -job.details.height)
+  saved.map(((id, job)) => OwnJob(db, id, job)).sorted_by(job => -job.details.height)
 }
 
 export mutation add(
@@ -58,7 +63,7 @@ export mutation set_posted(user: User, edit db: State, edit tx: Tx, id: Text, is
 export mutation remove(user: User, edit db: State, edit tx: Tx, seen: Seen<OwnJob>) {
   id = seen.value.id
   saved = access.job_to_change(db, access.member(user), id)
-  seen.check_unchanged(OwnJob(id, saved))
+  seen.check_unchanged(OwnJob(db, id, saved))
   db.jobs.remove(id)
   progress.end_trades_that_no_longer_fit(edit db, edit tx)
 }

@@ -11,6 +11,7 @@ import ./profile
 import ./reset
 import ./state { database }
 import ./trades
+import ./work
 
 // To keep one user from filling the server, add `calls_per_tenant` (`stet doc OVERLOAD`).
 pub fn config() -> http.Config {
@@ -29,6 +30,7 @@ pub fn add(edit router: backend.Router) {
   profile.add_routes(edit router)
   reset.add_routes(edit router)
   trades.add_routes(edit router)
+  work.add_routes(edit router)
   backend.add_sign_out(edit router, database)
   router.background(() => account_mail.send_codes(database))
   router.background(() => account_mail.send_links(database))

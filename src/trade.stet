@@ -57,6 +57,11 @@ pub fn Terms.job_ids(self) -> List<Text> {
   (@sender.tasks + @recipient.tasks).map(task => task.job_id)
 }
 
+// A finished trade stays current for a week, in case its last tick was a mistake.
+pub fn Trade.is_current(self, now: Moment) -> Bool {
+  @status is :agreed or (@status is :finished and now - @changed_at <= 168h)
+}
+
 // A trade that has ended early lets go of its jobs, apart from those that were done.
 pub fn Trade.held_job_ids(self) -> List<Text> {
   if @status.is_accepted() { @terms.job_ids() } else { @done_ids }

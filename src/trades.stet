@@ -1,5 +1,5 @@
 // A member's trades, as they see them.
-import server/backend { User }
+import server/backend { Now, User }
 import ./access
 import ./access { Member }
 import ./partners { Exchange, Neighbor }
@@ -14,14 +14,15 @@ pub data TradeView {
   exchange: Exchange,
   done_ids: List<Text>,
   phase: Phase,
-  news: Text,  // the last thing that happened to it, in a sentence
+  is_current: Bool,  // whether its jobs can be ticked and unticked
+  news: Text,        // the last thing that happened to it, in a sentence
   changed_at: Moment,
 }
 
 // Gives the latest first.
-export query mine(user: User, db: State) -> List<TradeView> {
+export query mine(user: User, db: State, now: Now) -> List<TradeView> {
   me = access.member(user)
-  views = access.own_trades(db, me).map(((id, trade)) => TradeView(db, me, id, trade))
+  views = access.own_trades(db, me).map(((id, trade)) => TradeView(db, me, id, trade, now))
   views.sorted_by(shown => shown.changed_at).reversed()
 }
 
@@ -31,12 +32,12 @@ export query offers_to_answer(user: User, db: State) -> Int {
     .count(((_, trade)) => trade.status is :offered and trade.terms.party(me.id) is :recipient)
 }
 
-export query one(user: User, db: State, id: Text) -> TradeView {
+export query one(user: User, db: State, now: Now, id: Text) -> TradeView {
   me = access.member(user)
-  TradeView(db, me, id, access.trade(db, me, id))
+  TradeView(db, me, id, access.trade(db, me, id), now)
 }
 
-fn TradeView.new(db: State, me: Member, id: Str, trade: Trade) -> TradeView {
+fn TradeView.new(db: State, me: Member, id: Str, trade: Trade, now: Moment) -> TradeView {
   (my_side, their_side) = trade.terms.sides_for(me.id)
   neighbor = Neighbor(db, their_side.helper_id, access.partners_profile(db, me, trade))
   TradeView {
@@ -49,6 +50,7 @@ fn TradeView.new(db: State, me: Member, id: Str, trade: Trade) -> TradeView {
       :finished => :finished
       else => :ended
     },
+    is_current: trade.is_current(now),
     news: trade.status.news(if trade.changed_by == me.id { "You" } else { neighbor.name[..] }),
     neighbor,
     changed_at: trade.changed_at,

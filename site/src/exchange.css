@@ -20,3 +20,4 @@
 .task-lines small { color: var(--muted-foreground); white-space: nowrap }
 
 .introduction { overflow-wrap: anywhere; white-space: pre-line }
+.task-lines .done span { color: var(--muted-foreground); text-decoration: line-through }

@@ -8,6 +8,10 @@ import ../../src/partners { Exchange, Neighbor }
 import ../../src/trades { Phase }
 import ./wall { Flower, Hands, Lane, Wall }
 
+pub fn minutes_done(tasks: [Task], done_ids: [Text]) -> Int {
+  total_minutes(tasks.filter(task => done_ids.has(task.job_id)))
+}
+
 pub view NeighborHeading(neighbor: Neighbor) {
   <div class="neighbor">
     <Avatar name={neighbor.name}/>
@@ -40,17 +44,19 @@ pub view Side(hands: Hands, name: Str, tasks: List<Task>, children: view()) {
 }
 
 // Both halves, with a line for each job.
-pub view ExchangeSummary(exchange: Exchange, name: Str) {
-  <Side hands={:mine} name={name} tasks={exchange.mine}><TaskLines tasks={exchange.mine}/></Side>
+pub view ExchangeSummary(exchange: Exchange, name: Str, done_ids: List<Text> = []) {
+  <Side hands={:mine} name={name} tasks={exchange.mine}>
+    <TaskLines done_ids={done_ids} tasks={exchange.mine}/>
+  </Side>
   <Side hands={:theirs} name={name} tasks={exchange.theirs}>
-    <TaskLines tasks={exchange.theirs}/>
+    <TaskLines done_ids={done_ids} tasks={exchange.theirs}/>
   </Side>
 }
 
-view TaskLines(tasks: List<Task>) {
+view TaskLines(tasks: List<Task>, done_ids: List<Text>) {
   <ul class="task-lines">
     for task in tasks {
-      <li>
+      <li class.done={done_ids.has(task.job_id)}>
         <span>{task.details.title}</span>
         <small>"{task.details.height} cm · {duration(task.details.minutes)}"</small>
       </li>

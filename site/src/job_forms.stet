@@ -68,6 +68,11 @@ pub view EditJobDialog(job: OwnJob, on.close) {
       }
     >
       <h2>"Edit a job"</h2>
+      if job.stage is :posted {
+        <p class="muted">
+          "If this job is in an offer that's waiting, changing it ends that offer."
+        </p>
+      }
       <JobFields details={edit @draft}/>
       <footer>
         <button type="button" on.click={on.close()}>"Cancel"</button>

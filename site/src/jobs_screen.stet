@@ -3,6 +3,7 @@ import calls
 import icons { Icon }
 import widgets/dialog
 import widgets/menus
+import widgets/toasts
 import ../../share/reach { Reach }
 import ../../src/jobs { OwnJob }
 import ./job_forms { EditJobDialog, NewJobDialog }
@@ -12,7 +13,9 @@ import ./wall { Flower, Lane, Pin, Wall }
 import ../../src/profile
 
 view JobsScreen() at "/jobs" in Shell {
-  live my_jobs = await Server.jobs.mine()
+  live all = await Server.jobs.mine()
+  live my_jobs = @all.filter(job => job.stage is not :done)
+  live done_jobs = @all.filter(job => job.stage is :done)
   live profile = await Server.profile.mine()
   live flowers = flowers_for(@my_jobs, @profile?.reach)
   var is_adding = false
@@ -29,7 +32,7 @@ view JobsScreen() at "/jobs" in Shell {
   </header>
   <div class="beside">
     if @my_jobs.is_empty() {
-      <p class="empty">"What's too high, too low or just too much? Add your first job."</p>
+      <p class="empty">"What's too high, too low or just too much? Add it here."</p>
     } else {
       <ul class="list">
         for i, job in @my_jobs { <JobRow job={job} flower={@flowers[i]}/> }
@@ -44,6 +47,7 @@ view JobsScreen() at "/jobs" in Shell {
       <figcaption>"Jobs outside your reach come first when we look for a trade."</figcaption>
     </figure>
   </div>
+  if not @done_jobs.is_empty() { <DoneJobs done_jobs={@done_jobs}/> }
   if @is_adding { <NewJobDialog on.close={@is_adding = false}/> }
 }
 
@@ -56,6 +60,22 @@ fn flowers_for(own_jobs: [OwnJob], reach: Reach?) -> List<Flower> {
 }
 
 view JobRow(job: OwnJob, flower: Flower) {
+  <li class="job">
+    <Pin number={flower.number} hands={flower.hands}/>
+    <JobText details={job.details}>
+      if flower.hands is :theirs { <small class="beyond theirs">"Outside your reach"</small> }
+    </JobText>
+    if job.trade_id is some(trade_id) {
+      <a class="button small" href="/trades/{trade_id}">
+        <Icon name={icons.handshake}/>"In a trade"
+      </a>
+    } else {
+      <JobControls job={job}/>
+    }
+  </li>
+}
+
+view JobControls(job: OwnJob) {
   live title = job.details.title
   live decision = calls.deciding_on(job)
   live is_posted = Server.jobs.set_posted.pending_for(job.id)?.is_posted else (job.stage is :posted)
@@ -69,28 +89,48 @@ view JobRow(job: OwnJob, flower: Flower) {
     }
   }
 
-  <li class="job">
-    <Pin number={flower.number} hands={flower.hands}/>
-    <JobText details={job.details}>
-      if flower.hands is :theirs { <small class="beyond theirs">"Outside your reach"</small> }
-    </JobText>
-    <label>
-      <input
-        type="checkbox"
-        role="switch"
-        aria-label="Posted for help: {@title}"
-        checked={@is_posted}
-        on.change={Server.jobs.set_posted(job.id, checked)}
-      />
-      "Posted"
-    </label>
-    <menus.Menu class="ghost icon" aria-label="Change {@title}">
-      view label() { <Icon name={icons.ellipsis}/> }
-      <menus.MenuItem on.click={@is_editing = true}>"Edit…"</menus.MenuItem>
-      <menus.MenuItem on.click={remove()}>"Remove…"</menus.MenuItem>
-    </menus.Menu>
-    if @is_editing {
-      <EditJobDialog job={job} on.close={@is_editing = false}/>
+  <label>
+    <input
+      type="checkbox"
+      role="switch"
+      aria-label="Posted for help: {@title}"
+      checked={@is_posted}
+      on.change={Server.jobs.set_posted(job.id, checked)}
+    />
+    "Posted"
+  </label>
+  <menus.Menu class="ghost icon" aria-label="Change {@title}">
+    view label() {
+      <Icon name={icons.ellipsis}/>
     }
-  </li>
+    <menus.MenuItem on.click={@is_editing = true}>"Edit…"</menus.MenuItem>
+    <menus.MenuItem on.click={remove()}>"Remove…"</menus.MenuItem>
+  </menus.Menu>
+  if @is_editing {
+    <EditJobDialog job={job} on.close={@is_editing = false}/>
+  }
+}
+
+// Most garden jobs come round again.
+view DoneJobs(done_jobs: List<OwnJob>) {
+  <section>
+    <h2>"Done for you"</h2>
+    <ul class="list done-jobs">
+      for job in done_jobs {
+        <li>
+          <JobText details={job.details}/>
+          <button
+            class="small"
+            aria-label="Post {job.details.title} again"
+            on.click={
+              _ = await Server.jobs.add(job.details, true)
+              toasts.show("It's posted again.", kind: :success)
+            }
+          >
+            "Post again"
+          </button>
+        </li>
+      }
+    </ul>
+  </section>
 }

@@ -1,10 +1,14 @@
 // One trade, from its offer until it's finished.
+import calls
+import widgets/dialog
 import widgets/relative_time { RelativeTime }
+import ../../share/minutes { duration }
 import ../../share/task { Task }
 import ../../src/offers
 import ../../src/profile
 import ../../src/trades { TradeView }
-import ./exchange { ExchangeFigure, PhaseBadge, Side }
+import ../../src/work { Tally }
+import ./exchange { ExchangeFigure, PhaseBadge, Side, minutes_done }
 import ./job_text { JobText }
 import ./layout { BackLink, Shell }
 import ./wall { Hands, Pin }
@@ -28,6 +32,7 @@ view TradeScreen(id: Text) at "/trades/{id}" in Shell {
   </header>
   <div class="beside">
     <div class="stack">
+      if @trade.is_current { <Progress trade={@trade}/> }
       <Side hands={:mine} name={@name} tasks={@trade.exchange.mine}>
         for i, task in @trade.exchange.mine {
           <TaskRow trade={@trade} task={task} hands={:mine} number={i + 1}/>
@@ -53,11 +58,33 @@ view TradeScreen(id: Text) at "/trades/{id}" in Shell {
   </div>
 }
 
+view Progress(trade: TradeView) {
+  live count = trade.exchange.mine.size + trade.exchange.theirs.size
+
+  <label>
+    <span>"{trade.done_ids.size} of {@count} jobs done"</span>
+    <progress max={@count} value={trade.done_ids.size}></progress>
+  </label>
+}
+
 view TaskRow(trade: TradeView, task: Task, hands: Hands, number: Int) {
-  <div class="task">
+  // The box shows a tick at once, and goes back if the server refuses it.
+  live is_done =
+    Server.work.set_done.pending_for(task.job_id)?.is_done else trade.done_ids.has(task.job_id)
+
+  <label class="task" class.done={@is_done}>
+    if trade.is_current or not trade.done_ids.is_empty() {
+      <input
+        type="checkbox"
+        aria-label="Done: {task.details.title}"
+        checked={@is_done}
+        disabled={not trade.is_current}
+        on.change={Server.work.set_done(task.job_id, trade.id, checked)}
+      />
+    }
     <JobText details={task.details}/>
     <Pin number={number} hands={hands}/>
-  </div>
+  </label>
 }
 
 view Decisions(trade: TradeView) {
@@ -72,7 +99,32 @@ view Decisions(trade: TradeView) {
       :their_turn => <button on.click={await Server.offers.withdraw(trade.id)}>
         "Withdraw the offer"
       </button>
-      else => <a class="button" href="/">"Find another trade"</a>
+      :under_way => <CallOffButton trade={trade}/>
+      :finished | :ended => <a class="button" href="/">"Find another trade"</a>
     }
   </div>
+}
+
+view CallOffButton(trade: TradeView) {
+  live decision = calls.deciding_on(Tally { id: trade.id, done_ids: trade.done_ids })
+  live mine = duration(minutes_done(trade.exchange.mine, trade.done_ids))
+  live theirs = duration(minutes_done(trade.exchange.theirs, trade.done_ids))
+
+  <button
+    class="ghost"
+    on.click={
+      detail = "So far you've done {@mine}, and {trade.neighbor.name} has done {@theirs}. Unfinished jobs go back to being posted."
+      if await dialog.confirm(
+        "Call off this trade?",
+        detail,
+        accept: "Call it off",
+        decline: "Keep it",
+        is_destructive: true,
+      ) {
+        await Server.work.call_off(@decision.seen)
+      }
+    }
+  >
+    "Call it off…"
+  </button>
 }

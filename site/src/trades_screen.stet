@@ -2,8 +2,9 @@
 import avatar { Avatar }
 import icons { Icon }
 import widgets/relative_time { RelativeTime }
+import ../../share/minutes { duration }
 import ../../src/trades { Phase, TradeView }
-import ./exchange { ExchangeSummary, NeighborHeading, PhaseBadge }
+import ./exchange { ExchangeSummary, NeighborHeading, PhaseBadge, minutes_done }
 import ./layout { Shell }
 
 view TradesScreen() at "/trades" in Shell {
@@ -17,6 +18,8 @@ view TradesScreen() at "/trades" in Shell {
       <p>"When you or a partner accept a suggested trade, it will be here."</p>
       <a class="button" href="/">"See your partners"</a>
     </div>
+  } else {
+    <Totals all={@all}/>
   }
   <OpenTrades all={@all} phase={:my_turn} heading="Waiting for your answer" verb="Answer"/>
   <OpenTrades all={@all} phase={:under_way} heading="Under way" verb="Open"/>
@@ -31,6 +34,18 @@ view TradesScreen() at "/trades" in Shell {
   }
 }
 
+// Work counts once it's ticked off, even if the rest of its trade never happened.
+view Totals(all: List<TradeView>) {
+  live given = all.sum(trade => minutes_done(trade.exchange.mine, trade.done_ids))
+  live received = all.sum(trade => minutes_done(trade.exchange.theirs, trade.done_ids))
+
+  <dl class="stats">
+    <div class="mine"><dt>"Help you've given"</dt><dd>{duration(@given)}</dd></div>
+    <div class="theirs"><dt>"Help you've had"</dt><dd>{duration(@received)}</dd></div>
+    <div><dt>"Trades finished"</dt><dd>"{all.count(trade => trade.phase is :finished)}"</dd></div>
+  </dl>
+}
+
 view OpenTrades(all: List<TradeView>, phase: Phase, heading: Str, verb: Str) {
   live matching = all.filter(trade => trade.phase == phase)
 
@@ -41,7 +56,11 @@ view OpenTrades(all: List<TradeView>, phase: Phase, heading: Str, verb: Str) {
         for trade in @matching {
           <article class="card">
             <NeighborHeading neighbor={trade.neighbor}/>
-            <ExchangeSummary exchange={trade.exchange} name={trade.neighbor.name}/>
+            <ExchangeSummary
+              exchange={trade.exchange}
+              name={trade.neighbor.name}
+              done_ids={trade.done_ids}
+            />
             <a
               class="button"
               class.primary={phase is :my_turn}

@@ -1,0 +1,65 @@
+// Carrying out an agreed trade. Either partner can tick any of its jobs, or call off the rest.
+import calls { Seen }
+import server/backend { Tx, User }
+import ./access
+import ./fit
+import ./progress
+import ./state { State }
+import ./trade { Status, Trade }
+
+export mutation set_done(
+  user: User,
+  edit db: State,
+  edit tx: Tx,
+  job_id: Text,
+  id: Text,
+  is_done: Bool,
+) {
+  var trade = access.trade(db, access.member(user), id)
+  if not trade.terms.job_ids().has(job_id) { fail calls.not_found("That job isn't in this trade.") }
+  if trade.done_ids.has(job_id) == is_done { return }
+  if not trade.is_current(tx.now) { fail calls.invalid(why_not_current(trade)) }
+
+  if is_done {
+    trade.done_ids.push(job_id)
+  } else {
+    trade.done_ids.retain(other => other != job_id)
+  }
+
+  if fit.trade_obstacle(db, trade) is not none {
+    fail calls.invalid(
+      "That job has to stay ticked, since its helper could no longer be offered it."
+    )
+  }
+
+  status = if trade.terms.job_ids().all(it => trade.done_ids.has(it)) {
+    Status.finished
+  } else {
+    Status.agreed
+  }
+
+  if status == trade.status {
+    db.trades.put(id, trade)
+  } else {
+    progress.move(edit db, edit tx, id, trade, status)
+  }
+}
+
+fn why_not_current(trade: Trade) -> Str {
+  match trade.status {
+    :offered => "You both have to accept this trade first."
+    :finished => "This trade finished over a week ago, so it can't be reopened."
+    else => "This trade has ended."
+  }
+}
+
+// Who has done what so far, which is what someone weighs before they call a trade off.
+pub data Tally { id: Text, done_ids: List<Text> }
+
+export mutation call_off(user: User, edit db: State, edit tx: Tx, seen: Seen<Tally>) {
+  id = seen.value.id
+  trade = access.trade(db, access.member(user), id)
+  if trade.status is not :agreed { fail calls.invalid("This trade isn't under way.") }
+  seen.check_unchanged(Tally { id, done_ids: trade.done_ids })
+  progress.move(edit db, edit tx, id, trade, :called_off)
+}

@@ -1,0 +1,149 @@
+import calls { ExportCall }
+import tasks
+import test_tabs { css }
+import server/scenarios { becomes_true, wait }
+import ../share/reach { Reach }
+import ./account { signed_in }
+import ./gardener { Profile }
+import ./jobs { own_job, post }
+import ./main { play }
+import ./offers { Pair, agreed, news, offer, pair, phase }
+import ./partners { partner_of }
+import ./people { id_of }
+import ./profile { enrolled, set_profile }
+import ./samples { seated, standing }
+import ./trades
+
+with scenarios
+
+pub fn tick(job_id: Str, id: Str, is_done: Bool = true) -> ExportCall<()> {
+  Server.work.set_done(job_id, id, is_done)
+}
+
+test "only the two partners tick jobs, and only those of a trade that they've agreed" {
+  play(() => {
+    (Pair { ann, bo, pots, .. }, cy) = (pair(), enrolled("cy", standing))
+    id = offer(ann, bo)
+    expect ann.send(tick(pots, id)) fails e
+      and e.message == "You both have to accept this trade first."
+    bo.send(Server.offers.accept(id))
+    expect cy.send(tick(pots, id)) fails e and e.kind is :not_found
+    expect ann.send(tick(post(bo, "Other", 80, 30), id)) fails e and e.kind is :not_found
+  })
+}
+
+test "ticks from both partners at once all count, and finish the trade" {
+  play(() => {
+    Pair { ann, bo, vines, pots } = pair()
+    id = agreed(ann, bo)
+    ticks = [(copy ann, pots), (copy bo, pots), (copy bo, vines), (copy ann, vines)]
+    _ = tasks.map_index(4, i => ticks[i].0.send(tick(ticks[i].1, id)))
+    trade = ann.send(Server.trades.one(id))
+    expect trade.phase is :finished and trade.done_ids.size == 2
+    expect ann.send(Server.work.call_off(Seen.of(Tally { id, done_ids: trade.done_ids }))) fails e
+      and e.kind is :invalid
+  })
+}
+
+test "a finished trade can be reopened for a week" {
+  play(() => {
+    Pair { ann, bo, vines, pots } = pair()
+    id = agreed(ann, bo)
+    for job_id in [vines, pots] { ann.send(tick(job_id, id)) }
+    wait(167h)
+    bo.send(tick(pots, id, false))
+    expect phase(ann, id) is :under_way
+    bo.send(tick(pots, id))
+    wait(169h)
+    expect bo.send(tick(pots, id, false)) fails e and e.message.contains("over a week ago")
+  })
+}
+
+test "a job that's done needn't fit any more, but then it can't be unticked" {
+  play(() => {
+    Pair { ann, bo, pots, .. } = pair()
+    id = agreed(ann, bo)
+    ann.send(tick(pots, id))
+    set_profile(ann, Profile { ..seated, reach: Reach { low: 90, high: 130 } })
+    expect phase(ann, id) is :under_way
+    expect bo.send(tick(pots, id, false)) fails e and e.message.contains("has to stay ticked")
+  })
+}
+
+test "calling a trade off frees the jobs that weren't done, and only those" {
+  play(() => {
+    Pair { ann, bo, vines, pots } = pair()
+    id = agreed(ann, bo)
+    ann.send(tick(pots, id))
+    expect bo.send(Server.work.call_off(Seen.of(Tally { id, done_ids: [] }))) fails e
+      and e.code == "changed_elsewhere"
+    bo.send(Server.work.call_off(Seen.of(Tally { id, done_ids: [pots] })))
+
+    expect news(ann, id) == "bo called the trade off."
+    expect own_job(ann, vines).stage is :posted and own_job(bo, pots).stage is :done
+    possible = partner_of(ann, bo).possible
+    expect possible.mine.is_empty() and possible.theirs.size == 1
+    expect bo.send(tick(vines, id)) fails e and e.message == "This trade has ended."
+  })
+}
+
+test "suspending a member ends their trade, and frees their partner's job" {
+  play(() => {
+    Pair { ann, bo, vines, .. } = pair()
+    id = agreed(ann, bo)
+    expect own_job(ann, vines).stage is :traded
+    signed_in("admin").send(Server.people.suspend(id_of(bo)))
+    expect phase(ann, id) is :ended and own_job(ann, vines).stage is :posted
+  })
+}
+
+// ## Through the page
+
+test "partners tick jobs off, and each sees what they've given and been given" with test_tabs {
+  play(() => {
+    Pair { ann, bo, .. } = pair()
+    _ = (post(ann, "Baskets", 210, 70), post(bo, "Bed", 50, 45))
+    id = agreed(ann, bo)
+    (anns, bos) = (ann.open_tab("/trades/{id}"), bo.open_tab("/trades/{id}"))
+    anns.click("Done: Pots")
+    expect becomes_true(15s, () => bos.is_checked("Done: Pots")) and not bos.is_checked("Done: Bed")
+    expect bos.is_visible("1 of 3 jobs done")
+    bos.click("Done: Baskets")
+
+    anns.visit("/trades")
+    expect anns.texts(css(".stats dd")) == ["30 min", "1 h 10 min", "0"]
+    expect anns.texts(css(".under_way .done span")) == ["Pots", "Baskets"]
+    bos.click("Done: Bed")
+    expect bos.is_visible("Every job is done.") and not bos.is_visible("Call it off…")
+    bos.visit("/trades")
+    expect bos.texts(css(".stats dd")) == ["1 h 10 min", "1 h 15 min", "1"]
+  })
+}
+
+test "a job shows that it's in a trade, and can be posted again once it's done" with test_tabs {
+  play(() => {
+    Pair { ann, bo, vines, .. } = pair()
+    id = agreed(ann, bo)
+    tab = ann.open_tab("/jobs")
+    expect tab.attribute("In a trade", "href") == "/trades/{id}"
+      and not tab.is_visible("Change Vines")
+    bo.send(tick(vines, id))
+    tab.reload()
+    expect tab.count(css(".job")) == 0 and tab.texts(css(".done-jobs strong")) == ["Vines"]
+    tab.click("Post Vines again")
+    expect tab.texts(css(".job .facts")) == ["190 cm high · 30 min"]
+  })
+}
+
+test "someone who calls a trade off is first told who has done what" with test_tabs {
+  play(() => {
+    Pair { ann, bo, pots, .. } = pair()
+    id = agreed(ann, bo)
+    ann.send(tick(pots, id))
+    tab = bo.open_tab("/trades/{id}")
+    tab.click("Call it off…")
+    expect tab.has_text(css("dialog"), "So far you've done 0 min, and ann has done 30 min.")
+    tab.click("Call it off")
+    expect tab.is_visible("You called the trade off.") and tab.is_disabled("Done: Vines")
+  })
+}
