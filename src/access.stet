@@ -99,6 +99,6 @@ pub fn offer_to_answer(db: State, me: Member, id: Str, party: Party) -> Trade {
 
 // An old trade still says who it was with, even if they've been suspended since.
 pub fn partners_profile(db: State, me: Member, own_trade: Trade) -> Profile {
-  partner_id = own_trade.terms.sides_for(me.id).1.helper_id
+  partner_id = own_trade.terms.partner_of(me.id)
   db.gardeners.get(partner_id)?.profile else panic("nobody trades without a profile")
 }

@@ -2,6 +2,9 @@
 import calls { Edit }
 import server/backend { Tx, User }
 import ./access
+import ./access { Member }
+import ./account
+import ./fit
 import ./gardener { Gardener, Profile }
 import ./progress
 import ./state { State }
@@ -9,12 +12,33 @@ import ./state { State }
 // This is none until they've filled it in.
 export query mine(user: User, db: State) -> Profile? { access.own_profile(db, access.member(user)) }
 
-export mutation save(user: User, edit db: State, edit tx: Tx, change: Edit<Profile?>) -> Profile? {
+// A true profile matters more than a trade, so any change is allowed. But one that would end an
+// agreed trade is refused until the member has said that it may.
+export mutation save(
+  user: User,
+  edit db: State,
+  edit tx: Tx,
+  may_end_trades: Bool,
+  change: Edit<Profile?>,
+) -> Profile? {
   me = access.member(user)
   profile = change.over(access.own_profile(db, me))
     else fail calls.invalid("Say which heights you can work at.")
 
   db.gardeners.put(me.id, Gardener { profile })
+  names = partners_let_down(db, me)
+  if not names.is_empty() and not may_end_trades {
+    message = "A job in your trade with {names.join(" and with ")} would no longer fit."
+    fail calls.invalid(message).with_code("would_end_trades")
+  }
+
   progress.end_trades_that_no_longer_fit(edit db, edit tx)
   profile
+}
+
+// The names of those whose agreed trades with the member no longer fit.
+fn partners_let_down(db: State, me: Member) -> List<Text> {
+  access.own_trades(db, me)
+    .filter(((_, trade)) => trade.status is :agreed and fit.trade_obstacle(db, trade) is not none)
+    .map(((_, trade)) => account.name_of(db, trade.terms.partner_of(me.id)))
 }

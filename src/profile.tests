@@ -1,6 +1,8 @@
 import test_tabs { css }
 import server/scenarios { TestClient }
+import ../share/reach { Entrance }
 import ./main { play }
+import ./offers { Pair, agreed, news, pair, phase }
 import ./people { admitted }
 import ./samples { seated, standing }
 
@@ -14,7 +16,9 @@ pub fn enrolled(name: Str, profile: Profile) -> TestClient {
 }
 
 pub fn set_profile(member: TestClient, profile: Profile) {
-  _ = member.send(Server.profile.save(Edit.of(member.send(Server.profile.mine()), some(profile))))
+  _ = member.send(
+    Server.profile.save(false, Edit.of(member.send(Server.profile.mine()), some(profile)))
+  )
 }
 
 test "a gardener enters their reach and access, and has to answer both questions" with test_tabs {
@@ -60,9 +64,27 @@ test "a reach that's upside down or too high is explained" with test_tabs {
 test "a profile isn't overwritten from a screen that's out of date, or erased" {
   play(() => {
     ann = enrolled("ann", seated)
-    expect ann.send(Server.profile.save(Edit.of(none, some(standing)))) fails e
+    expect ann.send(Server.profile.save(false, Edit.of(none, some(standing)))) fails e
       and e.code == "changed_elsewhere"
-    expect ann.send(Server.profile.save(Edit.of(some(seated), none))) fails e and e.kind is :invalid
+    expect ann.send(Server.profile.save(false, Edit.of(some(seated), none))) fails e
+      and e.kind is :invalid
     expect ann.send(Server.profile.mine()) == seated
+  })
+}
+
+test "a change that would end an agreed trade is only saved once that's confirmed" with test_tabs {
+  play(() => {
+    Pair { ann, bo, .. } = pair()
+    (id, tab) = (agreed(ann, bo), bo.open_tab("/profile"))
+    tab.click("There's at least one step")
+    tab.click("Save profile")
+    expect tab.has_text(css("dialog"), "A job in your trade with ann would no longer fit.")
+    tab.click("Cancel")
+    expect phase(ann, id) is :under_way and bo.send(Server.profile.mine()) == standing
+
+    tab.click("Save profile")
+    tab.click("Save and end it")
+    expect news(ann, id) == "A profile changed, and one of its jobs no longer fits."
+    expect bo.send(Server.profile.mine())?.entrance == Entrance.has_steps
   })
 }

@@ -82,6 +82,10 @@ pub fn Terms.sides_for(self, user_id: Str) -> (Side, Side) {
   if user_id == @sender.helper_id { (@sender, @recipient) } else { (@recipient, @sender) }
 }
 
+pub fn Terms.partner_of(self, user_id: Str) -> Str {
+  if user_id == @sender.helper_id { @recipient.helper_id } else { @sender.helper_id }
+}
+
 // Other people's doings can end a trade too, as when an organizer suspends one of the two.
 pub table may_move(from: Status, to: Status, party: Party) -> Bool {
   :offered            | :agreed or :declined                | :recipient            => true

@@ -1,5 +1,6 @@
 // Where a member says which heights they can work at, and what access they need and have.
 import editing { Draft }
+import widgets/dialog
 import widgets/toasts
 import ../../share/reach { Height, Reach }
 import ../../src/profile
@@ -31,7 +32,12 @@ view ProfileScreen() at "/profile" in Shell {
       edits={edit @draft}
       key={1}
       on.submit={
-        await Server.profile.save(form)
+        await Server.profile.save(false, form) catch refusal {
+          if refusal.code != "would_end_trades" { fail refusal }
+          if not await agrees_to_end_trades(refusal.message) { return }
+          await Server.profile.save(true, form)
+        }
+
         toasts.show("Your profile is saved.", kind: :success)
       }
     >
@@ -71,6 +77,15 @@ view ProfileScreen() at "/profile" in Shell {
       </figcaption>
     </figure>
   </div>
+}
+
+fn agrees_to_end_trades(reason: Str) -> Bool {
+  await dialog.confirm(
+    "End a trade that's under way?",
+    reason,
+    accept: "Save and end it",
+    is_destructive: true,
+  )
 }
 
 view ReachFields(edit reach: Draft<Reach>) {
