@@ -65,3 +65,5 @@ fieldset[name=code] { display: contents }
 .count { min-width: 1.3rem; padding-inline: 0.3rem; border-radius: 999px; background: #a8451f; color: white; font-size: 0.8rem; line-height: 1.3rem; text-align: center }
 .task.done strong { color: var(--muted-foreground); text-decoration: line-through }
 .stats dd { color: var(--hands) }
+.roomy { gap: 2rem }
+.roomy > form { max-width: none }

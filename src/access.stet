@@ -2,9 +2,10 @@
 // test the user themselves.
 import calls
 import server/backend { User }
+import server/private_rows
 import ./account
 import ./fit
-import ./gardener { Profile }
+import ./gardener { Contact, Profile }
 import ./job { Job }
 import ./roles { Role }
 import ./state { State }
@@ -101,4 +102,30 @@ pub fn offer_to_answer(db: State, me: Member, id: Str, party: Party) -> Trade {
 pub fn partners_profile(db: State, me: Member, own_trade: Trade) -> Profile {
   partner_id = own_trade.terms.partner_of(me.id)
   db.gardeners.get(partner_id)?.profile else panic("nobody trades without a profile")
+}
+
+// ## Private rows
+// main.stet claims that only these functions look inside one.
+
+pub fn own_contact(db: State, me: Member) -> Contact {
+  claim before private_rows.read_as(owner) { owner == me.id }
+
+  stored = db.homes.get(me.id) else return Contact {}
+  stored.read(private_rows.read_as(me.id))?.contact else panic("a home is saved under its owner")
+}
+
+// This is none unless the trade is under way.
+pub fn partners_contact(db: State, me: Member, trade_id: Str) -> Contact? {
+  claim before private_rows.read_as(owner) {
+    db.trades.row(trade_id) is some(ours)
+      and ours.status is :agreed
+      and ((ours.terms.sender.helper_id == me.id and ours.terms.recipient.helper_id == owner)
+        or (ours.terms.recipient.helper_id == me.id and ours.terms.sender.helper_id == owner))
+  }
+
+  own_trade = trade(db, me, trade_id)
+  if own_trade.status is not :agreed { return none }
+  partner_id = own_trade.terms.partner_of(me.id)
+  stored = db.homes.get(partner_id) else return Contact {}
+  stored.read(private_rows.read_as(partner_id))?.contact
 }

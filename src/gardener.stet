@@ -7,7 +7,6 @@ pub type UserName = Text
 pub type Neighborhood = Text where it.char_count() <= 60, "Keep this to 60 characters."
 pub type Introduction = Text where it.char_count() <= 300, "Keep this to 300 characters."
 
-// The part of a gardener's row that they fill in themselves.
 pub data Profile {
   reach: Reach,
   mobility: Mobility,
@@ -16,4 +15,13 @@ pub data Profile {
   introduction: Introduction = "",
 }
 
+// A row wraps what its form sends, so that a field which is added to the row stays on the server.
 pub data Gardener { profile: Profile }
+
+pub type Address = Text where it.char_count() <= 200, "Keep the address to 200 characters."
+pub type Phone = Text where it.char_count() <= 40, "Keep the number to 40 characters."
+pub type Directions = Text where it.char_count() <= 500, "Keep this to 500 characters."
+
+pub data Contact { address: Address = "", phone: Phone = "", directions: Directions = "" }
+
+pub data Home { contact: Contact }

@@ -3,6 +3,7 @@ import server/backend
 import server/http
 import ./account
 import ./account_mail
+import ./contacts
 import ./jobs
 import ./offers
 import ./partners
@@ -23,6 +24,7 @@ pub fn config() -> http.Config {
 // A file's add_routes serves its queries and mutations.
 pub fn add(edit router: backend.Router) {
   account.add_routes(edit router)
+  contacts.add_routes(edit router)
   jobs.add_routes(edit router)
   offers.add_routes(edit router)
   partners.add_routes(edit router)

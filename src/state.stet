@@ -1,10 +1,11 @@
 // What the server saves, and the rules that it follows. Rows are held in memory, and each change is
 // synced to a log on disk before the reply is sent.
 import server/members
+import server/private_rows { Private }
 import server/saved_state
 import server/store
 import ./fit
-import ./gardener { Gardener, UserName }
+import ./gardener { Gardener, Home, UserName }
 import ./job { Job, JobIndexes }
 import ./roles { Role }
 import ./trade { Trade, TradeIndexes, may_move }
@@ -13,8 +14,9 @@ import ./trade { Trade, TradeIndexes, may_move }
 pub type State {
   // By user id. Show these to others, and not email addresses.
   pub names: store.Table<Text, UserName> = store.Table(),
-  pub gardeners: store.Table<Text, Gardener> = store.Table(),  // by user id
-  pub suspensions: store.Table<Text, Moment> = store.Table(),  // when it began, by user id
+  pub gardeners: store.Table<Text, Gardener> = store.Table(),   // by user id
+  pub homes: store.Table<Text, Private<Home>> = store.Table(),  // by user id
+  pub suspensions: store.Table<Text, Moment> = store.Table(),   // when it began, by user id
   pub jobs: store.Table<Text, Job, store.InMemory, JobIndexes> = store.Table(),
   pub trades: store.Table<Text, Trade, store.InMemory, TradeIndexes> = store.Table(),
 }
@@ -39,7 +41,7 @@ pub State is saved_state.Stored {
 
   // This runs after every change. If a rule is broken, nothing is saved.
   fn rules(before: State, after: State, edit tx: saved_state.Tx) {
-    State { names, gardeners, suspensions, jobs, trades } = after
+    State { names, gardeners, homes, suspensions, jobs, trades } = after
     is_member = tx.role >= Role.member.rank()
     is_organizer = tx.role >= Role.organizer.rank()
 
@@ -56,6 +58,13 @@ pub State is saved_state.Stored {
     kept_own_profile =
       tx.keeps_rule("only a member has a profile, and only they can change it", only_own_profile)
     proved require kept_own_profile
+
+    only_own_home = homes.all_changes(
+      before.homes,
+      (id, _, home) => id == tx.user_id and (home?.owner else id) == id,
+    )
+    kept_own_home = tx.keeps_rule("only you can change your contact details", only_own_home)
+    proved require kept_own_home
 
     only_own_jobs = jobs.all_old_rows(before.jobs, job => job.owner_id == tx.user_id)
       and jobs.all_new_values(

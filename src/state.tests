@@ -2,7 +2,7 @@
 // would notice if a rule were weakened or removed.
 import ../share/reach { Reach }
 import ../share/task { Details, Task }
-import ./gardener { Profile }
+import ./gardener { Contact, Profile }
 import ./samples { seated, standing }
 import ./trade { Side, Status, Terms }
 
@@ -157,4 +157,11 @@ test "the store won't hold two accepted trades that share a job" {
   var current = sample_state(each(Status.agreed, Status.finished))
   expect not current.trades.has_conflict("second", swap(current, "long"))
   expect current.trades.has_conflict("second", swap(current, "long", :agreed))
+}
+
+test "only you can change your contact details" {
+  home = Home { contact: Contact {} }
+  expect is_allowed("ann", current => current.homes.put("ann", Private("ann", home)))
+  expect not is_allowed("bo", :organizer, current => current.homes.put("ann", Private("ann", home)))
+  expect not is_allowed("bo", current => current.homes.put("bo", Private("ann", home)))
 }

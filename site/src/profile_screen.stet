@@ -3,7 +3,9 @@ import editing { Draft }
 import widgets/dialog
 import widgets/toasts
 import ../../share/reach { Height, Reach }
+import ../../src/contacts
 import ../../src/profile
+import ./contact { ContactForm }
 import ./layout { Field, NumberField, Shell }
 import ./wall { Lane, Wall }
 
@@ -17,6 +19,7 @@ table Posture | label: Str              | low: Height | high: Height {
 
 view ProfileScreen() at "/profile" in Shell {
   live saved = await Server.profile.mine()
+  live contact = await Server.contacts.mine()
   var draft = Draft.of(@saved)
 
   <title>"Your profile"</title>
@@ -27,49 +30,52 @@ view ProfileScreen() at "/profile" in Shell {
     </hgroup>
   </header>
   <div class="beside">
-    <form
-      class="card"
-      edits={edit @draft}
-      key={1}
-      on.submit={
-        await Server.profile.save(false, form) catch refusal {
-          if refusal.code != "would_end_trades" { fail refusal }
-          if not await agrees_to_end_trades(refusal.message) { return }
-          await Server.profile.save(true, form)
-        }
+    <div class="stack roomy">
+      <form
+        class="card"
+        edits={edit @draft}
+        key={1}
+        on.submit={
+          await Server.profile.save(false, form) catch refusal {
+            if refusal.code != "would_end_trades" { fail refusal }
+            if not await agrees_to_end_trades(refusal.message) { return }
+            await Server.profile.save(true, form)
+          }
 
-        toasts.show("Your profile is saved.", kind: :success)
-      }
-    >
-      <ReachFields reach={edit @draft.reach}/>
-      <fieldset>
-        <legend>"In other people's gardens"</legend>
-        <Choice name="mobility" value="needs_step_free" checked={edit @draft.mobility}>
-          "I need step-free access"
-        </Choice>
-        <Choice name="mobility" value="manages_steps" checked={edit @draft.mobility}>
-          "I can manage steps"
-        </Choice>
-      </fieldset>
-      <fieldset>
-        <legend>"From the street to your own plants"</legend>
-        <Choice name="entrance" value="step_free" checked={edit @draft.entrance}>
-          "My garden or patio is step-free"
-        </Choice>
-        <Choice name="entrance" value="has_steps" checked={edit @draft.entrance}>
-          "There's at least one step"
-        </Choice>
-      </fieldset>
-      <Field label="Neighborhood" placeholder="Optional" value={edit @draft.neighborhood}/>
-      <label>
-        "A few words for possible partners"
-        <textarea
-          placeholder="What do you grow, and when are you free?"
-          value={edit @draft.introduction}
-        ></textarea>
-      </label>
-      <footer><button class="primary">"Save profile"</button></footer>
-    </form>
+          toasts.show("Your profile is saved.", kind: :success)
+        }
+      >
+        <ReachFields reach={edit @draft.reach}/>
+        <fieldset>
+          <legend>"In other people's gardens"</legend>
+          <Choice name="mobility" value="needs_step_free" checked={edit @draft.mobility}>
+            "I need step-free access"
+          </Choice>
+          <Choice name="mobility" value="manages_steps" checked={edit @draft.mobility}>
+            "I can manage steps"
+          </Choice>
+        </fieldset>
+        <fieldset>
+          <legend>"From the street to your own plants"</legend>
+          <Choice name="entrance" value="step_free" checked={edit @draft.entrance}>
+            "My garden or patio is step-free"
+          </Choice>
+          <Choice name="entrance" value="has_steps" checked={edit @draft.entrance}>
+            "There's at least one step"
+          </Choice>
+        </fieldset>
+        <Field label="Neighborhood" placeholder="Optional" value={edit @draft.neighborhood}/>
+        <label>
+          "A few words for possible partners"
+          <textarea
+            placeholder="What do you grow, and when are you free?"
+            value={edit @draft.introduction}
+          ></textarea>
+        </label>
+        <footer><button class="primary">"Save profile"</button></footer>
+      </form>
+      <ContactForm saved={@contact}/>
+    </div>
     <figure>
       <Wall lanes={[Lane { hands: :mine, label: "Your reach", reach: @draft.reach.value() }]}/>
       <figcaption>

@@ -4,10 +4,12 @@ import widgets/dialog
 import widgets/relative_time { RelativeTime }
 import ../../share/minutes { duration }
 import ../../share/task { Task }
+import ../../src/contacts
 import ../../src/offers
 import ../../src/profile
 import ../../src/trades { TradeView }
 import ../../src/work { Tally }
+import ./contact { ContactCard }
 import ./exchange { ExchangeFigure, PhaseBadge, Side, minutes_done }
 import ./job_text { JobText }
 import ./layout { BackLink, Shell }
@@ -16,6 +18,7 @@ import ./wall { Hands, Pin }
 view TradeScreen(id: Text) at "/trades/{id}" in Shell {
   live trade = await Server.trades.one(id)
   live my_profile = await Server.profile.mine()
+  live contact = await Server.contacts.of_partner(id)
   live name = @trade.neighbor.name
 
   <title>"Your trade with {@name}"</title>
@@ -49,6 +52,7 @@ view TradeScreen(id: Text) at "/trades/{id}" in Shell {
         }
       </Side>
       <Decisions trade={@trade}/>
+      if @contact is some(contact) { <ContactCard name={@name} contact={contact}/> }
     </div>
     <ExchangeFigure
       exchange={@trade.exchange}

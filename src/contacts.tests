@@ -1,0 +1,51 @@
+import test_tabs { css }
+import server/scenarios { TestClient, becomes_true }
+import ./main { play }
+import ./offers { Pair, offer, pair }
+import ./work { Tally, tick }
+
+with scenarios
+
+pub fn set_address(member: TestClient, address: Str) {
+  _ = member.send(Server.contacts.save(Edit.of(member.send(Server.contacts.mine()), Contact {
+    address,
+  })))
+}
+
+test "a partner sees an address only while the trade is under way" {
+  play(() => {
+    Pair { ann, bo, vines, pots } = pair()
+    set_address(ann, "4 Mill Lane")
+    set_address(bo, "9 Orchard Hill")
+    id = offer(ann, bo)
+    expect ann.send(Server.contacts.of_partner(id)) is none
+    expect bo.send(Server.contacts.of_partner(id)) is none
+
+    bo.send(Server.offers.accept(id))
+    expect ann.send(Server.contacts.of_partner(id))?.address == "9 Orchard Hill"
+    expect bo.send(Server.contacts.of_partner(id))?.address == "4 Mill Lane"
+
+    if each(true, false) {
+      for job_id in [vines, pots] { ann.send(tick(job_id, id)) }
+    } else {
+      ann.send(Server.work.call_off(calls.Seen.of(Tally { id, done_ids: [] })))
+    }
+
+    expect bo.send(Server.contacts.of_partner(id)) is none
+  })
+}
+
+test "an address that's typed on the profile screen reaches a partner's" with test_tabs {
+  play(() => {
+    Pair { ann, bo, .. } = pair()
+    (anns, bos) = (ann.open_tab("/profile"), bo.open_tab("/trades/{offer(ann, bo)}"))
+    bos.click("Accept this trade")
+    expect bos.has_text(css(".contact"), "ann hasn't given an address")
+    anns.type("Address", "4 Mill Lane")
+    anns.type("Phone", "555 0142")
+    anns.type("Getting in", "The side gate is unlocked.")
+    anns.click("Save contact details")
+    expected: List<Text> = ["4 Mill Lane", "555 0142", "The side gate is unlocked."]
+    expect becomes_true(15s, () => bos.texts(css(".contact dd")) == expected)
+  })
+}
