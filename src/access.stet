@@ -9,7 +9,7 @@ import ./gardener { Contact, Profile }
 import ./job { Job }
 import ./roles { Role }
 import ./state { State }
-import ./trade { Party, Trade }
+import ./trade { Message, Party, Trade }
 
 // A caller who has been admitted. Only `member` can make one, so an export can't skip that test.
 pub check Member { pub readonly id: Text }
@@ -128,4 +128,21 @@ pub fn partners_contact(db: State, me: Member, trade_id: Str) -> Contact? {
   partner_id = own_trade.terms.partner_of(me.id)
   stored = db.homes.get(partner_id) else return Contact {}
   stored.read(private_rows.read_as(partner_id))?.contact
+}
+
+// Gives a trade's messages by id.
+pub fn messages(db: State, me: Member, trade_id: Str) -> List<(Text, Message)> {
+  claim before private_rows.read_as(owner) {
+    db.trades.row(owner) is some(ours)
+      and (ours.terms.sender.helper_id == me.id or ours.terms.recipient.helper_id == me.id)
+  }
+
+  _ = trade(db, me, trade_id)
+  reader = private_rows.read_as(trade_id)
+  var found = List<(Text, Message)>()
+  for ((_, id), stored) in db.messages.all().under(trade_id).to_list() {
+    found.push((id, stored.read(reader) else panic("a message is saved under its trade")))
+  }
+
+  found
 }

@@ -18,7 +18,11 @@ import ./routes
 import ./state { database }
 
 // Only these can look inside a private row, and each has a claim about whose it reads.
-claim never uses private_rows.read_as except [access.own_contact, access.partners_contact]
+claim never uses private_rows.read_as except [
+  access.own_contact,
+  access.partners_contact,
+  access.messages,
+]
 
 fn main() {
   system.private_file_modes()  // so that this machine's other users can't read what it saves

@@ -5,6 +5,7 @@ import ./account
 import ./account_mail
 import ./contacts
 import ./jobs
+import ./messages
 import ./offers
 import ./partners
 import ./people
@@ -26,6 +27,7 @@ pub fn add(edit router: backend.Router) {
   account.add_routes(edit router)
   contacts.add_routes(edit router)
   jobs.add_routes(edit router)
+  messages.add_routes(edit router)
   offers.add_routes(edit router)
   partners.add_routes(edit router)
   people.add_routes(edit router)

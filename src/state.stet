@@ -8,7 +8,7 @@ import ./fit
 import ./gardener { Gardener, Home, UserName }
 import ./job { Job, JobIndexes }
 import ./roles { Role }
-import ./trade { Trade, TradeIndexes, may_move }
+import ./trade { Message, Trade, TradeIndexes, may_move }
 
 // access.stet says who may see these rows.
 pub type State {
@@ -19,6 +19,9 @@ pub type State {
   pub suspensions: store.Table<Text, Moment> = store.Table(),   // when it began, by user id
   pub jobs: store.Table<Text, Job, store.InMemory, JobIndexes> = store.Table(),
   pub trades: store.Table<Text, Trade, store.InMemory, TradeIndexes> = store.Table(),
+
+  // By the trade's id and the message's. A message's owner is its trade.
+  pub messages: store.Table<(Text, Text), Private<Message>> = store.Table(),
 }
 
 pub State is store.Tables
@@ -41,7 +44,7 @@ pub State is saved_state.Stored {
 
   // This runs after every change. If a rule is broken, nothing is saved.
   fn rules(before: State, after: State, edit tx: saved_state.Tx) {
-    State { names, gardeners, homes, suspensions, jobs, trades } = after
+    State { names, gardeners, homes, suspensions, jobs, trades, messages } = after
     is_member = tx.role >= Role.member.rank()
     is_organizer = tx.role >= Role.organizer.rank()
 
@@ -108,6 +111,18 @@ pub State is saved_state.Stored {
     kept_order =
       tx.keeps_rule("a trade keeps its jobs, and only the right person moves it on", move_in_order)
     proved require kept_order
+
+    only_partners_write = messages.all_changes(before.messages, ((trade_id, _), old_message, _) => {
+      old_message is none
+        and trades.get(trade_id) is some(about)
+        and about.terms.party(tx.user_id) is not :outsider
+    })
+
+    kept_messages = tx.keeps_rule(
+      "only a trade's partners add messages, and none is changed",
+      only_partners_write,
+    )
+    proved require kept_messages
 
     // No mutation that starts with every open trade fitting ends with one that doesn't.
     if not tx.skips_proof {

@@ -165,3 +165,13 @@ test "only you can change your contact details" {
   expect not is_allowed("bo", :organizer, current => current.homes.put("ann", Private("ann", home)))
   expect not is_allowed("bo", current => current.homes.put("bo", Private("ann", home)))
 }
+
+test "only a trade's partners add messages" {
+  hello = Private("trade", Message { author_id: "ann", text: "Hello", sent_at: Moment.epoch() })
+  expect is_allowed("ann", status: :offered, current => current.messages.put(("trade", "1"), hello))
+  expect not is_allowed(
+    "cy",
+    status: :offered,
+    current => current.messages.put(("trade", "1"), hello),
+  )
+}

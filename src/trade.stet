@@ -62,6 +62,8 @@ pub fn Trade.is_current(self, now: Moment) -> Bool {
   @status is :agreed or (@status is :finished and now - @changed_at <= 168h)
 }
 
+pub fn Trade.takes_messages(self, now: Moment) -> Bool { @status is :offered or @is_current(now) }
+
 // A trade that has ended early lets go of its jobs, apart from those that were done.
 pub fn Trade.held_job_ids(self) -> List<Text> {
   if @status.is_accepted() { @terms.job_ids() } else { @done_ids }
@@ -124,3 +126,8 @@ pub TradeIndexes is store.Indexes<Text, Trade> {
     for job_id in trade.held_job_ids() { @held_job.add_unique(job_id) }
   }
 }
+
+pub type MessageText = Text
+  where not it.is_blank() and it.char_count() <= 1_000, "Write a message of up to 1,000 characters."
+
+pub data Message { author_id: Text, text: MessageText, sent_at: Moment }

@@ -15,7 +15,8 @@ pub data TradeView {
   done_ids: List<Text>,
   phase: Phase,
   is_current: Bool,  // whether its jobs can be ticked and unticked
-  news: Text,        // the last thing that happened to it, in a sentence
+  takes_messages: Bool,
+  news: Text,  // the last thing that happened to it, in a sentence
   changed_at: Moment,
 }
 
@@ -51,6 +52,7 @@ fn TradeView.new(db: State, me: Member, id: Str, trade: Trade, now: Moment) -> T
       else => :ended
     },
     is_current: trade.is_current(now),
+    takes_messages: trade.takes_messages(now),
     news: trade.status.news(if trade.changed_by == me.id { "You" } else { neighbor.name[..] }),
     neighbor,
     changed_at: trade.changed_at,

@@ -5,11 +5,13 @@ import widgets/relative_time { RelativeTime }
 import ../../share/minutes { duration }
 import ../../share/task { Task }
 import ../../src/contacts
+import ../../src/messages
 import ../../src/offers
 import ../../src/profile
 import ../../src/trades { TradeView }
 import ../../src/work { Tally }
 import ./contact { ContactCard }
+import ./conversation { Conversation }
 import ./exchange { ExchangeFigure, PhaseBadge, Side, minutes_done }
 import ./job_text { JobText }
 import ./layout { BackLink, Shell }
@@ -19,6 +21,7 @@ view TradeScreen(id: Text) at "/trades/{id}" in Shell {
   live trade = await Server.trades.one(id)
   live my_profile = await Server.profile.mine()
   live contact = await Server.contacts.of_partner(id)
+  live conversation = await Server.messages.list(id)
   live name = @trade.neighbor.name
 
   <title>"Your trade with {@name}"</title>
@@ -53,6 +56,9 @@ view TradeScreen(id: Text) at "/trades/{id}" in Shell {
       </Side>
       <Decisions trade={@trade}/>
       if @contact is some(contact) { <ContactCard name={@name} contact={contact}/> }
+      if @trade.takes_messages or not @conversation.is_empty() {
+        <Conversation trade={@trade} messages={@conversation}/>
+      }
     </div>
     <ExchangeFigure
       exchange={@trade.exchange}

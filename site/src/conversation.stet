@@ -1,0 +1,40 @@
+// The messages between two partners about one trade.
+import widgets/relative_time { RelativeTime }
+import ../../src/messages { MessageView }
+import ../../src/trades { TradeView }
+
+pub view Conversation(trade: TradeView, messages: List<MessageView>) {
+  <div class="card stack">
+    <h3>"Messages"</h3>
+    <div role="log" aria-label="Messages" class="messages">
+      for message in messages {
+        <div class="message" class.mine={message.is_mine} class.theirs={not message.is_mine}>
+          <p>{message.text}</p>
+          <small>
+            if message.is_mine { "You, " } else { "{trade.neighbor.name}, " }
+            <RelativeTime at={message.sent_at} is_past={true}/>
+          </small>
+        </div>
+      }
+    </div>
+    if trade.takes_messages {
+      <form
+        key={trade.id}
+        on.submit={
+          await Server.messages.send(trade.id, form)
+          form.reset()
+        }
+      >
+        <div>
+          <textarea
+            name="text"
+            aria-label="Message"
+            placeholder="Suggest a day, or ask about a job"
+            required
+          ></textarea>
+        </div>
+        <button>"Send"</button>
+      </form>
+    }
+  </div>
+}

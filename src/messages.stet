@@ -1,0 +1,36 @@
+// What two partners write to each other about a trade, such as when to come.
+import calls
+import server/backend { Tx, User }
+import server/private_rows { Private }
+import ./access
+import ./state { State }
+import ./trade { Message }
+
+pub type MessageText = trade.MessageText
+
+pub data MessageView { key id: Text, text: Text, is_mine: Bool, sent_at: Moment }
+
+// Gives the oldest first.
+export query list(user: User, db: State, id: Text) -> List<MessageView> {
+  me = access.member(user)
+  access.messages(db, me, id).map(((message_id, message)) => MessageView {
+    id: message_id,
+    text: message.text,
+    is_mine: message.author_id == me.id,
+    sent_at: message.sent_at,
+  })
+}
+
+// Ending a trade ends its conversation too, so that nobody has to keep hearing from someone.
+export mutation send(user: User, edit db: State, edit tx: Tx, id: Text, text: MessageText) {
+  me = access.member(user)
+  if not access.trade(db, me, id).takes_messages(tx.now) {
+    fail calls.invalid("This trade is over, so its conversation is closed.")
+  }
+
+  db.messages.insert((id, tx.new_id()), Private(id, Message {
+    author_id: me.id,
+    text,
+    sent_at: tx.now,
+  }))
+}
