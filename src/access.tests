@@ -1,58 +1,137 @@
+// These tests find each export by themselves, so they also cover any that's added later.
+import calls { Edit, Seen }
 import server/access_test { Customer }
+import server/request_search
 import server/scenarios { TestClient, anonymous }
 import server/two_worlds
+import ../share/task { Details }
 import ./account { joined, signed_in }
+import ./contacts { Contact, set_address }
+import ./jobs { own_job, post }
 import ./main { play }
-import ./people { admitted, id_of, invited }
+import ./offers { Pair, agreed, offer, pair }
+import ./partners { partner_of }
+import ./people { admitted, id_of }
+import ./profile { enrolled }
+import ./samples { seated, standing }
+import ./work { Tally, tick }
+import ./messages
 
-// This fails if a user can see or change what's another's, or use what's only for staff. It finds
-// each export by itself, so keep it when you replace the example. If the app is meant to share
-// something, list that here.
-test "each route keeps users apart" with scenarios {
+with scenarios
+
+test "each route keeps one pair of partners apart from another" {
   set_time_limit(5m)
-  access_test.run(play, set_up_users, [
+  access_test.run(play, set_up_partners, [
     :shared("/_calls/account/join"),
     :shared("/_calls/reset/*"),
-    :shared("/_calls/partners/*"),  // Members are meant to find each other.
+
+    // Members are meant to find each other, and to offer each other trades.
+    :shared("/_calls/partners/*"),
+    :shared("/_calls/offers/send"),
   ])
 }
 
-// The test above lets a `:shared` route send anything. This one plays a scene twice, changing only
-// a secret, and fails if any route then sends an outsider something different. Copy it for each
-// thing that your app hides, such as a private title or a bid.
-test "only an organizer can tell what a member's email address is" with scenarios {
+test "no request breaks a rule or gets a 500" (seed: request_search.Seed) {
+  set_time_limit(10m)
+  request_search.run(play, seed, set_up_partners)
+}
+
+// ## Secrets
+// The first test lets a `:shared` route send anything. Each of these plays a scene twice, changing
+// only a secret, and fails if any route then sends an outsider something different.
+
+test "only an organizer can tell what a member's email address is" {
   set_time_limit(5m)
   two_worlds.run(play, worlds => {
-    (admin, bo) = (signed_in("admin"), invited("bo"))
+    (organizer, Pair { ann, bo, .. }) = (signed_in("admin"), pair())
     _ = worlds.secretly_either(
-      owner: admin,
+      owner: organizer,
       outsiders: [bo, anonymous()],
-      () => admin.post_call(Server.people.invite("Ann", "ann@example.com")),
-      () => admin.post_call(Server.people.invite("Ann", "amy@example.com")),
+      () => organizer.post_call(Server.people.invite("Cy", "cy@example.com")),
+      () => organizer.post_call(Server.people.invite("Cy", "cyril@example.com")),
     )
+    _ = partner_of(bo, ann)
   })
 }
+
+test "not even a partner can tell what a job is that hasn't been posted" {
+  set_time_limit(5m)
+  two_worlds.run(play, worlds => {
+    Pair { ann, bo, .. } = pair()
+    _ = agreed(ann, bo)
+    _ = worlds.secretly_either(
+      owner: ann,
+      outsiders: [copy bo],
+      () => ann.post_call(
+        Server.jobs.add(Details { title: "Hedge", height: 150, minutes: 30 }, false)
+      ),
+      () => ann.post_call(
+        Server.jobs.add(Details { title: "Pond", height: 0, minutes: 90 }, false)
+      ),
+    )
+    _ = partner_of(bo, ann)
+  })
+}
+
+test "an address is hidden from an organizer, and from someone whose offer hasn't been accepted" {
+  set_time_limit(5m)
+  two_worlds.run(play, worlds => {
+    Pair { ann, bo, .. } = pair()
+    id = offer(bo, ann)
+    _ = worlds.secretly(
+      owner: ann,
+      outsiders: [copy bo, signed_in("admin")],
+      () => ann.post_call(
+        Server.contacts.save(Edit.of(Contact {}, Contact { address: "4 Mill Lane" }))
+      ),
+    )
+    _ = (partner_of(bo, ann), bo.send(Server.contacts.of_partner(id)))
+  })
+}
+
+// ## The set-up
 
 // What a newcomer may use comes after `except`, so a route that's added later has to refuse them.
 const only_for_members = """
   /_calls/* except /_calls/account/* /_calls/reset/* /_calls/session /_calls/sign_out /_calls/live
   """
 
-// This is called for each of two users, on one server. If the test can't make an export work, it
+// This is called for each of two pairs, on one server. If the test can't make an export work, it
 // prints a line to add here.
-fn set_up_users(name: Str) -> Customer {
-  (user, newcomer, organizer) = (admitted(name), joined("new-{name}"), signed_in("admin"))
+fn set_up_partners(name: Str) -> Customer {
+  (ann, bo) = (enrolled("ann-{name}", seated), enrolled("bo-{name}", standing))
+  (newcomer, organizer) = (joined("new-{name}"), signed_in("admin"))
   (signed_out, leaver) = (joined("old-{name}"), admitted("left-{name}"))
   expect signed_out.post("/_calls/sign_out", "").status() == 204
+  trade_in_every_way(ann, bo, name)
+  _ = post(leaver, "Lawn of {name}", 0, 30)
+  ann.send(Server.jobs.remove(Seen.of(own_job(ann, post(ann, "Pond of {name}", 0, 30)))))
+  organizer.send(Server.people.set_organizer(id_of(bo), false))
   withdraw_an_invitation(organizer, "guest-{name}")
   suspension = organizer.new_call(Server.people.suspend(id_of(leaver)))
   Customer {
-    people: [user],
+    people: [ann, bo],
     staff: [organizer],
     staff_only: ["/_calls/people/*"],
     refused: [(signed_out, "/_calls/account/me"), (newcomer, only_for_members)],
     leavers: [(leaver, suspension)],
   }
+}
+
+// Leaves one trade under way, and one offer waiting.
+fn trade_in_every_way(ann: TestClient, bo: TestClient, name: Str) {
+  set_address(ann, "4 {name} Lane")
+  set_address(bo, "9 {name} Hill")
+  (vines, _) = (post(ann, "Vines of {name}", 190, 30), post(bo, "Pots of {name}", 80, 30))
+  ann.send(Server.offers.withdraw(offer(ann, bo)))
+  bo.send(Server.offers.decline(offer(ann, bo)))
+  ann.send(Server.work.call_off(Seen.of(Tally { id: agreed(ann, bo), done_ids: [] })))
+
+  id = agreed(ann, bo)
+  bo.send(tick(vines, id))
+  bo.send(Server.messages.send(id, "Hello from {name}"))
+  _ = (post(ann, "Baskets of {name}", 210, 20), post(bo, "Bed of {name}", 50, 20))
+  _ = offer(bo, ann)
 }
 
 fn withdraw_an_invitation(organizer: TestClient, name: Str) {
