@@ -1,9 +1,10 @@
 // Joining, signing in, and a user's own account.
 import calls
-import server/backend { Password, Session, User }
+import server/backend { Password, Session, Tx, User }
 import ../share/joining { anyone_may_join }
 import ./account_mail
 import ./gardener
+import ./notices
 import ./roles
 import ./roles { Role }
 import ./state { database, State }
@@ -36,7 +37,14 @@ export mutation join(
   account_mail.check_can_send()
   backend.sign_up_with_code(edit session, email, password, code, database, (draft, user) => {
     draft.state.names.insert(user.id, name)
+    tell_organizers(edit draft.tx, "{name} has asked to join the club.")
   })
+}
+
+fn tell_organizers(edit tx: Tx, text: Str) {
+  for member in tx.members.list().items.filter(it => it.role >= Role.organizer.rank()) {
+    notices.tell(edit tx, member.id, "Someone is waiting to be admitted", text, :club)
+  }
 }
 
 export mutation sign_in(edit session: Session, email: Text, password: Password) by anyone {

@@ -3,6 +3,8 @@ import calls
 import server/backend { Tx, User }
 import server/private_rows { Private }
 import ./access
+import ./account
+import ./notices
 import ./state { State }
 import ./trade { Message }
 
@@ -24,8 +26,18 @@ export query list(user: User, db: State, id: Text) -> List<MessageView> {
 // Ending a trade ends its conversation too, so that nobody has to keep hearing from someone.
 export mutation send(user: User, edit db: State, edit tx: Tx, id: Text, text: MessageText) {
   me = access.member(user)
-  if not access.trade(db, me, id).takes_messages(tx.now) {
+  about = access.trade(db, me, id)
+  if not about.takes_messages(tx.now) {
     fail calls.invalid("This trade is over, so its conversation is closed.")
+  }
+
+  // A run of messages from one person brings only one mail.
+  is_in_a_run = access.messages(db, me, id).last() is some((_, last))
+    and last.author_id == me.id
+    and tx.now - last.sent_at < 1h
+  if not is_in_a_run {
+    notice = "{account.name_of(db, me.id)} has written to you about your trade."
+    notices.tell(edit tx, about.terms.partner_of(me.id), "You have a message", notice, :trade(id))
   }
 
   db.messages.insert((id, tx.new_id()), Private(id, Message {

@@ -4,6 +4,8 @@ import calls { Seen }
 import server/backend { Tx, User }
 import ./access
 import ./access { Member }
+import ./account
+import ./notices
 import ./partners { Exchange }
 import ./partners
 import ./progress
@@ -34,6 +36,8 @@ export mutation send(
 
   id = tx.new_id()
   db.trades.insert(id, Trade { terms, changed_by: me.id, changed_at: tx.now })
+  text = "{account.name_of(db, me.id)} would like to trade garden jobs with you."
+  notices.tell(edit tx, partner_id, "You've been offered a trade", text, :trade(id))
   id
 }
 

@@ -11,6 +11,7 @@ import server/password_reset
 import ./account
 import ./account { UserName }
 import ./account_mail
+import ./notices
 import ./progress
 import ./roles
 import ./roles { Role }
@@ -64,6 +65,8 @@ export mutation admit(staff: Staff, edit _db: State, edit tx: Tx, id: Text) {
 
   if person.role >= Role.member.rank() { return }
   members.set_role(edit tx, id, Role.member.rank(), members.as_staff(staff), database)
+  text = "You've been admitted. Say what you can reach, and post your first job."
+  notices.tell(edit tx, id, "Welcome to the club", text, :home)
 }
 
 export mutation set_organizer(

@@ -1,11 +1,22 @@
 // Changes to a trade's status, including those that follow from something else that someone did.
 import server/backend { Tx }
+import ./account
 import ./fit
+import ./notices
 import ./state { State }
 import ./trade { Status, Trade }
 
 pub fn move(edit db: State, edit tx: Tx, id: Str, trade: Trade, status: Status) {
   db.trades.put(id, Trade { ..trade, status, changed_by: tx.user_id, changed_at: tx.now })
+  (sender_id, recipient_id) = (trade.terms.sender.helper_id, trade.terms.recipient.helper_id)
+  announce(db, edit tx, id, status, sender_id, partner_id: recipient_id)
+  announce(db, edit tx, id, status, recipient_id, partner_id: sender_id)
+}
+
+fn announce(db: State, edit tx: Tx, id: Str, status: Status, member_id: Str, partner_id: Str) {
+  name = account.name_of(db, partner_id)
+  text = "About your trade with {name}: {status.news(name)}"
+  notices.tell(edit tx, member_id, "News of your garden trade", text, :trade(id))
 }
 
 // A job can be in several offers at once. The first to be accepted gets it, and the rest end.

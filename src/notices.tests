@@ -1,0 +1,58 @@
+import server/scenarios { Checkpoint, checkpoint, last_as_reply, wait }
+import ./account { joined, signed_in }
+import ./main { play }
+import ./offers { Pair, offer, pair }
+import ./people { id_of }
+import ./messages
+
+with scenarios
+
+// Waits for the mail to go out, and then gives a moment to count from.
+fn quiet_moment() -> Checkpoint {
+  wait(10s)
+  checkpoint()
+}
+
+// The lines of each mail that they've had since then.
+fn mail_to(name: Str, since: Checkpoint) -> List<List<Text>> {
+  wait(10s)
+  sent = since.outgoing_calls("MAIL {name}@example.com")
+  sent.map(call => last_as_reply([call]).body.lines().map(line => Text(line)))
+}
+
+test "an organizer hears of a newcomer, who hears when they're admitted" {
+  play(() => {
+    start = checkpoint()
+    ann = joined("ann")
+    expect mail_to("admin", start)
+      == [["ann has asked to join the club.", "", "https://app.example/club"]]
+    since = quiet_moment()
+    signed_in("admin").send(Server.people.admit(id_of(ann)))
+    expect mail_to("ann", since).size == 1
+  })
+}
+
+test "each partner hears what the other has done with an offer" {
+  play(() => {
+    Pair { ann, bo, .. } = pair()
+    since = quiet_moment()
+    id = offer(ann, bo)
+    bo.send(Server.offers.accept(id))
+    link: Text = "https://app.example/trades/{id}"
+    expect mail_to("bo", since) == [["ann would like to trade garden jobs with you.", "", link]]
+    expect mail_to("ann", since) == [["About your trade with bo: You've both accepted.", "", link]]
+  })
+}
+
+test "a run of messages brings one mail" {
+  play(() => {
+    Pair { ann, bo, .. } = pair()
+    id = offer(ann, bo)
+    since = quiet_moment()
+    for _ in 0..3 { ann.send(Server.messages.send(id, "Hello")) }
+    expect mail_to("bo", since).size == 1 and mail_to("ann", since).is_empty()
+    wait(1h)
+    ann.send(Server.messages.send(id, "I have to cancel Saturday."))
+    expect mail_to("bo", since).size == 2
+  })
+}
