@@ -37,6 +37,14 @@ pub spec fn is_suitable(db: State, helper_id: Str, owner_id: Str, task: Task) ->
 
 // Whether the job is in an accepted trade, or was done in one.
 pub fn is_taken(db: State, job_id: Str) -> Bool {
+  claim if not result {
+    every id: Text {
+      if db.trades.row(id) is some(trade) and trade.status.is_accepted() {
+        not trade.terms.has_job(job_id)
+      }
+    }
+  }
+
   db.trades.count_by(it => it.held_job, job_id) > 0
 }
 
@@ -82,20 +90,42 @@ pub spec fn is_workable(db: State, trade: Trade) -> Bool {
     })
 }
 
+pub fn open_trade_ids(db: State) -> List<Text> {
+  claim every id: Text {
+    result.has(id) == (db.trades.row(id) is some(trade) and trade.status is :offered | :agreed)
+  }
+
+  db.trades.all_with_key(it => it.is_open, true).keys()
+}
+
 // This looks at every open trade, since a change to a profile or a job can spoil one too.
 pub fn all_open_trades_fit(db: State) -> Bool {
   claim result == has_only_workable_trades(db)
 
-  db.trades
-    .all_with_key(it => it.is_open, true)
-    .values()
-    .all(trade => trade_obstacle(db, trade) is none)
+  open_trade_ids(db)
+    .all(id => db.trades.get(id) is some(trade) and trade_obstacle(db, trade) is none)
 }
 
 pub spec fn has_only_workable_trades(db: State) -> Bool {
   every id: Text {
     if db.trades.row(id) is some(trade) and trade.status is :offered | :agreed {
       is_workable(db, trade)
+    }
+  }
+}
+
+pub spec fn trades_each_job_once(db: State) -> Bool {
+  every first_id: Text {
+    every second_id: Text {
+      if first_id != second_id
+          and db.trades.row(first_id) is some(first)
+          and first.status is :agreed | :finished
+          and db.trades.row(second_id) is some(second)
+          and second.status is :agreed | :finished {
+        every job_id: Text {
+          not (first.terms.has_job(job_id) and second.terms.has_job(job_id))
+        }
+      }
     }
   }
 }

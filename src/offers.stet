@@ -5,6 +5,7 @@ import server/backend { Tx, User }
 import ./access
 import ./access { Member }
 import ./account
+import ./fit
 import ./notices
 import ./partners { Exchange }
 import ./partners
@@ -35,7 +36,9 @@ export mutation send(
   }
 
   id = tx.new_id()
-  db.trades.insert(id, Trade { terms, changed_by: me.id, changed_at: tx.now })
+  offer = Trade { terms, changed_by: me.id, changed_at: tx.now }
+  prove fit.is_workable(db, offer)
+  db.trades.insert(id, offer)
   text = "{account.name_of(db, me.id)} would like to trade garden jobs with you."
   notices.tell(edit tx, partner_id, "You've been offered a trade", text, :trade(id))
   id
@@ -43,6 +46,14 @@ export mutation send(
 
 // `seen` comes from the browser, so it only picks among the jobs that fit now.
 fn checked_terms(db: State, me: Member, partner_id: Str, seen: Seen<Exchange>) -> Terms {
+  claim if succeeds {
+    result.sender.helper_id == me.id
+      and result.recipient.helper_id == partner_id
+      and result.balance() is :even
+      and (every task in result.sender.tasks { fit.is_suitable(db, me.id, partner_id, task) })
+      and (every task in result.recipient.tasks { fit.is_suitable(db, partner_id, me.id, task) })
+  }
+
   _ = access.neighbor(db, me, partner_id)
   job_ids = (seen.value.mine + seen.value.theirs).map(task => task.job_id)
   chosen = partners.possible_with(db, me, partner_id).only(job_ids)

@@ -1,4 +1,5 @@
 // Changes to a trade's status, including those that follow from something else that someone did.
+import calls
 import server/backend { Tx }
 import ./account
 import ./fit
@@ -19,27 +20,52 @@ fn announce(db: State, edit tx: Tx, id: Str, status: Status, member_id: Str, par
   notices.tell(edit tx, member_id, "News of your garden trade", text, :trade(id))
 }
 
+pub fn agree(edit db: State, edit tx: Tx, id: Str, offer: Trade) {
+  claim if fit.trades_each_job_once(old db) { fit.trades_each_job_once(db) }
+
+  if has_a_taken_job(db, offer) {
+    fail calls.invalid("One of its jobs is already in another trade.")
+  }
+
+  move(edit db, edit tx, id, offer, :agreed)
+  end_overtaken_offers(edit db, edit tx)
+}
+
 // A job can be in several offers at once. The first to be accepted gets it, and the rest end.
-pub fn agree(edit db: State, edit tx: Tx, id: Str, trade: Trade) {
-  move(edit db, edit tx, id, trade, :agreed)
-  for (other_id, other) in open_trades(db) {
-    if other.status is :offered and other.terms.job_ids().any(job_id => fit.is_taken(db, job_id)) {
-      move(edit db, edit tx, other_id, other, :overtaken)
+fn end_overtaken_offers(edit db: State, edit tx: Tx) {
+  claim if fit.has_only_workable_trades(old db) { fit.has_only_workable_trades(db) }
+  claim if fit.trades_each_job_once(old db) { fit.trades_each_job_once(db) }
+
+  for id in fit.open_trade_ids(db) {
+    invariant if fit.has_only_workable_trades(old db) { fit.has_only_workable_trades(db) }
+    invariant if fit.trades_each_job_once(old db) { fit.trades_each_job_once(db) }
+
+    offer = db.trades.get(id) else continue
+    if offer.status is :offered and has_a_taken_job(db, offer) {
+      move(edit db, edit tx, id, offer, :overtaken)
     }
   }
+}
+
+fn has_a_taken_job(db: State, offer: Trade) -> Bool {
+  offer.terms.job_ids().any(job_id => fit.is_taken(db, job_id))
 }
 
 // Call this after any change to a profile, a job or a membership.
 pub fn end_trades_that_no_longer_fit(edit db: State, edit tx: Tx) {
   claim fit.has_only_workable_trades(db)
 
-  for (id, trade) in open_trades(db) {
-    if fit.trade_obstacle(db, trade) is some(obstacle) {
+  ids = fit.open_trade_ids(db)
+  for done, id in ids {
+    invariant every other_id: Text {
+      if db.trades.row(other_id) is some(other) and other.status.is_open() {
+        ids[done..].has(other_id) or fit.is_workable(db, other)
+      }
+    }
+
+    trade = db.trades.get(id) else continue
+    if trade.status.is_open() and fit.trade_obstacle(db, trade) is some(obstacle) {
       move(edit db, edit tx, id, trade, :lapsed(obstacle))
     }
   }
-}
-
-fn open_trades(db: State) -> List<(Text, Trade)> {
-  db.trades.all_with_key(it => it.is_open, true).to_list()
 }

@@ -127,6 +127,7 @@ pub State is saved_state.Stored {
     // No mutation that starts with every open trade fitting ends with one that doesn't.
     if not tx.skips_proof {
       proved require if fit.has_only_workable_trades(before) { fit.has_only_workable_trades(after) }
+      proved require if fit.trades_each_job_once(before) { fit.trades_each_job_once(after) }
     }
   }
 

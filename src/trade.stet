@@ -53,7 +53,14 @@ pub fn Terms.balance(self) -> Balance {
   fairness.balance(total_minutes(@sender.tasks), total_minutes(@recipient.tasks))
 }
 
+pub fn Terms.has_job(self, job_id: Str) -> Bool {
+  @sender.tasks.any(task => task.job_id == job_id)
+    or @recipient.tasks.any(task => task.job_id == job_id)
+}
+
 pub fn Terms.job_ids(self) -> List<Text> {
+  claim every job_id: Text { result.has(job_id) == @has_job(job_id) }
+
   (@sender.tasks + @recipient.tasks).map(task => task.job_id)
 }
 
@@ -65,7 +72,11 @@ pub fn Trade.is_current(self, now: Moment) -> Bool {
 pub fn Trade.takes_messages(self, now: Moment) -> Bool { @status is :offered or @is_current(now) }
 
 // A trade that has ended early lets go of its jobs, apart from those that were done.
-pub fn Trade.held_job_ids(self) -> List<Text> {
+spec fn Trade.holds(self, job_id: Str) -> Bool {
+  if @status.is_accepted() { @terms.has_job(job_id) } else { @done_ids.has(job_id) }
+}
+
+fn Trade.held_job_ids(self) -> List<Text> {
   if @status.is_accepted() { @terms.job_ids() } else { @done_ids }
 }
 
@@ -90,13 +101,13 @@ pub fn Terms.partner_of(self, user_id: Str) -> Str {
 
 // Other people's doings can end a trade too, as when an organizer suspends one of the two.
 pub table may_move(from: Status, to: Status, party: Party) -> Bool {
-  :offered            | :agreed or :declined                | :recipient            => true
-  :offered            | :withdrawn                          | :sender               => true
-  :offered            | :overtaken                          | _                     => true
-  :offered or :agreed | :lapsed(_)                          | _                     => true
-  :agreed             | :agreed or :finished or :called_off | :sender or :recipient => true
-  :finished           | :agreed                             | :sender or :recipient => true
-  _                   | _                                   | _                     => false
+  :offered             | :agreed or :declined | :recipient            => true
+  :offered             | :withdrawn           | :sender               => true
+  :offered             | :overtaken           | _                     => true
+  :offered or :agreed  | :lapsed(_)           | _                     => true
+  :agreed or :finished | :agreed or :finished | :sender or :recipient => true
+  :agreed              | :called_off          | :sender or :recipient => true
+  _                    | _                    | _                     => false
 }
 
 // Nobody can commit someone else to a trade, or bring back one that has been turned down or ended.
@@ -118,6 +129,14 @@ pub data TradeIndexes {
 
 pub TradeIndexes is store.Indexes<Text, Trade> {
   fn add_keys(edit self, _id: Text, trade: Trade) {
+    claim every is_open: Bool {
+      @is_open.has(is_open) == ((old @is_open).has(is_open) or is_open == trade.status.is_open())
+    }
+
+    claim every job_id: Text {
+      @held_job.has(job_id) == ((old @held_job).has(job_id) or trade.holds(job_id))
+    }
+
     @member.add(trade.terms.sender.helper_id)
     @member.add(trade.terms.recipient.helper_id)
     @is_open.add(trade.status.is_open())

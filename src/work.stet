@@ -16,7 +16,7 @@ export mutation set_done(
   is_done: Bool,
 ) {
   var trade = access.trade(db, access.member(user), id)
-  if not trade.terms.job_ids().has(job_id) { fail calls.not_found("That job isn't in this trade.") }
+  if not trade.terms.has_job(job_id) { fail calls.not_found("That job isn't in this trade.") }
   if trade.done_ids.has(job_id) == is_done { return }
   if not trade.is_current(tx.now) { fail calls.invalid(why_not_current(trade)) }
 
