@@ -80,3 +80,13 @@ test "nobody joins without the code that was mailed to their address" with scena
     expect anonymous().send(Server.account.sign_in("bo@example.com", "a-password")) fails _
   })
 }
+
+test "the first organizer gives themselves a name" with scenarios, test_tabs {
+  play(() => {
+    organizer = signed_in("admin")
+    tab = organizer.open_tab("/account")
+    tab.type("Your name, as other members see it", "Rosa Okafor")
+    tab.click("Save name")
+    expect organizer.send(Server.account.me()).name == "Rosa Okafor"
+  })
+}
