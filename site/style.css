@@ -67,3 +67,4 @@ fieldset[name=code] { display: contents }
 .stats dd { color: var(--hands) }
 .roomy { gap: 2rem }
 .roomy > form { max-width: none }
+.error-page { max-width: 32rem; margin: 2rem auto }

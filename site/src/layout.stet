@@ -37,20 +37,7 @@ pub view Shell(children: view()) in Layout {
   <div class="shell">
     <header>
       <a class="brand" href="/"><Icon name={icons.sprout}/>"High Jobs, Low Jobs"</a>
-      <nav aria-label="Main">
-        <NavLink section="partners" href="/">
-          <Icon name={icons.heart_handshake}/>"Partners"
-        </NavLink>
-        <NavLink section="trades" href="/trades">
-          <Icon name={icons.arrow_left_right}/>"Trades"
-          if @me.role is not :waiting { <OfferCount/> }
-        </NavLink>
-        <NavLink section="jobs" href="/jobs"><Icon name={icons.shovel}/>"My jobs"</NavLink>
-        <NavLink section="profile" href="/profile"><Icon name={icons.ruler}/>"Profile"</NavLink>
-        if @me.role is :organizer {
-          <NavLink section="club" href="/club"><Icon name={icons.users}/>"Club"</NavLink>
-        }
-      </nav>
+      if @me.role is not :waiting { <MainNav is_organizer={@me.role is :organizer}/> }
       <div class="row">
         <a href="/account" aria-label="Your account"><Avatar name={@me.name}/></a>
         <button class="ghost small" on.click={Server.sign_out("/")}>"Sign out"</button>
@@ -60,12 +47,25 @@ pub view Shell(children: view()) in Layout {
   </div>
 }
 
-view OfferCount() {
-  live count = Server.trades.offers_to_answer()
+view MainNav(is_organizer: Bool) {
+  live offer_count = Server.trades.offers_to_answer()
 
-  if @count is some(count) and count > 0 {
-    <span class="count" aria-label="{count} waiting for your answer">"{count}"</span>
-  }
+  <nav aria-label="Main">
+    <NavLink section="partners" href="/"><Icon name={icons.heart_handshake}/>"Partners"</NavLink>
+    <NavLink section="trades" href="/trades">
+      <Icon name={icons.arrow_left_right}/>
+      <span>
+        "Trades"
+        if @offer_count is some(count) and count > 0 {
+          <span class="count">"{count}"</span>
+          <span class="sr-only">" waiting for your answer"</span>
+        }
+      </span>
+    </NavLink>
+    <NavLink section="jobs" href="/jobs"><Icon name={icons.shovel}/>"My jobs"</NavLink>
+    <NavLink section="profile" href="/profile"><Icon name={icons.ruler}/>"Profile"</NavLink>
+    if is_organizer { <NavLink section="club" href="/club"><Icon name={icons.users}/>"Club"</NavLink> }
+  </nav>
 }
 
 pub view BackLink(children: view(), ...a) {
