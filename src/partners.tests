@@ -89,8 +89,8 @@ test "the first screen shows each side of a trade, and why others aren't a match
     )
 
     tab = ann.open_tab("/")
-    expect tab.texts(css(".suggestion h3")) == ["bo"]
-    expect tab.texts(css(".suggestion .neighbor small")) == ["Orchard Hill · Works at 100–220 cm"]
+    expect tab.texts(css(".suggestions h3")) == ["bo"]
+    expect tab.texts(css(".suggestions .neighbor small")) == ["Orchard Hill · Works at 100–220 cm"]
     expect tab.texts(css(".mine .task-lines span")) == ["Pots", "Bed"]
     expect tab.texts(css(".theirs .task-lines small")) == ["190 cm · 1 h 5 min"]
     expect tab.texts(css(".side-heading span"))

@@ -26,13 +26,13 @@ pub fn id_of(person: TestClient) -> Text { person.send(Server.account.me()).id }
 
 test "a newcomer waits, and their screen opens up when they're admitted" with test_tabs {
   play(() => {
+    office = signed_in("admin").open_tab("/club")
     ann = joined("ann")
     tab = ann.open_tab("/profile")
     expect tab.is_visible("Thanks for joining")
     expect ann.send(Server.people.admit(id_of(ann))) fails e and e.kind is :forbidden
 
-    office = signed_in("admin").open_tab("/club")
-    expect office.texts(css(".newcomers small")) == ["ann@example.com"]
+    expect becomes_true(15s, () => office.texts(css(".newcomers small")) == ["ann@example.com"])
     office.click("Admit ann")
     expect office.count(css(".newcomers li")) == 0
     expect becomes_true(15s, () => tab.is_visible("Save profile"))
@@ -64,7 +64,7 @@ test "an organizer invites someone, promotes them, and suspends them" with test_
 
     ann = signed_in("ann")
     expect ann.send(Server.people.list()) fails e and e.kind is :forbidden
-    office.reload()
+    expect becomes_true(15s, () => office.texts(css("td .badge")) == ["Member", "Organizer"])
     office.click("Change ann")
     office.click("Make an organizer")
     expect ann.send(Server.people.list()).size == 2

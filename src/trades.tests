@@ -46,13 +46,17 @@ test "a partner who has an offer waiting isn't suggested again, until it's turne
     Pair { ann, bo, .. } = pair()
     id = offer(ann, bo)
     (anns, bos) = (ann.open_tab("/"), bo.open_tab("/"))
-    expect anns.count(css(".suggestion")) == 0
+    expect anns.count(css(".suggestions article")) == 0
     expect anns.texts(css(".waiting-offer span")) == ["You're waiting for bo to answer."]
     expect bos.texts(css(".waiting-offer span")) == ["ann would like to trade with you."]
 
     bos.click("See the offer")
     bos.click("Decline")
     expect phase(ann, id) is :ended
+    expect becomes_true(
+      15s,
+      () => anns.texts(css(".last-time")) == ["Last time: bo declined the offer."],
+    )
     anns.visit("/trades")
     expect anns.texts(css(".past div small")) == ["bo declined the offer."]
     anns.visit("/trades/{offer(ann, bo)}")

@@ -25,7 +25,12 @@ view NameForm(saved: UserName) {
       toasts.show("Your name is saved.", kind: :success)
     }
   >
-    <Field label="Your name, as other members see it" required autocomplete="name" value={edit @draft}/>
+    <Field
+      label="Your name, as other members see it"
+      required
+      autocomplete="name"
+      value={edit @draft}
+    />
     <button>"Save name"</button>
   </form>
 }

@@ -10,7 +10,7 @@
 }
 
 .message.mine { justify-self: end }
-.message p { overflow-wrap: anywhere; white-space: pre-line }
+.message p { margin: 0; overflow-wrap: anywhere; white-space: pre-line }
 .message small { color: var(--muted-foreground) }
 
 form { display: grid; grid-template-columns: 1fr auto; align-items: start; gap: 0.5rem; max-width: none }

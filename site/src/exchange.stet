@@ -12,21 +12,23 @@ pub fn minutes_done(tasks: [Task], done_ids: [Text]) -> Int {
   total_minutes(tasks.filter(task => done_ids.has(task.job_id)))
 }
 
-pub view NeighborHeading(neighbor: Neighbor) {
+view NeighborHeading(neighbor: Neighbor) {
   <div class="neighbor">
     <Avatar name={neighbor.name}/>
     <div>
       <h3>{neighbor.name}</h3>
-      <small class="muted">
-        if not neighbor.neighborhood.is_blank() { "{neighbor.neighborhood} · " }
-        "Works at {neighbor.reach.describe()}"
-      </small>
+      <p class="about">
+        <small class="muted">
+          if not neighbor.neighborhood.is_blank() { "{neighbor.neighborhood} · " }
+          "Works at {neighbor.reach.describe()}"
+        </small>
+        if neighbor.entrance is :step_free {
+          <span class="badge success"><Icon name={icons.accessibility}/>"Step-free garden"</span>
+        } else {
+          <span class="badge">"Garden has steps"</span>
+        }
+      </p>
     </div>
-    if neighbor.entrance is :step_free {
-      <span class="badge success"><Icon name={icons.accessibility}/>"Step-free"</span>
-    } else {
-      <span class="badge">"Has steps"</span>
-    }
   </div>
 }
 
@@ -43,14 +45,26 @@ pub view Side(hands: Hands, name: Str, tasks: List<Task>, children: view()) {
   </div>
 }
 
-// Both halves, with a line for each job.
-pub view ExchangeSummary(exchange: Exchange, name: Str, done_ids: List<Text> = []) {
-  <Side hands={:mine} name={name} tasks={exchange.mine}>
-    <TaskLines done_ids={done_ids} tasks={exchange.mine}/>
-  </Side>
-  <Side hands={:theirs} name={name} tasks={exchange.theirs}>
-    <TaskLines done_ids={done_ids} tasks={exchange.theirs}/>
-  </Side>
+// A whole trade in a list, with a line for each job. `children` is its button.
+pub view TradeCard(
+  neighbor: Neighbor,
+  exchange: Exchange,
+  done_ids: List<Text> = [],
+  children: view(),
+) {
+  <article class="card trade-card">
+    <NeighborHeading neighbor={neighbor}/>
+    <div class="sides">
+      <Side hands={:mine} name={neighbor.name} tasks={exchange.mine}>
+        <TaskLines tasks={exchange.mine} done_ids={done_ids}/>
+      </Side>
+      <Icon name={icons.arrow_left_right} class="wide-only"/>
+      <Side hands={:theirs} name={neighbor.name} tasks={exchange.theirs}>
+        <TaskLines tasks={exchange.theirs} done_ids={done_ids}/>
+      </Side>
+    </div>
+    <div class="row actions">children()</div>
+  </article>
 }
 
 view TaskLines(tasks: List<Task>, done_ids: List<Text>) {

@@ -31,6 +31,7 @@ pub view NewJobDialog(on.close) {
     >
       <h2>"Add a job"</h2>
       <div class="row chips" role="group" aria-label="Common jobs">
+        <small class="muted">"Start from:"</small>
         for idea in Idea.all {
           <button
             type="button"

@@ -30,6 +30,9 @@ view JobsScreen() at "/jobs" in Shell {
       <Icon name={icons.plus}/>"Add a job"
     </button>
   </header>
+  if @profile is none {
+    <p class="alert warning"><span>"Nobody is offered your jobs until you " <a href="/profile">"fill in your profile"</a> "."</span></p>
+  }
   <div class="beside">
     if @my_jobs.is_empty() {
       <p class="empty">"What's too high, too low or just too much? Add it here."</p>
@@ -44,7 +47,7 @@ view JobsScreen() at "/jobs" in Shell {
           Lane { hands: :mine, label: "Your reach", reach: @profile?.reach, flowers: @flowers },
         ]}
       />
-      <figcaption>"Jobs outside your reach come first when we look for a trade."</figcaption>
+      <figcaption>"Trades put the jobs outside your reach first."</figcaption>
     </figure>
   </div>
   if not @done_jobs.is_empty() { <DoneJobs done_jobs={@done_jobs}/> }
@@ -97,7 +100,9 @@ view JobControls(job: OwnJob) {
       checked={@is_posted}
       on.change={Server.jobs.set_posted(job.id, checked)}
     />
-    "Posted"
+    <span class="posted">
+      if @is_posted { "Posted" } else { "Private" }
+    </span>
   </label>
   <menus.Menu class="ghost icon" aria-label="Change {@title}">
     view label() {

@@ -64,7 +64,9 @@ view MainNav(is_organizer: Bool) {
     </NavLink>
     <NavLink section="jobs" href="/jobs"><Icon name={icons.shovel}/>"My jobs"</NavLink>
     <NavLink section="profile" href="/profile"><Icon name={icons.ruler}/>"Profile"</NavLink>
-    if is_organizer { <NavLink section="club" href="/club"><Icon name={icons.users}/>"Club"</NavLink> }
+    if is_organizer {
+      <NavLink section="club" href="/club"><Icon name={icons.users}/>"Club"</NavLink>
+    }
   </nav>
 }
 

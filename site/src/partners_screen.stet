@@ -5,7 +5,7 @@ import ../../src/jobs
 import ../../src/partners { Exchange, Partner }
 import ../../src/profile
 import ../../src/trades { TradeView }
-import ./exchange { ExchangeSummary, NeighborHeading }
+import ./exchange { TradeCard }
 import ./layout { Shell }
 
 view PartnersScreen() at "/" in Shell {
@@ -19,7 +19,7 @@ view PartnersScreen() at "/" in Shell {
   <header>
     <hgroup>
       <h1>"Help that goes both ways"</h1>
-      <p>"Each of these trades is even, and has only jobs that you can reach and get to."</p>
+      <p>"We only suggest even trades, of jobs that each of you can reach and get to."</p>
     </hgroup>
   </header>
   if @my_profile is none or not @my_jobs.any(job => job.stage is :posted) {
@@ -30,10 +30,10 @@ view PartnersScreen() at "/" in Shell {
     </p>
   }
   for trade in @my_trades if trade.phase is :my_turn | :their_turn { <WaitingOffer trade={trade}/> }
-  <div class="cards">
+  <div class="cards suggestions">
     for partner in @found if partner.offer_id is none key partner.neighbor.id {
       if partner.suggested is some(suggested) {
-        <SuggestionCard partner={partner} suggested={suggested}/>
+        <SuggestionCard partner={partner} suggested={suggested} my_trades={@my_trades}/>
       }
     }
   </div>
@@ -89,12 +89,14 @@ view FirstSteps(has_profile: Bool) {
   </ol>
 }
 
-view SuggestionCard(partner: Partner, suggested: Exchange) {
+view SuggestionCard(partner: Partner, suggested: Exchange, my_trades: List<TradeView>) {
   live neighbor = partner.neighbor
 
-  <article class="card suggestion">
-    <NeighborHeading neighbor={@neighbor}/>
-    <ExchangeSummary exchange={suggested} name={@neighbor.name}/>
+  <TradeCard neighbor={@neighbor} exchange={suggested}>
+    // Without this, someone might offer the very trade that has just been turned down.
+    if my_trades.first_where(trade => trade.exchange == suggested) is some(earlier) {
+      <small class="muted last-time">"Last time: {earlier.news}"</small>
+    }
     <a
       class="button"
       href="/partners/{@neighbor.id}"
@@ -102,7 +104,7 @@ view SuggestionCard(partner: Partner, suggested: Exchange) {
     >
       "Look at this trade"<Icon name={icons.arrow_right}/>
     </a>
-  </article>
+  </TradeCard>
 }
 
 view NearMiss(partner: Partner) {

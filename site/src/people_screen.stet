@@ -45,20 +45,22 @@ view NewcomerRow(person: Person) {
   <li>
     <Avatar name={person.name}/>
     <div><strong>{person.name}</strong><small>{person.email}</small></div>
-    <button
-      class="ghost"
-      aria-label="Turn away {person.name}"
-      on.click={await Server.people.suspend(person.id)}
-    >
-      "Turn away"
-    </button>
-    <button
-      class="primary"
-      aria-label="Admit {person.name}"
-      on.click={await Server.people.admit(person.id)}
-    >
-      "Admit"
-    </button>
+    <span class="row end">
+      <button
+        class="ghost"
+        aria-label="Turn away {person.name}"
+        on.click={await Server.people.suspend(person.id)}
+      >
+        "Turn away"
+      </button>
+      <button
+        class="primary"
+        aria-label="Admit {person.name}"
+        on.click={await Server.people.admit(person.id)}
+      >
+        "Admit"
+      </button>
+    </span>
   </li>
 }
 

@@ -26,7 +26,9 @@ view ProfileScreen() at "/profile" in Shell {
   <header>
     <hgroup>
       <h1>"Your reach and your garden"</h1>
-      <p>"You'll only be offered jobs that fit what you say here."</p>
+      <p>
+        "You'll only be offered jobs that fit this. Other members can see your reach, and whether your garden has steps."
+      </p>
     </hgroup>
   </header>
   <div class="beside">
@@ -76,7 +78,7 @@ view ProfileScreen() at "/profile" in Shell {
       </form>
       <ContactForm saved={@contact}/>
     </div>
-    <figure>
+    <figure class="guide">
       <Wall lanes={[Lane { hands: :mine, label: "Your reach", reach: @draft.reach.value() }]}/>
       <figcaption>
         "Think of where your hands are comfortable for half an hour, and not of your furthest stretch."
@@ -102,6 +104,7 @@ view ReachFields(edit reach: Draft<Reach>) {
       <NumberField label="Highest" unit="cm" required value={edit @reach.high}/>
     </div>
     <div class="row chips" role="group" aria-label="Starting points">
+      <small class="muted">"Start from:"</small>
       for posture in Posture.all {
         <button
           type="button"

@@ -54,11 +54,12 @@ view TradeScreen(id: Text) at "/trades/{id}" in Shell {
           />
         }
       </Side>
-      <Decisions trade={@trade}/>
+      <Answers trade={@trade}/>
       if @contact is some(contact) { <ContactCard name={@name} contact={contact}/> }
       if @trade.takes_messages or not @conversation.is_empty() {
         <Conversation trade={@trade} messages={@conversation}/>
       }
+      if @trade.phase is :under_way { <div class="row"><CallOffButton trade={@trade}/></div> }
     </div>
     <ExchangeFigure
       exchange={@trade.exchange}
@@ -97,22 +98,19 @@ view TaskRow(trade: TradeView, task: Task, hands: Hands, number: Int) {
   </label>
 }
 
-view Decisions(trade: TradeView) {
-  <div class="row">
-    match trade.phase {
-      :my_turn => {
-        <button class="primary" on.click={await Server.offers.accept(trade.id)}>
-          "Accept this trade"
-        </button>
-        <button on.click={await Server.offers.decline(trade.id)}>"Decline"</button>
-      }
-      :their_turn => <button on.click={await Server.offers.withdraw(trade.id)}>
-        "Withdraw the offer"
+view Answers(trade: TradeView) {
+  if trade.phase is :my_turn {
+    <div class="row">
+      <button class="primary" on.click={await Server.offers.accept(trade.id)}>
+        "Accept this trade"
       </button>
-      :under_way => <CallOffButton trade={trade}/>
-      :finished | :ended => <a class="button" href="/">"Find another trade"</a>
-    }
-  </div>
+      <button on.click={await Server.offers.decline(trade.id)}>"Decline"</button>
+    </div>
+  } else if trade.phase is :their_turn {
+    <div class="row">
+      <button on.click={await Server.offers.withdraw(trade.id)}>"Withdraw the offer"</button>
+    </div>
+  }
 }
 
 view CallOffButton(trade: TradeView) {
@@ -121,7 +119,6 @@ view CallOffButton(trade: TradeView) {
   live theirs = duration(minutes_done(trade.exchange.theirs, trade.done_ids))
 
   <button
-    class="ghost"
     on.click={
       detail = "So far you've done {@mine}, and {trade.neighbor.name} has done {@theirs}. Unfinished jobs go back to being posted."
       if await dialog.confirm(

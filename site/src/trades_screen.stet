@@ -4,7 +4,7 @@ import icons { Icon }
 import widgets/relative_time { RelativeTime }
 import ../../share/minutes { duration }
 import ../../src/trades { Phase, TradeView }
-import ./exchange { ExchangeSummary, NeighborHeading, PhaseBadge, minutes_done }
+import ./exchange { PhaseBadge, TradeCard, minutes_done }
 import ./layout { Shell }
 
 view TradesScreen() at "/trades" in Shell {
@@ -54,13 +54,7 @@ view OpenTrades(all: List<TradeView>, phase: Phase, heading: Str, verb: Str) {
       <h2>{heading}</h2>
       <div class="cards">
         for trade in @matching {
-          <article class="card">
-            <NeighborHeading neighbor={trade.neighbor}/>
-            <ExchangeSummary
-              exchange={trade.exchange}
-              name={trade.neighbor.name}
-              done_ids={trade.done_ids}
-            />
+          <TradeCard neighbor={trade.neighbor} exchange={trade.exchange} done_ids={trade.done_ids}>
             <a
               class="button"
               class.primary={phase is :my_turn}
@@ -69,7 +63,7 @@ view OpenTrades(all: List<TradeView>, phase: Phase, heading: Str, verb: Str) {
             >
               {verb}<Icon name={icons.arrow_right}/>
             </a>
-          </article>
+          </TradeCard>
         }
       </div>
     </section>

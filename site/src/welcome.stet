@@ -23,7 +23,9 @@ pub view Welcome() {
   <main class="welcome">
     <hgroup>
       <h1><span class="theirs">"High jobs,"</span>" "<span class="mine">"low jobs"</span></h1>
-      <p>"Trade the garden jobs that you can't reach for ones that you do well. It's an even swap, so help goes both ways."</p>
+      <p>
+        "Trade the garden jobs that you can't reach for ones that you do well. It's an even swap, so help goes both ways."
+      </p>
     </hgroup>
     <SignInForm/>
     <div class="picture"><Wall lanes={example}/></div>
@@ -35,6 +37,8 @@ pub view Waiting() {
   <div class="card stack sign-in">
     <Icon name={icons.sprout} class="emblem"/>
     <h1>"Thanks for joining"</h1>
-    <p>"An organizer has to admit you first, since members visit each other's gardens. We'll email you when they have."</p>
+    <p>
+      "An organizer has to admit you first, since members visit each other's gardens. We'll email you when they have."
+    </p>
   </div>
 }
