@@ -107,6 +107,9 @@ fn set_up_partners(name: Str) -> Customer {
   _ = post(leaver, "Lawn of {name}", 0, 30)
   ann.send(Server.jobs.remove(Seen.of(own_job(ann, post(ann, "Pond of {name}", 0, 30)))))
   organizer.send(Server.people.set_organizer(id_of(bo), false))
+  unwanted_id = id_of(joined("odd-{name}"))
+  organizer.send(Server.people.turn_away(unwanted_id))
+  organizer.send(Server.people.restore(unwanted_id))
   withdraw_an_invitation(organizer, "guest-{name}")
   suspension = organizer.new_call(Server.people.suspend(id_of(leaver)))
   Customer {

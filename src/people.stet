@@ -81,7 +81,13 @@ export mutation set_organizer(
   members.set_role(edit tx, id, role.rank(), members.as_staff(staff), database)
 }
 
-// Someone who is suspended, or turned away, is signed out and can't sign in. Their rows stay.
+// Another organizer may have admitted them since the screen was drawn.
+export mutation turn_away(staff: Staff, edit _db: State, edit tx: Tx, id: Text) {
+  if find(tx, id).role >= Role.member.rank() { fail calls.invalid("They've just been admitted.") }
+  members.disable(edit tx, id, members.as_staff(staff), database)
+}
+
+// Someone who is suspended is signed out and can't sign in. Their rows stay.
 export mutation suspend(staff: Staff, edit db: State, edit tx: Tx, id: Text) {
   members.disable(edit tx, id, members.as_staff(staff), database)
   db.suspensions.put(id, tx.now)

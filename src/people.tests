@@ -78,6 +78,16 @@ test "an organizer invites someone, promotes them, and suspends them" with test_
   })
 }
 
+test "a late Turn away doesn't suspend someone who has just been admitted" {
+  play(() => {
+    ann = admitted("ann")
+    turning_away = Server.people.turn_away(id_of(ann))
+    expect signed_in("admin").send(turning_away) fails e
+      and e.message == "They've just been admitted."
+    expect ann.send(Server.account.me()).role is :member
+  })
+}
+
 test "a late Admit doesn't demote someone who has since become an organizer" {
   play(() => {
     (organizer, ann) = (signed_in("admin"), admitted("ann"))

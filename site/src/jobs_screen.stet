@@ -31,7 +31,11 @@ view JobsScreen() at "/jobs" in Shell {
     </button>
   </header>
   if @profile is none {
-    <p class="alert warning"><span>"Nobody is offered your jobs until you " <a href="/profile">"fill in your profile"</a> "."</span></p>
+    <p class="alert warning">
+      <span>
+        "Nobody is offered your jobs until you " <a href="/profile">"fill in your profile"</a> "."
+      </span>
+    </p>
   }
   <div class="beside">
     if @my_jobs.is_empty() {

@@ -49,7 +49,7 @@ view NewcomerRow(person: Person) {
       <button
         class="ghost"
         aria-label="Turn away {person.name}"
-        on.click={await Server.people.suspend(person.id)}
+        on.click={await Server.people.turn_away(person.id)}
       >
         "Turn away"
       </button>
