@@ -33,14 +33,21 @@ pub fn Neighbor.new(db: State, id: Str, profile: Profile) -> Neighbor {
   Neighbor { id, name: account.name_of(db, id), neighborhood, introduction, reach, entrance }
 }
 
-// Lists everyone with whom help could go at least one way. The best trades come first.
-export query list(user: User, db: State) -> List<Partner> {
+pub data Shortlist { partners: List<Partner> = [], has_more: Bool = false }
+
+// Lists the first `count` people with whom help could go at least one way, with the best trades
+// first. In a large club that could be almost everyone.
+export query list(user: User, db: State, count: Size) -> Shortlist {
   me = access.member(user)
-  mine = access.own_profile(db, me) else return []
-  access.neighbors(db, me)
+  mine = access.own_profile(db, me) else return Shortlist {}
+  var partners = access.neighbors(db, me)
     .map(((id, profile)) => partner(db, me, mine, id, profile))
     .filter(it => not it.possible.mine.is_empty() or not it.possible.theirs.is_empty())
     .sorted_by(it => rank(it, mine.reach))
+
+  has_more = partners.size > count
+  if has_more { partners.truncate(count) }
+  Shortlist { partners, has_more }
 }
 
 export query one(user: User, db: State, id: Text) -> Partner {

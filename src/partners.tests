@@ -54,9 +54,9 @@ test "partners are listed by how much they'd do that you can't, without those wh
     }
 
     _ = enrolled("no-use", Profile { ..standing, reach: Reach { low: 0, high: 20 } })
-    names = ann.send(Server.partners.list()).map(found => found.neighbor.name)
+    names = ann.send(Server.partners.list(10)).partners.map(found => found.neighbor.name)
     expect names == ["baskets", "vines", "pots", "one-way"]
-    expect admitted("new").send(Server.partners.list()).is_empty()
+    expect admitted("new").send(Server.partners.list(10)).partners.is_empty()
     expect ann.send(Server.partners.one(id_of(ann))) fails e and e.kind is :not_found
   })
 }
@@ -101,5 +101,20 @@ test "the first screen shows each side of a trade, and why others aren't a match
       "You could help each other, but the lengths don't come out even. Try splitting a job.",
       "You could do 1 of their jobs, but have none open that they can do. They work at 60–90 cm.",
     ]
+  })
+}
+
+test "a long list of partners is shown ten at a time" with test_tabs {
+  play(() => {
+    ann = enrolled("ann", seated)
+    _ = post(ann, "Vines", 190, 30)
+    for number in 0..11 {
+      _ = post(enrolled("helper{number}", standing), "Pots", 80, 30)
+    }
+
+    tab = ann.open_tab("/")
+    expect tab.count(css(".suggestions article")) == 10
+    tab.click("Show more partners")
+    expect tab.count(css(".suggestions article")) == 11 and not tab.is_visible("Show more partners")
   })
 }

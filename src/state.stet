@@ -124,7 +124,8 @@ pub State is saved_state.Stored {
     )
     proved require kept_messages
 
-    // No mutation that starts with every open trade fitting ends with one that doesn't.
+    // Each of these is still true after any change. As the server runs, `invariants` tests the
+    // first, and a unique index in trade.stet enforces the second.
     if not tx.skips_proof {
       proved require if fit.has_only_workable_trades(before) { fit.has_only_workable_trades(after) }
       proved require if fit.trades_each_job_once(before) { fit.trades_each_job_once(after) }

@@ -72,12 +72,13 @@ pub fn Trade.is_current(self, now: Moment) -> Bool {
 pub fn Trade.takes_messages(self, now: Moment) -> Bool { @status is :offered or @is_current(now) }
 
 // A trade that has ended early lets go of its jobs, apart from those that were done.
-spec fn Trade.holds(self, job_id: Str) -> Bool {
-  if @status.is_accepted() { @terms.has_job(job_id) } else { @done_ids.has(job_id) }
-}
-
 fn Trade.held_job_ids(self) -> List<Text> {
   if @status.is_accepted() { @terms.job_ids() } else { @done_ids }
+}
+
+// The same for proofs, which can't rely on code that builds a list.
+spec fn Trade.holds(self, job_id: Str) -> Bool {
+  if @status.is_accepted() { @terms.has_job(job_id) } else { @done_ids.has(job_id) }
 }
 
 pub type Party = sender | recipient | outsider

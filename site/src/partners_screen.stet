@@ -8,8 +8,11 @@ import ../../src/trades { TradeView }
 import ./exchange { TradeCard }
 import ./layout { Shell }
 
-view PartnersScreen() at "/" in Shell {
-  live found = await Server.partners.list()
+const page_size = 10
+
+view PartnersScreen(edit count: Size = page_size) at "/" in Shell {
+  live shortlist = await Server.partners.list(@count)
+  live found = @shortlist.partners
   live my_profile = await Server.profile.mine()
   live my_jobs = await Server.jobs.mine()
   live my_trades = await Server.trades.mine()
@@ -44,6 +47,9 @@ view PartnersScreen() at "/" in Shell {
         for partner in @near_misses key partner.neighbor.id { <NearMiss partner={partner}/> }
       </ul>
     </section>
+  }
+  if @shortlist.has_more {
+    <div class="row"><button on.click={@count += page_size}>"Show more partners"</button></div>
   }
 }
 
