@@ -118,3 +118,14 @@ test "a long list of partners is shown ten at a time" with test_tabs {
     expect tab.count(css(".suggestions article")) == 11 and not tab.is_visible("Show more partners")
   })
 }
+
+test "a partner's screen says whether their garden has steps" with test_tabs {
+  play(() => {
+    (ann, bo) =
+      (enrolled("ann", Profile { ..seated, entrance: :has_steps }), enrolled("bo", standing))
+    expect ann.open_tab("/partners/{id_of(bo)}").texts(css(".neighbor .badge"))
+      == ["Step-free garden"]
+    expect bo.open_tab("/partners/{id_of(ann)}").texts(css(".neighbor .badge"))
+      == ["Garden has steps"]
+  })
+}

@@ -19,6 +19,10 @@ test "one gardener adjusts and accepts a suggestion, and the other accepts it to
     expect anns.texts(css(".total")) == ["1 h 15 min", "1 h 10 min"]
     expect anns.texts(css(".task:has(:checked) strong")) == ["Pots", "Bed", "Baskets"]
 
+    anns.click("Trade Pots")
+    anns.click("Back to the suggestion")
+    expect anns.texts(css(".total")) == ["1 h 15 min", "1 h 10 min"]
+
     anns.click("Trade Bed")
     expect anns.texts(css(".total")) == ["30 min", "1 h 10 min"]
     expect anns.has_text(css(".verdict"), "isn't even") and anns.is_disabled("Accept and ask bo")
@@ -36,6 +40,10 @@ test "one gardener adjusts and accepts a suggestion, and the other accepts it to
     expect bos.texts(css(".my_turn .mine .task-lines span")) == ["Vines"]
     bos.click("Answer the trade with ann")
     expect bos.texts(css(".theirs.side-of-trade strong")) == ["Pots"]
+    expect bos.texts(css(".task .pin")) == ["1", "2"]
+      and bos.texts(css(".flower text")) == ["1", "2"]
+    expect bos.texts(css("main > header .badge")) == ["Waiting for you"]
+    expect anns.texts(css("main > header .badge")) == ["Waiting for them"]
     bos.click("Accept this trade")
     expect becomes_true(15s, () => anns.is_visible("You've both accepted."))
   })
@@ -62,6 +70,12 @@ test "a partner who has an offer waiting isn't suggested again, until it's turne
     anns.visit("/trades/{offer(ann, bo)}")
     anns.click("Withdraw the offer")
     expect anns.is_visible("You withdrew the offer.")
+
+    anns.visit("/trades")
+    expect anns.texts(css(".past div small"))
+      == ["You withdrew the offer.", "bo declined the offer."]
+    expect anns.texts(css(".past .badge")) == ["Ended", "Ended"]
+    expect anns.texts(css(".stats dd")) == ["0 min", "0 min", "0"]
   })
 }
 

@@ -108,6 +108,8 @@ test "partners tick jobs off, and each sees what they've given and been given" w
     anns.click("Done: Pots")
     expect becomes_true(15s, () => bos.is_checked("Done: Pots")) and not bos.is_checked("Done: Bed")
     expect bos.is_visible("1 of 3 jobs done")
+    expect bos.attribute(css("progress"), "value") == "1"
+      and bos.attribute(css("progress"), "max") == "3"
     bos.click("Done: Baskets")
 
     anns.visit("/trades")
