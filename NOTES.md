@@ -8,8 +8,8 @@
 ## Rules that must always hold
 Who may see and do what:
 - A visitor can only join or sign in. Someone who has joined sees nothing of the club until an organizer admits them.
-- Only an organizer admits, invites or suspends people, and sees their email addresses.
-- A member sees a possible partner's name, neighborhood, introduction and reach, and those of their posted jobs that the member could do.
+- Only an organizer admits, invites or suspends people, and sees their email addresses. Nobody changes their own role.
+- A member sees other gardeners' names, neighborhoods, introductions and reach, whether their gardens have steps, and those of their posted jobs that the member could do.
 - Only you can change your profile and your jobs. Nobody else sees a job that you haven't posted.
 - Only the two people in a trade see it and its messages. An organizer doesn't.
 - Your address and phone number are shown only to someone with whom you have a trade under way.
@@ -22,3 +22,19 @@ Trades:
 - Every trade is even, and help goes both ways.
 - A trade is only agreed once both people have accepted it, and its jobs never change after the first of them has.
 - Only the two people in an agreed trade can tick its jobs off.
+
+## Other rules that a user would notice
+- Heights are whole centimeters from 0 to 300, and a reach includes both of its ends.
+- A job takes from 5 to 240 minutes, and neither side of a trade is over four hours.
+- The suggested trade is the even one with the most work that its owners can't reach, then the closest to equal, and then the longest. A member can pick other jobs that fit, if the trade stays even.
+- Partners are listed by how much they'd do that you can't reach, ten at a time.
+- Whether you need step-free access isn't shown to anyone, though someone whose garden has steps could work it out.
+- Two people have at most one offer waiting between them. If each accepts the same suggestion, it's agreed.
+- A job can be in several offers. The first to be accepted gets it, and the others end.
+- An offer ends if one of its jobs is edited, taken down or removed, or no longer fits. Offers don't expire.
+- Either partner can tick or untick any of a trade's jobs, or call off the rest. A job can't be unticked if it no longer fits its helper.
+- The last tick finishes a trade. For a week it can be undone, which puts the trade under way again, and messages can still be sent. A trade that ends any other way takes no more messages.
+- A job that's done stays on its owner's list, and can be posted again as a new job.
+- Suspending someone signs them out, hides them from partners, and ends their offers and unfinished trades. Restoring them doesn't bring those back.
+- Someone whom an organizer invites doesn't wait to be admitted.
+- People are emailed when they're admitted, offered a trade or sent a message, and when someone else changes a trade's status. A message within an hour of the same person's last one, with no reply between, brings no email. Organizers are emailed when someone joins.
