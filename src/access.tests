@@ -36,6 +36,24 @@ test "no request breaks a rule or gets a 500" (seed: request_search.Seed) {
   request_search.run(play, seed, set_up_partners)
 }
 
+// The first test can't repeat these as a newcomer, since each only works once.
+test "a newcomer can't save a profile, or act on a job or a trade" {
+  play(() => {
+    (Pair { ann, bo, vines, .. }, newcomer) = (pair(), joined("new"))
+    id = offer(ann, bo)
+    replies = [
+      newcomer.post_call(Server.profile.save(false, Edit.of(none, some(seated)))),
+      newcomer.post_call(Server.jobs.remove(Seen.of(own_job(ann, vines)))),
+      newcomer.post_call(Server.offers.accept(id)),
+      newcomer.post_call(Server.offers.decline(id)),
+      newcomer.post_call(Server.offers.withdraw(id)),
+      newcomer.post_call(Server.work.call_off(Seen.of(Tally { id, done_ids: [] }))),
+    ]
+
+    expect replies.all(reply => reply.contains("An organizer has to admit you first."))
+  })
+}
+
 // ## Secrets
 // The first test lets a `:shared` route send anything. Each of these plays a scene twice, changing
 // only a secret, and fails if any route then sends an outsider something different.

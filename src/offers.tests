@@ -159,13 +159,13 @@ test "two people who accept the same suggestion at once get one agreed trade" {
 
 test "three people race to accept offers of one job, and exactly one gets it" {
   play(() => {
-    simulate(only: [], () => {
-      ann = enrolled("ann", seated)
-      _ = post(ann, "Vines", 190, 30)
-      helpers = ["bo", "cy", "di"].map(name => enrolled(name, standing))
-      for helper in helpers { _ = post(helper, "Pots", 80, 30) }
-      ids = helpers.map(helper => offer(ann, helper))
+    ann = enrolled("ann", seated)
+    _ = post(ann, "Vines", 190, 30)
+    helpers = ["bo", "cy", "di"].map(name => enrolled(name, standing))
+    for helper in helpers { _ = post(helper, "Pots", 80, 30) }
+    ids = helpers.map(helper => offer(ann, helper))
 
+    simulate(only: [], () => {
       replies = tasks.map_index(3, i => helpers[i].post_call(Server.offers.accept(ids[i])))
       expect replies.count(reply => reply.status() == 200) == 1
       expect replies.count(reply => reply.contains("went into another trade")) == 2
