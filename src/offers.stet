@@ -10,6 +10,7 @@ import ./notices
 import ./partners { Exchange }
 import ./partners
 import ./progress
+import ./promises
 import ./state { State }
 import ./trade { Side, Terms, Trade }
 
@@ -37,7 +38,7 @@ export mutation send(
 
   id = tx.new_id()
   offer = Trade { terms, changed_by: me.id, changed_at: tx.now }
-  prove fit.is_workable(db, offer)
+  prove promises.is_workable(db, offer)
   db.trades.insert(id, offer)
   text = "{account.name_of(db, me.id)} would like to trade garden jobs with you."
   notices.tell(edit tx, partner_id, "You've been offered a trade", text, :trade(id))
@@ -50,8 +51,10 @@ fn checked_terms(db: State, me: Member, partner_id: Str, seen: Seen<Exchange>) -
     result.sender.helper_id == me.id
       and result.recipient.helper_id == partner_id
       and result.balance() is :even
-      and (every task in result.sender.tasks { fit.is_suitable(db, me.id, partner_id, task) })
-      and (every task in result.recipient.tasks { fit.is_suitable(db, partner_id, me.id, task) })
+      and (every task in result.sender.tasks { promises.is_suitable(db, me.id, partner_id, task) })
+      and (every task in result.recipient.tasks {
+        promises.is_suitable(db, partner_id, me.id, task)
+      })
   }
 
   _ = access.neighbor(db, me, partner_id)

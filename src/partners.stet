@@ -9,6 +9,7 @@ import ./account
 import ./fit
 import ./gardener { Profile }
 import ./matching { Candidate }
+import ./promises
 import ./state { State }
 
 // What any member may know about another.
@@ -57,8 +58,8 @@ export query one(user: User, db: State, id: Text) -> Partner {
 }
 
 fn partner(db: State, me: Member, mine: Profile, id: Str, theirs: Profile) -> Partner {
-  claim every task in result.possible.mine { fit.is_suitable(db, me.id, id, task) }
-  claim every task in result.possible.theirs { fit.is_suitable(db, id, me.id, task) }
+  claim every task in result.possible.mine { promises.is_suitable(db, me.id, id, task) }
+  claim every task in result.possible.theirs { promises.is_suitable(db, id, me.id, task) }
   claim if result.suggested is some(suggested) {
     suggested.mine.all(task => result.possible.mine.has(task))
       and suggested.theirs.all(task => result.possible.theirs.has(task))

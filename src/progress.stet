@@ -4,6 +4,7 @@ import server/backend { Tx }
 import ./account
 import ./fit
 import ./notices
+import ./promises
 import ./state { State }
 import ./trade { Status, Trade }
 
@@ -21,7 +22,7 @@ fn announce(db: State, edit tx: Tx, id: Str, status: Status, member_id: Str, par
 }
 
 pub fn agree(edit db: State, edit tx: Tx, id: Str, offer: Trade) {
-  claim if fit.trades_each_job_once(old db) { fit.trades_each_job_once(db) }
+  claim if promises.trades_each_job_once(old db) { promises.trades_each_job_once(db) }
 
   if has_a_taken_job(db, offer) {
     fail calls.invalid("One of its jobs is already in another trade.")
@@ -33,12 +34,12 @@ pub fn agree(edit db: State, edit tx: Tx, id: Str, offer: Trade) {
 
 // A job can be in several offers at once. The first to be accepted gets it, and the rest end.
 fn end_overtaken_offers(edit db: State, edit tx: Tx) {
-  claim if fit.has_only_workable_trades(old db) { fit.has_only_workable_trades(db) }
-  claim if fit.trades_each_job_once(old db) { fit.trades_each_job_once(db) }
+  claim if promises.has_only_workable_trades(old db) { promises.has_only_workable_trades(db) }
+  claim if promises.trades_each_job_once(old db) { promises.trades_each_job_once(db) }
 
   for id in fit.open_trade_ids(db) {
-    invariant if fit.has_only_workable_trades(old db) { fit.has_only_workable_trades(db) }
-    invariant if fit.trades_each_job_once(old db) { fit.trades_each_job_once(db) }
+    invariant if promises.has_only_workable_trades(old db) { promises.has_only_workable_trades(db) }
+    invariant if promises.trades_each_job_once(old db) { promises.trades_each_job_once(db) }
 
     offer = db.trades.get(id) else continue
     if offer.status is :offered and has_a_taken_job(db, offer) {
@@ -53,13 +54,13 @@ fn has_a_taken_job(db: State, offer: Trade) -> Bool {
 
 // Call this after any change to a profile, a job or a membership.
 pub fn end_trades_that_no_longer_fit(edit db: State, edit tx: Tx) {
-  claim fit.has_only_workable_trades(db)
+  claim promises.has_only_workable_trades(db)
 
   ids = fit.open_trade_ids(db)
   for done, id in ids {
     invariant every other_id: Text {
       if db.trades.row(other_id) is some(other) and other.status.is_open() {
-        ids[done..].has(other_id) or fit.is_workable(db, other)
+        ids[done..].has(other_id) or promises.is_workable(db, other)
       }
     }
 

@@ -7,6 +7,7 @@ import server/store
 import ./fit
 import ./gardener { Gardener, Home, UserName }
 import ./job { Job, JobIndexes }
+import ./promises
 import ./roles { Role }
 import ./trade { Message, Trade, TradeIndexes, may_move }
 
@@ -127,8 +128,13 @@ pub State is saved_state.Stored {
     // Each of these is still true after any change. As the server runs, `invariants` tests the
     // first, and a unique index in trade.stet enforces the second.
     if not tx.skips_proof {
-      proved require if fit.has_only_workable_trades(before) { fit.has_only_workable_trades(after) }
-      proved require if fit.trades_each_job_once(before) { fit.trades_each_job_once(after) }
+      proved require if promises.has_only_workable_trades(before) {
+        promises.has_only_workable_trades(after)
+      }
+
+      proved require if promises.trades_each_job_once(before) {
+        promises.trades_each_job_once(after)
+      }
     }
   }
 

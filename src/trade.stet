@@ -4,6 +4,7 @@ import ../share/fairness { Balance }
 import ../share/fairness
 import ../share/task { Task, total_minutes }
 import ./fit { Obstacle }
+import ./promises
 
 // What one person does in the other's garden.
 pub data Side { helper_id: Text, tasks: List<Task> }
@@ -54,12 +55,14 @@ pub fn Terms.balance(self) -> Balance {
 }
 
 pub fn Terms.has_job(self, job_id: Str) -> Bool {
+  claim result == promises.lists(self, job_id)
+
   @sender.tasks.any(task => task.job_id == job_id)
     or @recipient.tasks.any(task => task.job_id == job_id)
 }
 
 pub fn Terms.job_ids(self) -> List<Text> {
-  claim every job_id: Text { result.has(job_id) == @has_job(job_id) }
+  claim every job_id: Text { result.has(job_id) == promises.lists(self, job_id) }
 
   (@sender.tasks + @recipient.tasks).map(task => task.job_id)
 }
@@ -78,7 +81,7 @@ fn Trade.held_job_ids(self) -> List<Text> {
 
 // The same for proofs, which can't rely on code that builds a list.
 spec fn Trade.holds(self, job_id: Str) -> Bool {
-  if @status.is_accepted() { @terms.has_job(job_id) } else { @done_ids.has(job_id) }
+  if @status.is_accepted() { promises.lists(@terms, job_id) } else { @done_ids.has(job_id) }
 }
 
 pub type Party = sender | recipient | outsider
