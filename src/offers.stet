@@ -36,10 +36,7 @@ export mutation send(
     return id
   }
 
-  id = tx.new_id()
-  offer = Trade { terms, changed_by: me.id, changed_at: tx.now }
-  prove promises.is_workable(db, offer)
-  db.trades.insert(id, offer)
+  id = progress.begin(edit db, edit tx, terms)
   text = "{account.name_of(db, me.id)} would like to trade garden jobs with you."
   notices.tell(edit tx, partner_id, "You've been offered a trade", text, :trade(id))
   id
@@ -51,10 +48,7 @@ fn checked_terms(db: State, me: Member, partner_id: Str, seen: Seen<Exchange>) -
     result.sender.helper_id == me.id
       and result.recipient.helper_id == partner_id
       and result.balance() is :even
-      and (every task in result.sender.tasks { promises.is_suitable(db, me.id, partner_id, task) })
-      and (every task in result.recipient.tasks {
-        promises.is_suitable(db, partner_id, me.id, task)
-      })
+      and promises.can_be_offered(db, result)
   }
 
   _ = access.neighbor(db, me, partner_id)

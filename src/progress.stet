@@ -6,7 +6,19 @@ import ./fit
 import ./notices
 import ./promises
 import ./state { State }
-import ./trade { Status, Trade }
+import ./trade { Status, Terms, Trade }
+
+// Saves a new offer from the caller, and returns its id.
+pub fn begin(edit db: State, edit tx: Tx, terms: Terms) -> Text {
+  proved require terms.sender.tasks.size > 0
+  proved require promises.can_be_offered(db, terms)
+  claim if promises.has_only_workable_trades(old db) { promises.has_only_workable_trades(db) }
+  claim if promises.are_in_order(old db.trades) { promises.are_in_order(db.trades) }
+
+  id = tx.new_id()
+  db.trades.insert(id, Trade { terms, changed_by: tx.user_id, changed_at: tx.now })
+  id
+}
 
 pub fn move(edit db: State, edit tx: Tx, id: Str, trade: Trade, status: Status) {
   db.trades.put(id, Trade { ..trade, status, changed_by: tx.user_id, changed_at: tx.now })
@@ -22,7 +34,8 @@ fn announce(db: State, edit tx: Tx, id: Str, status: Status, member_id: Str, par
 }
 
 pub fn agree(edit db: State, edit tx: Tx, id: Str, offer: Trade) {
-  claim if promises.trades_each_job_once(old db) { promises.trades_each_job_once(db) }
+  proved require db.trades.row(id) == some(offer) and offer.status is :offered
+  claim if promises.are_in_order(old db.trades) { promises.are_in_order(db.trades) }
 
   if has_a_taken_job(db, offer) {
     fail calls.invalid("One of its jobs is already in another trade.")
@@ -35,11 +48,11 @@ pub fn agree(edit db: State, edit tx: Tx, id: Str, offer: Trade) {
 // A job can be in several offers at once. The first to be accepted gets it, and the rest end.
 fn end_overtaken_offers(edit db: State, edit tx: Tx) {
   claim if promises.has_only_workable_trades(old db) { promises.has_only_workable_trades(db) }
-  claim if promises.trades_each_job_once(old db) { promises.trades_each_job_once(db) }
+  claim if promises.are_in_order(old db.trades) { promises.are_in_order(db.trades) }
 
   for id in fit.open_trade_ids(db) {
     invariant if promises.has_only_workable_trades(old db) { promises.has_only_workable_trades(db) }
-    invariant if promises.trades_each_job_once(old db) { promises.trades_each_job_once(db) }
+    invariant if promises.are_in_order(old db.trades) { promises.are_in_order(db.trades) }
 
     offer = db.trades.get(id) else continue
     if offer.status is :offered and has_a_taken_job(db, offer) {
@@ -55,9 +68,11 @@ fn has_a_taken_job(db: State, offer: Trade) -> Bool {
 // Call this after any change to a profile, a job or a membership.
 pub fn end_trades_that_no_longer_fit(edit db: State, edit tx: Tx) {
   claim promises.has_only_workable_trades(db)
+  claim if promises.are_in_order(old db.trades) { promises.are_in_order(db.trades) }
 
   ids = fit.open_trade_ids(db)
   for done, id in ids {
+    invariant if promises.are_in_order(old db.trades) { promises.are_in_order(db.trades) }
     invariant every other_id: Text {
       if db.trades.row(other_id) is some(other) and other.status.is_open() {
         ids[done..].has(other_id) or promises.is_workable(db, other)

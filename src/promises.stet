@@ -1,8 +1,9 @@
 // What the app promises about jobs and trades, for the prover to hold the code to. Nothing here may
 // call the code's helpers, or one slip would change a promise along with the code that keeps it.
+import server/store
 import ../share/task { Task }
 import ./state { State }
-import ./trade { Terms, Trade }
+import ./trade { Terms, Trade, TradeIndexes }
 
 // ## Who can do a job
 
@@ -20,6 +21,15 @@ pub spec fn is_suitable(db: State, helper_id: Str, owner_id: Str, task: Task) ->
     and db.suspensions.row(owner_id) is none
 }
 
+pub spec fn can_be_offered(db: State, terms: Terms) -> Bool {
+  Terms { sender, recipient } = terms
+  (every task in sender.tasks { is_suitable(db, sender.helper_id, recipient.helper_id, task) })
+    and (every task in recipient.tasks {
+      is_suitable(db, recipient.helper_id, sender.helper_id, task)
+    })
+}
+
+// A job that's done no longer has to fit.
 pub spec fn is_workable(db: State, trade: Trade) -> Bool {
   (sender, recipient) = (trade.terms.sender, trade.terms.recipient)
   (every task in sender.tasks {
@@ -38,7 +48,49 @@ pub spec fn lists(terms: Terms, job_id: Str) -> Bool {
     or (any task in terms.recipient.tasks { task.job_id == job_id })
 }
 
+// Only its own jobs are ticked, once each, and none before it's agreed. It's finished exactly when
+// they all are.
+pub spec fn has_proper_ticks(trade: Trade) -> Bool {
+  Trade { terms, status, done_ids, .. } = trade
+  is_all_done = (every task in terms.sender.tasks { done_ids.has(task.job_id) })
+    and (every task in terms.recipient.tasks { done_ids.has(task.job_id) })
+  (every job_id in done_ids { lists(terms, job_id) })
+    and done_ids.all_distinct(job_id => job_id)
+    and (done_ids.size == 0 or status is :agreed | :finished | :called_off | :lapsed(_))
+    and is_all_done == (status is :finished)
+}
+
 // ## All the saved trades
+
+pub type Trades = store.Table<Text, Trade, store.InMemory, TradeIndexes>
+
+// These are about the trades alone, so a change to another table can't break them.
+pub spec fn are_in_order(trades: Trades) -> Bool {
+  opaque
+  are_each_sound(trades) and share_no_job(trades)
+}
+
+pub spec fn are_each_sound(trades: Trades) -> Bool {
+  every id: Text {
+    if trades.row(id) is some(trade) { has_proper_ticks(trade) }
+  }
+}
+
+pub spec fn share_no_job(trades: Trades) -> Bool {
+  every first_id: Text {
+    every second_id: Text {
+      if first_id != second_id
+          and trades.row(first_id) is some(first)
+          and first.status is :agreed | :finished
+          and trades.row(second_id) is some(second)
+          and second.status is :agreed | :finished {
+        every job_id: Text {
+          not (lists(first.terms, job_id) and lists(second.terms, job_id))
+        }
+      }
+    }
+  }
+}
 
 pub spec fn has_only_workable_trades(db: State) -> Bool {
   every id: Text {
@@ -48,18 +100,7 @@ pub spec fn has_only_workable_trades(db: State) -> Bool {
   }
 }
 
-pub spec fn trades_each_job_once(db: State) -> Bool {
-  every first_id: Text {
-    every second_id: Text {
-      if first_id != second_id
-          and db.trades.row(first_id) is some(first)
-          and first.status is :agreed | :finished
-          and db.trades.row(second_id) is some(second)
-          and second.status is :agreed | :finished {
-        every job_id: Text {
-          not (lists(first.terms, job_id) and lists(second.terms, job_id))
-        }
-      }
-    }
-  }
+// `State.rules` has every change keep these true, and this shows that they start out true.
+pub proof fn a_new_club_keeps_them() {
+  claim are_in_order(State {}.trades) and has_only_workable_trades(State {})
 }

@@ -125,21 +125,23 @@ pub State is saved_state.Stored {
     )
     proved require kept_messages
 
-    // Each of these is still true after any change. As the server runs, `invariants` tests the
-    // first, and a unique index in trade.stet enforces the second.
+    // Each of these is still true after any change. As the server runs, `invariants` and a unique
+    // index in trade.stet test them.
     if not tx.skips_proof {
       proved require if promises.has_only_workable_trades(before) {
         promises.has_only_workable_trades(after)
       }
 
-      proved require if promises.trades_each_job_once(before) {
-        promises.trades_each_job_once(after)
-      }
+      proved require if promises.are_in_order(before.trades) { promises.are_in_order(after.trades) }
     }
   }
 
   // This runs after every change too, and on the rows that a new release starts with.
-  fn invariants(_before: State, after: State, edit checks: saved_state.Checks) {
+  fn invariants(before: State, after: State, edit checks: saved_state.Checks) {
+    checks.guard_rule(
+      "a trade's ticks are for its own jobs, and it's finished when they're all ticked",
+      after.trades.all_changes(before.trades, (_, _, trade) => trade?.has_proper_ticks() else true),
+    )
     checks.guard_rule(
       "every job in an open trade is posted, and its helper can do it",
       fit.all_open_trades_fit(after),

@@ -17,6 +17,7 @@ fn swap(current: State, bos_job: Str = "pots", status: Status = :offered) -> Tra
   Trade {
     terms: Terms { sender, recipient },
     status,
+    done_ids: if status is :finished { [bos_job, "vines"] } else { [] },
     changed_by: "ann",
     changed_at: Moment.epoch(),
   }
@@ -44,18 +45,27 @@ fn sample_state(status: Status?) -> State {
   sample
 }
 
-// Returns whether the rules let `user_id` make this edit to the sample.
+// Returns the name of the first rule that `user_id` would break by this edit to the sample, or "".
+fn broken_rule(
+  user_id: Str,
+  role: Role = :member,
+  status: Status? = none,
+  make_edit: fn(edit State),
+) -> Text {
+  before = sample_state(status)
+  var after = copy before, tx = saved_state.fake_tx(user_id, Moment.epoch(), role.rank())
+  make_edit(edit after)
+  saved_state.run_rules(before, after, edit tx)
+  if tx.broken_rule is some(broken) { "{broken.text()}" } else { "" }
+}
+
 fn is_allowed(
   user_id: Str,
   role: Role = :member,
   status: Status? = none,
   make_edit: fn(edit State),
 ) -> Bool {
-  before = sample_state(status)
-  var after = copy before, tx = saved_state.fake_tx(user_id, Moment.epoch(), role.rank())
-  make_edit(edit after)
-  saved_state.run_rules(before, after, edit tx)
-  tx.broken_rule is none
+  broken_rule(user_id, role, status, make_edit).is_empty()
 }
 
 test "only an organizer can set someone else's name" {
@@ -142,6 +152,27 @@ test "only the two people in an agreed trade tick its jobs off" {
   expect may_set(each("ann", "bo"), :agreed, :agreed, ["pots"])
   expect not may_set("cy", :agreed, each(Status.agreed, Status.lapsed(:suspension)), ["pots"])
   expect not may_set("bo", :offered, :agreed, ["pots"])
+}
+
+test "a trade's ticks are for its own jobs, and it's finished when they're all ticked" {
+  expect may_set("ann", :agreed, :finished, ["vines", "pots"])
+  expect may_set("ann", :finished, :agreed, ["vines"])
+  (status, done_ids) = each<(Status, List<Text>)>(
+    (:finished, []),
+    (:finished, ["pots"]),
+    (:finished, ["vines"]),
+    (:finished, ["pots", "vines", "weeds"]),
+    (:agreed, ["weeds"]),
+    (:agreed, ["pots", "pots"]),
+    (:agreed, ["pots", "vines"]),
+  )
+
+  rule = broken_rule("ann", status: :agreed, current => current.trades.put("trade", Trade {
+    ..swap(current, status: status),
+    done_ids,
+  }))
+
+  expect rule.contains("a trade's ticks are for its own jobs")
 }
 
 test "a trade keeps its jobs, and is never removed" {

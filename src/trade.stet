@@ -67,6 +67,27 @@ pub fn Terms.job_ids(self) -> List<Text> {
   (@sender.tasks + @recipient.tasks).map(task => task.job_id)
 }
 
+pub fn Trade.is_all_done(self) -> Bool { @terms.job_ids().all(job_id => @done_ids.has(job_id)) }
+
+pub fn Trade.has_proper_ticks(self) -> Bool {
+  claim result == promises.has_proper_ticks(self)
+
+  was_agreed = @status is :agreed | :finished | :called_off | :lapsed(_)
+  @done_ids.all(job_id => was_agreed and @terms.has_job(job_id))
+    and has_no_repeats(@done_ids)
+    and @is_all_done() == (@status is :finished)
+}
+
+fn has_no_repeats(ids: [Text]) -> Bool {
+  claim result == ids.all_distinct(id => id)
+
+  for at, id in ids {
+    if ids[..at].has(id) { return false }
+  }
+
+  true
+}
+
 // A finished trade stays current for a week, in case its last tick was a mistake.
 pub fn Trade.is_current(self, now: Moment) -> Bool {
   @status is :agreed or (@status is :finished and now - @changed_at <= 168h)

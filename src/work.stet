@@ -32,12 +32,7 @@ export mutation set_done(
     )
   }
 
-  status = if trade.terms.job_ids().all(it => trade.done_ids.has(it)) {
-    Status.finished
-  } else {
-    Status.agreed
-  }
-
+  status = if trade.is_all_done() { Status.finished } else { Status.agreed }
   if status == trade.status {
     db.trades.put(id, trade)
   } else {
