@@ -38,6 +38,7 @@ pub fn is_taken(db: State, job_id: Str) -> Bool {
 // The owner's jobs that the helper could be offered now, from the highest down.
 pub fn open_tasks(db: State, helper_id: Str, owner_id: Str) -> List<Task> {
   claim every task in result { promises.is_suitable(db, helper_id, owner_id, task) }
+  claim result.all_distinct(task => task.job_id)
 
   db.jobs
     .all_with_key(it => it.owner, owner_id)

@@ -47,7 +47,7 @@ fn checked_terms(db: State, me: Member, partner_id: Str, seen: Seen<Exchange>) -
   claim if succeeds {
     result.sender.helper_id == me.id
       and result.recipient.helper_id == partner_id
-      and result.balance() is :even
+      and promises.is_fair(result)
       and promises.can_be_offered(db, result)
   }
 

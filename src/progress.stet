@@ -10,7 +10,7 @@ import ./trade { Status, Terms, Trade }
 
 // Saves a new offer from the caller, and returns its id.
 pub fn begin(edit db: State, edit tx: Tx, terms: Terms) -> Text {
-  proved require terms.sender.tasks.size > 0
+  proved require promises.is_fair(terms)
   proved require promises.can_be_offered(db, terms)
   claim if promises.has_only_workable_trades(old db) { promises.has_only_workable_trades(db) }
   claim if promises.are_in_order(old db.trades) { promises.are_in_order(db.trades) }

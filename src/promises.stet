@@ -48,6 +48,31 @@ pub spec fn lists(terms: Terms, job_id: Str) -> Bool {
     or (any task in terms.recipient.tasks { task.job_id == job_id })
 }
 
+// No job is listed twice, on one side or on both.
+pub spec fn lists_each_job_once(terms: Terms) -> Bool {
+  (first, second) = (terms.sender.tasks, terms.recipient.tasks)
+  first.all_distinct(task => task.job_id)
+    and second.all_distinct(task => task.job_id)
+    and (every one in first { every other in second { one.job_id != other.job_id } })
+}
+
+pub spec fn minutes_of(tasks: [Task]) -> Int { tasks.sum(task => Int(task.details.minutes)) }
+
+// Each side has some work and at most four hours of it. They're within 10 minutes of each other,
+// and within a quarter of the longer.
+pub spec fn are_even(first: Int, second: Int) -> Bool {
+  0 < first <= 240
+    and 0 < second <= 240
+    and -10 <= first - second <= 10
+    and 4 * first >= 3 * second
+    and 4 * second >= 3 * first
+}
+
+pub spec fn is_fair(terms: Terms) -> Bool {
+  lists_each_job_once(terms)
+    and are_even(minutes_of(terms.sender.tasks), minutes_of(terms.recipient.tasks))
+}
+
 // Only its own jobs are ticked, once each, and none before it's agreed. It's finished exactly when
 // they all are.
 pub spec fn has_proper_ticks(trade: Trade) -> Bool {
@@ -72,7 +97,7 @@ pub spec fn are_in_order(trades: Trades) -> Bool {
 
 pub spec fn are_each_sound(trades: Trades) -> Bool {
   every id: Text {
-    if trades.row(id) is some(trade) { has_proper_ticks(trade) }
+    if trades.row(id) is some(trade) { is_fair(trade.terms) and has_proper_ticks(trade) }
   }
 }
 

@@ -93,11 +93,10 @@ pub State is saved_state.Stored {
       offer = new_trade else return true
       offer.status is :offered
         and offer.done_ids.is_empty()
-        and offer.terms.balance() is :even
         and offer.terms.sender.helper_id == tx.user_id
     })
 
-    kept_offers = tx.keeps_rule("a trade begins as its sender's own, even offer", begin_as_offers)
+    kept_offers = tx.keeps_rule("a trade begins as its sender's own offer", begin_as_offers)
     proved require kept_offers
 
     move_in_order = trades.all_changes(before.trades, (_, old_trade, new_trade) => {
@@ -138,6 +137,10 @@ pub State is saved_state.Stored {
 
   // This runs after every change too, and on the rows that a new release starts with.
   fn invariants(before: State, after: State, edit checks: saved_state.Checks) {
+    checks.guard_rule(
+      "a trade is even, and lists each job once",
+      after.trades.all_new_values(before.trades, trade => trade.terms, terms => terms.is_fair()),
+    )
     checks.guard_rule(
       "a trade's ticks are for its own jobs, and it's finished when they're all ticked",
       after.trades.all_changes(before.trades, (_, _, trade) => trade?.has_proper_ticks() else true),

@@ -6,8 +6,8 @@ import ./gardener { Contact, Profile }
 import ./samples { seated, standing }
 import ./trade { Side, Status, Terms }
 
-fn job_of(owner_id: Str, height: Int) -> Job {
-  Job { owner_id, details: Details { title: "A job", height, minutes: 30 }, is_posted: true }
+fn job_of(owner_id: Str, height: Int, minutes: Int = 30) -> Job {
+  Job { owner_id, details: Details { title: "A job", height, minutes }, is_posted: true }
 }
 
 // Ann offers to do one of Bo's jobs, if he'll do one of hers.
@@ -36,11 +36,11 @@ fn sample_state(status: Status?) -> State {
   sample.jobs.insert("pots", job_of("bo", 80))
   sample.jobs.insert("weeds", job_of("bo", 10))
   sample.jobs.insert("private", Job { ..job_of("bo", 80), is_posted: false })
-  sample.jobs.insert("long", Job {
-    ..job_of("bo", 80),
-    details: Details { title: "Long", height: 80, minutes: 41 },
-  })
-
+  sample.jobs.insert("long", job_of("bo", 80, 41))
+  sample.jobs.insert("hour", job_of("bo", 80, 60))
+  sample.jobs.insert("bulbs", job_of("bo", 80))
+  sample.jobs.insert("baskets", job_of("ann", 190))
+  sample.jobs.insert("hedge", job_of("ann", 190, 60))
   if status is some(given) { sample.trades.insert("trade", swap(sample, status: given)) }
   sample
 }
@@ -98,11 +98,34 @@ fn may_offer(user_id: Str, bos_job: Str, status: Status = :offered) -> Bool {
   is_allowed(user_id, current => current.trades.put("new", swap(current, bos_job, status)))
 }
 
-test "a trade begins as its sender's own, even offer" {
+test "a trade begins as its sender's own offer" {
   expect may_offer("ann", "pots")
   expect not may_offer("bo", "pots")
   expect not may_offer("ann", "pots", :agreed)
-  expect not may_offer("ann", "long")
+}
+
+// Ann offers to do these of Bo's jobs, if he'll do those of hers.
+fn rule_against(bos_jobs: List<Text>, anns_jobs: List<Text>) -> Text {
+  broken_rule("ann", current => {
+    sender = Side { helper_id: "ann", tasks: bos_jobs.map(id => task_for(current, id)) }
+    recipient = Side { helper_id: "bo", tasks: anns_jobs.map(id => task_for(current, id)) }
+    current.trades.put("new", Trade { ..swap(current), terms: Terms { sender, recipient } })
+  })
+}
+
+test "a trade is even, and lists each job once" {
+  expect rule_against(["pots", "bulbs"], ["hedge"]).is_empty()
+  expect rule_against(["hour"], ["vines", "baskets"]).is_empty()
+  (bos_jobs, anns_jobs) = each<(List<Text>, List<Text>)>(
+    (["long"], ["vines"]),
+    (["pots"], []),
+    ([], []),
+    (["pots", "pots"], ["hedge"]),
+    (["hour"], ["vines", "vines"]),
+    (["pots"], ["pots"]),
+  )
+
+  expect rule_against(bos_jobs, anns_jobs).contains("a trade is even, and lists each job once")
 }
 
 test "an offer can't have a job that's out of reach, isn't posted or is someone else's" {
@@ -179,7 +202,7 @@ test "a trade keeps its jobs, and is never removed" {
   expect not is_allowed(
     "bo",
     status: :offered,
-    current => current.trades.put("trade", swap(current, "long", :agreed)),
+    current => current.trades.put("trade", swap(current, "bulbs", :agreed)),
   )
   expect not is_allowed("ann", status: :offered, current => current.trades.remove("trade"))
 }

@@ -51,7 +51,17 @@ pub fn Status.news(self, actor: Str) -> Text {
 }
 
 pub fn Terms.balance(self) -> Balance {
+  claim (result is :even)
+    == promises.are_even(promises.minutes_of(@sender.tasks), promises.minutes_of(@recipient.tasks))
+
   fairness.balance(total_minutes(@sender.tasks), total_minutes(@recipient.tasks))
+}
+
+// A job that was listed twice would count twice towards the balance.
+pub fn Terms.is_fair(self) -> Bool {
+  claim result == promises.is_fair(self)
+
+  has_no_repeats(@job_ids()) and @balance() is :even
 }
 
 pub fn Terms.has_job(self, job_id: Str) -> Bool {
