@@ -24,13 +24,7 @@ pub fn obstacle(db: State, helper_id: Str, owner_id: Str, task: Task) -> Obstacl
 
 // Whether the job is in an accepted trade, or was done in one.
 pub fn is_taken(db: State, job_id: Str) -> Bool {
-  claim if not result {
-    every id: Text {
-      if db.trades.row(id) is some(trade) and trade.status.is_accepted() {
-        not promises.lists(trade.terms, job_id)
-      }
-    }
-  }
+  claim result == promises.is_held(db.trades, job_id)
 
   db.trades.count_by(it => it.held_job, job_id) > 0
 }

@@ -48,6 +48,11 @@ pub spec fn lists(terms: Terms, job_id: Str) -> Bool {
     or (any task in terms.recipient.tasks { task.job_id == job_id })
 }
 
+// An accepted trade holds all of its jobs, and one that has ended early holds those that were done.
+pub spec fn holds(trade: Trade, job_id: Str) -> Bool {
+  if trade.status is :agreed | :finished { lists(trade.terms, job_id) } else { trade.done_ids.has(job_id) }
+}
+
 // No job is listed twice, on one side or on both.
 pub spec fn lists_each_job_once(terms: Terms) -> Bool {
   (first, second) = (terms.sender.tasks, terms.recipient.tasks)
@@ -101,17 +106,17 @@ pub spec fn are_each_sound(trades: Trades) -> Bool {
   }
 }
 
+pub spec fn is_held(trades: Trades, job_id: Str) -> Bool {
+  any id: Text { trades.row(id) is some(trade) and holds(trade, job_id) }
+}
+
 pub spec fn share_no_job(trades: Trades) -> Bool {
   every first_id: Text {
     every second_id: Text {
       if first_id != second_id
           and trades.row(first_id) is some(first)
-          and first.status is :agreed | :finished
-          and trades.row(second_id) is some(second)
-          and second.status is :agreed | :finished {
-        every job_id: Text {
-          not (lists(first.terms, job_id) and lists(second.terms, job_id))
-        }
+          and trades.row(second_id) is some(second) {
+        every job_id: Text { not (holds(first, job_id) and holds(second, job_id)) }
       }
     }
   }

@@ -45,14 +45,13 @@ fn sample_state(status: Status?) -> State {
   sample
 }
 
-// Returns the name of the first rule that `user_id` would break by this edit to the sample, or "".
-fn broken_rule(
+// Returns the name of the first rule that `user_id` would break by this edit, or "".
+fn rule_broken_in(
+  before: State,
   user_id: Str,
   role: Role = :member,
-  status: Status? = none,
   make_edit: fn(edit State),
 ) -> Text {
-  before = sample_state(status)
   var after = copy before, tx = saved_state.fake_tx(user_id, Moment.epoch(), role.rank())
   make_edit(edit after)
   saved_state.run_rules(before, after, edit tx)
@@ -65,7 +64,7 @@ fn is_allowed(
   status: Status? = none,
   make_edit: fn(edit State),
 ) -> Bool {
-  broken_rule(user_id, role, status, make_edit).is_empty()
+  rule_broken_in(sample_state(status), user_id, role, make_edit).is_empty()
 }
 
 test "only an organizer can set someone else's name" {
@@ -106,7 +105,7 @@ test "a trade begins as its sender's own offer" {
 
 // Ann offers to do these of Bo's jobs, if he'll do those of hers.
 fn rule_against(bos_jobs: List<Text>, anns_jobs: List<Text>) -> Text {
-  broken_rule("ann", current => {
+  rule_broken_in(sample_state(none), "ann", current => {
     sender = Side { helper_id: "ann", tasks: bos_jobs.map(id => task_for(current, id)) }
     recipient = Side { helper_id: "bo", tasks: anns_jobs.map(id => task_for(current, id)) }
     current.trades.put("new", Trade { ..swap(current), terms: Terms { sender, recipient } })
@@ -190,7 +189,7 @@ test "a trade's ticks are for its own jobs, and it's finished when they're all t
     (:agreed, ["pots", "vines"]),
   )
 
-  rule = broken_rule("ann", status: :agreed, current => current.trades.put("trade", Trade {
+  rule = rule_broken_in(sample_state(:agreed), "ann", current => current.trades.put("trade", Trade {
     ..swap(current, status: status),
     done_ids,
   }))
@@ -211,6 +210,17 @@ test "the store won't hold two accepted trades that share a job" {
   var current = sample_state(each(Status.agreed, Status.finished))
   expect not current.trades.has_conflict("second", swap(current, "long"))
   expect current.trades.has_conflict("second", swap(current, "long", :agreed))
+}
+
+test "a job that was done in a trade which ended early isn't traded again, or changed" {
+  var before = sample_state(none)
+  ended = swap(before, status: each(Status.called_off, Status.lapsed(:suspension)))
+  before.trades.put("trade", Trade { ..ended, done_ids: ["pots"] })
+  expect before.trades.has_conflict("second", swap(before, "pots", :agreed))
+  expect not before.trades.has_conflict("second", swap(before, "bulbs", :agreed))
+  expect rule_broken_in(before, "bo", current => current.jobs.remove("pots"))
+    .contains("can't be changed or removed")
+  expect rule_broken_in(before, "ann", current => current.jobs.remove("vines")).is_empty()
 }
 
 test "only you can change your contact details" {

@@ -110,11 +110,6 @@ fn Trade.held_job_ids(self) -> List<Text> {
   if @status.is_accepted() { @terms.job_ids() } else { @done_ids }
 }
 
-// The same for proofs, which can't rely on code that builds a list.
-spec fn Trade.holds(self, job_id: Str) -> Bool {
-  if @status.is_accepted() { promises.lists(@terms, job_id) } else { @done_ids.has(job_id) }
-}
-
 pub type Party = sender | recipient | outsider
 
 pub fn Terms.party(self, user_id: Str) -> Party {
@@ -169,7 +164,7 @@ pub TradeIndexes is store.Indexes<Text, Trade> {
     }
 
     claim every job_id: Text {
-      @held_job.has(job_id) == ((old @held_job).has(job_id) or trade.holds(job_id))
+      @held_job.has(job_id) == ((old @held_job).has(job_id) or promises.holds(trade, job_id))
     }
 
     @member.add(trade.terms.sender.helper_id)
