@@ -2,7 +2,7 @@
 import ../share/task { Task }
 import ./promises
 import ./state { State }
-import ./trade { Side, Trade }
+import ./trade { Side, Terms, Trade }
 
 pub type Obstacle = suspension | not_posted | job_changed | out_of_reach | no_way_in
 
@@ -29,9 +29,16 @@ pub fn is_taken(db: State, job_id: Str) -> Bool {
   db.trades.count_by(it => it.held_job, job_id) > 0
 }
 
+pub fn has_a_taken_job(db: State, terms: Terms) -> Bool {
+  claim result == not promises.has_only_free_jobs(db.trades, terms)
+
+  terms.job_ids().any(job_id => is_taken(db, job_id))
+}
+
 // The owner's jobs that the helper could be offered now, from the highest down.
 pub fn open_tasks(db: State, helper_id: Str, owner_id: Str) -> List<Task> {
   claim every task in result { promises.is_suitable(db, helper_id, owner_id, task) }
+  claim every task in result { not promises.is_held(db.trades, task.job_id) }
   claim result.all_distinct(task => task.job_id)
 
   db.jobs
@@ -75,4 +82,12 @@ pub fn all_open_trades_fit(db: State) -> Bool {
 
   open_trade_ids(db)
     .all(id => db.trades.get(id) is some(trade) and trade_obstacle(db, trade) is none)
+}
+
+pub fn all_offers_are_free(db: State) -> Bool {
+  claim result == promises.offer_only_free_jobs(db.trades)
+
+  open_trade_ids(db).all(
+    id => db.trades.get(id) is some(trade) and not (trade.status is :offered and has_a_taken_job(db, trade.terms))
+  )
 }

@@ -49,6 +49,7 @@ fn checked_terms(db: State, me: Member, partner_id: Str, seen: Seen<Exchange>) -
       and result.recipient.helper_id == partner_id
       and promises.is_fair(result)
       and promises.can_be_offered(db, result)
+      and promises.has_only_free_jobs(db.trades, result)
   }
 
   _ = access.neighbor(db, me, partner_id)

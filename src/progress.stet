@@ -12,6 +12,7 @@ import ./trade { Status, Terms, Trade }
 pub fn begin(edit db: State, edit tx: Tx, terms: Terms) -> Text {
   proved require promises.is_fair(terms)
   proved require promises.can_be_offered(db, terms)
+  proved require promises.has_only_free_jobs(db.trades, terms)
   claim if promises.has_only_workable_trades(old db) { promises.has_only_workable_trades(db) }
   claim if promises.are_in_order(old db.trades) { promises.are_in_order(db.trades) }
 
@@ -37,7 +38,7 @@ pub fn agree(edit db: State, edit tx: Tx, id: Str, offer: Trade) {
   proved require db.trades.row(id) == some(offer) and offer.status is :offered
   claim if promises.are_in_order(old db.trades) { promises.are_in_order(db.trades) }
 
-  if has_a_taken_job(db, offer) {
+  if fit.has_a_taken_job(db, offer.terms) {
     fail calls.invalid("One of its jobs is already in another trade.")
   }
 
@@ -47,22 +48,25 @@ pub fn agree(edit db: State, edit tx: Tx, id: Str, offer: Trade) {
 
 // A job can be in several offers at once. The first to be accepted gets it, and the rest end.
 fn end_overtaken_offers(edit db: State, edit tx: Tx) {
+  spec were_sound = promises.are_each_sound(old db.trades) and promises.share_no_job(old db.trades)
   claim if promises.has_only_workable_trades(old db) { promises.has_only_workable_trades(db) }
-  claim if promises.are_in_order(old db.trades) { promises.are_in_order(db.trades) }
+  claim if were_sound { promises.are_in_order(db.trades) }
 
-  for id in fit.open_trade_ids(db) {
+  ids = fit.open_trade_ids(db)
+  for done, id in ids {
     invariant if promises.has_only_workable_trades(old db) { promises.has_only_workable_trades(db) }
-    invariant if promises.are_in_order(old db.trades) { promises.are_in_order(db.trades) }
+    invariant if were_sound { promises.are_each_sound(db.trades) and promises.share_no_job(db.trades) }
+    invariant every other_id: Text {
+      if db.trades.row(other_id) is some(other) and other.status is :offered {
+        ids[done..].has(other_id) or promises.has_only_free_jobs(db.trades, other.terms)
+      }
+    }
 
     offer = db.trades.get(id) else continue
-    if offer.status is :offered and has_a_taken_job(db, offer) {
+    if offer.status is :offered and fit.has_a_taken_job(db, offer.terms) {
       move(edit db, edit tx, id, offer, :overtaken)
     }
   }
-}
-
-fn has_a_taken_job(db: State, offer: Trade) -> Bool {
-  offer.terms.job_ids().any(job_id => fit.is_taken(db, job_id))
 }
 
 // Call this after any change to a profile, a job or a membership.

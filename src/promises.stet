@@ -97,7 +97,7 @@ pub type Trades = store.Table<Text, Trade, store.InMemory, TradeIndexes>
 // These are about the trades alone, so a change to another table can't break them.
 pub spec fn are_in_order(trades: Trades) -> Bool {
   opaque
-  are_each_sound(trades) and share_no_job(trades)
+  are_each_sound(trades) and share_no_job(trades) and offer_only_free_jobs(trades)
 }
 
 pub spec fn are_each_sound(trades: Trades) -> Bool {
@@ -119,6 +119,16 @@ pub spec fn share_no_job(trades: Trades) -> Bool {
         every job_id: Text { not (holds(first, job_id) and holds(second, job_id)) }
       }
     }
+  }
+}
+
+pub spec fn has_only_free_jobs(trades: Trades, terms: Terms) -> Bool {
+  every job_id: Text { not (lists(terms, job_id) and is_held(trades, job_id)) }
+}
+
+pub spec fn offer_only_free_jobs(trades: Trades) -> Bool {
+  every id: Text {
+    if trades.row(id) is some(offer) and offer.status is :offered { has_only_free_jobs(trades, offer.terms) }
   }
 }
 

@@ -149,5 +149,11 @@ pub State is saved_state.Stored {
       "every job in an open trade is posted, and its helper can do it",
       fit.all_open_trades_fit(after),
     )
+
+    are_trades_unchanged = after.trades.all_changes(before.trades, (_, _, _) => false)
+    checks.guard_rule(
+      "no waiting offer has a job that another trade holds",
+      are_trades_unchanged or fit.all_offers_are_free(after),
+    )
   }
 }

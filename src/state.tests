@@ -223,6 +223,33 @@ test "a job that was done in a trade which ended early isn't traded again, or ch
   expect rule_broken_in(before, "ann", current => current.jobs.remove("vines")).is_empty()
 }
 
+test "no waiting offer has a job that another trade holds" {
+  rule = "no waiting offer has a job that another trade holds"
+  offer = swap(sample_state(none), "bulbs")
+  taken = sample_state(each(Status.agreed, Status.finished))
+  expect rule_broken_in(taken, "ann", current => current.trades.put("new", offer)).contains(rule)
+  expect is_allowed("ann", status: :called_off, current => current.trades.put("new", offer))
+
+  // Cy has been offered the same vines, so that offer has to end as Bo accepts his.
+  var before = sample_state(:offered)
+  before.gardeners.insert("cy", Gardener { profile: standing })
+  before.jobs.insert("trays", job_of("cy", 80))
+  var rival = swap(before, "trays")
+  rival.terms = Terms {
+    ..rival.terms,
+    recipient: Side { ..rival.terms.recipient, helper_id: "cy" },
+  }
+
+  before.trades.insert("rival", rival)
+  accepted = swap(before, status: :agreed)
+  expect rule_broken_in(before, "bo", current => current.trades.put("trade", accepted))
+    .contains(rule)
+  expect rule_broken_in(before, "bo", current => {
+    current.trades.put("trade", accepted)
+    current.trades.put("rival", Trade { ..rival, status: :overtaken })
+  }).is_empty()
+}
+
 test "only you can change your contact details" {
   home = Home { contact: Contact {} }
   expect is_allowed("ann", current => current.homes.put("ann", Private("ann", home)))
