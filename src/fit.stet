@@ -88,6 +88,7 @@ pub fn all_offers_are_free(db: State) -> Bool {
   claim result == promises.offer_only_free_jobs(db.trades)
 
   open_trade_ids(db).all(
-    id => db.trades.get(id) is some(trade) and not (trade.status is :offered and has_a_taken_job(db, trade.terms))
+    id => db.trades.get(id) is some(trade)
+      and not (trade.status is :offered and has_a_taken_job(db, trade.terms))
   )
 }

@@ -4,7 +4,7 @@ import server/backend { Tx }
 import ./account
 import ./fit
 import ./notices
-import ./promises
+import ./promises { Trades }
 import ./state { State }
 import ./trade { Status, Terms, Trade }
 
@@ -36,6 +36,7 @@ fn announce(db: State, edit tx: Tx, id: Str, status: Status, member_id: Str, par
 
 pub fn agree(edit db: State, edit tx: Tx, id: Str, offer: Trade) {
   proved require db.trades.row(id) == some(offer) and offer.status is :offered
+  claim if promises.has_only_workable_trades(old db) { promises.has_only_workable_trades(db) }
   claim if promises.are_in_order(old db.trades) { promises.are_in_order(db.trades) }
 
   if fit.has_a_taken_job(db, offer.terms) {
@@ -51,11 +52,16 @@ fn end_overtaken_offers(edit db: State, edit tx: Tx) {
   spec were_sound = promises.are_each_sound(old db.trades) and promises.share_no_job(old db.trades)
   claim if promises.has_only_workable_trades(old db) { promises.has_only_workable_trades(db) }
   claim if were_sound { promises.are_in_order(db.trades) }
+  claim only_overtakes_what_is_taken(old db.trades, db.trades)
 
   ids = fit.open_trade_ids(db)
   for done, id in ids {
     invariant if promises.has_only_workable_trades(old db) { promises.has_only_workable_trades(db) }
-    invariant if were_sound { promises.are_each_sound(db.trades) and promises.share_no_job(db.trades) }
+    invariant only_overtakes_what_is_taken(old db.trades, db.trades)
+    invariant if were_sound {
+      promises.are_each_sound(db.trades) and promises.share_no_job(db.trades)
+    }
+
     invariant every other_id: Text {
       if db.trades.row(other_id) is some(other) and other.status is :offered {
         ids[done..].has(other_id) or promises.has_only_free_jobs(db.trades, other.terms)
@@ -69,13 +75,28 @@ fn end_overtaken_offers(edit db: State, edit tx: Tx) {
   }
 }
 
+spec fn only_overtakes_what_is_taken(earlier: Trades, later: Trades) -> Bool {
+  every id: Text {
+    later.row(id) == earlier.row(id)
+      or (earlier.row(id) is some(was)
+        and later.row(id) is some(now)
+        and was.status is :offered
+        and now.status is :overtaken
+        and now.terms == was.terms
+        and now.done_ids == was.done_ids
+        and not promises.has_only_free_jobs(later, now.terms))
+  }
+}
+
 // Call this after any change to a profile, a job or a membership.
 pub fn end_trades_that_no_longer_fit(edit db: State, edit tx: Tx) {
   claim promises.has_only_workable_trades(db)
+  claim only_lapses_what_doesnt_fit(old db.trades, db)
   claim if promises.are_in_order(old db.trades) { promises.are_in_order(db.trades) }
 
   ids = fit.open_trade_ids(db)
   for done, id in ids {
+    invariant only_lapses_what_doesnt_fit(old db.trades, db)
     invariant if promises.are_in_order(old db.trades) { promises.are_in_order(db.trades) }
     invariant every other_id: Text {
       if db.trades.row(other_id) is some(other) and other.status.is_open() {
@@ -87,5 +108,18 @@ pub fn end_trades_that_no_longer_fit(edit db: State, edit tx: Tx) {
     if trade.status.is_open() and fit.trade_obstacle(db, trade) is some(obstacle) {
       move(edit db, edit tx, id, trade, :lapsed(obstacle))
     }
+  }
+}
+
+spec fn only_lapses_what_doesnt_fit(earlier: Trades, db: State) -> Bool {
+  every id: Text {
+    db.trades.row(id) == earlier.row(id)
+      or (earlier.row(id) is some(was)
+        and db.trades.row(id) is some(now)
+        and was.status.is_open()
+        and now.status is :lapsed(_)
+        and now.terms == was.terms
+        and now.done_ids == was.done_ids
+        and not promises.is_workable(db, now))
   }
 }

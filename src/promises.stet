@@ -50,7 +50,11 @@ pub spec fn lists(terms: Terms, job_id: Str) -> Bool {
 
 // An accepted trade holds all of its jobs, and one that has ended early holds those that were done.
 pub spec fn holds(trade: Trade, job_id: Str) -> Bool {
-  if trade.status is :agreed | :finished { lists(trade.terms, job_id) } else { trade.done_ids.has(job_id) }
+  if trade.status is :agreed | :finished {
+    lists(trade.terms, job_id)
+  } else {
+    trade.done_ids.has(job_id)
+  }
 }
 
 // No job is listed twice, on one side or on both.
@@ -58,7 +62,9 @@ pub spec fn lists_each_job_once(terms: Terms) -> Bool {
   (first, second) = (terms.sender.tasks, terms.recipient.tasks)
   first.all_distinct(task => task.job_id)
     and second.all_distinct(task => task.job_id)
-    and (every one in first { every other in second { one.job_id != other.job_id } })
+    and (every one in first {
+      every other in second { one.job_id != other.job_id }
+    })
 }
 
 pub spec fn minutes_of(tasks: [Task]) -> Int { tasks.sum(task => Int(task.details.minutes)) }
@@ -128,7 +134,9 @@ pub spec fn has_only_free_jobs(trades: Trades, terms: Terms) -> Bool {
 
 pub spec fn offer_only_free_jobs(trades: Trades) -> Bool {
   every id: Text {
-    if trades.row(id) is some(offer) and offer.status is :offered { has_only_free_jobs(trades, offer.terms) }
+    if trades.row(id) is some(offer) and offer.status is :offered {
+      has_only_free_jobs(trades, offer.terms)
+    }
   }
 }
 

@@ -112,6 +112,19 @@ pub State is saved_state.Stored {
       tx.keeps_rule("a trade keeps its jobs, and only the right person moves it on", move_in_order)
     proved require kept_order
 
+    // `may_move` lets anyone's change end a trade in these two ways, so each needs its cause.
+    end_for_a_reason = trades.all_changes(before.trades, (_, _, new_trade) => {
+      now = new_trade else return true
+      match now.status {
+        :lapsed(_) => fit.trade_obstacle(after, now) is not none
+        :overtaken => fit.has_a_taken_job(after, now.terms)
+        else => true
+      }
+    })
+
+    kept_reasons = tx.keeps_rule("a trade only ends by itself when it has to", end_for_a_reason)
+    proved require kept_reasons
+
     only_partners_write = messages.all_changes(before.messages, ((trade_id, _), old_message, _) => {
       old_message is none
         and trades.get(trade_id) is some(about)

@@ -170,9 +170,33 @@ test "only the right person moves a trade on" {
   expect not may_set("bo", :withdrawn, :agreed)
 }
 
+test "a trade only ends by itself when it has to" {
+  (from, to) = each<(Status, Status)>(
+    (:offered, :overtaken),
+    (:offered, :lapsed(:no_way_in)),
+    (:agreed, :lapsed(:no_way_in)),
+  )
+
+  expect not may_set(each("bo", "cy"), from, to)
+  expect is_allowed("bo", status: from, current => {
+    current.gardeners.put("bo", Gardener { profile: Profile { ..standing, entrance: :has_steps } })
+    current.trades.put("trade", swap(current, status: :lapsed(:no_way_in)))
+  })
+}
+
 test "only the two people in an agreed trade tick its jobs off" {
   expect may_set(each("ann", "bo"), :agreed, :agreed, ["pots"])
   expect not may_set("cy", :agreed, each(Status.agreed, Status.lapsed(:suspension)), ["pots"])
+
+  // An organizer who ends the trade by a suspension can't tick a job on the way.
+  expect not is_allowed("cy", :organizer, status: :agreed, current => {
+    current.suspensions.put("bo", Moment.epoch())
+    current.trades.put("trade", Trade {
+      ..swap(current, status: :lapsed(:suspension)),
+      done_ids: ["pots"],
+    })
+  })
+
   expect not may_set("bo", :offered, :agreed, ["pots"])
 }
 
