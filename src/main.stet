@@ -17,11 +17,13 @@ import ./people
 import ./routes
 import ./state { database }
 
-// Only these can look inside a private row, and each has a claim about whose it reads.
+// Only these can look inside a private row. Those in access.stet each have a claim about whose they
+// read, and the rules send nothing to anyone.
 claim never uses private_rows.read_as except [
   access.own_contact,
   access.partners_contact,
   access.messages,
+  state.State.rules,
 ]
 
 fn main() {

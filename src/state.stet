@@ -137,6 +137,19 @@ pub State is saved_state.Stored {
     )
     proved require kept_messages
 
+    signed_by_writer = messages.all_changes(before.messages, ((trade_id, _), _, new_message) => {
+      stored = new_message else return true
+      stored.read(private_rows.read_as(trade_id)) is some(message)
+        and message.author_id == tx.user_id
+        and message.sent_at == tx.now
+    })
+
+    kept_writers = tx.keeps_rule(
+      "a message is saved for its trade, with who wrote it and when",
+      signed_by_writer,
+    )
+    proved require kept_writers
+
     // Each of these is still true after any change. As the server runs, `invariants` and a unique
     // index in trade.stet test them.
     if not tx.skips_proof {

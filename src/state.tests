@@ -281,12 +281,37 @@ test "only you can change your contact details" {
   expect not is_allowed("bo", current => current.homes.put("bo", Private("ann", home)))
 }
 
+fn message_by(
+  author_id: Str,
+  owner: Str = "trade",
+  sent_at: Moment = Moment.epoch(),
+) -> Private<Message> {
+  Private(owner, Message { author_id, text: "Hello", sent_at })
+}
+
+fn may_write(user_id: Str, message: Private<Message>) -> Bool {
+  is_allowed(user_id, status: :offered, current => current.messages.put(("trade", "1"), message))
+}
+
 test "only a trade's partners add messages" {
-  hello = Private("trade", Message { author_id: "ann", text: "Hello", sent_at: Moment.epoch() })
-  expect is_allowed("ann", status: :offered, current => current.messages.put(("trade", "1"), hello))
-  expect not is_allowed(
-    "cy",
-    status: :offered,
-    current => current.messages.put(("trade", "1"), hello),
-  )
+  expect may_write("ann", message_by("ann")) and may_write("bo", message_by("bo"))
+  expect not may_write("cy", message_by(each("ann", "cy")))
+}
+
+test "a message is saved for its trade, with who wrote it and when" {
+  expect not may_write("ann", message_by(each("bo", "cy", "")))
+  expect not may_write("ann", message_by("ann", owner: "another trade"))
+  expect not may_write("ann", message_by("ann", sent_at: Moment.epoch() - 1h))
+}
+
+test "a message is never changed or removed, even by its writer" {
+  var before = sample_state(:offered)
+  before.messages.insert(("trade", "1"), message_by("ann"))
+  expect rule_broken_in(before, "ann", current => current.messages.remove(("trade", "1")))
+    .contains("none is changed")
+  expect rule_broken_in(
+    before,
+    "bo",
+    current => current.messages.put(("trade", "1"), message_by("bo")),
+  ).contains("none is changed")
 }
