@@ -1,7 +1,8 @@
 // Who may see and do what. Queries and mutations get their rows from these functions, and don't
 // test the user themselves.
 import calls
-import server/backend { User }
+import server/backend { Staff, User }
+import server/members
 import server/private_rows
 import ./account
 import ./fit
@@ -23,6 +24,15 @@ pub fn member(user: User) -> Member {
   }
 
   Member { id: user.id }
+}
+
+// The permission that it takes to admit, invite, promote, suspend or restore someone. main.stet
+// claims that there's no other way to get one.
+pub fn as_organizer(staff: Staff) -> members.Permission {
+  claim succeeds == (staff.role >= Role.organizer.rank())
+
+  if staff.role < Role.organizer.rank() { fail calls.forbidden("That's for an organizer to do.") }
+  members.as_staff(staff)
 }
 
 pub fn own_profile(db: State, me: Member) -> Profile? { db.gardeners.get(me.id)?.profile }

@@ -8,6 +8,7 @@ import fields
 import server/backend { After, Staff, Tx }
 import server/members
 import server/password_reset
+import ./access
 import ./account
 import ./account { UserName }
 import ./account_mail
@@ -64,7 +65,7 @@ export mutation admit(staff: Staff, edit _db: State, edit tx: Tx, id: Text) {
   }
 
   if person.role >= Role.member.rank() { return }
-  members.set_role(edit tx, id, Role.member.rank(), members.as_staff(staff), database)
+  members.set_role(edit tx, id, Role.member.rank(), access.as_organizer(staff), database)
   text = "You've been admitted. Say what you can reach, and post your first job."
   notices.tell(edit tx, id, "Welcome to the club", text, :home)
 }
@@ -78,24 +79,24 @@ export mutation set_organizer(
 ) {
   if find(tx, id).role < Role.member.rank() { fail calls.invalid("Admit them first.") }
   role = if is_organizer { Role.organizer } else { Role.member }
-  members.set_role(edit tx, id, role.rank(), members.as_staff(staff), database)
+  members.set_role(edit tx, id, role.rank(), access.as_organizer(staff), database)
 }
 
 // Another organizer may have admitted them since the screen was drawn.
 export mutation turn_away(staff: Staff, edit _db: State, edit tx: Tx, id: Text) {
   if find(tx, id).role >= Role.member.rank() { fail calls.invalid("They've just been admitted.") }
-  members.disable(edit tx, id, members.as_staff(staff), database)
+  members.disable(edit tx, id, access.as_organizer(staff), database)
 }
 
 // Someone who is suspended is signed out and can't sign in. Their rows stay.
 export mutation suspend(staff: Staff, edit db: State, edit tx: Tx, id: Text) {
-  members.disable(edit tx, id, members.as_staff(staff), database)
+  members.disable(edit tx, id, access.as_organizer(staff), database)
   db.suspensions.put(id, tx.now)
   progress.end_trades_that_no_longer_fit(edit db, edit tx)
 }
 
 export mutation restore(staff: Staff, edit db: State, edit tx: Tx, id: Text) {
-  members.enable(edit tx, id, members.as_staff(staff), database)
+  members.enable(edit tx, id, access.as_organizer(staff), database)
   db.suspensions.remove(id)
 }
 
@@ -115,15 +116,15 @@ data Invitation { name: UserName, email: Text }
 
 Invitation is backend.Change {
   fn save(self, staff: Staff, edit db: State, edit tx: Tx) {
-    member = password_reset.invite(edit tx, @email, members.as_staff(staff), database)
-    members.set_role(edit tx, member.id, Role.member.rank(), members.as_staff(staff), database)
+    member = password_reset.invite(edit tx, @email, access.as_organizer(staff), database)
+    members.set_role(edit tx, member.id, Role.member.rank(), access.as_organizer(staff), database)
     db.names.put(member.id, @name)
   }
 }
 
 // Removes someone who hasn't accepted, which ends their link and frees their address.
 export mutation withdraw(staff: Staff, edit db: State, edit tx: Tx, id: Text) {
-  members.withdraw_invitation(edit tx, id, members.as_staff(staff), database)
+  members.withdraw_invitation(edit tx, id, access.as_organizer(staff), database)
   db.names.remove(id)
   db.suspensions.remove(id)
 }

@@ -88,6 +88,27 @@ spec fn only_overtakes_what_is_taken(earlier: Trades, later: Trades) -> Bool {
   }
 }
 
+// Saves an accepted trade whose ticks have changed, which may finish it or reopen it.
+pub fn save_ticks(edit db: State, edit tx: Tx, id: Str, trade: Trade) {
+  proved require db.trades.row(id) is some(was)
+    and was.terms == trade.terms
+    and was.status == trade.status
+    and was.status.is_accepted()
+  proved require if promises.are_in_order(db.trades) {
+    trade.done_ids.all_distinct(job_id => job_id)
+      and (every job_id in trade.done_ids { promises.lists(trade.terms, job_id) })
+  }
+
+  claim if promises.are_in_order(old db.trades) { promises.are_in_order(db.trades) }
+
+  status = if trade.is_all_done() { Status.finished } else { Status.agreed }
+  if status == trade.status {
+    db.trades.put(id, trade)
+  } else {
+    move(edit db, edit tx, id, trade, status)
+  }
+}
+
 // Call this after any change to a profile, a job or a membership.
 pub fn end_trades_that_no_longer_fit(edit db: State, edit tx: Tx) {
   claim promises.has_only_workable_trades(db)

@@ -80,20 +80,24 @@ pub spec fn are_even(first: Int, second: Int) -> Bool {
 }
 
 pub spec fn is_fair(terms: Terms) -> Bool {
+  opaque
   lists_each_job_once(terms)
     and are_even(minutes_of(terms.sender.tasks), minutes_of(terms.recipient.tasks))
+}
+
+pub spec fn is_all_done(terms: Terms, done_ids: [Text]) -> Bool {
+  (every task in terms.sender.tasks { done_ids.has(task.job_id) })
+    and (every task in terms.recipient.tasks { done_ids.has(task.job_id) })
 }
 
 // Only its own jobs are ticked, once each, and none before it's agreed. It's finished exactly when
 // they all are.
 pub spec fn has_proper_ticks(trade: Trade) -> Bool {
   Trade { terms, status, done_ids, .. } = trade
-  is_all_done = (every task in terms.sender.tasks { done_ids.has(task.job_id) })
-    and (every task in terms.recipient.tasks { done_ids.has(task.job_id) })
   (every job_id in done_ids { lists(terms, job_id) })
     and done_ids.all_distinct(job_id => job_id)
     and (done_ids.size == 0 or status is :agreed | :finished | :called_off | :lapsed(_))
-    and is_all_done == (status is :finished)
+    and is_all_done(terms, done_ids) == (status is :finished)
 }
 
 // ## All the saved trades

@@ -11,6 +11,9 @@ pub table Role.rank(self) -> Int {
   :organizer => 5
 }
 
+// Someone who has just joined has rank 0, and it takes more than admission to be an organizer.
+claim 0 < Role.member.rank() < Role.organizer.rank()
+
 pub fn with_rank(rank: Int) -> Role {
   Role.all.filter(role => role.rank() <= rank).max_by(role => role.rank()) else :waiting
 }

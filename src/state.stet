@@ -49,6 +49,11 @@ pub State is saved_state.Stored {
     is_member = tx.role >= Role.member.rank()
     is_organizer = tx.role >= Role.organizer.rank()
 
+    // Being admitted is being given a role. The prover can't follow `new_roles` from the start of a
+    // change, so what's proved is the claims about permissions in main.stet.
+    set_by_organizer = tx.members.new_roles().all(given => is_organizer and given.id != tx.user_id)
+    tx.guard_rule("only an organizer gives roles, and not to themselves", set_by_organizer)
+
     only_own_name = names.all_changes(before.names, (id, _, _) => id == tx.user_id)
     tx.guard_rule("only an organizer can set someone else's name", only_own_name or is_organizer)
 

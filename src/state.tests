@@ -67,6 +67,21 @@ fn is_allowed(
   rule_broken_in(sample_state(status), user_id, role, make_edit).is_empty()
 }
 
+// Returns whether the rules let someone with this role admit a new account, or that account itself.
+fn may_admit(role: Role, is_own_account: Bool = false) -> Bool {
+  var tx = saved_state.fake_tx("ann", Moment.epoch(), role.rank())
+  newcomer = members.add_account(edit tx, "new@example.com", members.no_password(), database)
+  if is_own_account { saved_state.act_as(edit tx, newcomer.id) }
+  members.set_role(edit tx, newcomer.id, Role.member.rank(), members.allowed_by_app(), database)
+  saved_state.run_rules(State {}, State {}, edit tx)
+  tx.broken_rule is none
+}
+
+test "only an organizer gives roles, and not to themselves" {
+  expect may_admit(:organizer) and not may_admit(:organizer, is_own_account: true)
+  expect not may_admit(each(Role.waiting, Role.member))
+}
+
 test "only an organizer can set someone else's name" {
   expect is_allowed("ann", current => current.names.put("ann", "Ann"))
   expect not is_allowed("bo", current => current.names.put("ann", "Ann"))

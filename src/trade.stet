@@ -77,7 +77,11 @@ pub fn Terms.job_ids(self) -> List<Text> {
   (@sender.tasks + @recipient.tasks).map(task => task.job_id)
 }
 
-pub fn Trade.is_all_done(self) -> Bool { @terms.job_ids().all(job_id => @done_ids.has(job_id)) }
+pub fn Trade.is_all_done(self) -> Bool {
+  claim result == promises.is_all_done(@terms, @done_ids)
+
+  @terms.job_ids().all(job_id => @done_ids.has(job_id))
+}
 
 pub fn Trade.has_proper_ticks(self) -> Bool {
   claim result == promises.has_proper_ticks(self)

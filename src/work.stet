@@ -5,7 +5,7 @@ import ./access
 import ./fit
 import ./progress
 import ./state { State }
-import ./trade { Status, Trade }
+import ./trade { Trade }
 
 export mutation set_done(
   user: User,
@@ -32,12 +32,7 @@ export mutation set_done(
     )
   }
 
-  status = if trade.is_all_done() { Status.finished } else { Status.agreed }
-  if status == trade.status {
-    db.trades.put(id, trade)
-  } else {
-    progress.move(edit db, edit tx, id, trade, status)
-  }
+  progress.save_ticks(edit db, edit tx, id, trade)
 }
 
 fn why_not_current(trade: Trade) -> Str {
