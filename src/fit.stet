@@ -37,17 +37,30 @@ pub fn has_a_taken_job(db: State, terms: Terms) -> Bool {
 
 // The owner's jobs that the helper could be offered now, from the highest down.
 pub fn open_tasks(db: State, helper_id: Str, owner_id: Str) -> List<Task> {
-  claim every task in result { promises.is_suitable(db, helper_id, owner_id, task) }
-  claim every task in result { not promises.is_held(db.trades, task.job_id) }
-  claim result.all_distinct(task => task.job_id)
+  claim promises.are_open_to(db, helper_id, owner_id, result)
 
-  db.jobs
-    .all_with_key(it => it.owner, owner_id)
-    .map(row => Task { job_id: row.key(), details: row.value().details })
-    .sorted_by(task => -task.details.height)
-    .filter(
-      task => obstacle(db, helper_id, owner_id, task) is none and not is_taken(db, task.job_id)
-    )
+  tasks_of(db, owner_id).filter(
+    task => obstacle(db, helper_id, owner_id, task) is none and not is_taken(db, task.job_id)
+  )
+}
+
+fn tasks_of(db: State, owner_id: Str) -> List<Task> {
+  claim result.all_distinct(task => task.job_id)
+  claim every task: Task {
+    if db.jobs.row(task.job_id) is some(job)
+        and job.owner_id == owner_id
+        and job.details == task.details {
+      result.has(task)
+    }
+  }
+
+  jobs = db.jobs.all_with_key(it => it.owner, owner_id).to_list()
+  tasks = jobs.map(((job_id, job)) => Task { job_id, details: job.details })
+  prove every id: Text {
+    if db.jobs.row(id) is some(job) and job.owner_id == owner_id { jobs.has((id, job)) }
+  }
+
+  tasks.sorted_by(task => -task.details.height)
 }
 
 // Returns what stops the rest of a trade from being done. Its finished jobs no longer have to fit.

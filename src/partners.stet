@@ -29,6 +29,18 @@ pub data Exchange { mine: List<Task>, theirs: List<Task> }
 // `offer_id` is the offer that's waiting between the two of them, if there is one.
 pub data Partner { neighbor: Neighbor, possible: Exchange, suggested: Exchange?, offer_id: Text? }
 
+spec fn Partner.keeps_the_rules(self, db: State, my_id: Str) -> Bool {
+  promises.are_open_to(db, my_id, @neighbor.id, @possible.mine)
+    and promises.are_open_to(db, @neighbor.id, my_id, @possible.theirs)
+    and (if @suggested is some(suggested) { suggested.is_even_part_of(@possible) })
+}
+
+spec fn Exchange.is_even_part_of(self, possible: Exchange) -> Bool {
+  promises.is_part_of(@mine, possible.mine)
+    and promises.is_part_of(@theirs, possible.theirs)
+    and promises.are_even(promises.minutes_of(@mine), promises.minutes_of(@theirs))
+}
+
 pub fn Neighbor.new(db: State, id: Str, profile: Profile) -> Neighbor {
   Profile { neighborhood, introduction, reach, entrance, .. } = profile
   Neighbor { id, name: account.name_of(db, id), neighborhood, introduction, reach, entrance }
@@ -39,6 +51,10 @@ pub data Shortlist { partners: List<Partner> = [], has_more: Bool = false }
 // Lists the first `count` people with whom help could go at least one way, with the best trades
 // first. In a large club that could be almost everyone.
 export query list(user: User, db: State, count: Size) -> Shortlist {
+  claim if succeeds {
+    every found in result.partners { found.keeps_the_rules(db, user.id) }
+  }
+
   me = access.member(user)
   mine = access.own_profile(db, me) else return Shortlist {}
   var partners = access.neighbors(db, me)
@@ -52,22 +68,20 @@ export query list(user: User, db: State, count: Size) -> Shortlist {
 }
 
 export query one(user: User, db: State, id: Text) -> Partner {
+  claim if succeeds {
+    result.neighbor.id == id and result.keeps_the_rules(db, user.id)
+  }
+
   me = access.member(user)
   mine = access.own_profile(db, me) else fail calls.invalid("Fill in your profile first.")
   partner(db, me, mine, id, access.neighbor(db, me, id))
 }
 
 fn partner(db: State, me: Member, mine: Profile, id: Str, theirs: Profile) -> Partner {
-  claim every task in result.possible.mine { promises.is_suitable(db, me.id, id, task) }
-  claim every task in result.possible.theirs { promises.is_suitable(db, id, me.id, task) }
-  claim if result.suggested is some(suggested) {
-    suggested.mine.all(task => result.possible.mine.has(task))
-      and suggested.theirs.all(task => result.possible.theirs.has(task))
-  }
+  claim result.neighbor.id == id and result.keeps_the_rules(db, me.id)
 
   possible = possible_with(db, me, id)
-  job_ids = suggest(possible.mine, theirs.reach, possible.theirs, mine.reach)
-  suggested = if job_ids.is_empty() { none } else { some(possible.only(job_ids)) }
+  suggested = suggest(possible, theirs.reach, mine.reach)
   offer_id = access.offer_with(db, me, id).map(offer => offer.0)
   Partner { neighbor: Neighbor(db, id, theirs), possible, suggested, offer_id }
 }
@@ -83,12 +97,19 @@ pub fn Exchange.only(self, job_ids: [Text]) -> Exchange {
   }
 }
 
-// Takes each garden's tasks and its owner's reach, and gives the ids of the jobs to trade.
-fn suggest(first: [Task], first_reach: Reach, second: [Task], second_reach: Reach) -> List<Text> {
-  plan = matching.best_plan(candidates(first, first_reach), candidates(second, second_reach))
-    else return []
-  plan.first.positions.map(at => first[at].job_id)
-    + plan.second.positions.map(at => second[at].job_id)
+fn suggest(possible: Exchange, their_reach: Reach, my_reach: Reach) -> Exchange? {
+  proved require possible.mine.all_distinct(task => task.job_id)
+  proved require possible.theirs.all_distinct(task => task.job_id)
+  claim if result is some(suggested) { suggested.is_even_part_of(possible) }
+
+  plan = try matching.best_plan(
+    candidates(possible.mine, their_reach),
+    candidates(possible.theirs, my_reach),
+  )
+  Exchange {
+    mine: plan.first.positions.map(at => possible.mine[at]),
+    theirs: plan.second.positions.map(at => possible.theirs[at]),
+  }
 }
 
 fn candidates(tasks: [Task], owners_reach: Reach) -> List<Candidate> {

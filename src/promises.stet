@@ -21,6 +21,19 @@ pub spec fn is_suitable(db: State, helper_id: Str, owner_id: Str, task: Task) ->
     and db.suspensions.row(owner_id) is none
 }
 
+// These are all of the owner's jobs that suit the helper and that no trade holds, once each.
+pub spec fn are_open_to(db: State, helper_id: Str, owner_id: Str, tasks: [Task]) -> Bool {
+  tasks.all_distinct(task => task.job_id)
+    and (every task: Task {
+      tasks.has(task)
+        == (is_suitable(db, helper_id, owner_id, task) and not is_held(db.trades, task.job_id))
+    })
+}
+
+pub spec fn is_part_of(chosen: [Task], possible: [Task]) -> Bool {
+  chosen.all_distinct(task => task.job_id) and (every task in chosen { possible.has(task) })
+}
+
 pub spec fn can_be_offered(db: State, terms: Terms) -> Bool {
   Terms { sender, recipient } = terms
   (every task in sender.tasks { is_suitable(db, sender.helper_id, recipient.helper_id, task) })
