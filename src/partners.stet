@@ -29,18 +29,6 @@ pub data Exchange { mine: List<Task>, theirs: List<Task> }
 // `offer_id` is the offer that's waiting between the two of them, if there is one.
 pub data Partner { neighbor: Neighbor, possible: Exchange, suggested: Exchange?, offer_id: Text? }
 
-spec fn Partner.keeps_the_rules(self, db: State, my_id: Str) -> Bool {
-  promises.are_open_to(db, my_id, @neighbor.id, @possible.mine)
-    and promises.are_open_to(db, @neighbor.id, my_id, @possible.theirs)
-    and (if @suggested is some(suggested) { suggested.is_even_part_of(@possible) })
-}
-
-spec fn Exchange.is_even_part_of(self, possible: Exchange) -> Bool {
-  promises.is_part_of(@mine, possible.mine)
-    and promises.is_part_of(@theirs, possible.theirs)
-    and promises.are_even(promises.minutes_of(@mine), promises.minutes_of(@theirs))
-}
-
 pub fn Neighbor.new(db: State, id: Str, profile: Profile) -> Neighbor {
   Profile { neighborhood, introduction, reach, entrance, .. } = profile
   Neighbor { id, name: account.name_of(db, id), neighborhood, introduction, reach, entrance }
@@ -78,6 +66,8 @@ export query one(user: User, db: State, id: Text) -> Partner {
 }
 
 fn partner(db: State, me: Member, mine: Profile, id: Str, theirs: Profile) -> Partner {
+  proved require db.gardeners.row(me.id)?.profile == some(mine)
+  proved require db.gardeners.row(id)?.profile == some(theirs)
   claim result.neighbor.id == id and result.keeps_the_rules(db, me.id)
 
   possible = possible_with(db, me, id)
@@ -97,22 +87,39 @@ pub fn Exchange.only(self, job_ids: [Text]) -> Exchange {
   }
 }
 
+// Returns none if there's no even trade.
 fn suggest(possible: Exchange, their_reach: Reach, my_reach: Reach) -> Exchange? {
   proved require possible.mine.all_distinct(task => task.job_id)
   proved require possible.theirs.all_distinct(task => task.job_id)
   claim if result is some(suggested) { suggested.is_even_part_of(possible) }
+  claim is_best(result, possible, their_reach, my_reach)
 
   plan = try matching.best_plan(
     candidates(possible.mine, their_reach),
     candidates(possible.theirs, my_reach),
   )
-  Exchange {
+  best = Exchange {
     mine: plan.first.positions.map(at => possible.mine[at]),
     theirs: plan.second.positions.map(at => possible.theirs[at]),
   }
+
+  prove identical(best.mine[..], picked(possible.mine, plan.first.positions))
+  prove identical(best.theirs[..], picked(possible.theirs, plan.second.positions))
+  prove weigh(best.mine, their_reach, best.theirs, my_reach)
+    == (plan.first.minutes, plan.second.minutes, plan.first.relief + plan.second.relief)
+  best
 }
 
 fn candidates(tasks: [Task], owners_reach: Reach) -> List<Candidate> {
+  claim result.size == tasks.size
+  claim every positions: List<Size> {
+    if promises.is_choice(positions, tasks.size) {
+      matching.minutes_at(result, positions) == promises.minutes_of(picked(tasks, positions))
+        and matching.relief_at(result, positions)
+          == picked(tasks, positions).sum(task => promises.relief(task, owners_reach))
+    }
+  }
+
   tasks.map(task => Candidate {
     minutes: task.details.minutes,
     is_beyond_owner: not owners_reach.covers(task.details.height),
@@ -125,4 +132,57 @@ fn rank(found: Partner, my_reach: Reach) -> (Int, Int, Text) {
   for_me = found.suggested?.theirs else return (1, 0, name)
   beyond_me = for_me.filter(task => not my_reach.covers(task.details.height))
   (-total_minutes(beyond_me), -total_minutes(for_me), name)
+}
+
+// ## What the queries promise
+
+spec fn Partner.keeps_the_rules(self, db: State, my_id: Str) -> Bool {
+  promises.are_open_to(db, my_id, @neighbor.id, @possible.mine)
+    and promises.are_open_to(db, @neighbor.id, my_id, @possible.theirs)
+    and (if @suggested is some(suggested) { suggested.is_even_part_of(@possible) })
+    and db.gardeners.row(my_id) is some(me)
+    and db.gardeners.row(@neighbor.id) is some(them)
+    and is_best(@suggested, @possible, them.profile.reach, me.profile.reach)
+}
+
+// If any choice of the possible jobs is even, a trade is suggested that's no worse.
+spec fn is_best(found: Exchange?, possible: Exchange, their_reach: Reach, my_reach: Reach) -> Bool {
+  opaque
+  every mine: List<Size> {
+    every theirs: List<Size> {
+      if promises.is_choice(mine, possible.mine.size)
+          and promises.is_choice(theirs, possible.theirs.size) {
+        rival =
+          weigh(picked(possible.mine, mine), their_reach, picked(possible.theirs, theirs), my_reach)
+        if promises.are_even(rival.0, rival.1) {
+          found is some(best)
+            and promises.is_no_worse(weigh(best.mine, their_reach, best.theirs, my_reach), rival)
+        }
+      }
+    }
+  }
+}
+
+spec fn picked(tasks: [Task], positions: [Size]) -> [Task] {
+  require every at in positions { at < tasks.size }
+
+  positions.map(at => tasks[at])
+}
+
+// Gives each side's minutes, and how many in all are beyond their owners' reach.
+spec fn weigh(
+  mine: [Task],
+  their_reach: Reach,
+  theirs: [Task],
+  my_reach: Reach,
+) -> (Int, Int, Int) {
+  relief = mine.sum(task => promises.relief(task, their_reach))
+    + theirs.sum(task => promises.relief(task, my_reach))
+  (promises.minutes_of(mine), promises.minutes_of(theirs), relief)
+}
+
+spec fn Exchange.is_even_part_of(self, possible: Exchange) -> Bool {
+  promises.is_part_of(@mine, possible.mine)
+    and promises.is_part_of(@theirs, possible.theirs)
+    and promises.are_even(promises.minutes_of(@mine), promises.minutes_of(@theirs))
 }

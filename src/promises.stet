@@ -1,6 +1,7 @@
 // What the app promises about jobs and trades, for the prover to hold the code to. Nothing here may
 // call the code's helpers, or one slip would change a promise along with the code that keeps it.
 import server/store
+import ../share/reach { Reach }
 import ../share/task { Task }
 import ./state { State }
 import ./trade { Terms, Trade, TradeIndexes }
@@ -111,6 +112,33 @@ pub spec fn has_proper_ticks(trade: Trade) -> Bool {
     and done_ids.all_distinct(job_id => job_id)
     and (done_ids.size == 0 or status is :agreed | :finished | :called_off | :lapsed(_))
     and is_all_done(terms, done_ids) == (status is :finished)
+}
+
+// ## The best trade
+
+// These are the positions of different items, in order, among a list's first `count`.
+pub spec fn is_choice(positions: [Size], count: Int) -> Bool {
+  (every at in positions { at < count })
+    and (every i in 0..positions.size {
+      every j in 0..i { positions[j] < positions[i] }
+    })
+}
+
+// How much of a task's work its owner can't reach.
+pub spec fn relief(task: Task, owners_reach: Reach) -> Int {
+  if owners_reach.low <= task.details.height <= owners_reach.high {
+    0
+  } else {
+    task.details.minutes
+  }
+}
+
+// Each trade is given as its two sides' minutes, and their relief. The better one has more relief,
+// then is closer to equal, and then is longer.
+pub spec fn is_no_worse(trade: (Int, Int, Int), rival: (Int, Int, Int)) -> Bool {
+  if trade.2 != rival.2 { return trade.2 > rival.2 }
+  (gap, rival_gap) = ((trade.0 - trade.1).abs(), (rival.0 - rival.1).abs())
+  if gap != rival_gap { gap < rival_gap } else { trade.0 + trade.1 >= rival.0 + rival.1 }
 }
 
 // ## All the saved trades
