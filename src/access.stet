@@ -37,10 +37,9 @@ pub fn as_organizer(staff: Staff) -> members.Permission {
 
 pub fn own_profile(db: State, me: Member) -> Profile? { db.gardeners.get(me.id)?.profile }
 
-// The other gardeners in the club, by id.
-pub fn neighbors(db: State, me: Member) -> List<(Text, Profile)> {
-  ids = db.gardeners.all().keys()
-  ids.filter_map(id => find_neighbor(db, me, id).map(profile => (id, profile)))
+// The other gardeners in the club.
+pub fn neighbor_ids(db: State, me: Member) -> List<Text> {
+  db.gardeners.all().keys().filter(id => id != me.id and not db.suspensions.has(id))
 }
 
 pub fn neighbor(db: State, me: Member, id: Str) -> Profile {
@@ -48,7 +47,7 @@ pub fn neighbor(db: State, me: Member, id: Str) -> Profile {
     else fail calls.not_found("That gardener isn't available to trade with.")
 }
 
-fn find_neighbor(db: State, me: Member, id: Str) -> Profile? {
+pub fn find_neighbor(db: State, me: Member, id: Str) -> Profile? {
   if id == me.id or db.suspensions.has(id) { none } else { db.gardeners.get(id)?.profile }
 }
 

@@ -2,11 +2,13 @@
 import calls { Edit, Seen }
 import server/access_test { Customer }
 import server/request_search
-import server/scenarios { TestClient, anonymous }
+import server/scenarios { Reply, TestClient, anonymous }
 import server/two_worlds
+import ../share/reach { Mobility }
 import ../share/task { Details }
 import ./account { joined, signed_in }
 import ./contacts { Contact, set_address }
+import ./gardener { Profile }
 import ./jobs { own_job, post }
 import ./main { play }
 import ./offers { Pair, agreed, offer, pair }
@@ -16,6 +18,7 @@ import ./profile { enrolled }
 import ./samples { seated, standing }
 import ./work { Tally, tick }
 import ./messages
+import ./trades
 
 with scenarios
 
@@ -105,6 +108,38 @@ test "an address is hidden from an organizer, and from someone whose offer hasn'
     )
     _ = (partner_of(bo, ann), bo.send(Server.contacts.of_partner(id)))
   })
+}
+
+// privacy.stet proves this of the queries that it lists. This test finds new ones too, and writes.
+// As NOTES.md says, someone whose garden has steps can work it out by posting a job within Ann's
+// reach. Di has steps and no such job, so she mustn't be told.
+test "nobody is shown whether someone needs step-free access" {
+  set_time_limit(5m)
+  has_steps = each(false, true)
+  two_worlds.run(play, except: if has_steps { posting_a_job } else { [] }, worlds => {
+    (Pair { ann, bo, .. }, cy) = (pair(), enrolled("cy", standing))
+    di = enrolled("di", Profile { ..standing, entrance: :has_steps })
+    trade_id = agreed(ann, bo)
+    _ = (post(ann, "Baskets", 210, 20), post(cy, "Bed", 50, 20), post(di, "Gutter", 280, 20))
+    _ = offer(ann, cy)
+    _ = worlds.secretly_either(
+      owner: ann,
+      outsiders: if has_steps { [copy di] } else { [copy bo, copy cy, signed_in("admin")] },
+      () => save_mobility(ann, :needs_step_free),
+      () => save_mobility(ann, :manages_steps),
+    )
+    _ = (partner_of(bo, ann), partner_of(cy, ann), partner_of(di, ann))
+    calling_off = Server.work.call_off(Seen.of(Tally { id: trade_id, done_ids: ["stale"] }))
+    _ = (bo.post_call(calling_off), di.post_call(calling_off))
+  })
+}
+
+const posting_a_job: [Str] = ["POST /_calls/jobs/add", "POST /_calls/jobs/change"]
+
+fn save_mobility(member: TestClient, mobility: Mobility) -> Reply {
+  member.post_call(
+    Server.profile.save(false, Edit.of(some(seated), some(Profile { ..seated, mobility })))
+  )
 }
 
 // ## The set-up

@@ -1,5 +1,6 @@
 // Whether a job may be offered to someone. Suggestions, offers and the State's rules all ask here.
 import ../share/task { Task }
+import ./job { Jobs }
 import ./promises
 import ./state { State }
 import ./trade { Side, Terms, Trade }
@@ -38,26 +39,30 @@ pub fn has_a_taken_job(db: State, terms: Terms) -> Bool {
 // The owner's jobs that the helper could be offered now, from the highest down.
 pub fn open_tasks(db: State, helper_id: Str, owner_id: Str) -> List<Task> {
   claim promises.are_open_to(db, helper_id, owner_id, result)
+  claim identical(
+    result,
+    tasks_of(db.jobs, owner_id).filter(task => promises.is_open_to(db, helper_id, owner_id, task)),
+  )
 
-  tasks_of(db, owner_id).filter(
+  tasks_of(db.jobs, owner_id).filter(
     task => obstacle(db, helper_id, owner_id, task) is none and not is_taken(db, task.job_id)
   )
 }
 
-fn tasks_of(db: State, owner_id: Str) -> List<Task> {
+pub fn tasks_of(saved: Jobs, owner_id: Str) -> List<Task> {
   claim result.all_distinct(task => task.job_id)
   claim every task: Task {
-    if db.jobs.row(task.job_id) is some(job)
+    if saved.row(task.job_id) is some(job)
         and job.owner_id == owner_id
         and job.details == task.details {
       result.has(task)
     }
   }
 
-  jobs = db.jobs.all_with_key(it => it.owner, owner_id).to_list()
+  jobs = saved.all_with_key(it => it.owner, owner_id).to_list()
   tasks = jobs.map(((job_id, job)) => Task { job_id, details: job.details })
   prove every id: Text {
-    if db.jobs.row(id) is some(job) and job.owner_id == owner_id { jobs.has((id, job)) }
+    if saved.row(id) is some(job) and job.owner_id == owner_id { jobs.has((id, job)) }
   }
 
   tasks.sorted_by(task => -task.details.height)

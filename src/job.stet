@@ -10,3 +10,5 @@ pub data JobIndexes { owner: store.Index<Text> }
 pub JobIndexes is store.Indexes<Text, Job> {
   fn add_keys(edit self, _id: Text, job: Job) { @owner.add(job.owner_id) }
 }
+
+pub type Jobs = store.Table<Text, Job, store.InMemory, JobIndexes>

@@ -45,8 +45,7 @@ export query list(user: User, db: State, count: Size) -> Shortlist {
 
   me = access.member(user)
   mine = access.own_profile(db, me) else return Shortlist {}
-  var partners = access.neighbors(db, me)
-    .map(((id, profile)) => partner(db, me, mine, id, profile))
+  var partners = each_partner(db, me, access.neighbor_ids(db, me))
     .filter(it => not it.possible.mine.is_empty() or not it.possible.theirs.is_empty())
     .sorted_by(it => rank(it, mine.reach))
 
@@ -61,15 +60,25 @@ export query one(user: User, db: State, id: Text) -> Partner {
   }
 
   me = access.member(user)
-  mine = access.own_profile(db, me) else fail calls.invalid("Fill in your profile first.")
-  partner(db, me, mine, id, access.neighbor(db, me, id))
+  if access.own_profile(db, me) is none { fail calls.invalid("Fill in your profile first.") }
+  _ = access.neighbor(db, me, id)
+  partner(db, me, id)
 }
 
-fn partner(db: State, me: Member, mine: Profile, id: Str, theirs: Profile) -> Partner {
-  proved require db.gardeners.row(me.id)?.profile == some(mine)
-  proved require db.gardeners.row(id)?.profile == some(theirs)
+// This and `partner` are public for the proof in privacy.stet.
+pub fn each_partner(db: State, me: Member, ids: [Text]) -> List<Partner> {
+  claim result.size == ids.size
+  claim every at in 0..ids.size { identical(result[at], partner(db, me, ids[at])) }
+  claim every found in result { found.keeps_the_rules(db, me.id) }
+
+  ids.map(id => partner(db, me, id))
+}
+
+pub fn partner(db: State, me: Member, id: Str) -> Partner {
   claim result.neighbor.id == id and result.keeps_the_rules(db, me.id)
 
+  mine = access.own_profile(db, me) else panic("the queries ask for a profile first")
+  theirs = access.find_neighbor(db, me, id) else panic("the queries only ask about neighbors")
   possible = possible_with(db, me, id)
   suggested = suggest(possible, theirs.reach, mine.reach)
   offer_id = access.offer_with(db, me, id).map(offer => offer.0)

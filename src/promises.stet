@@ -22,13 +22,14 @@ pub spec fn is_suitable(db: State, helper_id: Str, owner_id: Str, task: Task) ->
     and db.suspensions.row(owner_id) is none
 }
 
-// These are all of the owner's jobs that suit the helper and that no trade holds, once each.
+pub spec fn is_open_to(db: State, helper_id: Str, owner_id: Str, task: Task) -> Bool {
+  is_suitable(db, helper_id, owner_id, task) and not is_held(db.trades, task.job_id)
+}
+
+// These are all the jobs that are open to the helper in the owner's garden, once each.
 pub spec fn are_open_to(db: State, helper_id: Str, owner_id: Str, tasks: [Task]) -> Bool {
   tasks.all_distinct(task => task.job_id)
-    and (every task: Task {
-      tasks.has(task)
-        == (is_suitable(db, helper_id, owner_id, task) and not is_held(db.trades, task.job_id))
-    })
+    and (every task: Task { tasks.has(task) == is_open_to(db, helper_id, owner_id, task) })
 }
 
 pub spec fn is_part_of(chosen: [Task], possible: [Task]) -> Bool {
