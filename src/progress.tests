@@ -1,0 +1,296 @@
+// Three gardeners take random steps, on the server and in a plain model that's written from
+// NOTES.md. The proofs would pass a server that refused everything, and this wouldn't.
+import calls { Edit, ExportCall, Seen }
+import random
+import server/scenarios { TestClient }
+import ../share/reach { Reach }
+import ../share/task { Details, Task }
+import ./gardener { Profile }
+import ./jobs { Stage, post }
+import ./main { play }
+import ./partners { Exchange }
+import ./people { id_of }
+import ./profile { enrolled }
+import ./samples { seated, standing }
+import ./trades { Phase }
+import ./work { Tally, tick }
+import ./offers
+
+with scenarios
+
+// ## The model
+// It refers to people and jobs by their positions.
+
+type ModelStatus = waiting | under_way | finished | ended
+
+data ModelJob { id: Text, owner: Int, details: Details, is_posted: Bool = true }
+
+data ModelTrade {
+  id: Text = "",
+  sender: Int,
+  recipient: Int,
+  jobs: List<Int>,
+  done: List<Int> = [],
+  status: ModelStatus = :waiting,
+}
+
+fn ModelTrade.involves(self, person: Int) -> Bool { person == @sender or person == @recipient }
+
+data Model { profiles: List<Profile>, jobs: List<ModelJob> = [], trades: List<ModelTrade> = [] }
+
+fn Model.fits(self, helper: Int, job: Int) -> Bool {
+  (ModelJob { owner, details, is_posted, .. }, me) = (@jobs[job], @profiles[helper])
+  is_barred = me.mobility is :needs_step_free and @profiles[owner].entrance is :has_steps
+  is_posted and not is_barred and me.reach.low <= details.height <= me.reach.high
+}
+
+fn Model.still_fits(self, trade: ModelTrade) -> Bool {
+  trade.jobs.all(
+    job => trade.done.has(job) or @fits(trade.sender + trade.recipient - @jobs[job].owner, job)
+  )
+}
+
+fn Model.stage(self, job: Int) -> Stage {
+  if @trades.any(it => it.done.has(job)) { return :done }
+  if @trades.any(it => it.status is :under_way and it.jobs.has(job)) { return :traded }
+  if @jobs[job].is_posted { :posted } else { :kept }
+}
+
+fn Model.jobs_of(self, owner: Int) -> List<Int> {
+  List.filled_by(@jobs.size, job => Int(job)).filter(job => @jobs[job].owner == owner)
+}
+
+fn Model.open_jobs(self, helper: Int, owner: Int) -> List<Int> {
+  @jobs_of(owner).filter(job => @stage(job) is :posted and @fits(helper, job))
+}
+
+fn Model.is_even(self, first: [Int], second: [Int]) -> Bool {
+  a = first.sum(job => Int(@jobs[job].details.minutes))
+  b = second.sum(job => Int(@jobs[job].details.minutes))
+  min(a, b) > 0 and max(a, b) <= 240 and (a - b).abs() <= 10 and 4 * (a - b).abs() <= max(a, b)
+}
+
+fn Model.end_what_cant_go_on(edit self) {
+  for at in 0..@trades.size {
+    trade = @trades[at]
+    is_overtaken =
+      trade.status is :waiting and trade.jobs.any(job => @stage(job) is :traded | :done)
+    if trade.status is :waiting | :under_way and (is_overtaken or not @still_fits(trade)) {
+      @trades[at].status = :ended
+    }
+  }
+}
+
+// ## The steps
+// Each makes one call, and expects it to succeed exactly when the model allows it.
+
+data Club { model: Model, clients: List<TestClient>, ids: List<Text>, dice: random.Rng }
+
+fn Club.one_of<T: Copy>(edit self, items: [T]) -> T { items[@dice.below(items.size)] }
+
+fn Club.call<T: Owned>(self, person: Int, call: ExportCall<T>, is_allowed: Bool) -> T? {
+  reply = @clients[person].send(call) catch refusal {
+    expect not is_allowed and refusal.kind is :invalid | :forbidden | :not_found
+    return none
+  }
+
+  expect is_allowed
+  reply
+}
+
+const profiles: List<Profile> = [
+  seated,
+  standing,
+  Profile { ..seated, entrance: :has_steps },
+  Profile { ..standing, entrance: :has_steps },
+  Profile { ..standing, reach: Reach { low: 0, high: 110 } },
+]
+
+fn Club.change_profile(edit self, person: Int) {
+  (profile, may_end_trades) = (@one_of(profiles), @one_of([true, false]))
+  var changed = @model
+  changed.profiles[person] = profile
+  ends_one = changed.trades.any(it => it.status is :under_way and not changed.still_fits(it))
+  save = Server.profile.save(may_end_trades, Edit.of(some(@model.profiles[person]), some(profile)))
+  if @call(person, save, may_end_trades or not ends_one) is not none { @model = changed }
+}
+
+fn Club.post_job(edit self, owner: Int) {
+  details = Details {
+    title: "A job",
+    height: @one_of([80, 110, 110, 190]),
+    minutes: @one_of([30, 30, 40, 60]),
+  }
+
+  id = post(@clients[owner], details.title, details.height, details.minutes)
+  @model.jobs.push(ModelJob { id, owner, details })
+}
+
+fn Club.change_job(edit self, person: Int) {
+  job = @one_of(@model.jobs_of(person) + [0])
+  ModelJob { id, owner, details, is_posted } = copy @model.jobs[job]
+  is_allowed = owner == person and @model.stage(job) is :posted | :kept
+  if @one_of([true, false]) {
+    if @call(person, Server.jobs.set_posted(id, not is_posted), is_allowed) is none { return }
+    @model.jobs[job].is_posted = not is_posted
+  } else {
+    edited = Details { ..details, notes: details.notes + "!" }
+    if @call(person, Server.jobs.change(id, Edit.of(details, edited)), is_allowed) is none {
+      return
+    }
+
+    @model.jobs[job].details = edited
+    for edit trade in @model.trades {
+      if trade.status is :waiting and trade.jobs.has(job) { trade.status = :ended }
+    }
+  }
+}
+
+// Picks one or two of the owner's jobs, highest first. They're usually open to the helper.
+fn Club.some_jobs(edit self, helper: Int, owner: Int) -> List<Int> {
+  open = @model.open_jobs(helper, owner)
+  choices = if open.is_empty() or @dice.below(8) == 0 { @model.jobs_of(owner) } else { open }
+  picks = [@one_of(choices), @one_of(choices)]
+  count = @one_of([1, 1, 1, 2])
+  choices.filter(job => picks[..count].has(job)).sorted_by(job => -@model.jobs[job].details.height)
+}
+
+fn Club.tasks(self, jobs: [Int]) -> List<Task> {
+  jobs.map(job => Task { job_id: @model.jobs[job].id, details: @model.jobs[job].details })
+}
+
+fn Club.offer(edit self, sender: Int) {
+  recipient = (sender + @one_of([1, 2])) % 3
+  (mine, theirs) = (@some_jobs(sender, recipient), @some_jobs(recipient, sender))
+  offer = ModelTrade { sender, recipient, jobs: (mine + theirs).sorted() }
+  is_good = mine.all(job => @model.open_jobs(sender, recipient).has(job))
+    and theirs.all(job => @model.open_jobs(recipient, sender).has(job))
+    and @model.is_even(mine, theirs)
+  waiting = @model.trades.find_where(
+    it => it.status is :waiting and it.involves(sender) and it.involves(recipient)
+  )
+  is_the_same = waiting is some(at)
+    and @model.trades[at].sender == recipient
+    and @model.trades[at].jobs == offer.jobs
+  exchange = Exchange { mine: @tasks(mine), theirs: @tasks(theirs) }
+  send = Server.offers.send(@ids[recipient], Seen.of(exchange))
+  id = @call(sender, send, is_good and (waiting is none or is_the_same)) else return
+  if waiting is some(at) {
+    @model.trades[at].status = :under_way
+  } else {
+    @model.trades.push(ModelTrade { ..offer, id })
+  }
+}
+
+type Answer = accept | decline | withdraw | call_off | tick | untick
+
+// Does something to one of the latest trades, usually as one of its two people.
+fn Club.answer(edit self, anyone: Int) {
+  if @model.trades.is_empty() { return }
+  at = max(0, @model.trades.size - 1 - @one_of([0, 0, 0, 1, 1, 2, 3]))
+  var trade = @model.trades[at]
+  (id, person) = (copy trade.id, @one_of([trade.sender, trade.recipient, trade.recipient, anyone]))
+  is_waiting = trade.status is :waiting
+  likely: List<Answer> = if is_waiting {
+    List.filled(8, Answer.accept)
+  } else {
+    List.filled(8, Answer.tick) + [Answer.untick]
+  }
+
+  answer = @one_of(Answer.all + likely)
+  (call, is_allowed) = match answer {
+    :accept => {
+      trade.status = :under_way
+      (Server.offers.accept(id), is_waiting and person == trade.recipient)
+    }
+    :decline => {
+      trade.status = :ended
+      (Server.offers.decline(id), is_waiting and person == trade.recipient)
+    }
+    :withdraw => {
+      trade.status = :ended
+      (Server.offers.withdraw(id), is_waiting and person == trade.sender)
+    }
+    :call_off => {
+      was_under_way = trade.status is :under_way
+      trade.status = :ended
+      tally = Tally { id, done_ids: trade.done.map(job => @model.jobs[job].id) }
+      (Server.work.call_off(Seen.of(tally)), was_under_way and trade.involves(person))
+    }
+    :tick | :untick => {
+      (job, is_done) = (@one_of(trade.jobs), answer is :tick)
+      var may = trade.done.has(job) == is_done
+      if not may and trade.status is :under_way | :finished {
+        if is_done { trade.done.push(job) } else { trade.done.retain(it => it != job) }
+        trade.status = if trade.done.size == trade.jobs.size { :finished } else { :under_way }
+        may = @model.still_fits(trade)
+      }
+
+      (tick(@model.jobs[job].id, id, is_done), may and trade.involves(person))
+    }
+  }
+
+  if @call(person, call, is_allowed) is not none { @model.trades[at] = trade }
+}
+
+// Compares a person's trades, jobs and possible partners with the model's.
+fn Club.compare(self, person: Int) {
+  (client, model) = (@clients[person], @model)
+  shown = client.send(Server.trades.mine()).sorted_by(it => it.id[..])
+  expected = model.trades.filter(it => it.involves(person))
+  expect shown.map(it => (it.id, it.phase, it.done_ids))
+    == expected.map(it => (it.id, phase_for(person, it), it.done.map(job => model.jobs[job].id)))
+
+  expect shown.map(it => ids_in(it.exchange.mine + it.exchange.theirs))
+    == expected.map(it => ids_in(@tasks(it.jobs)))
+  expect client.send(Server.jobs.mine()).map(it => (it.id, it.stage)).sorted_by(it => it.0[..])
+    == model.jobs_of(person).map(job => (model.jobs[job].id, model.stage(job)))
+
+  listed = client.send(Server.partners.list(10)).partners
+  for other in [(person + 1) % 3, (person + 2) % 3] {
+    possible = listed.first_where(it => it.neighbor.id == @ids[other])?.possible
+      else Exchange { mine: [], theirs: [] }
+    expect ids_in(possible.mine) == ids_in(@tasks(model.open_jobs(person, other)))
+    expect ids_in(possible.theirs) == ids_in(@tasks(model.open_jobs(other, person)))
+  }
+}
+
+fn ids_in(tasks: [Task]) -> List<Text> { tasks.map(task => task.job_id).sorted() }
+
+fn phase_for(person: Int, trade: ModelTrade) -> Phase {
+  match trade.status {
+    :waiting => if person == trade.sender { :their_turn } else { :my_turn }
+    :under_way => :under_way
+    :finished => :finished
+    :ended => :ended
+  }
+}
+
+test "the server allows and shows just what a plain model does" (seed: u64) {
+  set_time_limit(5m)
+  play(() => {
+    clients: List<TestClient> = [
+      enrolled("ann", seated),
+      enrolled("bo", standing),
+      enrolled("cy", standing),
+    ]
+    model = Model { profiles: [seated, standing, standing] }
+    var club = Club { model, ids: clients.map(id_of), clients, dice: random.new(seed) }
+    for job in 0..9 { club.post_job(job % 3) }
+    for _ in 0..60 {
+      person = club.one_of([0, 1, 2])
+      match club.dice.below(12) {
+        0 => club.change_profile(person)
+        1 => club.post_job(person)
+        2 => club.change_job(person)
+        3..=6 => club.offer(person)
+        else => club.answer(person)
+      }
+
+      club.model.end_what_cant_go_on()
+      if club.dice.below(4) == 0 { club.compare(person) }
+    }
+
+    for person in 0..3 { club.compare(person) }
+  })
+}
