@@ -55,6 +55,8 @@ pub fn find_neighbor(db: State, me: Member, id: Str) -> Profile? {
 // Someone else's jobs only come from `fit.open_tasks`.
 
 pub fn own_jobs(db: State, me: Member) -> List<(Text, Job)> {
+  claim every (_, job) in result { job.owner_id == me.id }
+
   db.jobs.all_with_key(it => it.owner, me.id).to_list()
 }
 
@@ -74,6 +76,10 @@ fn not_my_job() -> calls.CallError { calls.not_found("That job isn't on your lis
 // Only the two people in a trade can tell that it exists.
 
 pub fn own_trades(db: State, me: Member) -> List<(Text, Trade)> {
+  claim every (_, found) in result {
+    me.id == found.terms.sender.helper_id or me.id == found.terms.recipient.helper_id
+  }
+
   db.trades.all_with_key(it => it.member, me.id).to_list()
 }
 

@@ -18,7 +18,6 @@ import ./profile { enrolled }
 import ./samples { seated, standing }
 import ./work { Tally, tick }
 import ./messages
-import ./trades
 
 with scenarios
 

@@ -22,6 +22,11 @@ export mutation send(
   partner_id: Text,
   seen: Seen<Exchange>,
 ) -> Text {
+  // Nobody is committed to other jobs than those they saw, even if an offer was already waiting.
+  claim if succeeds {
+    db.trades.row(result) is some(saved) and has_sides(saved.terms, user.id, partner_id, seen.value)
+  }
+
   me = access.member(user)
   terms = checked_terms(db, me, partner_id, seen)
   if access.offer_with(db, me, partner_id) is some((id, waiting)) {
@@ -42,11 +47,20 @@ export mutation send(
   id
 }
 
+spec fn has_sides(terms: Terms, my_id: Str, partner_id: Str, exchange: Exchange) -> Bool {
+  Terms { sender, recipient } = terms
+  (mine, theirs) = if sender.helper_id == my_id { (sender, recipient) } else { (recipient, sender) }
+  mine.helper_id == my_id
+    and theirs.helper_id == partner_id
+    and mine.tasks == exchange.mine
+    and theirs.tasks == exchange.theirs
+}
+
 // `seen` comes from the browser, so it only picks among the jobs that fit now.
 fn checked_terms(db: State, me: Member, partner_id: Str, seen: Seen<Exchange>) -> Terms {
   claim if succeeds {
     result.sender.helper_id == me.id
-      and result.recipient.helper_id == partner_id
+      and has_sides(result, me.id, partner_id, seen.value)
       and promises.is_fair(result)
       and promises.can_be_offered(db, result)
       and promises.has_only_free_jobs(db.trades, result)

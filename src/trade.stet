@@ -163,6 +163,11 @@ pub data TradeIndexes {
 
 pub TradeIndexes is store.Indexes<Text, Trade> {
   fn add_keys(edit self, _id: Text, trade: Trade) {
+    claim every member_id: Text {
+      @member.has(member_id)
+        == ((old @member).has(member_id) or trade.terms.party(member_id) is not :outsider)
+    }
+
     claim every is_open: Bool {
       @is_open.has(is_open) == ((old @is_open).has(is_open) or is_open == trade.status.is_open())
     }
