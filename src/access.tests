@@ -109,6 +109,40 @@ test "an address is hidden from an organizer, and from someone whose offer hasn'
   })
 }
 
+test "a member can't tell what a posted job is that they couldn't do" {
+  set_time_limit(5m)
+  two_worlds.run(play, worlds => {
+    Pair { ann, bo, .. } = pair()
+    _ = worlds.secretly_either(
+      owner: ann,
+      outsiders: [copy bo],
+      () => ann.post_call(
+        Server.jobs.add(Details { title: "Weeds", height: 99, minutes: 30 }, true)
+      ),
+      () => ann.post_call(
+        Server.jobs.add(Details { title: "Gutter", height: 221, minutes: 90 }, true)
+      ),
+    )
+    _ = partner_of(bo, ann)
+  })
+}
+
+test "what partners write is hidden from an organizer, and from another partner" {
+  set_time_limit(5m)
+  two_worlds.run(play, worlds => {
+    (Pair { ann, bo, .. }, cy) = (pair(), enrolled("cy", standing))
+    _ = post(cy, "Bed", 50, 30)
+    (id, other_id) = (offer(ann, bo), offer(ann, cy))
+    _ = worlds.secretly_either(
+      owner: ann,
+      outsiders: [copy cy, signed_in("admin")],
+      () => ann.post_call(Server.messages.send(id, "The key is under the pot.")),
+      () => ann.post_call(Server.messages.send(id, "Ring first.")),
+    )
+    _ = (partner_of(cy, ann), cy.send(Server.messages.list(other_id)))
+  })
+}
+
 // privacy.stet proves this of the queries that it lists. This test finds new ones too, and writes.
 // As NOTES.md says, someone whose garden has steps can work it out by posting a job within Ann's
 // reach. Di has steps and no such job, so she mustn't be told.
