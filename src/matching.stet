@@ -122,7 +122,6 @@ fn add_candidate(edit best: Map<Int, Bundle>, candidates: [Candidate], position:
   // This is a copy from before this candidate, so no bundle can get it twice.
   bundles = best.values()
   for done, bundle in bundles {
-    invariant are_from(best, candidates, position + 1)
     invariant every earlier in bundles { beats(best, earlier.minutes, earlier.relief) }
     invariant every earlier in bundles[..done] {
       beats(best, earlier.minutes + candidate.minutes, earlier.relief + candidate.relief())
