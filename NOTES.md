@@ -4,6 +4,7 @@
 - **How even is "even"?** The brief doesn't say. Here the two sides are within 10 minutes of each other, and within a quarter of the longer side. Demanding equal minutes would leave most pairs with no trade.
 - **What happens to an agreed trade when someone's reach or garden changes?** Here it ends if an unfinished job no longer fits, and they're asked first. Refusing the change would make people keep an untrue profile.
 - **May a job be traded again after its trade is called off?** Here it may if it wasn't done, since that trade no longer counts as accepted.
+- **Does it matter that someone can work out who needs step-free access?** Any member can say that their garden has steps, post a job within someone's reach, and see whether it's offered to them. Here that's accepted, since hiding it would mean suggesting jobs that a person can't get to.
 
 ## Rules that must always hold
 Who may see and do what:
@@ -12,16 +13,17 @@ Who may see and do what:
 - A member sees other gardeners' names, neighborhoods, introductions and reach, whether their gardens have steps, and those of their posted jobs that the member could do.
 - Only you can change your profile and your jobs. Nobody else sees a job that you haven't posted.
 - Only the two people in a trade see it and its messages. An organizer doesn't.
+- A message is shown as written by the person who sent it, and never changes.
 - Your address and phone number are shown only to someone with whom you have a trade under way.
 
 Trades:
 - Nobody is offered a job outside their stated reach.
 - Nobody who needs step-free access is offered a job in a garden that lacks it.
 - Only jobs that their owner has posted for help can be traded.
-- Each job belongs to at most one accepted trade.
-- Every trade is even, and help goes both ways.
+- Each job belongs to at most one accepted trade. One that's in such a trade, or was done in one, isn't in any suggestion or waiting offer.
+- Every trade is even, and help goes both ways. It lists each job once.
 - A trade is only agreed once both people have accepted it, and its jobs never change after the first of them has.
-- Only the two people in an agreed trade can tick its jobs off.
+- Only the two people in an agreed trade can tick its jobs off. It's finished exactly when they're all ticked.
 
 ## Other rules that a user would notice
 - Heights are whole centimeters from 0 to 300, and a reach includes both of its ends.

@@ -7,29 +7,40 @@ A partner finder for a gardening club. Members, including wheelchair users, say 
 Open http://127.0.0.1:8081 and sign in with those, as the first organizer. Anyone else creates an account, with a code that `stet run` prints in place of mailing it, and waits for you to admit them under Club. The server also starts with no settings, but then nobody can be admitted. `stet run --watch` and the tests need Node 22.15 or later.
 
 ## What's proved
-`stet prove` shows these for every mutation, including any that's added later. The server also refuses to save a change that breaks one.
+`stet prove` shows these for every mutation, including any that's added later, starting from an empty club. The server also refuses to save a change that breaks one.
 - In an offer or a trade that's under way, every unfinished job is posted by its owner, is within its helper's reach, and is in a garden that they can enter. That stays true when a profile, a job or a membership changes.
-- No job is in two accepted trades, and a job that's in one can't be edited or removed.
-- A trade begins as its sender's own offer, with some work each way and sides that are even. Its jobs never change.
-- Only the person who was offered a trade can make it agreed. Only its two partners can tick its jobs, call it off or add messages.
+- No job is in two accepted trades, and a job that was done in a trade which ended early still counts as in it. Such a job can't be edited or removed, and isn't in any waiting offer.
+- Every trade is even, has some work each way, and lists each job once. It begins as its sender's own offer, and its jobs never change.
+- Only the person who was offered a trade can make it agreed. Only its two partners can tick its jobs or call it off. Otherwise it only ends if a job no longer fits, or has gone into another trade.
+- Only a trade's own jobs are ticked, and it's finished exactly when they all are.
+- Only a trade's partners can add messages. Each is saved with who really sent it and when, and is never changed.
 - Only a member can have a profile or jobs, and only they can change those or their contact details.
 
-These are proved of the functions that decide them:
-- The jobs that are picked out for two possible partners, and the trade that's suggested from them, are all posted, within reach and in a garden that the helper can enter. That the queries pass on just those is tested.
-- Saved contact details are only opened for their owner, or for a partner whose trade is under way. Saved messages are only opened for that trade's partners.
+These are proved of today's queries and mutations, or of the functions that decide them:
+- Only an organizer can admit, invite, promote, suspend or restore someone. The first organizer comes from the settings.
+- For each possible partner, a member is shown exactly the jobs that fit and that no trade holds. The suggestion is the best even trade among those, and there's one whenever any choice is even.
+- Accepting a suggestion saves just the jobs that the member saw, even if their partner's offer was already waiting.
+- Whether someone needs step-free access makes no difference to any reply or refusal that another member gets from a query. The exception is a member whose garden has steps, and who has posted a job within that person's reach. This covers the queries that src/privacy.stet lists, which is all but the organizers' list of people. It doesn't cover mutations, emails or timing.
+- Saved contact details are only opened for their owner, or for a partner whose trade is under way. Saved messages are only opened for that trade's partners, and by the rule that checks who wrote them.
+- The functions that fetch a member's trades and jobs give only their own. That every query uses them is only tested.
 
-The proofs take Stet's store and accounts on trust.
+The proofs take Stet's store and accounts on trust. They say nothing about a call that panics, or about rows that another release saved.
+
+## What's checked as it runs
+- Nobody changes their own role, and only an organizer sets someone else's name.
+- A new release won't start on saved trades that are uneven, list a job twice, have wrong ticks, no longer fit, or offer a job that's taken.
 
 ## What's only tested
-- That a good offer goes through, and that a trade ends only when it has to.
-- That a suggestion is even, is the best one, and is found whenever there is one. It's compared with a search of every choice. That it has no job from another trade is tested too.
-- That only an organizer admits people, that a newcomer sees nothing of the club, and that private jobs, email addresses and other people's trades stay hidden.
-- Every screen and email, and what happens in races, after lost replies and across crashes.
+- That a fair offer, answer, tick or edit goes through, and is saved as it was asked for. Three gardeners take random steps, and the server is compared with a plain model.
+- Which partners are listed, and in what order.
+- That a newcomer sees nothing of the club, and that private jobs, email addresses and other people's trades stay hidden.
+- That no mutation's reply gives away who needs step-free access.
+- Every screen and email, the week in which a finished trade can be reopened, and what happens in races, after lost replies and across crashes.
 
 Run `stet prove --thorough` and `stet test --thorough --scripts` for all of it.
 
 ## Finding your way
-NOTES.md has the rules in words. Start reading at src/state.stet, which has the data and the rules, and then src/fit.stet (who can do a job), src/trade.stet (how a trade moves on), src/matching.stet (the suggestion) and src/access.stet (who may see what). The screens are in site/src/, and share/ has what both sides use. After changing a saved type, run `stet accept`.
+NOTES.md has the rules in words. Start reading at src/state.stet, which has the data and the rules, and src/promises.stet, which defines what's proved of jobs and trades. Then read src/fit.stet (who can do a job), src/trade.stet (how a trade moves on), src/matching.stet (the suggestion) and src/access.stet (who may see what). The screens are in site/src/, and share/ has what both sides use. After changing a saved type, run `stet accept`.
 
 The page uses Stet's look, data table, dialogs, menus, toasts, avatars and relative times. It leaves widgets/range_slider, since a reach should be exact, and typing two numbers is easier than dragging two small thumbs with unsteady hands. It leaves widgets/tabs, so that an offer which needs an answer is never behind one.
 
