@@ -11,7 +11,7 @@ Open http://127.0.0.1:8081 and sign in with those, as the first organizer. Anyon
 - In an offer or a trade that's under way, every unfinished job is posted by its owner, is within its helper's reach, and is in a garden that they can enter. That stays true when a profile, a job or a membership changes.
 - No job is in two accepted trades, and a job that was done in a trade which ended early still counts as in it. Such a job can't be edited or removed, and isn't in any waiting offer.
 - Every trade is even, has some work each way, and lists each job once. It begins as its sender's own offer, and its jobs never change.
-- Only the person who was offered a trade can make it agreed. Only its two partners can tick its jobs or call it off. Otherwise it only ends if a job no longer fits, or has gone into another trade.
+- Only the person who was offered a trade can make it agreed. Only its two partners can tick its jobs or call it off. Unless one of them ends it, it only ends if a job has changed, no longer fits or has gone into another trade, or if one of them is suspended.
 - Only a trade's own jobs are ticked, and it's finished exactly when they all are.
 - Only a trade's partners can add messages. Each is saved with who really sent it and when, and is never changed.
 - Only a member can have a profile or jobs, and only they can change those or their contact details.
