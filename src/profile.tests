@@ -1,8 +1,9 @@
 import test_tabs { css }
 import server/scenarios { TestClient }
 import ../share/reach { Entrance }
+import ./jobs { post }
 import ./main { play }
-import ./offers { Pair, agreed, news, pair, phase }
+import ./offers { Pair, agreed, news, offer, pair, phase }
 import ./people { admitted }
 import ./samples { seated, standing }
 
@@ -86,5 +87,24 @@ test "a change that would end an agreed trade is only saved once that's confirme
     tab.click("Save and end it")
     expect news(ann, id) == "A profile changed, and one of its jobs no longer fits."
     expect bo.send(Server.profile.mine())?.entrance == Entrance.has_steps
+  })
+}
+
+test "a trade that's agreed while the question is open doesn't end unasked" with test_tabs {
+  play(() => {
+    (Pair { ann, bo, .. }, cy) = (pair(), enrolled("cy", seated))
+    with_ann = agreed(ann, bo)
+    _ = (post(cy, "Baskets", 210, 60), post(bo, "Bed", 50, 60))
+    (with_cy, tab) = (offer(bo, cy), bo.open_tab("/profile"))
+    tab.click("There's at least one step")
+    tab.click("Save profile")
+    expect tab.has_text(css("dialog"), "your trade with ann would")
+
+    cy.send(Server.offers.accept(with_cy))
+    tab.click("Save and end it")
+    expect phase(bo, with_ann) is :under_way and phase(bo, with_cy) is :under_way
+    expect tab.has_text(css("dialog"), "your trade with ann and with cy would")
+    tab.click("Save and end it")
+    expect phase(bo, with_ann) is :ended and phase(bo, with_cy) is :ended
   })
 }
