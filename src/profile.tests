@@ -6,6 +6,7 @@ import ./main { play }
 import ./offers { Pair, agreed, news, offer, pair, phase }
 import ./people { admitted }
 import ./samples { seated, standing }
+import ./work { Tally }
 
 with scenarios
 
@@ -106,5 +107,50 @@ test "a trade that's agreed while the question is open doesn't end unasked" with
     expect tab.has_text(css("dialog"), "your trade with ann and with cy would")
     tab.click("Save and end it")
     expect phase(bo, with_ann) is :ended and phase(bo, with_cy) is :ended
+  })
+}
+
+// What a partner does with an offer, before the question is asked or while it's open.
+type Timing = never_accepts | accepts_before | accepts_meanwhile | calls_off_meanwhile
+
+test "a yes only ends the trades that its question named, whatever partners do" with test_tabs {
+  set_time_limit(5m)
+  play(() => {
+    Pair { ann, bo, .. } = pair()
+    _ = agreed(ann, bo)
+    var others = List<(Text, TestClient, Text, Timing)>()
+    for (name, minutes) in [("cyril", 60), ("dinah", 200)] {
+      (partner, timing) = (enrolled(name, seated), Timing.all[each(0..4)])
+      _ = (post(partner, "Baskets", 210, minutes), post(bo, "Bed", 50, minutes))
+      is_early = timing is :accepts_before | :calls_off_meanwhile
+      id = if is_early { agreed(bo, partner) } else { offer(bo, partner) }
+      others.push((name, partner, id, timing))
+    }
+
+    tab = bo.open_tab("/profile")
+    tab.click("There's at least one step")
+    tab.click("Save profile")
+    for (_, partner, id, timing) in others {
+      match timing {
+        :accepts_meanwhile => partner.send(Server.offers.accept(id))
+        :calls_off_meanwhile =>
+          partner.send(Server.work.call_off(calls.Seen.of(Tally { id, done_ids: [] })))
+        else => {}
+      }
+    }
+
+    var question = ""
+    for _ in 0..2 {
+      if not tab.is_visible("Save and end it") { break }
+      question = tab.texts(css("dialog")).join("")
+      tab.click("Save and end it")
+    }
+
+    expect bo.send(Server.profile.mine())?.entrance == Entrance.has_steps
+    for (name, _, id, timing) in others {
+      // An offer that's still waiting ends with no question.
+      was_let_down = timing is not :never_accepts and news(bo, id).contains("no longer fits")
+      expect was_let_down == question.contains(name)
+    }
   })
 }
