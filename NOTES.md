@@ -33,6 +33,7 @@ Trades:
 - Whether you need step-free access isn't shown to anyone, though someone whose garden has steps could work it out.
 - Two people have at most one offer waiting between them. If each accepts the same suggestion, it's agreed.
 - A job can be in several offers. The first to be accepted gets it, and the others end.
+- Agreeing that a change to your profile may end a trade only covers the trades that you were warned of. If they've changed meanwhile, you're asked again.
 - An offer ends if one of its jobs is edited, taken down or removed, or no longer fits. Offers don't expire.
 - Either partner can tick or untick any of a trade's jobs, or call off the rest. A job can't be unticked if it no longer fits its helper.
 - The last tick finishes a trade. For a week it can be undone, which puts the trade under way again, and messages can still be sent. A trade that ends any other way takes no more messages.

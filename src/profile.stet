@@ -13,12 +13,13 @@ import ./state { State }
 export query mine(user: User, db: State) -> Profile? { access.own_profile(db, access.member(user)) }
 
 // A true profile matters more than a trade, so any change is allowed. But one that would end an
-// agreed trade is refused until the member has said that it may.
+// agreed trade is refused with a warning, until it's sent again with that same warning. So a yes
+// doesn't cover a trade that was agreed while the member was reading.
 export mutation save(
   user: User,
   edit db: State,
   edit tx: Tx,
-  may_end_trades: Bool,
+  accepted_warning: Text?,
   change: Edit<Profile?>,
 ) -> Profile? {
   me = access.member(user)
@@ -27,9 +28,9 @@ export mutation save(
 
   db.gardeners.put(me.id, Gardener { profile })
   names = partners_let_down(db, me)
-  if not names.is_empty() and not may_end_trades {
-    message = "A job in your trade with {names.join(" and with ")} would no longer fit."
-    fail calls.invalid(message).with_code("would_end_trades")
+  if not names.is_empty() {
+    warning: Text = "A job in your trade with {names.join(" and with ")} would no longer fit."
+    if accepted_warning != warning { fail calls.invalid(warning).with_code("would_end_trades") }
   }
 
   progress.end_trades_that_no_longer_fit(edit db, edit tx)

@@ -19,7 +19,7 @@ pub fn enrolled(name: Str, profile: Profile) -> TestClient {
 
 pub fn set_profile(member: TestClient, profile: Profile) {
   _ = member.send(
-    Server.profile.save(false, Edit.of(member.send(Server.profile.mine()), some(profile)))
+    Server.profile.save(none, Edit.of(member.send(Server.profile.mine()), some(profile)))
   )
 }
 
@@ -66,9 +66,9 @@ test "a reach that's upside down or too high is explained" with test_tabs {
 test "a profile isn't overwritten from a screen that's out of date, or erased" {
   play(() => {
     ann = enrolled("ann", seated)
-    expect ann.send(Server.profile.save(false, Edit.of(none, some(standing)))) fails e
+    expect ann.send(Server.profile.save(none, Edit.of(none, some(standing)))) fails e
       and e.code == "changed_elsewhere"
-    expect ann.send(Server.profile.save(false, Edit.of(some(seated), none))) fails e
+    expect ann.send(Server.profile.save(none, Edit.of(some(seated), none))) fails e
       and e.kind is :invalid
     expect ann.send(Server.profile.mine()) == seated
   })

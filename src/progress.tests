@@ -111,7 +111,14 @@ fn Club.change_profile(edit self, person: Int) {
   var changed = @model
   changed.profiles[person] = profile
   ends_one = changed.trades.any(it => it.status is :under_way and not changed.still_fits(it))
-  save = Server.profile.save(may_end_trades, Edit.of(some(@model.profiles[person]), some(profile)))
+  change = Edit.of(some(@model.profiles[person]), some(profile))
+  var accepted_warning: Text? = none
+  if ends_one and may_end_trades {
+    accepted_warning =
+      @clients[person].post_call(Server.profile.save(none, change)).text_at("message")
+  }
+
+  save = Server.profile.save(accepted_warning, change)
   if @call(person, save, may_end_trades or not ends_one) is not none { @model = changed }
 }
 

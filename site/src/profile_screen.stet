@@ -38,10 +38,16 @@ view ProfileScreen() at "/profile" in Shell {
         edits={edit @draft}
         key={1}
         on.submit={
-          await Server.profile.save(false, form) catch refusal {
-            if refusal.code != "would_end_trades" { fail refusal }
-            if not await agrees_to_end_trades(refusal.message) { return }
-            await Server.profile.save(true, form)
+          var accepted_warning: Text? = none
+          loop {
+            await Server.profile.save(accepted_warning, form) catch refusal {
+              if refusal.code != "would_end_trades" { fail refusal }
+              if not await agrees_to_end_trades(refusal.message) { return }
+              accepted_warning = refusal.message
+              continue
+            }
+
+            break
           }
 
           toasts.show("Your profile is saved.", kind: :success)
