@@ -14,3 +14,7 @@ pub data Details { title: Title, height: Height, minutes: Minutes, notes: Notes 
 pub data Task { key job_id: Text, details: Details }
 
 pub fn total_minutes(tasks: [Task]) -> Int { tasks.sum(task => Int(task.details.minutes)) }
+
+pub fn minutes_done(tasks: [Task], done_ids: [Text]) -> Int {
+  total_minutes(tasks.filter(task => done_ids.has(task.job_id)))
+}

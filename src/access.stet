@@ -75,18 +75,34 @@ fn not_my_job() -> calls.CallError { calls.not_found("That job isn't on your lis
 // ## Trades
 // Only the two people in a trade can tell that it exists.
 
-pub fn own_trades(db: State, me: Member) -> List<(Text, Trade)> {
-  claim every (_, found) in result {
-    me.id == found.terms.sender.helper_id or me.id == found.terms.recipient.helper_id
-  }
+spec fn is_in(me: Member, found: Trade) -> Bool {
+  me.id == found.terms.sender.helper_id or me.id == found.terms.recipient.helper_id
+}
 
-  db.trades.all_with_key(it => it.member, me.id).to_list()
+// The member's waiting offers, and their trades that are under way.
+pub fn open_trades(db: State, me: Member) -> List<(Text, Trade)> {
+  claim every (_, found) in result { is_in(me, found) }
+
+  db.trades.all_with_key(it => it.open_for, me.id).to_list()
+}
+
+// The last `count` to finish or end, with the latest first.
+pub fn past_trades(db: State, me: Member, count: Int) -> List<(Text, Trade)> {
+  claim if succeeds { every (_, found) in result { is_in(me, found) } }
+
+  ids = db.trades.all_by(it => it.past_for).under(me.id).reversed().limit(count).keys()
+  ids.map(id => (id, trade(db, me, id)))
+}
+
+// Those in which a job has been ticked off.
+pub fn trades_worked_on(db: State, me: Member) -> List<(Text, Trade)> {
+  claim every (_, found) in result { is_in(me, found) }
+
+  db.trades.all_with_key(it => it.worked_on_by, me.id).to_list()
 }
 
 pub fn trade(db: State, me: Member, id: Str) -> Trade {
-  claim if succeeds {
-    me.id == result.terms.sender.helper_id or me.id == result.terms.recipient.helper_id
-  }
+  claim if succeeds { is_in(me, result) }
 
   if db.trades.get(id) is some(found) and found.terms.party(me.id) is not :outsider { return found }
   fail calls.not_found("That isn't one of your trades.")
@@ -94,7 +110,7 @@ pub fn trade(db: State, me: Member, id: Str) -> Trade {
 
 // Two people have at most one offer waiting between them.
 pub fn offer_with(db: State, me: Member, partner_id: Str) -> (Text, Trade)? {
-  own_trades(db, me).first_where(
+  open_trades(db, me).first_where(
     ((_, found)) => found.status is :offered and found.terms.party(partner_id) is not :outsider
   )
 }

@@ -10,7 +10,7 @@ import ./partners { partner_of }
 import ./people { id_of }
 import ./profile { enrolled, set_profile }
 import ./samples { seated, standing }
-import ./trades { Phase }
+import ./trades { Phase, TradeView }
 
 with scenarios
 
@@ -36,6 +36,10 @@ pub fn agreed(sender: TestClient, recipient: TestClient) -> Text {
   id = offer(sender, recipient)
   recipient.send(Server.offers.accept(id))
   id
+}
+
+pub fn all_trades(member: TestClient) -> List<TradeView> {
+  member.send(Server.trades.open()) + member.send(Server.trades.past(1_000)).trades
 }
 
 pub fn phase(member: TestClient, id: Str) -> Phase { member.send(Server.trades.one(id)).phase }
@@ -152,8 +156,7 @@ test "two people who accept the same suggestion at once get one agreed trade" {
     Pair { ann, bo, .. } = pair()
     sends = [(copy ann, suggestion(ann, bo)), (copy bo, suggestion(bo, ann))]
     ids = tasks.map_index(2, i => sends[i].0.send(sends[i].1))
-    expect ids[0] == ids[1]
-      and ann.send(Server.trades.mine()).map(it => it.phase) == [Phase.under_way]
+    expect ids[0] == ids[1] and all_trades(ann).map(it => it.phase) == [Phase.under_way]
   })
 }
 

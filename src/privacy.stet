@@ -23,7 +23,9 @@ pub type Query =
   | my_jobs
   | messages(Text)
   | my_profile
-  | my_trades
+  | open_trades
+  | past_trades(Size)
+  | my_totals
   | one_trade(Text)
   | offers_to_answer
   | one_partner(Text)
@@ -50,7 +52,9 @@ pub fn mobility_changes_no_reply(
     :my_jobs => agree(db, other, it => jobs.mine(user, it))
     :messages(id) => agree(db, other, it => messages.list(user, it, id))
     :my_profile => agree(db, other, it => profile.mine(user, it))
-    :my_trades => agree(db, other, it => trades.mine(user, it, now))
+    :open_trades => agree(db, other, it => trades.open(user, it, now))
+    :past_trades(count) => agree(db, other, it => trades.past(user, it, now, count))
+    :my_totals => agree(db, other, it => trades.totals(user, it))
     :one_trade(id) => agree(db, other, it => trades.one(user, it, now, id))
     :offers_to_answer => agree(db, other, it => trades.offers_to_answer(user, it))
     :one_partner(id) => agree_on_one_partner(db, other, user, gardener_id, id)

@@ -39,7 +39,7 @@ export mutation save(
 
 // The names of those whose agreed trades with the member no longer fit.
 fn partners_let_down(db: State, me: Member) -> List<Text> {
-  access.own_trades(db, me)
+  access.open_trades(db, me)
     .filter(((_, trade)) => trade.status is :agreed and fit.trade_obstacle(db, trade) is not none)
     .map(((_, trade)) => account.name_of(db, trade.terms.partner_of(me.id)))
 }

@@ -243,7 +243,7 @@ fn Club.answer(edit self, anyone: Int) {
 // Compares a person's trades, jobs and possible partners with the model's.
 fn Club.compare(self, person: Int) {
   (client, model) = (@clients[person], @model)
-  shown = client.send(Server.trades.mine()).sorted_by(it => it.id[..])
+  shown = offers.all_trades(client).sorted_by(it => it.id[..])
   expected = model.trades.filter(it => it.involves(person))
   expect shown.map(it => (it.id, it.phase, it.done_ids))
     == expected.map(it => (it.id, phase_for(person, it), it.done.map(job => model.jobs[job].id)))

@@ -156,7 +156,12 @@ claim every from: Status {
 }
 
 pub data TradeIndexes {
-  member: store.Index<Text>,
+  // These three are by member. None has all of someone's trades in no order, since anyone can add
+  // to those without limit, by sending offers and withdrawing them.
+  open_for: store.Index<Text>,
+  past_for: store.Index<(Text, Moment)>,
+  worked_on_by: store.Index<Text>,
+
   is_open: store.Index<Bool>,
   held_job: store.Index<Text>,
 }
@@ -164,8 +169,13 @@ pub data TradeIndexes {
 pub TradeIndexes is store.Indexes<Text, Trade> {
   fn add_keys(edit self, _id: Text, trade: Trade) {
     claim every member_id: Text {
-      @member.has(member_id)
-        == ((old @member).has(member_id) or trade.terms.party(member_id) is not :outsider)
+      @open_for.has(member_id)
+        == ((old @open_for).has(member_id) or (trade.status.is_open() and trade.terms.party(member_id) is not :outsider))
+    }
+
+    claim every member_id: Text {
+      @worked_on_by.has(member_id)
+        == ((old @worked_on_by).has(member_id) or (trade.done_ids.size > 0 and trade.terms.party(member_id) is not :outsider))
     }
 
     claim every is_open: Bool {
@@ -176,13 +186,18 @@ pub TradeIndexes is store.Indexes<Text, Trade> {
       @held_job.has(job_id) == ((old @held_job).has(job_id) or promises.holds(trade, job_id))
     }
 
-    @member.add(trade.terms.sender.helper_id)
-    @member.add(trade.terms.recipient.helper_id)
+    @add_member(trade.terms.sender.helper_id, trade)
+    @add_member(trade.terms.recipient.helper_id, trade)
     @is_open.add(trade.status.is_open())
 
     // The store refuses any change that would put one job in two accepted trades.
     for job_id in trade.held_job_ids() { @held_job.add_unique(job_id) }
   }
+}
+
+fn TradeIndexes.add_member(edit self, member_id: Text, trade: Trade) {
+  if trade.status.is_open() { @open_for.add(member_id) } else { @past_for.add((member_id, trade.changed_at)) }
+  if not trade.done_ids.is_empty() { @worked_on_by.add(member_id) }
 }
 
 pub type MessageText = Text

@@ -1,5 +1,6 @@
 // A member's trades, as they see them.
 import server/backend { Now, User }
+import ../share/task { minutes_done }
 import ./access
 import ./access { Member }
 import ./partners { Exchange, Neighbor }
@@ -20,16 +21,40 @@ pub data TradeView {
   changed_at: Moment,
 }
 
-// Gives the latest first.
-export query mine(user: User, db: State, now: Now) -> List<TradeView> {
+// Gives the waiting offers and the trades that are under way, with the latest first.
+export query open(user: User, db: State, now: Now) -> List<TradeView> {
   me = access.member(user)
-  views = access.own_trades(db, me).map(((id, trade)) => TradeView(db, me, id, trade, now))
+  views = access.open_trades(db, me).map(((id, trade)) => TradeView(db, me, id, trade, now))
   views.sorted_by(shown => shown.changed_at).reversed()
+}
+
+pub data History { trades: List<TradeView>, has_more: Bool }
+
+// Gives the last `count` trades to finish or end, with the latest first.
+export query past(user: User, db: State, now: Now, count: Size) -> History {
+  me = access.member(user)
+  var found = access.past_trades(db, me, count + 1)
+  has_more = found.size > count
+  if has_more { found.truncate(count) }
+  History { trades: found.map(((id, trade)) => TradeView(db, me, id, trade, now)), has_more }
+}
+
+pub data Totals { minutes_given: Int, minutes_received: Int, finished_count: Int }
+
+// Work counts once it's ticked off, even if the rest of its trade never happened.
+export query totals(user: User, db: State) -> Totals {
+  me = access.member(user)
+  found = access.trades_worked_on(db, me).map(row => row.1)
+  Totals {
+    minutes_given: found.sum(it => minutes_done(it.terms.sides_for(me.id).0.tasks, it.done_ids)),
+    minutes_received: found.sum(it => minutes_done(it.terms.sides_for(me.id).1.tasks, it.done_ids)),
+    finished_count: found.count(it => it.status is :finished),
+  }
 }
 
 export query offers_to_answer(user: User, db: State) -> Int {
   me = access.member(user)
-  access.own_trades(db, me)
+  access.open_trades(db, me)
     .count(((_, trade)) => trade.status is :offered and trade.terms.party(me.id) is :recipient)
 }
 

@@ -4,8 +4,9 @@ import server/scenarios { becomes_true, wait }
 import ../share/task { Details }
 import ./jobs { own_job, post }
 import ./main { play }
-import ./offers { Pair, offer, pair, phase }
+import ./offers { Pair, agreed, all_trades, offer, pair, phase }
 import ./people { id_of }
+import ./work { tick }
 
 with scenarios, test_tabs
 
@@ -86,10 +87,9 @@ test "Accept is refused once if the suggestion changed while it was on the scree
     _ = bo.send(Server.jobs.change(pots, Edit.of(details, Details { ..details, minutes: 40 })))
     expect becomes_true(15s, () => tab.texts(css(".total")) == ["40 min", "30 min"])
     tab.click("Accept and ask bo")
-    expect tab.has_text(css("body"), "has changed since")
-      and ann.send(Server.trades.mine()).is_empty()
+    expect tab.has_text(css("body"), "has changed since") and all_trades(ann).is_empty()
     tab.click("Accept and ask bo")
-    expect ann.send(Server.trades.mine()).size == 1
+    expect all_trades(ann).size == 1
   })
 }
 
@@ -100,7 +100,7 @@ test "an offer is sent once, even if the reply is lost" {
     tab.set_network(:lost_reply(1))
     tab.click("Accept and ask bo")
     wait(45s)
-    expect ann.send(Server.trades.mine()).size == 1 and tab.is_visible("Withdraw the offer")
+    expect all_trades(ann).size == 1 and tab.is_visible("Withdraw the offer")
   })
 }
 
@@ -113,5 +113,22 @@ test "someone whose Accept arrives after the offer was withdrawn is told why" {
     tab.click("Accept this trade")
     ann.send(Server.offers.withdraw(id))
     expect becomes_true(15s, () => tab.has_text(css("body"), "This offer is no longer open."))
+  })
+}
+
+test "earlier trades are shown twenty at a time, and the totals count them all" {
+  play(() => {
+    Pair { ann, bo, vines, pots } = pair()
+    id = agreed(ann, bo)
+    for job_id in [vines, pots] { ann.send(tick(job_id, id)) }
+    _ = (post(ann, "Baskets", 210, 60), post(bo, "Bed", 50, 60))
+    for _ in 0..39 { bo.send(Server.offers.withdraw(offer(bo, ann))) }
+
+    tab = ann.open_tab("/trades")
+    expect tab.texts(css(".past .badge")) == List.filled(20, Text("Ended"))
+    expect tab.texts(css(".stats dd")) == ["30 min", "30 min", "1"]
+    tab.click("Show earlier trades")
+    expect tab.count(css(".past li")) == 40 and tab.texts(css(".past .badge"))[39] == "Finished"
+    expect not tab.is_visible("Show earlier trades")
   })
 }

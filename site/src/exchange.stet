@@ -8,10 +8,6 @@ import ../../src/partners { Exchange, Neighbor }
 import ../../src/trades { Phase }
 import ./wall { Flower, Hands, Lane, Wall }
 
-pub fn minutes_done(tasks: [Task], done_ids: [Text]) -> Int {
-  total_minutes(tasks.filter(task => done_ids.has(task.job_id)))
-}
-
 view NeighborHeading(neighbor: Neighbor) {
   <div class="neighbor">
     <Avatar name={neighbor.name}/>

@@ -15,7 +15,8 @@ view PartnersScreen(edit count: Size = page_size) at "/" in Shell {
   live found = @shortlist.partners
   live my_profile = await Server.profile.mine()
   live my_jobs = await Server.jobs.mine()
-  live my_trades = await Server.trades.mine()
+  live open_trades = await Server.trades.open()
+  live recent = await Server.trades.past(20)
   live near_misses = @found.filter(partner => partner.suggested is none)
 
   <title>"Partners"</title>
@@ -32,11 +33,11 @@ view PartnersScreen(edit count: Size = page_size) at "/" in Shell {
       "There's no even trade yet. Posting a few more jobs, of different lengths, gives you more chances."
     </p>
   }
-  for trade in @my_trades if trade.phase is :my_turn | :their_turn { <WaitingOffer trade={trade}/> }
+  for trade in @open_trades if trade.phase is :my_turn | :their_turn { <WaitingOffer trade={trade}/> }
   <div class="cards suggestions">
     for partner in @found if partner.offer_id is none key partner.neighbor.id {
       if partner.suggested is some(suggested) {
-        <SuggestionCard partner={partner} suggested={suggested} my_trades={@my_trades}/>
+        <SuggestionCard partner={partner} suggested={suggested} recent={@recent.trades}/>
       }
     }
   </div>
@@ -95,12 +96,12 @@ view FirstSteps(has_profile: Bool) {
   </ol>
 }
 
-view SuggestionCard(partner: Partner, suggested: Exchange, my_trades: List<TradeView>) {
+view SuggestionCard(partner: Partner, suggested: Exchange, recent: List<TradeView>) {
   live neighbor = partner.neighbor
 
   <TradeCard neighbor={@neighbor} exchange={suggested}>
     // Without this, someone might offer the very trade that has just been turned down.
-    if my_trades.first_where(trade => trade.exchange == suggested) is some(earlier) {
+    if recent.first_where(trade => trade.exchange == suggested) is some(earlier) {
       <small class="muted last-time">"Last time: {earlier.news}"</small>
     }
     <a

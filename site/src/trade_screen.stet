@@ -3,7 +3,7 @@ import calls
 import widgets/dialog
 import widgets/relative_time { RelativeTime }
 import ../../share/minutes { duration }
-import ../../share/task { Task }
+import ../../share/task { Task, minutes_done }
 import ../../src/contacts
 import ../../src/messages
 import ../../src/offers
@@ -12,7 +12,7 @@ import ../../src/trades { TradeView }
 import ../../src/work { Tally }
 import ./contact { ContactCard }
 import ./conversation { Conversation }
-import ./exchange { ExchangeFigure, PhaseBadge, Side, minutes_done }
+import ./exchange { ExchangeFigure, PhaseBadge, Side }
 import ./job_text { JobText }
 import ./layout { BackLink, Shell }
 import ./wall { Hands, Pin }

@@ -3,51 +3,53 @@ import avatar { Avatar }
 import icons { Icon }
 import widgets/relative_time { RelativeTime }
 import ../../share/minutes { duration }
-import ../../src/trades { Phase, TradeView }
-import ./exchange { PhaseBadge, TradeCard, minutes_done }
+import ../../src/trades { Phase, Totals, TradeView }
+import ./exchange { PhaseBadge, TradeCard }
 import ./layout { Shell }
 
-view TradesScreen() at "/trades" in Shell {
-  live all = await Server.trades.mine()
-  live past = @all.filter(trade => trade.phase is :finished | :ended)
+const page_size = 20
+
+view TradesScreen(edit count: Size = page_size) at "/trades" in Shell {
+  live open = await Server.trades.open()
+  live past = await Server.trades.past(@count)
+  live totals = await Server.trades.totals()
 
   <title>"Your trades"</title>
   <header><h1>"Your trades"</h1></header>
-  if @all.is_empty() {
+  if @open.is_empty() and @past.trades.is_empty() {
     <div class="empty">
       <p>"When you or a partner accept a suggested trade, it will be here."</p>
       <a class="button" href="/">"See your partners"</a>
     </div>
   } else {
-    <Totals all={@all}/>
+    <Stats totals={@totals}/>
   }
-  <OpenTrades all={@all} phase={:my_turn} heading="Waiting for your answer" verb="Answer"/>
-  <OpenTrades all={@all} phase={:under_way} heading="Under way" verb="Open"/>
-  <OpenTrades all={@all} phase={:their_turn} heading="Waiting for their answer" verb="Open"/>
-  if not @past.is_empty() {
+  <OpenTrades open={@open} phase={:my_turn} heading="Waiting for your answer" verb="Answer"/>
+  <OpenTrades open={@open} phase={:under_way} heading="Under way" verb="Open"/>
+  <OpenTrades open={@open} phase={:their_turn} heading="Waiting for their answer" verb="Open"/>
+  if not @past.trades.is_empty() {
     <section>
       <h2>"Earlier"</h2>
       <ul class="list past">
-        for trade in @past { <PastTrade trade={trade}/> }
+        for trade in @past.trades { <PastTrade trade={trade}/> }
       </ul>
+      if @past.has_more {
+        <div class="row"><button on.click={@count += page_size}>"Show earlier trades"</button></div>
+      }
     </section>
   }
 }
 
-// Work counts once it's ticked off, even if the rest of its trade never happened.
-view Totals(all: List<TradeView>) {
-  live given = all.sum(trade => minutes_done(trade.exchange.mine, trade.done_ids))
-  live received = all.sum(trade => minutes_done(trade.exchange.theirs, trade.done_ids))
-
+view Stats(totals: Totals) {
   <dl class="stats">
-    <div class="mine"><dt>"Help you've given"</dt><dd>{duration(@given)}</dd></div>
-    <div class="theirs"><dt>"Help you've had"</dt><dd>{duration(@received)}</dd></div>
-    <div><dt>"Trades finished"</dt><dd>"{all.count(trade => trade.phase is :finished)}"</dd></div>
+    <div class="mine"><dt>"Help you've given"</dt><dd>{duration(totals.minutes_given)}</dd></div>
+    <div class="theirs"><dt>"Help you've had"</dt><dd>{duration(totals.minutes_received)}</dd></div>
+    <div><dt>"Trades finished"</dt><dd>"{totals.finished_count}"</dd></div>
   </dl>
 }
 
-view OpenTrades(all: List<TradeView>, phase: Phase, heading: Str, verb: Str) {
-  live matching = all.filter(trade => trade.phase == phase)
+view OpenTrades(open: List<TradeView>, phase: Phase, heading: Str, verb: Str) {
+  live matching = open.filter(trade => trade.phase == phase)
 
   if not @matching.is_empty() {
     <section class={phase.name}>
