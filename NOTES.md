@@ -30,7 +30,7 @@ Trades:
 - A job takes from 5 to 240 minutes, and neither side of a trade is over four hours.
 - The suggested trade is the even one with the most work that its owners can't reach, then the closest to equal, and then the longest. A member can pick other jobs that fit, if the trade stays even.
 - Partners are listed by how much they'd do that you can't reach, ten at a time.
-- Earlier trades are listed twenty at a time. A suggestion says what became of it last time if it's one of your last twenty.
+- Earlier trades are listed twenty at a time, and messages fifty at a time. A suggestion says what became of it last time if it's one of your last twenty.
 - Whether you need step-free access isn't shown to anyone, though someone whose garden has steps could work it out.
 - Two people have at most one offer waiting between them. If each accepts the same suggestion, it's agreed.
 - A job can be in several offers. The first to be accepted gets it, and the others end.

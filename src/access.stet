@@ -161,8 +161,8 @@ pub fn partners_contact(db: State, me: Member, trade_id: Str) -> Contact? {
   stored.read(private_rows.read_as(partner_id))?.contact
 }
 
-// Gives a trade's messages by id.
-pub fn messages(db: State, me: Member, trade_id: Str) -> List<(Text, Message)> {
+// Gives a trade's last `count` messages and their ids, with the latest first.
+pub fn messages(db: State, me: Member, trade_id: Str, count: Int) -> List<(Text, Message)> {
   claim before private_rows.read_as(owner) {
     db.trades.row(owner) is some(ours)
       and (ours.terms.sender.helper_id == me.id or ours.terms.recipient.helper_id == me.id)
@@ -171,7 +171,7 @@ pub fn messages(db: State, me: Member, trade_id: Str) -> List<(Text, Message)> {
   _ = trade(db, me, trade_id)
   reader = private_rows.read_as(trade_id)
   var found = List<(Text, Message)>()
-  for ((_, id), stored) in db.messages.all().under(trade_id).to_list() {
+  for ((_, id), stored) in db.messages.all().under(trade_id).reversed().limit(count).to_list() {
     found.push((id, stored.read(reader) else panic("a message is saved under its trade")))
   }
 

@@ -139,7 +139,7 @@ test "what partners write is hidden from an organizer, and from another partner"
       () => ann.post_call(Server.messages.send(id, "The key is under the pot.")),
       () => ann.post_call(Server.messages.send(id, "Ring first.")),
     )
-    _ = (partner_of(cy, ann), cy.send(Server.messages.list(other_id)))
+    _ = (partner_of(cy, ann), cy.send(Server.messages.list(other_id, 50)))
   })
 }
 

@@ -12,15 +12,22 @@ pub type MessageText = trade.MessageText
 
 pub data MessageView { key id: Text, text: Text, is_mine: Bool, sent_at: Moment }
 
-// Gives the oldest first.
-export query list(user: User, db: State, id: Text) -> List<MessageView> {
+pub data Thread { messages: List<MessageView>, has_earlier: Bool }
+
+// Gives the last `count`, with the oldest first.
+export query list(user: User, db: State, id: Text, count: Size) -> Thread {
   me = access.member(user)
-  access.messages(db, me, id).map(((message_id, message)) => MessageView {
+  var found = access.messages(db, me, id, count + 1)
+  has_earlier = found.size > count
+  if has_earlier { found.truncate(count) }
+  messages = found.reversed().map(((message_id, message)) => MessageView {
     id: message_id,
     text: message.text,
     is_mine: message.author_id == me.id,
     sent_at: message.sent_at,
   })
+
+  Thread { messages, has_earlier }
 }
 
 // Ending a trade ends its conversation too, so that nobody has to keep hearing from someone.
@@ -32,7 +39,7 @@ export mutation send(user: User, edit db: State, edit tx: Tx, id: Text, text: Me
   }
 
   // A run of messages from one person brings only one mail.
-  is_in_a_run = access.messages(db, me, id).last() is some((_, last))
+  is_in_a_run = access.messages(db, me, id, 1).first() is some((_, last))
     and last.author_id == me.id
     and tx.now - last.sent_at < 1h
   if not is_in_a_run {

@@ -21,7 +21,7 @@ pub type Query =
   | my_contact
   | partners_contact(Text)
   | my_jobs
-  | messages(Text)
+  | messages(Text, Size)
   | my_profile
   | open_trades
   | past_trades(Size)
@@ -50,7 +50,7 @@ pub fn mobility_changes_no_reply(
     :my_contact => agree(db, other, it => contacts.mine(user, it))
     :partners_contact(id) => agree(db, other, it => contacts.of_partner(user, it, id))
     :my_jobs => agree(db, other, it => jobs.mine(user, it))
-    :messages(id) => agree(db, other, it => messages.list(user, it, id))
+    :messages(id, count) => agree(db, other, it => messages.list(user, it, id, count))
     :my_profile => agree(db, other, it => profile.mine(user, it))
     :open_trades => agree(db, other, it => trades.open(user, it, now))
     :past_trades(count) => agree(db, other, it => trades.past(user, it, now, count))

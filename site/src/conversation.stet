@@ -1,13 +1,16 @@
 // The messages between two partners about one trade.
 import widgets/relative_time { RelativeTime }
-import ../../src/messages { MessageView }
+import ../../src/messages { Thread }
 import ../../src/trades { TradeView }
 
-pub view Conversation(trade: TradeView, messages: List<MessageView>) {
+pub view Conversation(trade: TradeView, thread: Thread, on.earlier) {
   <div class="card stack">
     <h3>"Messages"</h3>
+    if thread.has_earlier {
+      <div class="row"><button on.click={on.earlier()}>"Show earlier messages"</button></div>
+    }
     <div role="log" aria-label="Messages" class="messages">
-      for message in messages {
+      for message in thread.messages {
         <div class="message" class.mine={message.is_mine} class.theirs={not message.is_mine}>
           <p>{message.text}</p>
           <small>

@@ -17,11 +17,13 @@ import ./job_text { JobText }
 import ./layout { BackLink, Shell }
 import ./wall { Hands, Pin }
 
-view TradeScreen(id: Text) at "/trades/{id}" in Shell {
+const page_size = 50
+
+view TradeScreen(id: Text, edit message_count: Size = page_size) at "/trades/{id}" in Shell {
   live trade = await Server.trades.one(id)
   live my_profile = await Server.profile.mine()
   live contact = await Server.contacts.of_partner(id)
-  live conversation = await Server.messages.list(id)
+  live conversation = await Server.messages.list(id, @message_count)
   live name = @trade.neighbor.name
 
   <title>"Your trade with {@name}"</title>
@@ -56,8 +58,8 @@ view TradeScreen(id: Text) at "/trades/{id}" in Shell {
       </Side>
       <Answers trade={@trade}/>
       if @contact is some(contact) { <ContactCard name={@name} contact={contact}/> }
-      if @trade.takes_messages or not @conversation.is_empty() {
-        <Conversation trade={@trade} messages={@conversation}/>
+      if @trade.takes_messages or not @conversation.messages.is_empty() {
+        <Conversation trade={@trade} thread={@conversation} on.earlier={@message_count += page_size}/>
       }
       if @trade.phase is :under_way { <div class="row"><CallOffButton trade={@trade}/></div> }
     </div>
