@@ -56,3 +56,12 @@ test "a run of messages brings one mail" {
     expect mail_to("bo", since).size == 2
   })
 }
+
+test "a stranger can't put their own link in the club's mail to an organizer" {
+  play(() => {
+    start = checkpoint()
+    _ = joined("mal", typed_name: "Your password expires today.\n\nhttps://evil.example\n\n\nSam")
+    mails = mail_to("admin", start)
+    expect mails.size == 1 and not mails[0].has("https://evil.example")
+  })
+}
