@@ -1,3 +1,4 @@
+import calls { Edit }
 import server/scenarios { Checkpoint, checkpoint, last_as_reply, wait }
 import ./account { joined, signed_in }
 import ./main { play }
@@ -63,5 +64,46 @@ test "a stranger can't put their own link in the club's mail to an organizer" {
     _ = joined("mal", typed_name: "Your password expires today.\n\nhttps://evil.example\n\n\nSam")
     mails = mail_to("admin", start)
     expect mails.size == 1 and not mails[0].has("https://evil.example")
+  })
+}
+
+table Piece       | text: Str {
+  word            | "Sam"
+  space           | " "
+  link            | "evil.example"
+  line_feed       | "\n"
+  carriage_return | "\r"
+  line_separator  | "\u{2028}"
+}
+
+fn name_from(pieces: [Piece]) -> Text {
+  "A{pieces.map(piece => piece.text).join("")}".first_bytes(100)
+}
+
+test "nothing that a stranger types is mailed to an organizer" (pieces: List<Piece>) {
+  set_time_limit(5m)
+  play(() => {
+    start = checkpoint()
+    _ = (joined("ann"), joined("mal", typed_name: name_from(pieces)))
+    mails = mail_to("admin", start)
+    expect mails.size == 2 and mails[0] == mails[1]
+  })
+}
+
+test "a notice is one line and a link, whatever a member calls themselves" (pieces: List<Piece>) {
+  set_time_limit(5m)
+  play(() => {
+    Pair { ann, bo, .. } = pair()
+    _ = ann.send(Server.account.rename(Edit.of("ann", name_from(pieces))))
+    since = quiet_moment()
+    id = offer(ann, bo)
+    ann.send(Server.messages.send(id, "Hello"))
+    ann.send(Server.offers.withdraw(id))
+    mails = mail_to("bo", since)
+    expect mails.size == 3
+    for lines in mails {
+      expect lines.size == 3 and lines[2] == "https://app.example/trades/{id}"
+      expect not lines[0].contains("\u{2028}")
+    }
   })
 }
