@@ -41,4 +41,4 @@ Trades:
 - A job that's done stays on its owner's list, and can be posted again as a new job.
 - Suspending someone signs them out, hides them from partners, and ends their offers and unfinished trades. Restoring them doesn't bring those back.
 - Someone whom an organizer invites doesn't wait to be admitted.
-- People are emailed when they're admitted, offered a trade or sent a message, and when someone else changes a trade's status. A message within an hour of the same person's last one, with no reply between, brings no email. Organizers are emailed when someone joins.
+- People are emailed when they're admitted, offered a trade or sent a message, and when someone else changes a trade's status. A message within an hour of the same person's last one, with no reply between, brings no email. Organizers are emailed when someone joins, without the name that was typed.

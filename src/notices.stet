@@ -3,6 +3,7 @@
 // a job or a message in it.
 import json { Json }
 import smtp
+import unicode
 import server/backend { Tx }
 import server/jobs
 import server/mail
@@ -51,11 +52,13 @@ fn send(mailer: Mailer, site_url: Href, notice: Notice, key: Str) {
     :trade(id) => "{site_url}/trades/{id}"
   }
 
+  // A member's name may have line breaks in it.
+  sentence = unicode.words(notice.text).join(" ")
   message = smtp.Mail {
     sender: smtp.Mailbox { name: "High Jobs, Low Jobs", address: mailer.sender },
     to: [smtp.Mailbox { name: "", address }],
     subject: notice.subject,
-    text: "{notice.text}\n\n{link}\n",
+    text: "{sentence}\n\n{link}\n",
   }
 
   with mail.Transport = mailer.relay { jobs.require_sent(mail.try_send(key, message)) }

@@ -26,7 +26,7 @@ test "an organizer hears of a newcomer, who hears when they're admitted" {
     start = checkpoint()
     ann = joined("ann")
     expect mail_to("admin", start)
-      == [["ann has asked to join the club.", "", "https://app.example/club"]]
+      == [["Someone has asked to join the club.", "", "https://app.example/club"]]
     since = quiet_moment()
     signed_in("admin").send(Server.people.admit(id_of(ann)))
     expect mail_to("ann", since).size == 1
