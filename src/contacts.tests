@@ -1,7 +1,7 @@
 import test_tabs { css }
-import server/scenarios { TestClient, becomes_true }
+import server/scenarios { TestClient, becomes_true, wait }
 import ./main { play }
-import ./offers { Pair, offer, pair }
+import ./offers { Pair, agreed, offer, pair }
 import ./work { Tally, tick }
 
 with scenarios
@@ -47,5 +47,19 @@ test "an address that's typed on the profile screen reaches a partner's" with te
     anns.click("Save contact details")
     expected: List<Text> = ["4 Mill Lane", "555 0142", "The side gate is unlocked."]
     expect becomes_true(15s, () => bos.texts(css(".contact dd")) == expected)
+  })
+}
+
+test "a former partner can't get your new address by reopening your trade each week" {
+  play(() => {
+    Pair { ann, bo, vines, pots } = pair()
+    id = agreed(ann, bo)
+    for job_id in [vines, pots] { ann.send(tick(job_id, id)) }
+    wait(144h)
+    for is_done in [false, true] { bo.send(tick(vines, id, is_done)) }
+    wait(144h)
+    set_address(ann, "2 New Road")
+    _ = bo.post_call(tick(vines, id, false))
+    expect bo.send(Server.contacts.of_partner(id)) is none
   })
 }
