@@ -7,6 +7,7 @@ import ./account { signed_in }
 import ./gardener { Profile }
 import ./jobs { own_job, post }
 import ./main { play }
+import ./messages
 import ./offers { Pair, agreed, news, offer, pair, phase }
 import ./partners { partner_of }
 import ./people { id_of }
@@ -56,6 +57,30 @@ test "a finished trade can be reopened for a week" {
     bo.send(tick(pots, id))
     wait(169h)
     expect bo.send(tick(pots, id, false)) fails e and e.message.contains("over a week ago")
+  })
+}
+
+// A wait, and then a tick or an untick of the last job.
+data Retick { days: Int, is_by_ann: Bool } where 0 <= days <= 4
+
+test "no run of ticks and unticks lengthens or shortens that week" (steps: [Retick; 6]) {
+  set_time_limit(5m)
+  play(() => {
+    Pair { ann, bo, vines, pots } = pair()
+    id = agreed(ann, bo)
+    for job_id in [vines, pots] { ann.send(tick(job_id, id)) }
+    wait(1h)
+    var days = 0, is_finished = true
+    for step in steps {
+      wait(24h * step.days)
+      days += step.days
+      partner = if step.is_by_ann { ann } else { bo }
+      is_over = is_finished and days >= 7
+      status = if is_over { 400 } else { 200 }
+      expect partner.post_call(Server.messages.send(id, "Hello")).status() == status
+      expect partner.post_call(tick(pots, id, not is_finished)).status() == status
+      if not is_over { is_finished = not is_finished }
+    }
   })
 }
 
