@@ -37,7 +37,7 @@ Trades:
 - Agreeing that a change to your profile may end a trade only covers the trades that you were warned of. If they've changed meanwhile, you're asked again.
 - An offer ends if one of its jobs is edited, taken down or removed, or no longer fits. Offers don't expire.
 - Either partner can tick or untick any of a trade's jobs, or call off the rest. A job can't be unticked if it no longer fits its helper.
-- The last tick finishes a trade. For a week it can be undone, which puts the trade under way again, and messages can still be sent. A trade that ends any other way takes no more messages.
+- The last tick finishes a trade. For a week it can be undone, which puts the trade under way again, and messages can still be sent. That week counts from when it first finished. A trade that ends any other way takes no more messages.
 - A job that's done stays on its owner's list, and can be posted again as a new job.
 - Suspending someone signs them out, hides them from partners, and ends their offers and unfinished trades. Restoring them doesn't bring those back.
 - Someone whom an organizer invites doesn't wait to be admitted.

@@ -22,7 +22,12 @@ pub fn begin(edit db: State, edit tx: Tx, terms: Terms) -> Text {
 }
 
 pub fn move(edit db: State, edit tx: Tx, id: Str, trade: Trade, status: Status) {
-  db.trades.put(id, Trade { ..trade, status, changed_by: tx.user_id, changed_at: tx.now })
+  var moved = Trade { ..trade, status, changed_by: tx.user_id, changed_at: tx.now }
+  if trade.status is :finished and trade.first_finished_at is none {
+    moved.first_finished_at = trade.changed_at
+  }
+
+  db.trades.put(id, moved)
   (sender_id, recipient_id) = (trade.terms.sender.helper_id, trade.terms.recipient.helper_id)
   announce(db, edit tx, id, status, sender_id, partner_id: recipient_id)
   announce(db, edit tx, id, status, recipient_id, partner_id: sender_id)

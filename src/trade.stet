@@ -28,6 +28,7 @@ pub data Trade {
   done_ids: List<Text> = [],  // the jobs that have been ticked off
   changed_by: Text,           // who gave it its status
   changed_at: Moment,
+  first_finished_at: Moment? = none,  // This is none unless it has been reopened.
 }
 
 pub fn Status.is_open(self) -> Bool { self is :offered | :agreed }
@@ -102,9 +103,10 @@ fn has_no_repeats(ids: [Text]) -> Bool {
   true
 }
 
-// A finished trade stays current for a week, in case its last tick was a mistake.
+// A finished trade stays current for a week, in case its last tick was a mistake. Reopening it
+// doesn't start a new week, or one partner could keep the other's address in view for ever.
 pub fn Trade.is_current(self, now: Moment) -> Bool {
-  @status is :agreed or (@status is :finished and now - @changed_at <= 168h)
+  @status is :agreed or (@status is :finished and now - (@first_finished_at else @changed_at) <= 168h)
 }
 
 pub fn Trade.takes_messages(self, now: Moment) -> Bool { @status is :offered or @is_current(now) }

@@ -38,7 +38,7 @@ export mutation set_done(
 fn why_not_current(trade: Trade) -> Str {
   match trade.status {
     :offered => "You both have to accept this trade first."
-    :finished => "This trade finished over a week ago, so it can't be reopened."
+    :finished => "This trade first finished over a week ago, so it can't be reopened."
     else => "This trade has ended."
   }
 }
