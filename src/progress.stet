@@ -57,12 +57,12 @@ fn end_overtaken_offers(edit db: State, edit tx: Tx) {
   spec were_sound = promises.are_each_sound(old db.trades) and promises.share_no_job(old db.trades)
   claim if promises.has_only_workable_trades(old db) { promises.has_only_workable_trades(db) }
   claim if were_sound { promises.are_in_order(db.trades) }
-  claim only_overtakes_what_is_taken(old db.trades, db.trades)
+  claim only_overtakes_what_is_taken(old db.trades, db.trades, tx)
 
   ids = fit.open_trade_ids(db)
   for done, id in ids {
     invariant if promises.has_only_workable_trades(old db) { promises.has_only_workable_trades(db) }
-    invariant only_overtakes_what_is_taken(old db.trades, db.trades)
+    invariant only_overtakes_what_is_taken(old db.trades, db.trades, tx)
     invariant if were_sound {
       promises.are_each_sound(db.trades) and promises.share_no_job(db.trades)
     }
@@ -80,15 +80,23 @@ fn end_overtaken_offers(edit db: State, edit tx: Tx) {
   }
 }
 
-spec fn only_overtakes_what_is_taken(earlier: Trades, later: Trades) -> Bool {
+// Nothing has changed but the status, and who gave it that and when.
+spec fn is_only_moved(was: Trade, now: Trade, tx: Tx) -> Bool {
+  now.terms == was.terms
+    and now.done_ids == was.done_ids
+    and now.first_finished_at == was.first_finished_at
+    and now.changed_by == tx.user_id
+    and now.changed_at == tx.now
+}
+
+spec fn only_overtakes_what_is_taken(earlier: Trades, later: Trades, tx: Tx) -> Bool {
   every id: Text {
     later.row(id) == earlier.row(id)
       or (earlier.row(id) is some(was)
         and later.row(id) is some(now)
         and was.status is :offered
         and now.status is :overtaken
-        and now.terms == was.terms
-        and now.done_ids == was.done_ids
+        and is_only_moved(was, now, tx)
         and not promises.has_only_free_jobs(later, now.terms))
   }
 }
@@ -117,12 +125,12 @@ pub fn save_ticks(edit db: State, edit tx: Tx, id: Str, trade: Trade) {
 // Call this after any change to a profile, a job or a membership.
 pub fn end_trades_that_no_longer_fit(edit db: State, edit tx: Tx) {
   claim promises.has_only_workable_trades(db)
-  claim only_lapses_what_doesnt_fit(old db.trades, db)
+  claim only_lapses_what_doesnt_fit(old db.trades, db, tx)
   claim if promises.are_in_order(old db.trades) { promises.are_in_order(db.trades) }
 
   ids = fit.open_trade_ids(db)
   for done, id in ids {
-    invariant only_lapses_what_doesnt_fit(old db.trades, db)
+    invariant only_lapses_what_doesnt_fit(old db.trades, db, tx)
     invariant if promises.are_in_order(old db.trades) { promises.are_in_order(db.trades) }
     invariant every other_id: Text {
       if db.trades.row(other_id) is some(other) and other.status.is_open() {
@@ -137,15 +145,14 @@ pub fn end_trades_that_no_longer_fit(edit db: State, edit tx: Tx) {
   }
 }
 
-spec fn only_lapses_what_doesnt_fit(earlier: Trades, db: State) -> Bool {
+spec fn only_lapses_what_doesnt_fit(earlier: Trades, db: State, tx: Tx) -> Bool {
   every id: Text {
     db.trades.row(id) == earlier.row(id)
       or (earlier.row(id) is some(was)
         and db.trades.row(id) is some(now)
         and was.status.is_open()
         and now.status is :lapsed(_)
-        and now.terms == was.terms
-        and now.done_ids == was.done_ids
+        and is_only_moved(was, now, tx)
         and not promises.is_workable(db, now))
   }
 }

@@ -117,6 +117,34 @@ pub State is saved_state.Stored {
       tx.keeps_rule("a trade keeps its jobs, and only the right person moves it on", move_in_order)
     proved require kept_order
 
+    signed_by_mover = trades.all_changes(before.trades, (_, old_trade, new_trade) => {
+      now = new_trade else return true
+      if old_trade is some(was) and was.status == now.status {
+        return now.changed_by == was.changed_by and now.changed_at == was.changed_at
+      }
+
+      now.changed_by == tx.user_id and now.changed_at == tx.now
+    })
+
+    kept_movers = tx.keeps_rule("a trade says who gave it its status, and when", signed_by_mover)
+    proved require kept_movers
+
+    // Reopening a trade shows each partner the other's address again.
+    within_a_week = trades.all_changes(before.trades, (_, old_trade, new_trade) => {
+      was = old_trade else return true
+      now = new_trade else return true
+      if was.status is not :finished or now.status is :finished {
+        return now.first_finished_at == was.first_finished_at
+      }
+
+      finished_at = was.first_finished_at else was.changed_at
+      tx.now - finished_at <= 168h and now.first_finished_at == finished_at
+    })
+
+    kept_week =
+      tx.keeps_rule("a trade is only reopened within a week of first finishing", within_a_week)
+    proved require kept_week
+
     // `may_move` lets anyone's change end a trade in these two ways, so each needs its cause.
     end_for_a_reason = trades.all_changes(before.trades, (_, _, new_trade) => {
       now = new_trade else return true

@@ -45,15 +45,26 @@ fn sample_state(status: Status?) -> State {
   sample
 }
 
-// Returns the name of the first rule that `user_id` would break by this edit, or "".
+// Returns the name of the first rule that `user_id` would break by this edit, or "". Each trade
+// that it moves on is given their name, so that it isn't refused just for the lack of that.
 fn rule_broken_in(
   before: State,
   user_id: Str,
   role: Role = :member,
   make_edit: fn(edit State),
 ) -> Text {
-  var after = copy before, tx = saved_state.fake_tx(user_id, Moment.epoch(), role.rank())
+  var after = copy before
   make_edit(edit after)
+  for (id, now) in after.trades.all().to_list() {
+    if before.trades.get(id)?.status != now.status {
+      after.trades.put(id, Trade { ..now, changed_by: user_id })
+    }
+  }
+
+  first_broken_rule(before, after, saved_state.fake_tx(user_id, Moment.epoch(), role.rank()))
+}
+
+fn first_broken_rule(before: State, after: State, take tx: saved_state.Tx) -> Text {
   saved_state.run_rules(before, after, edit tx)
   if tx.broken_rule is some(broken) { "{broken.text()}" } else { "" }
 }
@@ -174,6 +185,7 @@ fn may_set(user_id: Str, from: Status, to: Status, done_ids: List<Text> = []) ->
   is_allowed(user_id, status: from, current => current.trades.put("trade", Trade {
     ..swap(current, status: to),
     done_ids,
+    first_finished_at: if from is :finished { some(Moment.epoch()) } else { none },
   }))
 }
 
@@ -183,6 +195,52 @@ test "only the right person moves a trade on" {
     and not may_set("cy", :offered, each(Status.withdrawn, Status.declined))
   expect may_set("ann", :agreed, :called_off) and not may_set("cy", :agreed, :called_off)
   expect not may_set("bo", :withdrawn, :agreed)
+}
+
+// Bo saves `now` in place of `was`, this long after the epoch.
+fn rule_against_saving(was: Trade, now: Trade, later: Duration) -> Text {
+  var before = sample_state(none), after = sample_state(none)
+  before.trades.put("trade", was)
+  after.trades.put("trade", now)
+  first_broken_rule(
+    before,
+    after,
+    saved_state.fake_tx("bo", Moment.epoch() + later, Role.member.rank()),
+  )
+}
+
+test "a trade says who gave it its status, and when" {
+  (was, at) = (swap(sample_state(none), status: :agreed), Moment.epoch() + 1h)
+  called_off = Trade { ..was, status: :called_off, changed_by: "bo", changed_at: at }
+  expect rule_against_saving(was, called_off, 1h).is_empty()
+  forged = each(
+    Trade { ..called_off, changed_by: "ann" },
+    Trade { ..called_off, changed_at: at + 1h },
+    Trade { ..was, changed_by: "bo" },
+    Trade { ..was, changed_at: at },
+  )
+
+  expect rule_against_saving(was, forged, 1h).contains("who gave it its status")
+}
+
+test "a trade is only reopened within a week of first finishing" {
+  (rule, start) = ("within a week", Moment.epoch())
+  once = swap(sample_state(none), status: :finished)
+  finished = each(once, Trade { ..once, changed_at: start + 100h, first_finished_at: start })
+  reopened = Trade {
+    ..finished,
+    status: :agreed,
+    done_ids: ["pots"],
+    changed_by: "bo",
+    changed_at: start + 168h,
+    first_finished_at: start,
+  }
+
+  expect rule_against_saving(finished, reopened, 168h).is_empty()
+  expect rule_against_saving(finished, Trade { ..reopened, changed_at: start + 169h }, 169h)
+    .contains(rule)
+  forgetful = Trade { ..reopened, first_finished_at: none }
+  expect rule_against_saving(each(finished, reopened), forgetful, 168h).contains(rule)
 }
 
 test "a trade only ends by itself when it has to" {
