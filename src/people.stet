@@ -90,12 +90,17 @@ export mutation turn_away(staff: Staff, edit _db: State, edit tx: Tx, id: Text) 
 
 // Someone who is suspended is signed out and can't sign in. Their rows stay.
 export mutation suspend(staff: Staff, edit db: State, edit tx: Tx, id: Text) {
+  // The promises about trades go by this row, and can't see the account.
+  claim if succeeds { db.suspensions.row(id) is not none }
+
   members.disable(edit tx, id, access.as_organizer(staff), database)
   db.suspensions.put(id, tx.now)
   progress.end_trades_that_no_longer_fit(edit db, edit tx)
 }
 
 export mutation restore(staff: Staff, edit db: State, edit tx: Tx, id: Text) {
+  claim if succeeds { db.suspensions.row(id) is none }
+
   members.enable(edit tx, id, access.as_organizer(staff), database)
   db.suspensions.remove(id)
 }

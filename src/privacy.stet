@@ -64,7 +64,7 @@ pub fn mobility_changes_no_reply(
   proof_only(can_work_it_out(db, user.id, gardener_id) or is_same)
 }
 
-// Someone whose garden has steps sees whether their jobs are offered to a gardener who can reach
+// Someone whose garden has steps sees whether their free jobs are offered to a gardener who can reach
 // them.
 spec fn can_work_it_out(db: State, viewer_id: Str, gardener_id: Str) -> Bool {
   db.gardeners.row(viewer_id) is some(viewer)
@@ -74,6 +74,7 @@ spec fn can_work_it_out(db: State, viewer_id: Str, gardener_id: Str) -> Bool {
       db.jobs.row(job_id) is some(job)
         and job.owner_id == viewer_id
         and job.is_posted
+        and not promises.is_held(db.trades, job_id)
         and helper.profile.reach.low <= job.details.height <= helper.profile.reach.high
     })
 }
