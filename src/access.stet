@@ -61,6 +61,8 @@ pub fn own_jobs(db: State, me: Member) -> List<(Text, Job)> {
 }
 
 pub fn job_to_change(db: State, me: Member, id: Str) -> Job {
+  claim if succeeds { result.owner_id == me.id }
+
   job = db.jobs.get(id) else fail not_my_job()
   if job.owner_id != me.id { fail not_my_job() }
   if fit.is_taken(db, id) {
