@@ -4,7 +4,11 @@
 - **How even is "even"?** The brief doesn't say. Here the two sides are within 10 minutes of each other, and within a quarter of the longer side. Demanding equal minutes would leave most pairs with no trade.
 - **What happens to an agreed trade when someone's reach or garden changes?** Here it ends if an unfinished job no longer fits, and they're asked first. Refusing the change would make people keep an untrue profile.
 - **May a job be traded again after its trade is called off?** Here it may if it wasn't done, since that trade no longer counts as accepted.
-- **Does it matter that someone can work out who needs step-free access?** Any member can say that their garden has steps, post a job within someone's reach, and see whether it's offered to them. Here that's accepted, since hiding it would mean suggesting jobs that a person can't get to.
+- **Does it matter that someone can work out who needs step-free access?** Any member can say that their garden has steps, post a job within someone's reach, and see whether it's offered to them. A partner needn't even save that: the warning that their trade would end tells them. Here that's accepted, since hiding it would mean suggesting jobs that a person can't get to.
+- **May one partner reopen a finished trade alone?** Here they may, for a week. That shows them the other's address as it is then, until the trade is finished again or called off. The other is emailed. The alternative is to have both agree.
+- **May you untick your partner's work, or tick your own?** Here you may, and can then call the trade off, after which they can't correct it. The alternative is that only a job's owner ticks it, and that a trade which is called off can be corrected for a week.
+- **May a member take another's name?** Here names are free to change after admission, and needn't differ. Members see no email addresses, so someone could pose as a friend to get an offer accepted, and so an address. The alternative is that an organizer approves each change.
+- **Should there be limits on what one member posts and sends?** Here there are none, and the remedy is to suspend them. Until then, a script can send someone hundreds of emails by offering and withdrawing, or post some 60,000 long jobs, which stops the first screen from opening for their possible partners. The alternative is a cap on posted jobs and on offers a day, and a way to block someone.
 
 ## Rules that must always hold
 Who may see and do what:

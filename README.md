@@ -13,14 +13,16 @@ Open http://127.0.0.1:8081 and sign in with those, as the first organizer. Anyon
 - Every trade is even, has some work each way, and lists each job once. It begins as its sender's own offer, and its jobs never change.
 - Only the person who was offered a trade can make it agreed. Only its two partners can tick its jobs or call it off. Unless one of them ends it, it only ends if a job has changed, no longer fits or has gone into another trade, or if one of them is suspended.
 - Only a trade's own jobs are ticked, and it's finished exactly when they all are.
+- A trade is saved with who really gave it its status, and when. It's never reopened more than a week after it first finished.
 - Only a trade's partners can add messages. Each is saved with who really sent it and when, and is never changed.
 - Only a member can have a profile or jobs, and only they can change those or their contact details.
 
 These are proved of today's queries and mutations, or of the functions that decide them:
 - Only an organizer can admit, invite, promote, suspend or restore someone. The first organizer comes from the settings.
+- Suspending or restoring someone updates the record that the rules about trades go by. That it also stops or lets them sign in is only tested.
 - For each possible partner, a member is shown exactly the jobs that fit and that no trade holds. The suggestion is the best even trade among those, and there's one whenever any choice is even.
 - Accepting a suggestion saves just the jobs that the member saw, even if their partner's offer was already waiting.
-- Whether someone needs step-free access makes no difference to any reply or refusal that another member gets from a query. The exception is a member whose garden has steps, and who has posted a job within that person's reach. This covers the queries that src/privacy.stet lists, which is all but the organizers' list of people. It doesn't cover mutations, emails or timing.
+- Whether someone needs step-free access makes no difference to any reply or refusal that another member gets from a query. The exception is a member whose garden has steps, and who has posted a job within that person's reach that no trade holds. This covers the queries that src/privacy.stet lists, which is all but the organizers' list of people. It doesn't cover mutations, emails or timing.
 - Saved contact details are only opened for their owner, or for a partner whose trade is under way. Saved messages are only opened for that trade's partners, and by the rule that checks who wrote them.
 - The functions that fetch a member's trades and jobs give only their own. That every query uses them is only tested.
 
@@ -34,8 +36,10 @@ The proofs take Stet's store and accounts on trust. They say nothing about a cal
 - That a fair offer, answer, tick or edit goes through, and is saved as it was asked for. Three gardeners take random steps, and the server is compared with a plain model.
 - Which partners are listed, and in what order.
 - That a newcomer sees nothing of the club, and that private jobs, email addresses and other people's trades stay hidden.
-- That no mutation's reply gives away who needs step-free access.
-- Every screen and email, the week in which a finished trade can be reopened, and what happens in races, after lost replies and across crashes.
+- That no mutation's reply gives away who needs step-free access, unless the caller says that their own garden has steps. NOTES.md has what they can then learn.
+- That a change to a profile only ends the agreed trades that its warning named.
+- That no screen keeps growing with the offers and messages that someone sends you.
+- Every screen and email, and what happens in races, after lost replies and across crashes.
 
 Run `stet prove --thorough` and `stet test --thorough --scripts` for all of it.
 
