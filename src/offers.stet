@@ -22,11 +22,6 @@ export mutation send(
   partner_id: Text,
   seen: Seen<Exchange>,
 ) -> Text {
-  // Nobody is committed to other jobs than those they saw, even if an offer was already waiting.
-  claim if succeeds {
-    db.trades.row(result) is some(saved) and has_sides(saved.terms, user.id, partner_id, seen.value)
-  }
-
   me = access.member(user)
   terms = checked_terms(db, me, partner_id, seen)
   if access.offer_with(db, me, partner_id) is some((id, waiting)) {
@@ -45,6 +40,23 @@ export mutation send(
   text = "{account.name_of(db, me.id)} would like to trade garden jobs with you."
   notices.tell(edit tx, partner_id, "You've been offered a trade", text, :trade(id))
   id
+}
+
+// Nothing calls this. With the claim on `send` itself, the proof of `State.rules` would go by that
+// claim alone, and not read what `send` saves.
+pub fn send_saves_what_was_seen(
+  user: User,
+  edit db: State,
+  edit tx: Tx,
+  partner_id: Text,
+  seen: Seen<Exchange>,
+) -> Text {
+  // Nobody is committed to other jobs than those they saw, even if an offer was already waiting.
+  claim if succeeds {
+    db.trades.row(result) is some(saved) and has_sides(saved.terms, user.id, partner_id, seen.value)
+  }
+
+  send(user, edit db, edit tx, partner_id, seen)
 }
 
 spec fn has_sides(terms: Terms, my_id: Str, partner_id: Str, exchange: Exchange) -> Bool {
