@@ -90,7 +90,9 @@ pub fn open_trades(db: State, me: Member) -> List<(Text, Trade)> {
 
 // The last `count` to finish or end, with the latest first.
 pub fn past_trades(db: State, me: Member, count: Int) -> List<(Text, Trade)> {
-  claim if succeeds { every (_, found) in result { is_in(me, found) } }
+  claim if succeeds {
+    every (_, found) in result { is_in(me, found) }
+  }
 
   ids = db.trades.all_by(it => it.past_for).under(me.id).reversed().limit(count).keys()
   ids.map(id => (id, trade(db, me, id)))

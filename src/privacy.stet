@@ -64,8 +64,8 @@ pub fn mobility_changes_no_reply(
   proof_only(can_work_it_out(db, user.id, gardener_id) or is_same)
 }
 
-// Someone whose garden has steps sees whether their free jobs are offered to a gardener who can reach
-// them.
+// Someone whose garden has steps sees whether their free jobs are offered to a gardener who can
+// reach them.
 spec fn can_work_it_out(db: State, viewer_id: Str, gardener_id: Str) -> Bool {
   db.gardeners.row(viewer_id) is some(viewer)
     and viewer.profile.entrance is :has_steps

@@ -106,7 +106,8 @@ fn has_no_repeats(ids: [Text]) -> Bool {
 // A finished trade stays current for a week, in case its last tick was a mistake. Reopening it
 // doesn't start a new week, or one partner could keep the other's address in view for ever.
 pub fn Trade.is_current(self, now: Moment) -> Bool {
-  @status is :agreed or (@status is :finished and now - (@first_finished_at else @changed_at) <= 168h)
+  @status is :agreed
+    or (@status is :finished and now - (@first_finished_at else @changed_at) <= 168h)
 }
 
 pub fn Trade.takes_messages(self, now: Moment) -> Bool { @status is :offered or @is_current(now) }
@@ -172,12 +173,14 @@ pub TradeIndexes is store.Indexes<Text, Trade> {
   fn add_keys(edit self, _id: Text, trade: Trade) {
     claim every member_id: Text {
       @open_for.has(member_id)
-        == ((old @open_for).has(member_id) or (trade.status.is_open() and trade.terms.party(member_id) is not :outsider))
+        == ((old @open_for).has(member_id)
+          or (trade.status.is_open() and trade.terms.party(member_id) is not :outsider))
     }
 
     claim every member_id: Text {
       @worked_on_by.has(member_id)
-        == ((old @worked_on_by).has(member_id) or (trade.done_ids.size > 0 and trade.terms.party(member_id) is not :outsider))
+        == ((old @worked_on_by).has(member_id)
+          or (trade.done_ids.size > 0 and trade.terms.party(member_id) is not :outsider))
     }
 
     claim every is_open: Bool {
@@ -198,7 +201,12 @@ pub TradeIndexes is store.Indexes<Text, Trade> {
 }
 
 fn TradeIndexes.add_member(edit self, member_id: Text, trade: Trade) {
-  if trade.status.is_open() { @open_for.add(member_id) } else { @past_for.add((member_id, trade.changed_at)) }
+  if trade.status.is_open() {
+    @open_for.add(member_id)
+  } else {
+    @past_for.add((member_id, trade.changed_at))
+  }
+
   if not trade.done_ids.is_empty() { @worked_on_by.add(member_id) }
 }
 

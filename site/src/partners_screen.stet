@@ -33,7 +33,9 @@ view PartnersScreen(edit count: Size = page_size) at "/" in Shell {
       "There's no even trade yet. Posting a few more jobs, of different lengths, gives you more chances."
     </p>
   }
-  for trade in @open_trades if trade.phase is :my_turn | :their_turn { <WaitingOffer trade={trade}/> }
+  for trade in @open_trades if trade.phase is :my_turn | :their_turn {
+    <WaitingOffer trade={trade}/>
+  }
   <div class="cards suggestions">
     for partner in @found if partner.offer_id is none key partner.neighbor.id {
       if partner.suggested is some(suggested) {

@@ -59,7 +59,11 @@ view TradeScreen(id: Text, edit message_count: Size = page_size) at "/trades/{id
       <Answers trade={@trade}/>
       if @contact is some(contact) { <ContactCard name={@name} contact={contact}/> }
       if @trade.takes_messages or not @conversation.messages.is_empty() {
-        <Conversation trade={@trade} thread={@conversation} on.earlier={@message_count += page_size}/>
+        <Conversation
+          trade={@trade}
+          thread={@conversation}
+          on.earlier={@message_count += page_size}
+        />
       }
       if @trade.phase is :under_way { <div class="row"><CallOffButton trade={@trade}/></div> }
     </div>
