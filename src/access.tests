@@ -199,7 +199,7 @@ fn set_up_partners(name: Str) -> Customer {
   withdraw_an_invitation(organizer, "guest-{name}")
   suspension = organizer.new_call(Server.people.suspend(id_of(leaver)))
   Customer {
-    people: [ann, bo],
+    people: [ann, bo, with_new_password(admitted("cy-{name}"))],
     staff: [organizer],
     staff_only: ["/_calls/people/*"],
     refused: [(signed_out, "/_calls/account/me"), (newcomer, only_for_members)],
@@ -207,11 +207,20 @@ fn set_up_partners(name: Str) -> Customer {
   }
 }
 
+// This replaces their cookie. So it's for someone who does nothing else, or the search would be
+// signed out when it replayed their requests.
+fn with_new_password(person: TestClient) -> TestClient {
+  person.with_login(person.post_call(Server.account.change_password("a-password", "a-password")))
+}
+
 // Leaves one trade under way, and one offer waiting.
 fn trade_in_every_way(ann: TestClient, bo: TestClient, name: Str) {
   set_address(ann, "4 {name} Lane")
   set_address(bo, "9 {name} Hill")
-  (vines, _) = (post(ann, "Vines of {name}", 190, 30), post(bo, "Pots of {name}", 80, 30))
+
+  // Totals have no text in them, so each pair's have to be different numbers.
+  vines = post(ann, "Vines of {name}", 190, 25 + name.size)
+  _ = post(bo, "Pots of {name}", 80, 30)
   ann.send(Server.offers.withdraw(offer(ann, bo)))
   bo.send(Server.offers.decline(offer(ann, bo)))
   ann.send(Server.work.call_off(Seen.of(Tally { id: agreed(ann, bo), done_ids: [] })))
