@@ -4,7 +4,11 @@ import server/scenarios {
   Checkpoint, Reply, TestClient, anonymous, as_user, becomes_true, checkpoint, last_as_reply,
 }
 import ./main { play }
+import ./offers { Pair, pair }
+import ./partners
 import ./people { invited }
+import ./profile { enrolled }
+import ./samples { standing }
 
 // `Server.FILE.NAME(…)` makes the call that the page would. A client's `send` sends it and returns
 // the result, or fails as it would on the page. `post_call` returns the whole reply.
@@ -89,5 +93,13 @@ test "the first organizer gives themselves a name" with scenarios, test_tabs {
     tab.type("Your name, as other members see it", "Rosa Okafor")
     tab.click("Save name")
     expect organizer.send(Server.account.me()).name == "Rosa Okafor"
+  })
+}
+
+test "a member can't pose as another by taking their name" with scenarios {
+  play(() => {
+    (Pair { ann, .. }, cy) = (pair(), enrolled("cy", standing))
+    expect cy.send(Server.account.rename(Edit.of("cy", "bo"))) fails _
+    expect ann.send(Server.partners.list(10)).partners.map(it => it.neighbor.name) == ["bo", "cy"]
   })
 }
