@@ -57,6 +57,11 @@ pub State is saved_state.Stored {
     only_own_name = names.all_changes(before.names, (id, _, _) => id == tx.user_id)
     tx.guard_rule("only an organizer can set someone else's name", only_own_name or is_organizer)
 
+    // Members go by a name when they choose whom to show their address to.
+    names_stay = names.all_old_rows(before.names, _ => is_organizer)
+    kept_names = tx.keeps_rule("only an organizer can change or remove a name", names_stay)
+    proved require kept_names
+
     by_organizer = suspensions.all_changes(before.suspensions, (_, _, _) => is_organizer)
     kept_by_organizer =
       tx.keeps_rule("only an organizer can suspend or restore someone", by_organizer)

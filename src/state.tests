@@ -99,6 +99,15 @@ test "only an organizer can set someone else's name" {
   expect is_allowed("bo", :organizer, current => current.names.put("ann", "Ann"))
 }
 
+test "only an organizer can change or remove a name, even their own" {
+  var before = sample_state(none)
+  before.names.insert("ann", "Ann")
+  (user_id, role) = (each("ann", "bo"), each(Role.waiting, Role.member, Role.organizer))
+  renaming = rule_broken_in(before, user_id, role, current => current.names.put("ann", "Bo"))
+  removing = rule_broken_in(before, user_id, role, current => current.names.remove("ann"))
+  expect renaming.is_empty() == (role is :organizer) and removing.is_empty() == (role is :organizer)
+}
+
 test "only a member has a profile, and only they can change it" {
   row = Gardener { profile: seated }
   expect is_allowed("cy", current => current.gardeners.put("cy", row))
