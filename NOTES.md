@@ -7,13 +7,13 @@
 - **Does it matter that someone can work out who needs step-free access?** Any member can say that their garden has steps, post a job within someone's reach, and see whether it's offered to them. A partner needn't even save that: the warning that their trade would end tells them. Here that's accepted, since hiding it would mean suggesting jobs that a person can't get to.
 - **May one partner reopen a finished trade alone?** Here they may, for a week. That shows them the other's address as it is then, until the trade is finished again or called off. The other is emailed. The alternative is to have both agree.
 - **May you untick your partner's work, or tick your own?** Here you may, and can then call the trade off, after which they can't correct it. The alternative is that only a job's owner ticks it, and that a trade which is called off can be corrected for a week.
-- **May a member take another's name?** Here names are free to change after admission, and needn't differ. Members see no email addresses, so someone could pose as a friend to get an offer accepted, and so an address. The alternative is that an organizer approves each change.
 - **Should there be limits on what one member posts and sends?** Here there are none, and the remedy is to suspend them. Until then, a script can send someone hundreds of emails by offering and withdrawing, or post some 60,000 long jobs, which stops the first screen from opening for their possible partners. The alternative is a cap on posted jobs and on offers a day, and a way to block someone.
 
 ## Rules that must always hold
 Who may see and do what:
 - A visitor can only join or sign in. Someone who has joined sees nothing of the club until an organizer admits them.
 - Only an organizer admits, invites or suspends people, and sees their email addresses. Nobody changes their own role.
+- A name is given on joining or being invited. From then on only an organizer can change it, for anyone: themselves too, and someone who is still waiting.
 - A member sees other gardeners' names, neighborhoods, introductions and reach, whether their gardens have steps, and those of their posted jobs that the member could do.
 - Only you can change your profile and your jobs. Nobody else sees a job that you haven't posted.
 - Only the two people in a trade see it and its messages. An organizer doesn't.
@@ -30,6 +30,7 @@ Trades:
 - Only the two people in an agreed trade can tick its jobs off. It's finished exactly when they're all ticked.
 
 ## Other rules that a user would notice
+- A name can't be blank or over 100 characters. Two people may share one.
 - Heights are whole centimeters from 0 to 300, and a reach includes both of its ends.
 - A job takes from 5 to 240 minutes, and neither side of a trade is over four hours.
 - The suggested trade is the even one with the most work that its owners can't reach, then the closest to equal, and then the longest. A member can pick other jobs that fit, if the trade stays even.

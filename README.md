@@ -4,7 +4,7 @@ A partner finder for a gardening club. Members, including wheelchair users, say 
 
     ADMIN_EMAIL=you@example.com ADMIN_PASSWORD=a-long-password stet run --watch
 
-Open http://127.0.0.1:8081 and sign in with those, as the first organizer. Anyone else creates an account, with a code that `stet run` prints in place of mailing it, and waits for you to admit them under Club. The server also starts with no settings, but then nobody can be admitted. `stet run --watch` and the tests need Node 22.15 or later.
+Open http://127.0.0.1:8081 and sign in with those, as the first organizer. Anyone else creates an account, with a code that `stet run` prints in place of mailing it, and waits for you to admit them under Club. That's also where you change anyone's name, starting with your own, which is "Organizer". The server also starts with no settings, but then nobody can be admitted. `stet run --watch` and the tests need Node 22.15 or later.
 
 ## What's proved
 `stet prove` shows these for every mutation, including any that's added later, starting from an empty club. The server also refuses to save a change that breaks one.
@@ -16,6 +16,7 @@ Open http://127.0.0.1:8081 and sign in with those, as the first organizer. Anyon
 - A trade is saved with who really gave it its status, and when. It's never reopened more than a week after it first finished.
 - Only a trade's partners can add messages. Each is saved with who really sent it and when, and is never changed.
 - Only a member can have a profile or jobs, and only they can change those or their contact details.
+- Once a name is saved, only an organizer can change or remove it. That each account is saved with one is only tested.
 
 These are proved of today's queries and mutations, or of the functions that decide them:
 - Only an organizer can admit, invite, promote, suspend or restore someone. The first organizer comes from the settings.
@@ -29,7 +30,7 @@ These are proved of today's queries and mutations, or of the functions that deci
 The proofs take Stet's store and accounts on trust. They say nothing about a call that panics, or about rows that another release saved.
 
 ## What's checked as it runs
-- Nobody changes their own role, and only an organizer sets someone else's name.
+- Nobody changes their own role, and only an organizer saves a name for someone else's new account.
 - A new release won't start on saved trades that are uneven, list a job twice, have wrong ticks, no longer fit, or offer a job that's taken.
 
 ## What's only tested

@@ -59,6 +59,7 @@ legend { font-weight: 700 }
 .roomy > form { max-width: none }
 .pair { display: grid; grid-template-columns: 1fr 1fr; gap: 1rem; align-items: start }
 .unit { padding-inline-end: 0.5rem; color: var(--muted-foreground) }
+.own-name { overflow-wrap: anywhere }
 .chips { --gap: 0.4rem }
 .chips button { border-radius: 999px }
 
@@ -66,6 +67,9 @@ legend { font-weight: 700 }
 
 .list > li { align-items: center; column-gap: 0.75rem }
 .list small { white-space: normal }
+.newcomers > li { flex-wrap: wrap }
+.newcomers > li > div { flex: 1 1 12rem }
+.newcomers .row { margin-inline-start: auto }
 .cards { display: grid; gap: 1.25rem }
 .cards:empty { display: none }
 .stats dd { color: var(--hands) }

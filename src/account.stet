@@ -1,6 +1,5 @@
 // Joining, signing in, and a user's own account.
 import calls
-import calls { Edit }
 import server/backend { Password, Session, Tx, User }
 import ../share/joining { anyone_may_join }
 import ./account_mail
@@ -19,12 +18,6 @@ pub data Me { id: Text, name: UserName, role: Role }
 export query me(user: User, db: State) -> Me {
   name = db.names.get(user.id) else panic("every account is saved with a name")
   Me { id: user.id, name, role: roles.with_rank(user.role) }
-}
-
-export mutation rename(user: User, edit db: State, name: Edit<UserName>) -> UserName {
-  new_name = name.over(db.names.get(user.id) else fail calls.not_found())
-  db.names.put(user.id, new_name)
-  new_name
 }
 
 // The page calls this twice: the first call mails a code, and the second brings it. Without that, a

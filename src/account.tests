@@ -1,12 +1,12 @@
 // Scenes get their users from `joined`, `signed_in` and `join_by_form`, and from people.tests.
-import test_tabs { BrowserTab, open_tab }
+import calls { Edit }
+import test_tabs { BrowserTab, css, open_tab }
 import server/scenarios {
   Checkpoint, Reply, TestClient, anonymous, as_user, becomes_true, checkpoint, last_as_reply,
 }
 import ./main { play }
 import ./offers { Pair, pair }
-import ./partners
-import ./people { invited }
+import ./people { id_of, invited, partner_names }
 import ./profile { enrolled }
 import ./samples { standing }
 
@@ -86,20 +86,29 @@ test "nobody joins without the code that was mailed to their address" with scena
   })
 }
 
-test "the first organizer gives themselves a name" with scenarios, test_tabs {
+test "the account screen shows a name, and says who can change it" with scenarios, test_tabs {
   play(() => {
-    organizer = signed_in("admin")
-    tab = organizer.open_tab("/account")
-    tab.type("Your name, as other members see it", "Rosa Okafor")
-    tab.click("Save name")
-    expect organizer.send(Server.account.me()).name == "Rosa Okafor"
+    tab = joined("ann").open_tab("/account")
+    expect tab.texts(css(".own-name")) == ["Other members see you as ann"]
+    expect tab.is_visible("To change your name, ask an organizer.")
+    expect tab.count(css("input:not([type=password])")) == 0
   })
 }
 
-test "a member can't pose as another by taking their name" with scenarios {
+test "a member can't pose as another by taking their name, and nor can a newcomer" with scenarios {
   play(() => {
-    (Pair { ann, .. }, cy) = (pair(), enrolled("cy", standing))
-    expect cy.send(Server.account.rename(Edit.of("cy", "bo"))) fails _
-    expect ann.send(Server.partners.list(10)).partners.map(it => it.neighbor.name) == ["bo", "cy"]
+    (Pair { ann, .. }, cy, newcomer) = (pair(), enrolled("cy", standing), joined("di"))
+    for (person, name) in [(cy, "cy"), (newcomer, "di")] {
+      renaming = Server.people.rename(id_of(person), Edit.of(name, "bo"))
+      expect person.send(renaming) fails e and e.kind is :forbidden
+
+      // Joining again with the same address is no way round that.
+      since = checkpoint()
+      _ = post_join(name, none, typed_name: "bo")
+      _ = post_join(name, mailed_code(name, since), typed_name: "bo")
+      expect person.send(Server.account.me()).name == name
+    }
+
+    expect partner_names(ann) == ["bo", "cy"]
   })
 }

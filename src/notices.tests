@@ -90,11 +90,11 @@ test "nothing that a stranger types is mailed to an organizer" (pieces: List<Pie
   })
 }
 
-test "a notice is one line and a link, whatever a member calls themselves" (pieces: List<Piece>) {
+test "a notice is one line and a link, whatever a member is called" (pieces: List<Piece>) {
   set_time_limit(5m)
   play(() => {
     Pair { ann, bo, .. } = pair()
-    _ = ann.send(Server.account.rename(Edit.of("ann", name_from(pieces))))
+    _ = signed_in("admin").send(Server.people.rename(id_of(ann), Edit.of("ann", name_from(pieces))))
     since = quiet_moment()
     id = offer(ann, bo)
     ann.send(Server.messages.send(id, "Hello"))

@@ -1,9 +1,9 @@
 // What organizers do to other people's accounts. They can also demote or suspend each other, but
-// nobody can change their own account, so an organizer is always left.
+// nobody can do that to themselves, so an organizer is always left.
 //
 // Nothing here sets a password or an address, since whoever can do that can sign in as anyone, and
 // read what's private to them. People choose their own passwords, by a link that's mailed to them.
-import calls
+import calls { Edit }
 import fields
 import server/backend { After, Staff, Tx }
 import server/members
@@ -82,6 +82,13 @@ export mutation set_organizer(
   members.set_role(edit tx, id, role.rank(), access.as_organizer(staff), database)
 }
 
+// Two people may share a name, since an organizer has seen them both.
+export mutation rename(_: Staff, edit db: State, id: Text, name: Edit<UserName>) -> UserName {
+  new_name = name.over(db.names.get(id) else fail no_such_account())
+  db.names.put(id, new_name)
+  new_name
+}
+
 // Another organizer may have admitted them since the screen was drawn.
 export mutation turn_away(staff: Staff, edit _db: State, edit tx: Tx, id: Text) {
   if find(tx, id).role >= Role.member.rank() { fail calls.invalid("They've just been admitted.") }
@@ -105,9 +112,9 @@ export mutation restore(staff: Staff, edit db: State, edit tx: Tx, id: Text) {
   db.suspensions.remove(id)
 }
 
-fn find(tx: Tx, id: Str) -> members.Member {
-  tx.members.get(id) else fail calls.not_found("That account no longer exists.")
-}
+fn find(tx: Tx, id: Str) -> members.Member { tx.members.get(id) else fail no_such_account() }
+
+fn no_such_account() -> calls.CallError { calls.not_found("That account no longer exists.") }
 
 // Adds a member who needn't wait, and mails them a link. Until they've used it, inviting them again
 // sends a new one. Checking the mail settings needs a port, which a transaction can't use. So this

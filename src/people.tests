@@ -1,9 +1,15 @@
-import test_tabs { css }
+import json
+import tasks
+import test_tabs { BrowserTab, css }
 import server/scenarios { TestClient, anonymous, becomes_true, checkpoint }
 import ./account { joined, mailed_code, signed_in }
 import ./main { play }
+import ./offers { Pair, pair }
+import ./partners
 import ./people
+import ./profile { enrolled }
 import ./reset
+import ./samples
 
 with scenarios
 
@@ -105,5 +111,82 @@ test "an organizer can suspend another, even the first, but can't change themsel
     expect first.send(Server.people.list()) fails e and e.kind is :signed_out
     expect ann.send(Server.people.suspend(id_of(ann))) fails e and e.kind is :forbidden
     expect ann.send(Server.people.set_organizer(id_of(ann), false)) fails e and e.kind is :forbidden
+  })
+}
+
+// ## Names
+
+pub fn partner_names(member: TestClient) -> List<Text> {
+  member.send(Server.partners.list(10)).partners.map(partner => partner.neighbor.name)
+}
+
+fn save_name(office: BrowserTab, name: Str) {
+  office.type("Name", name)
+  office.click("Save name")
+}
+
+test "an organizer renames a member, who may then share a name" with test_tabs {
+  play(() => {
+    (Pair { ann, .. }, _) = (pair(), enrolled("cy", samples.standing))
+    office = signed_in("admin").open_tab("/club")
+    office.click("Change cy")
+    office.click("Rename…")
+    expect office.value("Name") == "cy" and office.has_text(css("dialog"), "cy@example.com")
+    save_name(office, "cyril")
+    expect partner_names(ann) == ["bo", "cyril"]
+    office.click("Change cyril")
+    office.click("Rename…")
+    save_name(office, "bo")
+    expect partner_names(ann) == ["bo", "bo"]
+  })
+}
+
+test "the first organizer gives themselves a name, and renames a newcomer" with test_tabs {
+  play(() => {
+    (organizer, newcomer) = (signed_in("admin"), joined("di"))
+    office = organizer.open_tab("/club")
+    office.click("Change Organizer")
+    expect office.texts(css("[role=menuitem]")) == ["Rename…"]
+    office.click("Rename…")
+    save_name(office, "Rosa Okafor")
+    expect organizer.send(Server.account.me()).name == "Rosa Okafor"
+
+    office.click("Rename di")
+    save_name(office, "Diana")
+    expect office.texts(css(".newcomers strong")) == ["Diana"]
+    expect newcomer.send(Server.account.me()).role is :waiting
+  })
+}
+
+test "a new name can't be blank or over 100 characters" with test_tabs {
+  play(() => {
+    (organizer, ann) = (signed_in("admin"), admitted("ann"))
+    office = organizer.open_tab("/club")
+    office.click("Change ann")
+    office.click("Rename…")
+    for name in [" ".repeat(3), "é".repeat(101)] {
+      save_name(office, name)
+      expect office.is_visible("Enter a name of up to 100 characters.")
+      body = json.fill(`{"id": ?, "name": {"was": "ann", "now": ?}}`, id_of(ann), name)
+      reply = organizer.post("/_calls/people/rename", body)
+      expect reply.status() == 400 and reply.contains("up to 100 characters")
+    }
+
+    save_name(office, "é".repeat(100))
+    expect ann.send(Server.account.me()).name == "é".repeat(100)
+  })
+}
+
+test "of two renamings at once only one is saved, and an unknown account gets no name" {
+  play(() => {
+    (organizer, ann) = (signed_in("admin"), admitted("ann"))
+    (id, names) = (id_of(ann), ["Anna", "Annie"])
+    replies = tasks.map_index(
+      2,
+      i => organizer.post_call(Server.people.rename(id, Edit.of("ann", names[i]))),
+    )
+    expect replies.count(reply => reply.status() == 200) == 1
+    expect organizer.send(Server.people.rename("nobody", Edit.of("ann", "Anna"))) fails e
+      and e.kind is :not_found
   })
 }

@@ -1,7 +1,5 @@
 // A user's own account.
-import editing { Draft }
-import widgets/toasts
-import ../../src/account { UserName }
+import ../../src/account
 import ./layout { Field, Shell }
 
 view AccountScreen() at "/account" in Shell {
@@ -9,30 +7,11 @@ view AccountScreen() at "/account" in Shell {
 
   <title>"Your account"</title>
   <h1>"Your account"</h1>
-  <NameForm saved={@me.name}/>
+  <div>
+    <p class="own-name">"Other members see you as " <strong>{@me.name}</strong></p>
+    <p class="muted">"To change your name, ask an organizer."</p>
+  </div>
   <PasswordForm/>
-}
-
-view NameForm(saved: UserName) {
-  var draft = Draft.of(saved)
-
-  <form
-    class="card"
-    edits={edit @draft}
-    key={1}
-    on.submit={
-      await Server.account.rename(form)
-      toasts.show("Your name is saved.", kind: :success)
-    }
-  >
-    <Field
-      label="Your name, as other members see it"
-      required
-      autocomplete="name"
-      value={edit @draft}
-    />
-    <button>"Save name"</button>
-  </form>
 }
 
 view PasswordForm() {

@@ -1,11 +1,13 @@
 // The organizers' list of accounts. For anyone else the query is refused, and they get the error
 // page.
 import avatar { Avatar }
+import editing { Draft }
 import icons { Icon }
 import extra/data_table
 import widgets/dialog
 import widgets/menus
 import widgets/toasts
+import ../../src/account { UserName }
 import ../../src/people { Person, Standing }
 import ./layout { Field, Shell }
 
@@ -13,6 +15,7 @@ view PeopleScreen() at "/club" in Shell {
   live everyone = await Server.people.list()
   live newcomers = @everyone.filter(person => person.standing is :waiting)
   var is_inviting = false
+  var renaming_id: Text? = none
 
   <title>"The club"</title>
   <header>
@@ -30,22 +33,33 @@ view PeopleScreen() at "/club" in Shell {
       </p>
     } else {
       <ul class="list newcomers">
-        for person in @newcomers { <NewcomerRow person={person}/> }
+        for person in @newcomers {
+          <NewcomerRow person={person} on.rename={@renaming_id = person.id}/>
+        }
       </ul>
     }
   </section>
   <section>
     <h2>"Everyone else"</h2>
-    <PeopleTable people={@everyone.filter(person => person.standing is not :waiting)}/>
+    <PeopleTable
+      people={@everyone.filter(person => person.standing is not :waiting)}
+      on.rename={@renaming_id = value}
+    />
   </section>
   if @is_inviting { <InviteDialog on.close={@is_inviting = false}/> }
+  if @everyone.first_where(person => person.id == @renaming_id) is some(person) {
+    <RenameDialog person={person} on.close={@renaming_id = none}/>
+  }
 }
 
-view NewcomerRow(person: Person) {
+view NewcomerRow(person: Person, on.rename) {
   <li>
     <Avatar name={person.name}/>
     <div><strong>{person.name}</strong><small>{person.email}</small></div>
     <span class="row end">
+      <button class="ghost" aria-label="Rename {person.name}" on.click={on.rename()}>
+        "Rename…"
+      </button>
       <button
         class="ghost"
         aria-label="Turn away {person.name}"
@@ -73,7 +87,7 @@ table badge(standing: Standing) -> (Str, Literal) {
   :turned_away => ("Turned away", "danger")
 }
 
-view PeopleTable(people: List<Person>) {
+view PeopleTable(people: List<Person>, on.rename: Text) {
   live columns = [
     data_table.column("name", "Name"),
     data_table.column("email", "Email"),
@@ -89,14 +103,14 @@ view PeopleTable(people: List<Person>) {
       match field {
         "name" | "email" => "{@table.cell_text(person, field)}"
         "standing" => <span class="badge {tone}">{label}</span>
-        else => if not person.is_me { <PersonMenu person={person}/> }
+        else => <PersonMenu person={person} on.rename={on.rename(person.id)}/>
       }
     }
   </data_table.Table>
   <data_table.Footer table={@table}/>
 }
 
-view PersonMenu(person: Person) {
+view PersonMenu(person: Person, on.rename) {
   action suspend() {
     skip if running
 
@@ -113,6 +127,7 @@ view PersonMenu(person: Person) {
 
   <menus.Menu class="ghost icon" aria-label="Change {person.name}">
     view label() { <Icon name={icons.ellipsis}/> }
+    <menus.MenuItem on.click={on.rename()}>"Rename…"</menus.MenuItem>
     match person.standing {
       :invited => <menus.MenuItem on.click={await Server.people.withdraw(person.id)}>
         "Withdraw the invitation"
@@ -122,7 +137,7 @@ view PersonMenu(person: Person) {
       >
         "Restore"
       </menus.MenuItem>
-      else => {
+      else => if not person.is_me {
         is_organizer = person.standing is :organizer
         <menus.MenuItem on.click={await Server.people.set_organizer(person.id, not is_organizer)}>
           if is_organizer { "Make an ordinary member" } else { "Make an organizer" }
@@ -131,6 +146,29 @@ view PersonMenu(person: Person) {
       }
     }
   </menus.Menu>
+}
+
+view RenameDialog(person: Person, on.close) {
+  var draft = Draft.of(UserName(person.name))
+
+  <dialog.Dialog aria-label="Change a name" on.close={on.close()}>
+    <form
+      edits={edit @draft}
+      key={person.id}
+      on.submit={
+        await Server.people.rename(person.id, form)
+        await on.close()
+      }
+    >
+      <h2>"Change a name"</h2>
+      <p class="muted">"This is the name that members see for {person.email}."</p>
+      <Field label="Name" required autofocus autocomplete="off" value={edit @draft}/>
+      <footer>
+        <button type="button" on.click={on.close()}>"Cancel"</button>
+        <button class="primary">"Save name"</button>
+      </footer>
+    </form>
+  </dialog.Dialog>
 }
 
 view InviteDialog(on.close) {
