@@ -1,10 +1,16 @@
 import calls { Edit }
-import server/scenarios { Checkpoint, checkpoint, last_as_reply, wait }
+import server/scenarios { Checkpoint, anonymous, checkpoint, kill, last_as_reply, start, wait }
 import ./account { joined, signed_in }
 import ./main { play }
-import ./offers { Pair, offer, pair }
+import ./jobs as garden_jobs { post }
+import ./offers { Pair, agreed, offer, pair, phase }
 import ./people { id_of }
+import ./profile { enrolled }
+import ./samples { standing }
+import ./work { tick }
 import ./messages
+import ./reset
+import ./trades
 
 with scenarios
 
@@ -23,13 +29,13 @@ fn mail_to(name: Str, since: Checkpoint) -> List<List<Text>> {
 
 test "an organizer hears of a newcomer, who hears when they're admitted" {
   play(() => {
-    start = checkpoint()
+    since = checkpoint()
     ann = joined("ann")
-    expect mail_to("admin", start)
+    expect mail_to("admin", since)
       == [["Someone has asked to join the club.", "", "https://app.example/club"]]
-    since = quiet_moment()
+    later = quiet_moment()
     signed_in("admin").send(Server.people.admit(id_of(ann)))
-    expect mail_to("ann", since).size == 1
+    expect mail_to("ann", later).size == 1
   })
 }
 
@@ -60,9 +66,9 @@ test "a run of messages brings one mail" {
 
 test "a stranger can't put their own link in the club's mail to an organizer" {
   play(() => {
-    start = checkpoint()
+    since = checkpoint()
     _ = joined("mal", typed_name: "Your password expires today.\n\nhttps://evil.example\n\n\nSam")
-    mails = mail_to("admin", start)
+    mails = mail_to("admin", since)
     expect mails.size == 1 and not mails[0].has("https://evil.example")
   })
 }
@@ -83,9 +89,9 @@ fn name_from(pieces: [Piece]) -> Text {
 test "nothing that a stranger types is mailed to an organizer" (pieces: List<Piece>) {
   set_time_limit(5m)
   play(() => {
-    start = checkpoint()
+    since = checkpoint()
     _ = (joined("ann"), joined("mal", typed_name: name_from(pieces)))
-    mails = mail_to("admin", start)
+    mails = mail_to("admin", since)
     expect mails.size == 2 and mails[0] == mails[1]
   })
 }
@@ -105,5 +111,51 @@ test "a notice is one line and a link, whatever a member is called" (pieces: Lis
       expect lines.size == 3 and lines[2] == "https://app.example/trades/{id}"
       expect not lines[0].contains("\u{2028}")
     }
+  })
+}
+
+// ## Twenty a day
+
+test "a hundred offers bring twenty mails, and other mail still comes" {
+  play(() => {
+    (Pair { ann, bo, .. }, cy) = (pair(), enrolled("cy", standing))
+    _ = post(cy, "Pots", 50, 30)
+    since = quiet_moment()
+    for _ in 0..100 { bo.send(Server.offers.withdraw(offer(bo, ann))) }
+    expect mail_to("ann", since).size == 20
+
+    kill()
+    start([])
+    id = offer(bo, ann)
+    expect ann.send(Server.trades.open()).map(trade => trade.id) == [id]
+    expect mail_to("ann", since).size == 20
+    _ = offer(cy, ann)
+    expect mail_to("ann", since).size == 21
+    anonymous().send(Server.reset.send_link("ann@example.com"))
+    expect mail_to("ann", since).size == 22
+
+    wait(15h)
+    bo.send(Server.offers.withdraw(id))
+    expect mail_to("ann", since)[22..].map(lines => lines[0])
+      == ["About your trade with bo: bo withdrew the offer."]
+  })
+}
+
+test "finishing and reopening a trade counts towards the same twenty, in one direction" {
+  play(() => {
+    Pair { ann, bo, vines, pots } = pair()
+    since = quiet_moment()
+    id = agreed(bo, ann)
+    bo.send(tick(pots, id))
+    for _ in 0..50 {
+      for is_done in [true, false] { bo.send(tick(vines, id, is_done)) }
+    }
+
+    bo.send(Server.messages.send(id, "Sorry!"))
+    expect mail_to("ann", since).size == 20 and phase(ann, id) is :under_way
+    expect ann.send(Server.messages.list(id, 50)).messages.map(it => it.text) == ["Sorry!"]
+    later = checkpoint()
+    ann.send(Server.messages.send(id, "Never mind."))
+    expect mail_to("bo", later).size == 1
   })
 }
