@@ -1,13 +1,15 @@
-import calls { Edit }
-import server/scenarios { Checkpoint, anonymous, checkpoint, kill, last_as_reply, start, wait }
+import calls { Edit, Seen }
+import server/scenarios {
+  Checkpoint, TestClient, anonymous, checkpoint, kill, last_as_reply, move_clock, start, wait,
+}
 import ./account { joined, signed_in }
 import ./main { play }
 import ./jobs as garden_jobs { post }
 import ./offers { Pair, agreed, offer, pair, phase }
 import ./people { id_of }
 import ./profile { enrolled }
-import ./samples { standing }
-import ./work { tick }
+import ./samples { seated, standing }
+import ./work { Tally, tick }
 import ./messages
 import ./reset
 import ./trades
@@ -157,5 +159,82 @@ test "finishing and reopening a trade counts towards the same twenty, in one dir
     later = checkpoint()
     ann.send(Server.messages.send(id, "Never mind."))
     expect mail_to("bo", later).size == 1
+  })
+}
+
+// Each way for a member to cause mail again and again, with how many one round of it brings.
+table Doing      | mails: Int {
+  withdraw_offer | 2
+  spoil_offer    | 2
+  decline_offer  | 1
+  call_off       | 2
+  reopen         | 2
+  write          | 1
+}
+
+// Ann's partner has a trade with her that only lacks `last_job`, and `spare_job` to offer her.
+data Partner { client: TestClient, trade_id: Text, last_job: Text, spare_job: Text }
+
+fn Partner.new(name: Str, ann: TestClient) -> Partner {
+  client = enrolled(name, standing)
+  (last_job, pots) = (post(ann, "Vines", 190, 30), post(client, "Pots", 80, 30))
+  trade_id = agreed(ann, client)
+  client.send(tick(pots, trade_id))
+  Partner { spare_job: post(client, "Bed", 50, 60), client, trade_id, last_job }
+}
+
+fn Partner.act(self, doing: Doing, ann: TestClient) {
+  match doing {
+    :withdraw_offer => @client.send(Server.offers.withdraw(offer(@client, ann)))
+    :spoil_offer => {
+      _ = offer(@client, ann)
+      for is_posted in [false, true] {
+        @client.send(Server.garden_jobs.set_posted(@spare_job, is_posted))
+      }
+    }
+    :decline_offer => @client.send(Server.offers.decline(offer(ann, @client)))
+    :call_off => {
+      tally = Tally { id: agreed(ann, @client), done_ids: [] }
+      @client.send(Server.work.call_off(Seen.of(tally)))
+    }
+    :reopen => for is_done in [true, false] { @client.send(tick(@last_job, @trade_id, is_done)) }
+    :write => for writer in [@client, ann] { writer.send(Server.messages.send(@trade_id, "Hello")) }
+  }
+}
+
+type Pause = brief | restart | until_late_evening | past_midnight
+
+data Burst { doing: Doing, rounds: Int, is_by_bo: Bool, pause: Pause } where 6 <= rounds <= 12
+
+const day_ms = 86_400_000
+
+test "whatever each member does, the first twenty of their mails in a day come" (
+  bursts: [Burst; 6],
+) {
+  set_time_limit(5m)
+  play(() => {
+    ann = enrolled("ann", seated)
+    (bo, cy) = (Partner("bo", ann), Partner("cy", ann))
+    _ = post(ann, "Baskets", 210, 60)
+    var caused = Map<(Bool, Int), Int>()  // by who it was, and the day
+    since = quiet_moment()
+    for burst in bursts {
+      partner = if burst.is_by_bo { bo } else { cy }
+      for _ in 0..burst.rounds { partner.act(burst.doing, ann) }
+      now = checkpoint().at
+      caused.get_or_insert((burst.is_by_bo, now / day_ms), 0) += burst.rounds * burst.doing.mails
+      expect mail_to("ann", since).size == caused.values().sum(count => min(count, 20))
+
+      rest_of_day = Duration.from_ms(day_ms - checkpoint().at % day_ms)
+      match burst.pause {
+        :brief => {}
+        :restart => {
+          kill()
+          start([])
+        }
+        :until_late_evening => if rest_of_day > 5m { move_clock(rest_of_day - 5m) }
+        :past_midnight => move_clock(rest_of_day)
+      }
+    }
   })
 }
