@@ -19,6 +19,7 @@ Who may see and do what:
 - Only the two people in a trade see it and its messages. An organizer doesn't.
 - A message is shown as written by the person who sent it, and never changes.
 - Your address and phone number are shown only to someone with whom you have a trade under way.
+- What one member does brings any one other member at most 20 emails in a UTC day, whatever their kind, and across restarts.
 
 Trades:
 - Nobody is offered a job outside their stated reach.
@@ -47,3 +48,5 @@ Trades:
 - Suspending someone signs them out, hides them from partners, and ends their offers and unfinished trades. Restoring them doesn't bring those back.
 - Someone whom an organizer invites doesn't wait to be admitted.
 - People are emailed when they're admitted, offered a trade or sent a message, and when someone else changes a trade's status. A message within an hour of the same person's last one, with no reply between, brings no email. Organizers are emailed when someone joins, without the name that was typed.
+- After 20 emails in a day that one person has caused, the rest of theirs to that member are dropped, and never sent. What they did still goes through and shows on the screens. An email counts on the day that it's caused, even if the mail relay is down and it arrives later.
+- Joining codes, password resets, invitations and welcomes are never counted or dropped. The email to an organizer about a newcomer counts as the newcomer's, and one about a trade that a suspension ended counts as the organizer's.

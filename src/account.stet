@@ -37,15 +37,22 @@ export mutation join(
   account_mail.check_can_send()
   backend.sign_up_with_code(edit session, email, password, code, database, (draft, user) => {
     draft.state.names.insert(user.id, name)
-    tell_organizers(edit draft.tx)
+    tell_organizers(edit draft.state, edit draft.tx)
   })
 }
 
 // This leaves out the newcomer's name, since a stranger could type anything there, such as a link.
-fn tell_organizers(edit tx: Tx) {
+fn tell_organizers(edit db: State, edit tx: Tx) {
   text = "Someone has asked to join the club."
   for member in tx.members.list().items.filter(it => it.role >= Role.organizer.rank()) {
-    notices.tell(edit tx, member.id, "Someone is waiting to be admitted", text, :club)
+    notices.tell(
+      edit db.mail_counts,
+      edit tx,
+      member.id,
+      "Someone is waiting to be admitted",
+      text,
+      :club,
+    )
   }
 }
 

@@ -44,7 +44,14 @@ export mutation send(user: User, edit db: State, edit tx: Tx, id: Text, text: Me
     and tx.now - last.sent_at < 1h
   if not is_in_a_run {
     notice = "{account.name_of(db, me.id)} has written to you about your trade."
-    notices.tell(edit tx, about.terms.partner_of(me.id), "You have a message", notice, :trade(id))
+    notices.tell(
+      edit db.mail_counts,
+      edit tx,
+      about.terms.partner_of(me.id),
+      "You have a message",
+      notice,
+      :trade(id),
+    )
   }
 
   db.messages.insert((id, tx.new_id()), Private(id, Message {

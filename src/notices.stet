@@ -3,10 +3,12 @@
 // a job or a message in it.
 import json { Json }
 import smtp
+import time
 import unicode
 import server/backend { Tx }
 import server/jobs
 import server/mail
+import server/store
 import ./mail_settings { Mailer }
 import ./state { database }
 
@@ -26,11 +28,40 @@ Notices is jobs.Queue {
   Value = Notice
 }
 
-// Nobody is told of what they've just done themselves.
-pub fn tell(edit tx: Tx, member_id: Str, subject: Str, text: Str, screen: Screen) {
+const max_mails_a_day = 20
+
+// How many mails one person's doings brought another, on the last UTC day that they brought any.
+pub data MailCount { day: time.Date, count: Int }
+
+// By the id of the person who caused them, and then the recipient's.
+pub type MailCounts = store.Table<(Text, Text), MailCount>
+
+// Tells someone of what the caller has done, unless that's already brought them the day's share of
+// mail. Nobody is told of what they've just done themselves.
+pub fn tell(
+  edit counts: MailCounts,
+  edit tx: Tx,
+  member_id: Str,
+  subject: Str,
+  text: Str,
+  screen: Screen,
+) {
   if member_id == tx.user_id { return }
-  Notices {}.add(edit tx, member_id, Notice { member_id, subject, text, screen })
+  key = (Text(tx.user_id), Text(member_id))
+  day = time.date(tx.now)
+  count = if counts.get(key) is some(last) and last.day == day { last.count } else { 0 }
+  if count >= max_mails_a_day { return }
+  counts.put(key, MailCount { day, count: count + 1 })
+  queue(edit tx, Notice { member_id, subject, text, screen })
 }
+
+// Each person only gets one of these, so it isn't counted.
+pub fn welcome(edit tx: Tx, member_id: Str) {
+  text = "You've been admitted. Say what you can reach, and post your first job."
+  queue(edit tx, Notice { member_id, subject: "Welcome to the club", text, screen: :home })
+}
+
+fn queue(edit tx: Tx, notice: Notice) { Notices {}.add(edit tx, notice.member_id, notice) }
 
 // Runs until the server stops. `account_mail.send_links` logs what's wrong with the settings.
 pub fn send_all() {

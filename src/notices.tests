@@ -1,4 +1,5 @@
 import calls { Edit, Seen }
+import tasks
 import server/scenarios {
   Checkpoint, TestClient, anonymous, checkpoint, kill, last_as_reply, move_clock, start, wait,
 }
@@ -7,7 +8,7 @@ import ./main { play }
 import ./jobs as garden_jobs { post }
 import ./offers { Pair, agreed, offer, pair, phase }
 import ./people { id_of }
-import ./profile { enrolled }
+import ./profile { enrolled, set_profile }
 import ./samples { seated, standing }
 import ./work { Tally, tick }
 import ./messages
@@ -202,6 +203,12 @@ fn Partner.act(self, doing: Doing, ann: TestClient) {
   }
 }
 
+// Setting a partner up brings Ann a mail, which would be one of that day's twenty.
+fn fresh_day() -> Checkpoint {
+  move_clock(24h)
+  quiet_moment()
+}
+
 type Pause = brief | restart | until_late_evening | past_midnight
 
 data Burst { doing: Doing, rounds: Int, is_by_bo: Bool, pause: Pause } where 6 <= rounds <= 12
@@ -217,7 +224,7 @@ test "whatever each member does, the first twenty of their mails in a day come" 
     (bo, cy) = (Partner("bo", ann), Partner("cy", ann))
     _ = post(ann, "Baskets", 210, 60)
     var caused = Map<(Bool, Int), Int>()  // by who it was, and the day
-    since = quiet_moment()
+    since = fresh_day()
     for burst in bursts {
       partner = if burst.is_by_bo { bo } else { cy }
       for _ in 0..burst.rounds { partner.act(burst.doing, ann) }
@@ -236,5 +243,36 @@ test "whatever each member does, the first twenty of their mails in a day come" 
         :past_midnight => move_clock(rest_of_day)
       }
     }
+  })
+}
+
+test "two members who cause mail at the same time get twenty each" {
+  play(() => {
+    ann = enrolled("ann", seated)
+    partners = [Partner("bo", ann), Partner("cy", ann)]
+    _ = post(ann, "Baskets", 210, 60)
+    since = fresh_day()
+    _ = tasks.map_index(4, i => {
+      doing = if i < 2 { Doing.reopen } else { Doing.withdraw_offer }
+      for _ in 0..8 { partners[i % 2].act(doing, ann) }
+    })
+
+    expect mail_to("ann", since).size == 40
+  })
+}
+
+test "asking to join is one of the twenty, and a welcome isn't" {
+  play(() => {
+    (organizer, since) = (signed_in("admin"), quiet_moment())
+    set_profile(organizer, seated)
+    bo = enrolled("bo", standing)
+    _ = (post(organizer, "Vines", 190, 30), post(bo, "Pots", 80, 30))
+    for _ in 0..11 {
+      bo.send(Server.offers.withdraw(offer(bo, organizer)))
+      organizer.send(Server.offers.withdraw(offer(organizer, bo)))
+    }
+
+    // Bo has had a code, a welcome, and twenty more.
+    expect mail_to("admin", since).size == 20 and mail_to("bo", since).size == 22
   })
 }

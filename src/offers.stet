@@ -38,7 +38,14 @@ export mutation send(
 
   id = progress.begin(edit db, edit tx, terms)
   text = "{account.name_of(db, me.id)} would like to trade garden jobs with you."
-  notices.tell(edit tx, partner_id, "You've been offered a trade", text, :trade(id))
+  notices.tell(
+    edit db.mail_counts,
+    edit tx,
+    partner_id,
+    "You've been offered a trade",
+    text,
+    :trade(id),
+  )
   id
 }
 

@@ -66,8 +66,7 @@ export mutation admit(staff: Staff, edit _db: State, edit tx: Tx, id: Text) {
 
   if person.role >= Role.member.rank() { return }
   members.set_role(edit tx, id, Role.member.rank(), access.as_organizer(staff), database)
-  text = "You've been admitted. Say what you can reach, and post your first job."
-  notices.tell(edit tx, id, "Welcome to the club", text, :home)
+  notices.welcome(edit tx, id)
 }
 
 export mutation set_organizer(

@@ -29,14 +29,21 @@ pub fn move(edit db: State, edit tx: Tx, id: Str, trade: Trade, status: Status) 
 
   db.trades.put(id, moved)
   (sender_id, recipient_id) = (trade.terms.sender.helper_id, trade.terms.recipient.helper_id)
-  announce(db, edit tx, id, status, sender_id, partner_id: recipient_id)
-  announce(db, edit tx, id, status, recipient_id, partner_id: sender_id)
+  announce(edit db, edit tx, id, status, sender_id, partner_id: recipient_id)
+  announce(edit db, edit tx, id, status, recipient_id, partner_id: sender_id)
 }
 
-fn announce(db: State, edit tx: Tx, id: Str, status: Status, member_id: Str, partner_id: Str) {
+fn announce(edit db: State, edit tx: Tx, id: Str, status: Status, member_id: Str, partner_id: Str) {
   name = account.name_of(db, partner_id)
   text = "About your trade with {name}: {status.news(name)}"
-  notices.tell(edit tx, member_id, "News of your garden trade", text, :trade(id))
+  notices.tell(
+    edit db.mail_counts,
+    edit tx,
+    member_id,
+    "News of your garden trade",
+    text,
+    :trade(id),
+  )
 }
 
 pub fn agree(edit db: State, edit tx: Tx, id: Str, offer: Trade) {

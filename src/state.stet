@@ -1,5 +1,6 @@
 // What the server saves, and the rules that it follows. Rows are held in memory, and each change is
 // synced to a log on disk before the reply is sent.
+import time
 import server/members
 import server/private_rows { Private }
 import server/saved_state
@@ -7,6 +8,7 @@ import server/store
 import ./fit
 import ./gardener { Gardener, Home, UserName }
 import ./job { Job, JobIndexes }
+import ./notices { MailCounts }
 import ./promises
 import ./roles { Role }
 import ./trade { Message, Trade, TradeIndexes, may_move }
@@ -23,6 +25,8 @@ pub type State {
 
   // By the trade's id and the message's. A message's owner is its trade.
   pub messages: store.Table<(Text, Text), Private<Message>> = store.Table(),
+
+  pub mail_counts: MailCounts = store.Table(),
 }
 
 pub State is store.Tables
@@ -45,7 +49,7 @@ pub State is saved_state.Stored {
 
   // This runs after every change. If a rule is broken, nothing is saved.
   fn rules(before: State, after: State, edit tx: saved_state.Tx) {
-    State { names, gardeners, homes, suspensions, jobs, trades, messages } = after
+    State { names, gardeners, homes, suspensions, jobs, trades, messages, mail_counts } = after
     is_member = tx.role >= Role.member.rank()
     is_organizer = tx.role >= Role.organizer.rank()
 
@@ -187,6 +191,17 @@ pub State is saved_state.Stored {
       signed_by_writer,
     )
     proved require kept_writers
+
+    // `notices.tell` goes by these counts, so one that was lowered would let more mail through.
+    only_count_up = mail_counts.all_changes(before.mail_counts, ((cause_id, _), was, new_count) => {
+      now = new_count else return false
+      cause_id == tx.user_id
+        and now.day == time.date(tx.now)
+        and (was?.day != now.day or (was?.count else 0) < now.count)
+    })
+
+    kept_counts = tx.keeps_rule("the count of a day's mail only goes up", only_count_up)
+    proved require kept_counts
 
     // Each of these is still true after any change. As the server runs, `invariants` and a unique
     // index in trade.stet test them.

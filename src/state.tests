@@ -3,6 +3,7 @@
 import ../share/reach { Reach }
 import ../share/task { Details, Task }
 import ./gardener { Contact, Profile }
+import ./notices { MailCount }
 import ./samples { seated, standing }
 import ./trade { Side, Status, Terms }
 
@@ -396,4 +397,21 @@ test "a message is never changed or removed, even by its writer" {
     "bo",
     current => current.messages.put(("trade", "1"), message_by("bo")),
   ).contains("none is changed")
+}
+
+test "the count of a day's mail only goes up" {
+  key = (Text("bo"), Text("ann"))
+  today = time.date(Moment.epoch())
+  (yesterday, five) = (time.date(Moment.epoch() - 1h), MailCount { day: today, count: 5 })
+  var before = sample_state(none)
+  before.mail_counts.insert(key, five)
+  six = MailCount { day: today, count: 6 }
+  expect rule_broken_in(before, "bo", current => current.mail_counts.put(key, six)).is_empty()
+  expect rule_broken_in(before, "cy", current => current.mail_counts.put(key, six))
+    .contains("goes up")
+  expect rule_broken_in(before, "bo", current => current.mail_counts.remove(key))
+    .contains("goes up")
+  forged = each(MailCount { ..five, count: 4 }, MailCount { ..six, day: yesterday })
+  expect rule_broken_in(before, "bo", current => current.mail_counts.put(key, forged))
+    .contains("goes up")
 }
