@@ -1,8 +1,10 @@
 import test_tabs { css }
 import server/scenarios { TestClient, kill, start, wait }
 import ./main { play }
+import ./offers { Pair, offer, pair }
 import ./profile { enrolled }
 import ./samples { seated, standing }
+import ./work { tick }
 
 with scenarios
 
@@ -100,5 +102,45 @@ test "jobs are listed and drawn from the highest down, against their owner's rea
       and tab.attribute(css(".band"), "height") == "90"
     expect tab.attribute(css(".flower.mine .heart"), "cy") == "190"
     expect tab.texts(css(".flower.theirs text")) == ["1", "3"]
+  })
+}
+
+// ## A hundred jobs
+
+// This is out of Ann's reach, so it doesn't change which trade is suggested.
+const weeding = Details { title: "Weeds", height: 10, minutes: 30 }
+
+const no_room = "You can have up to 100 jobs that aren't done. Remove one first."
+
+// Tries to add a job, which may only be refused for the limit.
+pub fn adds_a_job(owner: TestClient, is_posted: Bool = true) -> Bool {
+  _ = owner.send(Server.jobs.add(weeding, is_posted)) catch refusal {
+    expect refusal.kind is :invalid and refusal.message == no_room
+    return false
+  }
+
+  true
+}
+
+test "a member who has a hundred jobs that aren't done can do anything but add another" {
+  play(() => {
+    Pair { ann, bo, pots, .. } = pair()
+    ids = List.filled_by(99, i => bo.send(Server.jobs.add(weeding, i < 59)))
+    expect not adds_a_job(bo, is_posted: true) and not adds_a_job(bo, is_posted: false)
+
+    _ = bo.send(Server.jobs.change(ids[0], Edit.of(weeding, Details { ..weeding, minutes: 45 })))
+    bo.send(Server.jobs.set_posted(ids[98], true))
+    id = offer(bo, ann)
+    ann.send(Server.offers.accept(id))
+    expect not adds_a_job(bo)
+
+    ann.send(tick(pots, id))
+    expect adds_a_job(bo) and not adds_a_job(bo)
+    ann.send(tick(pots, id, false))
+    expect bo.send(Server.jobs.mine()).count(job => job.stage is not :done) == 101
+    bo.send(Server.jobs.remove(Seen.of(own_job(bo, ids[0]))))
+    expect not adds_a_job(bo)
+    bo.send(Server.jobs.remove(Seen.of(own_job(bo, ids[1]))))
+    expect adds_a_job(bo) and not adds_a_job(bo) and adds_a_job(ann)
   })
 }
