@@ -30,6 +30,27 @@ pub fn is_taken(db: State, job_id: Str) -> Bool {
   db.trades.count_by(it => it.held_job, job_id) > 0
 }
 
+fn is_done(db: State, job_id: Str) -> Bool {
+  claim if promises.are_in_order(db.trades) { result == promises.is_done(db.trades, job_id) }
+
+  db.trades.find(it => it.held_job, job_id) is some((_, trade)) and trade.done_ids.has(job_id)
+}
+
+// The owner's jobs that haven't been ticked off, whether they're posted or not.
+pub fn undone_job_ids(db: State, owner_id: Str) -> List<Text> {
+  claim result.all_distinct(id => id)
+  claim if promises.are_in_order(db.trades) {
+    every id: Text {
+      result.has(id)
+        == (db.jobs.row(id) is some(job)
+          and job.owner_id == owner_id
+          and not promises.is_done(db.trades, id))
+    }
+  }
+
+  db.jobs.all_with_key(it => it.owner, owner_id).keys().filter(id => not is_done(db, id))
+}
+
 pub fn has_a_taken_job(db: State, terms: Terms) -> Bool {
   claim result == not promises.has_only_free_jobs(db.trades, terms)
 

@@ -162,6 +162,10 @@ pub spec fn is_held(trades: Trades, job_id: Str) -> Bool {
   any id: Text { trades.row(id) is some(trade) and holds(trade, job_id) }
 }
 
+pub spec fn is_done(trades: Trades, job_id: Str) -> Bool {
+  any id: Text { trades.row(id) is some(trade) and trade.done_ids.has(job_id) }
+}
+
 pub spec fn share_no_job(trades: Trades) -> Bool {
   every first_id: Text {
     every second_id: Text {

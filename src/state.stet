@@ -94,6 +94,19 @@ pub State is saved_state.Stored {
       tx.keeps_rule("only a member has jobs, and only they can change them", only_own_jobs)
     proved require kept_own_jobs
 
+    // Every possible partner is sent a member's jobs. Unticking one may still take them over 100.
+    had_room = jobs.all_new_values(
+      before.jobs,
+      job => job.owner_id,
+      id => {
+        added = jobs.count_by(it => it.owner, id) - before.jobs.count_by(it => it.owner, id)
+        fit.undone_job_ids(before, id).size + added <= 100
+      },
+    )
+
+    kept_room = tx.keeps_rule("nobody adds a job beyond 100 that aren't done", had_room)
+    proved require kept_room
+
     taken_jobs_stay = jobs.all_changes(
       before.jobs,
       (id, old_job, _) => old_job is none or not fit.is_taken(before, id),

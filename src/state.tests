@@ -129,6 +129,24 @@ test "only a member has jobs, and only they can change them" {
   expect not is_allowed("bo", current => current.jobs.remove("vines"))
 }
 
+test "nobody adds a job beyond 100 that aren't done" {
+  // Ann has three jobs, of which Vines is done if her trade has finished.
+  (status, most) = each<(Status, Int)>((:agreed, 100), (:finished, 101))
+  (count, added) = (each(98, 99, 100, 101, 150), each(1, 2))
+  var before = sample_state(status)
+  for i in 3..count {
+    before.jobs.insert("old {i}", Job { ..job_of("ann", 10), is_posted: false })
+  }
+
+  adding = rule_broken_in(before, "ann", current => {
+    for i in 0..added { current.jobs.insert("new {i}", job_of("ann", 10)) }
+  })
+
+  expect adding.contains("beyond 100") == (count + added > most)
+  expect rule_broken_in(before, "ann", current => current.jobs.put("old 3", job_of("ann", 20)))
+    .is_empty()
+}
+
 fn may_offer(user_id: Str, bos_job: Str, status: Status = :offered) -> Bool {
   is_allowed(user_id, current => current.trades.put("new", swap(current, bos_job, status)))
 }
