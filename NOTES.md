@@ -7,7 +7,6 @@
 - **Does it matter that someone can work out who needs step-free access?** Any member can say that their garden has steps, post a job within someone's reach, and see whether it's offered to them. A partner needn't even save that: the warning that their trade would end tells them. Here that's accepted, since hiding it would mean suggesting jobs that a person can't get to.
 - **May one partner reopen a finished trade alone?** Here they may, for a week. That shows them the other's address as it is then, until the trade is finished again or called off. The other is emailed. The alternative is to have both agree.
 - **May you untick your partner's work, or tick your own?** Here you may, and can then call the trade off, after which they can't correct it. The alternative is that only a job's owner ticks it, and that a trade which is called off can be corrected for a week.
-- **Should there be limits on what one member posts and sends?** Here there are none, and the remedy is to suspend them. Until then, a script can send someone hundreds of emails by offering and withdrawing, or post some 60,000 long jobs, which stops the first screen from opening for their possible partners. The alternative is a cap on posted jobs and on offers a day, and a way to block someone.
 
 ## Rules that must always hold
 Who may see and do what:
@@ -44,6 +43,7 @@ Trades:
 - An offer ends if one of its jobs is edited, taken down or removed, or no longer fits. Offers don't expire.
 - Either partner can tick or untick any of a trade's jobs, or call off the rest. A job can't be unticked if it no longer fits its helper.
 - The last tick finishes a trade. For a week it can be undone, which puts the trade under way again, and messages can still be sent. That week counts from when it first finished. A trade that ends any other way takes no more messages.
+- A member who has 100 or more jobs that aren't done, posted or not, can't add another or post a done one again. Nothing else is refused for that. So unticking a job can take someone over 100, and anyone who already has more keeps them.
 - A job that's done stays on its owner's list, and can be posted again as a new job.
 - Suspending someone signs them out, hides them from partners, and ends their offers and unfinished trades. Restoring them doesn't bring those back.
 - Someone whom an organizer invites doesn't wait to be admitted.

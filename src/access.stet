@@ -60,6 +60,14 @@ pub fn own_jobs(db: State, me: Member) -> List<(Text, Job)> {
   db.jobs.all_with_key(it => it.owner, me.id).to_list()
 }
 
+const max_undone_jobs = 100
+
+pub fn check_room_for_a_job(db: State, me: Member) {
+  if fit.undone_job_ids(db, me.id).size >= max_undone_jobs {
+    fail calls.invalid("You can have up to {max_undone_jobs} jobs that aren't done. Remove one first.")
+  }
+}
+
 pub fn job_to_change(db: State, me: Member, id: Str) -> Job {
   claim if succeeds { result.owner_id == me.id }
 

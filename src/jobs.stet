@@ -26,6 +26,7 @@ export query mine(user: User, db: State) -> List<OwnJob> {
   saved.map(((id, job)) => OwnJob(db, id, job)).sorted_by(job => -job.details.height)
 }
 
+// Posting a done job again adds a copy of it.
 export mutation add(
   user: User,
   edit db: State,
@@ -34,6 +35,7 @@ export mutation add(
   is_posted: Bool,
 ) -> Text {
   me = access.member(user)
+  access.check_room_for_a_job(db, me)
   id = tx.new_id()
   db.jobs.insert(id, Job { owner_id: me.id, details, is_posted })
   id

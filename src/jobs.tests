@@ -1,7 +1,8 @@
+import tasks
 import test_tabs { css }
 import server/scenarios { TestClient, kill, start, wait }
 import ./main { play }
-import ./offers { Pair, offer, pair }
+import ./offers { Pair, agreed, offer, pair }
 import ./profile { enrolled }
 import ./samples { seated, standing }
 import ./work { tick }
@@ -142,5 +143,31 @@ test "a member who has a hundred jobs that aren't done can do anything but add a
     expect not adds_a_job(bo)
     bo.send(Server.jobs.remove(Seen.of(own_job(bo, ids[1]))))
     expect adds_a_job(bo) and not adds_a_job(bo) and adds_a_job(ann)
+  })
+}
+
+test "the screen explains the limit, for a new job and for one that's posted again" with test_tabs {
+  play(() => {
+    Pair { ann, bo, pots, .. } = pair()
+    ann.send(tick(pots, agreed(ann, bo)))
+    for _ in 0..100 { expect adds_a_job(bo) }
+    tab = bo.open_tab("/jobs")
+    if each(true, false) {
+      tab.click("Post Pots again")
+    } else {
+      tab.click("Add a job")
+      tab.click("Weed a border")
+      tab.click("Add job")
+    }
+
+    expect tab.has_text(css("body"), no_room) and tab.count(css(".job")) == 100
+  })
+}
+
+test "of several jobs that are added at once, only one gets the last place" {
+  play(() => {
+    bo = enrolled("bo", standing)
+    for _ in 0..99 { expect adds_a_job(bo) }
+    expect tasks.map_index(4, _ => adds_a_job(bo)).count(is_added => is_added) == 1
   })
 }
