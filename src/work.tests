@@ -1,7 +1,7 @@
 import calls { ExportCall }
 import tasks
 import test_tabs { css }
-import server/scenarios { becomes_true, wait }
+import server/scenarios { TestClient, becomes_true, kill, start, wait }
 import ../share/reach { Reach }
 import ./account { signed_in }
 import ./gardener { Profile }
@@ -172,5 +172,38 @@ test "someone who calls a trade off is first told who has done what" with test_t
     expect tab.has_text(css("dialog"), "So far you've done 0 min, and ann has done 30 min.")
     tab.click("Call it off")
     expect tab.is_visible("You called the trade off.") and tab.is_disabled("Done: Vines")
+  })
+}
+
+// What the trade's screen says beside each job that it says anything about, after its title.
+pub fn tick_notes(member: TestClient, id: Str) -> List<Text> {
+  tab = member.open_tab("/trades/{id}")
+  (titles, notes) = (tab.texts(css(".task:has(.last-tick) strong")), tab.texts(css(".last-tick")))
+  expect tab.is_visible("All trades")
+  tab.close()
+  List.filled_by(notes.size, at => Text("{titles[at]}: {notes[at]}"))
+}
+
+test "both partners see who last ticked or unticked a job, even after the trade" with test_tabs {
+  play(() => {
+    Pair { ann, bo, vines, pots } = pair()
+    id = agreed(ann, bo)
+    ann.send(tick(pots, id))
+    wait(2h)
+    bo.send(tick(pots, id))
+    bo.send(tick(vines, id, false))
+    expect tick_notes(ann, id) == ["Pots: Ticked by you, 2 hours ago"]
+    expect tick_notes(bo, id) == ["Pots: Ticked by ann, 2 hours ago"]
+
+    bo.send(tick(pots, id, false))
+    wait(1h)
+    bo.send(Server.work.call_off(Seen.of(Tally { id, done_ids: [] })))
+    wait(2h)
+    kill()
+    start([])
+    expect tick_notes(ann, id) == ["Pots: Unticked by bo, 3 hours ago"]
+    expect tick_notes(bo, id) == ["Pots: Unticked by you, 3 hours ago"]
+    expect own_job(ann, vines).stage is :posted and own_job(bo, pots).stage is :posted
+    expect ann.send(Server.trades.totals()).minutes_given == 0
   })
 }
