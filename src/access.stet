@@ -64,7 +64,9 @@ const max_undone_jobs = 100
 
 pub fn check_room_for_a_job(db: State, me: Member) {
   if fit.undone_job_ids(db, me.id).size >= max_undone_jobs {
-    fail calls.invalid("You can have up to {max_undone_jobs} jobs that aren't done. Remove one first.")
+    fail calls.invalid(
+      "You can have up to {max_undone_jobs} jobs that aren't done. Remove one first."
+    )
   }
 }
 

@@ -11,7 +11,7 @@ import ./job { Job, JobIndexes }
 import ./notices { MailCounts }
 import ./promises
 import ./roles { Role }
-import ./trade { Message, Trade, TradeIndexes, may_move }
+import ./trade { Message, Tick, Trade, TradeIndexes, may_move }
 
 // access.stet says who may see these rows.
 pub type State {
@@ -150,6 +150,22 @@ pub State is saved_state.Stored {
 
     kept_movers = tx.keeps_rule("a trade says who gave it its status, and when", signed_by_mover)
     proved require kept_movers
+
+    signed_by_ticker = trades.all_changes(before.trades, (_, old_trade, new_trade) => {
+      now = new_trade else return true
+      was = old_trade else return now.last_ticks.is_empty()
+      now.terms.job_ids().all(job_id => {
+        if now.done_ids.has(job_id) == was.done_ids.has(job_id) {
+          return now.last_ticks.get(job_id) == was.last_ticks.get(job_id)
+        }
+
+        now.last_ticks.get(job_id) == Tick { by: tx.user_id, at: tx.now }
+      })
+    })
+
+    kept_tickers =
+      tx.keeps_rule("a trade says who last ticked or unticked each job, and when", signed_by_ticker)
+    proved require kept_tickers
 
     // Reopening a trade shows each partner the other's address again.
     within_a_week = trades.all_changes(before.trades, (_, old_trade, new_trade) => {

@@ -47,7 +47,8 @@ fn sample_state(status: Status?) -> State {
 }
 
 // Returns the name of the first rule that `user_id` would break by this edit, or "". Each trade
-// that it moves on is given their name, so that it isn't refused just for the lack of that.
+// that it moves on, and each tick, is given their name, so that it isn't refused just for the lack
+// of that.
 fn rule_broken_in(
   before: State,
   user_id: Str,
@@ -57,9 +58,16 @@ fn rule_broken_in(
   var after = copy before
   make_edit(edit after)
   for (id, now) in after.trades.all().to_list() {
-    if before.trades.get(id)?.status != now.status {
-      after.trades.put(id, Trade { ..now, changed_by: user_id })
+    var signed = now
+    was = before.trades.get(id)
+    if was?.status != now.status { signed.changed_by = user_id }
+    for job_id in now.terms.job_ids() {
+      if was is some(earlier) and earlier.done_ids.has(job_id) != now.done_ids.has(job_id) {
+        signed.last_ticks[job_id] = Tick { by: user_id, at: Moment.epoch() }
+      }
     }
+
+    after.trades.put(id, signed)
   }
 
   first_broken_rule(before, after, saved_state.fake_tx(user_id, Moment.epoch(), role.rank()))
@@ -251,6 +259,36 @@ test "a trade says who gave it its status, and when" {
   expect rule_against_saving(was, forged, 1h).contains("who gave it its status")
 }
 
+fn ticked(job_id: Str, by: Str, at: Moment) -> Map<Text, Tick> {
+  Map.of([job_id], id => (Text(id), Tick { by, at }))
+}
+
+test "a trade says who last ticked or unticked each job, and when" {
+  (start, now) = (Moment.epoch(), Moment.epoch() + 1h)
+  fresh = swap(sample_state(none), status: :agreed)
+  by_ann = Trade { ..fresh, done_ids: ["pots"], last_ticks: ticked("pots", "ann", start) }
+  by_bo = Trade { ..by_ann, last_ticks: ticked("pots", "bo", now) }
+  unticked = Trade { ..by_bo, done_ids: [] }
+  expect rule_against_saving(fresh, by_bo, 1h).is_empty()
+  expect rule_against_saving(by_ann, unticked, 1h).is_empty()
+  (was, forged) = each<(Trade, Trade)>(
+    (fresh, Trade { ..by_bo, last_ticks: Map() }),
+    (fresh, Trade { ..by_bo, last_ticks: ticked("pots", "ann", now) }),
+    (fresh, Trade { ..by_bo, last_ticks: ticked("pots", "bo", start) }),
+    (fresh, unticked),
+    (by_ann, by_bo),
+    (by_ann, fresh),
+    (by_ann, Trade { ..by_ann, done_ids: [] }),
+    (unticked, Trade { ..fresh, status: :called_off, changed_by: "bo", changed_at: now }),
+  )
+
+  expect rule_against_saving(was, forged, 1h).contains("who last ticked")
+  expect not is_allowed("ann", current => current.trades.put("new", Trade {
+    ..unticked,
+    status: :offered,
+  }))
+}
+
 test "a trade is only reopened within a week of first finishing" {
   (rule, start) = ("within a week", Moment.epoch())
   once = swap(sample_state(none), status: :finished)
@@ -259,14 +297,20 @@ test "a trade is only reopened within a week of first finishing" {
     ..finished,
     status: :agreed,
     done_ids: ["pots"],
+    last_ticks: ticked("vines", "bo", start + 168h),
     changed_by: "bo",
     changed_at: start + 168h,
     first_finished_at: start,
   }
 
   expect rule_against_saving(finished, reopened, 168h).is_empty()
-  expect rule_against_saving(finished, Trade { ..reopened, changed_at: start + 169h }, 169h)
-    .contains(rule)
+  late = Trade {
+    ..reopened,
+    changed_at: start + 169h,
+    last_ticks: ticked("vines", "bo", start + 169h),
+  }
+
+  expect rule_against_saving(finished, late, 169h).contains(rule)
   forgetful = Trade { ..reopened, first_finished_at: none }
   expect rule_against_saving(each(finished, reopened), forgetful, 168h).contains(rule)
 }

@@ -22,6 +22,9 @@ pub type Status =
   | overtaken  // One of its jobs went into another trade first.
   | lapsed(Obstacle)
 
+// Who ticked or unticked a job, and when. Which they did shows in whether the job is done.
+pub data Tick { by: Text, at: Moment }
+
 pub data Trade {
   terms: Terms,
   status: Status = :offered,
@@ -29,6 +32,9 @@ pub data Trade {
   changed_by: Text,           // who gave it its status
   changed_at: Moment,
   first_finished_at: Moment? = none,  // This is none unless it has been reopened.
+
+  // By job id. A job that was ticked before these were saved has none.
+  last_ticks: Map<Text, Tick> = Map(),
 }
 
 pub fn Status.is_open(self) -> Bool { self is :offered | :agreed }
