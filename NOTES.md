@@ -6,7 +6,6 @@
 - **May a job be traded again after its trade is called off?** Here it may if it wasn't done, since that trade no longer counts as accepted.
 - **Does it matter that someone can work out who needs step-free access?** Any member can say that their garden has steps, post a job within someone's reach, and see whether it's offered to them. A partner needn't even save that: the warning that their trade would end tells them. Here that's accepted, since hiding it would mean suggesting jobs that a person can't get to.
 - **May one partner reopen a finished trade alone?** Here they may, for a week. That shows them the other's address as it is then, until the trade is finished again or called off. The other is emailed. The alternative is to have both agree.
-- **May you untick your partner's work, or tick your own?** Here you may, and can then call the trade off, after which they can't correct it. The alternative is that only a job's owner ticks it, and that a trade which is called off can be corrected for a week.
 
 ## Rules that must always hold
 Who may see and do what:
@@ -28,6 +27,7 @@ Trades:
 - Every trade is even, and help goes both ways. It lists each job once.
 - A trade is only agreed once both people have accepted it, and its jobs never change after the first of them has.
 - Only the two people in an agreed trade can tick its jobs off. It's finished exactly when they're all ticked.
+- The person shown as having ticked or unticked a job is the one who did. Only the two partners see that.
 
 ## Other rules that a user would notice
 - A name can't be blank or over 100 characters. Two people may share one.
@@ -42,6 +42,7 @@ Trades:
 - Agreeing that a change to your profile may end a trade only covers the trades that you were warned of. If they've changed meanwhile, you're asked again.
 - An offer ends if one of its jobs is edited, taken down or removed, or no longer fits. Offers don't expire.
 - Either partner can tick or untick any of a trade's jobs, or call off the rest. A job can't be unticked if it no longer fits its helper.
+- Beside each job, the trade's screen says who last ticked or unticked it, which they did, and when, even after the trade has ended. It says nothing for a job that was never ticked, or for a tick from before these were saved. Ticking a job that's ticked, or unticking one that isn't, changes nothing.
 - The last tick finishes a trade. For a week it can be undone, which puts the trade under way again, and messages can still be sent. That week counts from when it first finished. A trade that ends any other way takes no more messages.
 - A member who has 100 or more jobs that aren't done, posted or not, can't add another or post a done one again. Nothing else is refused for that. So unticking a job can take someone over 100, and anyone who already has more keeps them.
 - A job that's done stays on its owner's list, and can be posted again as a new job.

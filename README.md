@@ -2,6 +2,8 @@
 
 A partner finder for a gardening club. Members, including wheelchair users, say which heights they can work at and whether steps are a problem, and post the jobs that they'd like help with. The app suggests even trades between people who can do each other's jobs. Both accept, arrange a visit by message, and tick the jobs off. An organizer admits members.
 
+Ticks are the partners' word, and the app doesn't settle disputes. Either partner can tick, untick or call a trade off. Both see who last ticked or unticked each job, and when, but not what came before that.
+
     ADMIN_EMAIL=you@example.com ADMIN_PASSWORD=a-long-password stet run --watch
 
 Open http://127.0.0.1:8081 and sign in with those, as the first organizer. Anyone else creates an account, with a code that `stet run` prints in place of mailing it, and waits for you to admit them under Club. That's also where you change anyone's name, starting with your own, which is "Organizer". The server also starts with no settings, but then nobody can be admitted. `stet run --watch` and the tests need Node 22.15 or later.

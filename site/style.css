@@ -98,6 +98,7 @@ legend { font-weight: 700 }
 
 .task input { flex: none; width: 1.5rem; height: 1.5rem; margin: 0 }
 .task.done strong { color: var(--muted-foreground); text-decoration: line-through }
+.task .last-tick { color: var(--hands) }
 .verdict { display: flex; align-items: center; gap: 0.5rem; font-weight: 600 }
 .verdict svg { flex: none }
 .news small { margin-inline-start: 0.6rem }

@@ -18,6 +18,7 @@ import ./profile { enrolled }
 import ./samples { seated, standing }
 import ./work { Tally, tick }
 import ./messages
+import ./trades
 
 with scenarios
 
@@ -140,6 +141,23 @@ test "what partners write is hidden from an organizer, and from another partner"
       () => ann.post_call(Server.messages.send(id, "Ring first.")),
     )
     _ = (partner_of(cy, ann), cy.send(Server.messages.list(other_id, 50)))
+  })
+}
+
+test "who ticked a job is hidden from an organizer, and from another partner" {
+  set_time_limit(5m)
+  two_worlds.run(play, worlds => {
+    (Pair { ann, bo, pots, .. }, cy) = (pair(), enrolled("cy", standing))
+    id = agreed(ann, bo)
+    _ = (post(ann, "Baskets", 210, 20), post(cy, "Bed", 50, 20))
+    _ = offer(ann, cy)
+    _ = worlds.secretly_either(
+      owner: ann,
+      outsiders: [copy cy, signed_in("admin")],
+      () => ann.post_call(tick(pots, id)),
+      () => bo.post_call(tick(pots, id)),
+    )
+    _ = (partner_of(cy, ann), cy.post_call(Server.trades.one(id)))
   })
 }
 

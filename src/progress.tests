@@ -31,6 +31,7 @@ data ModelTrade {
   recipient: Int,
   jobs: List<Int>,
   done: List<Int> = [],
+  last_tickers: Map<Int, Int> = Map(),  // the person who last ticked or unticked each job
   status: ModelStatus = :waiting,
 }
 
@@ -229,6 +230,7 @@ fn Club.answer(edit self, anyone: Int) {
       var may = trade.done.has(job) == is_done
       if not may and trade.status is :under_way | :finished {
         if is_done { trade.done.push(job) } else { trade.done.retain(it => it != job) }
+        trade.last_tickers[job] = person
         trade.status = if trade.done.size == trade.jobs.size { :finished } else { :under_way }
         may = @model.still_fits(trade)
       }
@@ -248,6 +250,8 @@ fn Club.compare(self, person: Int) {
   expect shown.map(it => (it.id, it.phase, it.done_ids))
     == expected.map(it => (it.id, phase_for(person, it), it.done.map(job => model.jobs[job].id)))
 
+  expect shown.map(it => it.last_ticks.map(tick => (tick.job_id, tick.is_mine)))
+    == expected.map(it => it.last_tickers.map((job, by) => (model.jobs[job].id, by == person)))
   expect shown.map(it => ids_in(it.exchange.mine + it.exchange.theirs))
     == expected.map(it => ids_in(@tasks(it.jobs)))
   expect client.send(Server.jobs.mine()).map(it => (it.id, it.stage)).sorted_by(it => it.0[..])

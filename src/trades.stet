@@ -9,11 +9,15 @@ import ./trade { Trade }
 
 pub type Phase = my_turn | their_turn | under_way | finished | ended
 
+// Who last ticked or unticked a job. If it wasn't the member, it was their partner.
+pub data TickView { job_id: Text, is_mine: Bool, at: Moment }
+
 pub data TradeView {
   key id: Text,
   neighbor: Neighbor,
   exchange: Exchange,
   done_ids: List<Text>,
+  last_ticks: List<TickView>,
   phase: Phase,
   is_current: Bool,  // whether its jobs can be ticked and unticked
   takes_messages: Bool,
@@ -70,6 +74,11 @@ fn TradeView.new(db: State, me: Member, id: Str, trade: Trade, now: Moment) -> T
     id,
     exchange: Exchange { mine: my_side.tasks, theirs: their_side.tasks },
     done_ids: trade.done_ids,
+    last_ticks: trade.last_ticks.map((job_id, tick) => TickView {
+      job_id,
+      is_mine: tick.by == me.id,
+      at: tick.at,
+    }),
     phase: match trade.status {
       :offered => if trade.terms.party(me.id) is :sender { :their_turn } else { :my_turn }
       :agreed => :under_way

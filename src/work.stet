@@ -5,7 +5,7 @@ import ./access
 import ./fit
 import ./progress
 import ./state { State }
-import ./trade { Trade }
+import ./trade { Tick, Trade }
 
 export mutation set_done(
   user: User,
@@ -26,6 +26,7 @@ export mutation set_done(
     trade.done_ids.retain(other => other != job_id)
   }
 
+  trade.last_ticks[job_id] = Tick { by: tx.user_id, at: tx.now }
   if fit.trade_obstacle(db, trade) is not none {
     fail calls.invalid(
       "That job has to stay ticked, since its helper could no longer be offered it."

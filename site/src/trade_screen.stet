@@ -99,9 +99,20 @@ view TaskRow(trade: TradeView, task: Task, hands: Hands, number: Int) {
         on.change={Server.work.set_done(task.job_id, trade.id, checked)}
       />
     }
-    <JobText details={task.details}/>
+    <JobText details={task.details}><LastTick trade={trade} job_id={task.job_id}/></JobText>
     <Pin number={number} hands={hands}/>
   </label>
+}
+
+// This goes by what's saved, so it doesn't follow a tick that's still on its way.
+view LastTick(trade: TradeView, job_id: Str) {
+  tick = trade.last_ticks.first_where(it => it.job_id == job_id) else return
+
+  <small class="last-tick">
+    if trade.done_ids.has(job_id) { "Ticked by " } else { "Unticked by " }
+    if tick.is_mine { "you, " } else { "{trade.neighbor.name}, " }
+    <RelativeTime at={tick.at} is_past={true}/>
+  </small>
 }
 
 view Answers(trade: TradeView) {
