@@ -1,9 +1,18 @@
 // Scenes run the real main on a simulated network, disk and clock.
-import server/scenarios
-import ./account { joined }  // so that stet eval has it
+import gzip
+import test_tabs
+import server/scenarios { TestClient, anonymous, checkpoint, wait }
+import ./account { joined, mailed_code, signed_in }  // `joined` is for stet eval.
+import ./jobs { adds_a_job, post }
+import ./offers { agreed, phase }
+import ./work { tick, tick_notes }
+import ./reset
+import ./trades
 
 // Starts the server and runs a scene. Put any settings that the server needs here, as in "LIMIT=5".
-pub fn play(scene: fn()) {
+pub fn play(scene: fn()) { play_on([], scene) }
+
+fn play_on(files: [(Str, [u8])], scene: fn()) {
   settings: [Str] = [
     "ADMIN_EMAIL=admin@example.com",
     "ADMIN_PASSWORD=a-password",
@@ -12,5 +21,37 @@ pub fn play(scene: fn()) {
     "SITE_URL=https://app.example",
   ]
 
-  scenarios.run(main, settings: settings, scene)
+  scenarios.run(main, settings: settings, files: files, scene)
+}
+
+// The journal of a real server, built before ticks had names or jobs a limit. Ann and Bo have
+// agreed to trade Vines for Pots, and she has ticked Pots. He has 149 more jobs, each at 50 cm for
+// an hour.
+const earlier_store: [u8] = embed "earlier_store.gz"
+
+// Tests hash passwords in their own way, so a real server's don't work.
+fn after_a_reset(name: Str) -> TestClient {
+  since = checkpoint()
+  anonymous().send(Server.reset.send_link("{name}@example.com"))
+  anonymous().send(Server.reset.set_password(mailed_code(name, since), "a-password"))
+  signed_in(name)
+}
+
+test "an earlier release's store opens, with its nameless tick and its 150 jobs"
+    with scenarios, test_tabs {
+  journal = gzip.decompress(earlier_store, max_output: 1_000_000)
+  play_on([("data/state.1", journal[..])], () => {
+    (ann, bo) = (after_a_reset("ann"), after_a_reset("bo"))
+    trade = copy ann.send(Server.trades.open())[0]
+    pots = trade.exchange.mine[0].job_id
+    bo.send(tick(pots, trade.id))
+    expect trade.done_ids == [pots] and tick_notes(ann, trade.id).is_empty()
+    bo.send(tick(pots, trade.id, false))
+    wait(2h)
+    expect tick_notes(ann, trade.id) == ["Pots: Unticked by bo, 2 hours ago"]
+
+    expect not adds_a_job(bo) and bo.send(Server.jobs.mine()).size == 150
+    _ = post(ann, "Baskets", 210, 60)
+    expect phase(ann, agreed(bo, ann)) is :under_way
+  })
 }
