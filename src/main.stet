@@ -14,6 +14,7 @@ import server/members
 import server/private_rows
 import server/saved_state
 import ./access
+import ./notices
 import ./people
 import ./privacy
 import ./routes
@@ -32,6 +33,10 @@ claim never uses private_rows.read_as except [
 claim never uses members.as_staff except [access.as_organizer]
 claim never uses members.as_self
 claim never uses members.allowed_by_app
+
+// Every notice but a welcome is counted towards its day's twenty.
+claim never uses notices.queue except [notices.tell, notices.welcome]
+claim never uses notices.welcome except [people.admit]
 
 fn main() {
   system.private_file_modes()  // so that this machine's other users can't read what it saves

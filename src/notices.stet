@@ -46,6 +46,12 @@ pub fn tell(
   text: Str,
   screen: Screen,
 ) {
+  spec so_far = count_today(old counts, old tx, member_id)
+  claim queue.calls.size == if member_id != tx.user_id and so_far < 20 { 1 } else { 0 }
+  claim count_today(counts, tx, member_id) == so_far + queue.calls.size
+  claim before queue(_, notice) { notice.member_id == member_id }
+  claim only_counts_up(old counts, counts, tx)
+
   if member_id == tx.user_id { return }
   key = (Text(tx.user_id), Text(member_id))
   day = time.date(tx.now)
@@ -53,6 +59,22 @@ pub fn tell(
   if count >= max_mails_a_day { return }
   counts.put(key, MailCount { day, count: count + 1 })
   queue(edit tx, Notice { member_id, subject, text, screen })
+}
+
+spec fn count_today(counts: MailCounts, tx: Tx, member_id: Str) -> Int {
+  last = counts.row((tx.user_id, member_id)) else return 0
+  if last.day == time.date(tx.now) { last.count } else { 0 }
+}
+
+// Only the caller's counts have changed, and each has gone up or begun a new day.
+pub spec fn only_counts_up(earlier: MailCounts, later: MailCounts, tx: Tx) -> Bool {
+  every key: (Text, Text) {
+    later.row(key) == earlier.row(key)
+      or (key.0 == tx.user_id
+        and later.row(key) is some(now)
+        and now.day == time.date(tx.now)
+        and (if earlier.row(key) is some(was) and was.day == now.day { was.count < now.count }))
+  }
 }
 
 // Each person only gets one of these, so it isn't counted.

@@ -47,7 +47,7 @@ fn announce(edit db: State, edit tx: Tx, id: Str, status: Status, member_id: Str
 }
 
 pub fn agree(edit db: State, edit tx: Tx, id: Str, offer: Trade) {
-  proved require db.trades.row(id) == some(offer) and offer.status is :offered
+  proved require identical(db.trades.row(id), some(offer)) and offer.status is :offered
   claim if promises.has_only_workable_trades(old db) { promises.has_only_workable_trades(db) }
   claim if promises.are_in_order(old db.trades) { promises.are_in_order(db.trades) }
 
@@ -65,11 +65,13 @@ fn end_overtaken_offers(edit db: State, edit tx: Tx) {
   claim if promises.has_only_workable_trades(old db) { promises.has_only_workable_trades(db) }
   claim if were_sound { promises.are_in_order(db.trades) }
   claim only_overtakes_what_is_taken(old db.trades, db.trades, tx)
+  claim notices.only_counts_up(old db.mail_counts, db.mail_counts, tx)
 
   ids = fit.open_trade_ids(db)
   for done, id in ids {
     invariant if promises.has_only_workable_trades(old db) { promises.has_only_workable_trades(db) }
     invariant only_overtakes_what_is_taken(old db.trades, db.trades, tx)
+    invariant notices.only_counts_up(old db.mail_counts, db.mail_counts, tx)
     invariant if were_sound {
       promises.are_each_sound(db.trades) and promises.share_no_job(db.trades)
     }
@@ -91,6 +93,7 @@ fn end_overtaken_offers(edit db: State, edit tx: Tx) {
 spec fn is_only_moved(was: Trade, now: Trade, tx: Tx) -> Bool {
   now.terms == was.terms
     and now.done_ids == was.done_ids
+    and identical(now.last_ticks, was.last_ticks)
     and now.first_finished_at == was.first_finished_at
     and now.changed_by == tx.user_id
     and now.changed_at == tx.now
@@ -98,7 +101,7 @@ spec fn is_only_moved(was: Trade, now: Trade, tx: Tx) -> Bool {
 
 spec fn only_overtakes_what_is_taken(earlier: Trades, later: Trades, tx: Tx) -> Bool {
   every id: Text {
-    later.row(id) == earlier.row(id)
+    identical(later.row(id), earlier.row(id))
       or (earlier.row(id) is some(was)
         and later.row(id) is some(now)
         and was.status is :offered
@@ -133,11 +136,13 @@ pub fn save_ticks(edit db: State, edit tx: Tx, id: Str, trade: Trade) {
 pub fn end_trades_that_no_longer_fit(edit db: State, edit tx: Tx) {
   claim promises.has_only_workable_trades(db)
   claim only_lapses_what_doesnt_fit(old db.trades, db, tx)
+  claim notices.only_counts_up(old db.mail_counts, db.mail_counts, tx)
   claim if promises.are_in_order(old db.trades) { promises.are_in_order(db.trades) }
 
   ids = fit.open_trade_ids(db)
   for done, id in ids {
     invariant only_lapses_what_doesnt_fit(old db.trades, db, tx)
+    invariant notices.only_counts_up(old db.mail_counts, db.mail_counts, tx)
     invariant if promises.are_in_order(old db.trades) { promises.are_in_order(db.trades) }
     invariant every other_id: Text {
       if db.trades.row(other_id) is some(other) and other.status.is_open() {
@@ -154,7 +159,7 @@ pub fn end_trades_that_no_longer_fit(edit db: State, edit tx: Tx) {
 
 spec fn only_lapses_what_doesnt_fit(earlier: Trades, db: State, tx: Tx) -> Bool {
   every id: Text {
-    db.trades.row(id) == earlier.row(id)
+    identical(db.trades.row(id), earlier.row(id))
       or (earlier.row(id) is some(was)
         and db.trades.row(id) is some(now)
         and was.status.is_open()

@@ -68,6 +68,13 @@ export query one(user: User, db: State, now: Now, id: Text) -> TradeView {
 }
 
 fn TradeView.new(db: State, me: Member, id: Str, trade: Trade, now: Moment) -> TradeView {
+  claim result.done_ids == trade.done_ids
+  claim every shown in result.last_ticks {
+    trade.last_ticks.get(shown.job_id) is some(saved)
+      and shown.is_mine == (saved.by == me.id)
+      and shown.at == saved.at
+  }
+
   (my_side, their_side) = trade.terms.sides_for(me.id)
   neighbor = Neighbor(db, their_side.helper_id, access.partners_profile(db, me, trade))
   TradeView {
