@@ -1,12 +1,5 @@
 # Notes
 
-## Open questions
-- **How even is "even"?** The brief doesn't say. Here the two sides are within 10 minutes of each other, and within a quarter of the longer side. Demanding equal minutes would leave most pairs with no trade.
-- **What happens to an agreed trade when someone's reach or garden changes?** Here it ends if an unfinished job no longer fits, and they're asked first. Refusing the change would make people keep an untrue profile.
-- **May a job be traded again after its trade is called off?** Here it may if it wasn't done, since that trade no longer counts as accepted.
-- **Does it matter that someone can work out who needs step-free access?** Any member can say that their garden has steps, post a job within someone's reach, and see whether it's offered to them. A partner needn't even save that: the warning that their trade would end tells them. Here that's accepted, since hiding it would mean suggesting jobs that a person can't get to.
-- **May one partner reopen a finished trade alone?** Here they may, for a week. That shows them the other's address as it is then, until the trade is finished again or called off. The other is emailed. The alternative is to have both agree.
-
 ## Rules that must always hold
 Who may see and do what:
 - A visitor can only join or sign in. Someone who has joined sees nothing of the club until an organizer admits them.
@@ -33,17 +26,19 @@ Trades:
 - A name can't be blank or over 100 characters. Two people may share one.
 - Heights are whole centimeters from 0 to 300, and a reach includes both of its ends.
 - A job takes from 5 to 240 minutes, and neither side of a trade is over four hours.
+- A trade is even if its two sides are within 10 minutes of each other, and within a quarter of the longer side.
 - The suggested trade is the even one with the most work that its owners can't reach, then the closest to equal, and then the longest. A member can pick other jobs that fit, if the trade stays even.
 - Partners are listed by how much they'd do that you can't reach, ten at a time.
 - Earlier trades are listed twenty at a time, and messages fifty at a time. A suggestion says what became of it last time if it's one of your last twenty.
-- Whether you need step-free access isn't shown to anyone, though someone whose garden has steps could work it out.
+- Whether you need step-free access isn't shown to anyone, but a member who says that their garden has steps can work it out. They can post a job within your reach and see whether it's offered to you, or, as your partner, read the warning that your trade would end.
 - Two people have at most one offer waiting between them. If each accepts the same suggestion, it's agreed.
 - A job can be in several offers. The first to be accepted gets it, and the others end.
-- Agreeing that a change to your profile may end a trade only covers the trades that you were warned of. If they've changed meanwhile, you're asked again.
+- A change to your reach or garden ends an agreed trade if an unfinished job no longer fits, and you're asked first. Your yes only covers the trades that you were warned of. If they've changed meanwhile, you're asked again.
 - An offer ends if one of its jobs is edited, taken down or removed, or no longer fits. Offers don't expire.
 - Either partner can tick or untick any of a trade's jobs, or call off the rest. A job can't be unticked if it no longer fits its helper.
 - Beside each job, the trade's screen says who last ticked or unticked it, which they did, and when, even after the trade has ended. It says nothing for a job that was never ticked, or for a tick from before these were saved. Ticking a job that's ticked, or unticking one that isn't, changes nothing.
-- The last tick finishes a trade. For a week it can be undone, which puts the trade under way again, and messages can still be sent. That week counts from when it first finished. A trade that ends any other way takes no more messages.
+- When a trade is called off, its jobs that weren't done can be traded again.
+- The last tick finishes a trade. For a week messages can still be sent, and either partner alone can undo a tick. That puts the trade under way again, so each sees the other's address as it is then, until it's finished again or called off. The week counts from when it first finished. A trade that ends any other way takes no more messages.
 - A member who has 100 or more jobs that aren't done, posted or not, can't add another or post a done one again. Nothing else is refused for that. So unticking a job can take someone over 100, and anyone who already has more keeps them.
 - A job that's done stays on its owner's list, and can be posted again as a new job.
 - Suspending someone signs them out, hides them from partners, and ends their offers and unfinished trades. Restoring them doesn't bring those back.
