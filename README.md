@@ -16,6 +16,9 @@ Open http://127.0.0.1:8081 and sign in with those, as the first organizer. Anyon
 - Only the person who was offered a trade can make it agreed. Only its two partners can tick its jobs or call it off. Unless one of them ends it, it only ends if a job has changed, no longer fits or has gone into another trade, or if one of them is suspended.
 - Only a trade's own jobs are ticked, and it's finished exactly when they all are.
 - A trade is saved with who really gave it its status, and when. It's never reopened more than a week after it first finished.
+- Whenever a job is ticked or unticked, the trade is saved with who really did it, and when. Nothing else changes that record.
+- Adding jobs never takes anyone over 100 that aren't done.
+- The saved count of the mail that one person has caused another in a day is never lowered or removed.
 - Only a trade's partners can add messages. Each is saved with who really sent it and when, and is never changed.
 - Only a member can have a profile or jobs, and only they can change those or their contact details.
 - Once a name is saved, only an organizer can change or remove it. That each account is saved with one is only tested.
@@ -25,6 +28,8 @@ These are proved of today's queries and mutations, or of the functions that deci
 - Suspending or restoring someone updates the record that the rules about trades go by. That it also stops or lets them sign in is only tested.
 - For each possible partner, a member is shown exactly the jobs that fit and that no trade holds. The suggestion is the best even trade among those, and there's one whenever any choice is even.
 - Accepting a suggestion saves just the jobs that the member saw, even if their partner's offer was already waiting.
+- The function that tells a member of someone's doings queues one email exactly when its count for those two is under 20 for the UTC day, and adds 1 to that count. That all mail about trades and messages goes through it, with the saved counts, is only tested.
+- Each tick that the server shows a partner is the saved one: whether it was theirs, and when. That none is left out, and the words on the screen, are only tested.
 - Whether someone needs step-free access makes no difference to any reply or refusal that another member gets from a query. The exception is a member whose garden has steps, and who has posted a job within that person's reach that no trade holds. This covers the queries that src/privacy.stet lists, which is all but the organizers' list of people. It doesn't cover mutations, emails or timing.
 - Saved contact details are only opened for their owner, or for a partner whose trade is under way. Saved messages are only opened for that trade's partners, and by the rule that checks who wrote them.
 - The functions that fetch a member's trades and jobs give only their own. That every query uses them is only tested.
@@ -42,9 +47,10 @@ The proofs take Stet's store and accounts on trust. They say nothing about a cal
 - That no mutation's reply gives away who needs step-free access, unless the caller says that their own garden has steps. NOTES.md has what they can then learn.
 - That a change to a profile only ends the agreed trades that its warning named.
 - That no screen keeps growing with the offers and messages that someone sends you.
+- That an organizer can rename anyone, that someone with fewer than 100 jobs can add one, and that a store from before the limits still opens.
 - Every screen and email, and what happens in races, after lost replies and across crashes.
 
-Run `stet prove --thorough` and `stet test --thorough --scripts` for all of it.
+Run `stet prove --thorough` and `stet test --thorough --scripts` for all of it. Only a release insists that the access test reaches every route, so also run slow/release.sh, which makes one from a clean checkout.
 
 ## Finding your way
 NOTES.md has the rules in words. Start reading at src/state.stet, which has the data and the rules, and src/promises.stet, which defines what's proved of jobs and trades. Then read src/fit.stet (who can do a job), src/trade.stet (how a trade moves on), src/matching.stet (the suggestion) and src/access.stet (who may see what). The screens are in site/src/, and share/ has what both sides use. After changing a saved type, run `stet accept`.

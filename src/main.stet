@@ -34,7 +34,7 @@ claim never uses members.as_staff except [access.as_organizer]
 claim never uses members.as_self
 claim never uses members.allowed_by_app
 
-// Every notice but a welcome is counted towards its day's twenty.
+// `tell` keeps to the day's limit on mail, and only a welcome may go round it.
 claim never uses notices.queue except [notices.tell, notices.welcome]
 claim never uses notices.welcome except [people.admit]
 
