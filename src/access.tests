@@ -204,6 +204,7 @@ const only_for_members = """
 // prints a line to add here.
 fn set_up_partners(name: Str) -> Customer {
   (ann, bo) = (enrolled("ann-{name}", seated), enrolled("bo-{name}", standing))
+  cy = with_new_password(admitted("cy-{name}"))
   (newcomer, organizer) = (joined("new-{name}"), signed_in("admin"))
   (signed_out, leaver) = (joined("old-{name}"), admitted("left-{name}"))
   expect signed_out.post("/_calls/sign_out", "").status() == 204
@@ -217,7 +218,7 @@ fn set_up_partners(name: Str) -> Customer {
   withdraw_an_invitation(organizer, "guest-{name}")
   suspension = organizer.new_call(Server.people.suspend(id_of(leaver)))
   Customer {
-    people: [ann, bo, with_new_password(admitted("cy-{name}"))],
+    people: [ann, bo, cy],
     staff: [organizer],
     staff_only: ["/_calls/people/*"],
     refused: [(signed_out, "/_calls/account/me"), (newcomer, only_for_members)],
