@@ -5,16 +5,19 @@ Who may see and do what:
 - A visitor can only join or sign in. Someone who has joined sees nothing of the club until an organizer admits them.
 - Only an organizer admits, invites or suspends people, and sees their email addresses. Nobody changes their own role.
 - A name is given on joining or being invited. From then on only an organizer can change it, for anyone: themselves too, and someone who is still waiting.
-- A member sees other gardeners' names, neighborhoods, introductions and reach, whether their gardens have steps, and those of their posted jobs that the member could do.
+- A member sees other gardeners' names, neighborhoods, introductions, reach and benches, whether their gardens have steps, and those of their posted jobs that the member could do.
 - Only you can change your profile and your jobs. Nobody else sees a job that you haven't posted.
 - Only the two people in a trade see it and its messages. An organizer doesn't.
 - A message is shown as written by the person who sent it, and never changes.
-- Your address and phone number are shown only to someone with whom you have a trade under way.
+- Your phone number is shown only to someone with whom you have a trade under way. They get your address and directions only if one of its jobs, done or not, takes place in your garden or at your bench.
+- A member whose garden is step-free can't work out who needs step-free access.
 - What one member does brings any one other member at most 20 emails in a UTC day, whatever their kind, and across restarts.
 
 Trades:
-- Nobody is offered a job outside their stated reach.
+- Every job is offered at a height within its helper's stated reach, wherever it's done. A brought job is worked at the bench's height.
 - Nobody who needs step-free access is offered a job in a garden that lacks it.
+- Nobody is asked to bring a job to a garden that they can't enter, or to someone without a bench.
+- A job's place never changes once its trade has been offered.
 - Only jobs that their owner has posted for help can be traded.
 - Each job belongs to at most one accepted trade. One that's in such a trade, or was done in one, isn't in any suggestion or waiting offer.
 - Every trade is even, and help goes both ways. It lists each job once.
@@ -25,22 +28,31 @@ Trades:
 ## Other rules that a user would notice
 - A name can't be blank or over 100 characters. Two people may share one.
 - Heights are whole centimeters from 0 to 300, and a reach includes both of its ends.
+- A profile may have one bench, whose height has to be within that profile's reach. Partners invites a member who has none to add one.
+- A job's owner can mark that they could bring it to a helper and take it home again. Changing the mark is an edit like any other.
+- A job that fits in its owner's garden is offered there. Otherwise it's offered at the helper's bench, if it's marked, the helper has a bench, and its owner can enter the helper's garden. A side may mix both kinds.
+- Evenness, the best suggestion and the order of partners go by each job's own minutes and height, even if it's brought. Carrying counts as no minutes.
+- Suggestions, offers and trades say of each brought job whose bench it goes to and who brings it. The height chart draws it at that bench's present height, or leaves it out if there's no bench.
+- For a member who needs step-free access, "Nearly a match" says when the other's garden has steps.
 - A job takes from 5 to 240 minutes, and neither side of a trade is over four hours.
 - A trade is even if its two sides are within 10 minutes of each other, and within a quarter of the longer side.
 - The suggested trade is the even one with the most work that its owners can't reach, then the closest to equal, and then the longest. A member can pick other jobs that fit, if the trade stays even.
 - Partners are listed by how much they'd do that you can't reach, ten at a time.
 - Earlier trades are listed twenty at a time, and messages fifty at a time. A suggestion says what became of it last time if it's one of your last twenty.
-- Whether you need step-free access isn't shown to anyone, but a member who says that their garden has steps can work it out. They can post a job within your reach and see whether it's offered to you, or, as your partner, read the warning that your trade would end.
-- Two people have at most one offer waiting between them. If each accepts the same suggestion, it's agreed.
+- Whether you need step-free access isn't shown to anyone, but a member who says that their garden has steps can work it out. They can post a job within your reach and see whether and where it's offered to you, or add a bench and see whether your marked jobs are offered at it, or, as your partner, read the warning that your trade would end.
+- Two people have at most one offer waiting between them. If each accepts the same suggestion, with its jobs in the same places, it's agreed.
+- Accepting a suggestion is refused if one of its jobs, or a job's place, has changed since it was shown. A bench's new height isn't a new place.
 - A job can be in several offers. The first to be accepted gets it, and the others end.
-- A change to your reach or garden ends an agreed trade if an unfinished job no longer fits, and you're asked first. Your yes only covers the trades that you were warned of. If they've changed meanwhile, you're asked again.
+- A brought job stops fitting if the bench is removed, or its owner can no longer enter that garden. It still fits if the bench's height changes, or if it could now be done in its owner's garden. A job that stops fitting in its place is never moved to the other.
+- A change to your profile ends an agreed trade if an unfinished job no longer fits, and you're asked first. Your yes only covers the trades that you were warned of. If they've changed meanwhile, you're asked again.
 - An offer ends if one of its jobs is edited, taken down or removed, or no longer fits. Offers don't expire.
-- Either partner can tick or untick any of a trade's jobs, or call off the rest. A job can't be unticked if it no longer fits its helper.
+- Either partner can tick or untick any of a trade's jobs, or call off the rest. A job can't be unticked if it no longer fits its helper in its place.
 - Beside each job, the trade's screen says who last ticked or unticked it, which they did, and when, even after the trade has ended. It says nothing for a job that was never ticked, or for a tick from before these were saved. Ticking a job that's ticked, or unticking one that isn't, changes nothing.
 - When a trade is called off, its jobs that weren't done can be traded again.
-- The last tick finishes a trade. For a week messages can still be sent, and either partner alone can undo a tick. That puts the trade under way again, so each sees the other's address as it is then, until it's finished again or called off. The week counts from when it first finished. A trade that ends any other way takes no more messages.
+- The last tick finishes a trade. For a week messages can still be sent, and either partner alone can undo a tick. That puts the trade under way again, so each sees the other's address as it is then, until it's finished again or called off. The week counts from when it first finished.
+- An agreed trade with a brought job, done or not, takes messages for a week after it ends early, unless a suspension ended it. That week shows no contact details, allows no ticks, and doesn't delay trading its jobs again. An offer or a trade that ends any other way takes no more messages.
 - A member who has 100 or more jobs that aren't done, posted or not, can't add another or post a done one again. Nothing else is refused for that. So unticking a job can take someone over 100, and anyone who already has more keeps them.
-- A job that's done stays on its owner's list, and can be posted again as a new job.
+- A job that's done stays on its owner's list, and can be posted again as a new job, which keeps its mark.
 - Suspending someone signs them out, hides them from partners, and ends their offers and unfinished trades. Restoring them doesn't bring those back.
 - Someone whom an organizer invites doesn't wait to be admitted.
 - People are emailed when they're admitted, offered a trade or sent a message, and when someone else changes a trade's status. A message within an hour of the same person's last one, with no reply between, brings no email. Organizers are emailed when someone joins, without the name that was typed.
