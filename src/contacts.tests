@@ -12,6 +12,15 @@ pub fn set_address(member: TestClient, address: Str) {
   })))
 }
 
+// What the trade's screen shows of the partner's contact details.
+pub fn contact_lines(member: TestClient, id: Str) -> List<Text> {
+  tab = member.open_tab("/trades/{id}")
+  lines = tab.texts(css(".contact dd"))
+  expect tab.is_visible("All trades")
+  tab.close()
+  lines
+}
+
 test "a partner sees an address only while the trade is under way" {
   play(() => {
     Pair { ann, bo, vines, pots } = pair()

@@ -1,13 +1,15 @@
 // Scenes run the real main on a simulated network, disk and clock.
 import gzip
-import test_tabs
+import test_tabs { css }
 import server/scenarios { TestClient, anonymous, checkpoint, wait }
 import ./account { joined, mailed_code, signed_in }  // `joined` is for stet eval.
+import ./contacts { contact_lines }
 import ./jobs { adds_a_job, post }
-import ./offers { agreed, phase }
+import ./offers { agreed, all_trades, phase }
+import ./partners { titles }
 import ./work { tick, tick_notes }
 import ./reset
-import ./trades
+import ./trades { Phase }
 
 // Starts the server and runs a scene. Put any settings that the server needs here, as in "LIMIT=5".
 pub fn play(scene: fn()) { play_on([], scene) }
@@ -53,5 +55,35 @@ test "an earlier release's store opens, with its nameless tick and its 150 jobs"
     expect not adds_a_job(bo) and bo.send(Server.jobs.mine()).size == 150
     _ = post(ann, "Baskets", 210, 60)
     expect phase(ann, agreed(bo, ann)) is :under_way
+  })
+}
+
+// The journal of a real server, built before jobs could be brought. Ann and Bo have finished one
+// trade and have another under way, and Cy, whose garden has steps, has sent Bo an offer.
+const store_before_benches: [u8] = embed "store_before_benches.gz"
+
+test "a store from before benches shows what it did, and its offer can be accepted"
+    with scenarios, test_tabs {
+  journal = gzip.decompress(store_before_benches, max_output: 1_000_000)
+  play_on([("data/state.1", journal[..])], () => {
+    (ann, bo) = (after_a_reset("ann"), after_a_reset("bo"))
+    tab = ann.open_tab("/")
+    expect tab.texts(css(".suggestions .task-lines li > *"))
+      == ["Bed", "50 cm · 1 h", "Baskets", "210 cm · 1 h"]
+    expect tab.texts(css(".near-misses strong")) == ["cy"]
+
+    all = all_trades(bo)
+    expect all.map(it => (it.phase, titles(it.exchange.mine + it.exchange.theirs).join(" for ")))
+      == [
+        (Phase.my_turn, Text("Arch for Hedge")),
+        (Phase.under_way, Text("Vines for Pots")),
+        (Phase.finished, Text("Gutter for Bulbs")),
+      ]
+    expect contact_lines(ann, all[1].id) == ["bo's address", "bo's phone", "bo's gate"]
+    expect contact_lines(bo, all[1].id) == ["ann's address", "ann's phone", "ann's gate"]
+    expect contact_lines(bo, all[0].id).is_empty() and contact_lines(bo, all[2].id).is_empty()
+
+    bo.send(Server.offers.accept(all[0].id))
+    expect contact_lines(bo, all[0].id) == ["cy's address", "cy's phone", "cy's gate"]
   })
 }

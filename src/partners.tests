@@ -10,7 +10,7 @@ import ./samples { seated, standing }
 
 with scenarios
 
-fn titles(tasks: [Task]) -> List<Text> { tasks.map(task => task.details.title) }
+pub fn titles(tasks: [Task]) -> List<Text> { tasks.map(task => task.details.title) }
 
 pub fn partner_of(member: TestClient, other: TestClient) -> Partner {
   member.send(Server.partners.one(id_of(other)))
