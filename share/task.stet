@@ -8,7 +8,13 @@ pub type Title = Text
 pub type Notes = Text where it.char_count() <= 500, "Keep the notes to 500 characters."
 
 // What a helper goes by when they agree to a job.
-pub data Details { title: Title, height: Height, minutes: Minutes, notes: Notes = "" }
+pub data Details {
+  title: Title,
+  height: Height,
+  minutes: Minutes,
+  notes: Notes = "",
+  can_be_brought: Bool = false,  // Its owner could bring it to a helper, and take it home again.
+}
 
 // A job as it was described when it was offered.
 pub data Task { key job_id: Text, details: Details }

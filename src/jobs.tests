@@ -14,6 +14,11 @@ pub fn post(owner: TestClient, title: Str, height: Int, minutes: Int) -> Text {
   owner.send(Server.jobs.add(Details { title, height, minutes }, true))
 }
 
+// Posts a job that its owner could bring to a helper.
+pub fn post_marked(owner: TestClient, title: Str, height: Int, minutes: Int) -> Text {
+  owner.send(Server.jobs.add(Details { title, height, minutes, can_be_brought: true }, true))
+}
+
 pub fn own_job(owner: TestClient, id: Str) -> OwnJob {
   owner.send(Server.jobs.mine()).first_where(job => job.id == id) else panic("it isn't listed")
 }
@@ -103,6 +108,44 @@ test "jobs are listed and drawn from the highest down, against their owner's rea
       and tab.attribute(css(".band"), "height") == "90"
     expect tab.attribute(css(".flower.mine .heart"), "cy") == "190"
     expect tab.texts(css(".flower.theirs text")) == ["1", "3"]
+  })
+}
+
+// ## The mark
+
+const mark = "I could bring it to a helper and take it home again"
+
+test "a job is marked as it's added or edited, and the list shows that" with test_tabs {
+  play(() => {
+    tab = enrolled("ann", seated).open_tab("/jobs")
+    for idea in ["Tie up vines", "Pot up seedlings"] {
+      tab.click("Add a job")
+      tab.click(idea)
+      if idea == "Pot up seedlings" { tab.click(mark) }
+      tab.click("Add job")
+    }
+
+    expect tab.texts(css(".job:has(.mark) small"))
+      == ["80 cm high · 30 min", "Can be brought to a helper"]
+    for title in ["Tie up vines", "Pot up seedlings"] {
+      tab.click("Change {title}")
+      tab.click("Edit…")
+      tab.click(mark)
+      tab.click("Save job")
+    }
+
+    expect tab.texts(css(".job:has(.mark) strong")) == ["Tie up vines"]
+  })
+}
+
+test "a done job keeps its mark when it's posted again" with test_tabs {
+  play(() => {
+    (ann, bo) = (enrolled("ann", seated), enrolled("bo", standing))
+    (_, pots) = (post(ann, "Vines", 190, 30), post_marked(bo, "Pots", 80, 30))
+    ann.send(tick(pots, agreed(ann, bo)))
+    tab = bo.open_tab("/jobs")
+    tab.click("Post Pots again")
+    expect tab.count(css(".done-jobs .mark")) == 1 and tab.count(css(".job .mark")) == 1
   })
 }
 

@@ -91,6 +91,10 @@ view JobFields(edit details: Draft<Details>) {
   </div>
   <small class="muted">"Give the height of the helper's hands above the ground."</small>
   <label>
+    <input type="checkbox" checked={edit @details.can_be_brought}/>
+    "I could bring it to a helper and take it home again"
+  </label>
+  <label>
     "Notes for the helper"
     <textarea placeholder="Tools, gloves, anything fiddly" value={edit @details.notes}></textarea>
   </label>

@@ -71,6 +71,7 @@ view JobRow(job: OwnJob, flower: Flower) {
     <Pin number={flower.number} hands={flower.hands}/>
     <JobText details={job.details}>
       if flower.hands is :theirs { <small class="beyond theirs">"Outside your reach"</small> }
+      <Mark job={job}/>
     </JobText>
     if job.trade_id is some(trade_id) {
       <a class="button small" href="/trades/{trade_id}">
@@ -80,6 +81,10 @@ view JobRow(job: OwnJob, flower: Flower) {
       <JobControls job={job}/>
     }
   </li>
+}
+
+view Mark(job: OwnJob) {
+  if job.details.can_be_brought { <small class="mark">"Can be brought to a helper"</small> }
 }
 
 view JobControls(job: OwnJob) {
@@ -127,7 +132,7 @@ view DoneJobs(done_jobs: List<OwnJob>) {
     <ul class="list done-jobs">
       for job in done_jobs {
         <li>
-          <JobText details={job.details}/>
+          <JobText details={job.details}><Mark job={job}/></JobText>
           <button
             class="small"
             aria-label="Post {job.details.title} again"
