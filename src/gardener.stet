@@ -1,5 +1,5 @@
 // What's saved about a person. A form shows the message that follows each `where`.
-import ../share/reach { Entrance, Mobility, Reach }
+import ../share/reach { Entrance, Height, Mobility, Reach }
 
 pub type UserName = Text
   where not it.is_blank() and it.char_count() <= 100, "Enter a name of up to 100 characters."
@@ -13,7 +13,10 @@ pub data Profile {
   entrance: Entrance,
   neighborhood: Neighborhood = "",
   introduction: Introduction = "",
+  bench: Height? = none,  // the height of a bench in their garden, to which jobs may be brought
 }
+  where (if bench is some(height) { reach.covers(height) } else { true }),
+    "Your bench has to be at a height that you can work at."
 
 // A row wraps what its form sends, so that a field which is added to the row stays on the server.
 pub data Gardener { profile: Profile }

@@ -72,6 +72,7 @@ test "a store from before benches shows what it did, and its offer can be accept
       == ["Bed", "50 cm · 1 h", "Baskets", "210 cm · 1 h"]
     expect tab.texts(css(".near-misses strong")) == ["cy"]
     expect not bo.send(Server.jobs.mine()).any(job => job.details.can_be_brought)
+    expect tab.is_visible("Add a bench")
 
     all = all_trades(bo)
     expect all.map(it => (it.phase, titles(it.exchange.mine + it.exchange.theirs).join(" for ")))

@@ -1,7 +1,7 @@
 // Finds the people whom a member could trade with, and suggests a trade with each.
 import calls
 import server/backend { User }
-import ../share/reach { Entrance, Reach }
+import ../share/reach { Entrance, Height, Reach }
 import ../share/task { Task, total_minutes }
 import ./access
 import ./access { Member }
@@ -20,6 +20,7 @@ pub data Neighbor {
   introduction: Text,
   reach: Reach,
   entrance: Entrance,
+  bench: Height?,
 }
 
 // Some work each way: what I'd do in their garden, and what they'd do in mine.
@@ -30,8 +31,8 @@ pub data Exchange { mine: List<Task>, theirs: List<Task> }
 pub data Partner { neighbor: Neighbor, possible: Exchange, suggested: Exchange?, offer_id: Text? }
 
 pub fn Neighbor.new(db: State, id: Str, profile: Profile) -> Neighbor {
-  Profile { neighborhood, introduction, reach, entrance, .. } = profile
-  Neighbor { id, name: account.name_of(db, id), neighborhood, introduction, reach, entrance }
+  Profile { neighborhood, introduction, reach, entrance, bench, .. } = profile
+  Neighbor { id, name: account.name_of(db, id), neighborhood, introduction, reach, entrance, bench }
 }
 
 pub data Shortlist { partners: List<Partner> = [], has_more: Bool = false }

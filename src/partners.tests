@@ -129,3 +129,17 @@ test "a partner's screen says whether their garden has steps" with test_tabs {
       == ["Garden has steps"]
   })
 }
+
+test "a member who has no bench is invited to add one, which others then see" with test_tabs {
+  play(() => {
+    (ann, bo) = (enrolled("ann", seated), enrolled("bo", standing))
+    tab = ann.open_tab("/")
+    tab.click("Add a bench")
+    tab.type("Bench height", "75")
+    tab.click("Save profile")
+    tab.visit("/")
+    expect not tab.is_visible("Add a bench")
+    expect bo.open_tab("/partners/{id_of(ann)}").texts(css(".neighbor .badge"))
+      == ["Step-free garden", "Bench at 75 cm"]
+  })
+}

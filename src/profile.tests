@@ -63,6 +63,39 @@ test "a reach that's upside down or too high is explained" with test_tabs {
   })
 }
 
+const bench_is_out_of_reach = "Your bench has to be at a height that you can work at."
+
+test "a bench is only saved within its owner's reach, and can be removed" with test_tabs {
+  play(() => {
+    ann = enrolled("ann", Profile { ..seated, bench: 75 })
+    tab = ann.open_tab("/profile")
+    (label, typed, saved) = each<(Text, Text, Int?)>(
+      ("Bench height", "40", 40),
+      ("Bench height", "130", 130),
+      ("Bench height", "", none),
+      ("Bench height", "39", 75),
+      ("Bench height", "131", 75),
+      ("Lowest", "80", 75),
+    )
+
+    tab.type(label, typed)
+    tab.click("Save profile")
+    expect tab.has_text(css("main"), bench_is_out_of_reach) == (saved == 75)
+    expect ann.send(Server.profile.mine()) == Profile { ..seated, bench: saved }
+  })
+}
+
+test "a request that's made by hand can't save a bench that's out of reach" {
+  play(() => {
+    ann = enrolled("ann", seated)
+    call = Server.profile.save(none, Edit.of(some(seated), some(Profile { ..seated, bench: 75 })))
+    (height, status) = each(("40", 200), ("39", 400), ("131", 400), ("75.5", 400))
+    sender = ann.with_header("idempotency-key", "bench")
+    expect sender.post("/_calls/profile/save", call.body.replace("75", height)).status() == status
+    expect (ann.send(Server.profile.mine()) == seated) == (status == 400)
+  })
+}
+
 test "a profile isn't overwritten from a screen that's out of date, or erased" {
   play(() => {
     ann = enrolled("ann", seated)

@@ -23,6 +23,7 @@ view NeighborHeading(neighbor: Neighbor) {
         } else {
           <span class="badge">"Garden has steps"</span>
         }
+        if neighbor.bench is some(height) { <span class="badge">"Bench at {height} cm"</span> }
       </p>
     </div>
   </div>

@@ -54,6 +54,15 @@ view PartnersScreen(edit count: Size = page_size) at "/" in Shell {
   if @shortlist.has_more {
     <div class="row"><button on.click={@count += page_size}>"Show more partners"</button></div>
   }
+  if @my_profile?.bench is none { <BenchInvitation/> }
+}
+
+view BenchInvitation() {
+  <div class="card row bench-invitation">
+    <Icon name={icons.sprout}/>
+    <span>"With a bench, partners can bring you pots and trays that you couldn't get to."</span>
+    <a class="button end" href="/profile">"Add a bench"</a>
+  </div>
 }
 
 view WaitingOffer(trade: TradeView) {

@@ -27,7 +27,7 @@ view ProfileScreen() at "/profile" in Shell {
     <hgroup>
       <h1>"Your reach and your garden"</h1>
       <p>
-        "You'll only be offered jobs that fit this. Other members can see your reach, and whether your garden has steps."
+        "You'll only be offered jobs that fit this. Other members can see your reach, your bench, and whether your garden has steps."
       </p>
     </hgroup>
   </header>
@@ -71,6 +71,13 @@ view ProfileScreen() at "/profile" in Shell {
           <Choice name="entrance" value="has_steps" checked={edit @draft.entrance}>
             "There's at least one step"
           </Choice>
+        </fieldset>
+        <fieldset>
+          <legend>"A bench that jobs can be brought to"</legend>
+          <NumberField label="Bench height" unit="cm" value={edit @draft.bench}/>
+          <small class="muted">
+            "Partners can bring pots and trays to it. Any table will do. Leave this blank if you have none."
+          </small>
         </fieldset>
         <Field label="Neighborhood" placeholder="Optional" value={edit @draft.neighborhood}/>
         <label>
