@@ -16,8 +16,11 @@ pub data Details {
   can_be_brought: Bool = false,  // Its owner could bring it to a helper, and take it home again.
 }
 
-// A job as it was described when it was offered.
-pub data Task { key job_id: Text, details: Details }
+// A job is done in its owner's garden, or its owner brings it to the helper's bench.
+pub type Place = garden | bench
+
+// A job as it was described and placed when it was offered.
+pub data Task { key job_id: Text, details: Details, place: Place = :garden }
 
 pub fn total_minutes(tasks: [Task]) -> Int { tasks.sum(task => Int(task.details.minutes)) }
 

@@ -1,14 +1,14 @@
-// Whether a job may be offered to someone. Suggestions, offers and the State's rules all ask here.
+// Whether a job may be offered to someone, and where. Suggestions, offers and the State's rules all
+// ask here.
 import ../share/task { Task }
 import ./job { Jobs }
 import ./promises
 import ./state { State }
 import ./trade { Side, Terms, Trade }
 
-pub type Obstacle = suspension | not_posted | job_changed | out_of_reach | no_way_in
+pub type Obstacle = suspension | not_posted | job_changed | out_of_reach | no_way_in | no_bench
 
-// Returns what stops the helper from doing this task in the owner's garden, or none if nothing
-// does.
+// Returns what stops the helper from doing this task in its place, or none if nothing does.
 pub fn obstacle(db: State, helper_id: Str, owner_id: Str, task: Task) -> Obstacle? {
   claim (result is none) == promises.is_suitable(db, helper_id, owner_id, task)
 
@@ -18,9 +18,19 @@ pub fn obstacle(db: State, helper_id: Str, owner_id: Str, task: Task) -> Obstacl
   if job.details != task.details { return :job_changed }
 
   helper = db.gardeners.get(helper_id)?.profile else return :out_of_reach
-  if not helper.reach.covers(job.details.height) { return :out_of_reach }
-  entrance = db.gardeners.get(owner_id)?.profile.entrance else return :no_way_in
-  if helper.mobility.can_enter(entrance) { none } else { :no_way_in }
+  match task.place {
+    :garden => {
+      if not helper.reach.covers(job.details.height) { return :out_of_reach }
+      entrance = db.gardeners.get(owner_id)?.profile.entrance else return :no_way_in
+      if helper.mobility.can_enter(entrance) { none } else { :no_way_in }
+    }
+    :bench => {
+      if not job.details.can_be_brought { return :job_changed }
+      if helper.bench is none { return :no_bench }  // A Profile's bench is always within its reach.
+      mobility = db.gardeners.get(owner_id)?.profile.mobility else return :no_way_in
+      if mobility.can_enter(helper.entrance) { none } else { :no_way_in }
+    }
+  }
 }
 
 // Whether the job is in an accepted trade, or was done in one.
@@ -60,25 +70,32 @@ pub fn has_a_taken_job(db: State, terms: Terms) -> Bool {
 // The owner's jobs that the helper could be offered now, from the highest down.
 pub fn open_tasks(db: State, helper_id: Str, owner_id: Str) -> List<Task> {
   claim promises.are_open_to(db, helper_id, owner_id, result)
-  claim identical(
-    result,
-    tasks_of(db.jobs, owner_id).filter(task => promises.is_open_to(db, helper_id, owner_id, task)),
-  )
 
-  tasks_of(db.jobs, owner_id).filter(
+  var tasks = tasks_of(db.jobs, owner_id)
+  for edit task in tasks {
+    if task.details.can_be_brought and obstacle(db, helper_id, owner_id, task) is not none {
+      task.place = :bench
+    }
+  }
+
+  tasks.filter(
     task => obstacle(db, helper_id, owner_id, task) is none and not is_taken(db, task.job_id)
   )
 }
 
+// All of the owner's jobs, each placed in their garden.
 pub fn tasks_of(saved: Jobs, owner_id: Str) -> List<Task> {
   claim result.all_distinct(task => task.job_id)
   claim every task: Task {
     if saved.row(task.job_id) is some(job)
         and job.owner_id == owner_id
-        and job.details == task.details {
+        and job.details == task.details
+        and task.place is :garden {
       result.has(task)
     }
   }
+
+  claim every task in result { task.place is :garden }
 
   jobs = saved.all_with_key(it => it.owner, owner_id).to_list()
   tasks = jobs.map(((job_id, job)) => Task { job_id, details: job.details })

@@ -23,7 +23,7 @@ pub data Neighbor {
   bench: Height?,
 }
 
-// Some work each way: what I'd do in their garden, and what they'd do in mine.
+// Some work each way: what I'd do for them, and what they'd do for me.
 pub data Exchange { mine: List<Task>, theirs: List<Task> }
 
 // `possible` has every job that fits, and `suggested` is the best even trade among those.

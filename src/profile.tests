@@ -23,6 +23,16 @@ pub fn set_profile(member: TestClient, profile: Profile) {
   )
 }
 
+// Expects to be warned that a trade would end, says yes, and returns the warning.
+pub fn set_profile_despite_warning(member: TestClient, profile: Profile) -> Text {
+  change = Edit.of(member.send(Server.profile.mine()), some(profile))
+  refusal = member.post_call(Server.profile.save(none, change))
+  expect refusal.text_at("code") == "would_end_trades"
+  warning = refusal.text_at("message")
+  _ = member.send(Server.profile.save(warning, change))
+  warning
+}
+
 test "a gardener enters their reach and access, and has to answer both questions" with test_tabs {
   play(() => {
     ann = admitted("ann")

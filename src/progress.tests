@@ -4,14 +4,14 @@ import calls { Edit, ExportCall, Seen }
 import random
 import server/scenarios { TestClient }
 import ../share/reach { Reach }
-import ../share/task { Details, Task }
+import ../share/task { Details, Place, Task }
 import ./gardener { Profile }
-import ./jobs { Stage, post }
+import ./jobs { Stage }
 import ./main { play }
 import ./partners { Exchange }
 import ./people { id_of }
 import ./profile { enrolled }
-import ./samples { seated, standing }
+import ./samples { seated, standing, with_bench }
 import ./trades { Phase }
 import ./work { Tally, tick }
 import ./offers
@@ -30,6 +30,7 @@ data ModelTrade {
   sender: Int,
   recipient: Int,
   jobs: List<Int>,
+  brought: List<Int>,  // those of its jobs that go to a bench
   done: List<Int> = [],
   last_tickers: Map<Int, Int> = Map(),  // the person who last ticked or unticked each job
   status: ModelStatus = :waiting,
@@ -39,16 +40,28 @@ fn ModelTrade.involves(self, person: Int) -> Bool { person == @sender or person 
 
 data Model { profiles: List<Profile>, jobs: List<ModelJob> = [], trades: List<ModelTrade> = [] }
 
-fn Model.fits(self, helper: Int, job: Int) -> Bool {
+fn Model.fits_in_garden(self, helper: Int, job: Int) -> Bool {
   (ModelJob { owner, details, is_posted, .. }, me) = (@jobs[job], @profiles[helper])
   is_barred = me.mobility is :needs_step_free and @profiles[owner].entrance is :has_steps
   is_posted and not is_barred and me.reach.low <= details.height <= me.reach.high
 }
 
+fn Model.fits_at_bench(self, helper: Int, job: Int) -> Bool {
+  (ModelJob { owner, details, is_posted, .. }, me) = (@jobs[job], @profiles[helper])
+  is_barred = @profiles[owner].mobility is :needs_step_free and me.entrance is :has_steps
+  is_posted and details.can_be_brought and me.bench is not none and not is_barred
+}
+
+// Those of the jobs that would go to the helper's bench if they were offered now.
+fn Model.brought(self, helper: Int, jobs: [Int]) -> List<Int> {
+  jobs.filter(job => not @fits_in_garden(helper, job) and @fits_at_bench(helper, job))
+}
+
 fn Model.still_fits(self, trade: ModelTrade) -> Bool {
-  trade.jobs.all(
-    job => trade.done.has(job) or @fits(trade.sender + trade.recipient - @jobs[job].owner, job)
-  )
+  trade.jobs.filter(job => not trade.done.has(job)).all(job => {
+    helper = trade.sender + trade.recipient - @jobs[job].owner
+    if trade.brought.has(job) { @fits_at_bench(helper, job) } else { @fits_in_garden(helper, job) }
+  })
 }
 
 fn Model.stage(self, job: Int) -> Stage {
@@ -62,7 +75,9 @@ fn Model.jobs_of(self, owner: Int) -> List<Int> {
 }
 
 fn Model.open_jobs(self, helper: Int, owner: Int) -> List<Int> {
-  @jobs_of(owner).filter(job => @stage(job) is :posted and @fits(helper, job))
+  @jobs_of(owner).filter(
+    job => @stage(job) is :posted and (@fits_in_garden(helper, job) or @fits_at_bench(helper, job))
+  )
 }
 
 fn Model.is_even(self, first: [Int], second: [Int]) -> Bool {
@@ -108,7 +123,8 @@ const profiles: List<Profile> = [
 ]
 
 fn Club.change_profile(edit self, person: Int) {
-  (profile, may_end_trades) = (@one_of(profiles), @one_of([true, false]))
+  (answers, bench) = (@one_of(profiles), @one_of<Int?>([none, 100, 110]))
+  (profile, may_end_trades) = (Profile { ..answers, bench }, @one_of([true, false]))
   var changed = @model
   changed.profiles[person] = profile
   ends_one = changed.trades.any(it => it.status is :under_way and not changed.still_fits(it))
@@ -128,9 +144,10 @@ fn Club.post_job(edit self, owner: Int) {
     title: "A job",
     height: @one_of([80, 110, 110, 190]),
     minutes: @one_of([30, 30, 40, 60]),
+    can_be_brought: @one_of([true, true, false]),
   }
 
-  id = post(@clients[owner], details.title, details.height, details.minutes)
+  id = @clients[owner].send(Server.jobs.add(details, true))
   @model.jobs.push(ModelJob { id, owner, details })
 }
 
@@ -142,7 +159,11 @@ fn Club.change_job(edit self, person: Int) {
     if @call(person, Server.jobs.set_posted(id, not is_posted), is_allowed) is none { return }
     @model.jobs[job].is_posted = not is_posted
   } else {
-    edited = Details { ..details, notes: details.notes + "!" }
+    edited = @one_of([
+      Details { ..details, notes: details.notes + "!" },
+      Details { ..details, can_be_brought: not details.can_be_brought },
+    ])
+
     if @call(person, Server.jobs.change(id, Edit.of(details, edited)), is_allowed) is none {
       return
     }
@@ -163,15 +184,30 @@ fn Club.some_jobs(edit self, helper: Int, owner: Int) -> List<Int> {
   choices.filter(job => picks[..count].has(job)).sorted_by(job => -@model.jobs[job].details.height)
 }
 
-fn Club.tasks(self, jobs: [Int]) -> List<Task> {
-  jobs.map(job => Task { job_id: @model.jobs[job].id, details: @model.jobs[job].details })
+fn Club.tasks(self, jobs: [Int], brought: [Int]) -> List<Task> {
+  jobs.map(job => Task {
+    job_id: @model.jobs[job].id,
+    details: @model.jobs[job].details,
+    place: if brought.has(job) { :bench } else { :garden },
+  })
+}
+
+fn Club.open_tasks(self, helper: Int, owner: Int) -> List<Task> {
+  jobs = @model.open_jobs(helper, owner)
+  @tasks(jobs, @model.brought(helper, jobs))
 }
 
 fn Club.offer(edit self, sender: Int) {
   recipient = (sender + @one_of([1, 2])) % 3
   (mine, theirs) = (@some_jobs(sender, recipient), @some_jobs(recipient, sender))
-  offer = ModelTrade { sender, recipient, jobs: (mine + theirs).sorted() }
-  is_good = mine.all(job => @model.open_jobs(sender, recipient).has(job))
+  right = (@model.brought(sender, mine) + @model.brought(recipient, theirs)).sorted()
+
+  // Now and then the sender asks for every job at a bench, or for none.
+  jobs = (mine + theirs).sorted()
+  brought = if @dice.below(10) == 0 { @one_of<List<Int>>([jobs, []]) } else { copy right }
+  offer = ModelTrade { sender, recipient, jobs, brought }
+  is_good = brought == right
+    and mine.all(job => @model.open_jobs(sender, recipient).has(job))
     and theirs.all(job => @model.open_jobs(recipient, sender).has(job))
     and @model.is_even(mine, theirs)
   waiting = @model.trades.find_where(
@@ -180,7 +216,8 @@ fn Club.offer(edit self, sender: Int) {
   is_the_same = waiting is some(at)
     and @model.trades[at].sender == recipient
     and @model.trades[at].jobs == offer.jobs
-  exchange = Exchange { mine: @tasks(mine), theirs: @tasks(theirs) }
+    and @model.trades[at].brought == brought
+  exchange = Exchange { mine: @tasks(mine, brought), theirs: @tasks(theirs, brought) }
   send = Server.offers.send(@ids[recipient], Seen.of(exchange))
   id = @call(sender, send, is_good and (waiting is none or is_the_same)) else return
   if waiting is some(at) {
@@ -252,8 +289,8 @@ fn Club.compare(self, person: Int) {
 
   expect shown.map(it => it.last_ticks.map(tick => (tick.job_id, tick.is_mine)))
     == expected.map(it => it.last_tickers.map((job, by) => (model.jobs[job].id, by == person)))
-  expect shown.map(it => ids_in(it.exchange.mine + it.exchange.theirs))
-    == expected.map(it => ids_in(@tasks(it.jobs)))
+  expect shown.map(it => ids_and_places(it.exchange.mine + it.exchange.theirs))
+    == expected.map(it => ids_and_places(@tasks(it.jobs, it.brought)))
   expect client.send(Server.jobs.mine()).map(it => (it.id, it.stage)).sorted_by(it => it.0[..])
     == model.jobs_of(person).map(job => (model.jobs[job].id, model.stage(job)))
 
@@ -261,12 +298,14 @@ fn Club.compare(self, person: Int) {
   for other in [(person + 1) % 3, (person + 2) % 3] {
     possible = listed.first_where(it => it.neighbor.id == @ids[other])?.possible
       else Exchange { mine: [], theirs: [] }
-    expect ids_in(possible.mine) == ids_in(@tasks(model.open_jobs(person, other)))
-    expect ids_in(possible.theirs) == ids_in(@tasks(model.open_jobs(other, person)))
+    expect ids_and_places(possible.mine) == ids_and_places(@open_tasks(person, other))
+    expect ids_and_places(possible.theirs) == ids_and_places(@open_tasks(other, person))
   }
 }
 
-fn ids_in(tasks: [Task]) -> List<Text> { tasks.map(task => task.job_id).sorted() }
+fn ids_and_places(tasks: [Task]) -> List<(Text, Place)> {
+  tasks.map(task => (task.job_id, task.place)).sorted_by(it => it.0[..])
+}
 
 fn phase_for(person: Int, trade: ModelTrade) -> Phase {
   match trade.status {
@@ -280,12 +319,8 @@ fn phase_for(person: Int, trade: ModelTrade) -> Phase {
 test "the server allows and shows just what a plain model does" (seed: u64) {
   set_time_limit(5m)
   play(() => {
-    clients: List<TestClient> = [
-      enrolled("ann", seated),
-      enrolled("bo", standing),
-      enrolled("cy", standing),
-    ]
-    model = Model { profiles: [seated, standing, standing] }
+    model = Model { profiles: [with_bench, standing, Profile { ..standing, bench: 100 }] }
+    clients = List.filled_by(3, at => enrolled(["ann", "bo", "cy"][at], model.profiles[at]))
     var club = Club { model, ids: clients.map(id_of), clients, dice: random.new(seed) }
     for job in 0..9 { club.post_job(job % 3) }
     for _ in 0..60 {

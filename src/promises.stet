@@ -3,12 +3,13 @@
 import server/store
 import ../share/reach { Reach }
 import ../share/task { Task }
+import ./gardener { Profile }
 import ./state { State }
 import ./trade { Terms, Trade, TradeIndexes }
 
 // ## Who can do a job
 
-// Whether the helper may be offered this task in the owner's garden.
+// Whether the helper can do this task for its owner, in the place that it names.
 pub spec fn is_suitable(db: State, helper_id: Str, owner_id: Str, task: Task) -> Bool {
   db.jobs.row(task.job_id) is some(job)
     and db.gardeners.row(helper_id) is some(helper)
@@ -16,17 +17,39 @@ pub spec fn is_suitable(db: State, helper_id: Str, owner_id: Str, task: Task) ->
     and job.owner_id == owner_id
     and job.is_posted
     and job.details == task.details
-    and helper.profile.reach.low <= task.details.height <= helper.profile.reach.high
-    and (helper.profile.mobility is :manages_steps or owner.profile.entrance is :step_free)
+    and (if task.place is :garden {
+      fits_in_garden(task, helper.profile, owner.profile)
+    } else {
+      fits_at_bench(task, helper.profile, owner.profile)
+    })
     and db.suspensions.row(helper_id) is none
     and db.suspensions.row(owner_id) is none
 }
 
-pub spec fn is_open_to(db: State, helper_id: Str, owner_id: Str, task: Task) -> Bool {
-  is_suitable(db, helper_id, owner_id, task) and not is_held(db.trades, task.job_id)
+spec fn fits_in_garden(task: Task, helper: Profile, owner: Profile) -> Bool {
+  helper.reach.low <= task.details.height <= helper.reach.high
+    and (helper.mobility is :manages_steps or owner.entrance is :step_free)
 }
 
-// These are all the jobs that are open to the helper in the owner's garden, once each.
+spec fn fits_at_bench(task: Task, helper: Profile, owner: Profile) -> Bool {
+  task.details.can_be_brought
+    and helper.bench is not none
+    and (owner.mobility is :manages_steps or helper.entrance is :step_free)
+}
+
+// A job is only offered at a bench if it doesn't fit in its owner's garden. Once it has been
+// offered, it just has to stay suitable.
+pub spec fn is_offerable(db: State, helper_id: Str, owner_id: Str, task: Task) -> Bool {
+  is_suitable(db, helper_id, owner_id, task)
+    and (task.place is :garden
+      or not is_suitable(db, helper_id, owner_id, Task { ..task, place: :garden }))
+}
+
+pub spec fn is_open_to(db: State, helper_id: Str, owner_id: Str, task: Task) -> Bool {
+  is_offerable(db, helper_id, owner_id, task) and not is_held(db.trades, task.job_id)
+}
+
+// These are all of the owner's jobs that are open to the helper, once each.
 pub spec fn are_open_to(db: State, helper_id: Str, owner_id: Str, tasks: [Task]) -> Bool {
   tasks.all_distinct(task => task.job_id)
     and (every task: Task { tasks.has(task) == is_open_to(db, helper_id, owner_id, task) })
@@ -38,9 +61,9 @@ pub spec fn is_part_of(chosen: [Task], possible: [Task]) -> Bool {
 
 pub spec fn can_be_offered(db: State, terms: Terms) -> Bool {
   Terms { sender, recipient } = terms
-  (every task in sender.tasks { is_suitable(db, sender.helper_id, recipient.helper_id, task) })
+  (every task in sender.tasks { is_offerable(db, sender.helper_id, recipient.helper_id, task) })
     and (every task in recipient.tasks {
-      is_suitable(db, recipient.helper_id, sender.helper_id, task)
+      is_offerable(db, recipient.helper_id, sender.helper_id, task)
     })
 }
 

@@ -17,3 +17,9 @@ pub const standing = Profile {
   entrance: :step_free,
   neighborhood: "Orchard Hill",
 }
+
+pub const with_bench = Profile { ..seated, bench: 75 }
+
+// These two can reach the vines, but not a tray at 50 cm.
+pub const tall = Profile { ..standing, reach: Reach { low: 80, high: 220 } }
+pub const with_steps = Profile { ..tall, entrance: :has_steps }

@@ -4,7 +4,7 @@ import ../share/reach { Reach }
 import ../share/task { Details, Task }
 import ./gardener { Contact, Profile }
 import ./notices { MailCount }
-import ./samples { seated, standing }
+import ./samples { seated, standing, with_bench }
 import ./trade { Side, Status, Terms }
 
 fn job_of(owner_id: Str, height: Int, minutes: Int = 30) -> Job {
@@ -210,6 +210,51 @@ test "a change to a profile, a job or a membership can't leave an open trade tha
     status: status,
     current => current.suspensions.put("bo", Moment.epoch()),
   )
+}
+
+// Bo's weeds, which are too low for Ann, are marked, and she has a bench.
+fn state_with_bench() -> State {
+  var sample = sample_state(none)
+  sample.gardeners.put("ann", Gardener { profile: with_bench })
+  for id in ["weeds", "pots"] {
+    _ = sample.jobs.update(id, job => { job.details.can_be_brought = true })
+  }
+
+  sample
+}
+
+fn swap_at_bench(current: State, bos_job: Str, status: Status = :offered) -> Trade {
+  var trade = swap(current, bos_job, status)
+  var sender = trade.terms.sender
+  sender.tasks[0].place = :bench
+  trade.terms = Terms { ..trade.terms, sender }
+  trade
+}
+
+test "a job is only brought if it's marked, to a bench, in a garden that its owner can enter" {
+  var before = state_with_bench()
+  (offer, unmarked) = (swap_at_bench(before, "weeds"), swap_at_bench(before, "bulbs"))
+  expect rule_broken_in(before, "ann", current => current.trades.put("new", offer)).is_empty()
+  expect rule_broken_in(before, "ann", current => current.trades.put("new", unmarked))
+    .contains("its helper can do it")
+
+  before.gardeners.put("bo", Gardener {
+    profile: Profile { ..standing, mobility: :needs_step_free },
+  })
+
+  before.trades.put("trade", Trade { ..offer, status: :agreed, done_ids: ["vines"] })
+  changed = Gardener { profile: each(seated, Profile { ..with_bench, entrance: :has_steps }) }
+  expect rule_broken_in(before, "ann", current => current.gardeners.put("ann", changed))
+    .contains("its helper can do it")
+}
+
+test "a job's place never changes, even if it would fit in the other" {
+  var before = state_with_bench()
+  (in_garden, at_bench) = (swap(before, "pots", :agreed), swap_at_bench(before, "pots", :agreed))
+  (was, now) = each((in_garden, at_bench), (at_bench, in_garden))
+  before.trades.put("trade", was)
+  expect rule_broken_in(before, "ann", current => current.trades.put("trade", now))
+    .contains("a trade keeps its jobs")
 }
 
 test "a job in an accepted trade can't be changed or removed" {

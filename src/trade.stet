@@ -6,7 +6,7 @@ import ../share/task { Task, total_minutes }
 import ./fit { Obstacle }
 import ./promises
 
-// What one person does in the other's garden.
+// What one person does for the other.
 pub data Side { helper_id: Text, tasks: List<Task> }
 
 // The sender accepts a trade by offering it, and the recipient accepts it second.
@@ -52,7 +52,7 @@ pub fn Status.news(self, actor: Str) -> Text {
     :overtaken => "One of its jobs went into another trade."
     :lapsed(:not_posted) => "One of its jobs was taken down."
     :lapsed(:job_changed) => "One of its jobs was edited."
-    :lapsed(:out_of_reach | :no_way_in) => "A profile changed, and one of its jobs no longer fits."
+    :lapsed(:out_of_reach | :no_way_in | :no_bench) => "A profile changed, and one of its jobs no longer fits."
     :lapsed(:suspension) => "One of you stopped being an active member."
   }
 }

@@ -1,0 +1,206 @@
+// Where a job is done, and what happens when it stops fitting there.
+import calls { Edit, Seen }
+import server/scenarios { TestClient, kill, start }
+import ../share/reach { Reach }
+import ../share/task { Details, Place, total_minutes }
+import ./gardener { Profile }
+import ./jobs { own_job, post, post_marked }
+import ./main { play }
+import ./offers { agreed, news, offer, phase }
+import ./partners { Exchange, partner_of }
+import ./people { id_of }
+import ./profile { enrolled, set_profile, set_profile_despite_warning }
+import ./samples { seated, tall, with_bench, with_steps }
+import ./trades
+import ./work { tick }
+
+with scenarios
+
+// Bo can do Ann's vines, and so can Cy. She can get to Bo's pots, but Cy has to bring her his
+// trays. The texts are those jobs' ids.
+pub data Trio { ann: TestClient, bo: TestClient, cy: TestClient, vines: Text, trays: Text }
+
+pub fn trio() -> Trio {
+  (ann, bo, cy) = (enrolled("ann", with_bench), enrolled("bo", tall), enrolled("cy", with_steps))
+  _ = post_marked(bo, "Pots", 50, 30)
+  Trio { vines: post(ann, "Vines", 190, 30), trays: post_marked(cy, "Trays", 50, 30), ann, bo, cy }
+}
+
+// Di has no bench, and only Bo has one that she can bring her seedlings to.
+pub fn add_di(bo: TestClient, cy: TestClient) -> TestClient {
+  di = enrolled("di", seated)
+  _ = post_marked(di, "Seedlings", 20, 30)
+  set_profile(bo, Profile { ..tall, bench: 90 })
+  set_profile(cy, Profile { ..with_steps, bench: 90 })
+  di
+}
+
+// As in "Trays (bench) for Vines (garden)", with the member's own work first.
+fn places(exchange: Exchange) -> Text {
+  [exchange.mine, exchange.theirs]
+    .map(tasks => tasks.map(task => "{task.details.title} ({task.place.name})").join(", "))
+    .join(" for ")
+}
+
+pub fn suggested_places(member: TestClient, other: TestClient) -> Text {
+  places(partner_of(member, other).suggested else return "none")
+}
+
+fn agreed_places(member: TestClient, id: Str) -> Text {
+  places(member.send(Server.trades.one(id)).exchange)
+}
+
+test "a marked job is offered at the helper's bench, unless it fits in its owner's garden" {
+  play(() => {
+    Trio { ann, bo, cy, .. } = trio()
+    expect suggested_places(ann, cy) == "Trays (bench) for Vines (garden)"
+    expect suggested_places(cy, ann) == "Vines (garden) for Trays (bench)"
+    expect suggested_places(ann, bo) == "Pots (garden) for Vines (garden)"
+    set_profile(ann, seated)
+    expect suggested_places(ann, cy) == "none"
+  })
+}
+
+test "a side may mix both places" {
+  play(() => {
+    Trio { ann, bo, .. } = trio()
+    _ = (post(ann, "Baskets", 210, 20), post_marked(bo, "Tubs", 10, 20))
+    expect suggested_places(ann, bo)
+      == "Pots (garden), Tubs (bench) for Baskets (garden), Vines (garden)"
+  })
+}
+
+test "the best suggestion goes by a brought job's own height" {
+  play(() => {
+    Trio { ann, cy, .. } = trio()
+
+    // Both would be worked at one height, but Cy can reach the cuttings at home.
+    _ = post_marked(cy, "Cuttings", 100, 30)
+    expect suggested_places(ann, cy) == "Trays (bench) for Vines (garden)"
+  })
+}
+
+test "a brought job's own height doesn't matter, but one that isn't marked can't be brought" {
+  play(() => {
+    Trio { ann, cy, .. } = trio()
+    (_, border) = (post_marked(cy, "Tubs", 10, 20), post(cy, "Border", 10, 20))
+    _ = post(ann, "Baskets", 210, 20)
+    expected = "Trays (bench), Tubs (bench) for Baskets (garden), Vines (garden)"
+    expect suggested_places(ann, cy) == expected
+    possible = partner_of(ann, cy).possible
+    expect places(possible) == expected
+    expect total_minutes(possible.mine) == 50 and total_minutes(possible.theirs) == 50
+
+    var forged = copy possible
+    details = Details { ..own_job(cy, border).details, can_be_brought: each(false, true) }
+    forged.mine[1] = Task { job_id: border, details, place: each(Place.garden, Place.bench) }
+    expect ann.send(Server.offers.send(id_of(cy), Seen.of(forged))) fails e
+      and e.message.contains("can't be traded")
+
+    id = agreed(ann, cy)
+    for task in possible.mine + possible.theirs { ann.send(tick(task.job_id, id)) }
+    expect phase(ann, id) is :finished
+    expect [ann, cy].all(member => member.send(Server.trades.totals()).minutes_given == 50)
+  })
+}
+
+test "nobody is asked to bring a job to a garden that they can't enter" {
+  play(() => {
+    Trio { bo, cy, .. } = trio()
+    di = add_di(bo, cy)
+    expect partner_of(cy, di).possible.mine.is_empty()
+    expect suggested_places(bo, di) == "Seedlings (bench) for Pots (garden)"
+    expect suggested_places(di, bo) == "Pots (garden) for Seedlings (bench)"
+  })
+}
+
+test "a brought job stays at its bench until that's removed, and is never moved to the garden" {
+  play(() => {
+    Trio { ann, cy, .. } = trio()
+    id = agreed(ann, cy)
+    set_profile(ann, Profile { ..with_bench, bench: 80 })
+    set_profile(cy, tall)
+    kill()
+    start([])
+    expect phase(ann, id) is :under_way
+    expect agreed_places(ann, id) == "Trays (bench) for Vines (garden)"
+
+    expect set_profile_despite_warning(ann, seated).contains("your trade with cy")
+    expect news(cy, id) == "A profile changed, and one of its jobs no longer fits."
+    expect agreed_places(ann, id) == "Trays (bench) for Vines (garden)"
+    expect suggested_places(ann, cy) == "Trays (garden) for Vines (garden)"
+  })
+}
+
+test "a job that stops fitting in its owner's garden is never moved to the bench" {
+  play(() => {
+    Trio { ann, bo, .. } = trio()
+    id = agreed(ann, bo)
+    expect set_profile_despite_warning(bo, with_steps).contains("your trade with ann")
+    expect phase(ann, id) is :ended
+    expect suggested_places(ann, bo) == "Pots (bench) for Vines (garden)"
+  })
+}
+
+test "a bench can be removed once its job is done, and that job then can't be unticked" {
+  play(() => {
+    Trio { ann, cy, trays, .. } = trio()
+    id = agreed(ann, cy)
+    set_profile(cy, tall)
+    ann.send(tick(trays, id))
+    set_profile(ann, seated)
+    expect phase(ann, id) is :under_way
+    expect cy.send(tick(trays, id, false)) fails e and e.message.contains("has to stay ticked")
+  })
+}
+
+test "a trade ends when a job's owner could no longer bring it in" {
+  play(() => {
+    Trio { ann, cy, vines, .. } = trio()
+    id = agreed(ann, cy)
+    cy.send(tick(vines, id))
+    set_profile(cy, Profile { ..with_steps, mobility: :needs_step_free })
+    expect phase(ann, id) is :under_way
+    warning = set_profile_despite_warning(ann, Profile { ..with_bench, entrance: :has_steps })
+    expect warning == "A job in your trade with cy would no longer fit."
+    expect phase(ann, id) is :ended and own_job(ann, vines).stage is :done
+  })
+}
+
+test "a suggestion is refused if a place has changed, and an offer ends if the mark comes off" {
+  play(() => {
+    Trio { ann, cy, trays, .. } = trio()
+    seen = Seen.of(partner_of(ann, cy).suggested else never)
+    set_profile(cy, tall)
+    expect ann.send(Server.offers.send(id_of(cy), seen)) fails e
+      and e.message.contains("Have another look.")
+    expect suggested_places(ann, cy) == "Trays (garden) for Vines (garden)"
+
+    (id, details) = (offer(ann, cy), own_job(cy, trays).details)
+    unmarked = Details { ..details, can_be_brought: false }
+    _ = cy.send(Server.jobs.change(trays, Edit.of(details, unmarked)))
+    expect phase(ann, id) is :ended and news(ann, id) == "One of its jobs was edited."
+  })
+}
+
+test "a bench's new height isn't a new place, but removing it ends an offer unasked" {
+  play(() => {
+    Trio { ann, cy, .. } = trio()
+    seen = Seen.of(partner_of(cy, ann).suggested else never)
+    set_profile(ann, Profile { ..with_bench, reach: Reach { low: 90, high: 130 }, bench: 100 })
+    id = cy.send(Server.offers.send(id_of(ann), seen))
+    set_profile(ann, seated)
+    expect phase(cy, id) is :ended
+  })
+}
+
+test "accepting the same jobs in another place doesn't agree to a waiting offer" {
+  play(() => {
+    Trio { ann, cy, .. } = trio()
+    id = offer(ann, cy)
+    set_profile(cy, tall)
+    expect offer(cy, ann) fails e and e.message.contains("already have an offer")
+    cy.send(Server.offers.accept(id))
+    expect agreed_places(cy, id) == "Vines (garden) for Trays (bench)"
+  })
+}
