@@ -1,12 +1,14 @@
 import test_tabs { css }
 import server/scenarios { TestClient }
+import ../share/reach { Mobility }
 import ./account { signed_in }
+import ./fit { Trio, trio }
 import ./gardener { Profile }
 import ./jobs { post }
 import ./main { play }
 import ./people { admitted, id_of }
 import ./profile { enrolled, set_profile }
-import ./samples { seated, standing }
+import ./samples { seated, standing, tall }
 
 with scenarios
 
@@ -141,5 +143,33 @@ test "a member who has no bench is invited to add one, which others then see" wi
     expect not tab.is_visible("Add a bench")
     expect bo.open_tab("/partners/{id_of(ann)}").texts(css(".neighbor .badge"))
       == ["Step-free garden", "Bench at 75 cm"]
+  })
+}
+
+test "a near miss says that a garden has steps, only to someone whom they keep out" with test_tabs {
+  play(() => {
+    Trio { ann, .. } = trio()
+    _ = enrolled("di", tall)
+    (mobility, ending) =
+      each<(Mobility, Text)>((:needs_step_free, " Their garden has steps."), (:manages_steps, ""))
+
+    // Without her bench, and at this reach, she can't do Cy's trays either way.
+    set_profile(ann, Profile { ..seated, mobility, reach: Reach { low: 60, high: 130 } })
+    tab = ann.open_tab("/")
+    reason: Text = "They could do 1 of your jobs, but have none open that you can do."
+    expect tab.texts(css(".near-misses strong")) == ["bo", "cy", "di"]
+    expect tab.texts(css(".near-misses small")) == [reason, reason + ending, reason]
+  })
+}
+
+test "without her bench, a partner behind steps is only nearly a match" with test_tabs {
+  play(() => {
+    Trio { ann, .. } = trio()
+    expect ann.open_tab("/").texts(css(".suggestions h3")) == ["bo", "cy"]
+    set_profile(ann, seated)
+    tab = ann.open_tab("/")
+    expect tab.texts(css(".near-misses strong")) == ["cy"]
+    expect tab.has_text(css(".near-misses"), "Their garden has steps.")
+    expect tab.is_visible("Add a bench")
   })
 }

@@ -61,7 +61,9 @@ pub spec fn is_part_of(chosen: [Task], possible: [Task]) -> Bool {
 
 pub spec fn can_be_offered(db: State, terms: Terms) -> Bool {
   Terms { sender, recipient } = terms
-  (every task in sender.tasks { is_offerable(db, sender.helper_id, recipient.helper_id, task) })
+  (every task in sender.tasks {
+    is_offerable(db, sender.helper_id, recipient.helper_id, task)
+  })
     and (every task in recipient.tasks {
       is_offerable(db, recipient.helper_id, sender.helper_id, task)
     })

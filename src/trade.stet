@@ -52,7 +52,8 @@ pub fn Status.news(self, actor: Str) -> Text {
     :overtaken => "One of its jobs went into another trade."
     :lapsed(:not_posted) => "One of its jobs was taken down."
     :lapsed(:job_changed) => "One of its jobs was edited."
-    :lapsed(:out_of_reach | :no_way_in | :no_bench) => "A profile changed, and one of its jobs no longer fits."
+    :lapsed(:out_of_reach | :no_way_in | :no_bench) =>
+      "A profile changed, and one of its jobs no longer fits."
     :lapsed(:suspension) => "One of you stopped being an active member."
   }
 }

@@ -1,11 +1,15 @@
 import calls { Edit }
 import test_tabs { css }
-import server/scenarios { becomes_true, wait }
+import server/scenarios { TestClient, becomes_true, wait }
 import ../share/task { Details }
-import ./jobs { own_job, post }
+import ./fit { Trio, trio }
+import ./gardener { Profile }
+import ./jobs { own_job, post, post_marked }
 import ./main { play }
 import ./offers { Pair, agreed, all_trades, offer, pair, phase }
 import ./people { id_of }
+import ./profile { set_profile }
+import ./samples { seated, tall, with_bench }
 import ./work { tick }
 
 with scenarios, test_tabs
@@ -130,5 +134,65 @@ test "earlier trades are shown twenty at a time, and the totals count them all" 
     tab.click("Show earlier trades")
     expect tab.count(css(".past li")) == 40 and tab.texts(css(".past .badge"))[39] == "Finished"
     expect not tab.is_visible("Show earlier trades")
+  })
+}
+
+// ## Brought jobs
+
+test "suggestions, offers and trades say whose bench a job goes to, and who brings it" {
+  play(() => {
+    Trio { ann, cy, .. } = trio()
+    (member, other, note) =
+      each((ann, cy, "cy brings it to your bench"), (cy, ann, "You bring it to ann's bench"))
+    tab = member.open_tab("/")
+    expect tab.texts(css("li:has(.carrying) > *")) == ["Trays", "50 cm · 30 min", note]
+    tab.visit("/partners/{id_of(other)}")
+    expect tab.texts(css(".job-text:has(.carrying) > *")) == ["Trays", "50 cm high · 30 min", note]
+
+    id = offer(ann, cy)
+    for is_agreed in [false, true] {
+      if is_agreed { cy.send(Server.offers.accept(id)) }
+      for address in ["/trades", "/trades/{id}"] {
+        tab.visit(address)
+        expect tab.texts(css(".carrying")) == [note]
+      }
+    }
+  })
+}
+
+test "the chart draws a brought job at the bench's present height, or not at all" {
+  play(() => {
+    Trio { ann, cy, trays, .. } = trio()
+    (tubs, _) = (post_marked(cy, "Tubs", 10, 20), post(ann, "Baskets", 210, 20))
+    expect chart(ann, "/partners/{id_of(cy)}")
+      == "You: 40–130 cm. Job 1 is at 75 cm. Job 2 is at 75 cm. cy: 80–220 cm. Job 3 is at 210 cm. Job 4 is at 190 cm."
+
+    id = agreed(ann, cy)
+    set_profile(ann, Profile { ..with_bench, bench: 80 })
+    expect chart(cy, "/trades/{id}")
+      == "You: 80–220 cm. Job 1 is at 210 cm. Job 2 is at 190 cm. ann: 40–130 cm. Job 3 is at 80 cm. Job 4 is at 80 cm."
+
+    for job_id in [trays, tubs] { ann.send(tick(job_id, id)) }
+    set_profile(ann, seated)
+    expect chart(ann, "/trades/{id}")
+      == "You: 40–130 cm. cy: 80–220 cm. Job 3 is at 210 cm. Job 4 is at 190 cm."
+  })
+}
+
+fn chart(member: TestClient, address: Str) -> Text {
+  member.open_tab(address).attribute(css(".wall"), "aria-label") else never
+}
+
+test "Accept is refused once if a job's place changed while it was on the screen" {
+  play(() => {
+    Trio { ann, cy, .. } = trio()
+    tab = ann.open_tab("/partners/{id_of(cy)}")
+    expect tab.count(css(".carrying")) == 1
+    set_profile(cy, tall)
+    expect becomes_true(15s, () => tab.count(css(".carrying")) == 0)
+    tab.click("Accept and ask cy")
+    expect tab.has_text(css("body"), "has changed since") and all_trades(ann).is_empty()
+    tab.click("Accept and ask cy")
+    expect all_trades(ann).size == 1
   })
 }

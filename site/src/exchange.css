@@ -24,12 +24,13 @@
   background: color-mix(in srgb, var(--hands) 8%, var(--card));
 }
 
-.side-heading, .task-lines li { display: flex; align-items: baseline; justify-content: space-between; gap: 1rem }
+.side-heading { display: flex; align-items: baseline; justify-content: space-between; gap: 1rem }
 .side-heading { margin: 0 0 0.5rem; color: var(--hands); font-weight: 700 }
 .side-heading > span:first-child, .task-lines span { min-width: 0; overflow-wrap: anywhere }
 .total { white-space: nowrap }
 
 .task-lines { display: grid; gap: 0.2rem; margin: 0; padding: 0; list-style: none }
-.task-lines li { margin: 0 }
+.task-lines li { display: grid; grid-template-columns: 1fr auto; align-items: baseline; column-gap: 1rem; margin: 0 }
 .task-lines small { color: var(--muted-foreground); white-space: nowrap }
+small.carrying { grid-column: 1 / -1; color: var(--hands); font-weight: 600; white-space: normal; overflow-wrap: anywhere }
 .task-lines .done span { color: var(--muted-foreground); text-decoration: line-through }

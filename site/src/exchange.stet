@@ -2,7 +2,7 @@
 import avatar { Avatar }
 import icons { Icon }
 import ../../share/minutes { duration }
-import ../../share/reach { Reach }
+import ../../share/reach { Height, Reach }
 import ../../share/task { Task, total_minutes }
 import ../../src/partners { Exchange, Neighbor }
 import ../../src/trades { Phase }
@@ -53,26 +53,45 @@ pub view TradeCard(
     <NeighborHeading neighbor={neighbor}/>
     <div class="sides">
       <Side hands={:mine} name={neighbor.name} tasks={exchange.mine}>
-        <TaskLines tasks={exchange.mine} done_ids={done_ids}/>
+        <TaskLines hands={:mine} name={neighbor.name} tasks={exchange.mine} done_ids={done_ids}/>
       </Side>
       <Icon name={icons.arrow_left_right} class="wide-only"/>
       <Side hands={:theirs} name={neighbor.name} tasks={exchange.theirs}>
-        <TaskLines tasks={exchange.theirs} done_ids={done_ids}/>
+        <TaskLines
+          hands={:theirs}
+          name={neighbor.name}
+          tasks={exchange.theirs}
+          done_ids={done_ids}
+        />
       </Side>
     </div>
     <div class="row actions">children()</div>
   </article>
 }
 
-view TaskLines(tasks: List<Task>, done_ids: List<Text>) {
+view TaskLines(hands: Hands, name: Str, tasks: List<Task>, done_ids: List<Text>) {
   <ul class="task-lines">
     for task in tasks {
       <li class.done={done_ids.has(task.job_id)}>
         <span>{task.details.title}</span>
         <small>"{task.details.height} cm · {duration(task.details.minutes)}"</small>
+        <Carrying task={task} hands={hands} name={name}/>
       </li>
     }
   </ul>
+}
+
+// Says whose bench a brought job goes to, and who brings it. `name` is the partner's.
+pub view Carrying(task: Task, hands: Hands, name: Str) {
+  if task.place is :bench {
+    <small class="carrying">
+      if hands is :mine {
+        "{name} brings it to your bench"
+      } else {
+        "You bring it to {name}'s bench"
+      }
+    </small>
+  }
 }
 
 // Draws each person's reach with the jobs that they'd do, and says who the partner is. The jobs
@@ -81,6 +100,7 @@ pub view ExchangeFigure(
   exchange: Exchange,
   neighbor: Neighbor,
   my_reach: Reach?,
+  my_bench: Height?,
   shown_ids: List<Text>? = none,
 ) {
   live lanes = [
@@ -88,13 +108,13 @@ pub view ExchangeFigure(
       hands: :mine,
       label: "You",
       reach: my_reach,
-      flowers: flowers(exchange.mine, :mine, 1, shown_ids),
+      flowers: flowers(exchange.mine, :mine, my_bench, 1, shown_ids),
     },
     Lane {
       hands: :theirs,
       label: short_name(neighbor.name),
       reach: neighbor.reach,
-      flowers: flowers(exchange.theirs, :theirs, exchange.mine.size + 1, shown_ids),
+      flowers: flowers(exchange.theirs, :theirs, neighbor.bench, exchange.mine.size + 1, shown_ids),
     },
   ]
 
@@ -112,11 +132,19 @@ pub view ExchangeFigure(
 // A drawing's text can't wrap.
 fn short_name(name: Str) -> Text { name.trim().cut(' ').0.first_bytes(16) }
 
-fn flowers(tasks: [Task], hands: Hands, first_number: Int, shown_ids: List<Text>?) -> List<Flower> {
+// A brought job is drawn at the height that the helper's bench has now, if they still have one.
+fn flowers(
+  tasks: [Task],
+  hands: Hands,
+  bench: Height?,
+  first_number: Int,
+  shown_ids: List<Text>?,
+) -> List<Flower> {
   var shown = List<Flower>()
   for i, task in tasks {
     if shown_ids is some(ids) and not ids.has(task.job_id) { continue }
-    shown.push(Flower { number: first_number + i, height: task.details.height, hands })
+    height = if task.place is :bench { bench else continue } else { task.details.height }
+    shown.push(Flower { number: first_number + i, height, hands })
   }
 
   shown

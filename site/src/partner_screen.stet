@@ -7,7 +7,7 @@ import ../../share/task { Task, total_minutes }
 import ../../src/offers
 import ../../src/partners { Exchange }
 import ../../src/profile
-import ./exchange { ExchangeFigure, Side }
+import ./exchange { Carrying, ExchangeFigure, Side }
 import ./job_text { JobText }
 import ./layout { BackLink, Shell }
 import ./wall { Hands, Pin }
@@ -46,6 +46,7 @@ view PartnerScreen(id: Text) at "/partners/{id}" in Shell {
       <Side hands={:mine} name={@name} tasks={@chosen.mine}>
         <Choices
           hands={:mine}
+          name={@name}
           tasks={@partner.possible.mine}
           first_number={1}
           chosen_ids={@chosen_ids}
@@ -55,6 +56,7 @@ view PartnerScreen(id: Text) at "/partners/{id}" in Shell {
       <Side hands={:theirs} name={@name} tasks={@chosen.theirs}>
         <Choices
           hands={:theirs}
+          name={@name}
           tasks={@partner.possible.theirs}
           first_number={@partner.possible.mine.size + 1}
           chosen_ids={@chosen_ids}
@@ -95,6 +97,7 @@ view PartnerScreen(id: Text) at "/partners/{id}" in Shell {
       exchange={@partner.possible}
       neighbor={@partner.neighbor}
       my_reach={@my_profile?.reach}
+      my_bench={@my_profile?.bench}
       shown_ids={@chosen_ids}
     />
   </div>
@@ -107,6 +110,7 @@ fn job_ids(exchange: Exchange?) -> List<Text> {
 
 view Choices(
   hands: Hands,
+  name: Str,
   tasks: List<Task>,
   first_number: Int,
   chosen_ids: List<Text>,
@@ -121,7 +125,7 @@ view Choices(
         checked={chosen_ids.has(task.job_id)}
         on.change={on.toggle(task.job_id)}
       />
-      <JobText details={task.details}/>
+      <JobText details={task.details}><Carrying task={task} hands={hands} name={name}/></JobText>
       <Pin number={first_number + i} hands={hands}/>
     </label>
   }

@@ -47,7 +47,12 @@ view PartnersScreen(edit count: Size = page_size) at "/" in Shell {
     <section>
       <h2>"Nearly a match"</h2>
       <ul class="list near-misses">
-        for partner in @near_misses key partner.neighbor.id { <NearMiss partner={partner}/> }
+        for partner in @near_misses key partner.neighbor.id {
+          <NearMiss
+            partner={partner}
+            needs_step_free={@my_profile?.mobility is some(:needs_step_free)}
+          />
+        }
       </ul>
     </section>
   }
@@ -125,10 +130,18 @@ view SuggestionCard(partner: Partner, suggested: Exchange, recent: List<TradeVie
   </TradeCard>
 }
 
-view NearMiss(partner: Partner) {
+view NearMiss(partner: Partner, needs_step_free: Bool) {
   <li>
     <Avatar name={partner.neighbor.name}/>
-    <div><strong>{partner.neighbor.name}</strong><small>{what_is_missing(partner)}</small></div>
+    <div>
+      <strong>{partner.neighbor.name}</strong>
+      <small>
+        {what_is_missing(partner)}
+        if needs_step_free and partner.neighbor.entrance is :has_steps {
+          " Their garden has steps."
+        }
+      </small>
+    </div>
     if not partner.possible.mine.is_empty() {
       <a
         class="button ghost"

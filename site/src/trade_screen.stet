@@ -12,7 +12,7 @@ import ../../src/trades { TradeView }
 import ../../src/work { Tally }
 import ./contact { ContactCard }
 import ./conversation { Conversation }
-import ./exchange { ExchangeFigure, PhaseBadge, Side }
+import ./exchange { Carrying, ExchangeFigure, PhaseBadge, Side }
 import ./job_text { JobText }
 import ./layout { BackLink, Shell }
 import ./wall { Hands, Pin }
@@ -71,6 +71,7 @@ view TradeScreen(id: Text, edit message_count: Size = page_size) at "/trades/{id
       exchange={@trade.exchange}
       neighbor={@trade.neighbor}
       my_reach={@my_profile?.reach}
+      my_bench={@my_profile?.bench}
     />
   </div>
 }
@@ -99,7 +100,10 @@ view TaskRow(trade: TradeView, task: Task, hands: Hands, number: Int) {
         on.change={Server.work.set_done(task.job_id, trade.id, checked)}
       />
     }
-    <JobText details={task.details}><LastTick trade={trade} job_id={task.job_id}/></JobText>
+    <JobText details={task.details}>
+      <Carrying task={task} hands={hands} name={trade.neighbor.name}/>
+      <LastTick trade={trade} job_id={task.job_id}/>
+    </JobText>
     <Pin number={number} hands={hands}/>
   </label>
 }
