@@ -22,6 +22,11 @@ pub type Place = garden | bench
 // A job as it was described and placed when it was offered.
 pub data Task { key job_id: Text, details: Details, place: Place = :garden }
 
+// Whether a trade takes me to my partner's garden, to work there or to bring a job to their bench.
+pub fn visits_partner(mine: [Task], theirs: [Task]) -> Bool {
+  mine.any(task => task.place is :garden) or theirs.any(task => task.place is :bench)
+}
+
 pub fn total_minutes(tasks: [Task]) -> Int { tasks.sum(task => Int(task.details.minutes)) }
 
 pub fn minutes_done(tasks: [Task], done_ids: [Text]) -> Int {

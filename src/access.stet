@@ -4,13 +4,15 @@ import calls
 import server/backend { Staff, User }
 import server/members
 import server/private_rows
+import ../share/task { visits_partner }
 import ./account
 import ./fit
 import ./gardener { Contact, Profile }
 import ./job { Job }
+import ./promises
 import ./roles { Role }
 import ./state { State }
-import ./trade { Message, Party, Trade }
+import ./trade { Message, Party, Terms, Trade }
 
 // A caller who has been admitted. Only `member` can make one, so an export can't skip that test.
 pub check Member { pub readonly id: Text }
@@ -159,7 +161,8 @@ pub fn own_contact(db: State, me: Member) -> Contact {
   stored.read(private_rows.read_as(me.id))?.contact else panic("a home is saved under its owner")
 }
 
-// This is none unless the trade is under way.
+// This is none unless the trade is under way. It has just the phone number, unless one of the
+// trade's jobs takes the member to their partner's garden.
 pub fn partners_contact(db: State, me: Member, trade_id: Str) -> Contact? {
   claim before private_rows.read_as(owner) {
     db.trades.row(trade_id) is some(ours)
@@ -168,11 +171,19 @@ pub fn partners_contact(db: State, me: Member, trade_id: Str) -> Contact? {
         or (ours.terms.recipient.helper_id == me.id and ours.terms.sender.helper_id == owner))
   }
 
+  claim if succeeds and result is some(shown) and db.trades.row(trade_id) is some(ours) {
+    Terms { sender, recipient } = ours.terms
+    host_id = if sender.helper_id == me.id { recipient.helper_id } else { sender.helper_id }
+    promises.has_a_job_at(ours.terms, host_id) or (shown.address == "" and shown.directions == "")
+  }
+
   own_trade = trade(db, me, trade_id)
   if own_trade.status is not :agreed { return none }
   partner_id = own_trade.terms.partner_of(me.id)
   stored = db.homes.get(partner_id) else return Contact {}
-  stored.read(private_rows.read_as(partner_id))?.contact
+  contact = try stored.read(private_rows.read_as(partner_id))?.contact
+  (mine, theirs) = own_trade.terms.sides_for(me.id)
+  if visits_partner(mine.tasks, theirs.tasks) { contact } else { Contact { phone: contact.phone } }
 }
 
 // Gives a trade's last `count` messages and their ids, with the latest first.

@@ -8,6 +8,7 @@ import ../share/reach { Mobility }
 import ../share/task { Details }
 import ./account { joined, signed_in }
 import ./contacts { Contact, set_address }
+import ./fit { Trio, add_di, trio }
 import ./gardener { Profile }
 import ./jobs { own_job, post }
 import ./main { play }
@@ -107,6 +108,22 @@ test "an address is hidden from an organizer, and from someone whose offer hasn'
       ),
     )
     _ = (partner_of(bo, ann), bo.send(Server.contacts.of_partner(id)))
+  })
+}
+
+test "an address is hidden from a partner who never has to go there" {
+  set_time_limit(5m)
+  two_worlds.run(play, worlds => {
+    Trio { bo, cy, .. } = trio()
+    di = add_di(bo, cy)
+    id = agreed(bo, di)
+    secret = Contact { address: "4 Mill Lane", directions: "The side gate is unlocked." }
+    _ = worlds.secretly(
+      owner: di,
+      outsiders: [copy bo],
+      () => di.post_call(Server.contacts.save(Edit.of(Contact {}, secret))),
+    )
+    _ = (partner_of(bo, di), bo.send(Server.contacts.of_partner(id)))
   })
 }
 

@@ -1,7 +1,11 @@
 import test_tabs { css }
 import server/scenarios { TestClient, becomes_true, wait }
+import ./fit { Trio, add_di, trio }
+import ./jobs { post_marked }
 import ./main { play }
 import ./offers { Pair, agreed, offer, pair }
+import ./profile { enrolled }
+import ./samples { with_bench }
 import ./work { Tally, tick }
 
 with scenarios
@@ -70,5 +74,40 @@ test "a former partner can't get your new address by reopening your trade each w
     set_address(ann, "2 New Road")
     _ = bo.post_call(tick(vines, id, false))
     expect bo.send(Server.contacts.of_partner(id)) is none
+  })
+}
+
+fn give_details(member: TestClient, name: Str) {
+  contact = Contact { address: "{name} Lane", phone: "{name} 0142", directions: "{name} gate" }
+  _ = member.send(Server.contacts.save(Edit.of(Contact {}, contact)))
+}
+
+test "a partner who never has to come to you only gets your phone number" with test_tabs {
+  play(() => {
+    Trio { bo, cy, .. } = trio()
+    di = add_di(bo, cy)
+    give_details(bo, "Bo")
+    give_details(di, "Di")
+    id = if each(true, false) { agreed(bo, di) } else { agreed(di, bo) }
+    expect contact_lines(di, id) == ["Bo Lane", "Bo 0142", "Bo gate"]
+    expect bo.send(Server.contacts.of_partner(id)) == Contact { phone: "Di 0142" }
+
+    tab = bo.open_tab("/trades/{id}")
+    expect tab.texts(css(".contact :is(h3, p, dd)"))
+      == ["Reaching di", "di comes to you for every job, so their address isn't shown.", "Di 0142"]
+    expect not tab.received_text().contains(each("Di Lane", "Di gate"))
+  })
+}
+
+test "a job at a bench shows where that is, even once it's done" with test_tabs {
+  play(() => {
+    (ann, di) = (enrolled("ann", with_bench), enrolled("di", with_bench))
+    (tubs, _) = (post_marked(ann, "Tubs", 10, 30), post_marked(di, "Seedlings", 20, 30))
+    give_details(ann, "Ann")
+    give_details(di, "Di")
+    id = agreed(ann, di)
+    di.send(tick(tubs, id))
+    expect contact_lines(ann, id) == ["Di Lane", "Di 0142", "Di gate"]
+    expect contact_lines(di, id) == ["Ann Lane", "Ann 0142", "Ann gate"]
   })
 }

@@ -88,6 +88,17 @@ pub spec fn lists(terms: Terms, job_id: Str) -> Bool {
     or (any task in terms.recipient.tasks { task.job_id == job_id })
 }
 
+// Whether one of its jobs takes place in this partner's garden, or at their bench.
+pub spec fn has_a_job_at(terms: Terms, host_id: Str) -> Bool {
+  Terms { sender, recipient } = terms
+  (any task in sender.tasks {
+    host_id == if task.place is :bench { sender.helper_id } else { recipient.helper_id }
+  })
+    or (any task in recipient.tasks {
+      host_id == if task.place is :bench { recipient.helper_id } else { sender.helper_id }
+    })
+}
+
 // An accepted trade holds all of its jobs, and one that has ended early holds those that were done.
 pub spec fn holds(trade: Trade, job_id: Str) -> Bool {
   if trade.status is :agreed | :finished {

@@ -20,7 +20,7 @@ pub view ContactForm(saved: Contact) {
   >
     <hgroup>
       <h2>"Finding your garden"</h2>
-      <p>"Only a partner sees this, and only while your trade is under way."</p>
+      <p>"Only a partner sees this, and only while your trade is under way. If none of its jobs is in your garden or at your bench, they just see your phone number."</p>
     </hgroup>
     <Field label="Address" autocomplete="street-address" value={edit @draft.address}/>
     <Field label="Phone" type="tel" autocomplete="tel" value={edit @draft.phone}/>
@@ -35,7 +35,7 @@ pub view ContactForm(saved: Contact) {
   </form>
 }
 
-pub view ContactCard(name: Str, contact: Contact) {
+pub view ContactCard(name: Str, contact: Contact, is_visited: Bool) {
   live lines = [
     ("Address", contact.address),
     ("Phone", contact.phone),
@@ -43,9 +43,14 @@ pub view ContactCard(name: Str, contact: Contact) {
   ]
 
   <div class="card stack contact">
-    <h3><Icon name={icons.map_pin}/>"Finding {name}'s garden"</h3>
-    if contact.address.is_blank() {
-      <p class="muted">"{name} hasn't given an address, so ask them for it."</p>
+    if is_visited {
+      <h3><Icon name={icons.map_pin}/>"Finding {name}'s garden"</h3>
+      if contact.address.is_blank() {
+        <p class="muted">"{name} hasn't given an address, so ask them for it."</p>
+      }
+    } else {
+      <h3><Icon name={icons.phone}/>"Reaching {name}"</h3>
+      <p class="muted">"{name} comes to you for every job, so their address isn't shown."</p>
     }
     <dl>
       for (label, text) in @lines if not text.is_blank() key label {

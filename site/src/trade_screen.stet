@@ -3,7 +3,7 @@ import calls
 import widgets/dialog
 import widgets/relative_time { RelativeTime }
 import ../../share/minutes { duration }
-import ../../share/task { Task, minutes_done }
+import ../../share/task { Task, minutes_done, visits_partner }
 import ../../src/contacts
 import ../../src/messages
 import ../../src/offers
@@ -57,7 +57,7 @@ view TradeScreen(id: Text, edit message_count: Size = page_size) at "/trades/{id
         }
       </Side>
       <Answers trade={@trade}/>
-      if @contact is some(contact) { <ContactCard name={@name} contact={contact}/> }
+      if @contact is some(contact) { <ContactCard name={@name} contact={contact} is_visited={visits_partner(@trade.exchange.mine, @trade.exchange.theirs)}/> }
       if @trade.takes_messages or not @conversation.messages.is_empty() {
         <Conversation
           trade={@trade}
