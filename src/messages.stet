@@ -31,6 +31,7 @@ export query list(user: User, db: State, id: Text, count: Size) -> Thread {
 }
 
 // Ending a trade ends its conversation too, so that nobody has to keep hearing from someone.
+// `takes_messages` has the exceptions, which last a week.
 export mutation send(user: User, edit db: State, edit tx: Tx, id: Text, text: MessageText) {
   me = access.member(user)
   about = access.trade(db, me, id)

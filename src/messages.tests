@@ -1,8 +1,16 @@
+import calls { Seen }
 import test_tabs { css }
-import server/scenarios { becomes_true }
+import server/scenarios { TestClient, becomes_true, kill, start, wait }
 import ./account { signed_in }
+import ./contacts { set_address }
+import ./fit { Trio, suggested_places, trio }
 import ./main { play }
-import ./offers { Pair, offer, pair }
+import ./offers { Pair, agreed, offer, pair, phase }
+import ./people { id_of }
+import ./profile { set_profile, set_profile_despite_warning }
+import ./samples { seated }
+import ./work { Tally, tick }
+import ./trades
 
 with scenarios
 
@@ -45,5 +53,87 @@ test "a long conversation shows its last fifty messages, and the rest on request
     tab.click("Show earlier messages")
     expect tab.texts(css(".message p")) == texts and not tab.is_visible("Show earlier messages")
     expect tab.value("Message") == "Half written"
+  })
+}
+
+// ## Getting pots back
+
+// The screen and the server have to agree.
+fn can_write(member: TestClient, id: Str) -> Bool {
+  is_offered = member.send(Server.trades.one(id)).takes_messages
+  reply = member.post_call(Server.messages.send(id, "When can I fetch the trays?"))
+  expect reply.status() == if is_offered { 200 } else { 400 }
+  is_offered
+}
+
+fn call_off(member: TestClient, id: Str, done_ids: List<Text> = []) {
+  member.send(Server.work.call_off(Seen.of(Tally { id, done_ids })))
+}
+
+test "a trade with a brought job takes messages for a week after it's called off" with test_tabs {
+  play(() => {
+    Trio { ann, cy, trays, .. } = trio()
+    for member in [ann, cy] { set_address(member, "4 Mill Lane") }
+    id = agreed(ann, cy)
+    wait(72h)
+    call_off(cy, id)
+    expect suggested_places(ann, cy) == "Trays (bench) for Vines (garden)"
+    expect phase(ann, agreed(ann, cy)) is :under_way
+
+    wait(144h)
+    kill()
+    start([])
+    for member in [ann, cy] {
+      expect can_write(member, id) and member.send(Server.contacts.of_partner(id)) is none
+      expect member.send(tick(trays, id)) fails e and e.message == "This trade has ended."
+    }
+
+    tab = ann.open_tab("/trades/{id}")
+    expect tab.has_text(css(".returns"), "You can both write for a week")
+    tab.type("Message", "Any morning.")
+    tab.click("Send")
+    expect tab.count(css(".message")) == 3 and tab.count(css(".task input, .contact")) == 0
+    tab.close()
+
+    wait(48h)
+    expect not can_write(ann, id) and not can_write(cy, id)
+  })
+}
+
+test "it also does if the job no longer fits, or had already been done" {
+  play(() => {
+    Trio { ann, cy, trays, .. } = trio()
+    id = agreed(cy, ann)
+    if each(true, false) {
+      _ = set_profile_despite_warning(ann, seated)
+    } else {
+      ann.send(tick(trays, id))
+      call_off(ann, id, [trays])
+    }
+
+    expect phase(ann, id) is :ended and can_write(ann, id) and can_write(cy, id)
+  })
+}
+
+type Ending = declined | offer_lapsed | suspended | nothing_brought
+
+test "an offer, a suspension or a trade with nothing brought leaves no week for messages" {
+  ending = Ending.all[each(0..Ending.all.size)]
+  play(() => {
+    Trio { ann, bo, cy, .. } = trio()
+    id = match ending {
+      :declined | :offer_lapsed => offer(ann, cy)
+      :suspended => agreed(ann, cy)
+      :nothing_brought => agreed(ann, bo)
+    }
+
+    match ending {
+      :declined => cy.send(Server.offers.decline(id))
+      :offer_lapsed => set_profile(ann, seated)
+      :suspended => signed_in("admin").send(Server.people.suspend(id_of(cy)))
+      :nothing_brought => call_off(ann, id)
+    }
+
+    expect phase(ann, id) is :ended and not can_write(ann, id)
   })
 }

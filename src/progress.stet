@@ -22,7 +22,14 @@ pub fn begin(edit db: State, edit tx: Tx, terms: Terms) -> Text {
 }
 
 pub fn move(edit db: State, edit tx: Tx, id: Str, trade: Trade, status: Status) {
-  var moved = Trade { ..trade, status, changed_by: tx.user_id, changed_at: tx.now }
+  var moved = Trade {
+    ..trade,
+    status,
+    previous_status: trade.status,
+    changed_by: tx.user_id,
+    changed_at: tx.now,
+  }
+
   if trade.status is :finished and trade.first_finished_at is none {
     moved.first_finished_at = trade.changed_at
   }
@@ -89,12 +96,13 @@ fn end_overtaken_offers(edit db: State, edit tx: Tx) {
   }
 }
 
-// Nothing has changed but the status, and who gave it that and when.
+// Nothing has changed but the status, and the record of that move.
 spec fn is_only_moved(was: Trade, now: Trade, tx: Tx) -> Bool {
   now.terms == was.terms
     and now.done_ids == was.done_ids
     and identical(now.last_ticks, was.last_ticks)
     and now.first_finished_at == was.first_finished_at
+    and now.previous_status == was.status
     and now.changed_by == tx.user_id
     and now.changed_at == tx.now
 }

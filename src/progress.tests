@@ -34,6 +34,7 @@ data ModelTrade {
   done: List<Int> = [],
   last_tickers: Map<Int, Int> = Map(),  // the person who last ticked or unticked each job
   status: ModelStatus = :waiting,
+  was_agreed: Bool = false,
 }
 
 fn ModelTrade.involves(self, person: Int) -> Bool { person == @sender or person == @recipient }
@@ -88,6 +89,7 @@ fn Model.is_even(self, first: [Int], second: [Int]) -> Bool {
 
 fn Model.end_what_cant_go_on(edit self) {
   for at in 0..@trades.size {
+    if @trades[at].status is :under_way { @trades[at].was_agreed = true }
     trade = @trades[at]
     is_overtaken =
       trade.status is :waiting and trade.jobs.any(job => @stage(job) is :traded | :done)
@@ -286,6 +288,10 @@ fn Club.compare(self, person: Int) {
   expected = model.trades.filter(it => it.involves(person))
   expect shown.map(it => (it.id, it.phase, it.done_ids))
     == expected.map(it => (it.id, phase_for(person, it), it.done.map(job => model.jobs[job].id)))
+
+  // A week never passes here, and nobody is suspended.
+  expect shown.map(it => it.takes_messages)
+    == expected.map(it => it.status is not :ended or (it.was_agreed and not it.brought.is_empty()))
 
   expect shown.map(it => it.last_ticks.map(tick => (tick.job_id, tick.is_mine)))
     == expected.map(it => it.last_tickers.map((job, by) => (model.jobs[job].id, by == person)))

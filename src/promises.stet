@@ -151,6 +151,17 @@ pub spec fn has_proper_ticks(trade: Trade) -> Bool {
     and is_all_done(terms, done_ids) == (status is :finished)
 }
 
+// Of a trade that has ended early: it was agreed and had a brought job, no suspension ended it, and
+// that was at most a week ago.
+pub spec fn is_in_week_for_returns(trade: Trade, now: Moment) -> Bool {
+  Trade { terms, status, previous_status, changed_at, .. } = trade
+  previous_status is some(:agreed)
+    and (status is :called_off or (status is :lapsed(cause) and cause is not :suspension))
+    and ((any task in terms.sender.tasks { task.place is :bench })
+      or (any task in terms.recipient.tasks { task.place is :bench }))
+    and now - changed_at <= 24h * 7
+}
+
 // ## The best trade
 
 // These are the positions of different items, in order, among a list's first `count`.

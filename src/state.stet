@@ -151,6 +151,17 @@ pub State is saved_state.Stored {
     kept_movers = tx.keeps_rule("a trade says who gave it its status, and when", signed_by_mover)
     proved require kept_movers
 
+    // This is what tells an agreed trade that has lapsed from an offer that has.
+    remember_status = trades.all_changes(before.trades, (_, old_trade, new_trade) => {
+      now = new_trade else return true
+      was = old_trade else return now.previous_status is none
+      now.previous_status
+        == if now.status == was.status { was.previous_status } else { some(was.status) }
+    })
+
+    kept_previous = tx.keeps_rule("a trade says which status it had before", remember_status)
+    proved require kept_previous
+
     signed_by_ticker = trades.all_changes(before.trades, (_, old_trade, new_trade) => {
       now = new_trade else return true
       was = old_trade else return now.last_ticks.is_empty()
@@ -207,6 +218,13 @@ pub State is saved_state.Stored {
       only_partners_write,
     )
     proved require kept_messages
+
+    while_open = messages.all_changes(
+      before.messages,
+      ((trade_id, _), _, _) => trades.get(trade_id) is some(about) and about.takes_messages(tx.now),
+    )
+    kept_closed = tx.keeps_rule("no message is added once a conversation is closed", while_open)
+    proved require kept_closed
 
     signed_by_writer = messages.all_changes(before.messages, ((trade_id, _), _, new_message) => {
       stored = new_message else return true

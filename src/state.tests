@@ -47,8 +47,8 @@ fn sample_state(status: Status?) -> State {
 }
 
 // Returns the name of the first rule that `user_id` would break by this edit, or "". Each trade
-// that it moves on, and each tick, is given their name, so that it isn't refused just for the lack
-// of that.
+// that it moves on, and each tick, is given their name and the status that it had, so that it isn't
+// refused just for the lack of those.
 fn rule_broken_in(
   before: State,
   user_id: Str,
@@ -60,7 +60,11 @@ fn rule_broken_in(
   for (id, now) in after.trades.all().to_list() {
     var signed = now
     was = before.trades.get(id)
-    if was?.status != now.status { signed.changed_by = user_id }
+    if was?.status != now.status {
+      signed.changed_by = user_id
+      signed.previous_status = was?.status
+    }
+
     for job_id in now.terms.job_ids() {
       if was is some(earlier) and earlier.done_ids.has(job_id) != now.done_ids.has(job_id) {
         signed.last_ticks[job_id] = Tick { by: user_id, at: Moment.epoch() }
@@ -292,7 +296,14 @@ fn rule_against_saving(was: Trade, now: Trade, later: Duration) -> Text {
 
 test "a trade says who gave it its status, and when" {
   (was, at) = (swap(sample_state(none), status: :agreed), Moment.epoch() + 1h)
-  called_off = Trade { ..was, status: :called_off, changed_by: "bo", changed_at: at }
+  called_off = Trade {
+    ..was,
+    status: :called_off,
+    previous_status: :agreed,
+    changed_by: "bo",
+    changed_at: at,
+  }
+
   expect rule_against_saving(was, called_off, 1h).is_empty()
   forged = each(
     Trade { ..called_off, changed_by: "ann" },
@@ -302,6 +313,14 @@ test "a trade says who gave it its status, and when" {
   )
 
   expect rule_against_saving(was, forged, 1h).contains("who gave it its status")
+}
+
+test "a trade says which status it had before" {
+  was = swap(sample_state(none))
+  declined = Trade { ..was, status: :declined, previous_status: :offered, changed_by: "bo" }
+  expect rule_against_saving(was, declined, 0s).is_empty()
+  forged = Trade { ..declined, previous_status: each<Status?>(none, :agreed) }
+  expect rule_against_saving(was, forged, 0s).contains("which status it had")
 }
 
 fn ticked(job_id: Str, by: Str, at: Moment) -> Map<Text, Tick> {
@@ -324,7 +343,16 @@ test "a trade says who last ticked or unticked each job, and when" {
     (by_ann, by_bo),
     (by_ann, fresh),
     (by_ann, Trade { ..by_ann, done_ids: [] }),
-    (unticked, Trade { ..fresh, status: :called_off, changed_by: "bo", changed_at: now }),
+    (
+      unticked,
+      Trade {
+        ..fresh,
+        status: :called_off,
+        previous_status: :agreed,
+        changed_by: "bo",
+        changed_at: now,
+      },
+    ),
   )
 
   expect rule_against_saving(was, forged, 1h).contains("who last ticked")
@@ -341,6 +369,7 @@ test "a trade is only reopened within a week of first finishing" {
   reopened = Trade {
     ..finished,
     status: :agreed,
+    previous_status: :finished,
     done_ids: ["pots"],
     last_ticks: ticked("vines", "bo", start + 168h),
     changed_by: "bo",
@@ -486,6 +515,27 @@ fn may_write(user_id: Str, message: Private<Message>) -> Bool {
 test "only a trade's partners add messages" {
   expect may_write("ann", message_by("ann")) and may_write("bo", message_by("bo"))
   expect not may_write("cy", message_by(each("ann", "cy")))
+}
+
+test "no message is added once a conversation is closed" {
+  var before = state_with_bench()
+  ended = Trade { ..swap_at_bench(before, "weeds", :lapsed(:no_bench)), previous_status: :agreed }
+  (trade, is_closed) = each(
+    (ended, false),
+    (Trade { ..ended, changed_at: Moment.epoch() - 168h }, false),
+    (Trade { ..ended, changed_at: Moment.epoch() - 168h - 1s }, true),
+    (Trade { ..ended, previous_status: :offered }, true),
+    (Trade { ..ended, status: :lapsed(:suspension) }, true),
+    (Trade { ..ended, terms: swap(before).terms }, true),
+  )
+
+  before.trades.put("trade", trade)
+  rule = rule_broken_in(
+    before,
+    "ann",
+    current => current.messages.put(("trade", "1"), message_by("ann")),
+  )
+  expect if is_closed { rule.contains("is closed") } else { rule.is_empty() }
 }
 
 test "a message is saved for its trade, with who wrote it and when" {

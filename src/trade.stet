@@ -35,6 +35,9 @@ pub data Trade {
 
   // By job id. A job that was ticked before these were saved has none.
   last_ticks: Map<Text, Tick> = Map(),
+
+  // This is none for an offer, and for a trade that last moved on before this was saved.
+  previous_status: Status? = none,
 }
 
 pub fn Status.is_open(self) -> Bool { self is :offered | :agreed }
@@ -117,7 +120,23 @@ pub fn Trade.is_current(self, now: Moment) -> Bool {
     or (@status is :finished and now - (@first_finished_at else @changed_at) <= 168h)
 }
 
-pub fn Trade.takes_messages(self, now: Moment) -> Bool { @status is :offered or @is_current(now) }
+pub fn Trade.takes_messages(self, now: Moment) -> Bool {
+  claim if @status is not :offered | :agreed | :finished {
+    result == promises.is_in_week_for_returns(self, now)
+  }
+
+  @status is :offered or @is_current(now) or @is_returning_jobs(now)
+}
+
+// A trade that ends early may leave someone's pots on the other's bench, so they get a week to
+// arrange that.
+fn Trade.is_returning_jobs(self, now: Moment) -> Bool {
+  @previous_status is some(:agreed)
+    and @status is :called_off | :lapsed(_)
+    and @status is not :lapsed(:suspension)
+    and now - @changed_at <= 168h
+    and (@terms.sender.tasks + @terms.recipient.tasks).any(task => task.place is :bench)
+}
 
 // A trade that has ended early lets go of its jobs, apart from those that were done.
 fn Trade.held_job_ids(self) -> List<Text> {

@@ -20,7 +20,9 @@ pub view ContactForm(saved: Contact) {
   >
     <hgroup>
       <h2>"Finding your garden"</h2>
-      <p>"Only a partner sees this, and only while your trade is under way. If none of its jobs is in your garden or at your bench, they just see your phone number."</p>
+      <p>
+        "Only a partner sees this, and only while your trade is under way. If none of its jobs is in your garden or at your bench, they just see your phone number."
+      </p>
     </hgroup>
     <Field label="Address" autocomplete="street-address" value={edit @draft.address}/>
     <Field label="Phone" type="tel" autocomplete="tel" value={edit @draft.phone}/>

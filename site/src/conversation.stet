@@ -20,6 +20,11 @@ pub view Conversation(trade: TradeView, thread: Thread, on.earlier) {
         </div>
       }
     </div>
+    if trade.takes_messages and trade.phase is :ended {
+      <p class="muted returns">
+        "You can both write for a week after this trade ended, to get back anything that was brought."
+      </p>
+    }
     if trade.takes_messages {
       <form
         key={trade.id}

@@ -57,7 +57,13 @@ view TradeScreen(id: Text, edit message_count: Size = page_size) at "/trades/{id
         }
       </Side>
       <Answers trade={@trade}/>
-      if @contact is some(contact) { <ContactCard name={@name} contact={contact} is_visited={visits_partner(@trade.exchange.mine, @trade.exchange.theirs)}/> }
+      if @contact is some(contact) {
+        <ContactCard
+          name={@name}
+          contact={contact}
+          is_visited={visits_partner(@trade.exchange.mine, @trade.exchange.theirs)}
+        />
+      }
       if @trade.takes_messages or not @conversation.messages.is_empty() {
         <Conversation
           trade={@trade}
