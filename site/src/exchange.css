@@ -32,5 +32,5 @@
 .task-lines { display: grid; gap: 0.2rem; margin: 0; padding: 0; list-style: none }
 .task-lines li { display: grid; grid-template-columns: 1fr auto; align-items: baseline; column-gap: 1rem; margin: 0 }
 .task-lines small { color: var(--muted-foreground); white-space: nowrap }
-small.carrying { grid-column: 1 / -1; color: var(--hands); font-weight: 600; white-space: normal; overflow-wrap: anywhere }
+small.carrying { grid-column: 1 / -1; color: var(--hands); white-space: normal; overflow-wrap: anywhere }
 .task-lines .done span { color: var(--muted-foreground); text-decoration: line-through }
