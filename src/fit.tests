@@ -1,5 +1,6 @@
 // Where a job is done, and what happens when it stops fitting there.
 import calls { Edit, Seen }
+import tasks
 import server/scenarios { TestClient, kill, start }
 import ../share/reach { Reach }
 import ../share/task { Details, Place, total_minutes }
@@ -11,7 +12,7 @@ import ./partners { Exchange, partner_of }
 import ./people { id_of }
 import ./profile { enrolled, set_profile, set_profile_despite_warning }
 import ./samples { seated, tall, with_bench, with_steps }
-import ./trades
+import ./trades { Phase }
 import ./work { tick }
 
 with scenarios
@@ -38,7 +39,7 @@ pub fn add_di(bo: TestClient, cy: TestClient) -> TestClient {
 // As in "Trays (bench) for Vines (garden)", with the member's own work first.
 fn places(exchange: Exchange) -> Text {
   [exchange.mine, exchange.theirs]
-    .map(tasks => tasks.map(task => "{task.details.title} ({task.place.name})").join(", "))
+    .map(side => side.map(task => "{task.details.title} ({task.place.name})").join(", "))
     .join(" for ")
 }
 
@@ -202,5 +203,23 @@ test "accepting the same jobs in another place doesn't agree to a waiting offer"
     expect offer(cy, ann) fails e and e.message.contains("already have an offer")
     cy.send(Server.offers.accept(id))
     expect agreed_places(cy, id) == "Vines (garden) for Trays (bench)"
+  })
+}
+
+test "a bench that's removed as its offer is accepted never leaves a job with nowhere to go" {
+  play(() => {
+    Trio { ann, cy, .. } = trio()
+    id = offer(ann, cy)
+    removal = Server.profile.save(none, Edit.of(some(with_bench), some(seated)))
+    simulate(only: [], () => {
+      replies = tasks.map_index(2, i => {
+        if i == 0 { ann.post_call(removal) } else { cy.post_call(Server.offers.accept(id)) }
+      })
+
+      // Whichever comes second is refused: she's warned, or he's told that the offer has ended.
+      expect replies.count(reply => reply.status() == 200) == 1
+      has_bench = ann.send(Server.profile.mine()) == with_bench
+      expect phase(ann, id) == if has_bench { Phase.under_way } else { Phase.ended }
+    })
   })
 }
