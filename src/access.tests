@@ -10,7 +10,7 @@ import ./account { joined, signed_in }
 import ./contacts { Contact, set_address }
 import ./fit { Trio, add_di, trio }
 import ./gardener { Profile }
-import ./jobs { own_job, post }
+import ./jobs { own_job, post, post_marked }
 import ./main { play }
 import ./offers { Pair, agreed, offer, pair }
 import ./partners { partner_of }
@@ -199,6 +199,24 @@ test "nobody is shown whether someone needs step-free access" {
     _ = (partner_of(bo, ann), partner_of(cy, ann), partner_of(di, ann))
     calling_off = Server.work.call_off(Seen.of(Tally { id: trade_id, done_ids: ["stale"] }))
     _ = (bo.post_call(calling_off), di.post_call(calling_off))
+  })
+}
+
+// Di's bench would tell her, if her garden had steps.
+test "a bench in a step-free garden doesn't show who needs step-free access" {
+  set_time_limit(5m)
+  two_worlds.run(play, worlds => {
+    (ann, di) = (enrolled("ann", seated), enrolled("di", Profile { ..standing, bench: 110 }))
+    _ = (post_marked(ann, "Seedlings", 20, 30), post(di, "Pots", 80, 30))
+    id = agreed(ann, di)
+    _ = (post_marked(ann, "Tubs", 10, 20), post_marked(di, "Bed", 50, 20))
+    _ = worlds.secretly_either(
+      owner: ann,
+      outsiders: [copy di],
+      () => save_mobility(ann, :needs_step_free),
+      () => save_mobility(ann, :manages_steps),
+    )
+    _ = (partner_of(di, ann), di.send(Server.trades.one(id)))
   })
 }
 

@@ -70,17 +70,39 @@ pub fn has_a_taken_job(db: State, terms: Terms) -> Bool {
 // The owner's jobs that the helper could be offered now, from the highest down.
 pub fn open_tasks(db: State, helper_id: Str, owner_id: Str) -> List<Task> {
   claim promises.are_open_to(db, helper_id, owner_id, result)
+  claim identical(
+    result,
+    tasks_of(db.jobs, owner_id)
+      .filter_map(task => promises.as_open_to(db, helper_id, owner_id, task)),
+  )
 
-  var tasks = tasks_of(db.jobs, owner_id)
-  for edit task in tasks {
-    if task.details.can_be_brought and obstacle(db, helper_id, owner_id, task) is not none {
-      task.place = :bench
+  all = tasks_of(db.jobs, owner_id)
+  open = all.filter_map(task => as_open_to(db, helper_id, owner_id, task))
+
+  // A job that's open at the bench is found by way of the same job in the garden.
+  prove every task: Task {
+    if promises.is_open_to(db, helper_id, owner_id, task) { open.has(task) }
+  } by {
+    if promises.is_open_to(db, helper_id, owner_id, task) {
+      spec at_home = Task { ..task, place: :garden }
+      prove all.has(at_home)
+      prove identical(promises.as_open_to(db, helper_id, owner_id, at_home), some(task))
     }
   }
 
-  tasks.filter(
-    task => obstacle(db, helper_id, owner_id, task) is none and not is_taken(db, task.job_id)
-  )
+  open
+}
+
+// Leaves a job in its owner's garden if it fits there, and otherwise tries the helper's bench.
+fn as_open_to(db: State, helper_id: Str, owner_id: Str, task: Task) -> Task? {
+  proved require task.place is :garden
+  claim identical(result, promises.as_open_to(db, helper_id, owner_id, task))
+
+  if is_taken(db, task.job_id) { return none }
+  if obstacle(db, helper_id, owner_id, task) is none { return task }
+  if not task.details.can_be_brought { return none }
+  brought = Task { ..task, place: :bench }
+  if obstacle(db, helper_id, owner_id, brought) is none { brought } else { none }
 }
 
 // All of the owner's jobs, each placed in their garden.

@@ -64,18 +64,22 @@ pub fn mobility_changes_no_reply(
   proof_only(can_work_it_out(db, user.id, gardener_id) or is_same)
 }
 
-// Someone whose garden has steps sees whether their free jobs are offered to a gardener who can
-// reach them.
+// Someone whose garden has steps sees whether a gardener is asked to come in: to do a job that's
+// within their reach, or to bring one to the bench.
 spec fn can_work_it_out(db: State, viewer_id: Str, gardener_id: Str) -> Bool {
   db.gardeners.row(viewer_id) is some(viewer)
     and viewer.profile.entrance is :has_steps
-    and db.gardeners.row(gardener_id) is some(helper)
+    and db.gardeners.row(gardener_id) is some(gardener)
     and (any job_id: Text {
       db.jobs.row(job_id) is some(job)
-        and job.owner_id == viewer_id
         and job.is_posted
         and not promises.is_held(db.trades, job_id)
-        and helper.profile.reach.low <= job.details.height <= helper.profile.reach.high
+        and ((job.owner_id == viewer_id
+            and gardener.profile.reach.low <= job.details.height <= gardener.profile.reach.high)
+          or (job.owner_id == gardener_id
+            and job.details.can_be_brought
+            and viewer.profile.bench is not none
+            and not promises.fits_in_garden(job.details, viewer.profile, gardener.profile)))
     })
 }
 

@@ -2,7 +2,7 @@
 // call the code's helpers, or one slip would change a promise along with the code that keeps it.
 import server/store
 import ../share/reach { Reach }
-import ../share/task { Task }
+import ../share/task { Details, Task }
 import ./gardener { Profile }
 import ./state { State }
 import ./trade { Terms, Trade, TradeIndexes }
@@ -18,21 +18,21 @@ pub spec fn is_suitable(db: State, helper_id: Str, owner_id: Str, task: Task) ->
     and job.is_posted
     and job.details == task.details
     and (if task.place is :garden {
-      fits_in_garden(task, helper.profile, owner.profile)
+      fits_in_garden(task.details, helper.profile, owner.profile)
     } else {
-      fits_at_bench(task, helper.profile, owner.profile)
+      fits_at_bench(task.details, helper.profile, owner.profile)
     })
     and db.suspensions.row(helper_id) is none
     and db.suspensions.row(owner_id) is none
 }
 
-spec fn fits_in_garden(task: Task, helper: Profile, owner: Profile) -> Bool {
-  helper.reach.low <= task.details.height <= helper.reach.high
+pub spec fn fits_in_garden(job: Details, helper: Profile, owner: Profile) -> Bool {
+  helper.reach.low <= job.height <= helper.reach.high
     and (helper.mobility is :manages_steps or owner.entrance is :step_free)
 }
 
-spec fn fits_at_bench(task: Task, helper: Profile, owner: Profile) -> Bool {
-  task.details.can_be_brought
+spec fn fits_at_bench(job: Details, helper: Profile, owner: Profile) -> Bool {
+  job.can_be_brought
     and helper.bench is not none
     and (owner.mobility is :manages_steps or helper.entrance is :step_free)
 }
@@ -47,6 +47,13 @@ pub spec fn is_offerable(db: State, helper_id: Str, owner_id: Str, task: Task) -
 
 pub spec fn is_open_to(db: State, helper_id: Str, owner_id: Str, task: Task) -> Bool {
   is_offerable(db, helper_id, owner_id, task) and not is_held(db.trades, task.job_id)
+}
+
+// The task in whichever place it's open to the helper, if either.
+pub spec fn as_open_to(db: State, helper_id: Str, owner_id: Str, task: Task) -> Task? {
+  if is_open_to(db, helper_id, owner_id, task) { return task }
+  brought = Task { ..task, place: :bench }
+  if is_open_to(db, helper_id, owner_id, brought) { brought } else { none }
 }
 
 // These are all of the owner's jobs that are open to the helper, once each.
@@ -79,6 +86,25 @@ pub spec fn is_workable(db: State, trade: Trade) -> Bool {
       trade.done_ids.has(task.job_id)
         or is_suitable(db, recipient.helper_id, sender.helper_id, task)
     })
+}
+
+// Whatever the rules above say, and wherever a job is done: the helper's hands are at a height that
+// they can reach, and whoever has to travel isn't stopped by steps.
+pub proof fn nobody_is_stranded(db: State, helper_id: Str, owner_id: Str, task: Task) {
+  spec host_id = if task.place is :bench { helper_id } else { owner_id }
+  spec visitor_id = if task.place is :bench { owner_id } else { helper_id }
+  claim if is_suitable(db, helper_id, owner_id, task) {
+    db.gardeners.row(helper_id) is some(helper)
+      and (if task.place is :bench { helper.profile.bench } else { some(task.details.height) })
+        is some(height)
+      and helper.profile.reach.low <= height <= helper.profile.reach.high
+  }
+
+  claim if is_suitable(db, helper_id, owner_id, task) {
+    db.gardeners.row(host_id) is some(host)
+      and db.gardeners.row(visitor_id) is some(visitor)
+      and not (visitor.profile.mobility is :needs_step_free and host.profile.entrance is :has_steps)
+  }
 }
 
 // ## One trade
