@@ -10,7 +10,7 @@ Who may see and do what:
 - Only the two people in a trade see it and its messages. An organizer doesn't.
 - A message is shown as written by the person who sent it, and never changes.
 - Your phone number is shown only to someone with whom you have a trade under way. They get your address and directions only if one of its jobs, done or not, takes place in your garden or at your bench.
-- A member whose garden is step-free can't work out who needs step-free access.
+- A member can't work out who needs step-free access, unless they say that their own garden has steps.
 - What one member does brings any one other member at most 20 emails in a UTC day, whatever their kind, and across restarts.
 
 Trades:

@@ -1,6 +1,6 @@
 # High Jobs, Low Jobs
 
-A partner finder for a gardening club. Members, including wheelchair users, say which heights they can work at and whether steps are a problem, and post the jobs that they'd like help with. The app suggests even trades between people who can do each other's jobs. Both accept, arrange a visit by message, and tick the jobs off. An organizer admits members.
+A partner finder for a gardening club. Members, including wheelchair users, say which heights they can work at and whether steps are a problem, and post the jobs that they'd like help with. The app suggests even trades between people who can do each other's jobs. A job that can be carried, such as a tray of seedlings, is brought to the helper's bench if they couldn't do it where it is. Both accept, arrange a visit by message, and tick the jobs off. An organizer admits members.
 
 Ticks are the partners' word, and the app doesn't settle disputes. Either partner can tick, untick or call a trade off. Both see who last ticked or unticked each job, and when, but not what came before that.
 
@@ -10,33 +10,35 @@ Open http://127.0.0.1:8081 and sign in with those, as the first organizer. Anyon
 
 ## What's proved
 `stet prove` shows these for every mutation, including any that's added later, starting from an empty club. The server also refuses to save a change that breaks one.
-- In an offer or a trade that's under way, every unfinished job is posted by its owner, is within its helper's reach, and is in a garden that they can enter. That stays true when a profile, a job or a membership changes.
+- In an offer or a trade that's under way, every unfinished job is posted by its owner, and fits in its place. One in its owner's garden is within its helper's reach, and they can enter that garden. One that's brought is marked for that, its helper has a bench within their reach, and its owner can enter the helper's garden. That stays true when a profile, a job or a membership changes.
 - No job is in two accepted trades, and a job that was done in a trade which ended early still counts as in it. Such a job can't be edited or removed, and isn't in any waiting offer.
-- Every trade is even, has some work each way, and lists each job once. It begins as its sender's own offer, and its jobs never change.
+- Every trade is even, has some work each way, and lists each job once. It begins as its sender's own offer, and its jobs and their places never change.
 - Only the person who was offered a trade can make it agreed. Only its two partners can tick its jobs or call it off. Unless one of them ends it, it only ends if a job has changed, no longer fits or has gone into another trade, or if one of them is suspended.
 - Only a trade's own jobs are ticked, and it's finished exactly when they all are.
-- A trade is saved with who really gave it its status, and when. It's never reopened more than a week after it first finished.
+- A trade is saved with who really gave it its status, when, and which status it had before. It's never reopened more than a week after it first finished.
 - Whenever a job is ticked or unticked, the trade is saved with who really did it, and when. Nothing else changes that record.
 - Adding jobs never takes anyone over 100 that aren't done.
 - The saved count of the mail that one person has caused another in a day is never lowered or removed.
 - Only a trade's partners can add messages. Each is saved with who really sent it and when, and is never changed.
+- Once an offer or a trade has ended early, no message is added unless it was agreed, had a brought job and wasn't ended by a suspension, and then only for a week.
 - Only a member can have a profile or jobs, and only they can change those or their contact details.
 - Once a name is saved, only an organizer can change or remove it. That each account is saved with one is only tested.
 
 These are proved of today's queries and mutations, or of the functions that decide them:
 - Only an organizer can admit, invite, promote, suspend or restore someone. The first organizer comes from the settings.
 - Suspending or restoring someone updates the record that the rules about trades go by. That it also stops or lets them sign in is only tested.
-- For each possible partner, a member is shown exactly the jobs that fit and that no trade holds. The suggestion is the best even trade among those, and there's one whenever any choice is even.
-- Accepting a suggestion saves just the jobs that the member saw, even if their partner's offer was already waiting.
+- For each possible partner, a member is shown exactly the jobs that fit and that no trade holds. Each is in its owner's garden if it fits there, and otherwise at the helper's bench. The suggestion is the best even trade among those, and there's one whenever any choice is even.
+- Accepting a suggestion saves just the jobs and places that the member saw, even if their partner's offer was already waiting.
 - The function that tells a member of someone's doings queues one email exactly when its count for those two is under 20 for the UTC day, and adds 1 to that count. That all mail about trades and messages goes through it, with the saved counts, is only tested.
 - Each tick that the server shows a partner is the saved one: whether it was theirs, and when. That none is left out, and the words on the screen, are only tested.
-- Whether someone needs step-free access makes no difference to any reply or refusal that another member gets from a query. The exception is a member whose garden has steps, and who has posted a job within that person's reach that no trade holds. This covers the queries that src/privacy.stet lists, which is all but the organizers' list of people. It doesn't cover mutations, emails or timing.
-- Saved contact details are only opened for their owner, or for a partner whose trade is under way. Saved messages are only opened for that trade's partners, and by the rule that checks who wrote them.
+- Whether someone needs step-free access makes no difference to any reply or refusal that another member gets from a query. The exception is a member whose garden has steps, who can work it out in two ways. One is a job of their own that's within that person's reach. The other is their bench, if that person has a marked job that the member couldn't do in its garden. Either job has to be posted, and held by no trade. This covers the queries that src/privacy.stet lists, which is all but the organizers' list of people. It doesn't cover mutations, emails or timing.
+- Saved contact details are only opened for their owner, or for a partner whose trade is under way. That partner gets no address or directions unless one of the trade's jobs is in that person's garden or at their bench. That they then do get them, and always get the phone number, is only tested. Saved messages are only opened for that trade's partners, and by the rule that checks who wrote them.
 - The functions that fetch a member's trades and jobs give only their own. That every query uses them is only tested.
 
 The proofs take Stet's store and accounts on trust. They say nothing about a call that panics, or about rows that another release saved.
 
 ## What's checked as it runs
+- A profile whose bench is outside its own reach is refused as the request is read.
 - Nobody changes their own role, and only an organizer saves a name for someone else's new account.
 - A new release won't start on saved trades that are uneven, list a job twice, have wrong ticks, no longer fit, or offer a job that's taken.
 
@@ -46,14 +48,15 @@ The proofs take Stet's store and accounts on trust. They say nothing about a cal
 - That a newcomer sees nothing of the club, and that private jobs, email addresses and other people's trades stay hidden.
 - That no mutation's reply gives away who needs step-free access, unless the caller says that their own garden has steps. NOTES.md has what they can then learn.
 - That a change to a profile only ends the agreed trades that its warning named.
+- That a message goes through in the week for getting pots back.
 - That no screen keeps growing with the offers and messages that someone sends you.
-- That an organizer can rename anyone, that someone with fewer than 100 jobs can add one, and that a store from before the limits still opens.
+- That an organizer can rename anyone, that someone with fewer than 100 jobs can add one, and that stores from before the limits and before benches still open.
 - Every screen and email, and what happens in races, after lost replies and across crashes.
 
 Run `stet prove --thorough` and `stet test --thorough --scripts` for all of it. Only a release insists that the access test reaches every route, so also run slow/release.sh, which makes one from a clean checkout.
 
 ## Finding your way
-NOTES.md has the rules in words. Start reading at src/state.stet, which has the data and the rules, and src/promises.stet, which defines what's proved of jobs and trades. Then read src/fit.stet (who can do a job), src/trade.stet (how a trade moves on), src/matching.stet (the suggestion) and src/access.stet (who may see what). The screens are in site/src/, and share/ has what both sides use. After changing a saved type, run `stet accept`.
+NOTES.md has the rules in words. Start reading at src/state.stet, which has the data and the rules, and src/promises.stet, which defines what's proved of jobs and trades. Then read src/fit.stet (who can do a job, and where), src/trade.stet (how a trade moves on), src/matching.stet (the suggestion) and src/access.stet (who may see what). The screens are in site/src/, and share/ has what both sides use. After changing a saved type, run `stet accept`.
 
 The page uses Stet's look, data table, dialogs, menus, toasts, avatars and relative times. It leaves widgets/range_slider, since a reach should be exact, and typing two numbers is easier than dragging two small thumbs with unsteady hands. It leaves widgets/tabs, so that an offer which needs an answer is never behind one.
 
