@@ -90,6 +90,8 @@ pub fn open_tasks(db: State, helper_id: Str, owner_id: Str) -> List<Task> {
     }
   }
 
+  prove every task in open { promises.is_open_to(db, helper_id, owner_id, task) }
+  prove open.all_distinct(task => task.job_id)
   open
 }
 
