@@ -16,7 +16,7 @@ import ./offers { Pair, agreed, offer, pair }
 import ./partners { partner_of }
 import ./people { admitted, id_of }
 import ./profile { enrolled }
-import ./samples { seated, standing }
+import ./samples { seated, standing, with_bench }
 import ./work { Tally, tick }
 import ./messages
 import ./trades
@@ -238,7 +238,7 @@ const only_for_members = """
 // This is called for each of two pairs, on one server. If the test can't make an export work, it
 // prints a line to add here.
 fn set_up_partners(name: Str) -> Customer {
-  (ann, bo) = (enrolled("ann-{name}", seated), enrolled("bo-{name}", standing))
+  (ann, bo) = (enrolled("ann-{name}", with_bench), enrolled("bo-{name}", standing))
   cy = with_new_password(admitted("cy-{name}"))
   (newcomer, organizer) = (joined("new-{name}"), signed_in("admin"))
   (signed_out, leaver) = (joined("old-{name}"), admitted("left-{name}"))
@@ -267,7 +267,7 @@ fn with_new_password(person: TestClient) -> TestClient {
   person.with_login(person.post_call(Server.account.change_password("a-password", "a-password")))
 }
 
-// Leaves one trade under way, and one offer waiting.
+// Leaves one trade under way, and one offer waiting, which has a job for Ann's bench.
 fn trade_in_every_way(ann: TestClient, bo: TestClient, name: Str) {
   set_address(ann, "4 {name} Lane")
   set_address(bo, "9 {name} Hill")
@@ -282,7 +282,10 @@ fn trade_in_every_way(ann: TestClient, bo: TestClient, name: Str) {
   id = agreed(ann, bo)
   bo.send(tick(vines, id))
   bo.send(Server.messages.send(id, "Hello from {name}"))
-  _ = (post(ann, "Baskets of {name}", 210, 20), post(bo, "Bed of {name}", 50, 20))
+  _ = bo.send(Server.contacts.of_partner(id))
+  _ = post(ann, "Baskets of {name}", 210, 20)
+  tubs = own_job(bo, post_marked(bo, "Tubs of {name}", 10, 20))
+  _ = bo.send(Server.jobs.change(tubs.id, Edit.of(tubs.details, tubs.details)))
   _ = offer(bo, ann)
 }
 
