@@ -32,7 +32,7 @@ Trades:
 - A job's owner can mark that they could bring it to a helper and take it home again. Changing the mark is an edit like any other.
 - A job that fits in its owner's garden is offered there. Otherwise it's offered at the helper's bench, if it's marked, the helper has a bench, and its owner can enter the helper's garden. A side may mix both kinds.
 - Evenness, the best suggestion and the order of partners go by each job's own minutes and height, even if it's brought. Carrying counts as no minutes.
-- Suggestions, offers and trades say of each brought job whose bench it goes to and who brings it. The height chart draws it at that bench's present height, or leaves it out if there's no bench.
+- Suggestions, offers and trades say of each brought job whose bench it goes to and who brings it, beside its own height. The height chart draws it at that bench's present height, or leaves it out if there's no bench.
 - For a member who needs step-free access, "Nearly a match" says when the other's garden has steps.
 - A job takes from 5 to 240 minutes, and neither side of a trade is over four hours.
 - A trade is even if its two sides are within 10 minutes of each other, and within a quarter of the longer side.
@@ -50,7 +50,7 @@ Trades:
 - Beside each job, the trade's screen says who last ticked or unticked it, which they did, and when, even after the trade has ended. It says nothing for a job that was never ticked, or for a tick from before these were saved. Ticking a job that's ticked, or unticking one that isn't, changes nothing.
 - When a trade is called off, its jobs that weren't done can be traded again.
 - The last tick finishes a trade. For a week messages can still be sent, and either partner alone can undo a tick. That puts the trade under way again, so each sees the other's address as it is then, until it's finished again or called off. The week counts from when it first finished.
-- An agreed trade with a brought job, done or not, takes messages for a week after it ends early, unless a suspension ended it. That week shows no contact details, allows no ticks, and doesn't delay trading its jobs again. An offer or a trade that ends any other way takes no more messages.
+- An agreed trade with a brought job, done or not, takes messages for a week after it ends early, unless a suspension ended it. That week shows no contact details, allows no ticks, and doesn't delay trading its jobs again. A later suspension doesn't shorten it, though whoever is suspended can't sign in. An offer or a trade that ends any other way takes no more messages.
 - A member who has 100 or more jobs that aren't done, posted or not, can't add another or post a done one again. Nothing else is refused for that. So unticking a job can take someone over 100, and anyone who already has more keeps them.
 - A job that's done stays on its owner's list, and can be posted again as a new job, which keeps its mark.
 - Suspending someone signs them out, hides them from partners, and ends their offers and unfinished trades. Restoring them doesn't bring those back.
