@@ -1,5 +1,9 @@
 # Notes
 
+## Open questions
+- **Should a job that has gone into another trade still be ticked late?** An ended trade's jobs can be traded again at once, and a job belongs to at most one accepted trade. So the late tick is refused while another trade holds the job, and its first helper gets no minutes for it.
+- **Should a job that its owner has since edited, taken down or removed still be ticked late?** It can be, or its owner could deny the helper their minutes. Those are the minutes that were agreed. My jobs shows it as done in its present words, and a removed job isn't brought back.
+
 ## Rules that must always hold
 Who may see and do what:
 - A visitor can only join or sign in. Someone who has joined sees nothing of the club until an organizer admits them.
@@ -22,7 +26,9 @@ Trades:
 - Each job belongs to at most one accepted trade. One that's in such a trade, or was done in one, isn't in any suggestion or waiting offer.
 - Every trade is even, and help goes both ways. It lists each job once.
 - A trade is only agreed once both people have accepted it, and its jobs never change after the first of them has.
-- Only the two people in an agreed trade can tick its jobs off. It's finished exactly when they're all ticked.
+- Only the two people in an agreed trade can tick its jobs off. Unless it has ended early, it's finished exactly when they're all ticked.
+- A trade that has ended early is never under way again, or finished, and nothing in it is unticked.
+- Only its two partners can tick a job late, and only within a week of when their agreed trade ended early. Nobody can if a suspension ended it.
 - The person shown as having ticked or unticked a job is the one who did. Only the two partners see that.
 
 ## Other rules that a user would notice
@@ -32,7 +38,7 @@ Trades:
 - A job's owner can mark that they could bring it to a helper and take it home again. Changing the mark is an edit like any other.
 - A job that fits in its owner's garden is offered there. Otherwise it's offered at the helper's bench, if it's marked, the helper has a bench, and its owner can enter the helper's garden. A side may mix both kinds.
 - Evenness, the best suggestion and the order of partners go by each job's own minutes and height, even if it's brought. Carrying counts as no minutes.
-- Suggestions, offers and trades say of each brought job whose bench it goes to and who brings it, beside its own height. The height chart draws it at that bench's present height, or leaves it out if there's no bench.
+- Suggestions, offers and trades say of each brought job whose bench it goes to and who brings it, beside its own height. They give that bench's present height, and the height chart draws the job there. If there's no longer a bench, they give no height for it, and the chart leaves the job out.
 - For a member who needs step-free access, "Nearly a match" says when the other's garden has steps.
 - A job takes from 5 to 240 minutes, and neither side of a trade is over four hours.
 - A trade is even if its two sides are within 10 minutes of each other, and within a quarter of the longer side.
@@ -46,15 +52,19 @@ Trades:
 - A brought job stops fitting if the bench is removed, or its owner can no longer enter that garden. It still fits if the bench's height changes, or if it could now be done in its owner's garden. A job that stops fitting in its place is never moved to the other.
 - A change to your profile ends an agreed trade if an unfinished job no longer fits, and you're asked first. Your yes only covers the trades that you were warned of. If they've changed meanwhile, you're asked again.
 - An offer ends if one of its jobs is edited, taken down or removed, or no longer fits. Offers don't expire.
-- Either partner can tick or untick any of a trade's jobs, or call off the rest. A job can't be unticked if it no longer fits its helper in its place.
+- While a trade is under way, either partner can tick or untick any of its jobs, or call off the rest. A job can't be unticked if it no longer fits its helper in its place.
 - Beside each job, the trade's screen says who last ticked or unticked it, which they did, and when, even after the trade has ended. It says nothing for a job that was never ticked, or for a tick from before these were saved. Ticking a job that's ticked, or unticking one that isn't, changes nothing.
-- When a trade is called off, its jobs that weren't done can be traded again.
+- When a trade ends early, its jobs that weren't done can be traded again at once.
+- The week for late ticks counts from when the trade ended. A tick doesn't extend it, and a later suspension doesn't shorten it. The trade's screen says until when, as long as there's a job to tick.
+- A job that's ticked late is done like any other, and needn't still fit its helper. Any waiting offer that has it ends. The trade still says who ended it and when, and shows no contact details.
+- The screen asks before a late tick. A tick from a screen that still shows the trade as under way is refused if it has ended meanwhile, since nobody was asked.
+- A trade that stopped fitting before benches were added has no record of whether it was agreed, so it only takes late ticks if one of its jobs is done.
 - The last tick finishes a trade. For a week messages can still be sent, and either partner alone can undo a tick. That puts the trade under way again, so each sees the other's address as it is then, until it's finished again or called off. The week counts from when it first finished.
-- An agreed trade with a brought job, done or not, takes messages for a week after it ends early, unless a suspension ended it. That week shows no contact details, allows no ticks, and doesn't delay trading its jobs again. A later suspension doesn't shorten it, though whoever is suspended can't sign in. An offer or a trade that ends any other way takes no more messages.
+- An agreed trade with a brought job, done or not, takes messages for a week after it ends early, unless a suspension ended it. That week shows no contact details, and its message box doesn't ask for a day to be suggested. A later suspension doesn't shorten it, though whoever is suspended can't sign in. An offer or a trade that ends any other way takes no more messages.
 - A member who has 100 or more jobs that aren't done, posted or not, can't add another or post a done one again. Nothing else is refused for that. So unticking a job can take someone over 100, and anyone who already has more keeps them.
 - A job that's done stays on its owner's list, and can be posted again as a new job, which keeps its mark.
 - Suspending someone signs them out, hides them from partners, and ends their offers and unfinished trades. Restoring them doesn't bring those back.
 - Someone whom an organizer invites doesn't wait to be admitted.
-- People are emailed when they're admitted, offered a trade or sent a message, and when someone else changes a trade's status. A message within an hour of the same person's last one, with no reply between, brings no email. Organizers are emailed when someone joins, without the name that was typed.
+- People are emailed when they're admitted, offered a trade or sent a message, when their partner ticks a job late, and when someone else changes a trade's status. A message within an hour of the same person's last one, with no reply between, brings no email. Organizers are emailed when someone joins, without the name that was typed.
 - After 20 emails in a day that one person has caused, the rest of theirs to that member are dropped, and never sent. What they did still goes through and shows on the screens. An email counts on the day that it's caused, even if the mail relay is down and it arrives later.
 - Joining codes, password resets, invitations and welcomes are never counted or dropped. The email to an organizer about a newcomer counts as the newcomer's, and one about a trade that a suspension ended counts as the organizer's.
