@@ -8,8 +8,8 @@ import ./jobs { own_job, post, post_marked }
 import ./main { play }
 import ./offers { Pair, agreed, all_trades, offer, pair, phase }
 import ./people { id_of }
-import ./profile { set_profile }
-import ./samples { seated, tall, with_bench }
+import ./profile { set_profile, set_profile_despite_warning }
+import ./samples { seated, tall, with_bench, with_steps }
 import ./work { tick }
 
 with scenarios, test_tabs
@@ -139,11 +139,14 @@ test "earlier trades are shown twenty at a time, and the totals count them all" 
 
 // ## Brought jobs
 
-test "suggestions, offers and trades say whose bench a job goes to, and who brings it" {
+test "suggestions, offers and trades say whose bench a job goes to, how high, and who brings it" {
   play(() => {
     Trio { ann, cy, .. } = trio()
-    (member, other, note) =
-      each((ann, cy, "cy brings it to your bench"), (cy, ann, "You bring it to ann's bench"))
+    set_profile(cy, Profile { ..with_steps, bench: 90 })
+    (member, other, note) = each(
+      (ann, cy, "cy brings it to your bench, at 75 cm"),
+      (cy, ann, "You bring it to ann's bench, at 75 cm"),
+    )
     tab = member.open_tab("/")
     expect tab.texts(css("li:has(.carrying) > *")) == ["Trays", "50 cm · 30 min", note]
     tab.visit("/partners/{id_of(other)}")
@@ -158,6 +161,24 @@ test "suggestions, offers and trades say whose bench a job goes to, and who brin
       }
     }
   })
+}
+
+test "a brought job's line gives the bench's present height, if there's still a bench" {
+  play(() => {
+    Trio { ann, cy, .. } = trio()
+    id = agreed(ann, cy)
+    set_profile(ann, Profile { ..with_bench, bench: 80 })
+    expect carrying(ann, id) == ["cy brings it to your bench, at 80 cm"]
+    expect carrying(cy, id) == ["You bring it to ann's bench, at 80 cm"]
+
+    _ = set_profile_despite_warning(ann, seated)
+    expect carrying(ann, id) == ["cy brings it to your bench"]
+    expect carrying(cy, id) == ["You bring it to ann's bench"]
+  })
+}
+
+fn carrying(member: TestClient, id: Str) -> List<Text> {
+  member.open_tab("/trades/{id}").texts(css(".carrying"))
 }
 
 test "the chart draws a brought job at the bench's present height, or not at all" {

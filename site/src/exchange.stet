@@ -46,6 +46,7 @@ pub view Side(hands: Hands, name: Str, tasks: List<Task>, children: view()) {
 pub view TradeCard(
   neighbor: Neighbor,
   exchange: Exchange,
+  my_bench: Height?,
   done_ids: List<Text> = [],
   children: view(),
 ) {
@@ -53,13 +54,20 @@ pub view TradeCard(
     <NeighborHeading neighbor={neighbor}/>
     <div class="sides">
       <Side hands={:mine} name={neighbor.name} tasks={exchange.mine}>
-        <TaskLines hands={:mine} name={neighbor.name} tasks={exchange.mine} done_ids={done_ids}/>
+        <TaskLines
+          hands={:mine}
+          name={neighbor.name}
+          bench={my_bench}
+          tasks={exchange.mine}
+          done_ids={done_ids}
+        />
       </Side>
       <Icon name={icons.arrow_left_right} class="wide-only"/>
       <Side hands={:theirs} name={neighbor.name} tasks={exchange.theirs}>
         <TaskLines
           hands={:theirs}
           name={neighbor.name}
+          bench={neighbor.bench}
           tasks={exchange.theirs}
           done_ids={done_ids}
         />
@@ -69,20 +77,21 @@ pub view TradeCard(
   </article>
 }
 
-view TaskLines(hands: Hands, name: Str, tasks: List<Task>, done_ids: List<Text>) {
+view TaskLines(hands: Hands, name: Str, bench: Height?, tasks: List<Task>, done_ids: List<Text>) {
   <ul class="task-lines">
     for task in tasks {
       <li class.done={done_ids.has(task.job_id)}>
         <span>{task.details.title}</span>
         <small>"{task.details.height} cm · {duration(task.details.minutes)}"</small>
-        <Carrying task={task} hands={hands} name={name}/>
+        <Carrying task={task} hands={hands} name={name} bench={bench}/>
       </li>
     }
   </ul>
 }
 
-// Says whose bench a brought job goes to, and who brings it. `name` is the partner's.
-pub view Carrying(task: Task, hands: Hands, name: Str) {
+// Says whose bench a brought job goes to, and who brings it. `name` is the partner's, and
+// `bench` is the helper's, as it is now.
+pub view Carrying(task: Task, hands: Hands, name: Str, bench: Height?) {
   if task.place is :bench {
     <small class="carrying">
       if hands is :mine {
@@ -90,6 +99,7 @@ pub view Carrying(task: Task, hands: Hands, name: Str) {
       } else {
         "You bring it to {name}'s bench"
       }
+      if bench is some(height) { ", at {height} cm" }
     </small>
   }
 }

@@ -3,6 +3,7 @@ import calls
 import icons { Icon }
 import router
 import ../../share/fairness
+import ../../share/reach { Height }
 import ../../share/task { Task, total_minutes }
 import ../../src/offers
 import ../../src/partners { Exchange }
@@ -47,6 +48,7 @@ view PartnerScreen(id: Text) at "/partners/{id}" in Shell {
         <Choices
           hands={:mine}
           name={@name}
+          bench={@my_profile?.bench}
           tasks={@partner.possible.mine}
           first_number={1}
           chosen_ids={@chosen_ids}
@@ -57,6 +59,7 @@ view PartnerScreen(id: Text) at "/partners/{id}" in Shell {
         <Choices
           hands={:theirs}
           name={@name}
+          bench={@partner.neighbor.bench}
           tasks={@partner.possible.theirs}
           first_number={@partner.possible.mine.size + 1}
           chosen_ids={@chosen_ids}
@@ -111,6 +114,7 @@ fn job_ids(exchange: Exchange?) -> List<Text> {
 view Choices(
   hands: Hands,
   name: Str,
+  bench: Height?,
   tasks: List<Task>,
   first_number: Int,
   chosen_ids: List<Text>,
@@ -125,7 +129,9 @@ view Choices(
         checked={chosen_ids.has(task.job_id)}
         on.change={on.toggle(task.job_id)}
       />
-      <JobText details={task.details}><Carrying task={task} hands={hands} name={name}/></JobText>
+      <JobText details={task.details}>
+        <Carrying task={task} hands={hands} name={name} bench={bench}/>
+      </JobText>
       <Pin number={first_number + i} hands={hands}/>
     </label>
   }

@@ -1,6 +1,7 @@
 // The first screen, which suggests a trade with each possible partner.
 import avatar { Avatar }
 import icons { Icon }
+import ../../share/reach { Height }
 import ../../src/jobs
 import ../../src/partners { Exchange, Partner }
 import ../../src/profile
@@ -39,7 +40,12 @@ view PartnersScreen(edit count: Size = page_size) at "/" in Shell {
   <div class="cards suggestions">
     for partner in @found if partner.offer_id is none key partner.neighbor.id {
       if partner.suggested is some(suggested) {
-        <SuggestionCard partner={partner} suggested={suggested} recent={@recent.trades}/>
+        <SuggestionCard
+          partner={partner}
+          suggested={suggested}
+          my_bench={@my_profile?.bench}
+          recent={@recent.trades}
+        />
       }
     }
   </div>
@@ -112,10 +118,15 @@ view FirstSteps(has_profile: Bool) {
   </ol>
 }
 
-view SuggestionCard(partner: Partner, suggested: Exchange, recent: List<TradeView>) {
+view SuggestionCard(
+  partner: Partner,
+  suggested: Exchange,
+  my_bench: Height?,
+  recent: List<TradeView>,
+) {
   live neighbor = partner.neighbor
 
-  <TradeCard neighbor={@neighbor} exchange={suggested}>
+  <TradeCard neighbor={@neighbor} exchange={suggested} my_bench={my_bench}>
     // Without this, someone might offer the very trade that has just been turned down.
     if recent.first_where(trade => trade.exchange == suggested) is some(earlier) {
       <small class="muted last-time">"Last time: {earlier.news}"</small>

@@ -3,6 +3,7 @@ import calls
 import widgets/dialog
 import widgets/relative_time { RelativeTime }
 import ../../share/minutes { duration }
+import ../../share/reach { Height }
 import ../../share/task { Task, minutes_done, visits_partner }
 import ../../src/contacts
 import ../../src/messages
@@ -43,7 +44,13 @@ view TradeScreen(id: Text, edit message_count: Size = page_size) at "/trades/{id
       if @trade.is_current { <Progress trade={@trade}/> }
       <Side hands={:mine} name={@name} tasks={@trade.exchange.mine}>
         for i, task in @trade.exchange.mine {
-          <TaskRow trade={@trade} task={task} hands={:mine} number={i + 1}/>
+          <TaskRow
+            trade={@trade}
+            task={task}
+            hands={:mine}
+            bench={@my_profile?.bench}
+            number={i + 1}
+          />
         }
       </Side>
       <Side hands={:theirs} name={@name} tasks={@trade.exchange.theirs}>
@@ -52,6 +59,7 @@ view TradeScreen(id: Text, edit message_count: Size = page_size) at "/trades/{id
             trade={@trade}
             task={task}
             hands={:theirs}
+            bench={@trade.neighbor.bench}
             number={@trade.exchange.mine.size + i + 1}
           />
         }
@@ -91,7 +99,7 @@ view Progress(trade: TradeView) {
   </label>
 }
 
-view TaskRow(trade: TradeView, task: Task, hands: Hands, number: Int) {
+view TaskRow(trade: TradeView, task: Task, hands: Hands, bench: Height?, number: Int) {
   // The box shows a tick at once, and goes back if the server refuses it.
   live is_done =
     Server.work.set_done.pending_for(task.job_id)?.is_done else trade.done_ids.has(task.job_id)
@@ -107,7 +115,7 @@ view TaskRow(trade: TradeView, task: Task, hands: Hands, number: Int) {
       />
     }
     <JobText details={task.details}>
-      <Carrying task={task} hands={hands} name={trade.neighbor.name}/>
+      <Carrying task={task} hands={hands} name={trade.neighbor.name} bench={bench}/>
       <LastTick trade={trade} job_id={task.job_id}/>
     </JobText>
     <Pin number={number} hands={hands}/>

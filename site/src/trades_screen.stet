@@ -3,6 +3,8 @@ import avatar { Avatar }
 import icons { Icon }
 import widgets/relative_time { RelativeTime }
 import ../../share/minutes { duration }
+import ../../share/reach { Height }
+import ../../src/profile
 import ../../src/trades { Phase, Totals, TradeView }
 import ./exchange { PhaseBadge, TradeCard }
 import ./layout { Shell }
@@ -13,6 +15,8 @@ view TradesScreen(edit count: Size = page_size) at "/trades" in Shell {
   live open = await Server.trades.open()
   live past = await Server.trades.past(@count)
   live totals = await Server.trades.totals()
+  live my_profile = await Server.profile.mine()
+  live my_bench = @my_profile?.bench
 
   <title>"Your trades"</title>
   <header><h1>"Your trades"</h1></header>
@@ -24,9 +28,21 @@ view TradesScreen(edit count: Size = page_size) at "/trades" in Shell {
   } else {
     <Stats totals={@totals}/>
   }
-  <OpenTrades open={@open} phase={:my_turn} heading="Waiting for your answer" verb="Answer"/>
-  <OpenTrades open={@open} phase={:under_way} heading="Under way" verb="Open"/>
-  <OpenTrades open={@open} phase={:their_turn} heading="Waiting for their answer" verb="Open"/>
+  <OpenTrades
+    open={@open}
+    my_bench={@my_bench}
+    phase={:my_turn}
+    heading="Waiting for your answer"
+    verb="Answer"
+  />
+  <OpenTrades open={@open} my_bench={@my_bench} phase={:under_way} heading="Under way" verb="Open"/>
+  <OpenTrades
+    open={@open}
+    my_bench={@my_bench}
+    phase={:their_turn}
+    heading="Waiting for their answer"
+    verb="Open"
+  />
   if not @past.trades.is_empty() {
     <section>
       <h2>"Earlier"</h2>
@@ -48,7 +64,7 @@ view Stats(totals: Totals) {
   </dl>
 }
 
-view OpenTrades(open: List<TradeView>, phase: Phase, heading: Str, verb: Str) {
+view OpenTrades(open: List<TradeView>, my_bench: Height?, phase: Phase, heading: Str, verb: Str) {
   live matching = open.filter(trade => trade.phase == phase)
 
   if not @matching.is_empty() {
@@ -56,7 +72,12 @@ view OpenTrades(open: List<TradeView>, phase: Phase, heading: Str, verb: Str) {
       <h2>{heading}</h2>
       <div class="cards">
         for trade in @matching {
-          <TradeCard neighbor={trade.neighbor} exchange={trade.exchange} done_ids={trade.done_ids}>
+          <TradeCard
+            neighbor={trade.neighbor}
+            exchange={trade.exchange}
+            my_bench={my_bench}
+            done_ids={trade.done_ids}
+          >
             <a
               class="button"
               class.primary={phase is :my_turn}
