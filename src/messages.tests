@@ -22,6 +22,7 @@ test "partners talk about a trade until it ends, and nobody else can join in" wi
     anns.type("Message", "Would Saturday suit?")
     anns.click("Send")
     expect anns.value("Message") == ""
+    expect anns.attribute("Message", "placeholder") == "Suggest a day, or ask about a job"
     expect becomes_true(15s, () => bos.texts(css(".message.theirs p")) == ["Would Saturday suit?"])
     bos.type("Message", "Sorry, I'm away.")
     bos.click("Send")
@@ -90,6 +91,7 @@ test "a trade with a brought job takes messages for a week after it's called off
 
     tab = ann.open_tab("/trades/{id}")
     expect tab.has_text(css(".returns"), "You can both write for a week")
+    expect tab.attribute("Message", "placeholder") == "Ask about anything that was brought"
     tab.type("Message", "Any morning.")
     tab.click("Send")
     expect tab.count(css(".message")) == 3 and tab.count(css(".task input, .contact")) == 0

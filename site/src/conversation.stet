@@ -37,7 +37,13 @@ pub view Conversation(trade: TradeView, thread: Thread, on.earlier) {
           <textarea
             name="text"
             aria-label="Message"
-            placeholder="Suggest a day, or ask about a job"
+            placeholder={
+              if trade.phase is :ended {
+                "Ask about anything that was brought"
+              } else {
+                "Suggest a day, or ask about a job"
+              }
+            }
             required
           ></textarea>
         </div>
