@@ -5,7 +5,7 @@ import ../share/reach { Reach }
 import ../share/task { Details, Task }
 import ./gardener { Profile }
 import ./state { State }
-import ./trade { Terms, Trade, TradeIndexes }
+import ./trade { Status, Terms, Trade, TradeIndexes }
 
 // ## Who can do a job
 
@@ -168,13 +168,26 @@ pub spec fn is_all_done(terms: Terms, done_ids: [Text]) -> Bool {
 }
 
 // Only its own jobs are ticked, once each, and none before it's agreed. It's finished exactly when
-// they all are.
+// they all are, unless it has ended in a way that allows late ticks.
 pub spec fn has_proper_ticks(trade: Trade) -> Bool {
   Trade { terms, status, done_ids, .. } = trade
   (every job_id in done_ids { lists(terms, job_id) })
     and done_ids.all_distinct(job_id => job_id)
     and (done_ids.size == 0 or status is :agreed | :finished | :called_off | :lapsed(_))
-    and is_all_done(terms, done_ids) == (status is :finished)
+    and (ended_without_suspension(status) or is_all_done(terms, done_ids) == (status is :finished))
+}
+
+spec fn ended_without_suspension(status: Status) -> Bool {
+  status is :called_off or (status is :lapsed(cause) and cause is not :suspension)
+}
+
+// It was agreed, and ended early at most a week ago, but not by a suspension. An offer is never
+// called off, and has no ticks.
+pub spec fn is_in_week_for_ticks(trade: Trade, now: Moment) -> Bool {
+  Trade { status, previous_status, done_ids, changed_at, .. } = trade
+  (previous_status is some(:agreed) or status is :called_off or done_ids.size > 0)
+    and ended_without_suspension(status)
+    and now <= changed_at + 24h * 7
 }
 
 // Of a trade that has ended early: it was agreed and had a brought job, no suspension ended it, and
@@ -182,7 +195,7 @@ pub spec fn has_proper_ticks(trade: Trade) -> Bool {
 pub spec fn is_in_week_for_returns(trade: Trade, now: Moment) -> Bool {
   Trade { terms, status, previous_status, changed_at, .. } = trade
   previous_status is some(:agreed)
-    and (status is :called_off or (status is :lapsed(cause) and cause is not :suspension))
+    and ended_without_suspension(status)
     and ((any task in terms.sender.tasks { task.place is :bench })
       or (any task in terms.recipient.tasks { task.place is :bench }))
     and now - changed_at <= 24h * 7

@@ -129,8 +129,11 @@ pub State is saved_state.Stored {
     move_in_order = trades.all_changes(before.trades, (_, old_trade, new_trade) => {
       was = old_trade else return true
       now = new_trade else return false
-      now.terms == was.terms
-        and may_move(was.status, now.status, was.terms.party(tx.user_id))
+      if now.terms != was.terms { return false }
+
+      // The next two rules cover a trade that has ended early.
+      if was.status is not :offered | :agreed | :finished { return true }
+      may_move(was.status, now.status, was.terms.party(tx.user_id))
         and (now.done_ids == was.done_ids
           or (was.status.is_accepted() and now.status.is_accepted()))
     })
@@ -138,6 +141,29 @@ pub State is saved_state.Stored {
     kept_order =
       tx.keeps_rule("a trade keeps its jobs, and only the right person moves it on", move_in_order)
     proved require kept_order
+
+    stay_ended = trades.all_changes(before.trades, (_, old_trade, new_trade) => {
+      was = old_trade else return true
+      was.status is :offered | :agreed | :finished or new_trade?.status == was.status
+    })
+
+    kept_ended = tx.keeps_rule("a trade that has ended early stays ended", stay_ended)
+    proved require kept_ended
+
+    only_late_ticks = trades.all_changes(before.trades, (_, old_trade, new_trade) => {
+      was = old_trade else return true
+      now = new_trade else return true
+      if was.status is :offered | :agreed | :finished { return true }
+      was.terms.party(tx.user_id) is not :outsider
+        and was.takes_late_ticks(tx.now)
+        and was.done_ids.all(job_id => now.done_ids.has(job_id))
+    })
+
+    kept_late_ticks = tx.keeps_rule(
+      "only its partners tick an ended trade's jobs, within a week, and nobody unticks one",
+      only_late_ticks,
+    )
+    proved require kept_late_ticks
 
     signed_by_mover = trades.all_changes(before.trades, (_, old_trade, new_trade) => {
       now = new_trade else return true
@@ -195,8 +221,9 @@ pub State is saved_state.Stored {
     proved require kept_week
 
     // `may_move` lets anyone's change end a trade in these two ways, so each needs its cause.
-    end_for_a_reason = trades.all_changes(before.trades, (_, _, new_trade) => {
+    end_for_a_reason = trades.all_changes(before.trades, (_, old_trade, new_trade) => {
       now = new_trade else return true
+      if old_trade?.status == now.status { return true }
       match now.status {
         :lapsed(_) => fit.trade_obstacle(after, now) is not none
         :overtaken => fit.has_a_taken_job(after, now.terms)
@@ -268,7 +295,7 @@ pub State is saved_state.Stored {
       after.trades.all_new_values(before.trades, trade => trade.terms, terms => terms.is_fair()),
     )
     checks.guard_rule(
-      "a trade's ticks are for its own jobs, and it's finished when they're all ticked",
+      "a trade's ticks are for its own jobs, and the last finishes it if it's under way",
       after.trades.all_changes(before.trades, (_, _, trade) => trade?.has_proper_ticks() else true),
     )
     checks.guard_rule(

@@ -419,7 +419,74 @@ test "only the two people in an agreed trade tick its jobs off" {
   expect not may_set("bo", :offered, :agreed, ["pots"])
 }
 
-test "a trade's ticks are for its own jobs, and it's finished when they're all ticked" {
+// Ann and Bo's trade, which had the status `previous` until it ended at the epoch.
+fn state_after_ending(status: Status, previous: Status?, done_ids: List<Text> = []) -> State {
+  var sample = sample_state(none)
+  ended = Trade { ..swap(sample, status: status), previous_status: previous, done_ids }
+  sample.trades.insert("trade", ended)
+  sample
+}
+
+fn rule_against_ticks(before: State, user_id: Str, done_ids: List<Text>) -> Text {
+  rule_broken_in(before, user_id, :organizer, current => {
+    _ = current.trades.update("trade", trade => { trade.done_ids = done_ids })
+  })
+}
+
+test "a trade that has ended early stays ended" {
+  from = each(Status.called_off, Status.lapsed(:no_bench), Status.lapsed(:suspension))
+  to = each(Status.offered, Status.agreed, Status.finished, Status.lapsed(:no_way_in))
+  rule = rule_broken_in(state_after_ending(from, :agreed), each("ann", "bo"), current => {
+    current.trades.put("trade", swap(current, status: to))
+  })
+
+  expect rule.contains("stays ended")
+}
+
+test "only its partners tick an ended trade's jobs, and nobody unticks one" {
+  status = each(Status.called_off, Status.lapsed(:no_bench))
+  before = state_after_ending(status, :agreed, ["pots"])
+  expect rule_against_ticks(before, each("ann", "bo"), ["pots", "vines"]).is_empty()
+  expect rule_against_ticks(before, "cy", ["pots", "vines"]).contains("only its partners tick")
+  expect rule_against_ticks(before, "ann", each<List<Text>>([], ["vines"]))
+    .contains("nobody unticks one")
+  expect rule_against_ticks(before, "ann", ["pots", "weeds"]).contains("for its own jobs")
+}
+
+test "an ended trade only takes ticks if it was agreed, and no suspension ended it" {
+  (status, previous, done_ids, takes_ticks) = each<(Status, Status?, List<Text>, Bool)>(
+    (:lapsed(:out_of_reach), :agreed, [], true),
+    (:lapsed(:suspension), :agreed, ["pots"], false),
+    (:lapsed(:out_of_reach), :offered, [], false),
+    (:declined, :offered, [], false),
+    (:withdrawn, :offered, [], false),
+    (:overtaken, :offered, [], false),
+
+    // These ended before previous statuses were saved.
+    (:called_off, none, [], true),
+    (:lapsed(:out_of_reach), none, ["pots"], true),
+    (:lapsed(:out_of_reach), none, [], false),
+  )
+
+  before = state_after_ending(status, previous, done_ids)
+  rule = rule_against_ticks(before, "ann", done_ids + [Text("vines")])
+  expect if takes_ticks { rule.is_empty() } else { rule.contains("an ended trade's jobs") }
+}
+
+test "an ended trade only takes ticks for a week" {
+  was = Trade { ..swap(sample_state(none), status: :called_off), previous_status: :agreed }
+  (later, is_too_late) = each((0s, false), (168h, false), (168h + 1ms, true))
+  now = Trade {
+    ..was,
+    done_ids: ["pots"],
+    last_ticks: ticked("pots", "bo", Moment.epoch() + later),
+  }
+
+  rule = rule_against_saving(was, now, later)
+  expect if is_too_late { rule.contains("within a week") } else { rule.is_empty() }
+}
+
+test "a trade's ticks are for its own jobs, and the last finishes it if it's under way" {
   expect may_set("ann", :agreed, :finished, ["vines", "pots"])
   expect may_set("ann", :finished, :agreed, ["vines"])
   (status, done_ids) = each<(Status, List<Text>)>(

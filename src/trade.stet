@@ -43,6 +43,11 @@ pub data Trade {
 pub fn Status.is_open(self) -> Bool { self is :offered | :agreed }
 pub fn Status.is_accepted(self) -> Bool { self is :agreed | :finished }
 
+// The ways of ending early that leave time to tick off what was done.
+fn Status.allows_late_ticks(self) -> Bool {
+  self is :called_off | :lapsed(_) and self is not :lapsed(:suspension)
+}
+
 // `actor` is "You", or the partner's name. It's only used where one of the two must have acted.
 pub fn Status.news(self, actor: Str) -> Text {
   match self {
@@ -100,7 +105,7 @@ pub fn Trade.has_proper_ticks(self) -> Bool {
   was_agreed = @status is :agreed | :finished | :called_off | :lapsed(_)
   @done_ids.all(job_id => was_agreed and @terms.has_job(job_id))
     and has_no_repeats(@done_ids)
-    and @is_all_done() == (@status is :finished)
+    and (@status.allows_late_ticks() or @is_all_done() == (@status is :finished))
 }
 
 fn has_no_repeats(ids: [Text]) -> Bool {
@@ -119,6 +124,18 @@ pub fn Trade.is_current(self, now: Moment) -> Bool {
   @status is :agreed
     or (@status is :finished and now - (@first_finished_at else @changed_at) <= 168h)
 }
+
+// People often tick a job days after doing it, so an agreed trade that ends early still takes ticks
+// for a week.
+pub fn Trade.takes_late_ticks(self, now: Moment) -> Bool {
+  claim result == promises.is_in_week_for_ticks(self, now)
+
+  // A trade may have ended before previous statuses were saved, so there are other signs too.
+  was_agreed = @previous_status is some(:agreed) or @status is :called_off or @done_ids.size > 0
+  was_agreed and @status.allows_late_ticks() and now <= @late_tick_deadline()
+}
+
+pub fn Trade.late_tick_deadline(self) -> Moment { @changed_at + 168h }
 
 pub fn Trade.takes_messages(self, now: Moment) -> Bool {
   claim if @status is not :offered | :agreed | :finished {
