@@ -60,14 +60,14 @@ test "a long conversation shows its last fifty messages, and the rest on request
 // ## Getting pots back
 
 // The screen and the server have to agree.
-fn can_write(member: TestClient, id: Str) -> Bool {
+pub fn can_write(member: TestClient, id: Str) -> Bool {
   is_offered = member.send(Server.trades.one(id)).takes_messages
   reply = member.post_call(Server.messages.send(id, "When can I fetch the trays?"))
   expect reply.status() == if is_offered { 200 } else { 400 }
   is_offered
 }
 
-fn call_off(member: TestClient, id: Str, done_ids: List<Text> = []) {
+pub fn call_it_off(member: TestClient, id: Str, done_ids: List<Text> = []) {
   member.send(Server.work.call_off(Seen.of(Tally { id, done_ids })))
 }
 
@@ -77,7 +77,7 @@ test "a trade with a brought job takes messages for a week after it's called off
     for member in [ann, cy] { set_address(member, "4 Mill Lane") }
     id = agreed(ann, cy)
     wait(72h)
-    call_off(cy, id)
+    call_it_off(cy, id)
     expect suggested_places(ann, cy) == "Trays (bench) for Vines (garden)"
     expect phase(ann, agreed(ann, cy)) is :under_way
 
@@ -86,7 +86,7 @@ test "a trade with a brought job takes messages for a week after it's called off
     start([])
     for member in [ann, cy] {
       expect can_write(member, id) and member.send(Server.contacts.of_partner(id)) is none
-      expect member.send(tick(trays, id)) fails e and e.message == "This trade has ended."
+      expect member.send(tick(trays, id)) fails e and e.message.contains("into another trade")
     }
 
     tab = ann.open_tab("/trades/{id}")
@@ -110,7 +110,7 @@ test "it also does if the job no longer fits, or had already been done" {
       _ = set_profile_despite_warning(ann, seated)
     } else {
       ann.send(tick(trays, id))
-      call_off(ann, id, [trays])
+      call_it_off(ann, id, [trays])
     }
 
     expect phase(ann, id) is :ended and can_write(ann, id) and can_write(cy, id)
@@ -133,7 +133,7 @@ test "an offer, a suspension or a trade with nothing brought leaves no week for 
       :declined => cy.send(Server.offers.decline(id))
       :offer_lapsed => set_profile(ann, seated)
       :suspended => signed_in("admin").send(Server.people.suspend(id_of(cy)))
-      :nothing_brought => call_off(ann, id)
+      :nothing_brought => call_it_off(ann, id)
     }
 
     expect phase(ann, id) is :ended and not can_write(ann, id)

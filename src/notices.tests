@@ -18,13 +18,13 @@ import ./trades
 with scenarios
 
 // Waits for the mail to go out, and then gives a moment to count from.
-fn quiet_moment() -> Checkpoint {
+pub fn quiet_moment() -> Checkpoint {
   wait(10s)
   checkpoint()
 }
 
 // The lines of each mail that they've had since then.
-fn mail_to(name: Str, since: Checkpoint) -> List<List<Text>> {
+pub fn mail_to(name: Str, since: Checkpoint) -> List<List<Text>> {
   wait(10s)
   sent = since.outgoing_calls("MAIL {name}@example.com")
   sent.map(call => last_as_reply([call]).body.lines().map(line => Text(line)))

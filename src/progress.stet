@@ -6,7 +6,7 @@ import ./fit
 import ./notices
 import ./promises { Trades }
 import ./state { State }
-import ./trade { Status, Terms, Trade }
+import ./trade { Status, Terms, Tick, Trade }
 
 // Saves a new offer from the caller, and returns its id.
 pub fn begin(edit db: State, edit tx: Tx, terms: Terms) -> Text {
@@ -138,6 +138,24 @@ pub fn save_ticks(edit db: State, edit tx: Tx, id: Str, trade: Trade) {
   } else {
     move(edit db, edit tx, id, trade, status)
   }
+}
+
+// Ticks a job of a trade that has ended early, which stays ended. The job was free until now, so it
+// may have been offered or traded again.
+pub fn tick_late(edit db: State, edit tx: Tx, id: Str, trade: Trade, job_id: Str) {
+  if fit.is_taken(db, job_id) {
+    fail calls.invalid("That job has gone into another trade, so it can't be ticked in this one.")
+  }
+
+  var ticked = trade
+  ticked.done_ids.push(job_id)
+  ticked.last_ticks[job_id] = Tick { by: tx.user_id, at: tx.now }
+  db.trades.put(id, ticked)
+
+  text = "{account.name_of(db, tx.user_id)} has ticked off a job in your trade that ended early."
+  partner_id = Text(trade.terms.partner_of(tx.user_id))
+  notices.tell(edit db.mail_counts, edit tx, partner_id, "A job was ticked off", text, :trade(id))
+  end_overtaken_offers(edit db, edit tx)
 }
 
 // Call this after any change to a profile, a job or a membership.

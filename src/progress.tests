@@ -71,6 +71,11 @@ fn Model.stage(self, job: Int) -> Stage {
   if @jobs[job].is_posted { :posted } else { :kept }
 }
 
+// A week never passes here, and nobody is suspended.
+fn Model.can_tick_late(self, trade: ModelTrade, job: Int) -> Bool {
+  trade.status is :ended and trade.was_agreed and @stage(job) is :posted | :kept
+}
+
 fn Model.jobs_of(self, owner: Int) -> List<Int> {
   List.filled_by(@jobs.size, job => Int(job)).filter(job => @jobs[job].owner == owner)
 }
@@ -272,6 +277,10 @@ fn Club.answer(edit self, anyone: Int) {
         trade.last_tickers[job] = person
         trade.status = if trade.done.size == trade.jobs.size { :finished } else { :under_way }
         may = @model.still_fits(trade)
+      } else if not may and is_done and @model.can_tick_late(trade, job) {
+        trade.done.push(job)
+        trade.last_tickers[job] = person
+        may = true
       }
 
       (tick(@model.jobs[job].id, id, is_done), may and trade.involves(person))

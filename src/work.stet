@@ -1,4 +1,5 @@
 // Carrying out an agreed trade. Either partner can tick any of its jobs, or call off the rest.
+// They can still tick for a week after it ends early.
 import calls { Seen }
 import server/backend { Tx, User }
 import ./access
@@ -18,6 +19,11 @@ export mutation set_done(
   var trade = access.trade(db, access.member(user), id)
   if not trade.terms.has_job(job_id) { fail calls.not_found("That job isn't in this trade.") }
   if trade.done_ids.has(job_id) == is_done { return }
+  if is_done and trade.takes_late_ticks(tx.now) {
+    progress.tick_late(edit db, edit tx, id, trade, job_id)
+    return
+  }
+
   if not trade.is_current(tx.now) { fail calls.invalid(why_not_current(trade)) }
 
   if is_done {

@@ -108,6 +108,8 @@ test "calling a trade off frees the jobs that weren't done, and only those" {
     expect own_job(ann, vines).stage is :posted and own_job(bo, pots).stage is :done
     possible = partner_of(ann, bo).possible
     expect possible.mine.is_empty() and possible.theirs.size == 1
+    expect bo.send(tick(pots, id, false)) fails e and e.message == "This trade has ended."
+    wait(169h)
     expect bo.send(tick(vines, id)) fails e and e.message == "This trade has ended."
   })
 }

@@ -1,0 +1,240 @@
+// Ticking a job in the week after its trade has ended early.
+import calls { Edit, Seen }
+import tasks
+import server/scenarios { TestClient, kill, start, wait }
+import ../share/reach { Reach }
+import ../share/task { Details }
+import ./account { signed_in }
+import ./contacts { set_address }
+import ./gardener { Profile }
+import ./jobs { own_job, post, post_marked }
+import ./main { play }
+import ./messages { call_it_off, can_write }
+import ./notices { mail_to, quiet_moment }
+import ./offers { agreed, news, offer, phase }
+import ./partners { partner_of }
+import ./people { id_of }
+import ./profile { enrolled, set_profile, set_profile_despite_warning }
+import ./samples { tall, with_bench, with_steps }
+import ./trades { Phase }
+import ./work { tick }
+
+with scenarios
+
+// Ann can trade her vines for Bo's pots, or for Cy's trays at her bench.
+data Club { ann: TestClient, bo: TestClient, cy: TestClient, vines: Text, pots: Text, trays: Text }
+
+fn club() -> Club {
+  (ann, bo, cy) = (enrolled("ann", with_bench), enrolled("bo", tall), enrolled("cy", with_steps))
+  (vines, pots) = (post(ann, "Vines", 190, 30), post(bo, "Pots", 50, 30))
+  Club { trays: post_marked(cy, "Trays", 50, 30), ann, bo, cy, vines, pots }
+}
+
+// The two agree the suggested trade, and the second calls it off.
+fn called_off(first: TestClient, second: TestClient) -> Text {
+  id = agreed(first, second)
+  call_it_off(second, id)
+  id
+}
+
+// The minutes that they've given and received, and how many trades they've finished.
+fn totals(member: TestClient) -> (Int, Int, Int) {
+  found = member.send(Server.trades.totals())
+  (found.minutes_given, found.minutes_received, found.finished_count)
+}
+
+test "a late tick counts and is mailed once, but the trade stays ended, even with every job done" {
+  play(() => {
+    Club { ann, bo, vines, pots, .. } = club()
+    for member in [ann, bo] { set_address(member, "4 Mill Lane") }
+    id = agreed(ann, bo)
+    bo.send(tick(vines, id))
+    call_it_off(bo, id, [vines])
+    (since, ended_at) = (quiet_moment(), ann.send(Server.trades.one(id)).changed_at)
+    ann.send(tick(pots, id))
+    ticked = ann.send(Server.trades.one(id))
+    expect ticked.phase is :ended and ticked.changed_at == ended_at
+    expect ticked.news == "bo called the trade off."
+
+    notice = "ann has ticked off a job in your trade that ended early."
+    for _ in 0..2 {
+      wait(1h)
+      expect own_job(ann, vines).stage is :done and own_job(bo, pots).stage is :done
+      for member in [ann, bo] {
+        for job_id in [pots, vines] {
+          expect member.send(tick(job_id, id, false)) fails e
+            and e.message == "This trade has ended."
+        }
+
+        member.send(tick(pots, id))
+        expect totals(member) == (30, 30, 0)
+        expect member.send(Server.contacts.of_partner(id)) is none and not can_write(member, id)
+      }
+
+      expect ann.send(Server.trades.one(id)) == ticked
+      expect mail_to("bo", since) == [[notice, "", "https://app.example/trades/{id}"]]
+      expect mail_to("ann", since).is_empty()
+      kill()
+      start([])
+    }
+  })
+}
+
+test "a job that's ticked late needn't still fit, and its trade's messages stay open" {
+  play(() => {
+    Club { ann, cy, trays, .. } = club()
+    id = agreed(ann, cy)
+    _ = set_profile_despite_warning(ann, Profile { ..with_bench, bench: none })
+
+    // Nor does it matter if what ended the trade has been put right.
+    if each(true, false) { set_profile(ann, with_bench) }
+    cy.send(tick(trays, id))
+    expect totals(ann) == (30, 0, 0) and totals(cy) == (0, 30, 0) and phase(ann, id) is :ended
+    expect can_write(ann, id) and can_write(cy, id)
+  })
+}
+
+test "the week counts from when the trade ended, and a tick doesn't extend it" {
+  play(() => {
+    Club { ann, bo, vines, pots, .. } = club()
+    id = agreed(ann, bo)
+    wait(72h)
+    call_it_off(ann, id)
+    wait(167h)
+    bo.send(tick(vines, id))
+    wait(61m)
+    expect each(ann, bo).send(tick(pots, id)) fails e and e.message == "This trade has ended."
+    expect totals(bo) == (30, 0, 0)
+  })
+}
+
+test "only the two partners tick late, and only that trade's jobs" {
+  play(() => {
+    Club { ann, bo, cy, pots, trays, .. } = club()
+    id = called_off(bo, ann)
+    for (member, job_id) in [(cy, pots), (signed_in("admin"), pots), (ann, trays)] {
+      expect member.send(tick(job_id, id)) fails e and e.kind is :not_found
+    }
+
+    expect ann.send(Server.trades.one(id)).done_ids.is_empty()
+  })
+}
+
+type Ending = declined | withdrawn | offer_lapsed | overtaken | suspended
+
+test "nothing is ticked in an offer that ended, or in a trade that a suspension ended" {
+  ending = Ending.all[each(0..Ending.all.size)]
+  play(() => {
+    Club { ann, bo, cy, vines, pots, .. } = club()
+    id = offer(ann, bo)
+    match ending {
+      :declined => bo.send(Server.offers.decline(id))
+      :withdrawn => ann.send(Server.offers.withdraw(id))
+      :offer_lapsed =>
+        set_profile(ann, Profile { ..with_bench, reach: Reach { low: 60, high: 130 } })
+      :overtaken => _ = agreed(ann, cy)
+      :suspended => {
+        bo.send(Server.offers.accept(id))
+        signed_in("admin").send(Server.people.suspend(id_of(bo)))
+      }
+    }
+
+    expect ann.send(tick(pots, id)) fails e and e.message == "This trade has ended."
+    if ending is :suspended { restore("bo") }
+    for member in [ann, signed_in("bo")] {
+      for job_id in [pots, vines] {
+        expect member.send(tick(job_id, id)) fails e and e.message == "This trade has ended."
+      }
+    }
+  })
+}
+
+fn restore(name: Str) {
+  organizer = signed_in("admin")
+  person = organizer.send(Server.people.list()).first_where(it => it.name == name) else never
+  organizer.send(Server.people.restore(person.id))
+}
+
+test "a suspension after the trade has ended doesn't shorten the week" {
+  play(() => {
+    Club { ann, bo, pots, .. } = club()
+    id = called_off(ann, bo)
+    signed_in("admin").send(Server.people.suspend(id_of(bo)))
+    ann.send(tick(pots, id))
+    expect totals(ann) == (30, 0, 0)
+  })
+}
+
+// ## Jobs that have moved on meanwhile
+
+test "a late tick ends the waiting offers of its job, which isn't suggested again" {
+  play(() => {
+    Club { ann, bo, cy, vines, pots, .. } = club()
+    id = called_off(ann, bo)
+    (with_bo, with_cy) = (offer(ann, bo), offer(ann, cy))
+    ann.send(tick(pots, id))
+    expect phase(ann, with_bo) is :ended and phase(ann, with_cy) is :their_turn
+    expect partner_of(ann, bo).possible.mine.is_empty()
+
+    since = quiet_moment()
+    bo.send(tick(vines, id))
+    expect news(cy, with_cy) == "One of its jobs went into another trade."
+    expect mail_to("cy", since).size == 1 and partner_of(cy, ann).possible.mine.is_empty()
+  })
+}
+
+test "a job isn't ticked late while another trade holds it, so it never counts twice" {
+  play(() => {
+    Club { ann, bo, cy, vines, pots, .. } = club()
+    (first, second) = (called_off(ann, bo), agreed(ann, cy))
+    expect bo.send(tick(vines, first)) fails e and e.message.contains("into another trade")
+    ann.send(tick(pots, first))
+    expect phase(ann, second) is :under_way
+
+    call_it_off(cy, second)
+    (earlier, later) = each((first, second), (second, first))
+    ann.send(tick(vines, earlier))
+    expect ann.send(tick(vines, later)) fails e and e.message.contains("into another trade")
+    expect totals(ann) == (30, 30, 0) and own_job(ann, vines).trade_id == earlier
+  })
+}
+
+test "editing, taking down or removing a job doesn't cost its helper the agreed minutes" {
+  change = each(0..3)
+  play(() => {
+    Club { ann, bo, pots, .. } = club()
+    (id, job) = (called_off(ann, bo), own_job(bo, pots))
+    longer = Details { ..job.details, minutes: 60 }
+    match change {
+      0 => _ = bo.send(Server.jobs.change(pots, Edit.of(job.details, longer)))
+      1 => bo.send(Server.jobs.set_posted(pots, false))
+      else => bo.send(Server.jobs.remove(Seen.of(job)))
+    }
+
+    ann.send(tick(pots, id))
+    expect totals(ann) == (30, 0, 0) and totals(bo) == (0, 30, 0)
+    expect bo.send(Server.jobs.mine()).map(it => it.stage.name)
+      == if change == 2 { [] } else { ["done"] }
+  })
+}
+
+test "if a job is ticked late just as a new offer of it is accepted, only one trade gets it" {
+  play(() => {
+    Club { ann, bo, cy, vines, .. } = club()
+    (id, offer_id) = (called_off(ann, bo), offer(ann, cy))
+    simulate(only: [], () => {
+      replies = tasks.map_index(2, i => {
+        if i == 0 {
+          bo.post_call(tick(vines, id))
+        } else {
+          cy.post_call(Server.offers.accept(offer_id))
+        }
+      })
+
+      expect replies.map(reply => reply.status()).sorted() == [200, 400]
+      was_ticked = replies[0].status() == 200
+      expect own_job(ann, vines).trade_id == if was_ticked { id } else { offer_id }
+      expect phase(cy, offer_id) == if was_ticked { Phase.ended } else { Phase.under_way }
+    })
+  })
+}
