@@ -1,6 +1,7 @@
 // Ticking a job in the week after its trade has ended early.
 import calls { Edit, Seen }
 import tasks
+import test_tabs { css }
 import server/scenarios { TestClient, kill, start, wait }
 import ../share/reach { Reach }
 import ../share/task { Details }
@@ -17,7 +18,7 @@ import ./people { id_of }
 import ./profile { enrolled, set_profile, set_profile_despite_warning }
 import ./samples { tall, with_bench, with_steps }
 import ./trades { Phase }
-import ./work { tick }
+import ./work { tick, tick_notes }
 
 with scenarios
 
@@ -236,5 +237,87 @@ test "if a job is ticked late just as a new offer of it is accepted, only one tr
       expect own_job(ann, vines).trade_id == if was_ticked { id } else { offer_id }
       expect phase(cy, offer_id) == if was_ticked { Phase.ended } else { Phase.under_way }
     })
+  })
+}
+
+// ## Through the page
+
+test "the screen asks before a late tick, and the job is then done like any other" with test_tabs {
+  play(() => {
+    Club { ann, bo, vines, .. } = club()
+    id = called_off(ann, bo)
+    wait(48h)
+    (since, before, anns) =
+      (quiet_moment(), ann.send(Server.trades.one(id)), ann.open_tab("/trades/{id}"))
+    anns.click("Done: Pots")
+    expect anns.has_text(css("dialog"), "can't be unticked")
+    anns.click("Leave it")
+    expect not anns.is_checked("Done: Pots") and ann.send(Server.trades.one(id)) == before
+    expect mail_to("bo", since).is_empty()
+
+    anns.click("Done: Pots")
+    anns.click("Tick it off")
+    expect anns.is_checked("Done: Pots") and anns.is_disabled("Done: Pots")
+    expect not anns.is_disabled("Done: Vines") and anns.count(css(".elsewhere")) == 0
+    expect anns.texts(css(".news > *")) == ["bo called the trade off.", "2 days ago"]
+    anns.visit("/trades")
+    expect anns.texts(css(".stats dd")) == ["30 min", "0 min", "0"]
+
+    wait(2h)
+    expect tick_notes(ann, id) == ["Pots: Ticked by you, 2 hours ago"]
+    expect tick_notes(bo, id) == ["Pots: Ticked by ann, 2 hours ago"]
+    expect mail_to("bo", since).size == 1 and own_job(ann, vines).stage is :posted
+    bos = bo.open_tab("/trades")
+    expect bos.texts(css(".stats dd")) == ["0 min", "30 min", "0"]
+    bos.visit("/jobs")
+    expect bos.texts(css(".done-jobs strong")) == ["Pots"]
+    bos.click("Post Pots again")
+    expect bos.texts(css(".job strong")) == ["Pots"]
+  })
+}
+
+test "the screen says until when jobs can be ticked, and then has nothing to tick" with test_tabs {
+  play(() => {
+    Club { ann, bo, pots, .. } = club()
+    id = agreed(ann, bo)
+    wait(26h)
+    call_it_off(ann, id)
+    wait(144h)
+    tab = bo.open_tab("/trades/{id}")
+    tab.click("Done: Vines")
+    tab.click("Tick it off")
+    expect tab.texts(css(".late-ticks"))
+      == ["If a job was done, either of you can still tick it off until Mar 9, 2027, 11:00 AM."]
+    tab.close()
+
+    wait(48h)
+    later = bo.open_tab("/trades/{id}")
+    expect later.is_checked("Done: Vines") and later.is_disabled("Done: Vines")
+    expect later.is_disabled("Done: Pots") and later.count(css(".late-ticks, .elsewhere")) == 0
+    expect bo.send(tick(pots, id)) fails e and e.message == "This trade has ended."
+  })
+}
+
+test "the screen says why a job that's in another trade can't be ticked" with test_tabs {
+  play(() => {
+    Club { ann, bo, cy, pots, .. } = club()
+    (id, _) = (called_off(ann, bo), agreed(ann, cy))
+    tab = bo.open_tab("/trades/{id}")
+    expect tab.texts(css(".task:has(.elsewhere) strong")) == ["Vines"]
+    expect tab.is_disabled("Done: Vines") and not tab.is_disabled("Done: Pots")
+    bo.send(tick(pots, id))
+    tab.reload()
+    expect tab.count(css(".late-ticks")) == 0
+  })
+}
+
+test "an offer that has ended has nothing to tick" with test_tabs {
+  play(() => {
+    Club { ann, bo, .. } = club()
+    id = offer(ann, bo)
+    bo.send(Server.offers.decline(id))
+    tab = ann.open_tab("/trades/{id}")
+    expect tab.count(css(".task")) == 2
+    expect tab.count(css(".task input, .late-ticks, .elsewhere")) == 0
   })
 }

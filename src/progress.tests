@@ -302,6 +302,13 @@ fn Club.compare(self, person: Int) {
   expect shown.map(it => it.takes_messages)
     == expected.map(it => it.status is not :ended or (it.was_agreed and not it.brought.is_empty()))
 
+  expect shown.map(it => (it.late_ticks?.job_ids else []).sorted()) == expected.map(
+    it => it.jobs
+      .filter(job => model.can_tick_late(it, job))
+      .map(job => model.jobs[job].id)
+      .sorted()
+  )
+
   expect shown.map(it => it.last_ticks.map(tick => (tick.job_id, tick.is_mine)))
     == expected.map(it => it.last_tickers.map((job, by) => (model.jobs[job].id, by == person)))
   expect shown.map(it => ids_and_places(it.exchange.mine + it.exchange.theirs))

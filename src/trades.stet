@@ -3,6 +3,7 @@ import server/backend { Now, User }
 import ../share/task { minutes_done }
 import ./access
 import ./access { Member }
+import ./fit
 import ./partners { Exchange, Neighbor }
 import ./state { State }
 import ./trade { Trade }
@@ -12,6 +13,9 @@ pub type Phase = my_turn | their_turn | under_way | finished | ended
 // Who last ticked or unticked a job. If it wasn't the member, it was their partner.
 pub data TickView { job_id: Text, is_mine: Bool, at: Moment }
 
+// The jobs of an ended trade that can still be ticked. The rest are done, or in another trade.
+pub data LateTicks { job_ids: List<Text>, until: Moment }
+
 pub data TradeView {
   key id: Text,
   neighbor: Neighbor,
@@ -19,7 +23,8 @@ pub data TradeView {
   done_ids: List<Text>,
   last_ticks: List<TickView>,
   phase: Phase,
-  is_current: Bool,  // whether its jobs can be ticked and unticked
+  is_current: Bool,        // whether its jobs can be ticked and unticked
+  late_ticks: LateTicks?,  // This is none outside the week for them.
   takes_messages: Bool,
   news: Text,  // the last thing that happened to it, in a sentence
   changed_at: Moment,
@@ -93,9 +98,16 @@ fn TradeView.new(db: State, me: Member, id: Str, trade: Trade, now: Moment) -> T
       else => :ended
     },
     is_current: trade.is_current(now),
+    late_ticks: late_ticks(db, trade, now),
     takes_messages: trade.takes_messages(now),
     news: trade.status.news(if trade.changed_by == me.id { "You" } else { neighbor.name[..] }),
     neighbor,
     changed_at: trade.changed_at,
   }
+}
+
+fn late_ticks(db: State, trade: Trade, now: Moment) -> LateTicks? {
+  if not trade.takes_late_ticks(now) { return none }
+  job_ids = trade.terms.job_ids().filter(job_id => not fit.is_taken(db, job_id))
+  LateTicks { job_ids, until: trade.late_tick_deadline() }
 }

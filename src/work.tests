@@ -173,7 +173,8 @@ test "someone who calls a trade off is first told who has done what" with test_t
     tab.click("Call it off…")
     expect tab.has_text(css("dialog"), "So far you've done 0 min, and ann has done 30 min.")
     tab.click("Call it off")
-    expect tab.is_visible("You called the trade off.") and tab.is_disabled("Done: Vines")
+    expect tab.is_visible("You called the trade off.") and tab.is_disabled("Done: Pots")
+    expect not tab.is_disabled("Done: Vines")
   })
 }
 

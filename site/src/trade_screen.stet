@@ -1,5 +1,6 @@
 // One trade, from its offer until it's finished.
 import calls
+import locale
 import widgets/dialog
 import widgets/relative_time { RelativeTime }
 import ../../share/minutes { duration }
@@ -42,6 +43,11 @@ view TradeScreen(id: Text, edit message_count: Size = page_size) at "/trades/{id
   <div class="beside">
     <div class="stack">
       if @trade.is_current { <Progress trade={@trade}/> }
+      if @trade.late_ticks is some(late) and not late.job_ids.is_empty() {
+        <p class="late-ticks">
+          "If a job was done, either of you can still tick it off until {locale.date_time(late.until)}."
+        </p>
+      }
       <Side hands={:mine} name={@name} tasks={@trade.exchange.mine}>
         for i, task in @trade.exchange.mine {
           <TaskRow
@@ -103,20 +109,46 @@ view TaskRow(trade: TradeView, task: Task, hands: Hands, bench: Height?, number:
   // The box shows a tick at once, and goes back if the server refuses it.
   live is_done =
     Server.work.set_done.pending_for(task.job_id)?.is_done else trade.done_ids.has(task.job_id)
+  live late_ids = trade.late_ticks?.job_ids else []
+  live can_tick_late = @late_ids.has(task.job_id)
+
+  action tick_late() {
+    skip if running
+
+    if await dialog.confirm(
+      "Tick off “{task.details.title}”?",
+      "This trade has ended, so the job can't be unticked afterwards.",
+      accept: "Tick it off",
+      decline: "Leave it",
+    ) {
+      await Server.work.set_done(task.job_id, trade.id, true)
+    }
+  }
 
   <label class="task" class.done={@is_done}>
-    if trade.is_current or not trade.done_ids.is_empty() {
+    if trade.is_current or not trade.done_ids.is_empty() or not @late_ids.is_empty() {
       <input
         type="checkbox"
         aria-label="Done: {task.details.title}"
         checked={@is_done}
-        disabled={not trade.is_current}
-        on.change={Server.work.set_done(task.job_id, trade.id, checked)}
+        disabled={not trade.is_current and not @can_tick_late}
+        on.change={
+          if @can_tick_late {
+            tick_late()
+          } else {
+            Server.work.set_done(task.job_id, trade.id, checked)
+          }
+        }
       />
     }
     <JobText details={task.details}>
       <Carrying task={task} hands={hands} name={trade.neighbor.name} bench={bench}/>
       <LastTick trade={trade} job_id={task.job_id}/>
+      if trade.late_ticks is not none and not @can_tick_late and not @is_done {
+        <small class="elsewhere">
+          "It has gone into another trade, so it can't be ticked here."
+        </small>
+      }
     </JobText>
     <Pin number={number} hands={hands}/>
   </label>
