@@ -2,7 +2,7 @@
 import calls { Edit, Seen }
 import tasks
 import test_tabs { css }
-import server/scenarios { TestClient, kill, start, wait }
+import server/scenarios { TestClient, becomes_true, kill, start, wait }
 import ../share/reach { Reach }
 import ../share/task { Details }
 import ./account { signed_in }
@@ -273,6 +273,25 @@ test "the screen asks before a late tick, and the job is then done like any othe
     expect bos.texts(css(".done-jobs strong")) == ["Pots"]
     bos.click("Post Pots again")
     expect bos.texts(css(".job strong")) == ["Pots"]
+  })
+}
+
+test "a tick that crosses with calling off isn't made final without asking" with test_tabs {
+  play(() => {
+    Club { ann, bo, .. } = club()
+    id = agreed(ann, bo)
+    tab = ann.open_tab("/trades/{id}")
+    tab.set_network(:late_request(2s))
+    tab.click("Done: Pots")
+    call_it_off(bo, id)
+    expect becomes_true(15s, () => tab.has_text(css("body"), "This trade has just ended."))
+    expect totals(ann) == (0, 0, 0) and not tab.is_checked("Done: Pots")
+
+    tab.set_network(:ok)
+    expect becomes_true(15s, () => tab.count(css(".late-ticks")) == 1)
+    tab.click("Done: Pots")
+    tab.click("Tick it off")
+    expect totals(ann) == (30, 0, 0)
   })
 }
 

@@ -8,6 +8,8 @@ import ./progress
 import ./state { State }
 import ./trade { Tick, Trade }
 
+// A late tick can't be undone, so the screen asks first. One that still shows the trade as under
+// way hasn't asked, and says so with `expects_undo`.
 export mutation set_done(
   user: User,
   edit db: State,
@@ -15,11 +17,16 @@ export mutation set_done(
   job_id: Text,
   id: Text,
   is_done: Bool,
+  expects_undo: Bool = false,
 ) {
   var trade = access.trade(db, access.member(user), id)
   if not trade.terms.has_job(job_id) { fail calls.not_found("That job isn't in this trade.") }
   if trade.done_ids.has(job_id) == is_done { return }
   if is_done and trade.takes_late_ticks(tx.now) {
+    if expects_undo {
+      fail calls.invalid("This trade has just ended. If the job was done, tick it again.")
+    }
+
     progress.tick_late(edit db, edit tx, id, trade, job_id)
     return
   }
