@@ -2,7 +2,7 @@
 
 A partner finder for a gardening club. Members, including wheelchair users, say which heights they can work at and whether steps are a problem, and post the jobs that they'd like help with. The app suggests even trades between people who can do each other's jobs. A job that can be carried, such as a tray of seedlings, is brought to the helper's bench if they couldn't do it where it is. Both accept, arrange a visit by message, and tick the jobs off. An organizer admits members.
 
-Ticks are the partners' word, and the app doesn't settle disputes. Either partner can tick, untick or call a trade off. Both see who last ticked or unticked each job, and when, but not what came before that.
+Ticks are the partners' word, and the app doesn't settle disputes. Either partner can tick, untick or call a trade off. For a week after an agreed trade ends early, they can still tick what was done, but not untick it. Both see who last ticked or unticked each job, and when, but not what came before that.
 
     ADMIN_EMAIL=you@example.com ADMIN_PASSWORD=a-long-password stet run --watch
 
@@ -14,7 +14,9 @@ Open http://127.0.0.1:8081 and sign in with those, as the first organizer. Anyon
 - No job is in two accepted trades, and a job that was done in a trade which ended early still counts as in it. Such a job can't be edited or removed, and isn't in any waiting offer.
 - Every trade is even, has some work each way, and lists each job once. It begins as its sender's own offer, and its jobs and their places never change.
 - Only the person who was offered a trade can make it agreed. Only its two partners can tick its jobs or call it off. Unless one of them ends it, it only ends if a job has changed, no longer fits or has gone into another trade, or if one of them is suspended.
-- Only a trade's own jobs are ticked, and it's finished exactly when they all are.
+- Only a trade's own jobs are ticked. Unless it has ended early, it's finished exactly when they all are.
+- An offer or a trade that has ended early stays ended, so it's never under way again, or finished. Nothing in it is unticked.
+- Only its two partners can tick a job in it, and only for a week from when it ended. They can't if it was never agreed, or if it's saved as ended by a suspension. That a suspension is saved as the cause is only tested.
 - A trade is saved with who really gave it its status, when, and which status it had before. It's never reopened more than a week after it first finished.
 - Whenever a job is ticked or unticked, the trade is saved with who really did it, and when. Nothing else changes that record.
 - Adding jobs never takes anyone over 100 that aren't done.
@@ -49,6 +51,7 @@ The proofs take Stet's store and accounts on trust. They say nothing about a cal
 - That no mutation's reply gives away who needs step-free access, unless the caller says that their own garden has steps. NOTES.md has what they can then learn.
 - That a change to a profile only ends the agreed trades that its warning named.
 - That a message goes through in the week for getting pots back.
+- That a late tick goes through in its week, counts in both partners' minutes and is mailed, and that the screen asks first.
 - That no screen keeps growing with the offers and messages that someone sends you.
 - That an organizer can rename anyone, that someone with fewer than 100 jobs can add one, and that stores from before the limits and before benches still open.
 - Every screen and email, and what happens in races, after lost replies and across crashes.
