@@ -9,35 +9,49 @@ Ticks are the partners' word, and the app doesn't settle disputes. Either partne
 Open http://127.0.0.1:8081 and sign in with those, as the first organizer. Anyone else creates an account, with a code that `stet run` prints in place of mailing it, and waits for you to admit them under Club. That's also where you change anyone's name, starting with your own, which is "Organizer". The server also starts with no settings, but then nobody can be admitted. `stet run --watch` and the tests need Node 22.15 or later.
 
 ## What's proved
-`stet prove` shows these for every mutation, including any that's added later, starting from an empty club. The server also refuses to save a change that breaks one.
-- In an offer or a trade that's under way, every unfinished job is posted by its owner, and fits in its place. One in its owner's garden is within its helper's reach, and they can enter that garden. One that's brought is marked for that, its helper has a bench within their reach, and its owner can enter the helper's garden. That stays true when a profile, a job or a membership changes.
-- No job is in two accepted trades, and a job that was done in a trade which ended early still counts as in it. Such a job can't be edited or removed, and isn't in any waiting offer.
+The proofs are about what the server saves and sends. That the screens show it, and send back what you saw and chose, is only tested. The proofs take Stet's store and accounts on trust, and say nothing about a call that panics, or about rows that another release saved.
+
+`stet prove` shows these for every change that the server can make, including any that's added later, starting from an empty club. The server also refuses to save a change that breaks one.
+
+Jobs and trades:
+- In an offer or a trade that's under way, every unfinished job is posted by its owner, and fits in its place. That stays true when a profile, a job or a membership changes.
+  - A job in its owner's garden is within its helper's reach, and they can enter that garden.
+  - A brought job is marked for that, its helper has a bench within their reach, and its owner can enter the helper's garden.
+- A job belongs to at most one accepted trade. While it does, it can't be edited or removed, and isn't in any waiting offer. A trade that has ended early keeps only the jobs that are ticked in it.
 - Every trade is even, has some work each way, and lists each job once. It begins as its sender's own offer, and its jobs and their places never change.
-- Only the person who was offered a trade can make it agreed. Only its two partners can tick its jobs or call it off. Unless one of them ends it, it only ends if a job has changed, no longer fits or has gone into another trade, or if one of them is suspended.
+- Only the person who was offered a trade can accept it. Only its two partners can tick its jobs or call it off.
+- Unless a partner ends it, an offer or a trade only ends early if one of them is suspended, or a job has changed, no longer fits or has gone into another trade.
 - Only a trade's own jobs are ticked. Unless it has ended early, it's finished exactly when they all are.
-- An offer or a trade that has ended early stays ended, so it's never under way again, or finished. Nothing in it is unticked.
-- Only its two partners can tick a job in it, and only for a week from when it ended. They can't if it was never agreed, or if it's saved as ended by a suspension. That a suspension is saved as the cause is only tested.
-- A trade is saved with who really gave it its status, when, and which status it had before. It's never reopened more than a week after it first finished.
-- Whenever a job is ticked or unticked, the trade is saved with who really did it, and when. Nothing else changes that record.
+- A finished trade is never reopened more than a week after it first finished.
+- A trade is saved with who really gave it its status, when, and which status it had before.
+- Each tick or untick is saved with who really did it, and when. Only the next one of that job replaces that record.
 - Adding jobs never takes anyone over 100 that aren't done.
-- The saved count of the mail that one person has caused another in a day is never lowered or removed.
-- Only a trade's partners can add messages. Each is saved with who really sent it and when, and is never changed.
-- Once an offer or a trade has ended early, no message is added unless it was agreed, had a brought job and wasn't ended by a suspension, and then only for a week.
-- Only a member can have a profile or jobs, and only they can change those or their contact details.
+
+Once an offer or a trade has ended early:
+- It's never under way again, or finished, and nothing in it is unticked.
+- Only its two partners can tick a job late, only if it was agreed, and only for a week from when it ended. Until a job is ticked, its owner can still edit it, remove it or trade it again.
+- It only takes messages if it was agreed and had a brought job, and only in that same week.
+- If it's saved as ended by a suspension, it takes no ticks or messages. That the right cause is saved, for a suspension or any other, is only tested.
+
+People and messages:
+- Only a member can have a profile or jobs. Nobody can change someone else's profile, jobs or contact details.
 - Once a name is saved, only an organizer can change or remove it. That each account is saved with one is only tested.
+- Only a trade's partners can add messages. Each is saved with who really sent it and when, and is never changed.
+- The day's count of the emails that one person has caused another is never lowered or removed.
 
-These are proved of today's queries and mutations, or of the functions that decide them:
+The rest are proved of today's code, so a query or a mutation that's added later may not be covered:
 - Only an organizer can admit, invite, promote, suspend or restore someone. The first organizer comes from the settings.
-- Suspending or restoring someone updates the record that the rules about trades go by. That it also stops or lets them sign in is only tested.
-- For each possible partner, a member is shown exactly the jobs that fit and that no trade holds. Each is in its owner's garden if it fits there, and otherwise at the helper's bench. The suggestion is the best even trade among those, and there's one whenever any choice is even.
-- Accepting a suggestion saves just the jobs and places that the member saw, even if their partner's offer was already waiting.
-- The function that tells a member of someone's doings queues one email exactly when its count for those two is under 20 for the UTC day, and adds 1 to that count. That all mail about trades and messages goes through it, with the saved counts, is only tested.
-- Each tick that the server shows a partner is the saved one: whether it was theirs, and when. That none is left out, and the words on the screen, are only tested.
-- Whether someone needs step-free access makes no difference to any reply or refusal that another member gets from a query. The exception is a member whose garden has steps, who can work it out in two ways. One is a job of their own that's within that person's reach. The other is their bench, if that person has a marked job that the member couldn't do in its garden. Either job has to be posted, and held by no trade. This covers the queries that src/privacy.stet lists, which is all but the organizers' list of people. It doesn't cover mutations, emails or timing.
-- Saved contact details are only opened for their owner, or for a partner whose trade is under way. That partner gets no address or directions unless one of the trade's jobs is in that person's garden or at their bench. That they then do get them, and always get the phone number, is only tested. Saved messages are only opened for that trade's partners, and by the rule that checks who wrote them.
+- Suspending someone ends their offers and unfinished trades, and restoring them lifts the suspension. That these also stop and allow signing in is only tested.
+- For each partner who's listed, a member is sent exactly the jobs that fit and belong to no accepted trade. Each is in its owner's garden if it fits there, and otherwise at the helper's bench.
+- A trade is suggested whenever some choice of those jobs is even, and it's the best such choice, as NOTES.md defines that.
+- Accepting a suggestion saves just the jobs and places that the member accepted, even if their partner's offer was already waiting.
+- The function that emails a member about someone else's doings queues that person's first 20 in a UTC day, and drops the rest. That all mail about trades and messages goes through it, with the saved counts, is only tested.
+- Each tick that a partner is sent says truly whether it was theirs, and when. That none is left out is only tested.
+- If you say that your garden is step-free, nothing that you look up depends on whether another member needs step-free access. **But any member can say that their garden has steps, and can then work it out** from which jobs are offered, and where. The proof doesn't cover what earlier trades, replies to changes, emails or timing give away, or the organizers' list of people. src/privacy.stet has the exact terms.
+- Contact details are only read for their owner, or for a partner whose trade is under way. That includes a finished trade that either partner has reopened, for as long as it stays open.
+- That partner gets no address or directions unless one of the trade's jobs is in that person's garden or at their bench. That they then do get them, and always get the phone number, is only tested.
+- Only a trade's partners can read its messages.
 - The functions that fetch a member's trades and jobs give only their own. That every query uses them is only tested.
-
-The proofs take Stet's store and accounts on trust. They say nothing about a call that panics, or about rows that another release saved.
 
 ## What's checked as it runs
 - A profile whose bench is outside its own reach is refused as the request is read.
