@@ -1,9 +1,10 @@
 import json
 import tasks
 import test_tabs { BrowserTab, css }
-import server/scenarios { TestClient, anonymous, becomes_true, checkpoint }
+import server/scenarios { TestClient, anonymous, becomes_true, checkpoint, wait }
 import ./account { joined, mailed_code, signed_in }
 import ./main { play }
+import ./notices { mail_to, quiet_moment }
 import ./offers { Pair, pair }
 import ./partners
 import ./people
@@ -111,6 +112,33 @@ test "an organizer can suspend another, even the first, but can't change themsel
     expect first.send(Server.people.list()) fails e and e.kind is :signed_out
     expect ann.send(Server.people.suspend(id_of(ann))) fails e and e.kind is :forbidden
     expect ann.send(Server.people.set_organizer(id_of(ann), false)) fails e and e.kind is :forbidden
+  })
+}
+
+// ## Asking first
+
+test "Admit and Turn away ask first, so a second tap leaves the next one waiting" with test_tabs {
+  (verb, outcome, mails) = each(("Admit", "Member", 1), ("Turn away", "Turned away", 0))
+  play(() => {
+    _ = (joined("dee"), joined("eve"))
+    (office, since) = (signed_in("admin").open_tab("/club"), quiet_moment())
+    (first_button, yes) =
+      (css(".newcomers li:first-child button", text: verb), css("dialog button", text: verb))
+    office.click(first_button)
+    expect office.texts(css(".newcomers strong")) == ["dee", "eve"]
+    expect office.has_text(css("dialog"), "{verb} dee?")
+    expect office.has_text(css("dialog"), "dee@example.com")
+    office.click("Cancel")
+    expect mail_to("dee", since).is_empty() and mail_to("eve", since).is_empty()
+    expect office.texts(css(".newcomers strong")) == ["dee", "eve"]
+
+    office.click(first_button)
+    office.click(yes)
+    wait(650ms)
+    office.click(first_button)
+    expect mail_to("dee", since).size == mails and mail_to("eve", since).is_empty()
+    expect office.texts(css(".newcomers strong")) == ["eve"]
+    expect office.texts(css("td .badge")) == [outcome, "Organizer"]
   })
 }
 
