@@ -142,6 +142,54 @@ test "Admit and Turn away ask first, so a second tap leaves the next one waiting
   })
 }
 
+type Answer = yes | no | escape
+
+// A press in one row of the newcomers. Before it's answered, the first newcomer may be admitted
+// from elsewhere, which moves the other rows up.
+data Press { row: Int, admits: Bool, do_rows_move: Bool, answer: Answer } where 0 <= row <= 3
+
+fn standings(organizer: TestClient) -> Map<Text, Standing> {
+  Map.of(organizer.send(Server.people.list()), person => (person.email, person.standing))
+}
+
+test "a newcomer is only let in or turned away by a yes to a question with their address" (
+  presses: [Press; 3],
+) with test_tabs {
+  set_time_limit(5m)
+  play(() => {
+    for i in 0..6 { _ = joined("sam{i}", typed_name: "Sam") }
+    organizer = signed_in("admin")
+    office = organizer.open_tab("/club")
+    var expected = standings(organizer)
+    for press in presses {
+      verb = if press.admits { "Admit" } else { "Turn away" }
+      row = press.row % office.count(css(".newcomers li"))
+      email = copy office.texts(css(".newcomers small"))[row]
+      office.click(css(".newcomers li:nth-child({row + 1}) button", text: verb))
+      expect standings(organizer) == expected and office.has_text(css("dialog"), email)
+
+      if press.do_rows_move and row > 0 {
+        first =
+          organizer.send(Server.people.list()).first_where(it => it.standing is :waiting) else never
+        organizer.send(Server.people.admit(first.id))
+        expected[first.email] = :member
+        wait(15s)
+      }
+
+      match press.answer {
+        :yes => {
+          office.click(css("dialog button", text: verb))
+          expected[email] = if press.admits { :member } else { :turned_away }
+        }
+        :no => office.click("Cancel")
+        :escape => office.press("escape")
+      }
+
+      expect standings(organizer) == expected
+    }
+  })
+}
+
 // ## Names
 
 pub fn partner_names(member: TestClient) -> List<Text> {
