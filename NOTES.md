@@ -8,6 +8,7 @@
 Who may see and do what:
 - A visitor can only join or sign in. Someone who has joined sees nothing of the club until an organizer admits them.
 - Only an organizer admits, invites or suspends people, and sees their email addresses. Nobody changes their own role.
+- A yes only covers the person or the trades that its question was about.
 - A name is given on joining or being invited. From then on only an organizer can change it, for anyone: themselves too, and someone who is still waiting.
 - A member sees other gardeners' names, neighborhoods, introductions, reach and benches, whether their gardens have steps, and those of their posted jobs that the member could do.
 - Only you can change your profile and your jobs. Nobody else sees a job that you haven't posted.
@@ -64,6 +65,7 @@ Trades:
 - A member who has 100 or more jobs that aren't done, posted or not, can't add another or post a done one again. Nothing else is refused for that. So unticking a job can take someone over 100, and anyone who already has more keeps them.
 - A job that's done stays on its owner's list, and can be posted again as a new job, which keeps its mark.
 - Suspending someone signs them out, hides them from partners, and ends their offers and unfinished trades. Restoring them doesn't bring those back.
+- Admit and Turn away each ask first, giving that person's name and email address. A no changes nothing.
 - Someone whom an organizer invites doesn't wait to be admitted.
 - People are emailed when they're admitted, offered a trade or sent a message, when their partner ticks a job late, and when someone else changes a trade's status. A message within an hour of the same person's last one, with no reply between, brings no email. Organizers are emailed when someone joins, without the name that was typed.
 - After 20 emails in a day that one person has caused, the rest of theirs to that member are dropped, and never sent. What they did still goes through and shows on the screens. An email counts on the day that it's caused, even if the mail relay is down and it arrives later.

@@ -41,6 +41,7 @@ test "a newcomer waits, and their screen opens up when they're admitted" with te
 
     expect becomes_true(15s, () => office.texts(css(".newcomers small")) == ["ann@example.com"])
     office.click("Admit ann")
+    office.click("Admit")
     expect office.count(css(".newcomers li")) == 0
     expect becomes_true(15s, () => tab.is_visible("Save profile"))
     expect not tab.is_visible("Club")
@@ -52,6 +53,7 @@ test "someone who is turned away can't sign in, or be admitted from an old scree
     (organizer, id) = (signed_in("admin"), id_of(joined("mal")))
     office = organizer.open_tab("/club")
     office.click("Turn away mal")
+    office.click("Turn away")
     expect office.texts(css("td .badge")) == ["Turned away", "Organizer"]
     expect anonymous().send(Server.account.sign_in("mal@example.com", "a-password")) fails _
     expect organizer.send(Server.people.admit(id)) fails e and e.message.contains("turned away")

@@ -52,7 +52,32 @@ view PeopleScreen() at "/club" in Shell {
   }
 }
 
+// Both buttons ask first, since the next row then moves up to where this one was. Two people may
+// share a name, so the question has the email address too.
 view NewcomerRow(person: Person, on.rename) {
+  action admit() {
+    skip if running
+
+    detail = "They joined as {person.email}. Members show their addresses to people whom the club has admitted."
+    if await dialog.confirm("Admit {person.name}?", detail, accept: "Admit") {
+      await Server.people.admit(person.id)
+    }
+  }
+
+  action turn_away() {
+    skip if running
+
+    detail = "They joined as {person.email}. They won't be able to sign in."
+    if await dialog.confirm(
+      "Turn away {person.name}?",
+      detail,
+      accept: "Turn away",
+      is_destructive: true,
+    ) {
+      await Server.people.turn_away(person.id)
+    }
+  }
+
   <li>
     <Avatar name={person.name}/>
     <div><strong>{person.name}</strong><small>{person.email}</small></div>
@@ -60,20 +85,10 @@ view NewcomerRow(person: Person, on.rename) {
       <button class="ghost" aria-label="Rename {person.name}" on.click={on.rename()}>
         "Rename…"
       </button>
-      <button
-        class="ghost"
-        aria-label="Turn away {person.name}"
-        on.click={await Server.people.turn_away(person.id)}
-      >
+      <button class="ghost" aria-label="Turn away {person.name}" on.click={turn_away()}>
         "Turn away"
       </button>
-      <button
-        class="primary"
-        aria-label="Admit {person.name}"
-        on.click={await Server.people.admit(person.id)}
-      >
-        "Admit"
-      </button>
+      <button class="primary" aria-label="Admit {person.name}" on.click={admit()}>"Admit"</button>
     </span>
   </li>
 }
