@@ -1,12 +1,15 @@
-import test_tabs { css }
+import test_tabs { BrowserTab, css }
 import server/scenarios { TestClient }
 import ../share/reach { Entrance }
+import ./account { signed_in }
 import ./jobs { post }
 import ./main { play }
+import ./messages { call_it_off }
 import ./offers { Pair, agreed, news, offer, pair, phase }
-import ./people { admitted }
-import ./samples { seated, standing }
-import ./work { Tally }
+import ./people { admitted, id_of }
+import ./samples { seated, standing, tall, with_bench }
+import ./work { Tally, tick }
+import ./trades
 
 with scenarios
 
@@ -195,5 +198,76 @@ test "a yes only ends the trades that its question named, whatever partners do" 
       was_let_down = timing is not :never_accepts and news(bo, id).contains("no longer fits")
       expect was_let_down == question.contains(name)
     }
+  })
+}
+
+// ## Trades that read the same
+
+// Ann has agreed to do Bo's pots, and has offered to do `other`'s sowing. Both are below 60 cm.
+data LowJobs { pots: Text, first: Text, second: Text }
+
+fn LowJobs.new(ann: TestClient, bo: TestClient, other: TestClient) -> LowJobs {
+  (vines, pots) = (post(ann, "Vines", 190, 30), post(bo, "Pots", 50, 30))
+  first = agreed(ann, bo)
+  bo.send(tick(vines, first))
+  _ = (post(ann, "Baskets", 200, 60), post(other, "Sowing", 45, 60))
+  LowJobs { pots, first, second: offer(ann, other) }
+}
+
+fn asked_about_60_cm(ann: TestClient) -> BrowserTab {
+  tab = ann.open_tab("/profile")
+  tab.type("Lowest", "60")
+  tab.click("Save profile")
+  expect tab.has_text(css("dialog"), "A job in your trade with bo would no longer fit.")
+  tab
+}
+
+fn lowest(member: TestClient) -> Int? { member.send(Server.profile.mine())?.reach.low }
+
+test "a yes about one trade doesn't end the next one with the same partner" with test_tabs {
+  play(() => {
+    (ann, bo) = (enrolled("ann", with_bench), enrolled("bo", tall))
+    LowJobs { pots, first, second } = LowJobs(ann, bo, bo)
+    tab = asked_about_60_cm(ann)
+    bo.send(tick(pots, first))
+    bo.send(Server.offers.accept(second))
+    tab.click("Save and end it")
+    expect lowest(ann) == 40 and phase(ann, second) is :under_way
+
+    if each(true, false) {
+      tab.click("Save and end it")
+      expect lowest(ann) == 60 and phase(ann, second) is :ended
+    } else {
+      tab.click("Cancel")
+      expect lowest(ann) == 40 and phase(ann, second) is :under_way
+    }
+
+    expect phase(ann, first) is :finished
+  })
+}
+
+test "a yes just saves the profile if no trade would end any more" with test_tabs {
+  play(() => {
+    (ann, bo) = (enrolled("ann", with_bench), enrolled("bo", tall))
+    LowJobs { pots, first, second } = LowJobs(ann, bo, bo)
+    tab = asked_about_60_cm(ann)
+    bo.send(tick(pots, first))
+    tab.click("Save and end it")
+    expect tab.count(css("dialog")) == 0 and lowest(ann) == 60
+    expect phase(ann, first) is :finished and phase(ann, second) is :ended
+  })
+}
+
+test "a yes about one partner doesn't end a trade with another of the same name" with test_tabs {
+  play(() => {
+    (ann, bo, cy) = (enrolled("ann", with_bench), enrolled("bo", tall), enrolled("cy", tall))
+    _ = signed_in("admin").send(Server.people.rename(id_of(cy), Edit.of("cy", "bo")))
+    LowJobs { first, second, .. } = LowJobs(ann, bo, cy)
+    tab = asked_about_60_cm(ann)
+    call_it_off(bo, first, bo.send(Server.trades.one(first)).done_ids)
+    cy.send(Server.offers.accept(second))
+    tab.click("Save and end it")
+    expect lowest(ann) == 40 and phase(ann, second) is :under_way
+    expect tab.has_text(css("dialog"), "A job in your trade with bo would no longer fit.")
   })
 }
