@@ -271,3 +271,43 @@ test "a yes about one partner doesn't end a trade with another of the same name"
     expect tab.has_text(css("dialog"), "A job in your trade with bo would no longer fit.")
   })
 }
+
+// What a partner does while a question is open. Agreeing again gives a new trade of the same jobs.
+type Meanwhile = waits | calls_off | agrees_again
+
+fn ids_under_way(member: TestClient) -> List<Text> {
+  member.send(Server.trades.open()).filter(it => it.phase is :under_way).map(it => it.id).sorted()
+}
+
+test "a yes only ends the very trades that were under way when it was asked for" (
+  rounds: [[Meanwhile; 2]; 3],
+) with test_tabs {
+  set_time_limit(5m)
+  play(() => {
+    (ann, partners) = (enrolled("ann", with_bench), ["bo", "cy"].map(name => enrolled(name, tall)))
+    _ = signed_in("admin").send(Server.people.rename(id_of(partners[1]), Edit.of("cy", "bo")))
+    for partner in partners {
+      _ = (post(ann, "Vines", 190, 30), post(partner, "Pots", 50, 30))
+    }
+
+    _ = agreed(ann, partners[0])
+    tab = asked_about_60_cm(ann)
+    for round in rounds {
+      asked_about = ids_under_way(ann)
+      for at, partner in partners {
+        if round[at] is :waits { continue }
+        for id in ids_under_way(partner) { call_it_off(partner, id) }
+        if round[at] is :agrees_again { _ = agreed(ann, partner) }
+      }
+
+      at_risk = ids_under_way(ann)
+      tab.click("Save and end it")
+      if at_risk == asked_about or at_risk.is_empty() {
+        expect lowest(ann) == 60 and ids_under_way(ann).is_empty() and tab.count(css("dialog")) == 0
+        return
+      }
+
+      expect ids_under_way(ann) == at_risk and lowest(ann) == 40
+    }
+  })
+}
