@@ -51,7 +51,7 @@ Trades:
 - Accepting a suggestion is refused if one of its jobs, or a job's place, has changed since it was shown. A bench's new height isn't a new place.
 - A job can be in several offers. The first to be accepted gets it, and the others end.
 - A brought job stops fitting if the bench is removed, or its owner can no longer enter that garden. It still fits if the bench's height changes, or if it could now be done in its owner's garden. A job that stops fitting in its place is never moved to the other.
-- A change to your profile ends an agreed trade if an unfinished job no longer fits, and you're asked first. Your yes only covers the trades that you were warned of. If they've changed meanwhile, you're asked again.
+- A change to your profile ends an agreed trade if an unfinished job no longer fits, and you're asked first. If other trades would end by the time you say yes, even with the same partner or one of the same name, you're told so and asked again, and nothing is saved until then. If none would, the profile is just saved. A tab from a release whose yes didn't say which trades it meant is told to reload.
 - An offer ends if one of its jobs is edited, taken down or removed, or no longer fits. Offers don't expire.
 - While a trade is under way, either partner can tick or untick any of its jobs, or call off the rest. A job can't be unticked if it no longer fits its helper in its place.
 - Beside each job, the trade's screen says who last ticked or unticked it, which they did, and when, even after the trade has ended. It says nothing for a job that was never ticked, or for a tick from before these were saved. Ticking a job that's ticked, or unticking one that isn't, changes nothing.

@@ -29,11 +29,19 @@ pub fn set_profile(member: TestClient, profile: Profile) {
 // Expects to be warned that a trade would end, says yes, and returns the warning.
 pub fn set_profile_despite_warning(member: TestClient, profile: Profile) -> Text {
   change = Edit.of(member.send(Server.profile.mine()), some(profile))
-  refusal = member.post_call(Server.profile.save(none, change))
-  expect refusal.text_at("code") == "would_end_trades"
-  warning = refusal.text_at("message")
-  _ = member.send(Server.profile.save(warning, change))
+  (warning, ids) = warning_for(member, change)
+  _ = member.send(Server.profile.save(none, change, accepted_ids: ids))
   warning
+}
+
+// Expects to be warned, and returns the warning's words and its trades' ids.
+pub fn warning_for(member: TestClient, change: Edit<Profile?>) -> (Text, List<Text>) {
+  _ = member.send(Server.profile.save(none, change)) catch refusal {
+    expect refusal.code == "would_end_trades"
+    return (refusal.message, (refusal.others else []).filter_map(trade => trade.field))
+  }
+
+  panic("it was saved with no warning")
 }
 
 test "a gardener enters their reach and access, and has to answer both questions" with test_tabs {
@@ -231,8 +239,10 @@ test "a yes about one trade doesn't end the next one with the same partner" with
     tab = asked_about_60_cm(ann)
     bo.send(tick(pots, first))
     bo.send(Server.offers.accept(second))
+    expect not tab.has_text(css("dialog"), "Your trades have changed")
     tab.click("Save and end it")
     expect lowest(ann) == 40 and phase(ann, second) is :under_way
+    expect tab.has_text(css("dialog"), "Your trades have changed since you were asked.")
 
     if each(true, false) {
       tab.click("Save and end it")
@@ -269,6 +279,19 @@ test "a yes about one partner doesn't end a trade with another of the same name"
     tab.click("Save and end it")
     expect lowest(ann) == 40 and phase(ann, second) is :under_way
     expect tab.has_text(css("dialog"), "A job in your trade with bo would no longer fit.")
+  })
+}
+
+test "an earlier release's tab is told to reload if its yes would end a trade, and otherwise saves" {
+  play(() => {
+    Pair { ann, bo, .. } = pair()
+    id = agreed(ann, bo)
+    change = Edit.of(some(standing), some(Profile { ..standing, entrance: :has_steps }))
+    yes = Server.profile.save(warning_for(bo, change).0, change)
+    expect bo.send(yes) fails e and e.message.contains("Reload it") and e.code is none
+    expect phase(ann, id) is :under_way
+    call_it_off(ann, id)
+    expect bo.send(yes)?.entrance == Entrance.has_steps
   })
 }
 
@@ -309,5 +332,22 @@ test "a yes only ends the very trades that were under way when it was asked for"
 
       expect ids_under_way(ann) == at_risk and lowest(ann) == 40
     }
+  })
+}
+
+test "one yes covers as many trades as a member can have" with test_tabs {
+  set_time_limit(5m)
+  play(() => {
+    (ann, bo) = (enrolled("ann", with_bench), enrolled("bo", tall))
+    for _ in 0..100 {
+      _ = (post(ann, "Vines", 190, 30), post(bo, "Pots", 50, 30))
+      _ = agreed(ann, bo)
+    }
+
+    tab = ann.open_tab("/profile")
+    tab.type("Lowest", "60")
+    tab.click("Save profile")
+    tab.click("Save and end it")
+    expect lowest(ann) == 60 and ids_under_way(ann).is_empty()
   })
 }

@@ -10,7 +10,7 @@ import ./jobs { Stage }
 import ./main { play }
 import ./partners { Exchange }
 import ./people { id_of }
-import ./profile { enrolled }
+import ./profile { enrolled, warning_for }
 import ./samples { seated, standing, with_bench }
 import ./trades { Phase }
 import ./work { Tally, tick }
@@ -136,13 +136,9 @@ fn Club.change_profile(edit self, person: Int) {
   changed.profiles[person] = profile
   ends_one = changed.trades.any(it => it.status is :under_way and not changed.still_fits(it))
   change = Edit.of(some(@model.profiles[person]), some(profile))
-  var accepted_warning: Text? = none
-  if ends_one and may_end_trades {
-    accepted_warning =
-      @clients[person].post_call(Server.profile.save(none, change)).text_at("message")
-  }
-
-  save = Server.profile.save(accepted_warning, change)
+  var accepted_ids = List<Text>()
+  if ends_one and may_end_trades { accepted_ids = warning_for(@clients[person], change).1 }
+  save = Server.profile.save(none, change, accepted_ids: accepted_ids)
   if @call(person, save, may_end_trades or not ends_one) is not none { @model = changed }
 }
 

@@ -38,12 +38,13 @@ view ProfileScreen() at "/profile" in Shell {
         edits={edit @draft}
         key={1}
         on.submit={
-          var accepted_warning: Text? = none
+          var accepted_ids = List<Text>()
           loop {
-            await Server.profile.save(accepted_warning, form) catch refusal {
+            await Server.profile.save(none, form, accepted_ids: accepted_ids) catch refusal {
               if refusal.code != "would_end_trades" { fail refusal }
-              if not await agrees_to_end_trades(refusal.message) { return }
-              accepted_warning = refusal.message
+              is_asked_again = not accepted_ids.is_empty()
+              if not await agrees_to_end_trades(refusal.message, is_asked_again) { return }
+              accepted_ids = (refusal.others else []).filter_map(trade => trade.field)
               continue
             }
 
@@ -100,10 +101,11 @@ view ProfileScreen() at "/profile" in Shell {
   </div>
 }
 
-fn agrees_to_end_trades(reason: Str) -> Bool {
+// A second question may otherwise read just like the first, as if the yes had been missed.
+fn agrees_to_end_trades(reason: Str, is_asked_again: Bool) -> Bool {
   await dialog.confirm(
     "End a trade that's under way?",
-    reason,
+    if is_asked_again { "Your trades have changed since you were asked. {reason}" } else { reason },
     accept: "Save and end it",
     is_destructive: true,
   )
