@@ -8,7 +8,7 @@ import ../share/task { Details }
 import ./account { signed_in }
 import ./contacts { set_address }
 import ./gardener { Profile }
-import ./jobs { own_job, post, post_marked }
+import ./jobs { adds_a_job, own_job, post, post_marked }
 import ./main { play }
 import ./messages { call_it_off, can_write }
 import ./notices { mail_to, quiet_moment }
@@ -237,6 +237,85 @@ test "if a job is ticked late just as a new offer of it is accepted, only one tr
       expect own_job(ann, vines).trade_id == if was_ticked { id } else { offer_id }
       expect phase(cy, offer_id) == if was_ticked { Phase.ended } else { Phase.under_way }
     })
+  })
+}
+
+// ## Jobs that have been edited
+
+// The titles and stages on their list.
+fn job_list(owner: TestClient) -> List<Text> {
+  owner.send(Server.jobs.mine()).map(job => Text("{job.details.title}: {job.stage.name}"))
+}
+
+// Edits their highest job.
+fn edit_job(owner: TestClient, details: Details) {
+  job = copy owner.send(Server.jobs.mine())[0]
+  _ = owner.send(Server.jobs.change(job.id, Edit.of(job.details, details)))
+}
+
+const agreed_vines = Details { title: "Vines", height: 190, minutes: 30 }
+
+test "a late tick counts the agreed job, and leaves alone what it was edited into" with test_tabs {
+  accepts_first = each(false, true)
+  play(() => {
+    Club { ann, bo, cy, vines, .. } = club()
+    id = called_off(ann, bo)
+    anns = ann.open_tab("/jobs")
+    anns.click("Change Vines")
+    anns.click("Edit…")
+    anns.type("What needs doing?", "Clear gutter")
+    anns.type("Height", "210")
+    anns.type("Length", "35")
+    anns.click("Save job")
+    expect anns.count(css("dialog, [role=alert] *")) == 0
+    with_cy = offer(ann, cy)
+    if accepts_first { cy.send(Server.offers.accept(with_cy)) }
+
+    bos = bo.open_tab("/trades/{id}")
+    bos.click("Done: Vines")
+    bos.click("Tick it off")
+    expect totals(bo) == (30, 0, 0) and totals(ann) == (0, 30, 0)
+    expect bos.texts(css(".task.done strong")) == ["Vines"]
+    anns.reload()
+    expect anns.texts(css(".job strong")) == ["Clear gutter"] and anns.count(css(".done-jobs")) == 0
+    if not accepts_first {
+      expect job_list(ann) == ["Clear gutter: posted"] and phase(cy, with_cy) is :my_turn
+      cy.send(Server.offers.accept(with_cy))
+    }
+
+    second = cy.send(Server.trades.one(with_cy))
+    expect second.phase is :under_way and second.done_ids.is_empty()
+    for task in second.exchange.mine + second.exchange.theirs {
+      cy.send(tick(task.job_id, with_cy))
+    }
+
+    for _ in 0..2 {
+      expect totals(ann) == (30, 65, 1) and ann.send(Server.trades.one(id)).done_ids == [vines]
+      kill()
+      start([])
+    }
+  })
+}
+
+test "saving a job unchanged or taking it down isn't an edit" {
+  play(() => {
+    Club { ann, bo, vines, .. } = club()
+    id = called_off(ann, bo)
+    edit_job(ann, agreed_vines)
+    ann.send(Server.jobs.set_posted(vines, false))
+    bo.send(tick(vines, id))
+    expect job_list(ann) == ["Vines: done"]
+  })
+}
+
+test "a job whose notes were corrected stays posted, however many jobs its owner has" {
+  play(() => {
+    Club { ann, bo, vines, .. } = club()
+    id = called_off(ann, bo)
+    for _ in 0..each(0, 99) { expect adds_a_job(ann) }
+    edit_job(ann, Details { ..agreed_vines, notes: "Bring twine." })
+    bo.send(tick(vines, id))
+    expect totals(bo) == (30, 0, 0) and job_list(ann)[0] == "Vines: posted"
   })
 }
 
