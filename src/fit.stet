@@ -40,6 +40,13 @@ pub fn is_taken(db: State, job_id: Str) -> Bool {
   db.trades.count_by(it => it.held_job, job_id) > 0
 }
 
+// Whether the job was agreed in a trade that ended early, and that takes or took late ticks.
+pub fn is_in_a_trade_cut_short(db: State, job_id: Str) -> Bool {
+  claim result == promises.is_in_a_trade_cut_short(db.trades, job_id)
+
+  db.trades.count_by(it => it.cut_short_job, job_id) > 0
+}
+
 fn is_done(db: State, job_id: Str) -> Bool {
   claim if promises.are_in_order(db.trades) { result == promises.is_done(db.trades, job_id) }
 

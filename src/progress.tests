@@ -23,7 +23,13 @@ with scenarios
 
 type ModelStatus = waiting | under_way | finished | ended
 
-data ModelJob { id: Text, owner: Int, details: Details, is_posted: Bool = true }
+data ModelJob {
+  id: Text,
+  owner: Int,
+  details: Details,
+  is_posted: Bool = true,
+  is_replaced: Bool = false,  // It was edited after its trade ended, so it's on nobody's list.
+}
 
 data ModelTrade {
   id: Text = "",
@@ -77,7 +83,8 @@ fn Model.can_tick_late(self, trade: ModelTrade, job: Int) -> Bool {
 }
 
 fn Model.jobs_of(self, owner: Int) -> List<Int> {
-  List.filled_by(@jobs.size, job => Int(job)).filter(job => @jobs[job].owner == owner)
+  all = List.filled_by(@jobs.size, job => Int(job))
+  all.filter(job => @jobs[job].owner == owner and not @jobs[job].is_replaced)
 }
 
 fn Model.open_jobs(self, helper: Int, owner: Int) -> List<Int> {
@@ -155,8 +162,8 @@ fn Club.post_job(edit self, owner: Int) {
 }
 
 fn Club.change_job(edit self, person: Int) {
-  job = @one_of(@model.jobs_of(person) + [0])
-  ModelJob { id, owner, details, is_posted } = copy @model.jobs[job]
+  job = @one_of(@model.jobs_of(person) + [@model.jobs_of(0)[0]])
+  ModelJob { id, owner, details, is_posted, .. } = copy @model.jobs[job]
   is_allowed = owner == person and @model.stage(job) is :posted | :kept
   if @one_of([true, false]) {
     if @call(person, Server.jobs.set_posted(id, not is_posted), is_allowed) is none { return }
@@ -165,17 +172,33 @@ fn Club.change_job(edit self, person: Int) {
     edited = @one_of([
       Details { ..details, notes: details.notes + "!" },
       Details { ..details, can_be_brought: not details.can_be_brought },
+      details,
     ])
 
     if @call(person, Server.jobs.change(id, Edit.of(details, edited)), is_allowed) is none {
       return
     }
 
-    @model.jobs[job].details = edited
+    if edited == details { return }
     for edit trade in @model.trades {
       if trade.status is :waiting and trade.jobs.has(job) { trade.status = :ended }
     }
+
+    if @model.trades.any(it => it.was_agreed and it.jobs.has(job)) {
+      @replace_job(job, edited)
+    } else {
+      @model.jobs[job].details = edited
+    }
   }
+}
+
+// The edited job is a different one, under whichever id its owner's list now gives it.
+fn Club.replace_job(edit self, job: Int, details: Details) {
+  @model.jobs[job].is_replaced = true
+  ModelJob { owner, is_posted, .. } = copy @model.jobs[job]
+  other_ids = @model.jobs_of(owner).map(other => @model.jobs[other].id)
+  listed = @clients[owner].send(Server.jobs.mine()).first_where(it => not other_ids.has(it.id))
+  @model.jobs.push(ModelJob { id: (listed else never).id, owner, details, is_posted })
 }
 
 // Picks one or two of the owner's jobs, highest first. They're usually open to the helper.
@@ -309,8 +332,10 @@ fn Club.compare(self, person: Int) {
     == expected.map(it => it.last_tickers.map((job, by) => (model.jobs[job].id, by == person)))
   expect shown.map(it => ids_and_places(it.exchange.mine + it.exchange.theirs))
     == expected.map(it => ids_and_places(@tasks(it.jobs, it.brought)))
-  expect client.send(Server.jobs.mine()).map(it => (it.id, it.stage)).sorted_by(it => it.0[..])
-    == model.jobs_of(person).map(job => (model.jobs[job].id, model.stage(job)))
+  own_jobs = client.send(Server.jobs.mine()).map(it => (it.id, it.details, it.stage))
+  expect own_jobs.sorted_by(it => it.0[..]) == model.jobs_of(person)
+    .map(job => (model.jobs[job].id, model.jobs[job].details, model.stage(job)))
+    .sorted_by(it => it.0[..])
 
   listed = client.send(Server.partners.list(10)).partners
   for other in [(person + 1) % 3, (person + 2) % 3] {

@@ -181,13 +181,16 @@ spec fn ended_without_suspension(status: Status) -> Bool {
   status is :called_off or (status is :lapsed(cause) and cause is not :suspension)
 }
 
-// It was agreed, and ended early at most a week ago, but not by a suspension. An offer is never
-// called off, and has no ticks.
-pub spec fn is_in_week_for_ticks(trade: Trade, now: Moment) -> Bool {
-  Trade { status, previous_status, done_ids, changed_at, .. } = trade
+// It was agreed, and ended early, but not by a suspension. An offer is never called off, and has no
+// ticks.
+pub spec fn was_cut_short(trade: Trade) -> Bool {
+  Trade { status, previous_status, done_ids, .. } = trade
   (previous_status is some(:agreed) or status is :called_off or done_ids.size > 0)
     and ended_without_suspension(status)
-    and now <= changed_at + 24h * 7
+}
+
+pub spec fn is_in_week_for_ticks(trade: Trade, now: Moment) -> Bool {
+  was_cut_short(trade) and now <= trade.changed_at + 24h * 7
 }
 
 // Of a trade that has ended early: it was agreed and had a brought job, no suspension ended it, and
@@ -250,6 +253,12 @@ pub spec fn is_held(trades: Trades, job_id: Str) -> Bool {
 
 pub spec fn is_done(trades: Trades, job_id: Str) -> Bool {
   any id: Text { trades.row(id) is some(trade) and trade.done_ids.has(job_id) }
+}
+
+pub spec fn is_in_a_trade_cut_short(trades: Trades, job_id: Str) -> Bool {
+  any id: Text {
+    trades.row(id) is some(trade) and was_cut_short(trade) and lists(trade.terms, job_id)
+  }
 }
 
 pub spec fn share_no_job(trades: Trades) -> Bool {

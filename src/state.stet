@@ -115,6 +115,17 @@ pub State is saved_state.Stored {
       tx.keeps_rule("a job in an accepted trade can't be changed or removed", taken_jobs_stay)
     proved require kept_taken_jobs
 
+    // A late tick finds its job by id, so that id has to go on meaning the job that was agreed.
+    stay_as_agreed = jobs.all_changes(before.jobs, (id, old_job, new_job) => {
+      was = old_job else return true
+      now = new_job else return true
+      now.details == was.details or not fit.is_in_a_trade_cut_short(before, id)
+    })
+
+    kept_as_agreed =
+      tx.keeps_rule("a job that a late tick could mark stays as it was agreed", stay_as_agreed)
+    proved require kept_as_agreed
+
     begin_as_offers = trades.all_changes(before.trades, (_, old_trade, new_trade) => {
       if old_trade is not none { return true }
       offer = new_trade else return true

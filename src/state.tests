@@ -473,6 +473,21 @@ test "an ended trade only takes ticks if it was agreed, and no suspension ended 
   expect if takes_ticks { rule.is_empty() } else { rule.contains("an ended trade's jobs") }
 }
 
+test "a job that a late tick could mark stays as it was agreed" {
+  (status, previous, may_edit) = each<(Status, Status, Bool)>(
+    (:called_off, :agreed, false),
+    (:lapsed(:out_of_reach), :agreed, false),
+    (:lapsed(:out_of_reach), :offered, true),
+    (:lapsed(:suspension), :agreed, true),
+  )
+
+  (before, pots) = (state_after_ending(status, previous), job_of("bo", 80))
+  rule = rule_broken_in(before, "bo", current => current.jobs.put("pots", job_of("bo", 81)))
+  expect if may_edit { rule.is_empty() } else { rule.contains("as it was agreed") }
+  taken_down = Job { ..pots, is_posted: false }
+  expect rule_broken_in(before, "bo", current => current.jobs.put("pots", taken_down)).is_empty()
+}
+
 test "an ended trade only takes ticks for a week" {
   was = Trade { ..swap(sample_state(none), status: :called_off), previous_status: :agreed }
   (later, is_too_late) = each((0s, false), (168h, false), (168h + 1ms, true))

@@ -125,14 +125,19 @@ pub fn Trade.is_current(self, now: Moment) -> Bool {
     or (@status is :finished and now - (@first_finished_at else @changed_at) <= 168h)
 }
 
+// Whether it was agreed, and has ended early in a way that allows late ticks.
+fn Trade.was_cut_short(self) -> Bool {
+  // A trade may have ended before previous statuses were saved, so there are other signs too.
+  was_agreed = @previous_status is some(:agreed) or @status is :called_off or @done_ids.size > 0
+  was_agreed and @status.allows_late_ticks()
+}
+
 // People often tick a job days after doing it, so an agreed trade that ends early still takes ticks
 // for a week.
 pub fn Trade.takes_late_ticks(self, now: Moment) -> Bool {
   claim result == promises.is_in_week_for_ticks(self, now)
 
-  // A trade may have ended before previous statuses were saved, so there are other signs too.
-  was_agreed = @previous_status is some(:agreed) or @status is :called_off or @done_ids.size > 0
-  was_agreed and @status.allows_late_ticks() and now <= @late_tick_deadline()
+  @was_cut_short() and now <= @late_tick_deadline()
 }
 
 pub fn Trade.late_tick_deadline(self) -> Moment { @changed_at + 168h }
@@ -210,6 +215,7 @@ pub data TradeIndexes {
 
   is_open: store.Index<Bool>,
   held_job: store.Index<Text>,
+  cut_short_job: store.Index<Text>,
 }
 
 pub TradeIndexes is store.Indexes<Text, Trade> {
@@ -234,12 +240,21 @@ pub TradeIndexes is store.Indexes<Text, Trade> {
       @held_job.has(job_id) == ((old @held_job).has(job_id) or promises.holds(trade, job_id))
     }
 
+    claim every job_id: Text {
+      @cut_short_job.has(job_id)
+        == ((old @cut_short_job).has(job_id)
+          or (promises.was_cut_short(trade) and promises.lists(trade.terms, job_id)))
+    }
+
     @add_member(trade.terms.sender.helper_id, trade)
     @add_member(trade.terms.recipient.helper_id, trade)
     @is_open.add(trade.status.is_open())
 
     // The store refuses any change that would put one job in two accepted trades.
     for job_id in trade.held_job_ids() { @held_job.add_unique(job_id) }
+    if trade.was_cut_short() {
+      for job_id in trade.terms.job_ids() { @cut_short_job.add(job_id) }
+    }
   }
 }
 
