@@ -1,8 +1,7 @@
 # Notes
 
 ## Open questions
-- **Should a job that has gone into another trade still be ticked late?** An ended trade's jobs can be traded again at once, and a job belongs to at most one accepted trade. So the late tick is refused while another trade holds the job, and its first helper gets no minutes for it.
-- **Should a job that its owner has since edited, taken down or removed still be ticked late?** It can be, or its owner could deny the helper their minutes. Those are the minutes that were agreed. My jobs shows it as done in its present words, and a removed job isn't brought back.
+None.
 
 ## Rules that must always hold
 Who may see and do what:
@@ -30,6 +29,7 @@ Trades:
 - Only the two people in an agreed trade can tick its jobs off. Unless it has ended early, it's finished exactly when they're all ticked.
 - A trade that has ended early is never under way again, or finished, and nothing in it is unticked.
 - Only its two partners can tick a job late, and only within a week of when their agreed trade ended early. Nobody can if a suspension ended it.
+- A late tick never marks as done, or changes, a job other than the one that was agreed.
 - The person shown as having ticked or unticked a job is the one who did. Only the two partners see that.
 
 ## Other rules that a user would notice
@@ -58,6 +58,9 @@ Trades:
 - When a trade ends early, its jobs that weren't done can be traded again at once.
 - The week for late ticks counts from when the trade ended. A tick doesn't extend it, and a later suspension doesn't shorten it. The trade's screen says until when, as long as there's a job to tick.
 - A job that's ticked late is done like any other, and needn't still fit its helper. Any waiting offer that has it ends. The trade still says who ended it and when, and shows no contact details.
+- A job can't be ticked late while another trade holds it. One that was taken down or removed can, for the agreed minutes, and a removed job isn't brought back.
+- A job that's edited in any way after its trade ended is a different job, even if it's then edited back. The agreed one is ticked late as a removed job is, and the trade shows it in the agreed words. The edited job, and any offer or trade that has it, is untouched. Taking a job down, or saving it unchanged, isn't an edit. A job that was edited before this rule came in is still the same job.
+- That edit ends the job's waiting offers like any other. Otherwise it's as if one job had been removed and another added: it's listed after the others of its height, and a form that's open on it in another tab can't be saved.
 - The screen asks before a late tick. A tick from a screen that still shows the trade as under way is refused if it has ended meanwhile, since nobody was asked.
 - A trade that stopped fitting before benches were added has no record of whether it was agreed, so it only takes late ticks if one of its jobs is done.
 - The last tick finishes a trade. For a week messages can still be sent, and either partner alone can undo a tick. That puts the trade under way again, so each sees the other's address as it is then, until it's finished again or called off. The week counts from when it first finished.

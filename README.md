@@ -2,7 +2,7 @@
 
 A partner finder for a gardening club. Members, including wheelchair users, say which heights they can work at and whether steps are a problem, and post the jobs that they'd like help with. The app suggests even trades between people who can do each other's jobs. A job that can be carried, such as a tray of seedlings, is brought to the helper's bench if they couldn't do it where it is. Both accept, arrange a visit by message, and tick the jobs off. An organizer admits members.
 
-Ticks are the partners' word, and the app doesn't settle disputes. Either partner can tick, untick or call a trade off. For a week after an agreed trade ends early, they can still tick what was done, but not untick it. Both see who last ticked or unticked each job, and when, but not what came before that.
+Ticks are the partners' word, and the app doesn't settle disputes. Either partner can tick, untick or call a trade off. For a week after an agreed trade ends early, they can still tick what was done, but not untick it. A job that has been edited since is a different job, and the tick only counts the one that was agreed. So a job that was only corrected stays on its owner's list. Both see who last ticked or unticked each job, and when, but not what came before that.
 
     ADMIN_EMAIL=you@example.com ADMIN_PASSWORD=a-long-password stet run --watch
 

@@ -3,6 +3,7 @@ import calls { Edit, Seen }
 import server/backend { Tx, User }
 import ../share/task { Details }
 import ./access
+import ./fit
 import ./job { Job }
 import ./progress
 import ./state { State }
@@ -41,6 +42,8 @@ export mutation add(
   id
 }
 
+// Nobody can tell a corrected job from a new one. So a job that's edited after its trade was cut
+// short gets a new id, and a late tick finds the agreed one removed.
 export mutation change(
   user: User,
   edit db: State,
@@ -49,9 +52,15 @@ export mutation change(
   details: Edit<Details>,
 ) -> Details {
   var saved = access.job_to_change(db, access.member(user), id)
-  saved.details = details.over(saved.details)
+  edited = details.over(saved.details)
+  is_another_job = edited != saved.details and fit.is_in_a_trade_cut_short(db, id)
+  saved.details = edited
   db.jobs.put(id, saved)
+  if is_another_job { db.jobs.insert(tx.new_id(), saved) }
   progress.end_trades_that_no_longer_fit(edit db, edit tx)
+
+  // The old row stays until its offers have ended, or they'd say that it was taken down.
+  if is_another_job { db.jobs.remove(id) }
   saved.details
 }
 

@@ -214,8 +214,11 @@ test "editing, taking down or removing a job doesn't cost its helper the agreed 
 
     ann.send(tick(pots, id))
     expect totals(ann) == (30, 0, 0) and totals(bo) == (0, 30, 0)
-    expect bo.send(Server.jobs.mine()).map(it => it.stage.name)
-      == if change == 2 { [] } else { ["done"] }
+    expect bo.send(Server.jobs.mine()).map(it => it.stage.name) == match change {
+      0 => ["posted"]
+      1 => ["done"]
+      else => []
+    }
   })
 }
 
@@ -316,6 +319,66 @@ test "a job whose notes were corrected stays posted, however many jobs its owner
     edit_job(ann, Details { ..agreed_vines, notes: "Bring twine." })
     bo.send(tick(vines, id))
     expect totals(bo) == (30, 0, 0) and job_list(ann)[0] == "Vines: posted"
+  })
+}
+
+test "a member who has over a hundred jobs that aren't done can still make that edit" {
+  play(() => {
+    Club { ann, bo, .. } = club()
+    (baskets, _) = (post(ann, "Baskets", 180, 60), post(bo, "Tubs", 50, 60))
+    id = agreed(ann, bo)
+    bo.send(tick(baskets, id))
+    for _ in 0..99 { expect adds_a_job(ann) }
+    bo.send(tick(baskets, id, false))
+    call_it_off(bo, id)
+    edit_job(ann, Details { ..agreed_vines, title: "Clear gutter" })
+    expect job_list(ann).size == 101 and job_list(ann)[0] == "Clear gutter: posted"
+  })
+}
+
+test "a job that's edited and then edited back is still a different job" {
+  play(() => {
+    Club { ann, bo, vines, .. } = club()
+    id = called_off(ann, bo)
+    edit_job(ann, Details { ..agreed_vines, can_be_brought: true })
+    edit_job(ann, agreed_vines)
+    second = agreed(ann, bo)
+    bo.send(tick(vines, id))
+    expect job_list(ann) == ["Vines: traded"] and totals(bo) == (30, 0, 0)
+    expect ann.send(Server.trades.one(second)).done_ids.is_empty()
+  })
+}
+
+test "an edit ends the job's offers as any does, and the agreed job still only counts once" {
+  play(() => {
+    Club { ann, bo, cy, vines, .. } = club()
+    (first, second, waiting) = (called_off(ann, bo), called_off(ann, cy), offer(ann, cy))
+    edit_job(ann, Details { ..agreed_vines, minutes: 35 })
+    expect news(cy, waiting) == "One of its jobs was edited."
+    bo.send(tick(vines, first))
+    expect cy.send(tick(vines, second)) fails e and e.message.contains("into another trade")
+    expect totals(ann) == (0, 30, 0) and job_list(ann) == ["Vines: posted"]
+  })
+}
+
+test "if a job is ticked late just as it's edited, the edited job is never the one that's done" {
+  play(() => {
+    Club { ann, bo, vines, .. } = club()
+    id = called_off(ann, bo)
+    change = Edit.of(agreed_vines, Details { ..agreed_vines, title: "Clear gutter" })
+    simulate(only: [], () => {
+      replies = tasks.map_index(2, i => {
+        if i == 0 {
+          ann.post_call(Server.jobs.change(vines, change))
+        } else {
+          bo.post_call(tick(vines, id))
+        }
+      })
+
+      was_edited = replies[0].status() == 200
+      expect job_list(ann) == [if was_edited { "Clear gutter: posted" } else { "Vines: done" }]
+      expect totals(bo) == (30, 0, 0)
+    })
   })
 }
 

@@ -333,9 +333,10 @@ fn Club.compare(self, person: Int) {
   expect shown.map(it => ids_and_places(it.exchange.mine + it.exchange.theirs))
     == expected.map(it => ids_and_places(@tasks(it.jobs, it.brought)))
   own_jobs = client.send(Server.jobs.mine()).map(it => (it.id, it.details, it.stage))
-  expect own_jobs.sorted_by(it => it.0[..]) == model.jobs_of(person)
-    .map(job => (model.jobs[job].id, model.jobs[job].details, model.stage(job)))
-    .sorted_by(it => it.0[..])
+  expect own_jobs.sorted_by(it => it.0[..])
+    == model.jobs_of(person)
+      .map(job => (model.jobs[job].id, model.jobs[job].details, model.stage(job)))
+      .sorted_by(it => it.0[..])
 
   listed = client.send(Server.partners.list(10)).partners
   for other in [(person + 1) % 3, (person + 2) % 3] {

@@ -94,13 +94,14 @@ pub State is saved_state.Stored {
       tx.keeps_rule("only a member has jobs, and only they can change them", only_own_jobs)
     proved require kept_own_jobs
 
-    // Every possible partner is sent a member's jobs. Unticking one may still take them over 100.
+    // Every possible partner is sent a member's jobs. Unticking one may still take them over 100,
+    // and a job that takes another's place needs no room.
     had_room = jobs.all_new_values(
       before.jobs,
       job => job.owner_id,
       id => {
         added = jobs.count_by(it => it.owner, id) - before.jobs.count_by(it => it.owner, id)
-        fit.undone_job_ids(before, id).size + added <= 100
+        added <= 0 or fit.undone_job_ids(before, id).size + added <= 100
       },
     )
 

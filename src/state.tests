@@ -157,6 +157,10 @@ test "nobody adds a job beyond 100 that aren't done" {
   expect adding.contains("beyond 100") == (count + added > most)
   expect rule_broken_in(before, "ann", current => current.jobs.put("old 3", job_of("ann", 20)))
     .is_empty()
+  expect rule_broken_in(before, "ann", current => {
+    current.jobs.remove("old 3")
+    current.jobs.insert("edited", job_of("ann", 20))
+  }).is_empty()
 }
 
 fn may_offer(user_id: Str, bos_job: Str, status: Status = :offered) -> Bool {
