@@ -4,10 +4,12 @@ import test_tabs { css }
 import server/scenarios { TestClient, becomes_true, kill, start, wait }
 import ../share/reach { Reach }
 import ./account { signed_in }
+import ./contacts { set_address }
 import ./gardener { Profile }
 import ./jobs { own_job, post }
 import ./main { play }
 import ./messages
+import ./notices { mail_to, quiet_moment }
 import ./offers { Pair, agreed, news, offer, pair, phase }
 import ./partners { partner_of }
 import ./people { id_of }
@@ -57,6 +59,39 @@ test "a finished trade can be reopened for a week" {
     bo.send(tick(pots, id))
     wait(169h)
     expect bo.send(tick(pots, id, false)) fails e and e.message.contains("over a week ago")
+  })
+}
+
+test "a reopened trade says who unticked a job, and its mail warns of contact details"
+    with test_tabs {
+  play(() => {
+    Pair { ann, bo, vines, pots } = pair()
+    for member in [ann, bo] { set_address(member, "4 Mill Lane") }
+    id = agreed(ann, bo)
+    expect news_on_screens([ann, bo], id) == ["You've both accepted.", "You've both accepted."]
+    for job_id in [vines, pots] { ann.send(tick(job_id, id)) }
+    wait(144h)
+    since = quiet_moment()
+    bo.send(tick(vines, id, false))
+    expect news_on_screens([ann, bo], id) == [
+      "bo unticked a job, so the trade is under way again.",
+      "You unticked a job, so the trade is under way again.",
+    ]
+
+    notice = "About your trade with bo: bo unticked a job, so the trade is under way again. Contact details are shown again until it's finished or called off."
+    expect mail_to("ann", since) == [[notice, "", "https://app.example/trades/{id}"]]
+    expect mail_to("bo", since).is_empty()
+    ann.send(tick(vines, id))
+    expect news_on_screens([ann, bo], id) == ["Every job is done.", "Every job is done."]
+  })
+}
+
+fn news_on_screens(members: [TestClient], id: Str) -> List<Text> {
+  members.flat_map(member => {
+    tab = member.open_tab("/trades/{id}")
+    shown = tab.texts(css(".news > span"))
+    tab.close()
+    shown
   })
 }
 
