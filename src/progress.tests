@@ -41,6 +41,21 @@ data ModelTrade {
   last_tickers: Map<Int, Int> = Map(),  // the person who last ticked or unticked each job
   status: ModelStatus = :waiting,
   was_agreed: Bool = false,
+
+  // The last thing that happened to it. If there's an `actor`, their name goes first.
+  news: Text = "accepted this trade first.",
+  actor: Int?,
+}
+
+fn ModelTrade.move(edit self, status: ModelStatus, news: Str, actor: Int? = none) {
+  (@status, @news, @actor) = (status, news, actor)
+}
+
+const names: List<Text> = ["ann", "bo", "cy"]
+
+fn ModelTrade.news_for(self, person: Int) -> Text {
+  actor = @actor else return @news
+  if actor == person { "You {@news}" } else { "{names[actor]} {@news}" }
 }
 
 fn ModelTrade.involves(self, person: Int) -> Bool { person == @sender or person == @recipient }
@@ -105,8 +120,12 @@ fn Model.end_what_cant_go_on(edit self) {
     trade = @trades[at]
     is_overtaken =
       trade.status is :waiting and trade.jobs.any(job => @stage(job) is :traded | :done)
-    if trade.status is :waiting | :under_way and (is_overtaken or not @still_fits(trade)) {
-      @trades[at].status = :ended
+    if is_overtaken {
+      @trades[at].move(:ended, "One of its jobs went into another trade.")
+    } else if trade.status is :waiting and trade.jobs.any(job => not @jobs[job].is_posted) {
+      @trades[at].move(:ended, "One of its jobs was taken down.")
+    } else if trade.status is :waiting | :under_way and not @still_fits(trade) {
+      @trades[at].move(:ended, "A profile changed, and one of its jobs no longer fits.")
     }
   }
 }
@@ -181,7 +200,9 @@ fn Club.change_job(edit self, person: Int) {
 
     if edited == details { return }
     for edit trade in @model.trades {
-      if trade.status is :waiting and trade.jobs.has(job) { trade.status = :ended }
+      if trade.status is :waiting and trade.jobs.has(job) {
+        trade.move(:ended, "One of its jobs was edited.")
+      }
     }
 
     if @model.trades.any(it => it.was_agreed and it.jobs.has(job)) {
@@ -231,7 +252,7 @@ fn Club.offer(edit self, sender: Int) {
   // Now and then the sender asks for every job at a bench, or for none.
   jobs = (mine + theirs).sorted()
   brought = if @dice.below(10) == 0 { @one_of<List<Int>>([jobs, []]) } else { copy right }
-  offer = ModelTrade { sender, recipient, jobs, brought }
+  offer = ModelTrade { sender, recipient, jobs, brought, actor: sender }
   is_good = brought == right
     and mine.all(job => @model.open_jobs(sender, recipient).has(job))
     and theirs.all(job => @model.open_jobs(recipient, sender).has(job))
@@ -247,7 +268,7 @@ fn Club.offer(edit self, sender: Int) {
   send = Server.offers.send(@ids[recipient], Seen.of(exchange))
   id = @call(sender, send, is_good and (waiting is none or is_the_same)) else return
   if waiting is some(at) {
-    @model.trades[at].status = :under_way
+    @model.trades[at].move(:under_way, "You've both accepted.")
   } else {
     @model.trades.push(ModelTrade { ..offer, id })
   }
@@ -271,20 +292,20 @@ fn Club.answer(edit self, anyone: Int) {
   answer = @one_of(Answer.all + likely)
   (call, is_allowed) = match answer {
     :accept => {
-      trade.status = :under_way
+      trade.move(:under_way, "You've both accepted.")
       (Server.offers.accept(id), is_waiting and person == trade.recipient)
     }
     :decline => {
-      trade.status = :ended
+      trade.move(:ended, "declined the offer.", person)
       (Server.offers.decline(id), is_waiting and person == trade.recipient)
     }
     :withdraw => {
-      trade.status = :ended
+      trade.move(:ended, "withdrew the offer.", person)
       (Server.offers.withdraw(id), is_waiting and person == trade.sender)
     }
     :call_off => {
       was_under_way = trade.status is :under_way
-      trade.status = :ended
+      trade.move(:ended, "called the trade off.", person)
       tally = Tally { id, done_ids: trade.done.map(job => @model.jobs[job].id) }
       (Server.work.call_off(Seen.of(tally)), was_under_way and trade.involves(person))
     }
@@ -294,7 +315,12 @@ fn Club.answer(edit self, anyone: Int) {
       if not may and trade.status is :under_way | :finished {
         if is_done { trade.done.push(job) } else { trade.done.retain(it => it != job) }
         trade.last_tickers[job] = person
-        trade.status = if trade.done.size == trade.jobs.size { :finished } else { :under_way }
+        if trade.done.size == trade.jobs.size {
+          trade.move(:finished, "Every job is done.")
+        } else if trade.status is :finished {
+          trade.move(:under_way, "unticked a job, so the trade is under way again.", person)
+        }
+
         may = @model.still_fits(trade)
       } else if not may and is_done and @model.can_tick_late(trade, job) {
         trade.done.push(job)
@@ -316,6 +342,7 @@ fn Club.compare(self, person: Int) {
   expected = model.trades.filter(it => it.involves(person))
   expect shown.map(it => (it.id, it.phase, it.done_ids))
     == expected.map(it => (it.id, phase_for(person, it), it.done.map(job => model.jobs[job].id)))
+  expect shown.map(it => it.news) == expected.map(it => it.news_for(person))
 
   // A week never passes here, and nobody is suspended.
   expect shown.map(it => it.takes_messages)
@@ -364,7 +391,7 @@ test "the server allows and shows just what a plain model does" (seed: u64) {
   set_time_limit(5m)
   play(() => {
     model = Model { profiles: [with_bench, standing, Profile { ..standing, bench: 100 }] }
-    clients = List.filled_by(3, at => enrolled(["ann", "bo", "cy"][at], model.profiles[at]))
+    clients = List.filled_by(3, at => enrolled(names[at], model.profiles[at]))
     var club = Club { model, ids: clients.map(id_of), clients, dice: random.new(seed) }
     for job in 0..9 { club.post_job(job % 3) }
     for _ in 0..60 {

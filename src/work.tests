@@ -119,6 +119,30 @@ test "no run of ticks and unticks lengthens or shortens that week" (steps: [Reti
   })
 }
 
+// A tick or an untick of either job, by either partner.
+data Toggle { is_of_pots: Bool, is_by_ann: Bool }
+
+test "whenever a partner's tick or untick shows your address again, you're mailed that it does" (
+  toggles: [Toggle; 8],
+) {
+  set_time_limit(5m)
+  play(() => {
+    Pair { ann, bo, vines, pots } = pair()
+    id = agreed(ann, bo)
+    ann.send(tick(vines, id))
+    for toggle in toggles {
+      (ticker, name, other) = if toggle.is_by_ann { (ann, "ann", "bo") } else { (bo, "bo", "ann") }
+      job_id = if toggle.is_of_pots { pots } else { vines }
+      was_hidden = ticker.send(Server.contacts.of_partner(id)) is none
+      since = quiet_moment()
+      ticker.send(tick(job_id, id, not ticker.send(Server.trades.one(id)).done_ids.has(job_id)))
+      is_shown_again = was_hidden and ticker.send(Server.contacts.of_partner(id)) is not none
+      warnings = mail_to(other, since).count(lines => lines[0].contains("details are shown again"))
+      expect warnings == (if is_shown_again { 1 } else { 0 }) and mail_to(name, since).is_empty()
+    }
+  })
+}
+
 test "a job that's done needn't fit any more, but then it can't be unticked" {
   play(() => {
     Pair { ann, bo, pots, .. } = pair()
