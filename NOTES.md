@@ -63,7 +63,7 @@ Trades:
 - That edit ends the job's waiting offers like any other. Otherwise it's as if one job had been removed and another added: it's listed after the others of its height, and a form that's open on it in another tab can't be saved.
 - The screen asks before a late tick. A tick from a screen that still shows the trade as under way is refused if it has ended meanwhile, since nobody was asked.
 - A trade that stopped fitting before benches were added has no record of whether it was agreed, so it only takes late ticks if one of its jobs is done.
-- The last tick finishes a trade. For a week messages can still be sent, and either partner alone can undo a tick. That puts the trade under way again, so each sees the other's address as it is then, until it's finished again or called off. The week counts from when it first finished.
+- The last tick finishes a trade. For a week messages can still be sent, and either partner alone can undo a tick. That puts the trade under way again, so each sees the other's address as it is then, until it's finished again or called off. The week counts from when it first finished. A reopened trade's news says who unticked a job, and the other's email adds that contact details are shown again.
 - An agreed trade with a brought job, done or not, takes messages for a week after it ends early, unless a suspension ended it. That week shows no contact details, and its message box doesn't ask for a day to be suggested. A later suspension doesn't shorten it, though whoever is suspended can't sign in. An offer or a trade that ends any other way takes no more messages.
 - A member who has 100 or more jobs that aren't done, posted or not, can't add another or post a done one again. Nothing else is refused for that. So unticking a job can take someone over 100, and anyone who already has more keeps them.
 - A job that's done stays on its owner's list, and can be posted again as a new job, which keeps its mark.

@@ -138,7 +138,7 @@ pub fn offer_to_answer(db: State, me: Member, id: Str, party: Party) -> Trade {
   if offer.status.is_accepted() { fail calls.invalid("This offer has already been accepted.") }
   if offer.status is not :offered {
     fail calls.invalid(
-      "This offer is no longer open. {offer.status.news(account.name_of(db, offer.changed_by))}"
+      "This offer is no longer open. {offer.news(account.name_of(db, offer.changed_by))}"
     )
   }
 

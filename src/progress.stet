@@ -36,13 +36,17 @@ pub fn move(edit db: State, edit tx: Tx, id: Str, trade: Trade, status: Status) 
 
   db.trades.put(id, moved)
   (sender_id, recipient_id) = (trade.terms.sender.helper_id, trade.terms.recipient.helper_id)
-  announce(edit db, edit tx, id, status, sender_id, partner_id: recipient_id)
-  announce(edit db, edit tx, id, status, recipient_id, partner_id: sender_id)
+  announce(edit db, edit tx, id, moved, sender_id, partner_id: recipient_id)
+  announce(edit db, edit tx, id, moved, recipient_id, partner_id: sender_id)
 }
 
-fn announce(edit db: State, edit tx: Tx, id: Str, status: Status, member_id: Str, partner_id: Str) {
+fn announce(edit db: State, edit tx: Tx, id: Str, trade: Trade, member_id: Str, partner_id: Str) {
   name = account.name_of(db, partner_id)
-  text = "About your trade with {name}: {status.news(name)}"
+  var text = "About your trade with {name}: {trade.news(name)}"
+  if trade.is_reopened() {
+    text.add(" Contact details are shown again until it's finished or called off.")
+  }
+
   notices.tell(
     edit db.mail_counts,
     edit tx,

@@ -48,10 +48,14 @@ fn Status.allows_late_ticks(self) -> Bool {
   self is :called_off | :lapsed(_) and self is not :lapsed(:suspension)
 }
 
+// Whether it's under way again, after it had finished.
+pub fn Trade.is_reopened(self) -> Bool { @status is :agreed and @first_finished_at is not none }
+
 // `actor` is "You", or the partner's name. It's only used where one of the two must have acted.
-pub fn Status.news(self, actor: Str) -> Text {
-  match self {
+pub fn Trade.news(self, actor: Str) -> Text {
+  match @status {
     :offered => "{actor} accepted this trade first."
+    :agreed if @is_reopened() => "{actor} unticked a job, so the trade is under way again."
     :agreed => "You've both accepted."
     :finished => "Every job is done."
     :declined => "{actor} declined the offer."

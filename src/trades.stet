@@ -100,7 +100,7 @@ fn TradeView.new(db: State, me: Member, id: Str, trade: Trade, now: Moment) -> T
     is_current: trade.is_current(now),
     late_ticks: late_ticks(db, trade, now),
     takes_messages: trade.takes_messages(now),
-    news: trade.status.news(if trade.changed_by == me.id { "You" } else { neighbor.name[..] }),
+    news: trade.news(if trade.changed_by == me.id { "You" } else { neighbor.name[..] }),
     neighbor,
     changed_at: trade.changed_at,
   }
