@@ -2,7 +2,7 @@
 import calls { Edit, Seen }
 import tasks
 import test_tabs { css }
-import server/scenarios { TestClient, becomes_true, kill, start, wait }
+import server/scenarios { Reply, TestClient, becomes_true, kill, start, wait }
 import ../share/reach { Reach }
 import ../share/task { Details }
 import ./account { signed_in }
@@ -480,5 +480,31 @@ test "an offer that has ended has nothing to tick" with test_tabs {
     tab = ann.open_tab("/trades/{id}")
     expect tab.count(css(".task")) == 2
     expect tab.count(css(".task input, .late-ticks, .elsewhere")) == 0
+  })
+}
+
+// ## Tabs from earlier releases
+
+// Sends a tick by hand. `more` is whatever follows the three fields that every release has sent.
+fn post_tick(member: TestClient, job_id: Str, id: Str, more: Str = "") -> Reply {
+  body = "\{\"job_id\":\"{job_id}\",\"id\":\"{id}\",\"is_done\":true{more}}"
+  member.with_header("idempotency-key", "{id}-{job_id}").post("/_calls/work/set_done", body)
+}
+
+test "a tab from before late ticks only ticks a job in a trade that's under way" with test_tabs {
+  play(() => {
+    Club { ann, bo, pots, .. } = club()
+    (id, since) = (called_off(ann, bo), quiet_moment())
+    expect post_tick(ann, pots, id).contains("This trade has just ended.")
+    expect own_job(bo, pots).stage is :posted and mail_to("bo", since).is_empty()
+    expect totals(ann) == (0, 0, 0) and totals(bo) == (0, 0, 0)
+
+    tab = ann.open_tab("/trades/{id}")
+    tab.click("Done: Pots")
+    tab.click("Tick it off")
+    expect totals(ann) == (30, 0, 0)
+
+    bed = post(bo, "Bed", 50, 30)
+    expect post_tick(ann, bed, agreed(ann, bo)).status() == 200 and totals(ann) == (60, 0, 0)
   })
 }
