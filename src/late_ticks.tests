@@ -508,3 +508,36 @@ test "a tab from before late ticks only ticks a job in a trade that's under way"
     expect post_tick(ann, bed, agreed(ann, bo)).status() == 200 and totals(ann) == (60, 0, 0)
   })
 }
+
+// What a tick may say after those fields, and whether that's a yes to a late tick.
+table Wording | more: Str               | is_a_yes: Bool {
+  nothing     | ""                      | false
+  blank       | `,"expects_undo":null`  | false
+  misspelled  | `,"expect_undo":false`  | false
+  unasked     | `,"expects_undo":true`  | false
+  asked       | `,"expects_undo":false` | true
+}
+
+test "however a trade ended, a late tick is only saved if its request says yes" {
+  set_time_limit(5m)
+  (wording, was_called_off) = (Wording.all[each(0..Wording.all.size)], each(true, false))
+  play(() => {
+    Club { ann, cy, vines, trays, .. } = club()
+    id = agreed(ann, cy)
+    if was_called_off {
+      call_it_off(cy, id)
+    } else {
+      _ = set_profile_despite_warning(ann, Profile { ..with_bench, bench: none })
+    }
+
+    (before, since) = (ann.send(Server.trades.one(id)), quiet_moment())
+    for (member, job_id) in [(ann, trays), (cy, vines)] {
+      expect post_tick(member, job_id, id, wording.more).status()
+        == if wording.is_a_yes { 200 } else { 400 }
+    }
+
+    after = ann.send(Server.trades.one(id))
+    expect if wording.is_a_yes { after.done_ids == [trays, vines] } else { after == before }
+    expect mail_to("ann", since).size + mail_to("cy", since).size == after.done_ids.size
+  })
+}
