@@ -7,7 +7,7 @@ None.
 Who may see and do what:
 - A visitor can only join or sign in. Someone who has joined sees nothing of the club until an organizer admits them.
 - Only an organizer admits, invites or suspends people, and sees their email addresses. Nobody changes their own role.
-- A yes only covers the person or the trades that its question was about.
+- A yes only covers the person or the trades that its question was about, and no late tick is saved without one.
 - A name is given on joining or being invited. From then on only an organizer can change it, for anyone: themselves too, and someone who is still waiting.
 - A member sees other gardeners' names, neighborhoods, introductions, reach and benches, whether their gardens have steps, and those of their posted jobs that the member could do.
 - Only you can change your profile and your jobs. Nobody else sees a job that you haven't posted.
@@ -61,7 +61,7 @@ Trades:
 - A job can't be ticked late while another trade holds it. One that was taken down or removed can, for the agreed minutes, and a removed job isn't brought back.
 - A job that's edited in any way after its trade ended is a different job, even if it's then edited back. The agreed one is ticked late as a removed job is, and the trade shows it in the agreed words. The edited job, and any offer or trade that has it, is untouched. Taking a job down, or saving it unchanged, isn't an edit. A job that was edited before this rule came in is still the same job.
 - That edit ends the job's waiting offers like any other. Otherwise it's as if one job had been removed and another added: it's listed after the others of its height, and a form that's open on it in another tab can't be saved.
-- The screen asks before a late tick. A tick from a screen that still shows the trade as under way is refused if it has ended meanwhile, since nobody was asked.
+- The screen asks before a late tick. A tick from a screen that still shows the trade as under way is refused if it has ended meanwhile, since nobody was asked. That includes a tab from before late ticks existed.
 - A trade that stopped fitting before benches were added has no record of whether it was agreed, so it only takes late ticks if one of its jobs is done.
 - The last tick finishes a trade. For a week messages can still be sent, and either partner alone can undo a tick. That puts the trade under way again, so each sees the other's address as it is then, until it's finished again or called off. The week counts from when it first finished. A reopened trade's news says who unticked a job, and the other's email adds that contact details are shown again.
 - An agreed trade with a brought job, done or not, takes messages for a week after it ends early, unless a suspension ended it. That week shows no contact details, and its message box doesn't ask for a day to be suggested. A later suspension doesn't shorten it, though whoever is suspended can't sign in. An offer or a trade that ends any other way takes no more messages.

@@ -8,8 +8,8 @@ import ./progress
 import ./state { State }
 import ./trade { Tick, Trade }
 
-// A late tick can't be undone, so the screen asks first. One that still shows the trade as under
-// way hasn't asked, and says so with `expects_undo`.
+// A late tick can't be undone, so the screen asks first, and only after a yes sends `expects_undo`
+// as false. A request that leaves it out hasn't asked.
 export mutation set_done(
   user: User,
   edit db: State,
@@ -17,7 +17,7 @@ export mutation set_done(
   job_id: Text,
   id: Text,
   is_done: Bool,
-  expects_undo: Bool = false,
+  expects_undo: Bool = true,
 ) {
   var trade = access.trade(db, access.member(user), id)
   if not trade.terms.has_job(job_id) { fail calls.not_found("That job isn't in this trade.") }

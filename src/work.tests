@@ -19,8 +19,9 @@ import ./trades
 
 with scenarios
 
+// If it's a late tick, this says yes to the question.
 pub fn tick(job_id: Str, id: Str, is_done: Bool = true) -> ExportCall<()> {
-  Server.work.set_done(job_id, id, is_done)
+  Server.work.set_done(job_id, id, is_done, expects_undo: false)
 }
 
 test "only the two partners tick jobs, and only those of a trade that they've agreed" {

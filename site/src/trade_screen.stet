@@ -121,7 +121,7 @@ view TaskRow(trade: TradeView, task: Task, hands: Hands, bench: Height?, number:
       accept: "Tick it off",
       decline: "Leave it",
     ) {
-      await Server.work.set_done(task.job_id, trade.id, true)
+      await Server.work.set_done(task.job_id, trade.id, true, expects_undo: false)
     }
   }
 
@@ -136,7 +136,7 @@ view TaskRow(trade: TradeView, task: Task, hands: Hands, bench: Height?, number:
           if @can_tick_late {
             tick_late()
           } else {
-            Server.work.set_done(task.job_id, trade.id, checked, expects_undo: true)
+            Server.work.set_done(task.job_id, trade.id, checked)
           }
         }
       />
