@@ -96,6 +96,13 @@ spec fn is_in(me: Member, found: Trade) -> Bool {
 // The member's waiting offers, and their trades that are under way.
 pub fn open_trades(db: State, me: Member) -> List<(Text, Trade)> {
   claim every (_, found) in result { is_in(me, found) }
+  claim every id: Text {
+    if db.trades.row(id) is some(found)
+        and found.status is :offered | :agreed
+        and is_in(me, found) {
+      result.has((id, found))
+    }
+  }
 
   db.trades.all_with_key(it => it.open_for, me.id).to_list()
 }

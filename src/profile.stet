@@ -7,6 +7,7 @@ import ./account
 import ./fit
 import ./gardener { Gardener, Profile }
 import ./progress
+import ./promises
 import ./state { State }
 import ./trade { Trade }
 
@@ -31,8 +32,7 @@ export mutation save(
     else fail calls.invalid("Say which heights you can work at.")
 
   db.gardeners.put(me.id, Gardener { profile })
-  ending = access.open_trades(db, me)
-    .filter(((_, trade)) => trade.status is :agreed and fit.trade_obstacle(db, trade) is not none)
+  ending = trades_let_down(db, me)
   if not ending.is_empty() and ending.map(row => row.0) != accepted_ids {
     // Two trades' warnings may read the same, so that tab's yes can't be trusted.
     if accepted_warning is not none {
@@ -44,6 +44,43 @@ export mutation save(
 
   progress.end_trades_that_no_longer_fit(edit db, edit tx)
   profile
+}
+
+// Nothing calls this. It holds the claim, for the same reason as `offers.send_saves_what_was_seen`.
+pub fn save_ends_only_what_was_accepted(
+  user: User,
+  edit db: State,
+  edit tx: Tx,
+  accepted_warning: Text?,
+  change: Edit<Profile?>,
+  accepted_ids: List<Text>,
+) {
+  claim if succeeds and promises.has_only_workable_trades(old db) {
+    every id: Text {
+      if (old db.trades).row(id) is some(was)
+          and was.status is :agreed
+          and not accepted_ids.has(id) {
+        identical(db.trades.row(id), some(was))
+      }
+    }
+  }
+
+  _ = save(user, edit db, edit tx, accepted_warning, change, accepted_ids: accepted_ids)
+}
+
+// The member's agreed trades that no longer fit.
+fn trades_let_down(db: State, me: Member) -> List<(Text, Trade)> {
+  claim every id: Text {
+    if db.trades.row(id) is some(trade)
+        and trade.status is :agreed
+        and trade.terms.party(me.id) is not :outsider
+        and not promises.is_workable(db, trade) {
+      result.map(row => row.0).has(id)
+    }
+  }
+
+  access.open_trades(db, me)
+    .filter(((_, trade)) => trade.status is :agreed and fit.trade_obstacle(db, trade) is not none)
 }
 
 // Each trade is one of the refusal's `others`, with its id as the field and the partner's name.
