@@ -72,4 +72,4 @@ Trades:
 - Someone whom an organizer invites doesn't wait to be admitted.
 - People are emailed when they're admitted, offered a trade or sent a message, when their partner ticks a job late, and when someone else changes a trade's status. A message within an hour of the same person's last one, with no reply between, brings no email. Organizers are emailed when someone joins, without the name that was typed.
 - After 20 emails in a day that one person has caused, the rest of theirs to that member are dropped, and never sent. What they did still goes through and shows on the screens. An email counts on the day that it's caused, even if the mail relay is down and it arrives later.
-- Joining codes, password resets, invitations and welcomes are never counted or dropped. The email to an organizer about a newcomer counts as the newcomer's, and one about a trade that a suspension ended counts as the organizer's.
+- Joining codes, password resets, invitations and welcomes are never counted, or dropped for that limit. The email to an organizer about a newcomer counts as the newcomer's, and one about a trade that a suspension ended counts as the organizer's.

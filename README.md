@@ -2,7 +2,13 @@
 
 A partner finder for a gardening club. Members, including wheelchair users, say which heights they can work at and whether steps are a problem, and post the jobs that they'd like help with. The app suggests even trades between people who can do each other's jobs. A job that can be carried, such as a tray of seedlings, is brought to the helper's bench if they couldn't do it where it is. Both accept, arrange a visit by message, and tick the jobs off. An organizer admits members.
 
-Ticks are the partners' word, and the app doesn't settle disputes. Either partner can tick, untick or call a trade off. For a week after an agreed trade ends early, they can still tick what was done, but not untick it. A job that has been edited since is a different job, and the tick only counts the one that was agreed. So a job that was only corrected stays on its owner's list. Both see who last ticked or unticked each job, and when, but not what came before that.
+Ticks are the partners' word, and the app doesn't settle disputes. Either partner can tick, untick or call a trade off. For a week after an agreed trade ends early, they can still tick what was done, but not untick it. Both see who last ticked or unticked each job, and when, but not what came before that. A job that's edited after its trade ended is a different job, and a late tick only counts the one that was agreed. So a job that was only corrected stays on its owner's list.
+
+Two limits to know of:
+- An earlier offer keeps a job's notes after the job is removed, so the other person can still read them there.
+- Mail is given up after the relay has been down for three days. That includes welcomes.
+
+To try it:
 
     ADMIN_EMAIL=you@example.com ADMIN_PASSWORD=a-long-password stet run --watch
 
@@ -30,6 +36,7 @@ Jobs and trades:
 Once an offer or a trade has ended early:
 - It's never under way again, or finished, and nothing in it is unticked.
 - Only its two partners can tick a job late, only if it was agreed, and only for a week from when it ended. Until a job is ticked, its owner can still edit it, remove it or trade it again.
+- If it takes late ticks, or did, the jobs that they'd mark as done are never edited in place. That an edit is saved as a different job, and that no later job gets a removed one's id, is only tested.
 - It only takes messages if it was agreed and had a brought job, and only in that same week.
 - If it's saved as ended by a suspension, it takes no ticks or messages. That the right cause is saved, for a suspension or any other, is only tested.
 
@@ -45,6 +52,8 @@ The rest are proved of today's code, so a query or a mutation that's added later
 - For each partner who's listed, a member is sent exactly the jobs that fit and belong to no accepted trade. Each is in its owner's garden if it fits there, and otherwise at the helper's bench.
 - A trade is suggested whenever some choice of those jobs is even, and it's the best such choice, as NOTES.md defines that.
 - Accepting a suggestion saves just the jobs and places that the member accepted, even if their partner's offer was already waiting.
+- Saving a profile leaves every agreed trade as it was, apart from those whose ids came with it. That the page only sends those that it asked about, and got a yes to, is only tested.
+- A tick changes nothing in a trade that has ended early unless its request says yes, and no tick changes a job's words or whether it's posted. That the page only says yes once you have is only tested.
 - The function that emails a member about someone else's doings queues that person's first 20 in a UTC day, and drops the rest. That all mail about trades and messages goes through it, with the saved counts, is only tested.
 - Each tick that a partner is sent says truly whether it was theirs, and when. That none is left out is only tested.
 - If you say that your garden is step-free, nothing that you look up depends on whether another member needs step-free access. **But any member can say that their garden has steps, and can then work it out** from which jobs are offered, and where. The proof doesn't cover what earlier trades, replies to changes, emails or timing give away, or the organizers' list of people. src/privacy.stet has the exact terms.
@@ -63,7 +72,9 @@ The rest are proved of today's code, so a query or a mutation that's added later
 - Which partners are listed, and in what order.
 - That a newcomer sees nothing of the club, and that private jobs, email addresses and other people's trades stay hidden.
 - That no mutation's reply gives away who needs step-free access, unless the caller says that their own garden has steps. NOTES.md has what they can then learn.
-- That a change to a profile only ends the agreed trades that its warning named.
+- That Admit and Turn away ask first, and that a yes only covers that person. It's the page that asks, so a tab that was opened before it did still doesn't, until it's reloaded.
+- That the profile warning is given again if other trades would end, and that a yes to it goes through.
+- That a trade's news says what last happened to it, and that you're mailed when reopening one shows your contact details again.
 - That a message goes through in the week for getting pots back.
 - That a late tick goes through in its week, counts in both partners' minutes and is mailed, and that the screen asks first.
 - That no screen keeps growing with the offers and messages that someone sends you.
