@@ -21,14 +21,6 @@ pub fn admitted(name: Str) -> TestClient {
   newcomer
 }
 
-// Returns someone whom the organizer has invited.
-pub fn invited(name: Str) -> TestClient {
-  (organizer, since) = (signed_in("admin"), checkpoint())
-  organizer.send(Server.people.invite(name, "{name}@example.com"))
-  anonymous().send(Server.reset.set_password(mailed_code(name, since), "a-password"))
-  signed_in(name)
-}
-
 pub fn id_of(person: TestClient) -> Text { person.send(Server.account.me()).id }
 
 test "a newcomer waits, and their screen opens up when they're admitted" with test_tabs {
