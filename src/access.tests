@@ -6,18 +6,19 @@ import server/scenarios { Reply, TestClient, anonymous }
 import server/two_worlds
 import ../share/reach { Mobility }
 import ../share/task { Details }
-import ./account { joined, signed_in }
-import ./contacts { Contact, set_address }
-import ./fit { Trio, add_di, trio }
+import ./account
+import ./contacts { Contact }
 import ./gardener { Profile }
-import ./jobs { own_job, post, post_marked }
+import ./helpers {
+  Pair, Trio, add_di, admitted, agreed, enrolled, id_of, joined, offer, own_job, pair, partner_of,
+  post, post_marked, seated, set_address, signed_in, standing, tick, trio, with_bench,
+}
+import ./jobs
 import ./main { play }
-import ./offers { Pair, agreed, offer, pair }
-import ./partners { partner_of }
-import ./people { admitted, id_of }
-import ./profile { enrolled }
-import ./samples { seated, standing, with_bench }
-import ./work { Tally, tick }
+import ./offers
+import ./people
+import ./profile
+import ./work { Tally }
 import ./messages
 import ./trades
 

@@ -1,5 +1,4 @@
 // Joining, signing in, and a user's own account.
-import calls
 import server/backend { Password, Session, Tx, User }
 import ./account_mail
 import ./gardener

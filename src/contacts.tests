@@ -1,29 +1,14 @@
 import test_tabs { css }
 import server/scenarios { TestClient, becomes_true, wait }
-import ./fit { Trio, add_di, trio }
-import ./jobs { post_marked }
+import ./helpers {
+  Pair, Trio, add_di, agreed, contact_lines, enrolled, offer, pair, post_marked, set_address, tick,
+  trio, with_bench,
+}
 import ./main { play }
-import ./offers { Pair, agreed, offer, pair }
-import ./profile { enrolled }
-import ./samples { with_bench }
-import ./work { Tally, tick }
+import ./offers
+import ./work { Tally }
 
 with scenarios
-
-pub fn set_address(member: TestClient, address: Str) {
-  _ = member.send(Server.contacts.save(Edit.of(member.send(Server.contacts.mine()), Contact {
-    address,
-  })))
-}
-
-// What the trade's screen shows of the partner's contact details.
-pub fn contact_lines(member: TestClient, id: Str) -> List<Text> {
-  tab = member.open_tab("/trades/{id}")
-  lines = tab.texts(css(".contact dd"))
-  expect tab.is_visible("All trades")
-  tab.close()
-  lines
-}
 
 test "a partner sees an address only while the trade is under way" {
   play(() => {

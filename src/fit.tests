@@ -5,47 +5,18 @@ import server/scenarios { TestClient, kill, start }
 import ../share/reach { Reach }
 import ../share/task { Details, Place, total_minutes }
 import ./gardener { Profile }
-import ./jobs { own_job, post, post_marked }
+import ./helpers {
+  Trio, add_di, agreed, id_of, news, offer, own_job, partner_of, phase, places, post, post_marked,
+  seated, set_profile, set_profile_despite_warning, suggested_places, tall, tick, trio, with_bench,
+  with_steps,
+}
+import ./jobs
 import ./main { play }
-import ./offers { agreed, news, offer, phase }
-import ./partners { Exchange, partner_of }
-import ./people { id_of }
-import ./profile { enrolled, set_profile, set_profile_despite_warning }
-import ./samples { seated, tall, with_bench, with_steps }
+import ./offers
+import ./profile
 import ./trades { Phase }
-import ./work { tick }
 
 with scenarios
-
-// Bo can do Ann's vines, and so can Cy. She can get to Bo's pots, but Cy has to bring her his
-// trays. The texts are those jobs' ids.
-pub data Trio { ann: TestClient, bo: TestClient, cy: TestClient, vines: Text, trays: Text }
-
-pub fn trio() -> Trio {
-  (ann, bo, cy) = (enrolled("ann", with_bench), enrolled("bo", tall), enrolled("cy", with_steps))
-  _ = post_marked(bo, "Pots", 50, 30)
-  Trio { vines: post(ann, "Vines", 190, 30), trays: post_marked(cy, "Trays", 50, 30), ann, bo, cy }
-}
-
-// Di has no bench, and only Bo has one that she can bring her seedlings to.
-pub fn add_di(bo: TestClient, cy: TestClient) -> TestClient {
-  di = enrolled("di", seated)
-  _ = post_marked(di, "Seedlings", 20, 30)
-  set_profile(bo, Profile { ..tall, bench: 90 })
-  set_profile(cy, Profile { ..with_steps, bench: 90 })
-  di
-}
-
-// As in "Trays (bench) for Vines (garden)", with the member's own work first.
-fn places(exchange: Exchange) -> Text {
-  [exchange.mine, exchange.theirs]
-    .map(side => side.map(task => "{task.details.title} ({task.place.name})").join(", "))
-    .join(" for ")
-}
-
-pub fn suggested_places(member: TestClient, other: TestClient) -> Text {
-  places(partner_of(member, other).suggested else return "none")
-}
 
 fn agreed_places(member: TestClient, id: Str) -> Text {
   places(member.send(Server.trades.one(id)).exchange)

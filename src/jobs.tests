@@ -1,27 +1,14 @@
 import tasks
 import test_tabs { css }
-import server/scenarios { TestClient, kill, start, wait }
+import server/scenarios { kill, start, wait }
+import ./helpers {
+  Pair, adds_a_job, agreed, enrolled, no_room, offer, own_job, pair, post, post_marked, seated,
+  standing, tick, weeding,
+}
 import ./main { play }
-import ./offers { Pair, agreed, offer, pair }
-import ./profile { enrolled }
-import ./samples { seated, standing }
-import ./work { tick }
+import ./offers
 
 with scenarios
-
-// Posts a job, and returns its id.
-pub fn post(owner: TestClient, title: Str, height: Int, minutes: Int) -> Text {
-  owner.send(Server.jobs.add(Details { title, height, minutes }, true))
-}
-
-// Posts a job that its owner could bring to a helper.
-pub fn post_marked(owner: TestClient, title: Str, height: Int, minutes: Int) -> Text {
-  owner.send(Server.jobs.add(Details { title, height, minutes, can_be_brought: true }, true))
-}
-
-pub fn own_job(owner: TestClient, id: Str) -> OwnJob {
-  owner.send(Server.jobs.mine()).first_where(job => job.id == id) else panic("it isn't listed")
-}
 
 test "a member adds a job, takes it down, edits it and removes it" with test_tabs {
   play(() => {
@@ -150,21 +137,6 @@ test "a done job keeps its mark when it's posted again" with test_tabs {
 }
 
 // ## A hundred jobs
-
-// This is out of Ann's reach, so it doesn't change which trade is suggested.
-const weeding = Details { title: "Weeds", height: 10, minutes: 30 }
-
-const no_room = "You can have up to 100 jobs that aren't done. Remove one first."
-
-// Tries to add a job, which may only be refused for the limit.
-pub fn adds_a_job(owner: TestClient, is_posted: Bool = true) -> Bool {
-  _ = owner.send(Server.jobs.add(weeding, is_posted)) catch refusal {
-    expect refusal.kind is :invalid and refusal.message == no_room
-    return false
-  }
-
-  true
-}
 
 test "a member who has a hundred jobs that aren't done can do anything but add another" {
   play(() => {

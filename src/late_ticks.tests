@@ -5,20 +5,18 @@ import test_tabs { css }
 import server/scenarios { Reply, TestClient, becomes_true, kill, start, wait }
 import ../share/reach { Reach }
 import ../share/task { Details }
-import ./account { signed_in }
-import ./contacts { set_address }
+import ./contacts
 import ./gardener { Profile }
-import ./jobs { adds_a_job, own_job, post, post_marked }
+import ./helpers {
+  adds_a_job, agreed, call_it_off, can_write, enrolled, id_of, mail_to, news, offer, own_job,
+  partner_of, phase, post, post_marked, quiet_moment, set_address, set_profile,
+  set_profile_despite_warning, signed_in, tall, tick, tick_notes, with_bench, with_steps,
+}
+import ./jobs
 import ./main { play }
-import ./messages { call_it_off, can_write }
-import ./notices { mail_to, quiet_moment }
-import ./offers { agreed, news, offer, phase }
-import ./partners { partner_of }
-import ./people { id_of }
-import ./profile { enrolled, set_profile, set_profile_despite_warning }
-import ./samples { tall, with_bench, with_steps }
+import ./offers
+import ./people
 import ./trades { Phase }
-import ./work { tick, tick_notes }
 
 with scenarios
 

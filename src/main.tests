@@ -2,12 +2,12 @@
 import gzip
 import test_tabs { css }
 import server/scenarios { TestClient, anonymous, checkpoint, wait }
-import ./account { joined, mailed_code, signed_in }  // `joined` is for stet eval.
-import ./contacts { contact_lines }
-import ./jobs { adds_a_job, post }
-import ./offers { agreed, all_trades, phase }
-import ./partners { titles }
-import ./work { tick, tick_notes }
+import ./helpers {
+  adds_a_job, agreed, all_trades, contact_lines, joined, mailed_code, phase, post, signed_in, tick,
+  tick_notes, titles,
+}  // `joined` is for stet eval.
+import ./jobs
+import ./offers
 import ./reset
 import ./trades { Phase }
 

@@ -1,16 +1,13 @@
-import calls { Seen }
 import test_tabs { css }
-import server/scenarios { TestClient, becomes_true, kill, start, wait }
-import ./account { signed_in }
-import ./contacts { set_address }
-import ./fit { Trio, suggested_places, trio }
+import server/scenarios { becomes_true, kill, start, wait }
+import ./contacts
+import ./helpers {
+  Pair, Trio, agreed, call_it_off, can_write, id_of, offer, pair, phase, seated, set_address,
+  set_profile, set_profile_despite_warning, signed_in, suggested_places, tick, trio,
+}
 import ./main { play }
-import ./offers { Pair, agreed, offer, pair, phase }
-import ./people { id_of }
-import ./profile { set_profile, set_profile_despite_warning }
-import ./samples { seated }
-import ./work { Tally, tick }
-import ./trades
+import ./offers
+import ./people
 
 with scenarios
 
@@ -58,18 +55,6 @@ test "a long conversation shows its last fifty messages, and the rest on request
 }
 
 // ## Getting pots back
-
-// The screen and the server have to agree.
-pub fn can_write(member: TestClient, id: Str) -> Bool {
-  is_offered = member.send(Server.trades.one(id)).takes_messages
-  reply = member.post_call(Server.messages.send(id, "When can I fetch the trays?"))
-  expect reply.status() == if is_offered { 200 } else { 400 }
-  is_offered
-}
-
-pub fn call_it_off(member: TestClient, id: Str, done_ids: List<Text> = []) {
-  member.send(Server.work.call_off(Seen.of(Tally { id, done_ids })))
-}
 
 test "a trade with a brought job takes messages for a week after it's called off" with test_tabs {
   play(() => {

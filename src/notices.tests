@@ -1,34 +1,22 @@
 import calls { Edit, Seen }
 import tasks
 import server/scenarios {
-  Checkpoint, TestClient, anonymous, checkpoint, kill, last_as_reply, move_clock, start, wait,
+  Checkpoint, TestClient, anonymous, checkpoint, kill, move_clock, start, wait,
 }
-import ./account { joined, signed_in }
+import ./helpers {
+  Pair, agreed, enrolled, id_of, joined, mail_to, offer, pair, phase, post, quiet_moment, seated,
+  set_profile, signed_in, standing, tick,
+}
 import ./main { play }
-import ./jobs as garden_jobs { post }
-import ./offers { Pair, agreed, offer, pair, phase }
-import ./people { id_of }
-import ./profile { enrolled, set_profile }
-import ./samples { seated, standing }
-import ./work { Tally, tick }
+import ./jobs as garden_jobs
+import ./offers
+import ./people
+import ./work { Tally }
 import ./messages
 import ./reset
 import ./trades
 
 with scenarios
-
-// Waits for the mail to go out, and then gives a moment to count from.
-pub fn quiet_moment() -> Checkpoint {
-  wait(10s)
-  checkpoint()
-}
-
-// The lines of each mail that they've had since then.
-pub fn mail_to(name: Str, since: Checkpoint) -> List<List<Text>> {
-  wait(10s)
-  sent = since.outgoing_calls("MAIL {name}@example.com")
-  sent.map(call => last_as_reply([call]).body.lines().map(line => Text(line)))
-}
 
 test "an organizer hears of a newcomer, who hears when they're admitted" {
   play(() => {

@@ -1,49 +1,18 @@
-import calls { Edit, ExportCall }
+import calls { Edit }
 import tasks
-import server/scenarios { TestClient, kill, start }
+import server/scenarios { kill, start }
 import ../share/task { Details, Task }
-import ./account { signed_in }
 import ./gardener { Profile }
-import ./jobs { own_job, post }
+import ./helpers {
+  Pair, all_trades, enrolled, id_of, news, offer, own_job, pair, partner_of, phase, post, seated,
+  set_profile, signed_in, standing, suggestion,
+}
+import ./jobs
 import ./main { play }
-import ./partners { partner_of }
-import ./people { id_of }
-import ./profile { enrolled, set_profile }
-import ./samples { seated, standing }
-import ./trades { Phase, TradeView }
+import ./people
+import ./trades { Phase }
 
 with scenarios
-
-// Ann can do Bo's pots, and Bo can do Ann's vines. The texts are those jobs' ids.
-pub data Pair { ann: TestClient, bo: TestClient, vines: Text, pots: Text }
-
-pub fn pair() -> Pair {
-  (ann, bo) = (enrolled("ann", seated), enrolled("bo", standing))
-  Pair { vines: post(ann, "Vines", 190, 30), pots: post(bo, "Pots", 80, 30), ann, bo }
-}
-
-// The call that accepts the trade which is suggested now.
-fn suggestion(sender: TestClient, recipient: TestClient) -> ExportCall<Text> {
-  suggested = partner_of(sender, recipient).suggested else panic("no trade is suggested")
-  Server.offers.send(id_of(recipient), Seen.of(suggested))
-}
-
-pub fn offer(sender: TestClient, recipient: TestClient) -> Text {
-  sender.send(suggestion(sender, recipient))
-}
-
-pub fn agreed(sender: TestClient, recipient: TestClient) -> Text {
-  id = offer(sender, recipient)
-  recipient.send(Server.offers.accept(id))
-  id
-}
-
-pub fn all_trades(member: TestClient) -> List<TradeView> {
-  member.send(Server.trades.open()) + member.send(Server.trades.past(1_000)).trades
-}
-
-pub fn phase(member: TestClient, id: Str) -> Phase { member.send(Server.trades.one(id)).phase }
-pub fn news(member: TestClient, id: Str) -> Text { member.send(Server.trades.one(id)).news }
 
 test "a trade is agreed once both have accepted, and its jobs are then nobody else's to take" {
   play(() => {

@@ -1,22 +1,16 @@
 import test_tabs { css }
-import server/scenarios { TestClient }
+import server/scenarios
 import ../share/reach { Mobility }
-import ./account { signed_in }
-import ./fit { Trio, trio }
 import ./gardener { Profile }
-import ./jobs { post }
+import ./helpers {
+  Trio, admitted, enrolled, id_of, partner_of, post, seated, set_profile, signed_in, standing, tall,
+  titles, trio,
+}
+import ./jobs
 import ./main { play }
-import ./people { admitted, id_of }
-import ./profile { enrolled, set_profile }
-import ./samples { seated, standing, tall }
+import ./people
 
 with scenarios
-
-pub fn titles(tasks: [Task]) -> List<Text> { tasks.map(task => task.details.title) }
-
-pub fn partner_of(member: TestClient, other: TestClient) -> Partner {
-  member.send(Server.partners.one(id_of(other)))
-}
 
 test "nobody is offered a job outside their reach, or one that isn't posted" {
   play(() => {

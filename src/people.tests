@@ -2,26 +2,16 @@ import json
 import tasks
 import test_tabs { BrowserTab, css }
 import server/scenarios { TestClient, anonymous, becomes_true, checkpoint, wait }
-import ./account { joined, mailed_code, signed_in }
+import ./account
+import ./helpers {
+  Pair, admitted, enrolled, id_of, joined, mail_to, mailed_code, pair, partner_names, quiet_moment,
+  signed_in,
+}
 import ./main { play }
-import ./notices { mail_to, quiet_moment }
-import ./offers { Pair, pair }
-import ./partners
 import ./people
-import ./profile { enrolled }
 import ./reset
-import ./samples
 
 with scenarios
-
-// Returns someone who has joined and been admitted.
-pub fn admitted(name: Str) -> TestClient {
-  newcomer = joined(name)
-  signed_in("admin").send(Server.people.admit(id_of(newcomer)))
-  newcomer
-}
-
-pub fn id_of(person: TestClient) -> Text { person.send(Server.account.me()).id }
 
 test "a newcomer waits, and their screen opens up when they're admitted" with test_tabs {
   play(() => {
@@ -186,10 +176,6 @@ test "a newcomer is only let in or turned away by a yes to a question with their
 
 // ## Names
 
-pub fn partner_names(member: TestClient) -> List<Text> {
-  member.send(Server.partners.list(10)).partners.map(partner => partner.neighbor.name)
-}
-
 fn save_name(office: BrowserTab, name: Str) {
   office.type("Name", name)
   office.click("Save name")
@@ -197,7 +183,7 @@ fn save_name(office: BrowserTab, name: Str) {
 
 test "an organizer renames a member, who may then share a name" with test_tabs {
   play(() => {
-    (Pair { ann, .. }, _) = (pair(), enrolled("cy", samples.standing))
+    (Pair { ann, .. }, _) = (pair(), enrolled("cy", helpers.standing))
     office = signed_in("admin").open_tab("/club")
     office.click("Change cy")
     office.click("Rename…")

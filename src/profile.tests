@@ -1,48 +1,17 @@
 import test_tabs { BrowserTab, css }
 import server/scenarios { TestClient }
 import ../share/reach { Entrance }
-import ./account { signed_in }
-import ./jobs { post }
+import ./helpers {
+  Pair, admitted, agreed, call_it_off, enrolled, id_of, news, offer, pair, phase, post, seated,
+  signed_in, standing, tall, tick, warning_for, with_bench,
+}
 import ./main { play }
-import ./messages { call_it_off }
-import ./offers { Pair, agreed, news, offer, pair, phase }
-import ./people { admitted, id_of }
-import ./samples { seated, standing, tall, with_bench }
-import ./work { Tally, tick }
+import ./offers
+import ./people
+import ./work { Tally }
 import ./trades
 
 with scenarios
-
-// Returns a member who has filled in their profile.
-pub fn enrolled(name: Str, profile: Profile) -> TestClient {
-  member = admitted(name)
-  set_profile(member, profile)
-  member
-}
-
-pub fn set_profile(member: TestClient, profile: Profile) {
-  _ = member.send(
-    Server.profile.save(none, Edit.of(member.send(Server.profile.mine()), some(profile)))
-  )
-}
-
-// Expects to be warned that a trade would end, says yes, and returns the warning.
-pub fn set_profile_despite_warning(member: TestClient, profile: Profile) -> Text {
-  change = Edit.of(member.send(Server.profile.mine()), some(profile))
-  (warning, ids) = warning_for(member, change)
-  _ = member.send(Server.profile.save(none, change, accepted_ids: ids))
-  warning
-}
-
-// Expects to be warned, and returns the warning's words and its trades' ids.
-pub fn warning_for(member: TestClient, change: Edit<Profile?>) -> (Text, List<Text>) {
-  _ = member.send(Server.profile.save(none, change)) catch refusal {
-    expect refusal.code == "would_end_trades"
-    return (refusal.message, (refusal.others else []).filter_map(trade => trade.field))
-  }
-
-  panic("it was saved with no warning")
-}
 
 test "a gardener enters their reach and access, and has to answer both questions" with test_tabs {
   play(() => {

@@ -6,14 +6,13 @@ import server/scenarios { TestClient }
 import ../share/reach { Reach }
 import ../share/task { Details, Place, Task }
 import ./gardener { Profile }
+import ./helpers { all_trades, enrolled, id_of, seated, standing, tick, warning_for, with_bench }
 import ./jobs { Stage }
 import ./main { play }
 import ./partners { Exchange }
-import ./people { id_of }
-import ./profile { enrolled, warning_for }
-import ./samples { seated, standing, with_bench }
+import ./profile
 import ./trades { Phase }
-import ./work { Tally, tick }
+import ./work { Tally }
 import ./offers
 
 with scenarios
@@ -338,7 +337,7 @@ fn Club.answer(edit self, anyone: Int) {
 // Compares a person's trades, jobs and possible partners with the model's.
 fn Club.compare(self, person: Int) {
   (client, model) = (@clients[person], @model)
-  shown = offers.all_trades(client).sorted_by(it => it.id[..])
+  shown = all_trades(client).sorted_by(it => it.id[..])
   expected = model.trades.filter(it => it.involves(person))
   expect shown.map(it => (it.id, it.phase, it.done_ids))
     == expected.map(it => (it.id, phase_for(person, it), it.done.map(job => model.jobs[job].id)))

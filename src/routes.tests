@@ -2,11 +2,11 @@
 // last go over a request's memory limit, and never open again.
 import test_tabs { css }
 import server/scenarios { TestClient }
-import ./jobs { post }
+import ./helpers { Pair, agreed, id_of, offer, pair, post }
+import ./jobs
 import ./main { play }
 import ./messages
-import ./offers { Pair, agreed, offer, pair }
-import ./people { id_of }
+import ./offers
 
 with scenarios, test_tabs
 

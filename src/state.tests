@@ -3,8 +3,8 @@
 import ../share/reach { Reach }
 import ../share/task { Details, Task }
 import ./gardener { Contact, Profile }
+import ./helpers { seated, standing, with_bench }
 import ./notices { MailCount }
-import ./samples { seated, standing, with_bench }
 import ./trade { Side, Status, Terms }
 
 fn job_of(owner_id: Str, height: Int, minutes: Int = 30) -> Job {

@@ -2,15 +2,14 @@ import calls { Edit }
 import test_tabs { css }
 import server/scenarios { TestClient, becomes_true, wait }
 import ../share/task { Details }
-import ./fit { Trio, trio }
 import ./gardener { Profile }
-import ./jobs { own_job, post, post_marked }
+import ./helpers {
+  Pair, Trio, agreed, all_trades, id_of, offer, own_job, pair, phase, post, post_marked, seated,
+  set_profile, set_profile_despite_warning, tall, tick, trio, with_bench, with_steps,
+}
+import ./jobs
 import ./main { play }
-import ./offers { Pair, agreed, all_trades, offer, pair, phase }
-import ./people { id_of }
-import ./profile { set_profile, set_profile_despite_warning }
-import ./samples { seated, tall, with_bench, with_steps }
-import ./work { tick }
+import ./offers
 
 with scenarios, test_tabs
 

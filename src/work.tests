@@ -1,28 +1,20 @@
-import calls { ExportCall }
 import tasks
 import test_tabs { css }
 import server/scenarios { TestClient, becomes_true, kill, start, wait }
 import ../share/reach { Reach }
-import ./account { signed_in }
-import ./contacts { set_address }
+import ./contacts
 import ./gardener { Profile }
-import ./jobs { own_job, post }
+import ./helpers {
+  Pair, agreed, enrolled, id_of, mail_to, news, offer, own_job, pair, partner_of, phase, post,
+  quiet_moment, seated, set_address, set_profile, signed_in, standing, tick, tick_notes,
+}
 import ./main { play }
 import ./messages
-import ./notices { mail_to, quiet_moment }
-import ./offers { Pair, agreed, news, offer, pair, phase }
-import ./partners { partner_of }
-import ./people { id_of }
-import ./profile { enrolled, set_profile }
-import ./samples { seated, standing }
+import ./offers
+import ./people
 import ./trades
 
 with scenarios
-
-// If it's a late tick, this says yes to the question.
-pub fn tick(job_id: Str, id: Str, is_done: Bool = true) -> ExportCall<()> {
-  Server.work.set_done(job_id, id, is_done, expects_undo: false)
-}
 
 test "only the two partners tick jobs, and only those of a trade that they've agreed" {
   play(() => {
@@ -236,15 +228,6 @@ test "someone who calls a trade off is first told who has done what" with test_t
     expect tab.is_visible("You called the trade off.") and tab.is_disabled("Done: Pots")
     expect not tab.is_disabled("Done: Vines")
   })
-}
-
-// What the trade's screen says beside each job that it says anything about, after its title.
-pub fn tick_notes(member: TestClient, id: Str) -> List<Text> {
-  tab = member.open_tab("/trades/{id}")
-  (titles, notes) = (tab.texts(css(".task:has(.last-tick) strong")), tab.texts(css(".last-tick")))
-  expect tab.is_visible("All trades")
-  tab.close()
-  List.filled_by(notes.size, at => Text("{titles[at]}: {notes[at]}"))
 }
 
 test "both partners see who last ticked or unticked a job, even after the trade" with test_tabs {
