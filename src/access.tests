@@ -9,10 +9,7 @@ import ../share/task { Details }
 import ./account
 import ./contacts { Contact }
 import ./gardener { Profile }
-import ./helpers {
-  Pair, Trio, add_di, admitted, agreed, enrolled, id_of, joined, offer, own_job, pair, partner_of,
-  post, post_marked, seated, set_address, signed_in, standing, tick, trio, with_bench,
-}
+import ./helpers { Pair, Trio, add_di, admitted, agreed, enrolled, id_of, joined, offer, own_job, pair, partner_of, post, post_marked, seated, set_address, signed_in, standing, tick, trio, with_bench }
 import ./jobs
 import ./main { play }
 import ./offers
@@ -115,7 +112,7 @@ test "an address is hidden from an organizer, and from someone whose offer hasn'
 test "an address is hidden from a partner who never has to go there" {
   set_time_limit(5m)
   two_worlds.run(play, worlds => {
-    Trio { bo, cy, .. } = trio()
+    Trio { bo, cy, .. } = trio(are_pots_marked: true)
     di = add_di(bo, cy)
     id = agreed(bo, di)
     secret = Contact { address: "4 Mill Lane", directions: "The side gate is unlocked." }

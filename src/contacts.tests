@@ -69,7 +69,7 @@ fn give_details(member: TestClient, name: Str) {
 
 test "a partner who never has to come to you only gets your phone number" with test_tabs {
   play(() => {
-    Trio { bo, cy, .. } = trio()
+    Trio { bo, cy, .. } = trio(are_pots_marked: true)
     di = add_di(bo, cy)
     give_details(bo, "Bo")
     give_details(di, "Di")

@@ -24,7 +24,7 @@ fn agreed_places(member: TestClient, id: Str) -> Text {
 
 test "a marked job is offered at the helper's bench, unless it fits in its owner's garden" {
   play(() => {
-    Trio { ann, bo, cy, .. } = trio()
+    Trio { ann, bo, cy, .. } = trio(are_pots_marked: true)
     expect suggested_places(ann, cy) == "Trays (bench) for Vines (garden)"
     expect suggested_places(cy, ann) == "Vines (garden) for Trays (bench)"
     expect suggested_places(ann, bo) == "Pots (garden) for Vines (garden)"
@@ -35,7 +35,7 @@ test "a marked job is offered at the helper's bench, unless it fits in its owner
 
 test "a side may mix both places" {
   play(() => {
-    Trio { ann, bo, .. } = trio()
+    Trio { ann, bo, .. } = trio(are_pots_marked: true)
     _ = (post(ann, "Baskets", 210, 20), post_marked(bo, "Tubs", 10, 20))
     expect suggested_places(ann, bo)
       == "Pots (garden), Tubs (bench) for Baskets (garden), Vines (garden)"
@@ -78,7 +78,7 @@ test "a brought job's own height doesn't matter, but one that isn't marked can't
 
 test "nobody is asked to bring a job to a garden that they can't enter" {
   play(() => {
-    Trio { bo, cy, .. } = trio()
+    Trio { bo, cy, .. } = trio(are_pots_marked: true)
     di = add_di(bo, cy)
     expect partner_of(cy, di).possible.mine.is_empty()
     expect suggested_places(bo, di) == "Seedlings (bench) for Pots (garden)"
@@ -106,7 +106,7 @@ test "a brought job stays at its bench until that's removed, and is never moved 
 
 test "a job that stops fitting in its owner's garden is never moved to the bench" {
   play(() => {
-    Trio { ann, bo, .. } = trio()
+    Trio { ann, bo, .. } = trio(are_pots_marked: true)
     id = agreed(ann, bo)
     expect set_profile_despite_warning(bo, with_steps).contains("your trade with ann")
     expect phase(ann, id) is :ended

@@ -56,12 +56,21 @@ pub fn pair() -> Pair {
 
 // Bo can do Ann's vines, and so can Cy. She can get to Bo's pots, but Cy has to bring her his
 // trays. The texts are those jobs' ids.
-pub data Trio { ann: TestClient, bo: TestClient, cy: TestClient, vines: Text, trays: Text }
+pub data Trio {
+  ann: TestClient,
+  bo: TestClient,
+  cy: TestClient,
+  vines: Text,
+  pots: Text,
+  trays: Text,
+}
 
-pub fn trio() -> Trio {
+// If Bo's pots are marked, they'd fit at Ann's bench as well as in his garden.
+pub fn trio(are_pots_marked: Bool = false) -> Trio {
   (ann, bo, cy) = (enrolled("ann", with_bench), enrolled("bo", tall), enrolled("cy", with_steps))
-  _ = post_marked(bo, "Pots", 50, 30)
-  Trio { vines: post(ann, "Vines", 190, 30), trays: post_marked(cy, "Trays", 50, 30), ann, bo, cy }
+  vines = post(ann, "Vines", 190, 30)
+  pots = if are_pots_marked { post_marked(bo, "Pots", 50, 30) } else { post(bo, "Pots", 50, 30) }
+  Trio { trays: post_marked(cy, "Trays", 50, 30), ann, bo, cy, vines, pots }
 }
 
 // Di has no bench, and only Bo has one that she can bring her seedlings to.

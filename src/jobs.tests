@@ -1,10 +1,7 @@
 import tasks
 import test_tabs { css }
 import server/scenarios { kill, start, wait }
-import ./helpers {
-  Pair, adds_a_job, agreed, enrolled, no_room, offer, own_job, pair, post, post_marked, seated,
-  standing, tick, weeding,
-}
+import ./helpers { Pair, adds_a_job, agreed, enrolled, no_room, offer, own_job, pair, post, post_marked, seated, standing, tick, weeding }
 import ./main { play }
 import ./offers
 

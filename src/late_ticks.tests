@@ -8,9 +8,9 @@ import ../share/task { Details }
 import ./contacts
 import ./gardener { Profile }
 import ./helpers {
-  adds_a_job, agreed, call_it_off, can_write, enrolled, id_of, mail_to, news, offer, own_job,
-  partner_of, phase, post, post_marked, quiet_moment, set_address, set_profile,
-  set_profile_despite_warning, signed_in, tall, tick, tick_notes, with_bench, with_steps,
+  Trio, adds_a_job, agreed, call_it_off, can_write, id_of, mail_to, news, offer, own_job,
+  partner_of, phase, post, quiet_moment, set_address, set_profile, set_profile_despite_warning,
+  signed_in, tick, tick_notes, trio, with_bench,
 }
 import ./jobs
 import ./main { play }
@@ -19,15 +19,6 @@ import ./people
 import ./trades { Phase }
 
 with scenarios
-
-// Ann can trade her vines for Bo's pots, or for Cy's trays at her bench.
-data Club { ann: TestClient, bo: TestClient, cy: TestClient, vines: Text, pots: Text, trays: Text }
-
-fn club() -> Club {
-  (ann, bo, cy) = (enrolled("ann", with_bench), enrolled("bo", tall), enrolled("cy", with_steps))
-  (vines, pots) = (post(ann, "Vines", 190, 30), post(bo, "Pots", 50, 30))
-  Club { trays: post_marked(cy, "Trays", 50, 30), ann, bo, cy, vines, pots }
-}
 
 // The two agree the suggested trade, and the second calls it off.
 fn called_off(first: TestClient, second: TestClient) -> Text {
@@ -44,7 +35,7 @@ fn totals(member: TestClient) -> (Int, Int, Int) {
 
 test "a late tick counts and is mailed once, but the trade stays ended, even with every job done" {
   play(() => {
-    Club { ann, bo, vines, pots, .. } = club()
+    Trio { ann, bo, vines, pots, .. } = trio()
     for member in [ann, bo] { set_address(member, "4 Mill Lane") }
     id = agreed(ann, bo)
     bo.send(tick(vines, id))
@@ -81,7 +72,7 @@ test "a late tick counts and is mailed once, but the trade stays ended, even wit
 
 test "a job that's ticked late needn't still fit, and its trade's messages stay open" {
   play(() => {
-    Club { ann, cy, trays, .. } = club()
+    Trio { ann, cy, trays, .. } = trio()
     id = agreed(ann, cy)
     _ = set_profile_despite_warning(ann, Profile { ..with_bench, bench: none })
 
@@ -95,7 +86,7 @@ test "a job that's ticked late needn't still fit, and its trade's messages stay 
 
 test "the week counts from when the trade ended, and a tick doesn't extend it" {
   play(() => {
-    Club { ann, bo, vines, pots, .. } = club()
+    Trio { ann, bo, vines, pots, .. } = trio()
     id = agreed(ann, bo)
     wait(72h)
     call_it_off(ann, id)
@@ -109,7 +100,7 @@ test "the week counts from when the trade ended, and a tick doesn't extend it" {
 
 test "only the two partners tick late, and only that trade's jobs" {
   play(() => {
-    Club { ann, bo, cy, pots, trays, .. } = club()
+    Trio { ann, bo, cy, pots, trays, .. } = trio()
     id = called_off(bo, ann)
     for (member, job_id) in [(cy, pots), (signed_in("admin"), pots), (ann, trays)] {
       expect member.send(tick(job_id, id)) fails e and e.kind is :not_found
@@ -124,7 +115,7 @@ type Ending = declined | withdrawn | offer_lapsed | overtaken | suspended
 test "nothing is ticked in an offer that ended, or in a trade that a suspension ended" {
   ending = Ending.all[each(0..Ending.all.size)]
   play(() => {
-    Club { ann, bo, cy, vines, pots, .. } = club()
+    Trio { ann, bo, cy, vines, pots, .. } = trio()
     id = offer(ann, bo)
     match ending {
       :declined => bo.send(Server.offers.decline(id))
@@ -156,7 +147,7 @@ fn restore(name: Str) {
 
 test "a suspension after the trade has ended doesn't shorten the week" {
   play(() => {
-    Club { ann, bo, pots, .. } = club()
+    Trio { ann, bo, pots, .. } = trio()
     id = called_off(ann, bo)
     signed_in("admin").send(Server.people.suspend(id_of(bo)))
     ann.send(tick(pots, id))
@@ -168,7 +159,7 @@ test "a suspension after the trade has ended doesn't shorten the week" {
 
 test "a late tick ends the waiting offers of its job, which isn't suggested again" {
   play(() => {
-    Club { ann, bo, cy, vines, pots, .. } = club()
+    Trio { ann, bo, cy, vines, pots, .. } = trio()
     id = called_off(ann, bo)
     (with_bo, with_cy) = (offer(ann, bo), offer(ann, cy))
     ann.send(tick(pots, id))
@@ -184,7 +175,7 @@ test "a late tick ends the waiting offers of its job, which isn't suggested agai
 
 test "a job isn't ticked late while another trade holds it, so it never counts twice" {
   play(() => {
-    Club { ann, bo, cy, vines, pots, .. } = club()
+    Trio { ann, bo, cy, vines, pots, .. } = trio()
     (first, second) = (called_off(ann, bo), agreed(ann, cy))
     expect bo.send(tick(vines, first)) fails e and e.message.contains("into another trade")
     ann.send(tick(pots, first))
@@ -201,7 +192,7 @@ test "a job isn't ticked late while another trade holds it, so it never counts t
 test "editing, taking down or removing a job doesn't cost its helper the agreed minutes" {
   change = each(0..3)
   play(() => {
-    Club { ann, bo, pots, .. } = club()
+    Trio { ann, bo, pots, .. } = trio()
     (id, job) = (called_off(ann, bo), own_job(bo, pots))
     longer = Details { ..job.details, minutes: 60 }
     match change {
@@ -222,7 +213,7 @@ test "editing, taking down or removing a job doesn't cost its helper the agreed 
 
 test "if a job is ticked late just as a new offer of it is accepted, only one trade gets it" {
   play(() => {
-    Club { ann, bo, cy, vines, .. } = club()
+    Trio { ann, bo, cy, vines, .. } = trio()
     (id, offer_id) = (called_off(ann, bo), offer(ann, cy))
     simulate(only: [], () => {
       replies = tasks.map_index(2, i => {
@@ -259,7 +250,7 @@ const agreed_vines = Details { title: "Vines", height: 190, minutes: 30 }
 test "a late tick counts the agreed job, and leaves alone what it was edited into" with test_tabs {
   accepts_first = each(false, true)
   play(() => {
-    Club { ann, bo, cy, vines, .. } = club()
+    Trio { ann, bo, cy, vines, .. } = trio()
     id = called_off(ann, bo)
     anns = ann.open_tab("/jobs")
     anns.click("Change Vines")
@@ -300,7 +291,7 @@ test "a late tick counts the agreed job, and leaves alone what it was edited int
 
 test "saving a job unchanged or taking it down isn't an edit" {
   play(() => {
-    Club { ann, bo, vines, .. } = club()
+    Trio { ann, bo, vines, .. } = trio()
     id = called_off(ann, bo)
     edit_job(ann, agreed_vines)
     ann.send(Server.jobs.set_posted(vines, false))
@@ -311,7 +302,7 @@ test "saving a job unchanged or taking it down isn't an edit" {
 
 test "a job whose notes were corrected stays posted, however many jobs its owner has" {
   play(() => {
-    Club { ann, bo, vines, .. } = club()
+    Trio { ann, bo, vines, .. } = trio()
     id = called_off(ann, bo)
     for _ in 0..each(0, 99) { expect adds_a_job(ann) }
     edit_job(ann, Details { ..agreed_vines, notes: "Bring twine." })
@@ -322,7 +313,7 @@ test "a job whose notes were corrected stays posted, however many jobs its owner
 
 test "a member who has over a hundred jobs that aren't done can still make that edit" {
   play(() => {
-    Club { ann, bo, .. } = club()
+    Trio { ann, bo, .. } = trio()
     (baskets, _) = (post(ann, "Baskets", 180, 60), post(bo, "Tubs", 50, 60))
     id = agreed(ann, bo)
     bo.send(tick(baskets, id))
@@ -336,7 +327,7 @@ test "a member who has over a hundred jobs that aren't done can still make that 
 
 test "a job that's edited and then edited back is still a different job" {
   play(() => {
-    Club { ann, bo, vines, .. } = club()
+    Trio { ann, bo, vines, .. } = trio()
     id = called_off(ann, bo)
     edit_job(ann, Details { ..agreed_vines, can_be_brought: true })
     edit_job(ann, agreed_vines)
@@ -349,7 +340,7 @@ test "a job that's edited and then edited back is still a different job" {
 
 test "an edit ends the job's offers as any does, and the agreed job still only counts once" {
   play(() => {
-    Club { ann, bo, cy, vines, .. } = club()
+    Trio { ann, bo, cy, vines, .. } = trio()
     (first, second, waiting) = (called_off(ann, bo), called_off(ann, cy), offer(ann, cy))
     edit_job(ann, Details { ..agreed_vines, minutes: 35 })
     expect news(cy, waiting) == "One of its jobs was edited."
@@ -361,7 +352,7 @@ test "an edit ends the job's offers as any does, and the agreed job still only c
 
 test "if a job is ticked late just as it's edited, the edited job is never the one that's done" {
   play(() => {
-    Club { ann, bo, vines, .. } = club()
+    Trio { ann, bo, vines, .. } = trio()
     id = called_off(ann, bo)
     change = Edit.of(agreed_vines, Details { ..agreed_vines, title: "Clear gutter" })
     simulate(only: [], () => {
@@ -384,7 +375,7 @@ test "if a job is ticked late just as it's edited, the edited job is never the o
 
 test "the screen asks before a late tick, and the job is then done like any other" with test_tabs {
   play(() => {
-    Club { ann, bo, vines, .. } = club()
+    Trio { ann, bo, vines, .. } = trio()
     id = called_off(ann, bo)
     wait(48h)
     (since, before, anns) =
@@ -418,7 +409,7 @@ test "the screen asks before a late tick, and the job is then done like any othe
 
 test "a tick that crosses with calling off isn't made final without asking" with test_tabs {
   play(() => {
-    Club { ann, bo, .. } = club()
+    Trio { ann, bo, .. } = trio()
     id = agreed(ann, bo)
     tab = ann.open_tab("/trades/{id}")
     tab.set_network(:late_request(2s))
@@ -437,7 +428,7 @@ test "a tick that crosses with calling off isn't made final without asking" with
 
 test "the screen says until when jobs can be ticked, and then has nothing to tick" with test_tabs {
   play(() => {
-    Club { ann, bo, pots, .. } = club()
+    Trio { ann, bo, pots, .. } = trio()
     id = agreed(ann, bo)
     wait(26h)
     call_it_off(ann, id)
@@ -459,7 +450,7 @@ test "the screen says until when jobs can be ticked, and then has nothing to tic
 
 test "the screen says why a job that's in another trade can't be ticked" with test_tabs {
   play(() => {
-    Club { ann, bo, cy, pots, .. } = club()
+    Trio { ann, bo, cy, pots, .. } = trio()
     (id, _) = (called_off(ann, bo), agreed(ann, cy))
     tab = bo.open_tab("/trades/{id}")
     expect tab.texts(css(".task:has(.elsewhere) strong")) == ["Vines"]
@@ -472,7 +463,7 @@ test "the screen says why a job that's in another trade can't be ticked" with te
 
 test "an offer that has ended has nothing to tick" with test_tabs {
   play(() => {
-    Club { ann, bo, .. } = club()
+    Trio { ann, bo, .. } = trio()
     id = offer(ann, bo)
     bo.send(Server.offers.decline(id))
     tab = ann.open_tab("/trades/{id}")
@@ -491,7 +482,7 @@ fn post_tick(member: TestClient, job_id: Str, id: Str, more: Str = "") -> Reply 
 
 test "a tab from before late ticks only ticks a job in a trade that's under way" with test_tabs {
   play(() => {
-    Club { ann, bo, pots, .. } = club()
+    Trio { ann, bo, pots, .. } = trio()
     (id, since) = (called_off(ann, bo), quiet_moment())
     expect post_tick(ann, pots, id).contains("This trade has just ended.")
     expect own_job(bo, pots).stage is :posted and mail_to("bo", since).is_empty()
@@ -520,7 +511,7 @@ test "however a trade ended, a late tick is only saved if its request says yes" 
   set_time_limit(5m)
   (wording, was_called_off) = (Wording.all[each(0..Wording.all.size)], each(true, false))
   play(() => {
-    Club { ann, cy, vines, trays, .. } = club()
+    Trio { ann, cy, vines, trays, .. } = trio()
     id = agreed(ann, cy)
     if was_called_off {
       call_it_off(cy, id)

@@ -2,10 +2,12 @@
 import gzip
 import test_tabs { css }
 import server/scenarios { TestClient, anonymous, checkpoint, wait }
+
+// `joined` is for stet eval.
 import ./helpers {
   adds_a_job, agreed, all_trades, contact_lines, joined, mailed_code, phase, post, signed_in, tick,
   tick_notes, titles,
-}  // `joined` is for stet eval.
+}
 import ./jobs
 import ./offers
 import ./reset
@@ -29,7 +31,7 @@ fn play_on(files: [(Str, [u8])], scene: fn()) {
 // The journal of a real server, built before ticks had names or jobs a limit. Ann and Bo have
 // agreed to trade Vines for Pots, and she has ticked Pots. He has 149 more jobs, each at 50 cm for
 // an hour.
-const earlier_store: [u8] = embed "earlier_store.gz"
+const store_before_job_limit: [u8] = embed "store_before_job_limit.gz"
 
 // Tests hash passwords in their own way, so a real server's don't work.
 fn after_a_reset(name: Str) -> TestClient {
@@ -39,9 +41,9 @@ fn after_a_reset(name: Str) -> TestClient {
   signed_in(name)
 }
 
-test "an earlier release's store opens, with its nameless tick and its 150 jobs"
+test "a store from before the limit on jobs opens, with its nameless tick and its 150 jobs"
     with scenarios, test_tabs {
-  journal = gzip.decompress(earlier_store, max_output: 1_000_000)
+  journal = gzip.decompress(store_before_job_limit, max_output: 1_000_000)
   play_on([("data/state.1", journal[..])], () => {
     (ann, bo) = (after_a_reset("ann"), after_a_reset("bo"))
     trade = copy ann.send(Server.trades.open())[0]

@@ -107,7 +107,7 @@ type Ending = declined | offer_lapsed | suspended | nothing_brought
 test "an offer, a suspension or a trade with nothing brought leaves no week for messages" {
   ending = Ending.all[each(0..Ending.all.size)]
   play(() => {
-    Trio { ann, bo, cy, .. } = trio()
+    Trio { ann, bo, cy, .. } = trio(are_pots_marked: true)
     id = match ending {
       :declined | :offer_lapsed => offer(ann, cy)
       :suspended => agreed(ann, cy)

@@ -3,10 +3,7 @@ import tasks
 import server/scenarios {
   Checkpoint, TestClient, anonymous, checkpoint, kill, move_clock, start, wait,
 }
-import ./helpers {
-  Pair, agreed, enrolled, id_of, joined, mail_to, offer, pair, phase, post, quiet_moment, seated,
-  set_profile, signed_in, standing, tick,
-}
+import ./helpers { Pair, agreed, enrolled, id_of, joined, mail_to, offer, pair, phase, post, quiet_moment, seated, set_profile, signed_in, standing, tick }
 import ./main { play }
 import ./jobs as garden_jobs
 import ./offers

@@ -3,10 +3,7 @@ import tasks
 import server/scenarios { kill, start }
 import ../share/task { Details, Task }
 import ./gardener { Profile }
-import ./helpers {
-  Pair, all_trades, enrolled, id_of, news, offer, own_job, pair, partner_of, phase, post, seated,
-  set_profile, signed_in, standing, suggestion,
-}
+import ./helpers { Pair, all_trades, enrolled, id_of, news, offer, own_job, pair, partner_of, phase, post, seated, set_profile, signed_in, standing, suggestion }
 import ./jobs
 import ./main { play }
 import ./people

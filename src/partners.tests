@@ -142,7 +142,7 @@ test "a member who has no bench is invited to add one, which others then see" wi
 
 test "a near miss says that a garden has steps, only to someone whom they keep out" with test_tabs {
   play(() => {
-    Trio { ann, .. } = trio()
+    Trio { ann, .. } = trio(are_pots_marked: true)
     _ = enrolled("di", tall)
     (mobility, ending) =
       each<(Mobility, Text)>((:needs_step_free, " Their garden has steps."), (:manages_steps, ""))
@@ -158,7 +158,7 @@ test "a near miss says that a garden has steps, only to someone whom they keep o
 
 test "without her bench, a partner behind steps is only nearly a match" with test_tabs {
   play(() => {
-    Trio { ann, .. } = trio()
+    Trio { ann, .. } = trio(are_pots_marked: true)
     expect ann.open_tab("/").texts(css(".suggestions h3")) == ["bo", "cy"]
     set_profile(ann, seated)
     tab = ann.open_tab("/")

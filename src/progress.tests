@@ -132,11 +132,12 @@ fn Model.end_what_cant_go_on(edit self) {
 // ## The steps
 // Each makes one call, and expects it to succeed exactly when the model allows it.
 
-data Club { model: Model, clients: List<TestClient>, ids: List<Text>, dice: random.Rng }
+// The model, beside the three people's clients and ids on the real server.
+data Playthrough { model: Model, clients: List<TestClient>, ids: List<Text>, dice: random.Rng }
 
-fn Club.one_of<T: Copy>(edit self, items: [T]) -> T { items[@dice.below(items.size)] }
+fn Playthrough.one_of<T: Copy>(edit self, items: [T]) -> T { items[@dice.below(items.size)] }
 
-fn Club.call<T: Owned>(self, person: Int, call: ExportCall<T>, is_allowed: Bool) -> T? {
+fn Playthrough.call<T: Owned>(self, person: Int, call: ExportCall<T>, is_allowed: Bool) -> T? {
   reply = @clients[person].send(call) catch refusal {
     expect not is_allowed and refusal.kind is :invalid | :forbidden | :not_found
     return none
@@ -154,7 +155,7 @@ const profiles: List<Profile> = [
   Profile { ..standing, reach: Reach { low: 0, high: 110 } },
 ]
 
-fn Club.change_profile(edit self, person: Int) {
+fn Playthrough.change_profile(edit self, person: Int) {
   (answers, bench) = (@one_of(profiles), @one_of<Int?>([none, 100, 110]))
   (profile, may_end_trades) = (Profile { ..answers, bench }, @one_of([true, false]))
   var changed = @model
@@ -167,7 +168,7 @@ fn Club.change_profile(edit self, person: Int) {
   if @call(person, save, may_end_trades or not ends_one) is not none { @model = changed }
 }
 
-fn Club.post_job(edit self, owner: Int) {
+fn Playthrough.post_job(edit self, owner: Int) {
   details = Details {
     title: "A job",
     height: @one_of([80, 110, 110, 190]),
@@ -179,7 +180,7 @@ fn Club.post_job(edit self, owner: Int) {
   @model.jobs.push(ModelJob { id, owner, details })
 }
 
-fn Club.change_job(edit self, person: Int) {
+fn Playthrough.change_job(edit self, person: Int) {
   job = @one_of(@model.jobs_of(person) + [@model.jobs_of(0)[0]])
   ModelJob { id, owner, details, is_posted, .. } = copy @model.jobs[job]
   is_allowed = owner == person and @model.stage(job) is :posted | :kept
@@ -213,7 +214,7 @@ fn Club.change_job(edit self, person: Int) {
 }
 
 // The edited job is a different one, under whichever id its owner's list now gives it.
-fn Club.replace_job(edit self, job: Int, details: Details) {
+fn Playthrough.replace_job(edit self, job: Int, details: Details) {
   @model.jobs[job].is_replaced = true
   ModelJob { owner, is_posted, .. } = copy @model.jobs[job]
   other_ids = @model.jobs_of(owner).map(other => @model.jobs[other].id)
@@ -222,7 +223,7 @@ fn Club.replace_job(edit self, job: Int, details: Details) {
 }
 
 // Picks one or two of the owner's jobs, highest first. They're usually open to the helper.
-fn Club.some_jobs(edit self, helper: Int, owner: Int) -> List<Int> {
+fn Playthrough.some_jobs(edit self, helper: Int, owner: Int) -> List<Int> {
   open = @model.open_jobs(helper, owner)
   choices = if open.is_empty() or @dice.below(8) == 0 { @model.jobs_of(owner) } else { open }
   picks = [@one_of(choices), @one_of(choices)]
@@ -230,7 +231,7 @@ fn Club.some_jobs(edit self, helper: Int, owner: Int) -> List<Int> {
   choices.filter(job => picks[..count].has(job)).sorted_by(job => -@model.jobs[job].details.height)
 }
 
-fn Club.tasks(self, jobs: [Int], brought: [Int]) -> List<Task> {
+fn Playthrough.tasks(self, jobs: [Int], brought: [Int]) -> List<Task> {
   jobs.map(job => Task {
     job_id: @model.jobs[job].id,
     details: @model.jobs[job].details,
@@ -238,12 +239,12 @@ fn Club.tasks(self, jobs: [Int], brought: [Int]) -> List<Task> {
   })
 }
 
-fn Club.open_tasks(self, helper: Int, owner: Int) -> List<Task> {
+fn Playthrough.open_tasks(self, helper: Int, owner: Int) -> List<Task> {
   jobs = @model.open_jobs(helper, owner)
   @tasks(jobs, @model.brought(helper, jobs))
 }
 
-fn Club.offer(edit self, sender: Int) {
+fn Playthrough.offer(edit self, sender: Int) {
   recipient = (sender + @one_of([1, 2])) % 3
   (mine, theirs) = (@some_jobs(sender, recipient), @some_jobs(recipient, sender))
   right = (@model.brought(sender, mine) + @model.brought(recipient, theirs)).sorted()
@@ -276,7 +277,7 @@ fn Club.offer(edit self, sender: Int) {
 type Answer = accept | decline | withdraw | call_off | tick | untick
 
 // Does something to one of the latest trades, usually as one of its two people.
-fn Club.answer(edit self, anyone: Int) {
+fn Playthrough.answer(edit self, anyone: Int) {
   if @model.trades.is_empty() { return }
   at = max(0, @model.trades.size - 1 - @one_of([0, 0, 0, 1, 1, 2, 3]))
   var trade = @model.trades[at]
@@ -335,7 +336,7 @@ fn Club.answer(edit self, anyone: Int) {
 }
 
 // Compares a person's trades, jobs and possible partners with the model's.
-fn Club.compare(self, person: Int) {
+fn Playthrough.compare(self, person: Int) {
   (client, model) = (@clients[person], @model)
   shown = all_trades(client).sorted_by(it => it.id[..])
   expected = model.trades.filter(it => it.involves(person))
@@ -391,22 +392,22 @@ test "the server allows and shows just what a plain model does" (seed: u64) {
   play(() => {
     model = Model { profiles: [with_bench, standing, Profile { ..standing, bench: 100 }] }
     clients = List.filled_by(3, at => enrolled(names[at], model.profiles[at]))
-    var club = Club { model, ids: clients.map(id_of), clients, dice: random.new(seed) }
-    for job in 0..9 { club.post_job(job % 3) }
+    var run = Playthrough { model, ids: clients.map(id_of), clients, dice: random.new(seed) }
+    for job in 0..9 { run.post_job(job % 3) }
     for _ in 0..60 {
-      person = club.one_of([0, 1, 2])
-      match club.dice.below(12) {
-        0 => club.change_profile(person)
-        1 => club.post_job(person)
-        2 => club.change_job(person)
-        3..=6 => club.offer(person)
-        else => club.answer(person)
+      person = run.one_of([0, 1, 2])
+      match run.dice.below(12) {
+        0 => run.change_profile(person)
+        1 => run.post_job(person)
+        2 => run.change_job(person)
+        3..=6 => run.offer(person)
+        else => run.answer(person)
       }
 
-      club.model.end_what_cant_go_on()
-      if club.dice.below(4) == 0 { club.compare(person) }
+      run.model.end_what_cant_go_on()
+      if run.dice.below(4) == 0 { run.compare(person) }
     }
 
-    for person in 0..3 { club.compare(person) }
+    for person in 0..3 { run.compare(person) }
   })
 }

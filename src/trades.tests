@@ -140,7 +140,7 @@ test "earlier trades are shown twenty at a time, and the totals count them all" 
 
 test "suggestions, offers and trades say whose bench a job goes to, how high, and who brings it" {
   play(() => {
-    Trio { ann, cy, .. } = trio()
+    Trio { ann, cy, .. } = trio(are_pots_marked: true)
     set_profile(cy, Profile { ..with_steps, bench: 90 })
     (member, other, note) = each(
       (ann, cy, "cy brings it to your bench, at 75 cm"),

@@ -4,10 +4,7 @@ import server/scenarios { TestClient, becomes_true, kill, start, wait }
 import ../share/reach { Reach }
 import ./contacts
 import ./gardener { Profile }
-import ./helpers {
-  Pair, agreed, enrolled, id_of, mail_to, news, offer, own_job, pair, partner_of, phase, post,
-  quiet_moment, seated, set_address, set_profile, signed_in, standing, tick, tick_notes,
-}
+import ./helpers { Pair, agreed, enrolled, id_of, mail_to, news, offer, own_job, pair, partner_of, phase, post, quiet_moment, seated, set_address, set_profile, signed_in, standing, tick, tick_notes }
 import ./main { play }
 import ./messages
 import ./offers
