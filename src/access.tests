@@ -9,13 +9,16 @@ import ../share/task { Details }
 import ./account
 import ./contacts { Contact }
 import ./gardener { Profile }
-import ./helpers { Pair, Trio, add_di, admitted, agreed, enrolled, id_of, joined, offer, own_job, pair, partner_of, post, post_marked, seated, set_address, signed_in, standing, tick, trio, with_bench }
+import ./helpers {
+  Pair, Trio, add_di, admitted, agreed, call_it_off, calling_off, edit_job, enrolled, id_of, joined,
+  offer, own_job, pair, partner_of, post, post_marked, seated, set_address, signed_in, standing,
+  tick, trio, with_bench,
+}
 import ./jobs
 import ./main { play }
 import ./offers
 import ./people
 import ./profile
-import ./work { Tally }
 import ./messages
 import ./trades
 
@@ -49,7 +52,7 @@ test "a newcomer can't save a profile, or act on a job or a trade" {
       newcomer.post_call(Server.offers.accept(id)),
       newcomer.post_call(Server.offers.decline(id)),
       newcomer.post_call(Server.offers.withdraw(id)),
-      newcomer.post_call(Server.work.call_off(Seen.of(Tally { id, done_ids: [] }))),
+      newcomer.post_call(calling_off(id)),
     ]
 
     expect replies.all(reply => reply.contains("An organizer has to admit you first."))
@@ -195,8 +198,8 @@ test "nobody is shown whether someone needs step-free access" {
       () => save_mobility(ann, :manages_steps),
     )
     _ = (partner_of(bo, ann), partner_of(cy, ann), partner_of(di, ann))
-    calling_off = Server.work.call_off(Seen.of(Tally { id: trade_id, done_ids: ["stale"] }))
-    _ = (bo.post_call(calling_off), di.post_call(calling_off))
+    stale = calling_off(trade_id, ["stale"])
+    _ = (bo.post_call(stale), di.post_call(stale))
   })
 }
 
@@ -275,15 +278,14 @@ fn trade_in_every_way(ann: TestClient, bo: TestClient, name: Str) {
   _ = post(bo, "Pots of {name}", 80, 30)
   ann.send(Server.offers.withdraw(offer(ann, bo)))
   bo.send(Server.offers.decline(offer(ann, bo)))
-  ann.send(Server.work.call_off(Seen.of(Tally { id: agreed(ann, bo), done_ids: [] })))
+  call_it_off(ann, agreed(ann, bo))
 
   id = agreed(ann, bo)
   bo.send(tick(vines, id))
   bo.send(Server.messages.send(id, "Hello from {name}"))
   _ = bo.send(Server.contacts.of_partner(id))
   _ = post(ann, "Baskets of {name}", 210, 20)
-  tubs = own_job(bo, post_marked(bo, "Tubs of {name}", 10, 20))
-  _ = bo.send(Server.jobs.change(tubs.id, Edit.of(tubs.details, tubs.details)))
+  edit_job(bo, post_marked(bo, "Tubs of {name}", 10, 20), _ => {})
   _ = offer(bo, ann)
 }
 

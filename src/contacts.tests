@@ -1,12 +1,11 @@
 import test_tabs { css }
 import server/scenarios { TestClient, becomes_true, wait }
 import ./helpers {
-  Pair, Trio, add_di, agreed, contact_lines, enrolled, offer, pair, post_marked, set_address, tick,
-  trio, with_bench,
+  Pair, Trio, add_di, agreed, call_it_off, contact_lines, enrolled, offer, pair, post_marked,
+  set_address, tick, trio, with_bench,
 }
 import ./main { play }
 import ./offers
-import ./work { Tally }
 
 with scenarios
 
@@ -26,7 +25,7 @@ test "a partner sees an address only while the trade is under way" {
     if each(true, false) {
       for job_id in [vines, pots] { ann.send(tick(job_id, id)) }
     } else {
-      ann.send(Server.work.call_off(calls.Seen.of(Tally { id, done_ids: [] })))
+      call_it_off(ann, id)
     }
 
     expect bo.send(Server.contacts.of_partner(id)) is none

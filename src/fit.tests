@@ -6,11 +6,10 @@ import ../share/reach { Reach }
 import ../share/task { Details, Place, total_minutes }
 import ./gardener { Profile }
 import ./helpers {
-  Trio, add_di, agreed, id_of, news, offer, own_job, partner_of, phase, places, post, post_marked,
-  seated, set_profile, set_profile_despite_warning, suggested_places, tall, tick, trio, with_bench,
-  with_steps,
+  Trio, add_di, agreed, edit_job, id_of, news, offer, own_job, partner_of, phase, places, post,
+  post_marked, seated, set_profile, set_profile_despite_warning, suggested_places, tall, tick,
+  totals, trio, with_bench, with_steps,
 }
-import ./jobs
 import ./main { play }
 import ./offers
 import ./profile
@@ -72,7 +71,7 @@ test "a brought job's own height doesn't matter, but one that isn't marked can't
     id = agreed(ann, cy)
     for task in possible.mine + possible.theirs { ann.send(tick(task.job_id, id)) }
     expect phase(ann, id) is :finished
-    expect [ann, cy].all(member => member.send(Server.trades.totals()).minutes_given == 50)
+    expect totals(ann) == (50, 50, 1) and totals(cy) == (50, 50, 1)
   })
 }
 
@@ -148,9 +147,8 @@ test "a suggestion is refused if a place has changed, and an offer ends if the m
       and e.message.contains("Have another look.")
     expect suggested_places(ann, cy) == "Trays (garden) for Vines (garden)"
 
-    (id, details) = (offer(ann, cy), own_job(cy, trays).details)
-    unmarked = Details { ..details, can_be_brought: false }
-    _ = cy.send(Server.jobs.change(trays, Edit.of(details, unmarked)))
+    id = offer(ann, cy)
+    edit_job(cy, trays, it => { it.can_be_brought = false })
     expect phase(ann, id) is :ended and news(ann, id) == "One of its jobs was edited."
   })
 }

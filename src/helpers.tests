@@ -17,7 +17,7 @@ import ./jobs { OwnJob }
 import ./messages
 import ./offers
 import ./partners { Exchange, Partner }
-import ./people
+import ./people { Person }
 import ./profile
 import ./trades { Phase, TradeView }
 import ./work { Tally }
@@ -126,6 +126,20 @@ pub fn admitted(name: Str) -> TestClient {
 
 pub fn id_of(person: TestClient) -> Text { person.send(Server.account.me()).id }
 
+// Their row in the organizers' list.
+pub fn person_named(name: Str) -> Person? {
+  signed_in("admin").send(Server.people.list()).first_where(person => person.name == name)
+}
+
+pub fn suspend(member: TestClient) {
+  signed_in("admin").send(Server.people.suspend(id_of(member)))
+}
+
+// This goes by their name, since they've been signed out.
+pub fn restore(name: Str) {
+  signed_in("admin").send(Server.people.restore((person_named(name) else never).id))
+}
+
 // ## Profiles
 
 // Returns a member who has filled in their profile.
@@ -179,6 +193,18 @@ pub fn post_marked(owner: TestClient, title: Str, height: Int, minutes: Int) -> 
 
 pub fn own_job(owner: TestClient, id: Str) -> OwnJob {
   owner.send(Server.jobs.mine()).first_where(job => job.id == id) else panic("it isn't listed")
+}
+
+// The titles and stages on their list.
+pub fn job_list(owner: TestClient) -> List<Text> {
+  owner.send(Server.jobs.mine()).map(job => Text("{job.details.title}: {job.stage.name}"))
+}
+
+pub fn edit_job(owner: TestClient, id: Str, change: fn(edit Details)) {
+  saved = own_job(owner, id).details
+  var edited = copy saved
+  change(edit edited)
+  _ = owner.send(Server.jobs.change(id, Edit.of(saved, edited)))
 }
 
 // This is out of Ann's reach, so it doesn't change which trade is suggested.
@@ -237,8 +263,13 @@ pub fn agreed(sender: TestClient, recipient: TestClient) -> Text {
   id
 }
 
+// `done_ids` are the jobs that the caller saw ticked.
+pub fn calling_off(id: Str, done_ids: List<Text> = []) -> ExportCall<()> {
+  Server.work.call_off(Seen.of(Tally { id, done_ids }))
+}
+
 pub fn call_it_off(member: TestClient, id: Str, done_ids: List<Text> = []) {
-  member.send(Server.work.call_off(Seen.of(Tally { id, done_ids })))
+  member.send(calling_off(id, done_ids))
 }
 
 // If it's a late tick, this says yes to the question.
@@ -252,6 +283,12 @@ pub fn all_trades(member: TestClient) -> List<TradeView> {
 
 pub fn phase(member: TestClient, id: Str) -> Phase { member.send(Server.trades.one(id)).phase }
 pub fn news(member: TestClient, id: Str) -> Text { member.send(Server.trades.one(id)).news }
+
+// The minutes that they've given and received, and how many trades they've finished.
+pub fn totals(member: TestClient) -> (Int, Int, Int) {
+  found = member.send(Server.trades.totals())
+  (found.minutes_given, found.minutes_received, found.finished_count)
+}
 
 // The screen and the server have to agree.
 pub fn can_write(member: TestClient, id: Str) -> Bool {

@@ -1,7 +1,10 @@
 import tasks
 import test_tabs { css }
 import server/scenarios { kill, start, wait }
-import ./helpers { Pair, adds_a_job, agreed, enrolled, no_room, offer, own_job, pair, post, post_marked, seated, standing, tick, weeding }
+import ./helpers {
+  Pair, adds_a_job, agreed, edit_job, enrolled, no_room, offer, own_job, pair, post, post_marked,
+  seated, standing, tick, weeding,
+}
 import ./main { play }
 import ./offers
 
@@ -141,7 +144,7 @@ test "a member who has a hundred jobs that aren't done can do anything but add a
     ids = List.filled_by(99, i => bo.send(Server.jobs.add(weeding, i < 59)))
     expect not adds_a_job(bo, is_posted: true) and not adds_a_job(bo, is_posted: false)
 
-    _ = bo.send(Server.jobs.change(ids[0], Edit.of(weeding, Details { ..weeding, minutes: 45 })))
+    edit_job(bo, ids[0], it => { it.minutes = 45 })
     bo.send(Server.jobs.set_posted(ids[98], true))
     id = offer(bo, ann)
     ann.send(Server.offers.accept(id))

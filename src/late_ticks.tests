@@ -8,14 +8,13 @@ import ../share/task { Details }
 import ./contacts
 import ./gardener { Profile }
 import ./helpers {
-  Trio, adds_a_job, agreed, call_it_off, can_write, id_of, mail_to, news, offer, own_job,
-  partner_of, phase, post, quiet_moment, set_address, set_profile, set_profile_despite_warning,
-  signed_in, tick, tick_notes, trio, with_bench,
+  Trio, adds_a_job, agreed, call_it_off, can_write, edit_job, job_list, mail_to, news, offer,
+  own_job, partner_of, phase, post, quiet_moment, restore, set_address, set_profile,
+  set_profile_despite_warning, signed_in, suspend, tick, tick_notes, totals, trio, with_bench,
 }
 import ./jobs
 import ./main { play }
 import ./offers
-import ./people
 import ./trades { Phase }
 
 with scenarios
@@ -25,12 +24,6 @@ fn called_off(first: TestClient, second: TestClient) -> Text {
   id = agreed(first, second)
   call_it_off(second, id)
   id
-}
-
-// The minutes that they've given and received, and how many trades they've finished.
-fn totals(member: TestClient) -> (Int, Int, Int) {
-  found = member.send(Server.trades.totals())
-  (found.minutes_given, found.minutes_received, found.finished_count)
 }
 
 test "a late tick counts and is mailed once, but the trade stays ended, even with every job done" {
@@ -125,7 +118,7 @@ test "nothing is ticked in an offer that ended, or in a trade that a suspension 
       :overtaken => _ = agreed(ann, cy)
       :suspended => {
         bo.send(Server.offers.accept(id))
-        signed_in("admin").send(Server.people.suspend(id_of(bo)))
+        suspend(bo)
       }
     }
 
@@ -139,17 +132,11 @@ test "nothing is ticked in an offer that ended, or in a trade that a suspension 
   })
 }
 
-fn restore(name: Str) {
-  organizer = signed_in("admin")
-  person = organizer.send(Server.people.list()).first_where(it => it.name == name) else never
-  organizer.send(Server.people.restore(person.id))
-}
-
 test "a suspension after the trade has ended doesn't shorten the week" {
   play(() => {
     Trio { ann, bo, pots, .. } = trio()
     id = called_off(ann, bo)
-    signed_in("admin").send(Server.people.suspend(id_of(bo)))
+    suspend(bo)
     ann.send(tick(pots, id))
     expect totals(ann) == (30, 0, 0)
   })
@@ -194,9 +181,8 @@ test "editing, taking down or removing a job doesn't cost its helper the agreed 
   play(() => {
     Trio { ann, bo, pots, .. } = trio()
     (id, job) = (called_off(ann, bo), own_job(bo, pots))
-    longer = Details { ..job.details, minutes: 60 }
     match change {
-      0 => _ = bo.send(Server.jobs.change(pots, Edit.of(job.details, longer)))
+      0 => edit_job(bo, pots, it => { it.minutes = 60 })
       1 => bo.send(Server.jobs.set_posted(pots, false))
       else => bo.send(Server.jobs.remove(Seen.of(job)))
     }
@@ -233,19 +219,6 @@ test "if a job is ticked late just as a new offer of it is accepted, only one tr
 }
 
 // ## Jobs that have been edited
-
-// The titles and stages on their list.
-fn job_list(owner: TestClient) -> List<Text> {
-  owner.send(Server.jobs.mine()).map(job => Text("{job.details.title}: {job.stage.name}"))
-}
-
-// Edits their highest job.
-fn edit_job(owner: TestClient, details: Details) {
-  job = copy owner.send(Server.jobs.mine())[0]
-  _ = owner.send(Server.jobs.change(job.id, Edit.of(job.details, details)))
-}
-
-const agreed_vines = Details { title: "Vines", height: 190, minutes: 30 }
 
 test "a late tick counts the agreed job, and leaves alone what it was edited into" with test_tabs {
   accepts_first = each(false, true)
@@ -293,7 +266,7 @@ test "saving a job unchanged or taking it down isn't an edit" {
   play(() => {
     Trio { ann, bo, vines, .. } = trio()
     id = called_off(ann, bo)
-    edit_job(ann, agreed_vines)
+    edit_job(ann, vines, _ => {})
     ann.send(Server.jobs.set_posted(vines, false))
     bo.send(tick(vines, id))
     expect job_list(ann) == ["Vines: done"]
@@ -305,7 +278,7 @@ test "a job whose notes were corrected stays posted, however many jobs its owner
     Trio { ann, bo, vines, .. } = trio()
     id = called_off(ann, bo)
     for _ in 0..each(0, 99) { expect adds_a_job(ann) }
-    edit_job(ann, Details { ..agreed_vines, notes: "Bring twine." })
+    edit_job(ann, vines, it => { it.notes = "Bring twine." })
     bo.send(tick(vines, id))
     expect totals(bo) == (30, 0, 0) and job_list(ann)[0] == "Vines: posted"
   })
@@ -313,14 +286,14 @@ test "a job whose notes were corrected stays posted, however many jobs its owner
 
 test "a member who has over a hundred jobs that aren't done can still make that edit" {
   play(() => {
-    Trio { ann, bo, .. } = trio()
+    Trio { ann, bo, vines, .. } = trio()
     (baskets, _) = (post(ann, "Baskets", 180, 60), post(bo, "Tubs", 50, 60))
     id = agreed(ann, bo)
     bo.send(tick(baskets, id))
     for _ in 0..99 { expect adds_a_job(ann) }
     bo.send(tick(baskets, id, false))
     call_it_off(bo, id)
-    edit_job(ann, Details { ..agreed_vines, title: "Clear gutter" })
+    edit_job(ann, vines, it => { it.title = "Clear gutter" })
     expect job_list(ann).size == 101 and job_list(ann)[0] == "Clear gutter: posted"
   })
 }
@@ -329,8 +302,8 @@ test "a job that's edited and then edited back is still a different job" {
   play(() => {
     Trio { ann, bo, vines, .. } = trio()
     id = called_off(ann, bo)
-    edit_job(ann, Details { ..agreed_vines, can_be_brought: true })
-    edit_job(ann, agreed_vines)
+    edit_job(ann, vines, it => { it.can_be_brought = true })
+    edit_job(ann, ann.send(Server.jobs.mine())[0].id, it => { it.can_be_brought = false })
     second = agreed(ann, bo)
     bo.send(tick(vines, id))
     expect job_list(ann) == ["Vines: traded"] and totals(bo) == (30, 0, 0)
@@ -342,7 +315,7 @@ test "an edit ends the job's offers as any does, and the agreed job still only c
   play(() => {
     Trio { ann, bo, cy, vines, .. } = trio()
     (first, second, waiting) = (called_off(ann, bo), called_off(ann, cy), offer(ann, cy))
-    edit_job(ann, Details { ..agreed_vines, minutes: 35 })
+    edit_job(ann, vines, it => { it.minutes = 35 })
     expect news(cy, waiting) == "One of its jobs was edited."
     bo.send(tick(vines, first))
     expect cy.send(tick(vines, second)) fails e and e.message.contains("into another trade")
@@ -354,6 +327,7 @@ test "if a job is ticked late just as it's edited, the edited job is never the o
   play(() => {
     Trio { ann, bo, vines, .. } = trio()
     id = called_off(ann, bo)
+    agreed_vines = own_job(ann, vines).details
     change = Edit.of(agreed_vines, Details { ..agreed_vines, title: "Clear gutter" })
     simulate(only: [], () => {
       replies = tasks.map_index(2, i => {

@@ -2,12 +2,11 @@ import test_tabs { css }
 import server/scenarios { becomes_true, kill, start, wait }
 import ./contacts
 import ./helpers {
-  Pair, Trio, agreed, call_it_off, can_write, id_of, offer, pair, phase, seated, set_address,
-  set_profile, set_profile_despite_warning, signed_in, suggested_places, tick, trio,
+  Pair, Trio, agreed, call_it_off, can_write, offer, pair, phase, seated, set_address, set_profile,
+  set_profile_despite_warning, signed_in, suggested_places, suspend, tick, trio,
 }
 import ./main { play }
 import ./offers
-import ./people
 
 with scenarios
 
@@ -117,7 +116,7 @@ test "an offer, a suspension or a trade with nothing brought leaves no week for 
     match ending {
       :declined => cy.send(Server.offers.decline(id))
       :offer_lapsed => set_profile(ann, seated)
-      :suspended => signed_in("admin").send(Server.people.suspend(id_of(cy)))
+      :suspended => suspend(cy)
       :nothing_brought => call_it_off(ann, id)
     }
 

@@ -1,14 +1,16 @@
-import calls { Edit, Seen }
+import calls { Edit }
 import tasks
 import server/scenarios {
   Checkpoint, TestClient, anonymous, checkpoint, kill, move_clock, start, wait,
 }
-import ./helpers { Pair, agreed, enrolled, id_of, joined, mail_to, offer, pair, phase, post, quiet_moment, seated, set_profile, signed_in, standing, tick }
+import ./helpers {
+  Pair, agreed, call_it_off, enrolled, id_of, joined, mail_to, offer, pair, phase, post,
+  quiet_moment, seated, set_profile, signed_in, standing, tick,
+}
 import ./main { play }
 import ./jobs as garden_jobs
 import ./offers
 import ./people
-import ./work { Tally }
 import ./messages
 import ./reset
 import ./trades
@@ -179,10 +181,7 @@ fn Partner.act(self, doing: Doing, ann: TestClient) {
       }
     }
     :decline_offer => @client.send(Server.offers.decline(offer(ann, @client)))
-    :call_off => {
-      tally = Tally { id: agreed(ann, @client), done_ids: [] }
-      @client.send(Server.work.call_off(Seen.of(tally)))
-    }
+    :call_off => call_it_off(@client, agreed(ann, @client))
     :reopen => for is_done in [true, false] { @client.send(tick(@last_job, @trade_id, is_done)) }
     :write => for writer in [@client, ann] { writer.send(Server.messages.send(@trade_id, "Hello")) }
   }

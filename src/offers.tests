@@ -1,12 +1,13 @@
-import calls { Edit }
 import tasks
 import server/scenarios { kill, start }
-import ../share/task { Details, Task }
+import ../share/task { Task }
 import ./gardener { Profile }
-import ./helpers { Pair, all_trades, enrolled, id_of, news, offer, own_job, pair, partner_of, phase, post, seated, set_profile, signed_in, standing, suggestion }
+import ./helpers {
+  Pair, all_trades, edit_job, enrolled, id_of, news, offer, own_job, pair, partner_of, phase, post,
+  seated, set_profile, signed_in, standing, suggestion, suspend,
+}
 import ./jobs
 import ./main { play }
-import ./people
 import ./trades { Phase }
 
 with scenarios
@@ -74,12 +75,9 @@ test "an offer that's made up by hand is refused unless it fits and is even" {
 test "a suggestion can't be accepted from a screen that's out of date" {
   play(() => {
     Pair { ann, bo, pots, .. } = pair()
-    (as_it_was, details) = (suggestion(ann, bo), own_job(bo, pots).details)
+    as_it_was = suggestion(ann, bo)
     match each(0..3) {
-      0 => _ = bo.send(Server.jobs.change(pots, Edit.of(details, Details {
-        ..details,
-        notes: "Nettles!",
-      })))
+      0 => edit_job(bo, pots, it => { it.notes = "Nettles!" })
       1 => bo.send(Server.jobs.set_posted(pots, false))
       else => set_profile(bo, Profile { ..standing, entrance: :has_steps })
     }
@@ -93,14 +91,11 @@ test "an offer ends as soon as it no longer fits" {
     Pair { ann, bo, pots, .. } = pair()
     (id, job) = (offer(ann, bo), own_job(bo, pots))
     match each(0..5) {
-      0 => _ = bo.send(Server.jobs.change(pots, Edit.of(job.details, Details {
-        ..job.details,
-        minutes: 35,
-      })))
+      0 => edit_job(bo, pots, it => { it.minutes = 35 })
       1 => bo.send(Server.jobs.set_posted(pots, false))
       2 => bo.send(Server.jobs.remove(Seen.of(job)))
       3 => set_profile(bo, Profile { ..standing, entrance: :has_steps })
-      else => signed_in("admin").send(Server.people.suspend(id_of(bo)))
+      else => suspend(bo)
     }
 
     expect phase(ann, id) is :ended

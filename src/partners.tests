@@ -3,12 +3,11 @@ import server/scenarios
 import ../share/reach { Mobility }
 import ./gardener { Profile }
 import ./helpers {
-  Trio, admitted, enrolled, id_of, partner_of, post, seated, set_profile, signed_in, standing, tall,
+  Trio, admitted, enrolled, id_of, partner_of, post, seated, set_profile, standing, suspend, tall,
   titles, trio,
 }
 import ./jobs
 import ./main { play }
-import ./people
 
 with scenarios
 
@@ -46,7 +45,7 @@ test "partners are listed by how much they'd do that you can't, without those wh
     ] {
       other = enrolled(name, standing)
       if minutes > 0 { _ = post(other, "Seedlings", 80, minutes) }
-      if name == "gone" { signed_in("admin").send(Server.people.suspend(id_of(other))) }
+      if name == "gone" { suspend(other) }
     }
 
     _ = enrolled("no-use", Profile { ..standing, reach: Reach { low: 0, high: 20 } })

@@ -3,7 +3,10 @@ import tasks
 import test_tabs { BrowserTab, css }
 import server/scenarios { TestClient, anonymous, becomes_true, checkpoint, wait }
 import ./account
-import ./helpers { Pair, admitted, enrolled, id_of, joined, mail_to, mailed_code, pair, partner_names, quiet_moment, signed_in }
+import ./helpers {
+  Pair, admitted, enrolled, id_of, joined, mail_to, mailed_code, pair, partner_names, quiet_moment,
+  signed_in,
+}
 import ./main { play }
 import ./people
 import ./reset

@@ -1,11 +1,13 @@
 import test_tabs { BrowserTab, css }
 import server/scenarios { TestClient }
 import ../share/reach { Entrance }
-import ./helpers { Pair, admitted, agreed, call_it_off, enrolled, id_of, news, offer, pair, phase, post, seated, signed_in, standing, tall, tick, warning_for, with_bench }
+import ./helpers {
+  Pair, admitted, agreed, call_it_off, enrolled, id_of, news, offer, pair, phase, post, seated,
+  signed_in, standing, tall, tick, warning_for, with_bench,
+}
 import ./main { play }
 import ./offers
 import ./people
-import ./work { Tally }
 import ./trades
 
 with scenarios
@@ -153,8 +155,7 @@ test "a yes only ends the trades that its question named, whatever partners do" 
     for (_, partner, id, timing) in others {
       match timing {
         :accepts_meanwhile => partner.send(Server.offers.accept(id))
-        :calls_off_meanwhile =>
-          partner.send(Server.work.call_off(calls.Seen.of(Tally { id, done_ids: [] })))
+        :calls_off_meanwhile => call_it_off(partner, id)
         else => {}
       }
     }

@@ -6,13 +6,14 @@ import server/scenarios { TestClient }
 import ../share/reach { Reach }
 import ../share/task { Details, Place, Task }
 import ./gardener { Profile }
-import ./helpers { all_trades, enrolled, id_of, seated, standing, tick, warning_for, with_bench }
+import ./helpers {
+  all_trades, calling_off, enrolled, id_of, seated, standing, tick, warning_for, with_bench,
+}
 import ./jobs { Stage }
 import ./main { play }
 import ./partners { Exchange }
 import ./profile
 import ./trades { Phase }
-import ./work { Tally }
 import ./offers
 
 with scenarios
@@ -306,8 +307,8 @@ fn Playthrough.answer(edit self, anyone: Int) {
     :call_off => {
       was_under_way = trade.status is :under_way
       trade.move(:ended, "called the trade off.", person)
-      tally = Tally { id, done_ids: trade.done.map(job => @model.jobs[job].id) }
-      (Server.work.call_off(Seen.of(tally)), was_under_way and trade.involves(person))
+      done_ids = trade.done.map(job => @model.jobs[job].id)
+      (calling_off(id, done_ids), was_under_way and trade.involves(person))
     }
     :tick | :untick => {
       (job, is_done) = (@one_of(trade.jobs), answer is :tick)

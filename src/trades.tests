@@ -1,13 +1,10 @@
-import calls { Edit }
 import test_tabs { css }
 import server/scenarios { TestClient, becomes_true, wait }
-import ../share/task { Details }
 import ./gardener { Profile }
 import ./helpers {
-  Pair, Trio, agreed, all_trades, id_of, offer, own_job, pair, phase, post, post_marked, seated,
+  Pair, Trio, agreed, all_trades, edit_job, id_of, offer, pair, phase, post, post_marked, seated,
   set_profile, set_profile_despite_warning, tall, tick, trio, with_bench, with_steps,
 }
-import ./jobs
 import ./main { play }
 import ./offers
 
@@ -86,8 +83,8 @@ test "a partner who has an offer waiting isn't suggested again, until it's turne
 test "Accept is refused once if the suggestion changed while it was on the screen" {
   play(() => {
     Pair { ann, bo, pots, .. } = pair()
-    (tab, details) = (ann.open_tab("/partners/{id_of(bo)}"), own_job(bo, pots).details)
-    _ = bo.send(Server.jobs.change(pots, Edit.of(details, Details { ..details, minutes: 40 })))
+    tab = ann.open_tab("/partners/{id_of(bo)}")
+    edit_job(bo, pots, it => { it.minutes = 40 })
     expect becomes_true(15s, () => tab.texts(css(".total")) == ["40 min", "30 min"])
     tab.click("Accept and ask bo")
     expect tab.has_text(css("body"), "has changed since") and all_trades(ann).is_empty()

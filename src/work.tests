@@ -4,11 +4,13 @@ import server/scenarios { TestClient, becomes_true, kill, start, wait }
 import ../share/reach { Reach }
 import ./contacts
 import ./gardener { Profile }
-import ./helpers { Pair, agreed, enrolled, id_of, mail_to, news, offer, own_job, pair, partner_of, phase, post, quiet_moment, seated, set_address, set_profile, signed_in, standing, tick, tick_notes }
+import ./helpers {
+  Pair, agreed, call_it_off, enrolled, mail_to, news, offer, own_job, pair, partner_of, phase, post,
+  quiet_moment, seated, set_address, set_profile, standing, suspend, tick, tick_notes, totals,
+}
 import ./main { play }
 import ./messages
 import ./offers
-import ./people
 import ./trades
 
 with scenarios
@@ -33,8 +35,7 @@ test "ticks from both partners at once all count, and finish the trade" {
     _ = tasks.map_index(4, i => ticks[i].0.send(tick(ticks[i].1, id)))
     trade = ann.send(Server.trades.one(id))
     expect trade.phase is :finished and trade.done_ids.size == 2
-    expect ann.send(Server.work.call_off(Seen.of(Tally { id, done_ids: trade.done_ids }))) fails e
-      and e.kind is :invalid
+    expect call_it_off(ann, id, trade.done_ids) fails e and e.kind is :invalid
   })
 }
 
@@ -149,9 +150,8 @@ test "calling a trade off frees the jobs that weren't done, and only those" {
     Pair { ann, bo, vines, pots } = pair()
     id = agreed(ann, bo)
     ann.send(tick(pots, id))
-    expect bo.send(Server.work.call_off(Seen.of(Tally { id, done_ids: [] }))) fails e
-      and e.code == "changed_elsewhere"
-    bo.send(Server.work.call_off(Seen.of(Tally { id, done_ids: [pots] })))
+    expect call_it_off(bo, id) fails e and e.code == "changed_elsewhere"
+    call_it_off(bo, id, [pots])
 
     expect news(ann, id) == "bo called the trade off."
     expect own_job(ann, vines).stage is :posted and own_job(bo, pots).stage is :done
@@ -168,7 +168,7 @@ test "suspending a member ends their trade, and frees their partner's job" {
     Pair { ann, bo, vines, .. } = pair()
     id = agreed(ann, bo)
     expect own_job(ann, vines).stage is :traded
-    signed_in("admin").send(Server.people.suspend(id_of(bo)))
+    suspend(bo)
     expect phase(ann, id) is :ended and own_job(ann, vines).stage is :posted
   })
 }
@@ -240,13 +240,13 @@ test "both partners see who last ticked or unticked a job, even after the trade"
 
     bo.send(tick(pots, id, false))
     wait(1h)
-    bo.send(Server.work.call_off(Seen.of(Tally { id, done_ids: [] })))
+    call_it_off(bo, id)
     wait(2h)
     kill()
     start([])
     expect tick_notes(ann, id) == ["Pots: Unticked by bo, 3 hours ago"]
     expect tick_notes(bo, id) == ["Pots: Unticked by you, 3 hours ago"]
     expect own_job(ann, vines).stage is :posted and own_job(bo, pots).stage is :posted
-    expect ann.send(Server.trades.totals()).minutes_given == 0
+    expect totals(ann) == (0, 0, 0)
   })
 }
