@@ -12,7 +12,7 @@ import ./gardener { Profile }
 import ./helpers {
   Pair, Trio, add_di, admitted, agreed, call_it_off, calling_off, edit_job, enrolled, id_of, joined,
   offer, own_job, pair, partner_of, post, post_marked, seated, set_address, signed_in, standing,
-  tick, trio, with_bench,
+  tick_with_yes, trio, with_bench,
 }
 import ./jobs
 import ./main { play }
@@ -172,8 +172,8 @@ test "who ticked a job is hidden from an organizer, and from another partner" {
     _ = worlds.secretly_either(
       owner: ann,
       outsiders: [copy cy, signed_in("admin")],
-      () => ann.post_call(tick(pots, id)),
-      () => bo.post_call(tick(pots, id)),
+      () => ann.post_call(tick_with_yes(pots, id)),
+      () => bo.post_call(tick_with_yes(pots, id)),
     )
     _ = (partner_of(cy, ann), cy.post_call(Server.trades.one(id)))
   })
@@ -281,7 +281,7 @@ fn trade_in_every_way(ann: TestClient, bo: TestClient, name: Str) {
   call_it_off(ann, agreed(ann, bo))
 
   id = agreed(ann, bo)
-  bo.send(tick(vines, id))
+  bo.send(tick_with_yes(vines, id))
   bo.send(Server.messages.send(id, "Hello from {name}"))
   _ = bo.send(Server.contacts.of_partner(id))
   _ = post(ann, "Baskets of {name}", 210, 20)

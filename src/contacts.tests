@@ -2,7 +2,7 @@ import test_tabs { css }
 import server/scenarios { TestClient, becomes_true, wait }
 import ./helpers {
   Pair, Trio, add_di, agreed, call_it_off, contact_lines, enrolled, offer, pair, post_marked,
-  set_address, tick, trio, with_bench,
+  set_address, tick, tick_with_yes, trio, with_bench,
 }
 import ./main { play }
 import ./offers
@@ -56,7 +56,7 @@ test "a former partner can't get your new address by reopening your trade each w
     for is_done in [false, true] { bo.send(tick(vines, id, is_done)) }
     wait(144h)
     set_address(ann, "2 New Road")
-    _ = bo.post_call(tick(vines, id, false))
+    _ = bo.post_call(tick_with_yes(vines, id, false))
     expect bo.send(Server.contacts.of_partner(id)) is none
   })
 }

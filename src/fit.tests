@@ -8,7 +8,7 @@ import ./gardener { Profile }
 import ./helpers {
   Trio, add_di, agreed, edit_job, id_of, news, offer, own_job, partner_of, phase, places, post,
   post_marked, seated, set_profile, set_profile_despite_warning, suggested_places, tall, tick,
-  totals, trio, with_bench, with_steps,
+  tick_with_yes, totals, trio, with_bench, with_steps,
 }
 import ./main { play }
 import ./offers
@@ -121,7 +121,8 @@ test "a bench can be removed once its job is done, and that job then can't be un
     ann.send(tick(trays, id))
     set_profile(ann, seated)
     expect phase(ann, id) is :under_way
-    expect cy.send(tick(trays, id, false)) fails e and e.message.contains("has to stay ticked")
+    expect cy.send(tick_with_yes(trays, id, false)) fails e
+      and e.message.contains("has to stay ticked")
   })
 }
 

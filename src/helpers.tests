@@ -272,8 +272,14 @@ pub fn call_it_off(member: TestClient, id: Str, done_ids: List<Text> = []) {
   member.send(calling_off(id, done_ids))
 }
 
-// If it's a late tick, this says yes to the question.
+// What the page sends for a trade that's under way or finished.
 pub fn tick(job_id: Str, id: Str, is_done: Bool = true) -> ExportCall<()> {
+  Server.work.set_done(job_id, id, is_done)
+}
+
+// This also says yes to the question before a late tick. Use it too where a tick should be refused,
+// to show that not even a yes gets it through.
+pub fn tick_with_yes(job_id: Str, id: Str, is_done: Bool = true) -> ExportCall<()> {
   Server.work.set_done(job_id, id, is_done, expects_undo: false)
 }
 

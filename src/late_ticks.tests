@@ -10,7 +10,8 @@ import ./gardener { Profile }
 import ./helpers {
   Trio, adds_a_job, agreed, call_it_off, can_write, edit_job, job_list, mail_to, news, offer,
   own_job, partner_of, phase, post, quiet_moment, restore, set_address, set_profile,
-  set_profile_despite_warning, signed_in, suspend, tick, tick_notes, totals, trio, with_bench,
+  set_profile_despite_warning, signed_in, suspend, tick, tick_notes, tick_with_yes, totals, trio,
+  with_bench,
 }
 import ./jobs
 import ./main { play }
@@ -34,7 +35,7 @@ test "a late tick counts and is mailed once, but the trade stays ended, even wit
     bo.send(tick(vines, id))
     call_it_off(bo, id, [vines])
     (since, ended_at) = (quiet_moment(), ann.send(Server.trades.one(id)).changed_at)
-    ann.send(tick(pots, id))
+    ann.send(tick_with_yes(pots, id))
     ticked = ann.send(Server.trades.one(id))
     expect ticked.phase is :ended and ticked.changed_at == ended_at
     expect ticked.news == "bo called the trade off."
@@ -45,11 +46,11 @@ test "a late tick counts and is mailed once, but the trade stays ended, even wit
       expect own_job(ann, vines).stage is :done and own_job(bo, pots).stage is :done
       for member in [ann, bo] {
         for job_id in [pots, vines] {
-          expect member.send(tick(job_id, id, false)) fails e
+          expect member.send(tick_with_yes(job_id, id, false)) fails e
             and e.message == "This trade has ended."
         }
 
-        member.send(tick(pots, id))
+        member.send(tick_with_yes(pots, id))
         expect totals(member) == (30, 30, 0)
         expect member.send(Server.contacts.of_partner(id)) is none and not can_write(member, id)
       }
@@ -71,7 +72,7 @@ test "a job that's ticked late needn't still fit, and its trade's messages stay 
 
     // Nor does it matter if what ended the trade has been put right.
     if each(true, false) { set_profile(ann, with_bench) }
-    cy.send(tick(trays, id))
+    cy.send(tick_with_yes(trays, id))
     expect totals(ann) == (30, 0, 0) and totals(cy) == (0, 30, 0) and phase(ann, id) is :ended
     expect can_write(ann, id) and can_write(cy, id)
   })
@@ -84,9 +85,10 @@ test "the week counts from when the trade ended, and a tick doesn't extend it" {
     wait(72h)
     call_it_off(ann, id)
     wait(167h)
-    bo.send(tick(vines, id))
+    bo.send(tick_with_yes(vines, id))
     wait(61m)
-    expect each(ann, bo).send(tick(pots, id)) fails e and e.message == "This trade has ended."
+    expect each(ann, bo).send(tick_with_yes(pots, id)) fails e
+      and e.message == "This trade has ended."
     expect totals(bo) == (30, 0, 0)
   })
 }
@@ -96,7 +98,7 @@ test "only the two partners tick late, and only that trade's jobs" {
     Trio { ann, bo, cy, pots, trays, .. } = trio()
     id = called_off(bo, ann)
     for (member, job_id) in [(cy, pots), (signed_in("admin"), pots), (ann, trays)] {
-      expect member.send(tick(job_id, id)) fails e and e.kind is :not_found
+      expect member.send(tick_with_yes(job_id, id)) fails e and e.kind is :not_found
     }
 
     expect ann.send(Server.trades.one(id)).done_ids.is_empty()
@@ -122,11 +124,12 @@ test "nothing is ticked in an offer that ended, or in a trade that a suspension 
       }
     }
 
-    expect ann.send(tick(pots, id)) fails e and e.message == "This trade has ended."
+    expect ann.send(tick_with_yes(pots, id)) fails e and e.message == "This trade has ended."
     if ending is :suspended { restore("bo") }
     for member in [ann, signed_in("bo")] {
       for job_id in [pots, vines] {
-        expect member.send(tick(job_id, id)) fails e and e.message == "This trade has ended."
+        expect member.send(tick_with_yes(job_id, id)) fails e
+          and e.message == "This trade has ended."
       }
     }
   })
@@ -137,7 +140,7 @@ test "a suspension after the trade has ended doesn't shorten the week" {
     Trio { ann, bo, pots, .. } = trio()
     id = called_off(ann, bo)
     suspend(bo)
-    ann.send(tick(pots, id))
+    ann.send(tick_with_yes(pots, id))
     expect totals(ann) == (30, 0, 0)
   })
 }
@@ -149,12 +152,12 @@ test "a late tick ends the waiting offers of its job, which isn't suggested agai
     Trio { ann, bo, cy, vines, pots, .. } = trio()
     id = called_off(ann, bo)
     (with_bo, with_cy) = (offer(ann, bo), offer(ann, cy))
-    ann.send(tick(pots, id))
+    ann.send(tick_with_yes(pots, id))
     expect phase(ann, with_bo) is :ended and phase(ann, with_cy) is :their_turn
     expect partner_of(ann, bo).possible.mine.is_empty()
 
     since = quiet_moment()
-    bo.send(tick(vines, id))
+    bo.send(tick_with_yes(vines, id))
     expect news(cy, with_cy) == "One of its jobs went into another trade."
     expect mail_to("cy", since).size == 1 and partner_of(cy, ann).possible.mine.is_empty()
   })
@@ -164,14 +167,15 @@ test "a job isn't ticked late while another trade holds it, so it never counts t
   play(() => {
     Trio { ann, bo, cy, vines, pots, .. } = trio()
     (first, second) = (called_off(ann, bo), agreed(ann, cy))
-    expect bo.send(tick(vines, first)) fails e and e.message.contains("into another trade")
-    ann.send(tick(pots, first))
+    expect bo.send(tick_with_yes(vines, first)) fails e and e.message.contains("into another trade")
+    ann.send(tick_with_yes(pots, first))
     expect phase(ann, second) is :under_way
 
     call_it_off(cy, second)
     (earlier, later) = each((first, second), (second, first))
-    ann.send(tick(vines, earlier))
-    expect ann.send(tick(vines, later)) fails e and e.message.contains("into another trade")
+    ann.send(tick_with_yes(vines, earlier))
+    expect ann.send(tick_with_yes(vines, later)) fails e
+      and e.message.contains("into another trade")
     expect totals(ann) == (30, 30, 0) and own_job(ann, vines).trade_id == earlier
   })
 }
@@ -187,7 +191,7 @@ test "editing, taking down or removing a job doesn't cost its helper the agreed 
       else => bo.send(Server.jobs.remove(Seen.of(job)))
     }
 
-    ann.send(tick(pots, id))
+    ann.send(tick_with_yes(pots, id))
     expect totals(ann) == (30, 0, 0) and totals(bo) == (0, 30, 0)
     expect bo.send(Server.jobs.mine()).map(it => it.stage.name) == match change {
       0 => ["posted"]
@@ -204,7 +208,7 @@ test "if a job is ticked late just as a new offer of it is accepted, only one tr
     simulate(only: [], () => {
       replies = tasks.map_index(2, i => {
         if i == 0 {
-          bo.post_call(tick(vines, id))
+          bo.post_call(tick_with_yes(vines, id))
         } else {
           cy.post_call(Server.offers.accept(offer_id))
         }
@@ -268,7 +272,7 @@ test "saving a job unchanged or taking it down isn't an edit" {
     id = called_off(ann, bo)
     edit_job(ann, vines, _ => {})
     ann.send(Server.jobs.set_posted(vines, false))
-    bo.send(tick(vines, id))
+    bo.send(tick_with_yes(vines, id))
     expect job_list(ann) == ["Vines: done"]
   })
 }
@@ -279,7 +283,7 @@ test "a job whose notes were corrected stays posted, however many jobs its owner
     id = called_off(ann, bo)
     for _ in 0..each(0, 99) { expect adds_a_job(ann) }
     edit_job(ann, vines, it => { it.notes = "Bring twine." })
-    bo.send(tick(vines, id))
+    bo.send(tick_with_yes(vines, id))
     expect totals(bo) == (30, 0, 0) and job_list(ann)[0] == "Vines: posted"
   })
 }
@@ -305,7 +309,7 @@ test "a job that's edited and then edited back is still a different job" {
     edit_job(ann, vines, it => { it.can_be_brought = true })
     edit_job(ann, ann.send(Server.jobs.mine())[0].id, it => { it.can_be_brought = false })
     second = agreed(ann, bo)
-    bo.send(tick(vines, id))
+    bo.send(tick_with_yes(vines, id))
     expect job_list(ann) == ["Vines: traded"] and totals(bo) == (30, 0, 0)
     expect ann.send(Server.trades.one(second)).done_ids.is_empty()
   })
@@ -317,8 +321,9 @@ test "an edit ends the job's offers as any does, and the agreed job still only c
     (first, second, waiting) = (called_off(ann, bo), called_off(ann, cy), offer(ann, cy))
     edit_job(ann, vines, it => { it.minutes = 35 })
     expect news(cy, waiting) == "One of its jobs was edited."
-    bo.send(tick(vines, first))
-    expect cy.send(tick(vines, second)) fails e and e.message.contains("into another trade")
+    bo.send(tick_with_yes(vines, first))
+    expect cy.send(tick_with_yes(vines, second)) fails e
+      and e.message.contains("into another trade")
     expect totals(ann) == (0, 30, 0) and job_list(ann) == ["Vines: posted"]
   })
 }
@@ -334,7 +339,7 @@ test "if a job is ticked late just as it's edited, the edited job is never the o
         if i == 0 {
           ann.post_call(Server.jobs.change(vines, change))
         } else {
-          bo.post_call(tick(vines, id))
+          bo.post_call(tick_with_yes(vines, id))
         }
       })
 
@@ -418,7 +423,7 @@ test "the screen says until when jobs can be ticked, and then has nothing to tic
     later = bo.open_tab("/trades/{id}")
     expect later.is_checked("Done: Vines") and later.is_disabled("Done: Vines")
     expect later.is_disabled("Done: Pots") and later.count(css(".late-ticks, .elsewhere")) == 0
-    expect bo.send(tick(pots, id)) fails e and e.message == "This trade has ended."
+    expect bo.send(tick_with_yes(pots, id)) fails e and e.message == "This trade has ended."
   })
 }
 
@@ -429,7 +434,7 @@ test "the screen says why a job that's in another trade can't be ticked" with te
     tab = bo.open_tab("/trades/{id}")
     expect tab.texts(css(".task:has(.elsewhere) strong")) == ["Vines"]
     expect tab.is_disabled("Done: Vines") and not tab.is_disabled("Done: Pots")
-    bo.send(tick(pots, id))
+    bo.send(tick_with_yes(pots, id))
     tab.reload()
     expect tab.count(css(".late-ticks")) == 0
   })

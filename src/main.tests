@@ -4,7 +4,6 @@ import test_tabs { css }
 import server/scenarios { TestClient, anonymous, checkpoint, wait }
 
 // `joined` is for stet eval.
-// `joined` is for stet eval.
 import ./helpers {
   adds_a_job, agreed, all_trades, contact_lines, joined, mailed_code, phase, post, signed_in, tick,
   tick_notes, titles,

@@ -3,7 +3,7 @@ import server/scenarios { becomes_true, kill, start, wait }
 import ./contacts
 import ./helpers {
   Pair, Trio, agreed, call_it_off, can_write, offer, pair, phase, seated, set_address, set_profile,
-  set_profile_despite_warning, signed_in, suggested_places, suspend, tick, trio,
+  set_profile_despite_warning, signed_in, suggested_places, suspend, tick, tick_with_yes, trio,
 }
 import ./main { play }
 import ./offers
@@ -70,7 +70,8 @@ test "a trade with a brought job takes messages for a week after it's called off
     start([])
     for member in [ann, cy] {
       expect can_write(member, id) and member.send(Server.contacts.of_partner(id)) is none
-      expect member.send(tick(trays, id)) fails e and e.message.contains("into another trade")
+      expect member.send(tick_with_yes(trays, id)) fails e
+        and e.message.contains("into another trade")
     }
 
     tab = ann.open_tab("/trades/{id}")

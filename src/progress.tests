@@ -7,7 +7,8 @@ import ../share/reach { Reach }
 import ../share/task { Details, Place, Task }
 import ./gardener { Profile }
 import ./helpers {
-  all_trades, calling_off, enrolled, id_of, seated, standing, tick, warning_for, with_bench,
+  all_trades, calling_off, enrolled, id_of, seated, standing, tick_with_yes, warning_for,
+  with_bench,
 }
 import ./jobs { Stage }
 import ./main { play }
@@ -329,7 +330,7 @@ fn Playthrough.answer(edit self, anyone: Int) {
         may = true
       }
 
-      (tick(@model.jobs[job].id, id, is_done), may and trade.involves(person))
+      (tick_with_yes(@model.jobs[job].id, id, is_done), may and trade.involves(person))
     }
   }
 

@@ -6,7 +6,8 @@ import ./contacts
 import ./gardener { Profile }
 import ./helpers {
   Pair, agreed, call_it_off, enrolled, mail_to, news, offer, own_job, pair, partner_of, phase, post,
-  quiet_moment, seated, set_address, set_profile, standing, suspend, tick, tick_notes, totals,
+  quiet_moment, seated, set_address, set_profile, standing, suspend, tick, tick_notes,
+  tick_with_yes, totals,
 }
 import ./main { play }
 import ./messages
@@ -19,11 +20,11 @@ test "only the two partners tick jobs, and only those of a trade that they've ag
   play(() => {
     (Pair { ann, bo, pots, .. }, cy) = (pair(), enrolled("cy", standing))
     id = offer(ann, bo)
-    expect ann.send(tick(pots, id)) fails e
+    expect ann.send(tick_with_yes(pots, id)) fails e
       and e.message == "You both have to accept this trade first."
     bo.send(Server.offers.accept(id))
-    expect cy.send(tick(pots, id)) fails e and e.kind is :not_found
-    expect ann.send(tick(post(bo, "Other", 80, 30), id)) fails e and e.kind is :not_found
+    expect cy.send(tick_with_yes(pots, id)) fails e and e.kind is :not_found
+    expect ann.send(tick_with_yes(post(bo, "Other", 80, 30), id)) fails e and e.kind is :not_found
   })
 }
 
@@ -49,7 +50,7 @@ test "a finished trade can be reopened for a week" {
     expect phase(ann, id) is :under_way
     bo.send(tick(pots, id))
     wait(169h)
-    expect bo.send(tick(pots, id, false)) fails e and e.message.contains("over a week ago")
+    expect bo.send(tick_with_yes(pots, id, false)) fails e and e.message.contains("over a week ago")
   })
 }
 
@@ -104,7 +105,7 @@ test "no run of ticks and unticks lengthens or shortens that week" (steps: [Reti
       is_over = is_finished and days >= 7
       status = if is_over { 400 } else { 200 }
       expect partner.post_call(Server.messages.send(id, "Hello")).status() == status
-      expect partner.post_call(tick(pots, id, not is_finished)).status() == status
+      expect partner.post_call(tick_with_yes(pots, id, not is_finished)).status() == status
       if not is_over { is_finished = not is_finished }
     }
   })
@@ -141,7 +142,8 @@ test "a job that's done needn't fit any more, but then it can't be unticked" {
     ann.send(tick(pots, id))
     set_profile(ann, Profile { ..seated, reach: Reach { low: 90, high: 130 } })
     expect phase(ann, id) is :under_way
-    expect bo.send(tick(pots, id, false)) fails e and e.message.contains("has to stay ticked")
+    expect bo.send(tick_with_yes(pots, id, false)) fails e
+      and e.message.contains("has to stay ticked")
   })
 }
 
@@ -157,9 +159,9 @@ test "calling a trade off frees the jobs that weren't done, and only those" {
     expect own_job(ann, vines).stage is :posted and own_job(bo, pots).stage is :done
     possible = partner_of(ann, bo).possible
     expect possible.mine.is_empty() and possible.theirs.size == 1
-    expect bo.send(tick(pots, id, false)) fails e and e.message == "This trade has ended."
+    expect bo.send(tick_with_yes(pots, id, false)) fails e and e.message == "This trade has ended."
     wait(169h)
-    expect bo.send(tick(vines, id)) fails e and e.message == "This trade has ended."
+    expect bo.send(tick_with_yes(vines, id)) fails e and e.message == "This trade has ended."
   })
 }
 
