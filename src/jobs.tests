@@ -1,9 +1,10 @@
+import json
 import tasks
-import test_tabs { css }
+import test_tabs { BrowserTab, css }
 import server/scenarios { kill, start, wait }
 import ./helpers {
   Pair, adds_a_job, agreed, edit_job, enrolled, no_room, offer, own_job, pair, post, post_marked,
-  seated, standing, tick, weeding,
+  seated, standing, tick, weeding, with_bench,
 }
 import ./main { play }
 import ./offers
@@ -52,6 +53,40 @@ test "a job that's too long is explained, and one can be added without posting i
     tab.click("Add job")
     expect ann.send(Server.jobs.mine()).map(job => job.stage) == [Stage.kept]
   })
+}
+
+test "a title can have 80 characters and notes 500, and no more" with test_tabs {
+  (title, notes) = ("é".repeat(80), "é".repeat(500))
+  play(() => {
+    ann = enrolled("ann", with_bench)
+    tab = ann.open_tab("/jobs")
+    tab.click("Add a job")
+    tab.click("Tie up vines")
+    for (typed_title, typed_notes, refusal) in [
+      (title + "é", copy notes, "Say what needs doing, in up to 80 characters."),
+      (copy title, notes + "é", "Keep the notes to 500 characters."),
+    ] {
+      add_with_words(tab, typed_title, typed_notes)
+      expect tab.is_visible(refusal)
+      body = json.fill(
+        `{"details": {"title": ?, "height": 190, "minutes": 30, "notes": ?}, "is_posted": true}`,
+        typed_title,
+        typed_notes,
+      )
+      reply = ann.post("/_calls/jobs/add", body)
+      expect reply.status() == 400 and reply.contains(refusal)
+    }
+
+    add_with_words(tab, title, notes)
+    expect ann.send(Server.jobs.mine()).map(job => (job.details.title, job.details.notes))
+      == [(title, notes)]
+  })
+}
+
+fn add_with_words(tab: BrowserTab, title: Str, notes: Str) {
+  tab.type("What needs doing?", title)
+  tab.type("Notes for the helper", notes)
+  tab.click("Add job")
 }
 
 test "a job is added once, whatever the network does, and outlasts a restart" with test_tabs {

@@ -93,6 +93,27 @@ test "the week counts from when the trade ended, and a tick doesn't extend it" {
   })
 }
 
+test "a trade that's reopened and then called off gets a new week for late ticks and messages" {
+  play(() => {
+    Trio { ann, cy, vines, trays, .. } = trio()
+    set_address(ann, "4 Mill Lane")
+    id = agreed(ann, cy)
+    for job_id in [trays, vines] { ann.send(tick(job_id, id)) }
+    wait(24h * 6)
+    ann.send(tick(vines, id, false))
+    wait(24h * 3)
+    call_it_off(ann, id, [trays])
+
+    wait(24h * 6)
+    expect can_write(cy, id)
+    cy.send(tick_with_yes(vines, id))
+    expect totals(ann) == (30, 30, 0) and news(cy, id) == "ann called the trade off."
+    expect cy.send(Server.contacts.of_partner(id)) is none
+    wait(24h * 2)
+    expect not can_write(cy, id)
+  })
+}
+
 test "only the two partners tick late, and only that trade's jobs" {
   play(() => {
     Trio { ann, bo, cy, pots, trays, .. } = trio()
@@ -263,6 +284,21 @@ test "a late tick counts the agreed job, and leaves alone what it was edited int
       kill()
       start([])
     }
+  })
+}
+
+test "only an edit after its trade ended moves a job down the list, even once the week is over" {
+  play(() => {
+    Trio { ann, bo, vines, .. } = trio()
+    _ = post(ann, "Baskets", 190, 60)
+    expect job_list(ann) == ["Vines: posted", "Baskets: posted"]
+    edit_job(ann, vines, it => { it.notes = "Bring twine." })
+    expect job_list(ann) == ["Vines: posted", "Baskets: posted"]
+
+    _ = called_off(ann, bo)
+    wait(24h * each(0, 8))
+    edit_job(ann, vines, it => { it.notes = "Bring wire." })
+    expect job_list(ann) == ["Baskets: posted", "Vines: posted"]
   })
 }
 

@@ -1,3 +1,4 @@
+import json
 import test_tabs { css }
 import server/scenarios { becomes_true, kill, start, wait }
 import ./contacts
@@ -50,6 +51,25 @@ test "a long conversation shows its last fifty messages, and the rest on request
     tab.click("Show earlier messages")
     expect tab.texts(css(".message p")) == texts and not tab.is_visible("Show earlier messages")
     expect tab.value("Message") == "Half written"
+  })
+}
+
+test "a message can't be blank or over 1,000 characters" with test_tabs {
+  play(() => {
+    Trio { ann, bo, .. } = trio()
+    id = offer(ann, bo)
+    (tab, refusal) = (ann.open_tab("/trades/{id}"), "Write a message of up to 1,000 characters.")
+    for text in ["é".repeat(1_001), " ".repeat(3)] {
+      tab.type("Message", text)
+      tab.click("Send")
+      expect tab.is_visible(refusal)
+      reply = ann.post("/_calls/messages/send", json.fill(`{"id": ?, "text": ?}`, id, text))
+      expect reply.status() == 400 and reply.contains(refusal)
+    }
+
+    tab.type("Message", "é".repeat(1_000))
+    tab.click("Send")
+    expect bo.send(Server.messages.list(id, 50)).messages.map(it => it.text) == ["é".repeat(1_000)]
   })
 }
 

@@ -1,11 +1,11 @@
 import calls { Edit }
 import tasks
 import server/scenarios {
-  Checkpoint, TestClient, anonymous, checkpoint, kill, move_clock, start, wait,
+  Checkpoint, TestClient, anonymous, checkpoint, kill, move_clock, set_peer, start, wait,
 }
 import ./helpers {
-  Pair, agreed, call_it_off, enrolled, id_of, joined, mail_to, offer, pair, phase, post,
-  quiet_moment, seated, set_profile, signed_in, standing, tick,
+  Pair, Trio, agreed, call_it_off, enrolled, id_of, joined, mail_to, offer, pair, phase, post,
+  quiet_moment, seated, set_profile, signed_in, standing, tick, trio,
 }
 import ./main { play }
 import ./jobs as garden_jobs
@@ -51,6 +51,20 @@ test "a run of messages brings one mail" {
     wait(1h)
     ann.send(Server.messages.send(id, "I have to cancel Saturday."))
     expect mail_to("bo", since).size == 2
+  })
+}
+
+test "mail outlasts two days without the relay, and is given up after three" {
+  (outage, mails) = each((48h, 1), (80h, 0))
+  play(() => {
+    Trio { ann, bo, .. } = trio()
+    since = quiet_moment()
+    set_peer("smtp", :down)
+    id = offer(ann, bo)
+    wait(outage)
+    set_peer("smtp", :ok)
+    wait(12h)
+    expect mail_to("bo", since).size == mails and phase(bo, id) is :my_turn
   })
 }
 

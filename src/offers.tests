@@ -1,10 +1,12 @@
 import tasks
+import test_tabs { css }
 import server/scenarios { kill, start }
 import ../share/task { Task }
 import ./gardener { Profile }
 import ./helpers {
-  Pair, all_trades, edit_job, enrolled, id_of, news, offer, own_job, pair, partner_of, phase, post,
-  seated, set_profile, signed_in, standing, suggestion, suspend,
+  Pair, Trio, all_trades, edit_job, enrolled, id_of, mail_to, news, offer, own_job, pair,
+  partner_of, phase, post, quiet_moment, seated, set_profile, signed_in, standing, suggestion,
+  suspend, trio,
 }
 import ./jobs
 import ./main { play }
@@ -99,6 +101,20 @@ test "an offer ends as soon as it no longer fits" {
     }
 
     expect phase(ann, id) is :ended
+  })
+}
+
+test "an offer whose job is removed says why it ended, and still shows that job" with test_tabs {
+  play(() => {
+    Trio { ann, bo, vines, .. } = trio()
+    edit_job(ann, vines, it => { it.notes = "Bring twine." })
+    (id, since) = (offer(bo, ann), quiet_moment())
+    ann.send(Server.jobs.remove(Seen.of(own_job(ann, vines))))
+    expect phase(bo, id) is :ended and news(bo, id) == "One of its jobs was taken down."
+    expect mail_to("bo", since).map(lines => lines[0])
+      == ["About your trade with ann: One of its jobs was taken down."]
+    expect bo.open_tab("/trades/{id}").texts(css(".mine .job-text > *"))
+      == ["Vines", "190 cm high · 30 min", "Bring twine."]
   })
 }
 

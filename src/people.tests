@@ -4,10 +4,11 @@ import test_tabs { BrowserTab, css }
 import server/scenarios { TestClient, anonymous, becomes_true, checkpoint, wait }
 import ./account
 import ./helpers {
-  Pair, admitted, enrolled, id_of, joined, mail_to, mailed_code, pair, partner_names, quiet_moment,
-  signed_in,
+  Pair, admitted, enrolled, id_of, joined, mail_to, mailed_code, pair, partner_names, person_named,
+  quiet_moment, restore, signed_in,
 }
 import ./main { play }
+import ./partners
 import ./people
 import ./reset
 
@@ -39,6 +40,37 @@ test "someone who is turned away can't sign in, or be admitted from an old scree
     expect office.texts(css("td .badge")) == ["Turned away", "Organizer"]
     expect anonymous().send(Server.account.sign_in("mal@example.com", "a-password")) fails _
     expect organizer.send(Server.people.admit(id)) fails e and e.message.contains("turned away")
+  })
+}
+
+test "a newcomer can't be made an organizer, and restoring one doesn't admit them" with test_tabs {
+  play(() => {
+    (organizer, id, since) = (signed_in("admin"), id_of(joined("dee")), quiet_moment())
+    expect organizer.send(Server.people.set_organizer(id, true)) fails e
+      and e.message == "Admit them first."
+    organizer.send(Server.people.turn_away(id))
+    restore("dee")
+
+    dee = signed_in("dee")
+    expect person_named("dee")?.standing == Standing.waiting
+    expect dee.open_tab("/").is_visible("Thanks for joining")
+    expect dee.send(Server.partners.list(10)) fails e and e.code == "waiting"
+    expect mail_to("dee", since).is_empty()
+  })
+}
+
+test "withdrawing an invitation ends its link, and frees its address for joining" {
+  play(() => {
+    (organizer, since) = (signed_in("admin"), checkpoint())
+    organizer.send(Server.people.invite("eve", "eve@example.com"))
+    code = mailed_code("eve", since)
+    organizer.send(Server.people.withdraw((person_named("eve") else never).id))
+    expect organizer.send(Server.people.list()).map(person => person.name) == ["Organizer"]
+    expect anonymous().send(Server.reset.set_password(code, "a-password")) fails e
+      and e.message == "This link has been used or has expired."
+
+    _ = joined("eve")
+    expect person_named("eve")?.standing == Standing.waiting
   })
 }
 

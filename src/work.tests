@@ -5,9 +5,9 @@ import ../share/reach { Reach }
 import ./contacts
 import ./gardener { Profile }
 import ./helpers {
-  Pair, agreed, call_it_off, enrolled, mail_to, news, offer, own_job, pair, partner_of, phase, post,
-  quiet_moment, seated, set_address, set_profile, standing, suspend, tick, tick_notes,
-  tick_with_yes, totals,
+  Pair, Trio, agreed, call_it_off, enrolled, job_list, mail_to, news, offer, own_job, pair,
+  partner_of, phase, post, quiet_moment, restore, seated, set_address, set_profile, signed_in,
+  standing, suspend, tick, tick_notes, tick_with_yes, totals, trio,
 }
 import ./main { play }
 import ./messages
@@ -172,6 +172,25 @@ test "suspending a member ends their trade, and frees their partner's job" {
     expect own_job(ann, vines).stage is :traded
     suspend(bo)
     expect phase(ann, id) is :ended and own_job(ann, vines).stage is :posted
+  })
+}
+
+test "work that was done before a suspension counts, and restoring doesn't bring the trade back" {
+  play(() => {
+    Trio { ann, bo, pots, .. } = trio()
+    id = agreed(ann, bo)
+    ann.send(tick(pots, id))
+    since = quiet_moment()
+    suspend(bo)
+    expect news(ann, id) == "One of you stopped being an active member."
+    expect mail_to("ann", since).map(lines => lines[0])
+      == ["About your trade with bo: One of you stopped being an active member."]
+    expect totals(ann) == (30, 0, 0) and job_list(ann) == ["Vines: posted"]
+
+    restore("bo")
+    restored = signed_in("bo")
+    expect phase(restored, id) is :ended and job_list(restored) == ["Pots: done"]
+    expect totals(restored) == (0, 30, 0) and mail_to("bo", since).is_empty()
   })
 }
 
