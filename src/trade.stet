@@ -12,6 +12,7 @@ pub data Side { helper_id: Text, tasks: List<Task> }
 // The sender accepts a trade by offering it, and the recipient accepts it second.
 pub data Terms { sender: Side, recipient: Side } where sender.helper_id != recipient.helper_id
 
+// An offer or a trade has ended early if its status is one of the last five. It then stays ended.
 pub type Status =
   | offered
   | agreed
@@ -43,8 +44,12 @@ pub data Trade {
 pub fn Status.is_open(self) -> Bool { self is :offered | :agreed }
 pub fn Status.is_accepted(self) -> Bool { self is :agreed | :finished }
 
-// The ways of ending early that leave time to tick off what was done.
-fn Status.allows_late_ticks(self) -> Bool {
+// An offer can lapse too, so a status alone doesn't always tell.
+fn Status.may_have_been_agreed(self) -> Bool { self is :agreed | :finished | :called_off | :lapsed(_) }
+
+// Whether it was called off or stopped fitting. A suspension isn't counted, since that ends the
+// partners' dealings at once.
+fn Status.is_broken_off(self) -> Bool {
   self is :called_off | :lapsed(_) and self is not :lapsed(:suspension)
 }
 
@@ -97,6 +102,10 @@ pub fn Terms.job_ids(self) -> List<Text> {
   (@sender.tasks + @recipient.tasks).map(task => task.job_id)
 }
 
+fn Terms.has_a_brought_job(self) -> Bool {
+  (@sender.tasks + @recipient.tasks).any(task => task.place is :bench)
+}
+
 pub fn Trade.is_all_done(self) -> Bool {
   claim result == promises.is_all_done(@terms, @done_ids)
 
@@ -106,10 +115,10 @@ pub fn Trade.is_all_done(self) -> Bool {
 pub fn Trade.has_proper_ticks(self) -> Bool {
   claim result == promises.has_proper_ticks(self)
 
-  was_agreed = @status is :agreed | :finished | :called_off | :lapsed(_)
-  @done_ids.all(job_id => was_agreed and @terms.has_job(job_id))
+  // Late ticks may cover every job of a trade that's broken off, and that doesn't finish it.
+  @done_ids.all(job_id => @status.may_have_been_agreed() and @terms.has_job(job_id))
     and has_no_repeats(@done_ids)
-    and (@status.allows_late_ticks() or @is_all_done() == (@status is :finished))
+    and (@status.is_broken_off() or @is_all_done() == (@status is :finished))
 }
 
 fn has_no_repeats(ids: [Text]) -> Bool {
@@ -122,46 +131,45 @@ fn has_no_repeats(ids: [Text]) -> Bool {
   true
 }
 
-// A finished trade stays current for a week, in case its last tick was a mistake. Reopening it
-// doesn't start a new week, or one partner could keep the other's address in view for ever.
-pub fn Trade.is_current(self, now: Moment) -> Bool {
+// How long the partners have to put things right, once a trade has finished or been cut short.
+const grace_period = 168h
+
+// A finished trade still does for a while, in case its last tick was a mistake. That counts from
+// when it first finished, or one partner could keep the other's address in view for ever.
+pub fn Trade.takes_ticks_and_unticks(self, now: Moment) -> Bool {
   @status is :agreed
-    or (@status is :finished and now - (@first_finished_at else @changed_at) <= 168h)
+    or (@status is :finished and now - (@first_finished_at else @changed_at) <= grace_period)
 }
 
-// Whether it was agreed, and has ended early in a way that allows late ticks.
+// Whether it was agreed, and then broken off.
 fn Trade.was_cut_short(self) -> Bool {
-  // A trade may have ended before previous statuses were saved, so there are other signs too.
-  was_agreed = @previous_status is some(:agreed) or @status is :called_off or @done_ids.size > 0
-  was_agreed and @status.allows_late_ticks()
+  // These are all that there is to go by, if it ended before previous statuses were saved.
+  has_signs_of_agreement = @status is :called_off or @done_ids.size > 0
+  @status.is_broken_off() and (@previous_status is some(:agreed) or has_signs_of_agreement)
 }
 
-// People often tick a job days after doing it, so an agreed trade that ends early still takes ticks
-// for a week.
+// People often tick a job days after doing it, so a trade that's cut short still takes ticks.
 pub fn Trade.takes_late_ticks(self, now: Moment) -> Bool {
   claim result == promises.is_in_week_for_ticks(self, now)
 
   @was_cut_short() and now <= @late_tick_deadline()
 }
 
-pub fn Trade.late_tick_deadline(self) -> Moment { @changed_at + 168h }
+pub fn Trade.late_tick_deadline(self) -> Moment { @changed_at + grace_period }
 
 pub fn Trade.takes_messages(self, now: Moment) -> Bool {
   claim if @status is not :offered | :agreed | :finished {
     result == promises.is_in_week_for_returns(self, now)
   }
 
-  @status is :offered or @is_current(now) or @is_returning_jobs(now)
+  @status is :offered or @takes_ticks_and_unticks(now) or @is_returning_jobs(now)
 }
 
-// A trade that ends early may leave someone's pots on the other's bench, so they get a week to
-// arrange that.
+// A trade that's cut short may leave someone's pots on the other's bench, so they can arrange that
+// for as long as they can tick late. Signs of agreement don't count here, since previous statuses
+// have been saved for as long as jobs could be brought.
 fn Trade.is_returning_jobs(self, now: Moment) -> Bool {
-  @previous_status is some(:agreed)
-    and @status is :called_off | :lapsed(_)
-    and @status is not :lapsed(:suspension)
-    and now - @changed_at <= 168h
-    and (@terms.sender.tasks + @terms.recipient.tasks).any(task => task.place is :bench)
+  @takes_late_ticks(now) and @previous_status is some(:agreed) and @terms.has_a_brought_job()
 }
 
 // A trade that has ended early lets go of its jobs, apart from those that were done.

@@ -23,7 +23,10 @@ pub data TradeView {
   done_ids: List<Text>,
   last_ticks: List<TickView>,
   phase: Phase,
-  is_current: Bool,        // whether its jobs can be ticked and unticked
+
+  // Whether its jobs can be ticked and unticked. Open tabs know this field by this name.
+  is_current: Bool,
+
   late_ticks: LateTicks?,  // This is none outside the week for them.
   takes_messages: Bool,
   news: Text,  // the last thing that happened to it, in a sentence
@@ -97,7 +100,7 @@ fn TradeView.new(db: State, me: Member, id: Str, trade: Trade, now: Moment) -> T
       :finished => :finished
       else => :ended
     },
-    is_current: trade.is_current(now),
+    is_current: trade.takes_ticks_and_unticks(now),
     late_ticks: late_ticks(db, trade, now),
     takes_messages: trade.takes_messages(now),
     news: trade.news(if trade.changed_by == me.id { "You" } else { neighbor.name[..] }),

@@ -31,7 +31,7 @@ export mutation set_done(
     return
   }
 
-  if not trade.is_current(tx.now) { fail calls.invalid(why_not_current(trade)) }
+  if not trade.takes_ticks_and_unticks(tx.now) { fail calls.invalid(why_it_takes_no_ticks(trade)) }
 
   if is_done {
     trade.done_ids.push(job_id)
@@ -68,7 +68,7 @@ pub fn set_done_needs_a_yes_to_tick_late(
   set_done(user, edit db, edit tx, job_id, id, is_done, expects_undo: expects_undo)
 }
 
-fn why_not_current(trade: Trade) -> Str {
+fn why_it_takes_no_ticks(trade: Trade) -> Str {
   match trade.status {
     :offered => "You both have to accept this trade first."
     :finished => "This trade first finished over a week ago, so it can't be reopened."
