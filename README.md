@@ -84,7 +84,7 @@ The rest are proved of today's code, so a query or a mutation that's added later
 Run `stet prove --thorough` and `stet test --thorough --scripts` for all of it. Only a release insists that the access test reaches every route, so also run slow/release.sh, which makes one from a clean checkout.
 
 ## Finding your way
-NOTES.md has the rules in words. Start reading at src/state.stet, which has the data and the rules, and src/promises.stet, which defines what's proved of jobs and trades. Then read src/fit.stet (who can do a job, and where), src/trade.stet (how a trade moves on), src/matching.stet (the suggestion) and src/access.stet (who may see what). The screens are in site/src/, and share/ has what both sides use. After changing a saved type, run `stet accept`.
+NOTES.md has the rules in words. Start reading at src/state.stet, which has the data, src/rules.stet, which says how it may change, and src/promises.stet, which defines what's proved of jobs and trades. Then read src/fit.stet (who can do a job, and where), src/trade.stet (how a trade moves on), src/matching.stet (the suggestion) and src/access.stet (who may see what). The screens are in site/src/, and share/ has what both sides use. After changing a saved type, run `stet accept`.
 
 The page uses Stet's look, data table, dialogs, menus, toasts, avatars and relative times. It leaves widgets/range_slider, since a reach should be exact, and typing two numbers is easier than dragging two small thumbs with unsteady hands. It leaves widgets/tabs, so that an offer which needs an answer is never behind one.
 

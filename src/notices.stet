@@ -71,9 +71,9 @@ pub spec fn only_counts_up(earlier: MailCounts, later: MailCounts, tx: Tx) -> Bo
   every key: (Text, Text) {
     later.row(key) == earlier.row(key)
       or (key.0 == tx.user_id
-        and later.row(key) is some(now)
-        and now.day == time.date(tx.now)
-        and (if earlier.row(key) is some(was) and was.day == now.day { was.count < now.count }))
+        and later.row(key) is some(saved)
+        and saved.day == time.date(tx.now)
+        and (if earlier.row(key) is some(was) and was.day == saved.day { was.count < saved.count }))
   }
 }
 

@@ -101,25 +101,25 @@ fn end_overtaken_offers(edit db: State, edit tx: Tx) {
 }
 
 // Nothing has changed but the status, and the record of that move.
-spec fn is_only_moved(was: Trade, now: Trade, tx: Tx) -> Bool {
-  now.terms == was.terms
-    and now.done_ids == was.done_ids
-    and identical(now.last_ticks, was.last_ticks)
-    and now.first_finished_at == was.first_finished_at
-    and now.previous_status == was.status
-    and now.changed_by == tx.user_id
-    and now.changed_at == tx.now
+spec fn is_only_moved(was: Trade, saved: Trade, tx: Tx) -> Bool {
+  saved.terms == was.terms
+    and saved.done_ids == was.done_ids
+    and identical(saved.last_ticks, was.last_ticks)
+    and saved.first_finished_at == was.first_finished_at
+    and saved.previous_status == was.status
+    and saved.changed_by == tx.user_id
+    and saved.changed_at == tx.now
 }
 
 spec fn only_overtakes_what_is_taken(earlier: Trades, later: Trades, tx: Tx) -> Bool {
   every id: Text {
     identical(later.row(id), earlier.row(id))
       or (earlier.row(id) is some(was)
-        and later.row(id) is some(now)
+        and later.row(id) is some(saved)
         and was.status is :offered
-        and now.status is :overtaken
-        and is_only_moved(was, now, tx)
-        and not promises.has_only_free_jobs(later, now.terms))
+        and saved.status is :overtaken
+        and is_only_moved(was, saved, tx)
+        and not promises.has_only_free_jobs(later, saved.terms))
   }
 }
 
@@ -191,10 +191,10 @@ spec fn only_lapses_what_doesnt_fit(earlier: Trades, db: State, tx: Tx) -> Bool 
   every id: Text {
     identical(db.trades.row(id), earlier.row(id))
       or (earlier.row(id) is some(was)
-        and db.trades.row(id) is some(now)
+        and db.trades.row(id) is some(saved)
         and was.status.is_open()
-        and now.status is :lapsed(_)
-        and is_only_moved(was, now, tx)
-        and not promises.is_workable(db, now))
+        and saved.status is :lapsed(_)
+        and is_only_moved(was, saved, tx)
+        and not promises.is_workable(db, saved))
   }
 }

@@ -1,11 +1,15 @@
-// These tests break each rule in `State.rules` on purpose. The mutations never do, so nothing else
-// would notice if a rule were weakened or removed.
+// These tests break each of the State's rules and invariants on purpose. The mutations never do, so
+// nothing else would notice if one were weakened or removed.
+import server/members
+import server/private_rows { Private }
 import ../share/reach { Reach }
 import ../share/task { Details, Task }
-import ./gardener { Contact, Profile }
+import ./gardener { Contact, Gardener, Home, Profile }
 import ./helpers { seated, standing, with_bench }
+import ./job { Job }
 import ./notices { MailCount }
-import ./trade { Side, Status, Terms }
+import ./state { database }
+import ./trade { Message, Side, Terms, Trade }
 
 fn job_of(owner_id: Str, height: Int, minutes: Int = 30) -> Job {
   Job { owner_id, details: Details { title: "A job", height, minutes }, is_posted: true }
@@ -57,16 +61,16 @@ fn rule_broken_in(
 ) -> Text {
   var after = copy before
   make_edit(edit after)
-  for (id, now) in after.trades.all().to_list() {
-    var signed = now
+  for (id, saved) in after.trades.all().to_list() {
+    var signed = saved
     was = before.trades.get(id)
-    if was?.status != now.status {
+    if was?.status != saved.status {
       signed.changed_by = user_id
       signed.previous_status = was?.status
     }
 
-    for job_id in now.terms.job_ids() {
-      if was is some(earlier) and earlier.done_ids.has(job_id) != now.done_ids.has(job_id) {
+    for job_id in saved.terms.job_ids() {
+      if was is some(earlier) and earlier.done_ids.has(job_id) != saved.done_ids.has(job_id) {
         signed.last_ticks[job_id] = Tick { by: user_id, at: Moment.epoch() }
       }
     }
@@ -259,9 +263,9 @@ test "a job is only brought if it's marked, to a bench, in a garden that its own
 test "a job's place never changes, even if it would fit in the other" {
   var before = state_with_bench()
   (in_garden, at_bench) = (swap(before, "pots", :agreed), swap_at_bench(before, "pots", :agreed))
-  (was, now) = each((in_garden, at_bench), (at_bench, in_garden))
+  (was, saved) = each((in_garden, at_bench), (at_bench, in_garden))
   before.trades.put("trade", was)
-  expect rule_broken_in(before, "ann", current => current.trades.put("trade", now))
+  expect rule_broken_in(before, "ann", current => current.trades.put("trade", saved))
     .contains("a trade keeps its jobs")
 }
 
@@ -286,11 +290,11 @@ test "only the right person moves a trade on" {
   expect not may_set("bo", :withdrawn, :agreed)
 }
 
-// Bo saves `now` in place of `was`, this long after the epoch.
-fn rule_against_saving(was: Trade, now: Trade, later: Duration) -> Text {
+// Bo saves `saved` in place of `was`, this long after the epoch.
+fn rule_against_saving(was: Trade, saved: Trade, later: Duration) -> Text {
   var before = sample_state(none), after = sample_state(none)
   before.trades.put("trade", was)
-  after.trades.put("trade", now)
+  after.trades.put("trade", saved)
   first_broken_rule(
     before,
     after,
@@ -495,13 +499,13 @@ test "a job that a late tick could mark stays as it was agreed" {
 test "an ended trade only takes ticks for a week" {
   was = Trade { ..swap(sample_state(none), status: :called_off), previous_status: :agreed }
   (later, is_too_late) = each((0s, false), (168h, false), (168h + 1ms, true))
-  now = Trade {
+  saved = Trade {
     ..was,
     done_ids: ["pots"],
     last_ticks: ticked("pots", "bo", Moment.epoch() + later),
   }
 
-  rule = rule_against_saving(was, now, later)
+  rule = rule_against_saving(was, saved, later)
   expect if is_too_late { rule.contains("within a week") } else { rule.is_empty() }
 }
 
