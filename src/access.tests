@@ -9,7 +9,11 @@ import ../share/task { Details }
 import ./account
 import ./contacts { Contact }
 import ./gardener { Profile }
-import ./helpers { Pair, Trio, add_di, admitted, agreed, call_it_off, calling_off, edit_job, enrolled, id_of, joined, offer, own_job, pair, partner_of, post, post_marked, seated, set_address, signed_in, standing, tick_with_yes, trio, with_bench }
+import ./helpers {
+  Pair, Trio, add_di, admitted, agreed, call_it_off, calling_off, edit_job, enrolled, id_of, joined,
+  offer, own_job, pair, partner_of, post, post_marked, seated, set_address, signed_in, standing,
+  tick_with_yes, trio, with_bench,
+}
 import ./jobs
 import ./main { play }
 import ./offers

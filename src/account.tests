@@ -1,7 +1,10 @@
 import calls { Edit }
 import test_tabs { css, open_tab }
 import server/scenarios { anonymous, checkpoint }
-import ./helpers { Pair, enrolled, id_of, joined, mailed_code, pair, partner_names, post_join, sign_in_by_form, standing }
+import ./helpers {
+  Pair, enrolled, id_of, joined, mailed_code, pair, partner_names, post_join, sign_in_by_form,
+  standing,
+}
 import ./main { play }
 import ./people
 

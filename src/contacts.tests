@@ -1,6 +1,9 @@
 import test_tabs { css }
 import server/scenarios { TestClient, becomes_true, wait }
-import ./helpers { Pair, Trio, add_di, agreed, call_it_off, contact_lines, enrolled, offer, pair, post_marked, set_address, tick, tick_with_yes, trio, with_bench }
+import ./helpers {
+  Pair, Trio, add_di, agreed, call_it_off, contact_lines, enrolled, offer, pair, post_marked,
+  set_address, tick, tick_with_yes, trio, with_bench,
+}
 import ./main { play }
 import ./offers
 

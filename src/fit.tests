@@ -5,7 +5,11 @@ import server/scenarios { TestClient, kill, start }
 import ../share/reach { Reach }
 import ../share/task { Details, Place, total_minutes }
 import ./gardener { Profile }
-import ./helpers { Trio, add_di, agreed, edit_job, id_of, news, offer, own_job, partner_of, phase, places, post, post_marked, seated, set_profile, set_profile_despite_warning, suggested_places, tall, tick, tick_with_yes, totals, trio, with_bench, with_steps }
+import ./helpers {
+  Trio, add_di, agreed, edit_job, id_of, news, offer, own_job, partner_of, phase, places, post,
+  post_marked, seated, set_profile, set_profile_despite_warning, suggested_places, tall, tick,
+  tick_with_yes, totals, trio, with_bench, with_steps,
+}
 import ./main { play }
 import ./offers
 import ./profile

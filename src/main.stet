@@ -16,9 +16,12 @@ import server/saved_state
 import ./access
 import ./notices
 import ./people
-import ./privacy
 import ./routes
 import ./state { database }
+
+// These are only proofs, and are imported so that a release proves them.
+import ./mutation_proofs
+import ./privacy
 
 // Only these can look inside a private row. Those in access.stet each have a claim about whose they
 // read, and the rules send nothing to anyone.

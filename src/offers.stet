@@ -5,14 +5,13 @@ import server/backend { Tx, User }
 import ./access
 import ./access { Member }
 import ./account
-import ./fit
 import ./notices
 import ./partners { Exchange }
 import ./partners
 import ./progress
 import ./promises
 import ./state { State }
-import ./trade { Side, Terms, Trade }
+import ./trade { Side, Terms }
 
 // The member accepts a trade, and sends it to their partner to accept too. Returns the trade's id.
 export mutation send(
@@ -49,24 +48,7 @@ export mutation send(
   id
 }
 
-// Nothing calls this. With the claim on `send` itself, the proof of `State.rules` would go by that
-// claim alone, and not read what `send` saves.
-pub fn send_saves_what_was_seen(
-  user: User,
-  edit db: State,
-  edit tx: Tx,
-  partner_id: Text,
-  seen: Seen<Exchange>,
-) -> Text {
-  // Nobody is committed to other jobs than those they saw, even if an offer was already waiting.
-  claim if succeeds {
-    db.trades.row(result) is some(saved) and has_sides(saved.terms, user.id, partner_id, seen.value)
-  }
-
-  send(user, edit db, edit tx, partner_id, seen)
-}
-
-spec fn has_sides(terms: Terms, my_id: Str, partner_id: Str, exchange: Exchange) -> Bool {
+pub spec fn has_sides(terms: Terms, my_id: Str, partner_id: Str, exchange: Exchange) -> Bool {
   Terms { sender, recipient } = terms
   (mine, theirs) = if sender.helper_id == my_id { (sender, recipient) } else { (recipient, sender) }
   mine.helper_id == my_id

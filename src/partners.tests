@@ -2,7 +2,10 @@ import test_tabs { css }
 import server/scenarios
 import ../share/reach { Mobility }
 import ./gardener { Profile }
-import ./helpers { Trio, admitted, enrolled, id_of, partner_of, post, seated, set_profile, standing, suspend, tall, titles, trio }
+import ./helpers {
+  Trio, admitted, enrolled, id_of, partner_of, post, seated, set_profile, standing, suspend, tall,
+  titles, trio,
+}
 import ./jobs
 import ./main { play }
 

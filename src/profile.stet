@@ -46,28 +46,6 @@ export mutation save(
   profile
 }
 
-// Nothing calls this. It holds the claim, for the same reason as `offers.send_saves_what_was_seen`.
-pub fn save_ends_only_what_was_accepted(
-  user: User,
-  edit db: State,
-  edit tx: Tx,
-  accepted_warning: Text?,
-  change: Edit<Profile?>,
-  accepted_ids: List<Text>,
-) {
-  claim if succeeds and promises.has_only_workable_trades(old db) {
-    every id: Text {
-      if (old db.trades).row(id) is some(was)
-          and was.status is :agreed
-          and not accepted_ids.has(id) {
-        identical(db.trades.row(id), some(was))
-      }
-    }
-  }
-
-  _ = save(user, edit db, edit tx, accepted_warning, change, accepted_ids: accepted_ids)
-}
-
 // The member's agreed trades that no longer fit.
 fn trades_let_down(db: State, me: Member) -> List<(Text, Trade)> {
   claim every id: Text {

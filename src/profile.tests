@@ -1,7 +1,10 @@
 import test_tabs { BrowserTab, css }
 import server/scenarios { TestClient }
 import ../share/reach { Entrance }
-import ./helpers { Pair, admitted, agreed, call_it_off, enrolled, id_of, news, offer, pair, phase, post, seated, signed_in, standing, tall, tick, warning_for, with_bench }
+import ./helpers {
+  Pair, admitted, agreed, call_it_off, enrolled, id_of, news, offer, pair, phase, post, seated,
+  signed_in, standing, tall, tick, warning_for, with_bench,
+}
 import ./main { play }
 import ./offers
 import ./people

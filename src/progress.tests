@@ -6,7 +6,10 @@ import server/scenarios { TestClient }
 import ../share/reach { Reach }
 import ../share/task { Details, Place, Task }
 import ./gardener { Profile }
-import ./helpers { all_trades, calling_off, enrolled, id_of, seated, standing, tick_with_yes, warning_for, with_bench }
+import ./helpers {
+  all_trades, calling_off, enrolled, id_of, seated, standing, tick_with_yes, warning_for,
+  with_bench,
+}
 import ./jobs { Stage }
 import ./main { play }
 import ./partners { Exchange }

@@ -45,7 +45,9 @@ pub fn Status.is_open(self) -> Bool { self is :offered | :agreed }
 pub fn Status.is_accepted(self) -> Bool { self is :agreed | :finished }
 
 // An offer can lapse too, so a status alone doesn't always tell.
-fn Status.may_have_been_agreed(self) -> Bool { self is :agreed | :finished | :called_off | :lapsed(_) }
+fn Status.may_have_been_agreed(self) -> Bool {
+  self is :agreed | :finished | :called_off | :lapsed(_)
+}
 
 // Whether it was called off or stopped fitting. A suspension isn't counted, since that ends the
 // partners' dealings at once.

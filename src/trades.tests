@@ -1,7 +1,10 @@
 import test_tabs { css }
 import server/scenarios { TestClient, becomes_true, wait }
 import ./gardener { Profile }
-import ./helpers { Pair, Trio, agreed, all_trades, edit_job, id_of, offer, pair, phase, post, post_marked, seated, set_profile, set_profile_despite_warning, tall, tick, trio, with_bench, with_steps }
+import ./helpers {
+  Pair, Trio, agreed, all_trades, edit_job, id_of, offer, pair, phase, post, post_marked, seated,
+  set_profile, set_profile_despite_warning, tall, tick, trio, with_bench, with_steps,
+}
 import ./main { play }
 import ./offers
 

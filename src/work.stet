@@ -49,25 +49,6 @@ export mutation set_done(
   progress.save_ticks(edit db, edit tx, id, trade)
 }
 
-// Nothing calls this. It holds the claims, for the same reason as
-// `offers.send_saves_what_was_seen`.
-pub fn set_done_needs_a_yes_to_tick_late(
-  user: User,
-  edit db: State,
-  edit tx: Tx,
-  job_id: Text,
-  id: Text,
-  is_done: Bool,
-  expects_undo: Bool,
-) {
-  spec has_ended =
-    (old db.trades).row(id) is some(was) and was.status is not :offered | :agreed | :finished
-  claim if has_ended and expects_undo { identical(db, old db) }
-  claim identical(db.jobs, old db.jobs)
-
-  set_done(user, edit db, edit tx, job_id, id, is_done, expects_undo: expects_undo)
-}
-
 fn why_it_takes_no_ticks(trade: Trade) -> Str {
   match trade.status {
     :offered => "You both have to accept this trade first."
