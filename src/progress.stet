@@ -6,7 +6,7 @@ import ./fit
 import ./notices
 import ./promises { Trades }
 import ./state { State }
-import ./trade { Status, Terms, Tick, Trade }
+import ./trade { Status, Terms, Trade }
 
 // Saves a new offer from the caller, and returns its id.
 pub fn begin(edit db: State, edit tx: Tx, terms: Terms) -> Text {
@@ -144,18 +144,10 @@ pub fn save_ticks(edit db: State, edit tx: Tx, id: Str, trade: Trade) {
   }
 }
 
-// Ticks a job of a trade that has ended early, which stays ended. The job was free until now, so it
-// may have been offered or traded again.
-pub fn tick_late(edit db: State, edit tx: Tx, id: Str, trade: Trade, job_id: Str) {
-  if fit.is_taken(db, job_id) {
-    fail calls.invalid("That job has gone into another trade, so it can't be ticked in this one.")
-  }
-
-  var ticked = trade
-  ticked.done_ids.push(job_id)
-  ticked.last_ticks[job_id] = Tick { by: tx.user_id, at: tx.now }
-  db.trades.put(id, ticked)
-
+// Saves a trade that has ended early, and stays ended, with one more job ticked. Any waiting offer
+// of that job ends.
+pub fn save_late_tick(edit db: State, edit tx: Tx, id: Str, trade: Trade) {
+  db.trades.put(id, trade)
   text = "{account.name_of(db, tx.user_id)} has ticked off a job in your trade that ended early."
   partner_id = Text(trade.terms.partner_of(tx.user_id))
   notices.tell(edit db.mail_counts, edit tx, partner_id, "A job was ticked off", text, :trade(id))

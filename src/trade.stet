@@ -108,6 +108,12 @@ fn Terms.has_a_brought_job(self) -> Bool {
   (@sender.tasks + @recipient.tasks).any(task => task.place is :bench)
 }
 
+// Ticks a job that isn't done, or unticks one that is, and records who did that.
+pub fn Trade.record_tick(edit self, job_id: Str, is_done: Bool, tick: Tick) {
+  if is_done { @done_ids.push(job_id) } else { @done_ids.retain(other => other != job_id) }
+  @last_ticks[job_id] = tick
+}
+
 pub fn Trade.is_all_done(self) -> Bool {
   claim result == promises.is_all_done(@terms, @done_ids)
 

@@ -8,8 +8,8 @@ import ./progress
 import ./state { State }
 import ./trade { Tick, Trade }
 
-// A late tick can't be undone, so the screen asks first, and only after a yes sends `expects_undo`
-// as false. A request that leaves it out hasn't asked.
+// `expects_undo` only matters to a late tick. It's true unless the member has said yes to one, so a
+// request that leaves it out hasn't asked. Open tabs send it by that name.
 export mutation set_done(
   user: User,
   edit db: State,
@@ -23,23 +23,11 @@ export mutation set_done(
   if not trade.terms.has_job(job_id) { fail calls.not_found("That job isn't in this trade.") }
   if trade.done_ids.has(job_id) == is_done { return }
   if is_done and trade.takes_late_ticks(tx.now) {
-    if expects_undo {
-      fail calls.invalid("This trade has just ended. If the job was done, tick it again.")
-    }
-
-    progress.tick_late(edit db, edit tx, id, trade, job_id)
-    return
+    return tick_late(edit db, edit tx, id, trade, job_id, has_said_yes: not expects_undo)
   }
 
   if not trade.takes_ticks_and_unticks(tx.now) { fail calls.invalid(why_it_takes_no_ticks(trade)) }
-
-  if is_done {
-    trade.done_ids.push(job_id)
-  } else {
-    trade.done_ids.retain(other => other != job_id)
-  }
-
-  trade.last_ticks[job_id] = Tick { by: tx.user_id, at: tx.now }
+  trade.record_tick(job_id, is_done, Tick { by: tx.user_id, at: tx.now })
   if fit.trade_obstacle(db, trade) is not none {
     fail calls.invalid(
       "That job has to stay ticked, since its helper could no longer be offered it."
@@ -47,6 +35,28 @@ export mutation set_done(
   }
 
   progress.save_ticks(edit db, edit tx, id, trade)
+}
+
+// A late tick can't be undone, so it takes a yes. Its job needn't still fit, but has been free
+// since the trade ended, and may have been traded again.
+fn tick_late(
+  edit db: State,
+  edit tx: Tx,
+  id: Str,
+  take trade: Trade,
+  job_id: Str,
+  has_said_yes: Bool,
+) {
+  if not has_said_yes {
+    fail calls.invalid("This trade has just ended. If the job was done, tick it again.")
+  }
+
+  if fit.is_taken(db, job_id) {
+    fail calls.invalid("That job has gone into another trade, so it can't be ticked in this one.")
+  }
+
+  trade.record_tick(job_id, true, Tick { by: tx.user_id, at: tx.now })
+  progress.save_late_tick(edit db, edit tx, id, trade)
 }
 
 fn why_it_takes_no_ticks(trade: Trade) -> Str {

@@ -109,32 +109,26 @@ view TaskRow(trade: TradeView, task: Task, hands: Hands, bench: Height?, number:
   // The box shows a tick at once, and goes back if the server refuses it.
   live is_done =
     Server.work.set_done.pending_for(task.job_id)?.is_done else trade.done_ids.has(task.job_id)
+  live can_tick_and_untick = trade.is_current
   live late_ids = trade.late_ticks?.job_ids else []
   live can_tick_late = @late_ids.has(task.job_id)
 
-  action tick_late() {
+  action ask_and_tick_late() {
     skip if running
 
-    if await dialog.confirm(
-      "Tick off “{task.details.title}”?",
-      "This trade has ended, so the job can't be unticked afterwards.",
-      accept: "Tick it off",
-      decline: "Leave it",
-    ) {
-      await Server.work.set_done(task.job_id, trade.id, true, expects_undo: false)
-    }
+    if await agrees_to_tick_late(task) { await send_late_tick_with_yes(task.job_id, trade.id) }
   }
 
   <label class="task" class.done={@is_done}>
-    if trade.is_current or not trade.done_ids.is_empty() or not @late_ids.is_empty() {
+    if @can_tick_and_untick or not trade.done_ids.is_empty() or not @late_ids.is_empty() {
       <input
         type="checkbox"
         aria-label="Done: {task.details.title}"
         checked={@is_done}
-        disabled={not trade.is_current and not @can_tick_late}
+        disabled={not @can_tick_and_untick and not @can_tick_late}
         on.change={
           if @can_tick_late {
-            tick_late()
+            ask_and_tick_late()
           } else {
             Server.work.set_done(task.job_id, trade.id, checked)
           }
@@ -152,6 +146,20 @@ view TaskRow(trade: TradeView, task: Task, hands: Hands, bench: Height?, number:
     </JobText>
     <Pin number={number} hands={hands}/>
   </label>
+}
+
+fn agrees_to_tick_late(task: Task) -> Bool {
+  await dialog.confirm(
+    "Tick off “{task.details.title}”?",
+    "This trade has ended, so the job can't be unticked afterwards.",
+    accept: "Tick it off",
+    decline: "Leave it",
+  )
+}
+
+// The yes is that the member doesn't expect to undo it, so only call this once they've been asked.
+fn send_late_tick_with_yes(job_id: Str, trade_id: Str) {
+  await Server.work.set_done(job_id, trade_id, true, expects_undo: false)
 }
 
 // This goes by what's saved, so it doesn't follow a tick that's still on its way.
