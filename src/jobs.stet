@@ -42,8 +42,6 @@ export mutation add(
   id
 }
 
-// Nobody can tell a corrected job from a new one. So a job that's edited after its trade was cut
-// short gets a new id, and a late tick finds the agreed one removed.
 export mutation change(
   user: User,
   edit db: State,
@@ -51,17 +49,25 @@ export mutation change(
   id: Text,
   details: Edit<Details>,
 ) -> Details {
-  var saved = access.job_to_change(db, access.member(user), id)
-  edited = details.over(saved.details)
-  is_another_job = edited != saved.details and fit.is_in_a_trade_cut_short(db, id)
-  saved.details = edited
-  db.jobs.put(id, saved)
-  if is_another_job { db.jobs.insert(tx.new_id(), saved) }
-  progress.end_trades_that_no_longer_fit(edit db, edit tx)
+  saved = access.job_to_change(db, access.member(user), id)
+  edited = Job { ..saved, details: details.over(saved.details) }
+  if edited != saved and fit.is_in_a_trade_cut_short(db, id) {
+    save_as_another_job(edit db, edit tx, id, edited)
+    return edited.details
+  }
 
-  // The old row stays until its offers have ended, or they'd say that it was taken down.
-  if is_another_job { db.jobs.remove(id) }
-  saved.details
+  db.jobs.put(id, edited)
+  progress.end_trades_that_no_longer_fit(edit db, edit tx)
+  edited.details
+}
+
+// Nobody can tell a corrected job from a new one. So a job that's edited after its trade was cut
+// short gets a new id, and a late tick finds the agreed one removed. Its waiting offers still say
+// that it was edited, and not that it was taken down.
+fn save_as_another_job(edit db: State, edit tx: Tx, old_id: Str, edited: Job) {
+  db.jobs.insert(tx.new_id(), edited)
+  db.jobs.remove(old_id)
+  progress.end_trades_that_no_longer_fit(edit db, edit tx, cause: :job_changed)
 }
 
 export mutation set_posted(user: User, edit db: State, edit tx: Tx, id: Text, is_posted: Bool) {

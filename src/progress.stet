@@ -2,7 +2,7 @@
 import calls
 import server/backend { Tx }
 import ./account
-import ./fit
+import ./fit { Obstacle }
 import ./notices
 import ./promises { Trades }
 import ./state { State }
@@ -154,8 +154,9 @@ pub fn save_late_tick(edit db: State, edit tx: Tx, id: Str, trade: Trade) {
   end_overtaken_offers(edit db, edit tx)
 }
 
-// Call this after any change to a profile, a job or a membership.
-pub fn end_trades_that_no_longer_fit(edit db: State, edit tx: Tx) {
+// Call this after any change to a profile, a job or a membership. Each trade is saved with the
+// obstacle that's found for it, unless the caller gives a truer `cause`.
+pub fn end_trades_that_no_longer_fit(edit db: State, edit tx: Tx, cause: Obstacle? = none) {
   claim promises.has_only_workable_trades(db)
   claim only_lapses_what_doesnt_fit(old db.trades, db, tx)
   claim notices.only_counts_up(old db.mail_counts, db.mail_counts, tx)
@@ -174,7 +175,7 @@ pub fn end_trades_that_no_longer_fit(edit db: State, edit tx: Tx) {
 
     trade = db.trades.get(id) else continue
     if trade.status.is_open() and fit.trade_obstacle(db, trade) is some(obstacle) {
-      move(edit db, edit tx, id, trade, :lapsed(obstacle))
+      move(edit db, edit tx, id, trade, :lapsed(cause else obstacle))
     }
   }
 }
