@@ -47,7 +47,7 @@ test "a newcomer can't save a profile, or act on a job or a trade" {
     (Pair { ann, bo, vines, .. }, newcomer) = (pair(), joined("new"))
     id = offer(ann, bo)
     replies = [
-      newcomer.post_call(Server.profile.save(none, Edit.of(none, some(seated)))),
+      newcomer.post_call(Server.profile.save(Edit.of(none, some(seated)))),
       newcomer.post_call(Server.jobs.remove(Seen.of(own_job(ann, vines)))),
       newcomer.post_call(Server.offers.accept(id)),
       newcomer.post_call(Server.offers.decline(id)),
@@ -225,7 +225,7 @@ const posting_a_job: [Str] = ["POST /_calls/jobs/add", "POST /_calls/jobs/change
 
 fn save_mobility(member: TestClient, mobility: Mobility) -> Reply {
   member.post_call(
-    Server.profile.save(none, Edit.of(some(seated), some(Profile { ..seated, mobility })))
+    Server.profile.save(Edit.of(some(seated), some(Profile { ..seated, mobility })))
   )
 }
 

@@ -180,7 +180,7 @@ test "a bench that's removed as its offer is accepted never leaves a job with no
   play(() => {
     Trio { ann, cy, .. } = trio()
     id = offer(ann, cy)
-    removal = Server.profile.save(none, Edit.of(some(with_bench), some(seated)))
+    removal = Server.profile.save(Edit.of(some(with_bench), some(seated)))
     simulate(only: [], () => {
       replies = tasks.map_index(2, i => {
         if i == 0 { ann.post_call(removal) } else { cy.post_call(Server.offers.accept(id)) }

@@ -151,7 +151,7 @@ pub fn enrolled(name: Str, profile: Profile) -> TestClient {
 
 pub fn set_profile(member: TestClient, profile: Profile) {
   _ = member.send(
-    Server.profile.save(none, Edit.of(member.send(Server.profile.mine()), some(profile)))
+    Server.profile.save(Edit.of(member.send(Server.profile.mine()), some(profile)))
   )
 }
 
@@ -159,13 +159,14 @@ pub fn set_profile(member: TestClient, profile: Profile) {
 pub fn set_profile_despite_warning(member: TestClient, profile: Profile) -> Text {
   change = Edit.of(member.send(Server.profile.mine()), some(profile))
   (warning, ids) = warning_for(member, change)
-  _ = member.send(Server.profile.save(none, change, accepted_ids: ids))
+  _ = member.send(Server.profile.save(change, accepted_ids: ids))
   warning
 }
 
-// Expects to be warned, and returns the warning's words and its trades' ids.
+// Expects to be warned, and returns the warning's words and its trades' ids. It reads them as open
+// tabs do, and not by share/profile_warning.stet, so that a change to their shape is noticed.
 pub fn warning_for(member: TestClient, change: Edit<Profile?>) -> (Text, List<Text>) {
-  _ = member.send(Server.profile.save(none, change)) catch refusal {
+  _ = member.send(Server.profile.save(change)) catch refusal {
     expect refusal.code == "would_end_trades"
     return (refusal.message, (refusal.others else []).filter_map(trade => trade.field))
   }

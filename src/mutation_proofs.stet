@@ -33,9 +33,9 @@ pub fn save_ends_only_what_was_accepted(
   user: User,
   edit db: State,
   edit tx: Tx,
-  accepted_warning: Text?,
   change: Edit<Profile?>,
   accepted_ids: List<Text>,
+  accepted_warning: Text?,
 ) {
   claim if succeeds and promises.has_only_workable_trades(old db) {
     every id: Text {
@@ -47,7 +47,7 @@ pub fn save_ends_only_what_was_accepted(
     }
   }
 
-  _ = profile.save(user, edit db, edit tx, accepted_warning, change, accepted_ids: accepted_ids)
+  _ = profile.save(user, edit db, edit tx, change, accepted_ids, accepted_warning)
 }
 
 pub fn set_done_needs_a_yes_to_tick_late(

@@ -1,9 +1,9 @@
 import test_tabs { BrowserTab, css }
-import server/scenarios { TestClient }
+import server/scenarios { TestClient, wait }
 import ../share/reach { Entrance }
 import ./helpers {
   Pair, admitted, agreed, call_it_off, enrolled, id_of, news, offer, pair, phase, post, seated,
-  signed_in, standing, tall, tick, warning_for, with_bench,
+  set_profile, signed_in, standing, tall, tick, warning_for, with_bench,
 }
 import ./main { play }
 import ./offers
@@ -77,7 +77,7 @@ test "a bench is only saved within its owner's reach, and can be removed" with t
 test "a request that's made by hand can't save a bench that's out of reach" {
   play(() => {
     ann = enrolled("ann", seated)
-    call = Server.profile.save(none, Edit.of(some(seated), some(Profile { ..seated, bench: 75 })))
+    call = Server.profile.save(Edit.of(some(seated), some(Profile { ..seated, bench: 75 })))
     (height, status) = each(("40", 200), ("39", 400), ("131", 400), ("75.5", 400))
     sender = ann.with_header("idempotency-key", "bench")
     expect sender.post("/_calls/profile/save", call.body.replace("75", height)).status() == status
@@ -88,10 +88,9 @@ test "a request that's made by hand can't save a bench that's out of reach" {
 test "a profile isn't overwritten from a screen that's out of date, or erased" {
   play(() => {
     ann = enrolled("ann", seated)
-    expect ann.send(Server.profile.save(none, Edit.of(none, some(standing)))) fails e
+    expect ann.send(Server.profile.save(Edit.of(none, some(standing)))) fails e
       and e.code == "changed_elsewhere"
-    expect ann.send(Server.profile.save(none, Edit.of(some(seated), none))) fails e
-      and e.kind is :invalid
+    expect ann.send(Server.profile.save(Edit.of(some(seated), none))) fails e and e.kind is :invalid
     expect ann.send(Server.profile.mine()) == seated
   })
 }
@@ -129,6 +128,24 @@ test "a trade that's agreed while the question is open doesn't end unasked" with
     expect tab.has_text(css("dialog"), "your trade with ann and with cy would")
     tab.click("Save and end it")
     expect phase(bo, with_ann) is :ended and phase(bo, with_cy) is :ended
+  })
+}
+
+test "another tab's change while the question is open is shown before any save" with test_tabs {
+  play(() => {
+    Pair { ann, bo, .. } = pair()
+    (id, tab) = (agreed(ann, bo), bo.open_tab("/profile"))
+    tab.click("There's at least one step")
+    tab.click("Save profile")
+    set_profile(bo, Profile { ..standing, neighborhood: "Elm Row" })
+    wait(20s)
+    tab.click("Save and end it")
+    expect tab.is_visible("This changed while you were editing.") and phase(ann, id) is :under_way
+
+    tab.click("Save profile")
+    tab.click("Save and end it")
+    expect bo.send(Server.profile.mine())
+      == Profile { ..standing, entrance: :has_steps, neighborhood: "Elm Row" }
   })
 }
 
@@ -254,7 +271,7 @@ test "an earlier release's tab is told to reload if its yes would end a trade, a
     Pair { ann, bo, .. } = pair()
     id = agreed(ann, bo)
     change = Edit.of(some(standing), some(Profile { ..standing, entrance: :has_steps }))
-    yes = Server.profile.save(warning_for(bo, change).0, change)
+    yes = Server.profile.save(change, accepted_warning: warning_for(bo, change).0)
     expect bo.send(yes) fails e and e.message.contains("Reload it") and e.code is none
     expect phase(ann, id) is :under_way
     call_it_off(ann, id)

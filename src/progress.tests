@@ -166,7 +166,7 @@ fn Playthrough.change_profile(edit self, person: Int) {
   change = Edit.of(some(@model.profiles[person]), some(profile))
   var accepted_ids = List<Text>()
   if ends_one and may_end_trades { accepted_ids = warning_for(@clients[person], change).1 }
-  save = Server.profile.save(none, change, accepted_ids: accepted_ids)
+  save = Server.profile.save(change, accepted_ids: accepted_ids)
   if @call(person, save, may_end_trades or not ends_one) is not none { @model = changed }
 }
 

@@ -1,9 +1,12 @@
 // Where a member says which heights they can work at, and what access they need and have.
+import calls { Edit }
 import editing { Draft }
 import widgets/dialog
 import widgets/toasts
+import ../../share/profile_warning
 import ../../share/reach { Height, Reach }
 import ../../src/contacts
+import ../../src/gardener { Profile }
 import ../../src/profile
 import ./contact { ContactForm }
 import ./layout { Field, NumberField, Shell }
@@ -38,20 +41,9 @@ view ProfileScreen() at "/profile" in Shell {
         edits={edit @draft}
         key={1}
         on.submit={
+          // Each try reads `form` afresh, so that it shows a change that another tab has made.
           var accepted_ids = List<Text>()
-          loop {
-            await Server.profile.save(none, form, accepted_ids: accepted_ids) catch refusal {
-              if refusal.code != "would_end_trades" { fail refusal }
-              is_asked_again = not accepted_ids.is_empty()
-              if not await agrees_to_end_trades(refusal.message, is_asked_again) { return }
-              accepted_ids = (refusal.others else []).filter_map(trade => trade.field)
-              continue
-            }
-
-            break
-          }
-
-          toasts.show("Your profile is saved.", kind: :success)
+          while await save_or_ask(accepted_ids, form) is :agreed_to_end(ids) { accepted_ids = ids }
         }
       >
         <ReachFields reach={edit @draft.reach}/>
@@ -99,6 +91,22 @@ view ProfileScreen() at "/profile" in Shell {
       </figcaption>
     </figure>
   </div>
+}
+
+type Outcome = saved | declined | agreed_to_end(List<Text>)
+
+// Saves the profile, or else asks about the trades that it would end. `accepted_ids` are those that
+// the member has already agreed to end.
+fn save_or_ask(accepted_ids: List<Text>, change: Edit<Profile?>) -> Outcome {
+  _ = await Server.profile.save(change, accepted_ids: accepted_ids) catch refusal {
+    ending_ids = profile_warning.trade_ids(refusal) else fail refusal
+    is_asked_again = not accepted_ids.is_empty()
+    agrees = await agrees_to_end_trades(refusal.message, is_asked_again)
+    return if agrees { :agreed_to_end(ending_ids) } else { :declined }
+  }
+
+  toasts.show("Your profile is saved.", kind: :success)
+  :saved
 }
 
 // A second question may otherwise read just like the first, as if the yes had been missed.
