@@ -3,19 +3,19 @@ import calls
 import icons { Icon }
 import router
 import ../../share/fairness
-import ../../share/reach { Height }
-import ../../share/task { Task, total_minutes }
+import ../../share/task { total_minutes }
 import ../../src/offers
 import ../../src/partners { Exchange }
 import ../../src/profile
-import ./exchange { Carrying, ExchangeFigure, Side }
+import ./exchange { Carrying, ExchangeFigure, Side, SidePanel, sides_of }
 import ./job_text { JobText }
 import ./layout { BackLink, Shell }
-import ./wall { Hands, Pin }
+import ./wall { Pin }
 
 view PartnerScreen(id: Text) at "/partners/{id}" in Shell {
   live partner = await Server.partners.one(id)
   live my_profile = await Server.profile.mine()
+  live sides = sides_of(@partner.possible, @my_profile, @partner.neighbor)
 
   // Until the member ticks or unticks something, the choice follows the suggestion.
   var own_choice: List<Text>? = none
@@ -44,28 +44,11 @@ view PartnerScreen(id: Text) at "/partners/{id}" in Shell {
   </header>
   <div class="beside">
     <div class="stack">
-      <Side hands={:mine} name={@name} tasks={@chosen.mine}>
-        <Choices
-          hands={:mine}
-          name={@name}
-          bench={@my_profile?.bench}
-          tasks={@partner.possible.mine}
-          first_number={1}
-          chosen_ids={@chosen_ids}
-          on.toggle={toggle(value)}
-        />
-      </Side>
-      <Side hands={:theirs} name={@name} tasks={@chosen.theirs}>
-        <Choices
-          hands={:theirs}
-          name={@name}
-          bench={@partner.neighbor.bench}
-          tasks={@partner.possible.theirs}
-          first_number={@partner.possible.mine.size + 1}
-          chosen_ids={@chosen_ids}
-          on.toggle={toggle(value)}
-        />
-      </Side>
+      for side in @sides {
+        <SidePanel side={side} chosen_ids={@chosen_ids}>
+          <Choices side={side} chosen_ids={@chosen_ids} on.toggle={toggle(value)}/>
+        </SidePanel>
+      }
       <p
         role="status"
         class="verdict"
@@ -96,13 +79,7 @@ view PartnerScreen(id: Text) at "/partners/{id}" in Shell {
         }
       </div>
     </div>
-    <ExchangeFigure
-      exchange={@partner.possible}
-      neighbor={@partner.neighbor}
-      my_reach={@my_profile?.reach}
-      my_bench={@my_profile?.bench}
-      shown_ids={@chosen_ids}
-    />
+    <ExchangeFigure sides={@sides} neighbor={@partner.neighbor} chosen_ids={@chosen_ids}/>
   </div>
 }
 
@@ -111,17 +88,9 @@ fn job_ids(exchange: Exchange?) -> List<Text> {
   (mine + theirs).map(task => task.job_id)
 }
 
-view Choices(
-  hands: Hands,
-  name: Str,
-  bench: Height?,
-  tasks: List<Task>,
-  first_number: Int,
-  chosen_ids: List<Text>,
-  on.toggle: Text,
-) {
-  if tasks.is_empty() { <p class="muted">"There's no open job that fits."</p> }
-  for i, task in tasks {
+view Choices(side: Side, chosen_ids: List<Text>, on.toggle: Text) {
+  if side.tasks.is_empty() { <p class="muted">"There's no open job that fits."</p> }
+  for i, task in side.tasks {
     <label class="task">
       <input
         type="checkbox"
@@ -129,10 +98,8 @@ view Choices(
         checked={chosen_ids.has(task.job_id)}
         on.change={on.toggle(task.job_id)}
       />
-      <JobText details={task.details}>
-        <Carrying task={task} hands={hands} name={name} bench={bench}/>
-      </JobText>
-      <Pin number={first_number + i} hands={hands}/>
+      <JobText details={task.details}><Carrying task={task} side={side}/></JobText>
+      <Pin number={side.first_number + i} hands={side.hands}/>
     </label>
   }
 }

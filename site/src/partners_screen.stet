@@ -1,7 +1,7 @@
 // The first screen, which suggests a trade with each possible partner.
 import avatar { Avatar }
 import icons { Icon }
-import ../../share/reach { Height }
+import ../../src/gardener { Profile }
 import ../../src/jobs
 import ../../src/partners { Exchange, Partner }
 import ../../src/profile
@@ -43,7 +43,7 @@ view PartnersScreen(edit count: Size = page_size) at "/" in Shell {
         <SuggestionCard
           partner={partner}
           suggested={suggested}
-          my_bench={@my_profile?.bench}
+          my_profile={@my_profile}
           recent={@recent.trades}
         />
       }
@@ -121,12 +121,12 @@ view FirstSteps(has_profile: Bool) {
 view SuggestionCard(
   partner: Partner,
   suggested: Exchange,
-  my_bench: Height?,
+  my_profile: Profile?,
   recent: List<TradeView>,
 ) {
   live neighbor = partner.neighbor
 
-  <TradeCard neighbor={@neighbor} exchange={suggested} my_bench={my_bench}>
+  <TradeCard neighbor={@neighbor} exchange={suggested} my_profile={my_profile}>
     // Without this, someone might offer the very trade that has just been turned down.
     if recent.first_where(trade => trade.exchange == suggested) is some(earlier) {
       <small class="muted last-time">"Last time: {earlier.news}"</small>

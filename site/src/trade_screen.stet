@@ -4,7 +4,6 @@ import locale
 import widgets/dialog
 import widgets/relative_time { RelativeTime }
 import ../../share/minutes { duration }
-import ../../share/reach { Height }
 import ../../share/task { Task, minutes_done, visits_partner }
 import ../../src/contacts
 import ../../src/messages
@@ -14,10 +13,10 @@ import ../../src/trades { TradeView }
 import ../../src/work { Tally }
 import ./contact { ContactCard }
 import ./conversation { Conversation }
-import ./exchange { Carrying, ExchangeFigure, PhaseBadge, Side }
+import ./exchange { Carrying, ExchangeFigure, PhaseBadge, Side, SidePanel, sides_of }
 import ./job_text { JobText }
 import ./layout { BackLink, Shell }
-import ./wall { Hands, Pin }
+import ./wall { Pin }
 
 const page_size = 50
 
@@ -27,6 +26,7 @@ view TradeScreen(id: Text, edit message_count: Size = page_size) at "/trades/{id
   live contact = await Server.contacts.of_partner(id)
   live conversation = await Server.messages.list(id, @message_count)
   live name = @trade.neighbor.name
+  live sides = sides_of(@trade.exchange, @my_profile, @trade.neighbor)
 
   <title>"Your trade with {@name}"</title>
   <BackLink href="/trades">"All trades"</BackLink>
@@ -48,28 +48,13 @@ view TradeScreen(id: Text, edit message_count: Size = page_size) at "/trades/{id
           "If a job was done, either of you can still tick it off until {locale.date_time(late.until)}."
         </p>
       }
-      <Side hands={:mine} name={@name} tasks={@trade.exchange.mine}>
-        for i, task in @trade.exchange.mine {
-          <TaskRow
-            trade={@trade}
-            task={task}
-            hands={:mine}
-            bench={@my_profile?.bench}
-            number={i + 1}
-          />
-        }
-      </Side>
-      <Side hands={:theirs} name={@name} tasks={@trade.exchange.theirs}>
-        for i, task in @trade.exchange.theirs {
-          <TaskRow
-            trade={@trade}
-            task={task}
-            hands={:theirs}
-            bench={@trade.neighbor.bench}
-            number={@trade.exchange.mine.size + i + 1}
-          />
-        }
-      </Side>
+      for side in @sides {
+        <SidePanel side={side}>
+          for i, task in side.tasks {
+            <TaskRow trade={@trade} side={side} task={task} number={side.first_number + i}/>
+          }
+        </SidePanel>
+      }
       <Answers trade={@trade}/>
       if @contact is some(contact) {
         <ContactCard
@@ -87,12 +72,7 @@ view TradeScreen(id: Text, edit message_count: Size = page_size) at "/trades/{id
       }
       if @trade.phase is :under_way { <div class="row"><CallOffButton trade={@trade}/></div> }
     </div>
-    <ExchangeFigure
-      exchange={@trade.exchange}
-      neighbor={@trade.neighbor}
-      my_reach={@my_profile?.reach}
-      my_bench={@my_profile?.bench}
-    />
+    <ExchangeFigure sides={@sides} neighbor={@trade.neighbor}/>
   </div>
 }
 
@@ -105,7 +85,7 @@ view Progress(trade: TradeView) {
   </label>
 }
 
-view TaskRow(trade: TradeView, task: Task, hands: Hands, bench: Height?, number: Int) {
+view TaskRow(trade: TradeView, side: Side, task: Task, number: Int) {
   // The box shows a tick at once, and goes back if the server refuses it.
   live is_done =
     Server.work.set_done.pending_for(task.job_id)?.is_done else trade.done_ids.has(task.job_id)
@@ -136,7 +116,7 @@ view TaskRow(trade: TradeView, task: Task, hands: Hands, bench: Height?, number:
       />
     }
     <JobText details={task.details}>
-      <Carrying task={task} hands={hands} name={trade.neighbor.name} bench={bench}/>
+      <Carrying task={task} side={side}/>
       <LastTick trade={trade} job_id={task.job_id}/>
       if trade.late_ticks is not none and not @can_tick_late and not @is_done {
         <small class="elsewhere">
@@ -144,7 +124,7 @@ view TaskRow(trade: TradeView, task: Task, hands: Hands, bench: Height?, number:
         </small>
       }
     </JobText>
-    <Pin number={number} hands={hands}/>
+    <Pin number={number} hands={side.hands}/>
   </label>
 }
 

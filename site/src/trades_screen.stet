@@ -3,7 +3,7 @@ import avatar { Avatar }
 import icons { Icon }
 import widgets/relative_time { RelativeTime }
 import ../../share/minutes { duration }
-import ../../share/reach { Height }
+import ../../src/gardener { Profile }
 import ../../src/profile
 import ../../src/trades { Phase, Totals, TradeView }
 import ./exchange { PhaseBadge, TradeCard }
@@ -16,7 +16,6 @@ view TradesScreen(edit count: Size = page_size) at "/trades" in Shell {
   live past = await Server.trades.past(@count)
   live totals = await Server.trades.totals()
   live my_profile = await Server.profile.mine()
-  live my_bench = @my_profile?.bench
 
   <title>"Your trades"</title>
   <header><h1>"Your trades"</h1></header>
@@ -30,15 +29,21 @@ view TradesScreen(edit count: Size = page_size) at "/trades" in Shell {
   }
   <OpenTrades
     open={@open}
-    my_bench={@my_bench}
+    my_profile={@my_profile}
     phase={:my_turn}
     heading="Waiting for your answer"
     verb="Answer"
   />
-  <OpenTrades open={@open} my_bench={@my_bench} phase={:under_way} heading="Under way" verb="Open"/>
   <OpenTrades
     open={@open}
-    my_bench={@my_bench}
+    my_profile={@my_profile}
+    phase={:under_way}
+    heading="Under way"
+    verb="Open"
+  />
+  <OpenTrades
+    open={@open}
+    my_profile={@my_profile}
     phase={:their_turn}
     heading="Waiting for their answer"
     verb="Open"
@@ -64,7 +69,13 @@ view Stats(totals: Totals) {
   </dl>
 }
 
-view OpenTrades(open: List<TradeView>, my_bench: Height?, phase: Phase, heading: Str, verb: Str) {
+view OpenTrades(
+  open: List<TradeView>,
+  my_profile: Profile?,
+  phase: Phase,
+  heading: Str,
+  verb: Str,
+) {
   live matching = open.filter(trade => trade.phase == phase)
 
   if not @matching.is_empty() {
@@ -75,7 +86,7 @@ view OpenTrades(open: List<TradeView>, my_bench: Height?, phase: Phase, heading:
           <TradeCard
             neighbor={trade.neighbor}
             exchange={trade.exchange}
-            my_bench={my_bench}
+            my_profile={my_profile}
             done_ids={trade.done_ids}
           >
             <a
