@@ -180,7 +180,7 @@ test "who ticked a job is hidden from an organizer, and from another partner" {
 }
 
 // privacy.stet proves this of the queries that it lists. This test finds new ones too, and writes.
-// As NOTES.md says, someone whose garden has steps can work it out by posting a job within Ann's
+// As README.md says, someone whose garden has steps can work it out by posting a job within Ann's
 // reach. Di has steps and no such job, so she mustn't be told.
 test "nobody is shown whether someone needs step-free access" {
   set_time_limit(5m)

@@ -1,12 +1,12 @@
 // Scenes run the real main on a simulated network, disk and clock.
 import gzip
-import test_tabs { css }
-import server/scenarios { TestClient, anonymous, checkpoint, wait }
+import test_tabs { BrowserTab, css, open_tab }
+import server/scenarios { TestClient, anonymous, becomes_true, checkpoint, wait }
 
 // `joined` is for stet eval.
 import ./helpers {
-  adds_a_job, agreed, all_trades, contact_lines, joined, mailed_code, phase, post, signed_in, tick,
-  tick_notes, titles,
+  adds_a_job, agreed, all_trades, contact_lines, joined, mailed_code, phase, post, sign_in_by_form,
+  signed_in, tick, tick_notes, titles,
 }
 import ./jobs
 import ./offers
@@ -26,6 +26,58 @@ fn play_on(files: [(Str, [u8])], scene: fn()) {
   ]
 
   scenarios.run(main, settings: settings, files: files, scene)
+}
+
+test "README.md's example goes from an empty club to a finished trade" with scenarios, test_tabs {
+  play(() => {
+    (bo, ann) = (open_tab("/"), open_tab("/", browser: "private"))
+    sign_in_by_form(bo, "admin", "a-password")
+    for label in ["Club", "Change Organizer", "Rename…"] { bo.click(label) }
+    bo.type("Name", "Bo")
+    bo.click("Save name")
+
+    ann.click("Create an account")
+    ann.type("Email", "ann@example.com")
+    ann.type("Name", "Ann")
+    ann.type("Password", "another-password")
+    since = checkpoint()
+    ann.click("Join")
+    ann.type("Code", mailed_code("ann", since))
+    ann.click("Join")
+    expect becomes_true(15s, () => bo.is_visible("Admit Ann"))
+    for label in ["Admit Ann", "Admit"] { bo.click(label) }
+    expect becomes_true(15s, () => ann.is_visible("Profile"))
+
+    fill_in_profile(ann, 40, 130, "I need step-free access")
+    add_job(ann, "Tie up vines", 190, 40)
+    fill_in_profile(bo, 100, 220, "I can manage steps")
+    add_job(bo, "Pot up seedlings", 80, 30)
+
+    ann.click("Partners")
+    expect ann.texts(css(".task-lines span")) == ["Pot up seedlings", "Tie up vines"]
+    for label in ["Look at the trade with Bo", "Accept and ask Bo"] { ann.click(label) }
+    for label in ["Partners", "See the offer", "Accept this trade"] { bo.click(label) }
+    expect bo.is_visible("Under way")
+    for label in ["Done: Tie up vines", "Done: Pot up seedlings"] { bo.click(label) }
+    expect bo.is_visible("Every job is done.")
+    ann.click("Trades")
+    expect ann.texts(css(".stats dd")) == ["30 min", "40 min", "1"]
+  })
+}
+
+fn fill_in_profile(tab: BrowserTab, lowest: Int, highest: Int, mobility: Str) {
+  tab.click("Profile")
+  tab.type("Lowest", "{lowest}")
+  tab.type("Highest", "{highest}")
+  for label in [mobility, "My garden or patio is step-free", "Save profile"] { tab.click(label) }
+}
+
+fn add_job(tab: BrowserTab, title: Str, height: Int, minutes: Int) {
+  for label in ["My jobs", "Add a job"] { tab.click(label) }
+  tab.type("What needs doing?", title)
+  tab.type("Height", "{height}")
+  tab.type("Length", "{minutes}")
+  tab.click("Add job")
 }
 
 // The journal of a real server, built before ticks had names or jobs a limit. Ann and Bo have
