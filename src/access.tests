@@ -11,14 +11,13 @@ import ./contacts { Contact }
 import ./gardener { Profile }
 import ./helpers {
   Pair, Trio, add_di, admitted, agreed, call_it_off, calling_off, edit_job, enrolled, id_of, joined,
-  offer, own_job, pair, partner_of, post, post_marked, seated, set_address, signed_in, standing,
-  tick_with_yes, trio, with_bench,
+  offer, own_job, pair, partner_of, post, post_marked, saving_profile, seated, set_address,
+  signed_in, standing, tick_with_yes, trio, with_bench,
 }
 import ./jobs
 import ./main { play }
 import ./offers
 import ./people
-import ./profile
 import ./messages
 import ./trades
 
@@ -47,7 +46,7 @@ test "a newcomer can't save a profile, or act on a job or a trade" {
     (Pair { ann, bo, vines, .. }, newcomer) = (pair(), joined("new"))
     id = offer(ann, bo)
     replies = [
-      newcomer.post_call(Server.profile.save(Edit.of(none, some(seated)))),
+      newcomer.post_call(saving_profile(Edit.of(none, some(seated)))),
       newcomer.post_call(Server.jobs.remove(Seen.of(own_job(ann, vines)))),
       newcomer.post_call(Server.offers.accept(id)),
       newcomer.post_call(Server.offers.decline(id)),
@@ -224,9 +223,7 @@ test "a bench in a step-free garden doesn't show who needs step-free access" {
 const posting_a_job: [Str] = ["POST /_calls/jobs/add", "POST /_calls/jobs/change"]
 
 fn save_mobility(member: TestClient, mobility: Mobility) -> Reply {
-  member.post_call(
-    Server.profile.save(Edit.of(some(seated), some(Profile { ..seated, mobility })))
-  )
+  member.post_call(saving_profile(Edit.of(some(seated), some(Profile { ..seated, mobility }))))
 }
 
 // ## The set-up

@@ -7,8 +7,8 @@ import ../share/task { Details, Place, total_minutes }
 import ./gardener { Profile }
 import ./helpers {
   Trio, add_di, agreed, edit_job, id_of, news, offer, own_job, partner_of, phase, places, post,
-  post_marked, seated, set_profile, set_profile_despite_warning, suggested_places, tall, tick,
-  tick_with_yes, totals, trio, with_bench, with_steps,
+  post_marked, saving_profile, seated, set_profile, set_profile_despite_warning, suggested_places,
+  tall, tick, tick_with_yes, totals, trio, with_bench, with_steps,
 }
 import ./main { play }
 import ./offers
@@ -180,7 +180,7 @@ test "a bench that's removed as its offer is accepted never leaves a job with no
   play(() => {
     Trio { ann, cy, .. } = trio()
     id = offer(ann, cy)
-    removal = Server.profile.save(Edit.of(some(with_bench), some(seated)))
+    removal = saving_profile(Edit.of(some(with_bench), some(seated)))
     simulate(only: [], () => {
       replies = tasks.map_index(2, i => {
         if i == 0 { ann.post_call(removal) } else { cy.post_call(Server.offers.accept(id)) }

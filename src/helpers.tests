@@ -149,24 +149,30 @@ pub fn enrolled(name: Str, profile: Profile) -> TestClient {
   member
 }
 
+// What the page sends. `accepted_ids` are the trades that the member has agreed to end.
+pub fn saving_profile(
+  change: Edit<Profile?>,
+  accepted_ids: List<Text> = [],
+) -> ExportCall<Profile?> {
+  Server.profile.save(change, accepted_ids, accepted_warning: none)
+}
+
 pub fn set_profile(member: TestClient, profile: Profile) {
-  _ = member.send(
-    Server.profile.save(Edit.of(member.send(Server.profile.mine()), some(profile)))
-  )
+  _ = member.send(saving_profile(Edit.of(member.send(Server.profile.mine()), some(profile))))
 }
 
 // Expects to be warned that a trade would end, says yes, and returns the warning.
 pub fn set_profile_despite_warning(member: TestClient, profile: Profile) -> Text {
   change = Edit.of(member.send(Server.profile.mine()), some(profile))
   (warning, ids) = warning_for(member, change)
-  _ = member.send(Server.profile.save(change, accepted_ids: ids))
+  _ = member.send(saving_profile(change, ids))
   warning
 }
 
 // Expects to be warned, and returns the warning's words and its trades' ids. It reads them as open
 // tabs do, and not by share/profile_warning.stet, so that a change to their shape is noticed.
 pub fn warning_for(member: TestClient, change: Edit<Profile?>) -> (Text, List<Text>) {
-  _ = member.send(Server.profile.save(change)) catch refusal {
+  _ = member.send(saving_profile(change)) catch refusal {
     expect refusal.code == "would_end_trades"
     return (refusal.message, (refusal.others else []).filter_map(trade => trade.field))
   }

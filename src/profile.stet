@@ -24,7 +24,10 @@ export mutation save(
   edit tx: Tx,
   change: Edit<Profile?>,
   accepted_ids: List<Text> = [],
-  accepted_warning: Text? = none,  // Only a tab from an earlier release sends this.
+
+  // Only a tab from an earlier release gives this a value. It can't have a default, since Stet
+  // would then refuse every open tab's save as out of date.
+  accepted_warning: Text?,
 ) -> Profile? {
   me = access.member(user)
   profile = change.over(access.own_profile(db, me))

@@ -2,8 +2,8 @@ import test_tabs { BrowserTab, css }
 import server/scenarios { TestClient, wait }
 import ../share/reach { Entrance }
 import ./helpers {
-  Pair, admitted, agreed, call_it_off, enrolled, id_of, news, offer, pair, phase, post, seated,
-  set_profile, signed_in, standing, tall, tick, warning_for, with_bench,
+  Pair, admitted, agreed, call_it_off, enrolled, id_of, news, offer, pair, phase, post,
+  saving_profile, seated, set_profile, signed_in, standing, tall, tick, warning_for, with_bench,
 }
 import ./main { play }
 import ./offers
@@ -77,7 +77,7 @@ test "a bench is only saved within its owner's reach, and can be removed" with t
 test "a request that's made by hand can't save a bench that's out of reach" {
   play(() => {
     ann = enrolled("ann", seated)
-    call = Server.profile.save(Edit.of(some(seated), some(Profile { ..seated, bench: 75 })))
+    call = saving_profile(Edit.of(some(seated), some(Profile { ..seated, bench: 75 })))
     (height, status) = each(("40", 200), ("39", 400), ("131", 400), ("75.5", 400))
     sender = ann.with_header("idempotency-key", "bench")
     expect sender.post("/_calls/profile/save", call.body.replace("75", height)).status() == status
@@ -88,9 +88,9 @@ test "a request that's made by hand can't save a bench that's out of reach" {
 test "a profile isn't overwritten from a screen that's out of date, or erased" {
   play(() => {
     ann = enrolled("ann", seated)
-    expect ann.send(Server.profile.save(Edit.of(none, some(standing)))) fails e
+    expect ann.send(saving_profile(Edit.of(none, some(standing)))) fails e
       and e.code == "changed_elsewhere"
-    expect ann.send(Server.profile.save(Edit.of(some(seated), none))) fails e and e.kind is :invalid
+    expect ann.send(saving_profile(Edit.of(some(seated), none))) fails e and e.kind is :invalid
     expect ann.send(Server.profile.mine()) == seated
   })
 }
@@ -276,6 +276,20 @@ test "an earlier release's tab is told to reload if its yes would end a trade, a
     expect phase(ann, id) is :under_way
     call_it_off(ann, id)
     expect bo.send(yes)?.entrance == Entrance.has_steps
+  })
+}
+
+// A page sends a digest of the names in each call, and Stet refuses one that no longer matches.
+// This is what open tabs send with a profile, as seen in a browser.
+const names_from_open_tabs = "329a14.753941.7a4510.8ff77c.972516.9e3bf0-732c05.9cda59"
+
+test "a tab that was opened before this release can still save a profile" {
+  play(() => {
+    ann = enrolled("ann", seated)
+    call = saving_profile(Edit.of(some(seated), some(with_bench)))
+    sender = ann.with_header("idempotency-key", "old-tab")
+    expect sender.post("{call.path}?stet-names={names_from_open_tabs}", call.body).status() == 200
+    expect ann.send(Server.profile.mine()) == with_bench
   })
 }
 

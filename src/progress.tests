@@ -7,13 +7,12 @@ import ../share/reach { Reach }
 import ../share/task { Details, Place, Task }
 import ./gardener { Profile }
 import ./helpers {
-  all_trades, calling_off, enrolled, id_of, seated, standing, tick_with_yes, warning_for,
-  with_bench,
+  all_trades, calling_off, enrolled, id_of, saving_profile, seated, standing, tick_with_yes,
+  warning_for, with_bench,
 }
 import ./jobs { Stage }
 import ./main { play }
 import ./partners { Exchange }
-import ./profile
 import ./trades { Phase }
 import ./offers
 
@@ -166,7 +165,7 @@ fn Playthrough.change_profile(edit self, person: Int) {
   change = Edit.of(some(@model.profiles[person]), some(profile))
   var accepted_ids = List<Text>()
   if ends_one and may_end_trades { accepted_ids = warning_for(@clients[person], change).1 }
-  save = Server.profile.save(change, accepted_ids: accepted_ids)
+  save = saving_profile(change, accepted_ids)
   if @call(person, save, may_end_trades or not ends_one) is not none { @model = changed }
 }
 

@@ -98,7 +98,7 @@ type Outcome = saved | declined | agreed_to_end(List<Text>)
 // Saves the profile, or else asks about the trades that it would end. `accepted_ids` are those that
 // the member has already agreed to end.
 fn save_or_ask(accepted_ids: List<Text>, change: Edit<Profile?>) -> Outcome {
-  _ = await Server.profile.save(change, accepted_ids: accepted_ids) catch refusal {
+  _ = await Server.profile.save(change, accepted_ids, accepted_warning: none) catch refusal {
     ending_ids = profile_warning.trade_ids(refusal) else fail refusal
     is_asked_again = not accepted_ids.is_empty()
     agrees = await agrees_to_end_trades(refusal.message, is_asked_again)
