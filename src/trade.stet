@@ -151,6 +151,8 @@ pub fn Trade.takes_ticks_and_unticks(self, now: Moment) -> Bool {
 
 // Whether it was agreed, and then broken off.
 fn Trade.was_cut_short(self) -> Bool {
+  claim result == promises.was_cut_short(self)
+
   // These are all that there is to go by, if it ended before previous statuses were saved.
   has_signs_of_agreement = @status is :called_off or @done_ids.size > 0
   @status.is_broken_off() and (@previous_status is some(:agreed) or has_signs_of_agreement)
@@ -182,6 +184,8 @@ fn Trade.is_returning_jobs(self, now: Moment) -> Bool {
 
 // A trade that has ended early lets go of its jobs, apart from those that were done.
 fn Trade.held_job_ids(self) -> List<Text> {
+  claim every job_id: Text { result.has(job_id) == promises.holds(self, job_id) }
+
   if @status.is_accepted() { @terms.job_ids() } else { @done_ids }
 }
 
@@ -272,8 +276,16 @@ pub TradeIndexes is store.Indexes<Text, Trade> {
 
     // The store refuses any change that would put one job in two accepted trades.
     for job_id in trade.held_job_ids() { @held_job.add_unique(job_id) }
+    prove every job_id: Text {
+      @held_job.has(job_id) == ((old @held_job).has(job_id) or trade.held_job_ids().has(job_id))
+    }
+
     if trade.was_cut_short() {
       for job_id in trade.terms.job_ids() { @cut_short_job.add(job_id) }
+      prove every job_id: Text {
+        @cut_short_job.has(job_id)
+          == ((old @cut_short_job).has(job_id) or trade.terms.job_ids().has(job_id))
+      }
     }
   }
 }
